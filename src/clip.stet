@@ -1,0 +1,23 @@
+import ./instructions { BulbCount }
+
+// The frames from one cue point up to the next. Its ticks are counted from that cue point.
+pub type Clip {
+  pub readonly bulbs: BulbCount,
+  pub readonly ticks: Size = 0,
+  values: List<u8>,  // A dark frame, as the player starts with, and then a frame for each tick.
+}
+
+pub fn Clip.new(bulbs: BulbCount) -> Clip { Clip { bulbs, values: List.filled(bulbs, u8(0)) } }
+
+pub fn Clip.push(edit self, frame: [u8]) {
+  require frame.size == @bulbs
+
+  @values.extend(frame)
+  @ticks += 1
+}
+
+pub inline fn Clip.frame(self, tick: Int) -> [u8] { @frame_before(tick + 1) }
+
+pub inline fn Clip.frame_before(self, tick: Int) -> [u8] {
+  @values[tick * @bulbs..(tick + 1) * @bulbs]
+}
