@@ -1,0 +1,45 @@
+// Reads a packed show one section at a time, from a file or a pipe.
+import io
+import ./container { Header, Section }
+import ./instructions { Damaged }
+
+pub unique type ShowReader {
+  pub readonly header: Header,
+  pub readonly tick: Size = 0,  // The first tick of the next section.
+  input: io.Reader,
+}
+
+pub fn ShowReader.new(take input: io.Reader) -> ShowReader {
+  _ = input.fill(container.header_size)
+  header = container.read_header(input.buffered())
+  input.skip(container.header_size)
+  ShowReader { header, input }
+}
+
+// Returns the next section once its checksum has been checked, or none at the end of the show.
+pub fn ShowReader.next_section(edit self) -> Section? {
+  _ = @input.fill(container.max_section_head_size)
+  head = container.read_section_head(@input.buffered())
+  @input.skip(head.size)
+
+  section = Section { first_tick: @tick, ticks: head.ticks, body: @read_body(head.body_size) }
+  if section.checksum(@header) != head.checksum { fail Damaged {} }
+  @tick = Size.of(@tick + head.ticks) else fail Damaged {}
+  if head.ticks > 0 { return section }
+
+  if head.body_size > 0 or @input.fill(1) > 0 { fail Damaged {} }
+  none
+}
+
+// The size may be damaged, so this only allocates for bytes that have arrived.
+fn ShowReader.read_body(edit self, size: Size) -> List<u8> {
+  var body = List<u8>()
+  while body.size < size {
+    arrived = min(@input.fill(1), size - body.size)
+    if arrived == 0 { fail Damaged {} }
+    body.extend(@input.buffered()[..arrived])
+    @input.skip(arrived)
+  }
+
+  body
+}
