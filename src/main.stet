@@ -11,11 +11,16 @@ import ./show_writer { ShowWriter }
 // Packs a light show for controllers with very little memory. A file may be - for a pipe.
 type Command =
   | pack(show: cli.FileOrDash, packed: cli.FileOrDash, Pack)  // pack an exported show
-  | play(packed: cli.FileOrDash, show: cli.FileOrDash)        // write out a packed show's frames
+  | play(packed: cli.FileOrDash, show: cli.FileOrDash, Play)  // write out a packed show's frames
 
 data Pack {
   bulbs: BulbCount,           // how many bulbs each tick has
+  cue: List<Size>,            // put a cue point at this tick
   cue_every: Interval = 400,  // put a cue point at every multiple of this many ticks
+}
+
+data Play {
+  from: Size?,  // start at this tick
 }
 
 type Interval = Int where it >= 1
@@ -25,38 +30,54 @@ Command is cli.Cli
 // The output would replace the input.
 data SameFile {}
 
+// The command line names a tick that the show doesn't have.
+data NoSuchTick { tick: Size, ticks: Size }
+
 fn refuse_same_file(input: Path?, output: Path?) {
   if input is some(from) and output is some(to) and io.is_same_file(from, to) { fail SameFile {} }
 }
 
 fn pack(show: Path?, packed: Path?, options: Pack) {
   refuse_same_file(show, packed)
+  cues = Set.of(options.cue)
   io.save_or_print(packed, add => {
     var writer = ShowWriter.new(Header { bulbs: options.bulbs }), tick = 0
     export.each_frame(io.reader_or_stdin(show), options.bulbs, frame => {
-      writer.push(frame, is_cue: tick % options.cue_every == 0)
+      writer.push(frame, is_cue: tick % options.cue_every == 0 or cues.has(tick))
       add(writer.take_output())
       tick += 1
     })
+
+    if options.cue.max() is some(last) and last >= tick {
+      fail NoSuchTick { tick: last, ticks: tick }
+    }
 
     add(writer.finish())
   })
 }
 
-fn play(packed: Path?, show: Path?) {
+fn play(packed: Path?, show: Path?, options: Play) {
   refuse_same_file(packed, show)
+  from = options.from else 0
   var reader = ShowReader.new(io.reader_or_stdin(packed))
+  reader.seek(from)
   io.save_or_print(show, add => {
+    var tick = reader.tick
     while reader.next_section() is some(section) {
-      player.play(reader.header.bulbs, section.ticks, section.body, state => add(state.frame))
+      player.play(reader.header.bulbs, section.ticks, section.body, state => {
+        if tick >= from { add(state.frame) }
+        tick += 1
+      })
     }
+
+    if options.from is not none and from >= tick { fail NoSuchTick { tick: from, ticks: tick } }
   })
 }
 
 fn run(command: Command) {
   match command {
     :pack(show, packed, options) => pack(show.path(), packed.path(), options)
-    :play(packed, show) => play(packed.path(), show.path())
+    :play(packed, show, options) => play(packed.path(), show.path(), options)
   }
 }
 
@@ -75,6 +96,8 @@ fn main() -> u8 {
       NotAShow(_) => report(bad_input, "that isn't a packed show")
       Damaged(_) => report(bad_input, "the packed show is damaged or incomplete")
       SameFile(_) => report(bad_usage, "the output would replace the input")
+      NoSuchTick(asked) =>
+        report(bad_usage, "there's no tick {asked.tick} in a show of {asked.ticks} ticks")
       io.Error(reason) => report(file_failed, "{reason}")
     }
   }

@@ -29,6 +29,26 @@ test "a packed show plays back as it was" with scenarios {
   })
 }
 
+test "playing from any tick matches playing from the beginning" with scenarios {
+  with_tool(() => {
+    packed = pack_sample(each("", "--cue-every 2", "--cue 4 --cue 1 --cue 4 --cue 0"))
+    for tick in 0..5 {
+      rest = CommandResult { stdout: show[3 * tick..] }
+      expect run_command("play packed - --from {tick}") == rest
+      expect run_command("play - - --from {tick}", input: packed) == rest
+    }
+  })
+}
+
+test "playing from a cue point needs nothing of the ticks before it" with scenarios {
+  with_tool(() => {
+    var packed = pack_sample("--cue 3")
+    packed[packed.find_bytes("abc") else panic("the first frame is sent as values")] = 0
+    expect run_command("play - - --from 2", input: packed).exit_code == 1
+    expect run_command("play - - --from 3", input: packed) == CommandResult { stdout: "eeezzz" }
+  })
+}
+
 test "a show with no ticks, and one with several batches of clips" with scenarios {
   with_tool(() => {
     input = show.repeat(each(0, 15))
@@ -51,6 +71,11 @@ test "a file that's cut, extended or changed never lights a wrong bulb" with sce
     for bytes in damaged {
       played = run_command("play - -", input: bytes)
       expect played.exit_code == 1 and show.starts_with(played.stdout)
+
+      // Damage that's skipped over may go unnoticed, as long as the right frames are shown.
+      from_cue = run_command("play - - --from 3", input: bytes)
+      expect from_cue == CommandResult { stdout: "eeezzz" }
+        or (from_cue.exit_code == 1 and "eeezzz".starts_with(from_cue.stdout))
     }
   })
 }
@@ -66,6 +91,9 @@ test "each refusal, which leaves the files alone" with scenarios {
     expect run_command("pack show ./show --bulbs 3")
       == refusal(2, "the output would replace the input")
     expect run_command("play packed packed") == refusal(2, "the output would replace the input")
+    no_tick = refusal(2, "there's no tick 5 in a show of 5 ticks")
+    expect run_command("pack show packed --bulbs 3 --cue 5") == no_tick
+    expect run_command("play packed show --from 5") == no_tick
     expect run_command("pack show packed --bulbs 0").exit_code == 2
     expect run_command("play x -") == refusal(3, "\"x\": no such file or folder")
     expect read_file_bytes("packed") == packed and read_file_bytes("show") == copy show.bytes

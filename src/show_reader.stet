@@ -18,8 +18,7 @@ pub fn ShowReader.new(take input: io.Reader) -> ShowReader {
 
 // Returns the next section once its checksum has been checked, or none at the end of the show.
 pub fn ShowReader.next_section(edit self) -> Section? {
-  _ = @input.fill(container.max_section_head_size)
-  head = container.read_section_head(@input.buffered())
+  head = @peek_head()
   @input.skip(head.size)
 
   section = Section { first_tick: @tick, ticks: head.ticks, body: @read_body(head.body_size) }
@@ -29,6 +28,22 @@ pub fn ShowReader.next_section(edit self) -> Section? {
 
   if head.body_size > 0 or @input.fill(1) > 0 { fail Damaged {} }
   none
+}
+
+// Moves to the last cue point at or before `tick`, without reading the bodies on the way.
+pub fn ShowReader.seek(edit self, tick: Size) {
+  loop {
+    head = @peek_head()
+    if head.ticks == 0 or @tick + head.ticks > tick { return }
+    next = Size.of(@input.position() + head.size + head.body_size) else fail Damaged {}
+    if not @input.seek(next) { fail Damaged {} }
+    @tick += head.ticks
+  }
+}
+
+fn ShowReader.peek_head(edit self) -> container.SectionHead {
+  _ = @input.fill(container.max_section_head_size)
+  container.read_section_head(@input.buffered())
 }
 
 // The size may be damaged, so this only allocates for bytes that have arrived.

@@ -9,6 +9,10 @@ cmp show played
 
 cat show | "$PROGRAM" pack - - --bulbs 100 | "$PROGRAM" play - - | cmp show -
 
+tail -c +50001 show > rest
+"$PROGRAM" play packed - --from 500 | cmp rest -
+cat packed | "$PROGRAM" play - - --from 500 | cmp rest -
+
 code=0
 head -c 1000 packed | "$PROGRAM" play - played 2> err || code=$?
 [ "$code" = 1 ]
