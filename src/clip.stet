@@ -1,4 +1,4 @@
-import ./instructions { BulbCount }
+import ./effect { BulbCount }
 
 // The frames from one cue point up to the next. Its ticks are counted from that cue point.
 pub type Clip {

@@ -12,7 +12,8 @@ must not panic
 import crc
 import cursor
 import leb128
-import ./instructions { BulbCount, Damaged }
+import ./effect { BulbCount }
+import ./instructions { Damaged }
 
 const magic = "LSP1"
 pub const header_size = 8

@@ -1,6 +1,6 @@
 // Reads a show as it was exported, with a brightness for every bulb at every tick.
 import io
-import ./instructions { BulbCount }
+import ./effect { BulbCount }
 
 pub data PartialFrame { tick: Size, bytes: Size }
 

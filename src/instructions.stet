@@ -14,11 +14,7 @@ must not panic
 
 import cursor { Cursor }
 import leb128
-
-// A player allocates its frames before it has seen any of them, so the format has to bound them.
-pub const max_bulbs = 1 << 24
-
-pub type BulbCount = Int where 1 <= it <= max_bulbs
+import ./effect { BulbCount }
 
 // The bytes aren't a show that the packer could have written.
 pub data Damaged {}

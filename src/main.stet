@@ -3,7 +3,8 @@ import cli
 import io
 import ./container { Header, NotAShow }
 import ./export { PartialFrame }
-import ./instructions { BulbCount, Damaged }
+import ./effect { BulbCount }
+import ./instructions { Damaged }
 import ./player
 import ./show_reader { ShowReader }
 import ./show_writer { ShowWriter }

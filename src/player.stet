@@ -2,7 +2,8 @@
 must not panic
 
 import cursor { Cursor }
-import ./instructions { BulbCount, Damaged }
+import ./effect { BulbCount }
+import ./instructions { Damaged }
 
 // Plays the instructions from one cue point up to the next, and shows itself to `visit` after each
 // tick. Nothing is carried over from an earlier cue point: the first tick follows a dark frame.

@@ -1,6 +1,6 @@
 // Shows for the other tests to use.
 import ./clip { Clip }
-import ./instructions { BulbCount }
+import ./effect { BulbCount }
 
 // With few levels, generated bulbs often match each other, and fades reach both ends of the range.
 pub table Level | value: u8 {

@@ -1,0 +1,82 @@
+// What each effect does to a range of bulbs. A bulb that no effect covers holds steady.
+must not panic
+
+// A player allocates its frames before it has seen any of them, so the format has to bound them.
+pub const max_bulbs = 1 << 24
+
+pub type BulbCount = Int where 1 <= it <= max_bulbs
+pub type Bulb = Int where 0 <= it <= max_bulbs  // A bulb's place, or the end of a range.
+pub type Step = Int where -255 <= it <= 255
+pub type Offset = Int where -max_bulbs <= it <= max_bulbs
+pub type Axis = Int where 0 <= it <= 2 * max_bulbs
+
+// A fade or a shift reads the last frame. A repeat or a mirror reads the one that's being drawn, so
+// it may only look to the left, where the bulbs are finished.
+pub type Rule =
+  | fade(step: Step)
+  | shift(by: Offset)
+  | repeat(distance: BulbCount)
+  | mirror(axis: Axis)
+
+// The meaning of each rule.
+pub spec fn Rule.brightness(self, bulb: Int, previous: [u8], frame: [u8]) -> Int? {
+  match self {
+    :fade(step) => min(max(Int(try previous.get(bulb)) + step, 0), 255)
+    :shift(by) => Int(try previous.get(bulb - by))
+    :repeat(distance) => Int(try frame.get(bulb - distance))
+    :mirror(axis) => Int(try frame.get(axis - bulb))
+  }
+}
+
+// The first bulb that the rule can apply to.
+pub fn Rule.lowest(self) -> Int {
+  match self {
+    :fade(_) => 0
+    :shift(by) => max(by, 0)
+    :repeat(distance) => distance
+    :mirror(axis) => axis / 2 + 1
+  }
+}
+
+// The end of the bulbs that the rule can apply to.
+pub fn Rule.highest(self, bulbs: Size) -> Int {
+  match self {
+    :fade(_) | :repeat(_) => bulbs
+    :shift(by) => bulbs + min(by, 0)
+    :mirror(axis) => min(bulbs, axis + 1)
+  }
+}
+
+// Writes the rule's brightness for the bulbs from `first` on. `finished` is as much of the new
+// frame as is known.
+pub simd fn Rule.draw(self, first: Size, previous: [u8], finished: [u8], edit out: [u8]) {
+  require @lowest() <= first, first + out.size <= @highest(previous.size), first <= finished.size
+  require if self is :repeat(distance) { first + out.size - distance <= finished.size }
+
+  claim every at in 0..out.size { @brightness(first + at, previous, finished) == Int(out[at]) }
+
+  end = first + out.size
+  match self {
+    :fade(step) => {
+      up = u8(max(step, 0))
+      down = u8(max(-step, 0))
+      for at, value in previous[first..end] {
+        out[at] = value.saturating_add(up).saturating_sub(down)
+      }
+    }
+    :shift(by) => out.copy_from(previous[first - by..end - by])
+    :repeat(distance) => out.copy_from(finished[first - distance..end - distance])
+    :mirror(axis) => {
+      source = finished[axis + 1 - end..axis + 1 - first]
+      for at in 0..out.size { out[at] = source[source.size - 1 - at] }
+    }
+  }
+}
+
+// A rule that applies to the bulbs first..end during the ticks start..stop.
+pub data Effect { rule: Rule, first: Bulb, end: Bulb, start: Size, stop: Size }
+
+// Returns whether it has some bulbs, and stays on a string of this length.
+pub fn Effect.fits(self, bulbs: Size) -> Bool {
+  @rule.lowest() <= @first < @end <= @rule.highest(bulbs)
+}
