@@ -5,7 +5,7 @@ import ./container { Header, NotAShow }
 import ./export { PartialFrame }
 import ./effect { BulbCount }
 import ./instructions { Damaged }
-import ./player
+import ./player { Player }
 import ./show_reader { ShowReader }
 import ./show_writer { ShowWriter }
 
@@ -65,10 +65,11 @@ fn play(packed: Path?, show: Path?, options: Play) {
   io.save_or_print(show, add => {
     var tick = reader.tick
     while reader.next_section() is some(section) {
-      player.play(reader.header.bulbs, section.ticks, section.body, state => {
-        if tick >= from { add(state.frame) }
+      var player = Player.new(reader.header.bulbs, section.ticks, section.body)
+      while player.advance() {
+        if tick >= from { add(player.frame) }
         tick += 1
-      })
+      }
     }
 
     if options.from is not none and from >= tick { fail NoSuchTick { tick: from, ticks: tick } }

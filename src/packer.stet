@@ -2,7 +2,7 @@
 import ./clip { Clip }
 import ./instructions { Damaged }
 import ./patches
-import ./player
+import ./player { Player }
 
 pub fn pack(clip: Clip) -> List<u8> {
   claim plays_back(result, clip)
@@ -14,15 +14,13 @@ pub fn pack(clip: Clip) -> List<u8> {
 
 // Returns whether the real player accepts the instructions, and shows just the clip's frames.
 fn plays_back(body: [u8], clip: Clip) -> Bool {
-  var tick = 0, is_same = true
-  player.play(clip.bulbs, clip.ticks, body, state => {
-    if state.frame != clip.frame(tick) { is_same = false }
-    tick += 1
-  }) catch Damaged {} {
-    return false
+  var player = Player.new(clip.bulbs, clip.ticks, body)
+  for tick in 0..clip.ticks {
+    has_frame = player.advance() catch Damaged {} { return false }
+    if not has_frame or player.frame != clip.frame(tick) { return false }
   }
 
-  is_same
+  not (player.advance() catch Damaged {} { return false })
 }
 
 fn write(clip: Clip) -> List<u8> {

@@ -2,8 +2,9 @@ import ./samples { FewBulbs, Level }
 
 test "any clip plays back as it was" (bulbs: FewBulbs, levels: List<Level>) {
   clip = samples.of_levels(bulbs, levels)
-  var played = List<u8>()
-  player.play(bulbs, clip.ticks, pack(clip), state => played.extend(state.frame))
+  body = pack(clip)
+  var played = List<u8>(), player = Player.new(bulbs, clip.ticks, body)
+  while player.advance() { played.extend(player.frame) }
   expect played == levels[..clip.ticks * bulbs].map(level => level.value)
 }
 

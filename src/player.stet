@@ -5,31 +5,37 @@ import cursor { Cursor }
 import ./effect { BulbCount }
 import ./instructions { Damaged }
 
-// Plays the instructions from one cue point up to the next, and shows itself to `visit` after each
-// tick. Nothing is carried over from an earlier cue point: the first tick follows a dark frame.
-pub fn play<E>(bulbs: BulbCount, ticks: Size, body: [u8], visit: fn(Player) fails E) {
-  var player = Player.new(bulbs), input = cursor.new(body)
-  for _ in 0..ticks {
-    player.advance(edit input)
-    visit(player)
-  }
-
-  if player.quiet_ticks > 0 or not input.is_at_end() { fail Damaged {} }
-}
-
+// Plays the instructions from one cue point up to the next. Nothing is carried over from an earlier
+// cue point: the first tick follows a dark frame.
 pub type Player {
   pub readonly frame: List<u8>,
+  pub readonly played: Size = 0,  // How many ticks have been played.
   previous: List<u8>,
+  ticks: Size,
   quiet_ticks: Size = 0,  // How many of the coming ticks have no instructions.
+  input: Cursor,
 }
   claim @previous.size == @frame.size
 
-fn Player.new(bulbs: BulbCount) -> Player {
-  Player { frame: List.filled(bulbs, u8(0)), previous: List.filled(bulbs, u8(0)) }
+pub fn Player.new(bulbs: BulbCount, ticks: Size, body: [u8]) -> Player {
+  frame = List.filled(bulbs, u8(0))
+  Player { frame, previous: frame, ticks, input: cursor.new(body) }
+}
+
+// Puts the next tick in `frame`, or returns false if there are no more.
+pub fn Player.advance(edit self) -> Bool {
+  if @played >= @ticks {
+    if @quiet_ticks > 0 or not @input.is_at_end() { fail Damaged {} }
+    return false
+  }
+
+  @draw_frame()
+  @played += 1
+  true
 }
 
 // Works out the next frame from left to right.
-fn Player.advance(edit self, edit input: Cursor) {
+fn Player.draw_frame(edit self) {
   swap(edit @frame, edit @previous)
   if @quiet_ticks > 0 {
     @quiet_ticks -= 1
@@ -39,7 +45,7 @@ fn Player.advance(edit self, edit input: Cursor) {
 
   var done: Size = 0
   loop {
-    match instructions.read(edit input) {
+    match instructions.read(edit @input) {
       :values(gap, values) => {
         first = @paint_gap(done, gap, values.size)
         done = first + values.size

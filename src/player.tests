@@ -1,6 +1,6 @@
 fn frames_of(bulbs: BulbCount, ticks: Size, body: [u8]) -> List<List<u8>> {
-  var frames = List<List<u8>>()
-  play(bulbs, ticks, body, player => frames.push(player.frame))
+  var frames = List<List<u8>>(), player = Player.new(bulbs, ticks, body)
+  while player.advance() { frames.push(player.frame) }
   frames
 }
 
