@@ -1,7 +1,7 @@
 // The layout of a packed show: a header, a section for each cue point, and a section of no ticks
 // that marks the end.
 //
-//   header   "LSP1", and the number of bulbs (4 bytes)
+//   header   "LSP1", the number of bulbs (4 bytes), and the limit on active effects (2 bytes)
 //   section  its ticks (varint), its body's size (varint), a checksum (4 bytes), and its body
 //
 // Fixed-size numbers are little-endian, and instructions.stet describes a body. The checksum is the
@@ -14,43 +14,43 @@ import cursor
 import leb128
 import ./effect { BulbCount }
 import ./instructions { Damaged }
+import ./player { Controller }
 
 const magic = "LSP1"
-pub const header_size = 8
+pub const header_size = 10
 pub const max_section_head_size = 2 * leb128.max_size + 4
 
 pub data NotAShow {}
 
-pub data Header { bulbs: BulbCount }
-
-pub fn Header.bytes(self) -> List<u8> {
+pub fn header(controller: Controller) -> List<u8> {
   var out = copy magic.bytes
-  out.put_le32(u32(@bulbs))
+  out.put_le32(u32(controller.bulbs))
+  out.put_le16(u16(controller.max_effects))
   out
 }
 
-pub fn read_header(bytes: [u8]) -> Header {
+pub fn read_header(bytes: [u8]) -> Controller {
   if not bytes.starts_with(magic) { fail NotAShow {} }
   if bytes.size < header_size { fail Damaged {} }
   bulbs = BulbCount.of(bytes.load_le32(4)) else fail Damaged {}
-  Header { bulbs }
+  Controller { bulbs, max_effects: bytes.load_le16(8) }
 }
 
 pub data Section { first_tick: Size, ticks: Size, body: List<u8> }
 
-pub fn Section.checksum(self, header: Header) -> u32 {
-  var context = header.bytes()
+pub fn Section.checksum(self, controller: Controller) -> u32 {
+  var context = header(controller)
   context.put_le64(u64(@first_tick))
   context.put_le64(u64(@ticks))
   crc.crc32(crc.crc32(0, context), @body)
 }
 
 // Returns the bytes that go before the body.
-pub fn Section.head(self, header: Header) -> List<u8> {
+pub fn Section.head(self, controller: Controller) -> List<u8> {
   var out = List<u8>()
   leb128.put(edit out, u64(@ticks))
   leb128.put(edit out, u64(@body.size))
-  out.put_le32(@checksum(header))
+  out.put_le32(@checksum(controller))
   out
 }
 

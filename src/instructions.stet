@@ -6,15 +6,21 @@
 //   0 end     the quiet ticks after this  nothing
 //   1 values  bulbs - 1                   gap, and a byte for each bulb
 //   2 fill    bulbs - 1                   gap, and one byte for all of them
+//   3 fade    bulbs - 1                   step (zigzag), first bulb, ticks - 1
+//   4 shift   bulbs - 1                   by (zigzag), first bulb, ticks - 1
+//   5 repeat  bulbs - 1                   distance, first bulb, ticks - 1
+//   6 mirror  bulbs - 1                   axis, first bulb, ticks - 1
 //
-// A tick has its patches (values and fills) from left to right, and then an end. A patch's gap is
-// the number of bulbs between it and the tick's previous patch, or the start of the string. A quiet
-// tick has no instructions at all, not even an end.
+// A tick has the effects that start in it, then its patches (values and fills) from left to right,
+// and then an end. A patch's gap is the number of bulbs between it and the tick's previous patch,
+// or the start of the string. A quiet tick has no instructions at all, not even an end.
+//
+// Effects that are active together can't share a bulb. A patch overrides an effect for one tick.
 must not panic
 
 import cursor { Cursor }
 import leb128
-import ./effect { BulbCount }
+import ./effect { Axis, Bulb, BulbCount, Effect, Offset, Rule, Step }
 
 // The bytes aren't a show that the packer could have written.
 pub data Damaged {}
@@ -23,8 +29,9 @@ pub type Instruction =
   | end(quiet_ticks: Size)
   | values(gap: Size, values: [u8])
   | fill(gap: Size, bulbs: Size, value: u8)
+  | start(Effect)
 
-type Opcode = end | values | fill
+type Opcode = end | values | fill | fade | shift | repeat | mirror
 
 const opcodes_per_count = 8
 
@@ -44,25 +51,62 @@ pub fn put_fill(edit out: List<u8>, gap: Size, bulbs: BulbCount, value: u8) {
   out.push(value)
 }
 
+pub fn put_start(edit out: List<u8>, effect: Effect) {
+  require effect.first < effect.end, effect.start < effect.stop
+
+  count = effect.end - effect.first - 1
+  match effect.rule {
+    :fade(step) => {
+      put_opcode(edit out, :fade, count)
+      leb128.put_zigzag(edit out, step)
+    }
+    :shift(by) => {
+      put_opcode(edit out, :shift, count)
+      leb128.put_zigzag(edit out, by)
+    }
+    :repeat(distance) => {
+      put_opcode(edit out, :repeat, count)
+      leb128.put(edit out, u64(distance))
+    }
+    :mirror(axis) => {
+      put_opcode(edit out, :mirror, count)
+      leb128.put(edit out, u64(axis))
+    }
+  }
+
+  leb128.put(edit out, u64(effect.first))
+  leb128.put(edit out, u64(effect.stop - effect.start - 1))
+}
+
 fn put_opcode(edit out: List<u8>, opcode: Opcode, count: Size) {
   leb128.put(edit out, u64(count * opcodes_per_count + Int(opcode)))
 }
 
-pub fn read(edit input: Cursor) -> Instruction {
+// Reads one of the instructions for this tick.
+pub fn read(edit input: Cursor, tick: Size) -> Instruction {
   claim if succeeds { input.remaining() < old input.remaining() }
 
-  read_fields(edit input) catch _ { fail Damaged {} }
+  read_fields(edit input, tick) catch _ { fail Damaged {} }
 }
 
-fn read_fields(edit input: Cursor) -> Instruction {
+fn read_fields(edit input: Cursor, tick: Size) -> Instruction {
   claim if succeeds { input.remaining() < old input.remaining() }
 
   word = input.varint_size()
   count = word / opcodes_per_count
   opcode = Opcode.all.get(word % opcodes_per_count) else fail Damaged {}
-  match opcode {
-    :end => :end(count)
-    :values => :values(input.varint_size(), input.bytes(count + 1))
-    :fill => :fill(input.varint_size(), count + 1, input.u8())
+  rule: Rule = match opcode {
+    :end => return :end(count)
+    :values => return :values(input.varint_size(), input.bytes(count + 1))
+    :fill => return :fill(input.varint_size(), count + 1, input.u8())
+    :fade => :fade(Step.of(input.zigzag_varint()) else fail Damaged {})
+    :shift => :shift(Offset.of(input.zigzag_varint()) else fail Damaged {})
+    :repeat => :repeat(BulbCount.of(input.varint_size()) else fail Damaged {})
+    :mirror => :mirror(Axis.of(input.varint_size()) else fail Damaged {})
   }
+
+  first = Bulb.of(input.varint_size()) else fail Damaged {}
+  end = Bulb.of(first + count + 1) else fail Damaged {}
+  stop = Size.of(tick + input.varint_size() + 1) else fail Damaged {}
+  :start(Effect { rule, first, end, start: tick, stop })
 }

@@ -1,11 +1,12 @@
 // The command line. README.md describes it.
 import cli
 import io
-import ./container { Header, NotAShow }
+import ./active_effects { Limit }
+import ./container { NotAShow }
 import ./export { PartialFrame }
 import ./effect { BulbCount }
 import ./instructions { Damaged }
-import ./player { Player }
+import ./player { Controller, Player }
 import ./show_reader { ShowReader }
 import ./show_writer { ShowWriter }
 
@@ -16,6 +17,7 @@ type Command =
 
 data Pack {
   bulbs: BulbCount,           // how many bulbs each tick has
+  max_effects: Limit = 32,    // how many effects the controller can run at once
   cue: List<Size>,            // put a cue point at this tick
   cue_every: Interval = 400,  // put a cue point at every multiple of this many ticks
 }
@@ -40,9 +42,10 @@ fn refuse_same_file(input: Path?, output: Path?) {
 
 fn pack(show: Path?, packed: Path?, options: Pack) {
   refuse_same_file(show, packed)
+  controller = Controller { bulbs: options.bulbs, max_effects: options.max_effects }
   cues = Set.of(options.cue)
   io.save_or_print(packed, add => {
-    var writer = ShowWriter.new(Header { bulbs: options.bulbs }), tick = 0
+    var writer = ShowWriter.new(controller), tick = 0
     export.each_frame(io.reader_or_stdin(show), options.bulbs, frame => {
       writer.push(frame, is_cue: tick % options.cue_every == 0 or cues.has(tick))
       add(writer.take_output())
@@ -65,7 +68,7 @@ fn play(packed: Path?, show: Path?, options: Play) {
   io.save_or_print(show, add => {
     var tick = reader.tick
     while reader.next_section() is some(section) {
-      var player = Player.new(reader.header.bulbs, section.ticks, section.body)
+      var player = Player.new(reader.controller, section.ticks, section.body)
       while player.advance() {
         if tick >= from { add(player.frame) }
         tick += 1

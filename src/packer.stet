@@ -1,20 +1,24 @@
 // Turns a clip into the instructions that play it.
+import ./active_effects { Limit }
 import ./clip { Clip }
 import ./instructions { Damaged }
 import ./patches
-import ./player { Player }
+import ./player { Controller, Player }
 
-pub fn pack(clip: Clip) -> List<u8> {
-  claim plays_back(result, clip)
+pub fn pack(clip: Clip, max_effects: Limit) -> List<u8> {
+  claim plays_back(result, clip, max_effects)
 
   body = write(clip)
-  if not plays_back(body, clip) { panic("the packed clip doesn't play back as the original") }
+  if not plays_back(body, clip, max_effects) {
+    panic("the packed clip doesn't play back as the original")
+  }
+
   body
 }
 
 // Returns whether the real player accepts the instructions, and shows just the clip's frames.
-fn plays_back(body: [u8], clip: Clip) -> Bool {
-  var player = Player.new(clip.bulbs, clip.ticks, body)
+fn plays_back(body: [u8], clip: Clip, max_effects: Limit) -> Bool {
+  var player = Player.new(Controller { bulbs: clip.bulbs, max_effects }, clip.ticks, body)
   for tick in 0..clip.ticks {
     has_frame = player.advance() catch Damaged {} { return false }
     if not has_frame or player.frame != clip.frame(tick) { return false }

@@ -2,28 +2,37 @@
 must not panic
 
 import cursor { Cursor }
-import ./effect { BulbCount }
+import ./active_effects { ActiveEffects, Limit }
+import ./effect { BulbCount, Rule }
 import ./instructions { Damaged }
 
+// What a show is packed for.
+pub data Controller { bulbs: BulbCount, max_effects: Limit }
+
 // Plays the instructions from one cue point up to the next. Nothing is carried over from an earlier
-// cue point: the first tick follows a dark frame.
+// cue point: the first tick follows a dark frame, with no effects.
 pub type Player {
   pub readonly frame: List<u8>,
   pub readonly played: Size = 0,  // How many ticks have been played.
+  pub readonly effects: ActiveEffects,
   previous: List<u8>,
   ticks: Size,
   quiet_ticks: Size = 0,  // How many of the coming ticks have no instructions.
   input: Cursor,
 }
-  claim @previous.size == @frame.size
+  claim @frame.size == @effects.bulbs and @previous.size == @effects.bulbs
 
-pub fn Player.new(bulbs: BulbCount, ticks: Size, body: [u8]) -> Player {
-  frame = List.filled(bulbs, u8(0))
-  Player { frame, previous: frame, ticks, input: cursor.new(body) }
+pub fn Player.new(controller: Controller, ticks: Size, body: [u8]) -> Player {
+  frame = List.filled(controller.bulbs, u8(0))
+  effects = ActiveEffects.new(controller.bulbs, controller.max_effects)
+  Player { frame, effects, previous: frame, ticks, input: cursor.new(body) }
 }
 
 // Puts the next tick in `frame`, or returns false if there are no more.
 pub fn Player.advance(edit self) -> Bool {
+  claim never allocates
+  claim terminates
+
   if @played >= @ticks {
     if @quiet_ticks > 0 or not @input.is_at_end() { fail Damaged {} }
     return false
@@ -37,6 +46,7 @@ pub fn Player.advance(edit self) -> Bool {
 // Works out the next frame from left to right.
 fn Player.draw_frame(edit self) {
   swap(edit @frame, edit @previous)
+  @effects.remove_stopped(@played)
   if @quiet_ticks > 0 {
     @quiet_ticks -= 1
     @paint(0, @frame.size)
@@ -45,7 +55,11 @@ fn Player.draw_frame(edit self) {
 
   var done: Size = 0
   loop {
-    match instructions.read(edit @input) {
+    match instructions.read(edit @input, @played) {
+      :start(effect) => {
+        if done > 0 or effect.stop > @ticks { fail Damaged {} }
+        @effects.add(effect)
+      }
       :values(gap, values) => {
         first = @paint_gap(done, gap, values.size)
         done = first + values.size
@@ -78,5 +92,27 @@ fn Player.paint_gap(edit self, done: Size, gap: Size, patch_size: Size) -> Size 
 fn Player.paint(edit self, first: Size, end: Size) {
   require first <= end <= @frame.size
 
-  @frame[first..end].copy_from(@previous[first..end])
+  effects = @effects.list()
+  var done = first
+  for effect in effects[effects.partition_point(effect => effect.end <= first)..] {
+    from = max(effect.first, done)
+    to = min(effect.end, end)
+    if from >= to { break }
+    @frame[done..from].copy_from(@previous[done..from])
+    apply(effect.rule, from, to, @previous, edit @frame)
+    done = to
+  }
+
+  @frame[done..end].copy_from(@previous[done..end])
+}
+
+fn apply(rule: Rule, first: Size, end: Size, previous: [u8], edit frame: [u8]) {
+  require rule.lowest() <= first <= end <= rule.highest(frame.size), previous.size == frame.size
+
+  if rule is :repeat(distance) and distance < end - first {
+    // It reads bulbs that it has just written.
+    for bulb in first..end { frame[bulb] = frame[bulb - distance] }
+  } else {
+    rule.draw(first, previous, frame[..first], edit frame[first..end])
+  }
 }

@@ -1,19 +1,20 @@
 // Reads a packed show one section at a time, from a file or a pipe.
 import io
-import ./container { Header, Section }
+import ./container { Section }
 import ./instructions { Damaged }
+import ./player { Controller }
 
 pub unique type ShowReader {
-  pub readonly header: Header,
+  pub readonly controller: Controller,
   pub readonly tick: Size = 0,  // The first tick of the next section.
   input: io.Reader,
 }
 
 pub fn ShowReader.new(take input: io.Reader) -> ShowReader {
   _ = input.fill(container.header_size)
-  header = container.read_header(input.buffered())
+  controller = container.read_header(input.buffered())
   input.skip(container.header_size)
-  ShowReader { header, input }
+  ShowReader { controller, input }
 }
 
 // Returns the next section once its checksum has been checked, or none at the end of the show.
@@ -22,7 +23,7 @@ pub fn ShowReader.next_section(edit self) -> Section? {
   @input.skip(head.size)
 
   section = Section { first_tick: @tick, ticks: head.ticks, body: @read_body(head.body_size) }
-  if section.checksum(@header) != head.checksum { fail Damaged {} }
+  if section.checksum(@controller) != head.checksum { fail Damaged {} }
   @tick = Size.of(@tick + head.ticks) else fail Damaged {}
   if head.ticks > 0 { return section }
 

@@ -2,32 +2,33 @@
 // on all cores.
 import parallel
 import ./clip { Clip }
-import ./container { Header, Section }
+import ./container { Section }
 import ./packer
+import ./player { Controller }
 
 // A batch is packed when it reaches either of these, which bounds the memory for a long show.
 const batch_clips = 32
 const batch_bytes = 128 << 20
 
 pub type ShowWriter {
-  header: Header,
+  controller: Controller,
   ticks: Size = 0,
   packed_ticks: Size = 0,
   batch: List<Clip> = [],
   output: List<u8>,
 }
 
-pub fn ShowWriter.new(header: Header) -> ShowWriter {
-  ShowWriter { header, output: header.bytes() }
+pub fn ShowWriter.new(controller: Controller) -> ShowWriter {
+  ShowWriter { controller, output: container.header(controller) }
 }
 
 pub fn ShowWriter.push(edit self, frame: [u8], is_cue: Bool) {
   if is_cue or @ticks == 0 {
-    if @batch.size >= batch_clips or (@ticks - @packed_ticks) * @header.bulbs >= batch_bytes {
+    if @batch.size >= batch_clips or (@ticks - @packed_ticks) * @controller.bulbs >= batch_bytes {
       @pack_batch()
     }
 
-    @batch.push(Clip.new(@header.bulbs))
+    @batch.push(Clip.new(@controller.bulbs))
   }
 
   @batch[@batch.size - 1].push(frame)
@@ -46,13 +47,14 @@ pub fn ShowWriter.finish(take self) -> List<u8> {
 
 fn ShowWriter.pack_batch(edit self) {
   clips = @batch.take()
-  bodies = parallel.map(clips, clip => packer.pack(clip))
+  max_effects = @controller.max_effects
+  bodies = parallel.map(clips, clip => packer.pack(clip, max_effects))
   for at, body in take bodies { @put_section(clips[at].ticks, body) }
 }
 
 fn ShowWriter.put_section(edit self, ticks: Size, take body: List<u8>) {
   section = Section { first_tick: @packed_ticks, ticks, body }
-  @output.extend(section.head(@header))
+  @output.extend(section.head(@controller))
   @output.extend(section.body)
   @packed_ticks += ticks
 }
