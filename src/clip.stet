@@ -1,4 +1,4 @@
-import ./effect { BulbCount }
+import ./effect { BulbCount, Effect }
 
 // The frames from one cue point up to the next. Its ticks are counted from that cue point.
 pub type Clip {
@@ -20,4 +20,10 @@ pub inline fn Clip.frame(self, tick: Int) -> [u8] { @frame_before(tick + 1) }
 
 pub inline fn Clip.frame_before(self, tick: Int) -> [u8] {
   @values[tick * @bulbs..(tick + 1) * @bulbs]
+}
+
+// Writes what the effect would show for the bulbs from `first` on, in a player that has had every
+// earlier bulb right.
+pub inline fn Clip.predict(self, effect: Effect, tick: Size, first: Size, edit out: [u8]) {
+  effect.rule.draw(first, @frame_before(tick), @frame(tick), edit out)
 }

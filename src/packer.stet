@@ -1,6 +1,7 @@
 // Turns a clip into the instructions that play it.
 import ./active_effects { Limit }
 import ./clip { Clip }
+import ./cover { Cover }
 import ./instructions { Damaged }
 import ./patches
 import ./player { Controller, Player }
@@ -8,7 +9,7 @@ import ./player { Controller, Player }
 pub fn pack(clip: Clip, max_effects: Limit) -> List<u8> {
   claim plays_back(result, clip, max_effects)
 
-  body = write(clip)
+  body = write(clip, Cover.new(clip.ticks, max_effects))
   if not plays_back(body, clip, max_effects) {
     panic("the packed clip doesn't play back as the original")
   }
@@ -27,11 +28,22 @@ fn plays_back(body: [u8], clip: Clip, max_effects: Limit) -> Bool {
   not (player.advance() catch Damaged {} { return false })
 }
 
-fn write(clip: Clip) -> List<u8> {
-  var body = List<u8>(), quiet_ticks = 0
+// Writes the effects, and patches whatever they get wrong. So any cover gives the right frames, and
+// a poor one only costs bytes.
+fn write(clip: Clip, cover: Cover) -> List<u8> {
+  var body = List<u8>(), tick_body = List<u8>(), quiet_ticks = 0
+  var predicted = List.filled(clip.bulbs, u8(0))
   for tick in 0..clip.ticks {
-    predicted = clip.frame_before(tick)
-    if tick > 0 and predicted == clip.frame(tick) {
+    tick_body.clear()
+    predicted.copy_from(clip.frame_before(tick))
+    for id in cover.active[tick] {
+      effect = cover.effects[id]
+      if effect.start == tick { instructions.put_start(edit tick_body, effect) }
+      clip.predict(effect, tick, effect.first, edit predicted[effect.first..effect.end])
+    }
+
+    patches.put(edit tick_body, clip.frame(tick), predicted)
+    if tick > 0 and tick_body.is_empty() {
       quiet_ticks += 1
       continue
     }
@@ -41,7 +53,7 @@ fn write(clip: Clip) -> List<u8> {
       instructions.put_end(edit body, replace(edit quiet_ticks, 0))
     }
 
-    patches.put(edit body, clip.frame(tick), predicted)
+    body.extend(tick_body)
   }
 
   if clip.ticks > 0 { instructions.put_end(edit body, quiet_ticks) }

@@ -1,4 +1,5 @@
 // Shows for the other tests to use.
+import random
 import ./clip { Clip }
 import ./effect { BulbCount }
 
@@ -24,4 +25,14 @@ pub fn drawn(bulbs: BulbCount, ticks: Size, brightness: fn(Int, Int) -> Int) -> 
 // Lays the levels out in frames, and drops those that don't fill one.
 pub fn of_levels(bulbs: BulbCount, levels: [Level]) -> Clip {
   drawn(bulbs, levels.size / bulbs, (tick, bulb) => levels[tick * bulbs + bulb].value)
+}
+
+// Every bulb is at a random one of the levels at every tick.
+pub fn flicker(bulbs: BulbCount, ticks: Size, seed: u8) -> Clip {
+  var rng = random.new(seed)
+  drawn(bulbs, ticks, (_, _) => Level.all[rng.below(Level.all.size)].value)
+}
+
+pub fn frames(clip: Clip) -> List<List<Int>> {
+  List.filled_by(clip.ticks, tick => clip.frame(tick).map(value => Int(value)))
 }

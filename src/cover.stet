@@ -1,0 +1,46 @@
+// The effects that have been chosen for a clip. No two share a bulb at the same tick.
+import ./active_effects { Limit }
+import ./effect { Effect }
+
+pub type Cover {
+  pub readonly limit: Limit,
+  pub readonly effects: List<Effect> = [],
+
+  // For each tick, the positions in `effects` of the active ones, in order along the string.
+  pub readonly active: List<List<Size>>,
+}
+  // No tick has more effects than the controller allows.
+  claim every at_tick in @active { at_tick.size <= @limit }
+
+pub fn Cover.new(ticks: Size, limit: Limit) -> Cover {
+  Cover { limit, active: List.filled(ticks, List<Size>()) }
+}
+
+pub fn Cover.is_full(self, tick: Size) -> Bool { @active[tick].size >= @limit }
+
+// Returns whether another effect could have the bulbs first..end at this tick.
+pub fn Cover.has_room(self, tick: Size, first: Int, end: Int) -> Bool {
+  if @is_full(tick) { return false }
+  next = @active[tick].get(@count_left_of(tick, first)) else return true
+  @effects[next].first >= end
+}
+
+// Adds the effect if there's room for it at all of its ticks, and returns whether there was.
+pub fn Cover.add(edit self, effect: Effect) -> Bool {
+  for tick in effect.start..effect.stop {
+    if not @has_room(tick, effect.first, effect.end) { return false }
+  }
+
+  for tick in effect.start..effect.stop {
+    at = @count_left_of(tick, effect.first)
+    @active[tick].insert(at, @effects.size)
+  }
+
+  @effects.push(effect)
+  true
+}
+
+// Counts the active effects that lie wholly to the left of a bulb.
+fn Cover.count_left_of(self, tick: Size, bulb: Int) -> Size {
+  @active[tick].partition_point(id => @effects[id].end <= bulb)
+}
