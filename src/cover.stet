@@ -25,6 +25,13 @@ pub fn Cover.has_room(self, tick: Size, first: Int, end: Int) -> Bool {
   @effects[next].first >= end
 }
 
+// Narrows low..high to the free bulbs around one that's free at this tick.
+pub fn Cover.narrow(self, tick: Size, bulb: Size, edit low: Int, edit high: Int) {
+  at = @count_left_of(tick, bulb)
+  if @active[tick].get(at - 1) is some(left) { low = max(low, @effects[left].end) }
+  if @active[tick].get(at) is some(right) { high = min(high, @effects[right].first) }
+}
+
 // Adds the effect if there's room for it at all of its ticks, and returns whether there was.
 pub fn Cover.add(edit self, effect: Effect) -> Bool {
   for tick in effect.start..effect.stop {
