@@ -78,6 +78,14 @@ pub fn put_start(edit out: List<u8>, effect: Effect) {
   leb128.put(edit out, u64(effect.stop - effect.start - 1))
 }
 
+pub fn start_size(effect: Effect) -> Size {
+  require effect.first < effect.end, effect.start < effect.stop
+
+  var out = List<u8>()
+  put_start(edit out, effect)
+  out.size
+}
+
 fn put_opcode(edit out: List<u8>, opcode: Opcode, count: Size) {
   leb128.put(edit out, u64(count * opcodes_per_count + Int(opcode)))
 }

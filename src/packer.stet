@@ -5,11 +5,12 @@ import ./cover { Cover }
 import ./instructions { Damaged }
 import ./patches
 import ./player { Controller, Player }
+import ./search
 
 pub fn pack(clip: Clip, max_effects: Limit) -> List<u8> {
   claim plays_back(result, clip, max_effects)
 
-  body = write(clip, Cover.new(clip.ticks, max_effects))
+  body = write(clip, search.choose_cover(clip, max_effects))
   if not plays_back(body, clip, max_effects) {
     panic("the packed clip doesn't play back as the original")
   }

@@ -2,13 +2,38 @@ import ./effect { Effect, Rule }
 import ./plain_player
 import ./samples { FewBulbs, Level }
 
-test "any clip plays back as it was" (bulbs: FewBulbs, levels: List<Level>) {
+test "any show plays back as it was, within any limit" (
+  seed: u8,
+  sketches: List<Sketch>,
+  sparkles: List<(u8, u8, Level)>,
+  limit: Small,
+) {
+  start = samples.flicker(40, 1, seed)
+  var clip = Clip.new(40), frame = copy start.frame(0)
+  for tick in 0..24 {
+    previous = copy frame
+    for sketch in sketches {
+      effect = sketch.effect(40, 24, scale: 3) else continue
+      if not (effect.start <= tick < effect.stop) { continue }
+      for bulb in effect.first..effect.end {
+        effect.rule.draw(bulb, previous, frame[..bulb], edit frame[bulb..bulb + 1])
+      }
+    }
+
+    for (at, bulb, level) in sparkles {
+      if at % 24 == tick { frame[bulb % 40] = level.value }
+    }
+
+    clip.push(frame)
+  }
+
+  playback = plain_player.play(40, pack(clip, limit))
+  expect playback.frames == samples.frames(clip) and playback.most_active <= limit
+}
+
+test "so does a small or empty one" (bulbs: FewBulbs, levels: List<Level>, limit: Small) {
   clip = samples.of_levels(bulbs, levels)
-  body = pack(clip, 0)
-  var played = List<u8>()
-  var player = Player.new(Controller { bulbs, max_effects: 0 }, clip.ticks, body)
-  while player.advance() { played.extend(player.frame) }
-  expect played == levels[..clip.ticks * bulbs].map(level => level.value)
+  expect plain_player.play(bulbs, pack(clip, limit)).frames == samples.frames(clip)
 }
 
 test "holding steady is free" {
@@ -26,19 +51,19 @@ type Small = Int where 0 <= it <= 7
 type Kind = fade | shift | repeat | mirror
 data Sketch { kind: Kind, parameter: Small, first: Small, bulbs: Small, start: Small, ticks: Small }
 
-// Moves and cuts the effect to fit the clip, where it can.
-fn Sketch.effect(self, clip: Clip) -> Effect? {
+// Moves and cuts the effect to fit a clip, where it can.
+fn Sketch.effect(self, bulbs: Size, ticks: Size, scale: Size) -> Effect? {
   rule: Rule = match @kind {
     :fade => :fade([-255, -254, -2, -1, 0, 1, 253, 255][@parameter])
     :shift => :shift(@parameter - 3)
     :repeat => :repeat(@parameter + 1)
-    :mirror => :mirror(@parameter + @first)
+    :mirror => :mirror(@parameter + @first * scale)
   }
 
-  first = max(@first, rule.lowest())
-  end = min(first + @bulbs + 1, rule.highest(clip.bulbs))
+  first = max(@first * scale, rule.lowest())
+  end = min(first + (@bulbs + 1) * scale, rule.highest(bulbs))
   if first >= end { return none }
-  Effect { rule, first, end, start: @start, stop: min(@start + @ticks + 1, clip.ticks) }
+  Effect { rule, first, end, start: @start, stop: min(@start + (@ticks + 1) * scale, ticks) }
 }
 
 test "any cover plays back right, in the player and in a plain one" (
@@ -49,7 +74,7 @@ test "any cover plays back right, in the player and in a plain one" (
   clip = samples.flicker(12, 10, seed)
   var cover = Cover.new(clip.ticks, limit)
   for sketch in sketches {
-    if sketch.effect(clip) is some(effect) { _ = cover.add(effect) }
+    if sketch.effect(12, 10, scale: 1) is some(effect) { _ = cover.add(effect) }
   }
 
   body = write(clip, cover)

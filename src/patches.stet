@@ -1,4 +1,5 @@
 // Chooses the plain values that turn the frame that the player would show into the right one.
+import ./effect { max_bulbs }
 import ./instructions
 
 // A fill takes three bytes, so it's the cheaper patch from this many bulbs on.
@@ -55,6 +56,34 @@ fn values_size(actual: [u8], predicted: [u8]) -> Size {
     } else {
       size = bulb + 1
     }
+  }
+
+  size
+}
+
+// Estimates how many bytes `put` would write, much faster than it could. A wrong bulb takes a byte
+// unless it's deep in a fill, and two more if it starts a patch. `follows_patch` says that the
+// first bulb wouldn't start one.
+pub simd fn estimate_size(actual: [u8], predicted: [u8], follows_patch: Bool) -> Int {
+  require actual.size == predicted.size, actual.size <= max_bulbs
+
+  var size = u32(0), was_wrong = follows_patch
+  for bulb in 0..min(3, actual.size) {
+    is_wrong = actual[bulb] != predicted[bulb]
+    if is_wrong {
+      size += if was_wrong { 1 } else { 3 }
+    }
+
+    was_wrong = is_wrong
+  }
+
+  for bulb in 3..actual.size {
+    value = actual[bulb]
+    is_filled =
+      (value == actual[bulb - 1]) & (value == actual[bulb - 2]) & (value == actual[bulb - 3])
+    value_size: u8 = if is_filled { 0 } else { 1 }
+    head_size: u8 = if actual[bulb - 1] == predicted[bulb - 1] { 2 } else { 0 }
+    size += u32(if value != predicted[bulb] { value_size + head_size } else { 0 })
   }
 
   size

@@ -1,0 +1,65 @@
+// Guesses which rules might explain a changed bulb, by a quick look at the cells near it.
+import ./clip { Clip }
+import ./effect { Rule }
+
+// A rule has to explain this many changes to be worth growing.
+const min_evidence = 6
+
+// Evidence is only gathered this many bulbs or ticks ahead.
+const horizon = 32
+
+pub type Kind = fade
+
+pub type Proposer { clip: read Clip }
+
+pub fn Proposer.new(clip: read Clip) -> Proposer { Proposer { clip } }
+
+// Returns the likeliest rule of a kind for a bulb that changed at this tick, if any is likely.
+pub fn Proposer.propose(edit self, kind: Kind, tick: Size, bulb: Size) -> Rule? {
+  var best = Best { tick, bulb }
+  match kind {
+    :fade => {
+      step = Int(@clip.frame(tick)[bulb]) - @clip.frame_before(tick)[bulb]
+      best.consider(:fade(step), @clip)
+    }
+  }
+
+  best.rule
+}
+
+// The rule with the most evidence so far at one cell. The first wins a tie.
+type Best { tick: Size, bulb: Size, rule: Rule? = none, evidence: Int = min_evidence - 1 }
+
+// The evidence is the changes that the rule explains, along the string and through time.
+fn Best.consider(edit self, rule: Rule, clip: Clip) {
+  if not explains(rule, clip, @tick, @bulb) { return }
+
+  drift = if rule is :shift(by) { by } else { 0 }
+  evidence = 1 + @follow(rule, clip, ticks: 0, bulbs: 1) + @follow(rule, clip, 1, drift)
+  if evidence > @evidence { (@rule, @evidence) = (rule, evidence) }
+}
+
+// Counts the changes that the rule explains in one direction from the cell, up to its first miss.
+fn Best.follow(self, rule: Rule, clip: Clip, ticks: Int, bulbs: Int) -> Int {
+  var changes = 0
+  for steps in 1..horizon {
+    (tick, bulb) = (@tick + steps * ticks, @bulb + steps * bulbs)
+    if tick >= clip.ticks or not explains(rule, clip, tick, bulb) { break }
+    changes += Int(clip.frame(tick)[bulb] != clip.frame_before(tick)[bulb])
+  }
+
+  changes
+}
+
+inline fn explains(rule: Rule, clip: Clip, tick: Int, bulb: Int) -> Bool {
+  if not (rule.lowest() <= bulb < rule.highest(clip.bulbs)) { return false }
+
+  frame = clip.frame(tick)
+  previous = clip.frame_before(tick)
+  match rule {
+    :fade(step) => frame[bulb] == (previous[bulb] + step).clamp(0, 255)
+    :shift(by) => frame[bulb] == previous[bulb - by]
+    :repeat(distance) => frame[bulb] == frame[bulb - distance]
+    :mirror(axis) => frame[bulb] == frame[axis - bulb]
+  }
+}

@@ -1,0 +1,115 @@
+// Picks a cheap cover for a clip. Nothing here can make the playback wrong, only the file larger.
+//
+// A round grows candidates from the changes that no effect covers, and takes them in order of the
+// bytes that they save. So when the limit is tight, it's the least useful ones that are left out.
+import ./active_effects { Limit }
+import ./clip { Clip }
+import ./cover { Cover }
+import ./effect { Effect }
+import ./growth { Grower, Seed }
+import ./instructions
+import ./marks { Marks }
+import ./patches
+import ./proposals { Kind, Proposer }
+
+// Later rounds only pick up scraps of the candidates that lost.
+const max_rounds = 4
+
+// Where seed after seed comes to nothing, as in noise, the scan takes strides of up to this many
+// bulbs. An effect that it steps over is found at another of its ticks.
+const max_stride = 64
+
+data Candidate { seed: Seed, effect: Effect, saved_bytes: Int }
+
+fn saves_more(a: Candidate, b: Candidate) -> Bool { a.saved_bytes > b.saved_bytes }
+
+type Search {
+  clip: read Clip,
+  cover: Cover,
+  marks: Marks,
+  proposer: Proposer,
+  grower: Grower,
+  candidates: Heap<Candidate> = Heap(),
+  predicted: List<u8>,
+}
+
+pub fn choose_cover(clip: Clip, limit: Limit) -> Cover {
+  var search = Search {
+    clip,
+    cover: Cover.new(clip.ticks, limit),
+    marks: Marks.new(clip),
+    proposer: Proposer.new(clip),
+    grower: Grower.new(clip),
+    predicted: List.filled(clip.bulbs, u8(0)),
+  }
+
+  for _ in 0..max_rounds {
+    for tick in 0..clip.ticks { search.scan(tick) }
+    if search.candidates.is_empty() { break }
+    search.take_candidates()
+    search.marks.start_next_round()
+  }
+
+  search.cover
+}
+
+fn Search.scan(edit self, tick: Size) {
+  if @cover.is_full(tick) { return }
+
+  var from = 0, failures = 0
+  while @marks.next_open(tick, from) is some(bulb) {
+    failures = if @try_rules(tick, bulb) { 0 } else { failures + 1 }
+
+    // The stride depends on the tick, so that the same bulbs aren't always the ones stepped over.
+    from = bulb + 1 + (tick + bulb) % min(1 + failures / 2, max_stride)
+  }
+}
+
+// Grows a rule of each kind from the cell, and returns whether any became a candidate.
+fn Search.try_rules(edit self, tick: Size, bulb: Size) -> Bool {
+  var has_found = false
+  for kind in Kind.all {
+    if @marks.was_grown(kind, tick, bulb) { continue }
+    rule = @proposer.propose(kind, tick, bulb) else continue
+    candidate = @grow(Seed { rule, tick, bulb }) else continue
+    @marks.set_grown(kind, candidate.effect, is_candidate: candidate.saved_bytes > 0)
+    if candidate.saved_bytes > 0 {
+      @candidates.push(candidate, saves_more)
+      has_found = true
+    }
+  }
+
+  has_found
+}
+
+// A candidate that a better one has taken the room of is grown again in what's left.
+fn Search.take_candidates(edit self) {
+  while @candidates.pop(saves_more) is some(best) {
+    if @cover.add(best.effect) {
+      @marks.set_chosen(best.effect)
+    } else if @grow(best.seed) is some(smaller) and smaller.saved_bytes > 0 {
+      @candidates.push(smaller, saves_more)
+    }
+  }
+}
+
+fn Search.grow(edit self, seed: Seed) -> Candidate? {
+  effect = try @grower.grow(seed, @cover)
+  Candidate { seed, effect, saved_bytes: @saved_bytes(effect) }
+}
+
+// Estimates how much shorter the body would be with the effect than with patches alone.
+fn Search.saved_bytes(edit self, effect: Effect) -> Int {
+  Effect { first, end, .. } = effect
+  var saved = -instructions.start_size(effect)
+  for tick in effect.start..effect.stop {
+    frame = @clip.frame(tick)
+    previous = @clip.frame_before(tick)
+    follows_patch = first > 0 and frame[first - 1] != previous[first - 1]
+    @clip.predict(effect, tick, first, edit @predicted[first..end])
+    saved += patches.estimate_size(frame[first..end], previous[first..end], follows_patch)
+    saved -= patches.estimate_size(frame[first..end], @predicted[first..end], follows_patch)
+  }
+
+  saved
+}

@@ -1,0 +1,29 @@
+import ./samples
+
+// A level from 0 to 99 with no pattern to it.
+fn texture(n: Int) -> Int {
+  Int((u64.wrap(n) *% u64.wrap(n + 7) *% 0x9e3779b97f4a7c15) >> 40) % 100
+}
+
+test "a fade that runs into black is one effect" {
+  clip = samples.drawn(40, 30, (tick, bulb) => max(100 + texture(bulb) - 9 * tick, 0))
+  expect choose_cover(clip, 8).effects
+    == [Effect { rule: :fade(-9), first: 0, end: 40, start: 1, stop: 23 }]
+}
+
+test "steady bulbs and noise get no effects" {
+  expect choose_cover(samples.drawn(50, 20, (_, bulb) => texture(bulb)), 8).effects == []
+  noise = samples.drawn(50, 20, (tick, bulb) => texture(tick * 50 + bulb))
+  expect choose_cover(noise, 8).effects == []
+}
+
+test "a tight limit keeps the effects that save the most" {
+  // Three houses, of 10, 40 and 20 bulbs, fade at different rates.
+  clip = samples.drawn(70, 20, (tick, bulb) => {
+    texture(bulb) + tick * (if bulb < 10 { 1 } else if bulb < 50 { 2 } else { 3 })
+  })
+
+  limit = each(0..=4)
+  ranges = choose_cover(clip, limit).effects.map(effect => (Int(effect.first), Int(effect.end)))
+  expect ranges == [(10, 50), (50, 70), (0, 10)].first_items(limit)
+}
