@@ -8,7 +8,10 @@ const min_evidence = 6
 // Evidence is only gathered this many bulbs or ticks ahead.
 const horizon = 32
 
-pub type Kind = fade
+// The fastest shift that's looked for, in bulbs at a step. The format allows any.
+const max_speed = 64
+
+pub type Kind = fade | shift
 
 pub type Proposer { clip: read Clip }
 
@@ -22,9 +25,21 @@ pub fn Proposer.propose(edit self, kind: Kind, tick: Size, bulb: Size) -> Rule? 
       step = Int(@clip.frame(tick)[bulb]) - @clip.frame_before(tick)[bulb]
       best.consider(:fade(step), @clip)
     }
+    :shift => consider_shifts(edit best, @clip)
   }
 
   best.rule
+}
+
+// Slower shifts come first, so they win the ties that a repeating pattern makes.
+fn consider_shifts(edit best: Best, clip: Clip) {
+  bulb = best.bulb
+  value = clip.frame(best.tick)[bulb]
+  previous = clip.frame_before(best.tick)
+  for speed in 1..=max_speed {
+    if previous.get(bulb - speed) == value { best.consider(:shift(speed), clip) }
+    if previous.get(bulb + speed) == value { best.consider(:shift(-speed), clip) }
+  }
 }
 
 // The rule with the most evidence so far at one cell. The first wins a tie.

@@ -27,3 +27,15 @@ test "a tight limit keeps the effects that save the most" {
   ranges = choose_cover(clip, limit).effects.map(effect => (Int(effect.first), Int(effect.end)))
   expect ranges == [(10, 50), (50, 70), (0, 10)].first_items(limit)
 }
+
+test "a pattern that slides along a house is one effect, at any speed in either direction" {
+  speed = each(-64, -3, -1, 1, 2, 64)
+  clip = samples.drawn(300, 20, (tick, bulb) => {
+    if 10 <= bulb < 290 { 1 + texture(5000 + bulb - speed * tick) } else { 0 }
+  })
+
+  // The bulbs where the pattern enters have no source.
+  (first, end) = (10 + max(speed, 0), 290 + min(speed, 0))
+  expect choose_cover(clip, 8).effects
+    == [Effect { rule: :shift(speed), first, end, start: 1, stop: 20 }]
+}
