@@ -1,6 +1,7 @@
 // Guesses which rules might explain a changed bulb, by a quick look at the cells near it.
 import ./clip { Clip }
 import ./effect { Rule }
+import ./lookalikes { Lookalikes }
 
 // A rule has to explain this many changes to be worth growing.
 const min_evidence = 6
@@ -11,21 +12,30 @@ const horizon = 32
 // The fastest shift that's looked for, in bulbs at a step. The format allows any.
 const max_speed = 64
 
-pub type Kind = fade | shift
+pub type Kind = fade | shift | repeat | mirror
 
-pub type Proposer { clip: read Clip }
+pub type Proposer {
+  clip: read Clip,
+  lookalikes: Lookalikes,
+  tick: Size = 0,  // The one whose frame is in `lookalikes`.
+}
 
-pub fn Proposer.new(clip: read Clip) -> Proposer { Proposer { clip } }
+pub fn Proposer.new(clip: read Clip) -> Proposer {
+  Proposer { clip, lookalikes: Lookalikes.new(clip.bulbs) }
+}
 
 // Returns the likeliest rule of a kind for a bulb that changed at this tick, if any is likely.
 pub fn Proposer.propose(edit self, kind: Kind, tick: Size, bulb: Size) -> Rule? {
+  if replace(edit @tick, tick) != tick { @lookalikes.clear() }
+
+  frame = @clip.frame(tick)
   var best = Best { tick, bulb }
   match kind {
-    :fade => {
-      step = Int(@clip.frame(tick)[bulb]) - @clip.frame_before(tick)[bulb]
-      best.consider(:fade(step), @clip)
-    }
+    :fade => best.consider(:fade(Int(frame[bulb]) - @clip.frame_before(tick)[bulb]), @clip)
     :shift => consider_shifts(edit best, @clip)
+    :repeat => @lookalikes.each_forward(frame, bulb, at => best.consider(:repeat(bulb - at), @clip))
+    :mirror =>
+      @lookalikes.each_backward(frame, bulb, at => best.consider(:mirror(bulb + at), @clip))
   }
 
   best.rule

@@ -1,14 +1,19 @@
+import random
 import ./samples
 
 // A level from 0 to 99 with no pattern to it.
 fn texture(n: Int) -> Int {
-  Int((u64.wrap(n) *% u64.wrap(n + 7) *% 0x9e3779b97f4a7c15) >> 40) % 100
+  var rng = random.new(n)
+  rng.below(100)
 }
 
 test "a fade that runs into black is one effect" {
   clip = samples.drawn(40, 30, (tick, bulb) => max(100 + texture(bulb) - 9 * tick, 0))
+
+  // The brightest bulb needs 23 steps.
+  expect clip.frame(0).max() == 199
   expect choose_cover(clip, 8).effects
-    == [Effect { rule: :fade(-9), first: 0, end: 40, start: 1, stop: 23 }]
+    == [Effect { rule: :fade(-9), first: 0, end: 40, start: 1, stop: 24 }]
 }
 
 test "steady bulbs and noise get no effects" {
@@ -38,4 +43,25 @@ test "a pattern that slides along a house is one effect, at any speed in either 
   (first, end) = (10 + max(speed, 0), 290 + min(speed, 0))
   expect choose_cover(clip, 8).effects
     == [Effect { rule: :shift(speed), first, end, start: 1, stop: 20 }]
+}
+
+test "a house that mirrors or repeats another is one effect, whatever they show" {
+  clip = samples.drawn(200, 20, (tick, bulb) => {
+    source = if 150 <= bulb < 180 { 189 - bulb } else if 70 <= bulb < 90 { bulb - 30 } else { bulb }
+    1 + texture(tick * 200 + source)
+  })
+
+  expect choose_cover(clip, 8).effects == [
+    Effect { rule: :mirror(189), first: 150, end: 180, start: 0, stop: 20 },
+    Effect { rule: :repeat(30), first: 70, end: 90, start: 0, stop: 20 },
+  ]
+}
+
+test "one mirror beats the several fades that it follows" {
+  clip = samples.drawn(60, 40, (tick, bulb) => {
+    texture(min(bulb, 59 - bulb)) + 5 * (tick % 20 - 10).abs()
+  })
+
+  expect choose_cover(clip, 8).effects.filter(effect => effect.end > 30)
+    == [Effect { rule: :mirror(59), first: 30, end: 60, start: 0, stop: 40 }]
 }
