@@ -25,5 +25,9 @@ pub inline fn Clip.frame_before(self, tick: Int) -> [u8] {
 // Writes what the effect would show for the bulbs from `first` on, in a player that has had every
 // earlier bulb right.
 pub inline fn Clip.predict(self, effect: Effect, tick: Size, first: Size, edit out: [u8]) {
-  effect.rule.draw(first, @frame_before(tick), @frame(tick), edit out)
+  if effect.steps_at(tick) {
+    effect.rule.draw(first, @frame_before(tick), @frame(tick), edit out)
+  } else {
+    out.copy_from(@frame_before(tick)[first..first + out.size])
+  }
 }

@@ -8,6 +8,7 @@ pub type BulbCount = Int where 1 <= it <= max_bulbs
 pub type Bulb = Int where 0 <= it <= max_bulbs  // A bulb's place, or the end of a range.
 pub type Step = Int where -255 <= it <= 255
 pub type Offset = Int where -max_bulbs <= it <= max_bulbs
+pub type Period = Int where 1 <= it <= 255
 pub type Axis = Int where 0 <= it <= 2 * max_bulbs
 
 // A fade or a shift reads the last frame. A repeat or a mirror reads the one that's being drawn, so
@@ -73,8 +74,11 @@ pub simd fn Rule.draw(self, first: Size, previous: [u8], finished: [u8], edit ou
   }
 }
 
-// A rule that applies to the bulbs first..end during the ticks start..stop.
-pub data Effect { rule: Rule, first: Bulb, end: Bulb, start: Size, stop: Size }
+// A rule that applies to the bulbs first..end during the ticks start..stop. It takes a step at the
+// first of those and then once in every period, and holds its bulbs steady in between.
+pub data Effect { rule: Rule, first: Bulb, end: Bulb, start: Size, stop: Size, period: Period = 1 }
+
+pub fn Effect.steps_at(self, tick: Size) -> Bool { @period == 1 or (tick - @start) % @period == 0 }
 
 // Returns whether it has some bulbs, and stays on a string of this length.
 pub fn Effect.fits(self, bulbs: Size) -> Bool {

@@ -2,9 +2,11 @@
 //
 // Each cell of the rectangle has a score, and each side moves out for as long as that raises the
 // total. A stray miss, such as a sparkle, is crossed and left for a patch. A band of them isn't.
+// Only a tick with a step can score above 0, so a slow effect's start stays in time with its steps.
 import ./clip { Clip }
 import ./cover { Cover }
-import ./effect { Effect, Rule }
+import ./effect { Effect }
+import ./proposals { Seed }
 
 // A miss costs far more than its patch would, because it may be another effect's bulb.
 const miss_score = -8
@@ -12,14 +14,11 @@ const miss_score = -8
 // A side stops when its total is this far below its best,
 const max_drop = 24
 
-// or when it hasn't gained anything for this many bulbs or ticks.
+// or when it hasn't gained anything for this many bulbs, or this many ticks and a period.
 const patience = 32
 
 // A column's score then fits in an i32, as a row's does. Anything longer takes several effects.
 const max_ticks = 1 << 24
-
-// A cell where a rule explains a change.
-pub data Seed { rule: Rule, tick: Size, bulb: Size }
 
 pub type Grower { clip: read Clip, predicted: List<u8>, columns: List<i32> }
 
@@ -30,9 +29,9 @@ pub fn Grower.new(clip: read Clip) -> Grower {
 // Returns an effect that the cover has room for, or none if the seed's cell has been taken or the
 // rule explains nothing there.
 pub fn Grower.grow(edit self, seed: Seed, cover: Cover) -> Effect? {
-  Seed { rule, tick, bulb } = seed
+  Seed { rule, tick, bulb, period } = seed
   if not cover.has_room(tick, bulb, bulb + 1) { return none }
-  var effect = Effect { rule, first: bulb, end: bulb + 1, start: tick, stop: tick + 1 }
+  var effect = Effect { rule, first: bulb, end: bulb + 1, start: tick, stop: tick + 1, period }
   @spread(edit effect, cover)
 
   // Columns that looked right while the effect was short may have gone wrong since.
@@ -63,7 +62,7 @@ fn Grower.widen(edit self, edit effect: Effect, cover: Cover) {
   for tick in effect.start..effect.stop { cover.narrow(tick, effect.first, edit low, edit high) }
 
   // Columns are scored in blocks, which double in size as a walk goes on.
-  var left = Walk {}, right = Walk {}
+  var left = Walk { patience }, right = copy left
   while left.is_going and effect.first - left.steps > low {
     end = effect.first - left.steps
     @score_columns(effect, max(end - patience - left.steps, low), end)
@@ -86,7 +85,7 @@ fn Grower.widen(edit self, edit effect: Effect, cover: Cover) {
 
 // Returns whether the effect got any longer.
 fn Grower.lengthen(edit self, edit effect: Effect, cover: Cover) -> Bool {
-  var later = Walk {}, earlier = Walk {}
+  var later = Walk { patience: patience + effect.period }, earlier = copy later
   for tick in effect.stop..min(effect.start + max_ticks, @clip.ticks) {
     if not cover.has_room(tick, effect.first, effect.end) { break }
     if not later.step(@score_row(effect, tick)) { break }
@@ -104,6 +103,7 @@ fn Grower.lengthen(edit self, edit effect: Effect, cover: Cover) -> Bool {
 
 // One side's progress outward, a row or a column at a time.
 type Walk {
+  patience: Size,
   steps: Size = 0,
   total: Int = 0,
   best_steps: Size = 0,
@@ -116,7 +116,7 @@ fn Walk.step(edit self, score: i32) -> Bool {
   @steps += 1
   @total += score
   if @total > @best { (@best_steps, @best) = (@steps, @total) }
-  @is_going = @total >= @best - max_drop and @steps - @best_steps < patience
+  @is_going = @total >= @best - max_drop and @steps - @best_steps < @patience
   @is_going
 }
 

@@ -6,10 +6,10 @@
 //   0 end     the quiet ticks after this  nothing
 //   1 values  bulbs - 1                   gap, and a byte for each bulb
 //   2 fill    bulbs - 1                   gap, and one byte for all of them
-//   3 fade    bulbs - 1                   step (zigzag), first bulb, ticks - 1
-//   4 shift   bulbs - 1                   by (zigzag), first bulb, ticks - 1
-//   5 repeat  bulbs - 1                   distance, first bulb, ticks - 1
-//   6 mirror  bulbs - 1                   axis, first bulb, ticks - 1
+//   3 fade    bulbs - 1                   step (zigzag), first bulb, ticks - 1, period (a byte)
+//   4 shift   bulbs - 1                   by (zigzag), first bulb, ticks - 1, period (a byte)
+//   5 repeat  bulbs - 1                   distance, first bulb, ticks - 1, period (a byte)
+//   6 mirror  bulbs - 1                   axis, first bulb, ticks - 1, period (a byte)
 //
 // A tick has the effects that start in it, then its patches (values and fills) from left to right,
 // and then an end. A patch's gap is the number of bulbs between it and the tick's previous patch,
@@ -20,7 +20,7 @@ must not panic
 
 import cursor { Cursor }
 import leb128
-import ./effect { Axis, Bulb, BulbCount, Effect, Offset, Rule, Step }
+import ./effect { Axis, Bulb, BulbCount, Effect, Offset, Period, Rule, Step }
 
 // The bytes aren't a show that the packer could have written.
 pub data Damaged {}
@@ -76,6 +76,7 @@ pub fn put_start(edit out: List<u8>, effect: Effect) {
 
   leb128.put(edit out, u64(effect.first))
   leb128.put(edit out, u64(effect.stop - effect.start - 1))
+  out.push(u8(effect.period))
 }
 
 pub fn start_size(effect: Effect) -> Size {
@@ -116,5 +117,6 @@ fn read_fields(edit input: Cursor, tick: Size) -> Instruction {
   first = Bulb.of(input.varint_size()) else fail Damaged {}
   end = Bulb.of(first + count + 1) else fail Damaged {}
   stop = Size.of(tick + input.varint_size() + 1) else fail Damaged {}
-  :start(Effect { rule, first, end, start: tick, stop })
+  period = Period.of(input.u8()) else fail Damaged {}
+  :start(Effect { rule, first, end, start: tick, stop, period })
 }

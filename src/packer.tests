@@ -14,7 +14,7 @@ test "any show plays back as it was, within any limit" (
     previous = copy frame
     for sketch in sketches {
       effect = sketch.effect(40, 24, scale: 3) else continue
-      if not (effect.start <= tick < effect.stop) { continue }
+      if not (effect.start <= tick < effect.stop and effect.steps_at(tick)) { continue }
       for bulb in effect.first..effect.end {
         effect.rule.draw(bulb, previous, frame[..bulb], edit frame[bulb..bulb + 1])
       }
@@ -48,8 +48,18 @@ test "the check notices a wrong bulb and a missing tick" {
 }
 
 type Small = Int where 0 <= it <= 7
+type ShortPeriod = Int where 1 <= it <= 3
 type Kind = fade | shift | repeat | mirror
-data Sketch { kind: Kind, parameter: Small, first: Small, bulbs: Small, start: Small, ticks: Small }
+
+data Sketch {
+  kind: Kind,
+  parameter: Small,
+  first: Small,
+  bulbs: Small,
+  start: Small,
+  ticks: Small,
+  period: ShortPeriod,
+}
 
 // Moves and cuts the effect to fit a clip, where it can.
 fn Sketch.effect(self, bulbs: Size, ticks: Size, scale: Size) -> Effect? {
@@ -63,7 +73,8 @@ fn Sketch.effect(self, bulbs: Size, ticks: Size, scale: Size) -> Effect? {
   first = max(@first * scale, rule.lowest())
   end = min(first + (@bulbs + 1) * scale, rule.highest(bulbs))
   if first >= end { return none }
-  Effect { rule, first, end, start: @start, stop: min(@start + (@ticks + 1) * scale, ticks) }
+  stop = min(@start + (@ticks + 1) * scale, ticks)
+  Effect { rule, first, end, start: @start, stop, period: @period }
 }
 
 test "any cover plays back right, in the player and in a plain one" (

@@ -4,7 +4,15 @@ import cursor
 
 pub data Playback { frames: List<List<Int>>, most_active: Int }
 
-data PlainEffect { opcode: Int, parameter: Int, first: Int, bulbs: Int, start: Int, ticks: Int }
+data PlainEffect {
+  opcode: Int,
+  parameter: Int,
+  first: Int,
+  bulbs: Int,
+  start: Int,
+  ticks: Int,
+  period: Int,
+}
 
 pub fn play(bulbs: Size, body: [u8]) -> Playback {
   var input = cursor.new(body), effects = List<PlainEffect>(), quiet_ticks = 0
@@ -21,9 +29,10 @@ pub fn play(bulbs: Size, body: [u8]) -> Playback {
 
     effects.retain(effect => tick < effect.start + effect.ticks)
     playback.most_active = max(playback.most_active, effects.size)
+    stepping = effects.filter(effect => (tick - effect.start) % effect.period == 0)
     var frame = List<Int>()
     for bulb in 0..bulbs {
-      frame.push(patched.get(bulb) else unpatched(effects, bulb, previous, frame))
+      frame.push(patched.get(bulb) else unpatched(stepping, bulb, previous, frame))
     }
 
     playback.frames.push(frame)
@@ -57,7 +66,16 @@ fn read_tick(
       parameter: Int = if opcode is 5 | 6 { input.varint_size() } else { input.zigzag_varint() }
       first = input.varint_size()
       ticks = input.varint_size() + 1
-      effects.push(PlainEffect { opcode, parameter, first, bulbs: count + 1, start: tick, ticks })
+      period = input.u8()
+      effects.push(PlainEffect {
+        opcode,
+        parameter,
+        first,
+        bulbs: count + 1,
+        start: tick,
+        ticks,
+        period,
+      })
     }
   }
 }

@@ -98,6 +98,7 @@ fn Player.paint(edit self, first: Size, end: Size) {
     from = max(effect.first, done)
     to = min(effect.end, end)
     if from >= to { break }
+    if not effect.steps_at(@played) { continue }
     @frame[done..from].copy_from(@previous[done..from])
     apply(effect.rule, from, to, @previous, edit @frame)
     done = to

@@ -25,11 +25,11 @@ test "instructions for too few or too many ticks are refused" {
 
 test "effects, worked by hand" {
   body = concat([
-    [2 * 8 + 6, 5, 3, 3],        // Bulbs 3 to 5 mirror bulbs 0 to 2 for four ticks.
-    [2 * 8 + 1, 0, 1, 2, 3, 0],  // Three values.
-    [2 * 8 + 3, 20, 0, 0, 0],    // Bulbs 0 to 2 fade by 10 for one tick.
-    [1 * 8 + 4, 1, 0, 1],        // Bulbs 0 and 1 shift by -1 for two ticks.
-    [1, 1, 99, 2 * 8],           // A patch inside the shift, and two quiet ticks.
+    [2 * 8 + 6, 5, 3, 3, 1],      // Bulbs 3 to 5 mirror bulbs 0 to 2 for four ticks.
+    [2 * 8 + 1, 0, 1, 2, 3, 0],   // Three values.
+    [2 * 8 + 3, 20, 0, 0, 1, 0],  // Bulbs 0 to 2 fade by 10 for one tick.
+    [1 * 8 + 4, 1, 0, 1, 1],      // Bulbs 0 and 1 shift by -1 for two ticks.
+    [1, 1, 99, 2 * 8],            // A patch inside the shift, and two quiet ticks.
   ])
 
   expect frames_of(6, 5, body) == [
@@ -42,12 +42,17 @@ test "effects, worked by hand" {
 }
 
 test "a repeat can read its own bulbs, and the patches among them" {
-  expect frames_of(7, 1, [4 * 8 + 5, 2, 2, 0, 8 + 1, 0, 1, 2, 1, 2, 9, 0])
+  expect frames_of(7, 1, [4 * 8 + 5, 2, 2, 0, 1, 8 + 1, 0, 1, 2, 1, 2, 9, 0])
     == [[1, 2, 1, 2, 9, 2, 9]]
 }
 
+test "an effect with a period holds between its steps" {
+  expect frames_of(1, 6, [0, 3, 2, 0, 4, 2, 4 * 8]) == [[0], [1], [1], [2], [2], [3]]
+  expect frames_of(1, 6, [0, 3, 2, 0, 4, 0, 4 * 8]) fails Damaged {}
+}
+
 // One bulb that brightens by 1 for some ticks.
-fn fading(bulb: u8, ticks: u8) -> List<u8> { [3, 2, bulb, ticks - 1] }
+fn fading(bulb: u8, ticks: u8) -> List<u8> { [3, 2, bulb, ticks - 1, 1] }
 
 const end: List<u8> = [0]
 

@@ -1,18 +1,21 @@
 // Guesses which rules might explain a changed bulb, by a quick look at the cells near it.
 import ./clip { Clip }
-import ./effect { Rule }
+import ./effect { Period, Rule }
 import ./lookalikes { Lookalikes }
 
 // A rule has to explain this many changes to be worth growing.
 const min_evidence = 6
 
-// Evidence is only gathered this many bulbs or ticks ahead.
+// Evidence is only gathered this many bulbs or steps ahead.
 const horizon = 32
 
 // The fastest shift that's looked for, in bulbs at a step. The format allows any.
 const max_speed = 64
 
 pub type Kind = fade | shift | repeat | mirror
+
+// A cell where a rule explains a change.
+pub data Seed { rule: Rule, tick: Size, bulb: Size, period: Period = 1 }
 
 pub type Proposer {
   clip: read Clip,
@@ -25,7 +28,7 @@ pub fn Proposer.new(clip: read Clip) -> Proposer {
 }
 
 // Returns the likeliest rule of a kind for a bulb that changed at this tick, if any is likely.
-pub fn Proposer.propose(edit self, kind: Kind, tick: Size, bulb: Size) -> Rule? {
+pub fn Proposer.propose(edit self, kind: Kind, tick: Size, bulb: Size) -> Seed? {
   if replace(edit @tick, tick) != tick { @lookalikes.clear() }
 
   frame = @clip.frame(tick)
@@ -38,7 +41,7 @@ pub fn Proposer.propose(edit self, kind: Kind, tick: Size, bulb: Size) -> Rule? 
       @lookalikes.each_backward(frame, bulb, at => best.consider(:mirror(bulb + at), @clip))
   }
 
-  best.rule
+  best.seed
 }
 
 // Slower shifts come first, so they win the ties that a repeating pattern makes.
@@ -53,15 +56,30 @@ fn consider_shifts(edit best: Best, clip: Clip) {
 }
 
 // The rule with the most evidence so far at one cell. The first wins a tie.
-type Best { tick: Size, bulb: Size, rule: Rule? = none, evidence: Int = min_evidence - 1 }
+type Best { tick: Size, bulb: Size, seed: Seed? = none, evidence: Int = min_evidence - 1 }
 
 // The evidence is the changes that the rule explains, along the string and through time.
 fn Best.consider(edit self, rule: Rule, clip: Clip) {
   if not explains(rule, clip, @tick, @bulb) { return }
 
   drift = if rule is :shift(by) { by } else { 0 }
-  evidence = 1 + @follow(rule, clip, ticks: 0, bulbs: 1) + @follow(rule, clip, 1, drift)
-  if evidence > @evidence { (@rule, @evidence) = (rule, evidence) }
+  period = if rule is :fade(_) | :shift(_) { guess_period(clip, @tick, @bulb + drift) } else { 1 }
+  evidence = 1 + @follow(rule, clip, ticks: 0, bulbs: 1) + @follow(rule, clip, period, drift)
+  if evidence > @evidence {
+    @seed = Seed { rule, tick: @tick, bulb: @bulb, period }
+    @evidence = evidence
+  }
+}
+
+// Returns how many ticks pass before the bulb next changes, or 1 if that's no possible period.
+fn guess_period(clip: Clip, tick: Size, bulb: Int) -> Period {
+  value = clip.frame(tick).get(bulb) else return 1
+  for later in tick + 1..clip.ticks {
+    period = Period.of(later - tick) else break
+    if clip.frame(later)[bulb] != value { return period }
+  }
+
+  1
 }
 
 // Counts the changes that the rule explains in one direction from the cell, up to its first miss.

@@ -6,11 +6,11 @@ import ./active_effects { Limit }
 import ./clip { Clip }
 import ./cover { Cover }
 import ./effect { Effect }
-import ./growth { Grower, Seed }
+import ./growth { Grower }
 import ./instructions
 import ./marks { Marks }
 import ./patches
-import ./proposals { Kind, Proposer }
+import ./proposals { Kind, Proposer, Seed }
 
 // Later rounds only pick up scraps of the candidates that lost.
 const max_rounds = 4
@@ -70,8 +70,8 @@ fn Search.try_rules(edit self, tick: Size, bulb: Size) -> Bool {
   var has_found = false
   for kind in Kind.all {
     if @marks.was_grown(kind, tick, bulb) { continue }
-    rule = @proposer.propose(kind, tick, bulb) else continue
-    candidate = @grow(Seed { rule, tick, bulb }) else continue
+    seed = @proposer.propose(kind, tick, bulb) else continue
+    candidate = @grow(seed) else continue
     @marks.set_grown(kind, candidate.effect, is_candidate: candidate.saved_bytes > 0)
     if candidate.saved_bytes > 0 {
       @candidates.push(candidate, saves_more)

@@ -65,3 +65,17 @@ test "one mirror beats the several fades that it follows" {
   expect choose_cover(clip, 8).effects.filter(effect => effect.end > 30)
     == [Effect { rule: :mirror(59), first: 30, end: 60, start: 0, stop: 40 }]
 }
+
+test "a slow fade and a slow shift are one effect each" {
+  period = each(2, 3, 40)
+  clip = samples.drawn(100, 6 * period, (tick, bulb) => {
+    steps = tick / period
+    if bulb < 50 { texture(bulb) + steps } else { 120 + texture(bulb + steps) }
+  })
+
+  (start, stop) = (period, 5 * period + 1)
+  expect choose_cover(clip, 8).effects.sorted_by(effect => effect.first) == [
+    Effect { rule: :fade(1), first: 0, end: 50, start, stop, period },
+    Effect { rule: :shift(-1), first: 50, end: 99, start, stop, period },
+  ]
+}
