@@ -93,3 +93,11 @@ test "any cover plays back right, in the player and in a plain one" (
   playback = plain_player.play(clip.bulbs, body)
   expect playback.frames == samples.frames(clip) and playback.most_active <= limit
 }
+
+test "a marquee takes a few bytes, however long it runs" {
+  clip = samples.drawn(205, 400, (tick, bulb) => {
+    if bulb >= 2 and (bulb - tick / 2).floor_mod(7) < 2 { 255 } else { 0 }
+  })
+
+  expect pack(clip, 2).size <= 40
+}

@@ -8,6 +8,7 @@ import ./cover { Cover }
 import ./effect { Effect }
 import ./growth { Grower }
 import ./instructions
+import ./laps
 import ./marks { Marks }
 import ./patches
 import ./proposals { Kind, Proposer, Seed }
@@ -19,7 +20,8 @@ const max_rounds = 4
 // bulbs. An effect that it steps over is found at another of its ticks.
 const max_stride = 64
 
-data Candidate { seed: Seed, effect: Effect, saved_bytes: Int }
+// A chase's feed isn't grown, so it has no seed.
+data Candidate { seed: Seed?, effect: Effect, saved_bytes: Int }
 
 fn saves_more(a: Candidate, b: Candidate) -> Bool { a.saved_bytes > b.saved_bytes }
 
@@ -72,11 +74,9 @@ fn Search.try_rules(edit self, tick: Size, bulb: Size) -> Bool {
     if @marks.was_grown(kind, tick, bulb) { continue }
     seed = @proposer.propose(kind, tick, bulb) else continue
     candidate = @grow(seed) else continue
-    @marks.set_grown(kind, candidate.effect, is_candidate: candidate.saved_bytes > 0)
-    if candidate.saved_bytes > 0 {
-      @candidates.push(candidate, saves_more)
-      has_found = true
-    }
+    is_candidate = @offer(candidate)
+    @marks.set_grown(kind, candidate.effect, is_candidate)
+    has_found = has_found or is_candidate
   }
 
   has_found
@@ -87,10 +87,20 @@ fn Search.take_candidates(edit self) {
   while @candidates.pop(saves_more) is some(best) {
     if @cover.add(best.effect) {
       @marks.set_chosen(best.effect)
-    } else if @grow(best.seed) is some(smaller) and smaller.saved_bytes > 0 {
-      @candidates.push(smaller, saves_more)
+      if laps.find_feed(@clip, best.effect) is some(feed) {
+        @offer(Candidate { seed: none, effect: feed, saved_bytes: @saved_bytes(feed) })
+      }
+    } else if best.seed is some(seed) and @grow(seed) is some(smaller) {
+      @offer(smaller)
     }
   }
+}
+
+// Keeps the candidate if it saves anything, and returns whether it does.
+fn Search.offer(edit self, candidate: Candidate) -> ignorable Bool {
+  if candidate.saved_bytes <= 0 { return false }
+  @candidates.push(candidate, saves_more)
+  true
 }
 
 fn Search.grow(edit self, seed: Seed) -> Candidate? {

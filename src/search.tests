@@ -79,3 +79,15 @@ test "a slow fade and a slow shift are one effect each" {
     Effect { rule: :shift(-1), first: 50, end: 99, start, stop, period },
   ]
 }
+
+test "a chase that wraps around is a shift and its feed" {
+  (speed, lap) = (each(-3, -1, 1, 2), 100)
+  clip = samples.drawn(120, 60, (tick, bulb) => {
+    if 10 <= bulb < 110 { 1 + texture((bulb - speed * tick).floor_mod(lap)) } else { 0 }
+  })
+
+  effects = choose_cover(clip, 8).effects
+  expect effects.map(effect => effect.rule) == [:shift(speed), :shift(speed - speed.sign() * lap)]
+  expect effects.sum(effect => (effect.end - effect.first) * (effect.stop - effect.start))
+    == 100 * 59
+}

@@ -1,0 +1,49 @@
+// A shift doesn't explain the bulbs where its pattern enters. In a chase that goes round and round,
+// they follow bulbs further along, so a second, tiny shift can feed them.
+import ./clip { Clip }
+import ./effect { Effect }
+
+// A feed may miss one in this many changes, as when something sparkles over the chase.
+const changes_per_miss = 8
+
+// Returns the effect that feeds a shift from its own bulbs, if there is one.
+pub fn find_feed(clip: Clip, shift: Effect) -> Effect? {
+  :shift(by) = shift.rule else return none
+  (first, end) = if by > 0 { (shift.first - by, shift.first) } else { (shift.end, shift.end - by) }
+
+  var changes = List<(Size, Size)>(), steady = List<(Size, Size)>()
+  for tick in shift.start..shift.stop by shift.period {
+    for bulb in first..end {
+      has_changed = clip.frame(tick)[bulb] != clip.frame_before(tick)[bulb]
+      edit cells = if has_changed { changes } else { steady }
+      cells.push((tick, bulb))
+    }
+  }
+
+  if changes.is_empty() { return none }
+
+  // The changes come first, since they rule out a wrong distance soonest.
+  entering = changes + steady
+  var feed: Effect? = none
+  var fewest_misses = changes.size / changes_per_miss + 1
+  for distance in 1..=shift.end - shift.first {
+    back = -by.sign() * distance
+    misses = count_misses(clip, entering, back, at_most: fewest_misses)
+    if misses < fewest_misses {
+      feed = Effect { ..shift, rule: :shift(back), first, end }
+      fewest_misses = misses
+    }
+  }
+
+  feed
+}
+
+fn count_misses(clip: Clip, cells: [(Size, Size)], by: Int, at_most: Int) -> Int {
+  var misses = 0
+  for (tick, bulb) in cells {
+    if misses == at_most { break }
+    misses += Int(clip.frame(tick)[bulb] != clip.frame_before(tick)[bulb - by])
+  }
+
+  misses
+}
