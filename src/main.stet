@@ -9,11 +9,13 @@ import ./instructions { Damaged }
 import ./player { Controller, Player }
 import ./show_reader { ShowReader }
 import ./show_writer { ShowWriter }
+import ./summary { Summary }
 
 // Packs a light show for controllers with very little memory. A file may be - for a pipe.
 type Command =
   | pack(show: cli.FileOrDash, packed: cli.FileOrDash, Pack)  // pack an exported show
   | play(packed: cli.FileOrDash, show: cli.FileOrDash, Play)  // write out a packed show's frames
+  | info(packed: cli.FileOrDash, Info)  // check a packed show, and describe it
 
 data Pack {
   bulbs: BulbCount,           // how many bulbs each tick has
@@ -24,6 +26,10 @@ data Pack {
 
 data Play {
   from: Size?,  // start at this tick
+}
+
+data Info {
+  effects: Bool,  // list every effect too
 }
 
 type Interval = Int where it >= 1
@@ -79,10 +85,22 @@ fn play(packed: Path?, show: Path?, options: Play) {
   })
 }
 
+fn info(packed: Path?, options: Info) {
+  var reader = ShowReader.new(io.reader_or_stdin(packed)), totals = Summary.new(reader.controller)
+  io.with_stdout(add => {
+    while reader.next_section() is some(section) {
+      totals.add(section, effect => if options.effects { add(summary.describe(effect)) })
+    }
+
+    add(totals.report(reader.position()))
+  })
+}
+
 fn run(command: Command) {
   match command {
     :pack(show, packed, options) => pack(show.path(), packed.path(), options)
     :play(packed, show, options) => play(packed.path(), show.path(), options)
+    :info(packed, options) => info(packed.path(), options)
   }
 }
 

@@ -57,6 +57,38 @@ test "a show with no ticks, and one with several batches of clips" with scenario
   })
 }
 
+test "info lists the effects and the cue points" with scenarios {
+  // Two dark ticks, and then two mirrored houses light up. One fade then does for both.
+  var input = List.filled(2 * 24, u8(0))
+  for tick in 0..6 {
+    house = "lightpacking".bytes.map(value => value + u8(tick / 2))
+    input.extend(house + house.reversed())
+  }
+
+  with_tool(() => {
+    _ = run_command("pack - packed --bulbs 24 --cue 2 --max-effects 5", input: input)
+    size = (read_file_bytes("packed") else panic("nothing was saved")).size
+    totals = """
+      bulbs: 24
+      ticks: 8
+      bytes: {size}, from 192
+      effects: 2
+      most active at once: 1, with a limit of 5
+      cue points: 0 2
+
+      """
+
+    effects = """
+      ticks 2-2: bulbs 12-23 mirror 11-0
+      ticks 4-6: bulbs 0-23 fade by 1 every 2 ticks
+
+      """
+
+    expect run_command("info packed") == CommandResult { stdout: totals }
+    expect run_command("info packed --effects") == CommandResult { stdout: effects + totals }
+  })
+}
+
 test "a file that's cut, extended or changed never lights a wrong bulb" with scenarios {
   with_tool(() => {
     packed = pack_sample("--cue-every 3")

@@ -42,6 +42,9 @@ pub fn ShowReader.seek(edit self, tick: Size) {
   }
 }
 
+// Returns how many bytes have been read.
+pub fn ShowReader.position(self) -> Size { @input.position() }
+
 fn ShowReader.peek_head(edit self) -> container.SectionHead {
   _ = @input.fill(container.max_section_head_size)
   container.read_section_head(@input.buffered())

@@ -1,0 +1,56 @@
+// Describes a packed show, from what the player does with it.
+import ./container { Section }
+import ./effect { Effect }
+import ./player { Controller, Player }
+
+pub type Summary {
+  controller: Controller,
+  ticks: Size = 0,
+  cues: List<Size> = [],
+  effects: Size = 0,
+  most_active: Size = 0,
+}
+
+pub fn Summary.new(controller: Controller) -> Summary { Summary { controller } }
+
+// Plays the section, and visits each effect as it starts, with ticks counted from the show's start.
+pub fn Summary.add<E>(edit self, section: Section, visit: fn(Effect) fails E) {
+  @cues.push(section.first_tick)
+  var player = Player.new(@controller, section.ticks, section.body)
+  while player.advance() {
+    active = player.effects.list()
+    @most_active = max(@most_active, active.size)
+    for effect in active {
+      if effect.start != player.played - 1 { continue }
+      @effects += 1
+      visit(Effect { ..effect, start: @ticks, stop: section.first_tick + effect.stop })
+    }
+
+    @ticks += 1
+  }
+}
+
+pub fn Summary.report(self, packed_size: Size) -> Text {
+  """
+    bulbs: {@controller.bulbs}
+    ticks: {@ticks}
+    bytes: {packed_size}, from {i128(@ticks) * @controller.bulbs}
+    effects: {@effects}
+    most active at once: {@most_active}, with a limit of {@controller.max_effects}
+    cue points:{@cues.map(tick => " {tick}").join("")}
+
+    """
+}
+
+pub fn describe(effect: Effect) -> Text {
+  Effect { first, end, start, stop, period, rule } = effect
+  action = match rule {
+    :fade(step) => "fade by {step}"
+    :shift(by) => "shift by {by}"
+    :repeat(distance) => "repeat {first - distance}-{end - 1 - distance}"
+    :mirror(axis) => "mirror {axis - first}-{axis - (end - 1)}"
+  }
+
+  pace = if period > 1 { " every {period} ticks" } else { "" }
+  "ticks {start}-{stop - 1}: bulbs {first}-{end - 1} {action}{pace}\n"
+}
