@@ -1,0 +1,20 @@
+#!/bin/sh
+# Packs five minutes of a street of 10,000 bulbs (120 MB) with the built program, $PROGRAM.
+set -eu
+
+python3 "$(dirname "$0")/../examples/street.py" 50 12000 > show
+
+# Packs with a limit on effects, and expects the right frames from at most so many bytes.
+check() {
+  "$PROGRAM" pack show packed --bulbs 10000 --max-effects "$1" --cue 7777
+  "$PROGRAM" play packed - | cmp show -
+  "$PROGRAM" play packed - --from 7777 | cmp -i 77770000:0 show -
+  "$PROGRAM" info packed > info
+  cat info
+  [ "$(sed -n 's/^most active at once: \([0-9]*\),.*/\1/p' info)" -le "$1" ]
+  [ "$(wc -c < packed)" -le "$2" ]
+}
+
+check 0 31000000
+check 32 1800000
+check 200 650000
