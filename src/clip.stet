@@ -22,6 +22,10 @@ pub inline fn Clip.frame_before(self, tick: Int) -> [u8] {
   @values[tick * @bulbs..(tick + 1) * @bulbs]
 }
 
+pub inline fn Clip.has_changed(self, tick: Int, bulb: Int) -> Bool {
+  @frame(tick)[bulb] != @frame_before(tick)[bulb]
+}
+
 // Writes what the effect would show for the bulbs from `first` on, in a player that has had every
 // earlier bulb right.
 pub inline fn Clip.predict(self, effect: Effect, tick: Size, first: Size, edit out: [u8]) {

@@ -3,12 +3,13 @@ must not panic
 
 // A player allocates its frames before it has seen any of them, so the format has to bound them.
 pub const max_bulbs = 1 << 24
+pub const max_period = 255
 
 pub type BulbCount = Int where 1 <= it <= max_bulbs
 pub type Bulb = Int where 0 <= it <= max_bulbs  // A bulb's place, or the end of a range.
 pub type Step = Int where -255 <= it <= 255
 pub type Offset = Int where -max_bulbs <= it <= max_bulbs
-pub type Period = Int where 1 <= it <= 255
+pub type Period = Int where 1 <= it <= max_period
 pub type Axis = Int where 0 <= it <= 2 * max_bulbs
 
 // A fade or a shift reads the last frame. A repeat or a mirror reads the one that's being drawn, so

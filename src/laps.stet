@@ -14,8 +14,7 @@ pub fn find_feed(clip: Clip, shift: Effect) -> Effect? {
   var changes = List<(Size, Size)>(), steady = List<(Size, Size)>()
   for tick in shift.start..shift.stop by shift.period {
     for bulb in first..end {
-      has_changed = clip.frame(tick)[bulb] != clip.frame_before(tick)[bulb]
-      edit cells = if has_changed { changes } else { steady }
+      edit cells = if clip.has_changed(tick, bulb) { changes } else { steady }
       cells.push((tick, bulb))
     }
   }

@@ -91,3 +91,9 @@ test "a chase that wraps around is a shift and its feed" {
   expect effects.sum(effect => (effect.end - effect.first) * (effect.stop - effect.start))
     == 100 * 59
 }
+
+test "a slow shift off the start of the string is one effect" {
+  clip = samples.drawn(100, 20, (tick, bulb) => texture(bulb + tick / 2 * 2))
+  expect choose_cover(clip, 8).effects
+    == [Effect { rule: :shift(-2), first: 0, end: 98, start: 2, stop: 19, period: 2 }]
+}
