@@ -61,30 +61,33 @@ fn values_size(actual: [u8], predicted: [u8]) -> Size {
   size
 }
 
-// Estimates how many bytes `put` would write, much faster than it could. A wrong bulb takes a byte
-// unless it's deep in a fill, and two more if it starts a patch. `follows_patch` says that the
-// first bulb wouldn't start one.
-pub simd fn estimate_size(actual: [u8], predicted: [u8], follows_patch: Bool) -> Int {
-  require actual.size == predicted.size, actual.size <= max_bulbs
+// Estimates how many bytes `put` would write, much faster than it could.
+pub simd fn estimate_size(actual: [u8], predicted: [u8]) -> Int {
+  require 0 < actual.size <= max_bulbs, actual.size == predicted.size
 
-  var size = u32(0), was_wrong = follows_patch
-  for bulb in 0..min(3, actual.size) {
-    is_wrong = actual[bulb] != predicted[bulb]
-    if is_wrong {
-      size += if was_wrong { 1 } else { 3 }
-    }
-
-    was_wrong = is_wrong
+  last = actual.size - 1
+  var size: u32 = if actual[0] != predicted[0] { 3 } else { 0 }
+  for bulb in 2..last {
+    is_beside_run = (actual[bulb - 2] == actual[bulb - 1]) | (actual[bulb] == actual[bulb + 1])
+    size += estimate_bulb(actual, predicted, bulb, is_beside_run)
   }
 
-  for bulb in 3..actual.size {
-    value = actual[bulb]
-    is_filled =
-      (value == actual[bulb - 1]) & (value == actual[bulb - 2]) & (value == actual[bulb - 3])
-    value_size: u8 = if is_filled { 0 } else { 1 }
-    head_size: u8 = if actual[bulb - 1] == predicted[bulb - 1] { 2 } else { 0 }
-    size += u32(if value != predicted[bulb] { value_size + head_size } else { 0 })
+  if last >= 1 {
+    size += estimate_bulb(actual, predicted, 1, is_beside_run: false)
+  }
+
+  if last >= 2 {
+    size += estimate_bulb(actual, predicted, last, is_beside_run: false)
   }
 
   size
+}
+
+// A wrong bulb takes three bytes if it starts a patch, as it will at either edge of a fill. It
+// takes one if it continues a patch of values, and none if it continues a fill.
+inline fn estimate_bulb(actual: [u8], predicted: [u8], bulb: Size, is_beside_run: Bool) -> u8 {
+  is_new_value = actual[bulb] != actual[bulb - 1]
+  starts_patch = (actual[bulb - 1] == predicted[bulb - 1]) | (is_new_value & is_beside_run)
+  size: u8 = if starts_patch { 3 } else if is_new_value { 1 } else { 0 }
+  if actual[bulb] != predicted[bulb] { size } else { 0 }
 }

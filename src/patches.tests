@@ -16,8 +16,8 @@ test "equal bulbs are filled, even in the middle of other values" {
   expect patches_over_dark([1, 9, 9, 9, 9, 9, 9, 2]) == [1, 0, 1, 5 * 8 + 2, 0, 9, 1, 0, 2]
 }
 
-test "the estimate counts values and heads, and little for a fill" {
-  expect estimate_size([5, 0, 0, 0, 6, 7], [0; 6], follows_patch: false) == 7
-  expect estimate_size([5, 0, 0, 0, 6, 7], [0; 6], follows_patch: true) == 5
-  expect estimate_size([9; 100], [0; 100], follows_patch: false) == 5
+test "the estimate counts values and heads, and one value for a fill" {
+  expect estimate_size([5, 0, 0, 0, 6, 7], [0; 6]) == 7
+  expect estimate_size([9; 100], [0; 100]) == 3
+  expect estimate_size([9, 9, 9, 9, 1, 9, 9, 9, 9], [0; 9]) == 9
 }

@@ -112,13 +112,16 @@ fn Search.grow(edit self, seed: Seed) -> Candidate? {
 fn Search.saved_bytes(edit self, effect: Effect) -> Int {
   Effect { first, end, .. } = effect
   var saved = -instructions.start_size(effect)
+
+  // The bulb on the left is included, as a patch that starts there would cover these cheaply.
+  left = max(first - 1, 0)
   for tick in effect.start..effect.stop {
-    frame = @clip.frame(tick)
-    previous = @clip.frame_before(tick)
-    follows_patch = first > 0 and frame[first - 1] != previous[first - 1]
+    actual = @clip.frame(tick)[left..end]
+    previous = @clip.frame_before(tick)[left..end]
+    @predicted[left] = previous[0]
     @clip.predict(effect, tick, first, edit @predicted[first..end])
-    saved += patches.estimate_size(frame[first..end], previous[first..end], follows_patch)
-    saved -= patches.estimate_size(frame[first..end], @predicted[first..end], follows_patch)
+    saved += patches.estimate_size(actual, previous)
+    saved -= patches.estimate_size(actual, @predicted[left..end])
   }
 
   saved

@@ -97,3 +97,9 @@ test "a slow shift off the start of the string is one effect" {
   expect choose_cover(clip, 8).effects
     == [Effect { rule: :shift(-2), first: 0, end: 98, start: 2, stop: 19, period: 2 }]
 }
+
+test "a house of one brightness fades, and isn't a repeat of its first bulb" {
+  clip = samples.drawn(100, 200, (tick, _) => 5 * (tick % 40 - 20).abs())
+  effects = choose_cover(clip, 8).effects
+  expect effects.size == 10 and effects.all(effect => effect.rule is :fade(_))
+}
