@@ -25,6 +25,17 @@ pub fn Cover.has_room(self, tick: Size, first: Int, end: Int) -> Bool {
   @effects[next].first >= end
 }
 
+// Returns the first bulb from this one on that's free at this tick.
+pub fn Cover.skip_taken(self, tick: Size, bulb: Size) -> Size {
+  var free = bulb
+  for id in @active[tick][@count_left_of(tick, bulb)..] {
+    if @effects[id].first > free { break }
+    free = @effects[id].end
+  }
+
+  free
+}
+
 // Narrows low..high to the free bulbs around one that's free at this tick.
 pub fn Cover.narrow(self, tick: Size, bulb: Size, edit low: Int, edit high: Int) {
   at = @count_left_of(tick, bulb)

@@ -20,31 +20,70 @@ const patience = 32
 // A column's score then fits in an i32, as a row's does. Anything longer takes several effects.
 const max_ticks = 1 << 24
 
-pub type Grower { clip: read Clip, predicted: List<u8>, columns: List<i32> }
-
-pub fn Grower.new(clip: read Clip) -> Grower {
-  Grower { clip, predicted: List.filled(clip.bulbs, u8(0)), columns: [] }
+pub type Grower {
+  clip: read Clip,
+  bounds: Area,  // Where the effect that's being grown has to stay.
+  predicted: List<u8>,
+  columns: List<i32> = [],
 }
 
-// Returns an effect that the cover has room for, or none if the seed's cell has been taken or the
-// rule explains nothing there.
-pub fn Grower.grow(edit self, seed: Seed, cover: Cover) -> Effect? {
+data Area { first: Int, end: Int, start: Size, stop: Size }
+
+pub fn Grower.new(clip: read Clip) -> Grower {
+  bounds = Area { first: 0, end: 0, start: 0, stop: 0 }
+  Grower { clip, bounds, predicted: List.filled(clip.bulbs, u8(0)) }
+}
+
+// Returns effects that the cover has room for. There are several if the seed spread over houses
+// that turned out to be separate, and none if its cell has been taken.
+pub fn Grower.grow(edit self, seed: Seed, cover: Cover) -> List<Effect> {
+  (first, end) = (seed.rule.lowest(), seed.rule.highest(@clip.bulbs))
+  @bounds = Area { first, end, start: 0, stop: @clip.ticks }
+  @grow_in_bounds(seed, cover)
+}
+
+// Returns some of what's left of an effect that the cover no longer has room for.
+pub fn Grower.regrow(edit self, effect: Effect, cover: Cover) -> List<Effect> {
+  Effect { rule, first, end, start, stop, period } = effect
+  @bounds = Area { first, end, start, stop }
+  for tick in start..stop by period {
+    if cover.is_full(tick) { continue }
+    var bulb = cover.skip_taken(tick, first)
+    while bulb < end {
+      if @clip.has_changed(tick, bulb) {
+        return @grow_in_bounds(Seed { rule, tick, bulb, period }, cover)
+      }
+
+      bulb = cover.skip_taken(tick, bulb + 1)
+    }
+  }
+
+  []
+}
+
+fn Grower.grow_in_bounds(edit self, seed: Seed, cover: Cover) -> List<Effect> {
   Seed { rule, tick, bulb, period } = seed
-  if not cover.has_room(tick, bulb, bulb + 1) { return none }
-  var effect = Effect { rule, first: bulb, end: bulb + 1, start: tick, stop: tick + 1, period }
-  @spread(edit effect, cover)
+  if not cover.has_room(tick, bulb, bulb + 1) { return [] }
+  var whole = Effect { rule, first: bulb, end: bulb + 1, start: tick, stop: tick + 1, period }
+  @spread(edit whole, cover)
 
   // Columns that looked right while the effect was short may have gone wrong since.
-  @score_columns(effect, effect.first, effect.end)
-  (left, right) = try best_piece(@columns)
-  if right - left == effect.end - effect.first { return effect }
-  (effect.first, effect.end) = (effect.first + left, effect.first + right)
+  @score_columns(whole, whole.first, whole.end)
+  ranges = good_ranges(@columns)
+  if ranges == [(0, whole.end - whole.first)] { return [whole] }
 
-  rows = List.filled_by(effect.stop - effect.start, at => @score_row(effect, effect.start + at))
-  (top, bottom) = try best_piece(rows)
-  (effect.start, effect.stop) = (effect.start + top, effect.start + bottom)
-  @spread(edit effect, cover)
-  effect
+  var pieces = List<Effect>()
+  for (left, right) in ranges {
+    strip = Effect { ..whole, first: whole.first + left, end: whole.first + right }
+    rows = List.filled_by(strip.stop - strip.start, at => @score_row(strip, strip.start + at))
+    for (top, bottom) in good_ranges(rows) {
+      var piece = Effect { ..strip, start: strip.start + top, stop: strip.start + bottom }
+      _ = @lengthen(edit piece, cover)
+      pieces.push(piece)
+    }
+  }
+
+  pieces
 }
 
 // The two directions take turns, since a comet only shows more bulbs as it's followed in time.
@@ -58,7 +97,7 @@ fn Grower.spread(edit self, edit effect: Effect, cover: Cover) {
 }
 
 fn Grower.widen(edit self, edit effect: Effect, cover: Cover) {
-  var low = effect.rule.lowest(), high = effect.rule.highest(@clip.bulbs)
+  var low = @bounds.first, high = @bounds.end
   for tick in effect.start..effect.stop { cover.narrow(tick, effect.first, edit low, edit high) }
 
   // Columns are scored in blocks, which double in size as a walk goes on.
@@ -86,13 +125,13 @@ fn Grower.widen(edit self, edit effect: Effect, cover: Cover) {
 // Returns whether the effect got any longer.
 fn Grower.lengthen(edit self, edit effect: Effect, cover: Cover) -> Bool {
   var later = Walk { patience: patience + effect.period }, earlier = copy later
-  for tick in effect.stop..min(effect.start + max_ticks, @clip.ticks) {
+  for tick in effect.stop..min(effect.start + max_ticks, @bounds.stop) {
     if not cover.has_room(tick, effect.first, effect.end) { break }
     if not later.step(@score_row(effect, tick)) { break }
   }
 
   effect.stop += later.best_steps
-  for tick in reverse max(effect.stop - max_ticks, 0)..effect.start {
+  for tick in reverse max(effect.stop - max_ticks, @bounds.start)..effect.start {
     if not cover.has_room(tick, effect.first, effect.end) { break }
     if not earlier.step(@score_row(effect, tick)) { break }
   }
@@ -120,18 +159,21 @@ fn Walk.step(edit self, score: i32) -> Bool {
   @is_going
 }
 
-// Returns the range with the highest total that a walk wouldn't drop out of, if any is positive.
-fn best_piece(scores: [i32]) -> (Size, Size)? {
-  var best: (Size, Size)? = none
-  var best_total = 0, first = 0, total = 0, peak = 0
-  for at, score in scores {
-    total += score
-    peak = max(peak, total)
-    if total > best_total { (best, best_total) = ((first, at + 1), total) }
-    if total <= 0 or total < peak - max_drop { (first, total, peak) = (at + 1, 0, 0) }
+// Returns the ranges that a walk would take, from each positive score that's not in an earlier one.
+fn good_ranges(scores: [i32]) -> List<(Int, Int)> {
+  var ranges = List<(Int, Int)>(), from = 0
+  while scores[from..].find_where(score => score > 0) is some(skipped) {
+    first = from + skipped
+    var walk = Walk { patience }
+    for score in scores[first..] {
+      if not walk.step(score) or walk.total <= 0 { break }
+    }
+
+    from = first + walk.best_steps
+    ranges.push((first, from))
   }
 
-  best
+  ranges
 }
 
 fn Grower.score_row(edit self, effect: Effect, tick: Size) -> i32 {

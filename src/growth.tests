@@ -1,6 +1,6 @@
 import ./samples
 
-fn grown(clip: Clip, seed: Seed, taken: [Effect] = []) -> Effect? {
+fn grown(clip: Clip, seed: Seed, taken: [Effect] = []) -> List<Effect> {
   var cover = Cover.new(clip.ticks, 9), grower = Grower.new(clip)
   for effect in taken { expect cover.add(effect) }
   grower.grow(seed, cover)
@@ -15,7 +15,7 @@ const whole_fade = Effect { rule: :fade(2), first: 10, end: 110, start: 5, stop:
 
 test "a fade is found from any of its cells" {
   seed = Seed { rule: :fade(2), tick: each(5, 12, 24), bulb: each(10, 50, 109) }
-  expect grown(samples.drawn(120, 30, brightening), seed) == whole_fade
+  expect grown(samples.drawn(120, 30, brightening), seed) == [whole_fade]
 }
 
 test "sparkles don't stop it" {
@@ -23,7 +23,7 @@ test "sparkles don't stop it" {
     if bulb == tick * 37 % 120 { 255 } else { brightening(tick, bulb) }
   })
 
-  expect grown(clip, Seed { rule: :fade(2), tick: 12, bulb: 50 }) == whole_fade
+  expect grown(clip, Seed { rule: :fade(2), tick: 12, bulb: 50 }) == [whole_fade]
 }
 
 test "bulbs that drop out early are left for another effect" {
@@ -32,19 +32,28 @@ test "bulbs that drop out early are left for another effect" {
   })
 
   expect grown(clip, Seed { rule: :fade(2), tick: 5, bulb: 10 })
-    == Effect { ..whole_fade, first: 34 }
+    == [Effect { ..whole_fade, end: 30 }, Effect { ..whole_fade, first: 34 }]
 }
 
 test "it stops at an effect that's been chosen" {
   clip = samples.drawn(120, 30, brightening)
   taken = [Effect { ..whole_fade, first: 100 }, Effect { ..whole_fade, end: 100, start: 20 }]
   expect grown(clip, Seed { rule: :fade(2), tick: 5, bulb: 10 }, taken)
-    == Effect { ..whole_fade, end: 100, stop: 20 }
-  expect grown(clip, Seed { rule: :fade(2), tick: 5, bulb: 100 }, taken) is none
+    == [Effect { ..whole_fade, end: 100, stop: 20 }]
+  expect grown(clip, Seed { rule: :fade(2), tick: 5, bulb: 100 }, taken) == []
 }
 
 test "one lit bulb is followed along its whole path" {
   clip = samples.drawn(100, 60, (tick, bulb) => if bulb == tick + 20 { 255 } else { 0 })
   expect grown(clip, Seed { rule: :shift(1), tick: 30, bulb: 50 })
-    == Effect { rule: :shift(1), first: 20, end: 80, start: 1, stop: 60 }
+    == [Effect { rule: :shift(1), first: 20, end: 80, start: 1, stop: 60 }]
+}
+
+test "an effect that lost some of its room is grown again inside its old bounds" {
+  clip = samples.drawn(120, 30, brightening)
+  var cover = Cover.new(clip.ticks, 9), grower = Grower.new(clip)
+  expect cover.add(Effect { ..whole_fade, end: 40 })
+  expect grower.regrow(Effect { ..whole_fade, end: 90, stop: 20 }, cover)
+    == [Effect { ..whole_fade, first: 40, end: 90, stop: 20 }]
+  expect grower.regrow(Effect { ..whole_fade, end: 30 }, cover) == []
 }

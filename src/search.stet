@@ -11,7 +11,7 @@ import ./instructions
 import ./laps
 import ./marks { Marks }
 import ./patches
-import ./proposals { Kind, Proposer, Seed }
+import ./proposals { Kind, Proposer }
 
 // Later rounds only pick up scraps of the candidates that lost.
 const max_rounds = 4
@@ -20,8 +20,7 @@ const max_rounds = 4
 // bulbs. An effect that it steps over is found at another of its ticks.
 const max_stride = 64
 
-// A chase's feed isn't grown, so it has no seed.
-data Candidate { seed: Seed?, effect: Effect, saved_bytes: Int }
+data Candidate { effect: Effect, saved_bytes: Int }
 
 fn saves_more(a: Candidate, b: Candidate) -> Bool { a.saved_bytes > b.saved_bytes }
 
@@ -73,10 +72,11 @@ fn Search.try_rules(edit self, tick: Size, bulb: Size) -> Bool {
   for kind in Kind.all {
     if @marks.was_grown(kind, tick, bulb) { continue }
     seed = @proposer.propose(kind, tick, bulb) else continue
-    candidate = @grow(seed) else continue
-    is_candidate = @offer(candidate)
-    @marks.set_grown(kind, candidate.effect, is_candidate)
-    has_found = has_found or is_candidate
+    for effect in @grower.grow(seed, @cover) {
+      is_candidate = @offer(effect)
+      @marks.set_grown(kind, effect, is_candidate)
+      has_found = has_found or is_candidate
+    }
   }
 
   has_found
@@ -87,25 +87,19 @@ fn Search.take_candidates(edit self) {
   while @candidates.pop(saves_more) is some(best) {
     if @cover.add(best.effect) {
       @marks.set_chosen(best.effect)
-      if laps.find_feed(@clip, best.effect) is some(feed) {
-        @offer(Candidate { seed: none, effect: feed, saved_bytes: @saved_bytes(feed) })
-      }
-    } else if best.seed is some(seed) and @grow(seed) is some(smaller) {
-      @offer(smaller)
+      if laps.find_feed(@clip, best.effect) is some(feed) { @offer(feed) }
+    } else {
+      for smaller in @grower.regrow(best.effect, @cover) { @offer(smaller) }
     }
   }
 }
 
-// Keeps the candidate if it saves anything, and returns whether it does.
-fn Search.offer(edit self, candidate: Candidate) -> ignorable Bool {
-  if candidate.saved_bytes <= 0 { return false }
-  @candidates.push(candidate, saves_more)
+// Makes the effect a candidate if it saves anything, and returns whether it does.
+fn Search.offer(edit self, effect: Effect) -> ignorable Bool {
+  saved_bytes = @saved_bytes(effect)
+  if saved_bytes <= 0 { return false }
+  @candidates.push(Candidate { effect, saved_bytes }, saves_more)
   true
-}
-
-fn Search.grow(edit self, seed: Seed) -> Candidate? {
-  effect = try @grower.grow(seed, @cover)
-  Candidate { seed, effect, saved_bytes: @saved_bytes(effect) }
 }
 
 // Estimates how much shorter the body would be with the effect than with patches alone.
