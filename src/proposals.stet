@@ -47,11 +47,18 @@ pub fn Proposer.propose(edit self, kind: Kind, tick: Size, bulb: Size) -> Seed? 
 // Slower shifts come first, so they win the ties that a repeating pattern makes.
 fn consider_shifts(edit best: Best, clip: Clip) {
   bulb = best.bulb
-  value = clip.frame(best.tick)[bulb]
+  frame = clip.frame(best.tick)
   previous = clip.frame_before(best.tick)
+
+  // The next four bulbs must have come from there, and this one's old value must have moved on.
+  // Few offsets pass both, even in twinkling. A house's edge doesn't, but its middle is seeded too.
+  values = frame.le32(bulb) else return
   for speed in 1..=max_speed {
-    if previous.get(bulb - speed) == value { best.consider(:shift(speed), clip) }
-    if previous.get(bulb + speed) == value { best.consider(:shift(-speed), clip) }
+    for by in [speed, -speed] {
+      if previous.le32(bulb - by) == values and frame.get(bulb + by) == previous[bulb] {
+        best.consider(:shift(by), clip)
+      }
+    }
   }
 }
 

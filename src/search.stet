@@ -20,6 +20,13 @@ const max_rounds = 4
 // bulbs. An effect that it steps over is found at another of its ticks.
 const max_stride = 64
 
+// Twinkling is full of chance matches. One that saves less than this isn't worth a place in the
+// list, since the saving is only an estimate,
+const min_saving = 4
+
+// and one that saves less than this doesn't slow the scan down to look for more.
+const promising_saving = 32
+
 data Candidate { effect: Effect, saved_bytes: Int }
 
 fn saves_more(a: Candidate, b: Candidate) -> Bool { a.saved_bytes > b.saved_bytes }
@@ -66,16 +73,16 @@ fn Search.scan(edit self, tick: Size) {
   }
 }
 
-// Grows a rule of each kind from the cell, and returns whether any became a candidate.
+// Grows a rule of each kind from the cell, and returns whether any was promising.
 fn Search.try_rules(edit self, tick: Size, bulb: Size) -> Bool {
   var has_found = false
   for kind in Kind.all {
     if @marks.was_grown(kind, tick, bulb) { continue }
     seed = @proposer.propose(kind, tick, bulb) else continue
     for effect in @grower.grow(seed, @cover) {
-      is_candidate = @offer(effect)
-      @marks.set_grown(kind, effect, is_candidate)
-      has_found = has_found or is_candidate
+      saved_bytes = @offer(effect)
+      @marks.set_grown(kind, effect, is_candidate: saved_bytes >= min_saving)
+      has_found = has_found or saved_bytes >= promising_saving
     }
   }
 
@@ -94,12 +101,14 @@ fn Search.take_candidates(edit self) {
   }
 }
 
-// Makes the effect a candidate if it saves anything, and returns whether it does.
-fn Search.offer(edit self, effect: Effect) -> ignorable Bool {
+// Makes the effect a candidate if it saves enough, and returns what it saves.
+fn Search.offer(edit self, effect: Effect) -> ignorable Int {
   saved_bytes = @saved_bytes(effect)
-  if saved_bytes <= 0 { return false }
-  @candidates.push(Candidate { effect, saved_bytes }, saves_more)
-  true
+  if saved_bytes >= min_saving {
+    @candidates.push(Candidate { effect, saved_bytes }, saves_more)
+  }
+
+  saved_bytes
 }
 
 // Estimates how much shorter the body would be with the effect than with patches alone.

@@ -1,0 +1,36 @@
+#!/bin/sh
+# Packs shows of awkward shapes and contents with the built program, $PROGRAM.
+set -eu
+
+# Writes the bytes that a Python expression makes to the file "show".
+make_show() {
+  python3 -c "import random, sys; random.seed(1); sys.stdout.buffer.write($1)" > show
+}
+
+round_trip() {
+  "$PROGRAM" pack show packed "$@"
+  "$PROGRAM" play packed - | cmp show -
+}
+
+# Noise can't shrink, but hardly grows.
+make_show 'random.randbytes(8_000_000)'
+round_trip --bulbs 10000
+[ "$(wc -c < packed)" -le 8010000 ]
+
+# Twinkling is full of chance matches.
+make_show 'random.randbytes(4_000_000).translate(bytes([0, 255] * 128))'
+round_trip --bulbs 10000 --max-effects 65535
+
+# Every house flashes its own brightness.
+make_show 'b"".join(random.randbytes(1) * 50 for _ in range(160_000))'
+round_trip --bulbs 10000
+
+# One bulb, with one cue point and with one at every tick.
+make_show 'bytes(range(250)) * 400'
+round_trip --bulbs 1 --cue-every 1000000
+round_trip --bulbs 1 --cue-every 1
+
+# The longest string, which fades and mirrors itself.
+make_show '(lambda a: b"".join(f + f[::-1] for f in [a, a.translate(bytes([0, *range(255)]))]))(random.randbytes(1 << 23))'
+round_trip --bulbs 16777216
+[ "$(wc -c < packed)" -le 8400000 ]
