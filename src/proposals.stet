@@ -6,7 +6,7 @@ import ./lookalikes { Lookalikes }
 // A rule has to explain this many changes to be worth growing.
 const min_evidence = 6
 
-// Evidence is only gathered this many bulbs or steps away.
+// Evidence is only gathered this many bulbs or steps ahead.
 const horizon = 32
 
 // The fastest shift that's looked for, in bulbs at a step. The format allows any.
@@ -69,34 +69,22 @@ type Best { tick: Size, bulb: Size, seed: Seed? = none, evidence: Int = min_evid
 fn Best.consider(edit self, rule: Rule, clip: Clip) {
   if not explains(rule, clip, @tick, @bulb) { return }
 
-  across = 1 + @follow(rule, clip, ticks: 0, bulbs: 1)
   drift = if rule is :shift(by) { by } else { 0 }
+  period = if rule is :fade(_) | :shift(_) { guess_period(clip, @tick, @bulb + drift) } else { 1 }
+  var evidence = 1 + @follow(rule, clip, ticks: 0, bulbs: 1) + @follow(rule, clip, period, 0)
 
-  // A shift at the edge of a house can only be followed one way in time, so both are tried.
-  for direction in [1, -1] {
-    is_paced = rule is :fade(_) | :shift(_)
-    period = if is_paced {
-      guess_period(clip, @tick, @bulb + direction * drift, direction)
-    } else {
-      1
-    }
-
-    evidence = across + @follow(rule, clip, direction * period, direction * drift)
-    if evidence > @evidence {
-      @seed = Seed { rule, tick: @tick, bulb: @bulb, period }
-      @evidence = evidence
-    }
+  // A lone comet leaves its evidence along its path.
+  if drift != 0 { evidence += @follow(rule, clip, period, drift) }
+  if evidence > @evidence {
+    @seed = Seed { rule, tick: @tick, bulb: @bulb, period }
+    @evidence = evidence
   }
 }
 
-// Returns how far it is to the bulb's nearest change in one direction of time, or 1 if that's no
-// possible period.
-fn guess_period(clip: Clip, tick: Size, bulb: Int, direction: Int) -> Period {
-  if not (0 <= bulb < clip.bulbs) { return 1 }
-  for period in 1..=max_period {
-    other = tick + direction * period
-    if not (0 <= other < clip.ticks) { break }
-    if clip.has_changed(other, bulb) { return period }
+// Returns how many ticks pass before the bulb next changes, or 1 if that's no possible period.
+fn guess_period(clip: Clip, tick: Size, bulb: Size) -> Period {
+  for period in 1..=min(max_period, clip.ticks - 1 - tick) {
+    if clip.has_changed(tick + period, bulb) { return period }
   }
 
   1
@@ -107,7 +95,7 @@ fn Best.follow(self, rule: Rule, clip: Clip, ticks: Int, bulbs: Int) -> Int {
   var changes = 0
   for steps in 1..horizon {
     (tick, bulb) = (@tick + steps * ticks, @bulb + steps * bulbs)
-    if not (0 <= tick < clip.ticks and explains(rule, clip, tick, bulb)) { break }
+    if tick >= clip.ticks or not explains(rule, clip, tick, bulb) { break }
     changes += Int(clip.has_changed(tick, bulb))
   }
 

@@ -103,3 +103,20 @@ test "a house of one brightness fades, and isn't a repeat of its first bulb" {
   effects = choose_cover(clip, 8).effects
   expect effects.size == 10 and effects.all(effect => effect.rule is :fade(_))
 }
+
+test "a chase is found in a house of a few bulbs" {
+  (bulbs, speed) = (each(6, 8), each(-1, 1))
+  clip = samples.drawn(bulbs, 60, (tick, bulb) => {
+    if (bulb - speed * tick).floor_mod(3) == 0 { 255 } else { 0 }
+  })
+
+  effects = choose_cover(clip, 8).effects
+  expect effects.sum(effect => (effect.end - effect.first) * (effect.stop - effect.start))
+    >= bulbs * 55
+}
+
+test "and one that takes long strides along a short string" {
+  clip = samples.drawn(10, 60, (tick, bulb) => if (bulb + 3 * tick) % 7 < 2 { 255 } else { 0 })
+  expect choose_cover(clip, 1).effects
+    == [Effect { rule: :shift(-3), first: 0, end: 7, start: 1, stop: 60 }]
+}
