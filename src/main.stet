@@ -3,7 +3,7 @@ import cli
 import io
 import ./active_effects { Limit }
 import ./container { NotAShow }
-import ./export { PartialFrame }
+import ./export { BadExport, Form }
 import ./effect { BulbCount }
 import ./instructions { Damaged }
 import ./player { Controller, Player }
@@ -19,13 +19,15 @@ type Command =
 
 data Pack {
   bulbs: BulbCount,           // how many bulbs each tick has
+  form: Form = :raw,          // how the show is written
   max_effects: Limit = 32,    // how many effects the controller can run at once
   cue: List<Size>,            // put a cue point at this tick
   cue_every: Interval = 400,  // put a cue point at every multiple of this many ticks
 }
 
 data Play {
-  from: Size?,  // start at this tick
+  form: Form = :raw,  // how to write the show
+  from: Size?,        // start at this tick
 }
 
 data Info {
@@ -35,6 +37,8 @@ data Info {
 type Interval = Int where it >= 1
 
 Command is cli.Cli
+Pack is cli.Cli { form as "--as", cue as "--cue TICK" }
+Play is cli.Cli { form as "--as", from as "--from TICK" }
 
 // The output would replace the input.
 data SameFile {}
@@ -52,7 +56,7 @@ fn pack(show: Path?, packed: Path?, options: Pack) {
   cues = Set.of(options.cue)
   io.save_or_print(packed, add => {
     var writer = ShowWriter.new(controller), tick = 0
-    export.each_frame(io.reader_or_stdin(show), options.bulbs, frame => {
+    export.each_frame(io.reader_or_stdin(show), options.form, options.bulbs, frame => {
       writer.push(frame, is_cue: tick % options.cue_every == 0 or cues.has(tick))
       add(writer.take_output())
       tick += 1
@@ -76,7 +80,7 @@ fn play(packed: Path?, show: Path?, options: Play) {
     while reader.next_section() is some(section) {
       var player = Player.new(reader.controller, section.ticks, section.body)
       while player.advance() {
-        if tick >= from { add(player.frame) }
+        if tick >= from { export.write_frame(player.frame, options.form, add) }
         tick += 1
       }
     }
@@ -112,10 +116,7 @@ fn main() -> u8 {
   command = cli.read<Command>("lightpack") catch e { return cli.report(e) }
   run(command) catch e {
     return match e {
-      PartialFrame(partial) => report(
-        bad_input,
-        "the show ends {partial.bytes} bytes into tick {partial.tick}. Is --bulbs right?",
-      )
+      BadExport(problem) => report(bad_input, "{problem}")
       NotAShow(_) => report(bad_input, "that isn't a packed show")
       Damaged(_) => report(bad_input, "the packed show is damaged or incomplete")
       SameFile(_) => report(bad_usage, "the output would replace the input")

@@ -29,6 +29,21 @@ test "a packed show plays back as it was" with scenarios {
   })
 }
 
+test "a show can be read and written as CSV" with scenarios {
+  with_tool(() => {
+    pack_csv = "pack - packed --bulbs 3 --as csv"
+    expect run_command(pack_csv, input: "0,128,255\r\n 1, 2 ,003") == CommandResult {}
+    expect run_command("play packed - --as csv") == CommandResult { stdout: "0,128,255\n1,2,3\n" }
+    expect run_command("play packed played").exit_code == 0
+    expect read_file_bytes("played") == [0, 128, 255, 1, 2, 3]
+
+    expect run_command(pack_csv, input: "1,2,3\n1,2\n")
+      == refusal(1, "line 2 has 2 values. Is --bulbs right?")
+    expect run_command(pack_csv, input: "1,{each("256", "-1", "1.5", "")},3\n")
+      == refusal(1, "line 1, column 2 isn't a number from 0 to 255")
+  })
+}
+
 test "playing from any tick matches playing from the beginning" with scenarios {
   with_tool(() => {
     packed = pack_sample(each("", "--cue-every 2", "--cue 4 --cue 1 --cue 4 --cue 0"))
