@@ -16,6 +16,14 @@ pub type ActiveEffects {
 }
   claim @count <= @limit and @slots.size == @limit
   claim every effect in @slots { effect.fits(@bulbs) }
+  claim is_in_order(@slots[..@count])
+
+// Each effect ends before the later ones begin, so no two share a bulb.
+pub spec fn is_in_order(effects: [Effect]) -> Bool {
+  every later in 0..effects.size {
+    every earlier in 0..later { effects[earlier].end <= effects[later].first }
+  }
+}
 
 pub fn ActiveEffects.new(bulbs: BulbCount, limit: Limit) -> ActiveEffects {
   unused = Effect { rule: :fade(0), first: 0, end: 1, start: 0, stop: 0 }
@@ -23,7 +31,7 @@ pub fn ActiveEffects.new(bulbs: BulbCount, limit: Limit) -> ActiveEffects {
 }
 
 pub fn ActiveEffects.list(self) -> [Effect] {
-  claim result.size <= @limit
+  claim result.size <= @limit and is_in_order(result)
 
   @slots[..@count]
 }
@@ -42,6 +50,13 @@ pub fn ActiveEffects.add(edit self, effect: Effect) {
 pub fn ActiveEffects.remove_stopped(edit self, tick: Size) {
   var kept = 0
   for at in 0..@count {
+    invariant 0 <= kept <= at and @count == old @count and @slots.size == old @slots.size
+    invariant is_in_order(@slots[..kept])
+    invariant every k in at..@count { @slots[k] == (old @slots)[k] }
+    invariant every k in 0..kept {
+      every later in at..@count { @slots[k].end <= @slots[later].first }
+    }
+
     if @slots[at].stop > tick {
       @slots[kept] = @slots[at]
       kept += 1

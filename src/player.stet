@@ -2,8 +2,8 @@
 must not panic
 
 import cursor { Cursor }
-import ./active_effects { ActiveEffects, Limit }
-import ./effect { BulbCount, Rule }
+import ./active_effects { ActiveEffects, Limit, is_in_order }
+import ./effect { BulbCount, Effect, Rule }
 import ./instructions { Damaged }
 
 // What a show is packed for.
@@ -23,6 +23,8 @@ pub type Player {
   claim @frame.size == @effects.bulbs and @previous.size == @effects.bulbs
 
 pub fn Player.new(controller: Controller, ticks: Size, body: [u8]) -> Player {
+  claim result.effects.limit == controller.max_effects and result.frame.size == controller.bulbs
+
   frame = List.filled(controller.bulbs, u8(0))
   effects = ActiveEffects.new(controller.bulbs, controller.max_effects)
   Player { frame, effects, previous: frame, ticks, input: cursor.new(body) }
@@ -32,6 +34,7 @@ pub fn Player.new(controller: Controller, ticks: Size, body: [u8]) -> Player {
 pub fn Player.advance(edit self) -> Bool {
   claim never allocates
   claim terminates
+  claim @effects.limit == old @effects.limit and @effects.list().size <= @effects.limit
 
   if @played >= @ticks {
     if @quiet_ticks > 0 or not @input.is_at_end() { fail Damaged {} }
@@ -92,23 +95,61 @@ fn Player.paint_gap(edit self, done: Size, gap: Size, patch_size: Size) -> Size 
 fn Player.paint(edit self, first: Size, end: Size) {
   require first <= end <= @frame.size
 
-  effects = @effects.list()
+  paint(@effects.list(), @played, first, end, @previous, edit @frame)
+}
+
+fn paint(effects: [Effect], tick: Size, first: Size, end: Size, previous: [u8], edit frame: [u8]) {
+  require first <= end <= frame.size, previous.size == frame.size
+  proved require is_in_order(effects), every effect in effects { effect.fits(frame.size) }
+
+  claim every bulb in first..end { is_painted(effects, tick, bulb, previous, frame) }
+  claim every bulb in 0..first { frame[bulb] == (old frame)[bulb] }
+
   var done = first
-  for effect in effects[effects.partition_point(effect => effect.end <= first)..] {
+  skipped = effects.partition_point(effect => effect.end <= first)
+  for at in skipped..effects.size {
+    invariant first <= done <= end
+    invariant every bulb in first..done { is_painted(effects, tick, bulb, previous, frame) }
+    invariant every bulb in 0..first { frame[bulb] == (old frame)[bulb] }
+    invariant every k in 0..at {
+      not effects[k].steps_at(tick) or min(effects[k].end, end) <= done
+    }
+
+    invariant every k in at..effects.size { done <= max(first, effects[k].first) }
+
+    effect = effects[at]
     from = max(effect.first, done)
     to = min(effect.end, end)
     if from >= to { break }
-    if not effect.steps_at(@played) { continue }
-    @frame[done..from].copy_from(@previous[done..from])
-    apply(effect.rule, from, to, @previous, edit @frame)
+    if not effect.steps_at(tick) { continue }
+    frame[done..from].copy_from(previous[done..from])
+    apply(effect.rule, from, to, previous, edit frame)
     done = to
   }
 
-  @frame[done..end].copy_from(@previous[done..end])
+  frame[done..end].copy_from(previous[done..end])
+}
+
+// A bulb follows the effect that takes a step over it, and holds steady if none does.
+spec fn is_painted(effects: [Effect], tick: Size, bulb: Int, previous: [u8], frame: [u8]) -> Bool {
+  require 0 <= bulb < frame.size, previous.size == frame.size
+
+  (every effect in effects {
+    if moves(effect, tick, bulb) {
+      effect.rule.brightness(bulb, previous, frame) == Int(frame[bulb])
+    }
+  }) and ((any effect in effects { moves(effect, tick, bulb) }) or frame[bulb] == previous[bulb])
+}
+
+spec fn moves(effect: Effect, tick: Size, bulb: Int) -> Bool {
+  effect.first <= bulb < effect.end and (tick - effect.start) % effect.period == 0
 }
 
 fn apply(rule: Rule, first: Size, end: Size, previous: [u8], edit frame: [u8]) {
   require rule.lowest() <= first <= end <= rule.highest(frame.size), previous.size == frame.size
+
+  claim every bulb in first..end { rule.brightness(bulb, previous, frame) == Int(frame[bulb]) }
+  claim every bulb in 0..first { frame[bulb] == (old frame)[bulb] }
 
   if rule is :repeat(distance) and distance < end - first {
     // It reads bulbs that it has just written.

@@ -42,6 +42,8 @@ type Search {
 }
 
 pub fn choose_cover(clip: Clip, limit: Limit) -> Cover {
+  claim every at_tick in result.active { at_tick.size <= limit }
+
   var search = Search {
     clip,
     cover: Cover.new(clip.ticks, limit),
