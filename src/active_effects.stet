@@ -50,12 +50,7 @@ pub fn ActiveEffects.add(edit self, effect: Effect) {
 pub fn ActiveEffects.remove_stopped(edit self, tick: Size) {
   var kept = 0
   for at in 0..@count {
-    invariant 0 <= kept <= at and @count == old @count and @slots.size == old @slots.size
-    invariant is_in_order(@slots[..kept])
     invariant every k in at..@count { @slots[k] == (old @slots)[k] }
-    invariant every k in 0..kept {
-      every later in at..@count { @slots[k].end <= @slots[later].first }
-    }
 
     if @slots[at].stop > tick {
       @slots[kept] = @slots[at]

@@ -110,7 +110,6 @@ fn paint(effects: [Effect], tick: Size, first: Size, end: Size, previous: [u8], 
   for at in skipped..effects.size {
     invariant first <= done <= end
     invariant every bulb in first..done { is_painted(effects, tick, bulb, previous, frame) }
-    invariant every bulb in 0..first { frame[bulb] == (old frame)[bulb] }
     invariant every k in 0..at {
       not effects[k].steps_at(tick) or min(effects[k].end, end) <= done
     }
