@@ -25,6 +25,7 @@ pub type Grower {
   bounds: Area,  // Where the effect that's being grown has to stay.
   predicted: List<u8>,
   columns: List<i32> = [],
+  split: List<Effect> = [],  // This round's rectangles that have already been cut into pieces.
 }
 
 data Area { first: Int, end: Int, start: Size, stop: Size }
@@ -35,11 +36,24 @@ pub fn Grower.new(clip: read Clip) -> Grower {
 }
 
 // Returns effects that the cover has room for. There are several if the seed spread over houses
-// that turned out to be separate, and none if its cell has been taken.
+// that turned out to be separate, and none if its cell has been taken. A round's seeds come in
+// order of their ticks.
 pub fn Grower.grow(edit self, seed: Seed, cover: Cover) -> List<Effect> {
+  // A seed in the gap between two pieces would only find all of the same pieces again.
+  @split.retain(whole => whole.stop > seed.tick)
+  if @split.any(whole => is_inside(seed, whole)) { return [] }
+
   (first, end) = (seed.rule.lowest(), seed.rule.highest(@clip.bulbs))
   @bounds = Area { first, end, start: 0, stop: @clip.ticks }
   @grow_in_bounds(seed, cover)
+}
+
+pub fn Grower.start_next_round(edit self) { @split.clear() }
+
+fn is_inside(seed: Seed, effect: Effect) -> Bool {
+  effect.first <= seed.bulb < effect.end
+    and effect.start <= seed.tick < effect.stop
+    and (effect.rule, effect.period) == (seed.rule, seed.period)
 }
 
 // Returns some of what's left of an effect that the cover no longer has room for.
@@ -72,6 +86,7 @@ fn Grower.grow_in_bounds(edit self, seed: Seed, cover: Cover) -> List<Effect> {
   ranges = good_ranges(@columns)
   if ranges == [(0, whole.end - whole.first)] { return [whole] }
 
+  if ranges.size > 1 { @split.push(whole) }
   var pieces = List<Effect>()
   for (left, right) in ranges {
     strip = Effect { ..whole, first: whole.first + left, end: whole.first + right }

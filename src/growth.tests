@@ -35,6 +35,20 @@ test "bulbs that drop out early are left for another effect" {
     == [Effect { ..whole_fade, end: 30 }, Effect { ..whole_fade, first: 34 }]
 }
 
+test "a seed between two pieces doesn't grow them again until the next round" {
+  clip = samples.drawn(120, 30, (tick, bulb) => {
+    brightening(if bulb == 30 { min(tick, 10) } else { tick }, bulb)
+  })
+
+  cover = Cover.new(clip.ticks, 9)
+  seed = Seed { rule: :fade(2), tick: 5, bulb: 30 }
+  var grower = Grower.new(clip)
+  expect grower.grow(seed, cover).size == 2
+  expect grower.grow(seed, cover) == []
+  grower.start_next_round()
+  expect grower.grow(seed, cover).size == 2
+}
+
 test "it stops at an effect that's been chosen" {
   clip = samples.drawn(120, 30, brightening)
   taken = [Effect { ..whole_fade, first: 100 }, Effect { ..whole_fade, end: 100, start: 20 }]

@@ -58,6 +58,7 @@ pub fn choose_cover(clip: Clip, limit: Limit) -> Cover {
     if search.candidates.is_empty() { break }
     search.take_candidates()
     search.marks.start_next_round()
+    search.grower.start_next_round()
   }
 
   search.cover

@@ -25,6 +25,11 @@ round_trip --bulbs 10000 --max-effects 65535
 make_show 'b"".join(random.randbytes(1) * 50 for _ in range(160_000))'
 round_trip --bulbs 10000
 
+# Every house has its own chase, all at the same speed, so they look like one at first.
+make_show '(lambda houses: b"".join(h[t % 100 :][:100] for t in range(800) for h in houses))([bytes(random.choices([0, 255], k=100)) * 2 for _ in range(100)])'
+round_trip --bulbs 10000 --max-effects 200
+[ "$(wc -c < packed)" -le 20000 ]
+
 # One bulb, with one cue point and with one at every tick.
 make_show 'bytes(range(250)) * 400'
 round_trip --bulbs 1 --cue-every 1000000
