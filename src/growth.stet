@@ -88,6 +88,10 @@ fn Grower.grow_in_bounds(edit self, seed: Seed, cover: Cover) -> List<Effect> {
 
   if ranges.size > 1 { @split.push(whole) }
   var pieces = List<Effect>()
+
+  // If the pieces would crowd the list, one effect with patches in its gaps may well be cheaper.
+  if ranges.size > max(cover.limit / 2, 1) { pieces.push(whole) }
+
   for (left, right) in ranges {
     strip = Effect { ..whole, first: whole.first + left, end: whole.first + right }
     rows = List.filled_by(strip.stop - strip.start, at => @score_row(strip, strip.start + at))

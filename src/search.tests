@@ -120,3 +120,12 @@ test "and one that takes long strides along a short string" {
   expect choose_cover(clip, 1).effects
     == [Effect { rule: :shift(-3), first: 0, end: 7, start: 1, stop: 60 }]
 }
+
+test "with too few places for each house's shift, one shift runs through them all" {
+  // Four houses of 30 bulbs, each with its own pattern.
+  clip =
+    samples.drawn(120, 20, (tick, bulb) => 1 + texture(bulb / 30 * 100 + 50 + bulb % 30 - tick))
+  expect choose_cover(clip, 8).effects.size == 4
+  expect choose_cover(clip, 2).effects
+    == [Effect { rule: :shift(1), first: 1, end: 120, start: 1, stop: 20 }]
+}
