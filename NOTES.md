@@ -2,7 +2,7 @@
 
 ## Open questions about the spec
 - **What does an export look like?** SPEC.md doesn't say. We take one byte for each bulb at each
-  tick. A color bulb counts as three bulbs.
+  tick, raw or as CSV. A color bulb counts as three bulbs.
 - **Does holding steady use up one of the controller's effects?** We say no. A bulb that nothing
   touches keeps its brightness, so a steady range costs no bytes and no place in the list.
 - **Who chooses the cue points?** We let the user name them, and add more at a regular interval.
@@ -14,6 +14,23 @@
 2. No more effects are ever active than my controller's limit. What doesn't fit is sent as plain
    values, so a low limit makes a larger file and never a failure.
 3. Starting at any cue point shows the same thing as playing from the beginning.
-4. Playing needs two frames and the list of effects, however long the show is.
+4. Playing needs two frames and the list of effects, however long the show is, beside the packed
+   bytes that it's reading.
 5. A damaged file is refused. It never crashes the player or lights the wrong bulbs.
 6. A pack that fails leaves my files as they were.
+
+## Other rules
+- The format allows 1 to 16,777,216 bulbs, and a limit of 0 to 65,535 effects.
+- A show with no ticks is valid. One that ends partway through a tick is refused.
+- CSV has no header line. Spaces around a number are allowed, and a blank line is refused.
+- `--from` may name any tick. Playing starts at the cue point before it, and shows nothing until then.
+- A `--cue` or `--from` at or past the end of the show is refused.
+- Damage between two cue points doesn't stop playing from a later one, unless it hides where that is.
+- When `play` writes to a pipe, the frames before a damaged section have already gone out. A named
+  output file is left as it was.
+- An output that's the same file as the input is refused. Any other existing output is replaced.
+- Every effect stops at a cue point, and the frame there is sent afresh. So more cue points make a
+  larger file, and fewer make packing use more memory and fewer cores.
+- `play` holds one cue point's packed bytes at a time, so that it can check them first.
+- The search looks for shifts of up to 64 bulbs at a step, and steps of up to 255 ticks apart. A fade
+  whose steps are uneven is sent as plain values or as several short fades.

@@ -16,5 +16,5 @@ check() {
 }
 
 check 0 31000000
-check 32 1800000
+check 32 1550000
 check 200 650000
