@@ -7,7 +7,8 @@
   touches keeps its brightness, so a steady range costs no bytes and no place in the list.
 - **Who chooses the cue points?** We let the user name them, and add more at a regular interval.
   Tick 0 is always one.
-- **What is the controller's limit?** The user gives it when packing, and the packed show records it.
+- **What is the controller's limit?** The user gives it when packing, and the packed show records
+  it.
 
 ## Rules that must always hold
 1. Every bulb has exactly its original brightness at every tick.
@@ -23,14 +24,16 @@
 - The format allows 1 to 16,777,216 bulbs, and a limit of 0 to 65,535 effects.
 - A show with no ticks is valid. One that ends partway through a tick is refused.
 - CSV has no header line. Spaces around a number are allowed, and a blank line is refused.
-- `--from` may name any tick. Playing starts at the cue point before it, and shows nothing until then.
+- `--from` may name any tick. Playing starts at the cue point before it, and shows nothing until
+  then.
 - A `--cue` or `--from` at or past the end of the show is refused.
-- Damage between two cue points doesn't stop playing from a later one, unless it hides where that is.
+- Damage between two cue points doesn't stop playing from a later one, unless it hides where that
+  is.
 - When `play` writes to a pipe, the frames before a damaged section have already gone out. A named
   output file is left as it was.
 - An output that's the same file as the input is refused. Any other existing output is replaced.
 - Every effect stops at a cue point, and the frame there is sent afresh. So more cue points make a
   larger file, and fewer make packing use more memory and fewer cores.
 - `play` holds one cue point's packed bytes at a time, so that it can check them first.
-- The search looks for shifts of up to 64 bulbs at a step, and steps of up to 255 ticks apart. A fade
-  whose steps are uneven is sent as plain values or as several short fades.
+- The search looks for shifts of up to 64 bulbs at a step, and steps of up to 255 ticks apart. A
+  fade whose steps are uneven is sent as plain values or as several short fades.

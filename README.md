@@ -18,7 +18,7 @@ Build it, and try it on a made-up street of four houses:
 The last of those lists what was found, in lines such as these, and then the show's totals:
 
     ticks 0-248: bulbs 200-399 mirror 199-0
-    ticks 1-85: bulbs 400-599 fade by -3
+    ticks 1-85: bulbs 400-799 fade by -3
     ticks 2-248: bulbs 0-197 shift by -2 every 2 ticks
 
 A show has one byte for each bulb, one tick after another. With `--as csv` it has a line of numbers
@@ -48,9 +48,9 @@ src/container.stet and src/instructions.stet. The search starts in src/search.st
 
 ## Size and speed
 Five minutes of 10,000 bulbs (`street.py 50 12000`) is 120 MB, which xz takes to 3.8 MB. It packs to
-0.63 MB with a limit of 64 effects, 1.5 MB with 32, and 30 MB with none. On four cores, packing takes
-0.4 s and 150 MB of memory, and playing takes 0.02 s and 3 MB. A show 100 times as long needs about
-the same memory. Random twinkling is much slower to pack, at about 20 MB a second.
+0.63 MB with a limit of 64 effects, 1.5 MB with 32, and 30 MB with none. On four cores, packing
+takes 0.4 s and 150 MB of memory, and playing takes 0.02 s and 3 MB. A show 100 times as long needs
+about the same memory. Random twinkling is much slower to pack, at about 20 MB a second.
 
 ## What's proved
 - No instructions, however damaged, can make the player crash, or spend forever on a tick. Reading
@@ -73,6 +73,7 @@ It's proved that the packer can't skip this check. That the check always passes 
 - The whole trip through a file, including CSV, and that starting at any tick matches playing from
   the beginning.
 - That a separate, plain player agrees with the real one about the format.
-- That a cut or changed file never shows a wrong frame, and that a failed `pack` leaves the old file.
+- That a cut or changed file never shows a wrong frame, and that a failed `pack` leaves the old
+  file.
 - That the search finds the effects, and how small the result is. It's greedy, and doesn't promise
   the smallest file.
