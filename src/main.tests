@@ -2,6 +2,8 @@
 import server/scenarios {
   CommandResult, check_all_or_nothing, read_file_bytes, run_command, write_file,
 }
+import ./plain_reader
+import ./saved_show
 
 // Five ticks of three bulbs.
 const show = "abcbcdcdeeeezzz"
@@ -26,6 +28,43 @@ test "a packed show plays back as it was" with scenarios {
     expect run_command("play packed -") == CommandResult { stdout: show }
     expect run_command("play - played", input: packed) == CommandResult {}
     expect read_file_bytes("played") == copy show.bytes
+  })
+}
+
+test "a show that an earlier release packed still plays" with scenarios {
+  with_tool(() => {
+    write_file("saved", saved_show.packed())
+    expect run_command("play saved -") == CommandResult { stdout: saved_show.frames() }
+    for tick in [5, 6, 10, 139] {
+      expect run_command("play saved - --from {tick}")
+        == CommandResult { stdout: saved_show.frames()[24 * tick..] }
+    }
+
+    expect run_command("info saved --effects").stdout == """
+      ticks 0-0: bulbs 12-23 mirror 11-0
+      ticks 2-4: bulbs 0-23 fade by 1 every 2 ticks
+      ticks 6-6: bulbs 12-23 repeat 0-11
+      ticks 7-9: bulbs 0-22 shift by -1
+      bulbs: 24
+      ticks: 140
+      bytes: 115, from 3360
+      effects: 4
+      most active at once: 1, with a limit of 300
+      cue points: 0 6 10
+
+      """
+  })
+}
+
+test "a plain reader finds the same show in that file and in one that's packed now" with scenarios {
+  with_tool(() => {
+    options = "--bulbs 24 --cue 6 --cue 10 --max-effects 300"
+    expect run_command("pack - packed {options}", input: saved_show.frames()) == CommandResult {}
+    for file in [saved_show.packed(), read_file_bytes("packed") else panic("nothing was saved")] {
+      found = plain_reader.read_show(file)
+      expect found.bulbs == 24 and found.limit == 300 and found.cues == [0, 6, 10]
+      expect found.values == saved_show.frames().bytes
+    }
   })
 }
 

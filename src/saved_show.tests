@@ -1,0 +1,43 @@
+// A packed show, as the first release wrote it. People keep such files, so every later release has
+// to play this one. Don't pack it again to make a test pass.
+
+// It has every opcode, and numbers of more than one byte.
+pub fn header() -> List<u8> { ['L', 'S', 'P', '1', 24, 0, 0, 0, 44, 1] }
+
+pub fn sections() -> List<List<u8>> {
+  [
+    concat([
+      [6, 27, 0x79, 0x2b, 0xa4, 0x28],  // Six ticks, in 27 bytes.
+      [94, 23, 12, 0, 1],               // A mirror.
+      [89, 0],
+      "lightpacking",
+      [8],
+      [187, 1, 2, 0, 2, 2, 24],  // A fade, at every second tick.
+    ]),
+    concat([
+      [4, 47, 0x74, 0x1d, 0x6a, 0x0f],  // Four ticks, in 47 bytes.
+      [93, 12, 12, 0, 1],               // A repeat.
+      [89, 0],
+      "Merry Christ",
+      [0],
+      [180, 1, 1, 0, 2, 1],  // A shift to the left, and the bulbs that enter it.
+      [1, 11, 'm', 1, 11, 'm', 0, 1, 11, 'a', 1, 11, 'a', 0, 1, 11, 's', 1, 11, 's', 0],
+    ]),
+    [130, 1, 6, 0x77, 0x6d, 0x8e, 0x23, 186, 1, 0, '.', 136, 8],  // A fill that lasts 130 ticks.
+    [0, 0, 0x3b, 0xd5, 0x7d, 0x2e],                               // The end.
+  ]
+}
+
+pub fn packed() -> List<u8> { header() + sections().flat_map(section => section) }
+
+// What it shows, on 24 bulbs.
+pub fn frames() -> Text {
+  "lightpackinggnikcapthgil".repeat(2)
+    + "mjhiuqbdljohhojldbquihjm".repeat(2)
+    + "nkijvrcemkpiipkmecrvjikn".repeat(2)
+    + "Merry Christ".repeat(2)
+    + "erry Christm".repeat(2)
+    + "rry Christma".repeat(2)
+    + "ry Christmas".repeat(2)
+    + ".".repeat(24 * 130)
+}
