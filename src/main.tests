@@ -166,6 +166,86 @@ test "a file that's cut, extended or changed never lights a wrong bulb" with sce
   })
 }
 
+// Cuts a packed show into its sections, the last of which is the end mark.
+fn sections_of(packed: [u8]) -> List<List<u8>> {
+  var sections = List<List<u8>>(), rest = packed[container.header_size..]
+  while not rest.is_empty() {
+    head = container.read_section_head(rest)
+    sections.push(copy rest[..head.size + head.body_size])
+    rest = rest[head.size + head.body_size..]
+  }
+
+  sections
+}
+
+test "sections that were swapped, repeated or dropped are refused" with scenarios {
+  with_tool(() => {
+    damaged = refusal(1, "the packed show is damaged or incomplete")
+
+    // The sections have a tick each, so only their places tell them apart.
+    frames = "abcdefghi"
+    _ = run_command("pack - packed --bulbs 3 --cue-every 1", input: frames)
+    packed = read_file_bytes("packed") else panic("nothing was saved")
+    sections = sections_of(packed)
+    expect sections.size == 4
+
+    // Every row of up to four of them, with the end mark after it.
+    for length in 0..=4 {
+      for choice in 0..3.pow(length) {
+        order = List.filled_by(length, at => choice / 3.pow(at) % 3) + [3]
+        bytes = packed[..container.header_size] + order.flat_map(id => sections[id])
+        for from in 0..=min(length, 2) {
+          // It plays up to the first section that's out of place.
+          played = run_command("play - - --from {from}", input: bytes)
+          var tick = from
+          while tick < 3 and order[tick] == tick { tick += 1 }
+          shown = frames[3 * from..3 * tick]
+          expect played
+            == if tick == 3 and length == 3 {
+              CommandResult { stdout: shown }
+            } else {
+              CommandResult { ..damaged, stdout: shown }
+            }
+        }
+      }
+    }
+  })
+}
+
+// Returns a file for one bulb and no effects, with the right checksums for whatever it's given.
+fn forged(sections: [(Size, List<u8>)]) -> List<u8> {
+  controller = Controller { bulbs: 1, max_effects: 0 }
+  var file = container.header(controller), first_tick = 0
+  for (ticks, body) in sections {
+    file.extend(container.Section { first_tick, ticks, body }.head(controller) + body)
+    first_tick += ticks
+  }
+
+  file
+}
+
+test "right checksums don't excuse wrong contents" with scenarios {
+  with_tool(() => {
+    lit: List<u8> = [1, 0, 'a', 0]
+    expect run_command("play - -", input: forged([(1, lit), (0, [])]))
+      == CommandResult { stdout: "a" }
+
+    files = [
+      forged([(1, lit), (0, [0])]),                          // The end mark has a body.
+      forged([(1, lit), (0, []), (0, [])]),                  // There are two of them.
+      forged([(2, lit), (0, [])]),                           // A tick is missing.
+      forged([(1, lit + lit), (0, [])]),                     // One is left over.
+      forged([(1, lit), (1, [3, 2, 0, 0, 1, 0]), (0, [])]),  // A fade is over the limit.
+    ]
+
+    damaged = refusal(1, "the packed show is damaged or incomplete")
+    for file in files {
+      expect run_command("play - -", input: file) == CommandResult { ..damaged, stdout: "a" }
+      expect run_command("info -", input: file) == damaged
+    }
+  })
+}
+
 test "each refusal, which leaves the files alone" with scenarios {
   with_tool(() => {
     packed = pack_sample("")
