@@ -1,8 +1,11 @@
 // These tests run the real main on a simulated machine.
+import random
 import server/scenarios {
   CommandResult, check_all_or_nothing, read_file_bytes, run_command, write_file,
 }
+import ./clip { Clip }
 import ./plain_reader
+import ./samples { Level, Sketch, Small }
 import ./saved_show
 
 // Five ticks of three bulbs.
@@ -92,6 +95,81 @@ test "playing from any tick matches playing from the beginning" with scenarios {
       expect run_command("play - - --from {tick}", input: packed) == rest
     }
   })
+}
+
+// Packs the clip as a whole show, and plays the file from every tick, by name and from a pipe.
+fn check_every_start(clip: Clip, limit: Size, cues: [Int], cue_every: Size) {
+  values = samples.raw(clip)
+  lines = samples.frames(clip).map(frame => frame.map(value => "{value}").join(",") + "\n")
+  options = "--bulbs {clip.bulbs} --max-effects {limit} --cue-every {cue_every}"
+    + cues.map(tick => " --cue {tick}").join("")
+
+  expect run_command("pack - packed {options}", input: values) == CommandResult {}
+  expect run_command("pack - again {options} --as csv", input: lines.join("")) == CommandResult {}
+  packed = read_file_bytes("packed") else panic("nothing was saved")
+  expect read_file_bytes("again") == packed
+
+  found = plain_reader.read_show(packed)
+  expect found.values == values and found.limit == limit and found.most_active <= limit
+  expect found.cues == List
+    .filled_by(clip.ticks, tick => tick)
+    .filter(tick => tick % cue_every == 0 or cues.has(tick))
+
+  for tick in 0..clip.ticks {
+    expect run_command("play packed played --from {tick}") == CommandResult {}
+    expect read_file_bytes("played") == copy values[tick * clip.bulbs..]
+    expect run_command("play - - --from {tick} --as csv", input: packed)
+      == CommandResult { stdout: lines[tick..].join("") }
+  }
+}
+
+type SketchedTick = Int where 0 <= it < 24
+type SketchedInterval = Int where 1 <= it <= 25
+
+test "any drawn show plays from any tick, whatever its cue points and limit" (
+  seed: u8,
+  sketches: List<Sketch>,
+  sparkles: List<(u8, u8, Level)>,
+  limit: Small,
+  cues: List<SketchedTick>,
+  cue_every: SketchedInterval,
+) with scenarios {
+  clip = samples.sketched(seed, sketches, sparkles)
+  with_tool(
+    () => check_every_start(clip, limit, cues.first_items(3).map(tick => Int(tick)), cue_every)
+  )
+}
+
+test "each kind of effect carries on across a cue point, even between its steps" with scenarios {
+  // Five houses of 20 bulbs: a slow fade, a slow shift, noise, and its mirror and its repeat.
+  clip = samples.drawn(100, 24, (tick, bulb) => {
+    var rng = random.new(match bulb / 20 {
+      0 => bulb
+      1 => bulb + tick / 2
+      2 => 100 * tick + bulb
+      3 => 100 * tick + 119 - bulb
+      else => 100 * tick + bulb - 40
+    })
+
+    rng.below(200) + (if bulb < 20 { 5 * (tick / 3) } else { 0 })
+  })
+
+  cue = each(10, 11, 12)
+  with_tool(() => {
+    check_every_start(clip, limit: 2, cues: [cue], cue_every: 400)
+    check_every_start(clip, limit: 8, cues: [cue], cue_every: 400)
+
+    // All four were found on both sides of the cue point, so they're what was played.
+    effects = run_command("info packed --effects").stdout
+    for kind in ["fade by 5 every 3 ticks", "shift by -1 every 2 ticks", "mirror", "repeat"] {
+      starts = effects.lines().filter(line => line.contains(kind)).map(start_of_listed)
+      expect starts.any(start => start < cue) and starts.any(start => start >= cue)
+    }
+  })
+}
+
+fn start_of_listed(effect: Str) -> Int {
+  effect.trim_prefix("ticks ").cut('-').0.to_int() else panic("info lists an effect by its ticks")
 }
 
 test "playing from a cue point needs nothing of the ticks before it" with scenarios {

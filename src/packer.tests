@@ -1,6 +1,5 @@
-import ./effect { Effect, Rule }
 import ./plain_player
-import ./samples { FewBulbs, Level }
+import ./samples { FewBulbs, Level, Sketch, Small }
 
 test "any show plays back as it was, within any limit" (
   seed: u8,
@@ -8,25 +7,7 @@ test "any show plays back as it was, within any limit" (
   sparkles: List<(u8, u8, Level)>,
   limit: Small,
 ) {
-  start = samples.flicker(40, 1, seed)
-  var clip = Clip.new(40), frame = copy start.frame(0)
-  for tick in 0..24 {
-    previous = copy frame
-    for sketch in sketches {
-      effect = sketch.effect(40, 24, scale: 3) else continue
-      if not (effect.start <= tick < effect.stop and effect.steps_at(tick)) { continue }
-      for bulb in effect.first..effect.end {
-        effect.rule.draw(bulb, previous, frame[..bulb], edit frame[bulb..bulb + 1])
-      }
-    }
-
-    for (at, bulb, level) in sparkles {
-      if at % 24 == tick { frame[bulb % 40] = level.value }
-    }
-
-    clip.push(frame)
-  }
-
+  clip = samples.sketched(seed, sketches, sparkles)
   playback = plain_player.play(40, pack(clip, limit))
   expect playback.frames == samples.frames(clip) and playback.most_active <= limit
 }
@@ -48,36 +29,6 @@ test "the check notices a wrong bulb, a missing tick and an effect over the limi
 
   fade_in: List<u8> = [3, 14, 0, 0, 1, 8]
   expect plays_back(fade_in, clip, 1) and not plays_back(fade_in, clip, 0)
-}
-
-type Small = Int where 0 <= it <= 7
-type ShortPeriod = Int where 1 <= it <= 3
-type Kind = fade | shift | repeat | mirror
-
-data Sketch {
-  kind: Kind,
-  parameter: Small,
-  first: Small,
-  bulbs: Small,
-  start: Small,
-  ticks: Small,
-  period: ShortPeriod,
-}
-
-// Moves and cuts the effect to fit a clip, where it can.
-fn Sketch.effect(self, bulbs: Size, ticks: Size, scale: Size) -> Effect? {
-  rule: Rule = match @kind {
-    :fade => :fade([-255, -254, -2, -1, 0, 1, 253, 255][@parameter])
-    :shift => :shift(@parameter - 3)
-    :repeat => :repeat(@parameter + 1)
-    :mirror => :mirror(@parameter + @first * scale)
-  }
-
-  first = max(@first * scale, rule.lowest())
-  end = min(first + (@bulbs + 1) * scale, rule.highest(bulbs))
-  if first >= end { return none }
-  stop = min(@start + (@ticks + 1) * scale, ticks)
-  Effect { rule, first, end, start: @start, stop, period: @period }
 }
 
 test "any cover plays back right, in the player and in a plain one" (

@@ -1,7 +1,7 @@
 // Shows for the other tests to use.
 import random
 import ./clip { Clip }
-import ./effect { BulbCount }
+import ./effect { BulbCount, Effect, Rule }
 
 // With few levels, generated bulbs often match each other, and fades reach both ends of the range.
 pub table Level | value: u8 {
@@ -35,4 +35,65 @@ pub fn flicker(bulbs: BulbCount, ticks: Size, seed: u8) -> Clip {
 
 pub fn frames(clip: Clip) -> List<List<Int>> {
   List.filled_by(clip.ticks, tick => clip.frame(tick).map(value => Int(value)))
+}
+
+pub type Small = Int where 0 <= it <= 7
+pub type ShortPeriod = Int where 1 <= it <= 3
+pub type Kind = fade | shift | repeat | mirror
+
+pub data Sketch {
+  kind: Kind,
+  parameter: Small,
+  first: Small,
+  bulbs: Small,
+  start: Small,
+  ticks: Small,
+  period: ShortPeriod,
+}
+
+// Moves and cuts the effect to fit a clip, where it can.
+pub fn Sketch.effect(self, bulbs: Size, ticks: Size, scale: Size) -> Effect? {
+  rule: Rule = match @kind {
+    :fade => :fade([-255, -254, -2, -1, 0, 1, 253, 255][@parameter])
+    :shift => :shift(@parameter - 3)
+    :repeat => :repeat(@parameter + 1)
+    :mirror => :mirror(@parameter + @first * scale)
+  }
+
+  first = max(@first * scale, rule.lowest())
+  end = min(first + (@bulbs + 1) * scale, rule.highest(bulbs))
+  if first >= end { return none }
+  stop = min(@start + (@ticks + 1) * scale, ticks)
+  Effect { rule, first, end, start: @start, stop, period: @period }
+}
+
+// Draws 24 ticks of 40 bulbs by running the effects, and then sets the sparkles' bulbs.
+pub fn sketched(seed: u8, sketches: [Sketch], sparkles: [(u8, u8, Level)]) -> Clip {
+  start = flicker(40, 1, seed)
+  var clip = Clip.new(40), frame = copy start.frame(0)
+  for tick in 0..24 {
+    previous = copy frame
+    for sketch in sketches {
+      effect = sketch.effect(40, 24, scale: 3) else continue
+      if not (effect.start <= tick < effect.stop and effect.steps_at(tick)) { continue }
+      for bulb in effect.first..effect.end {
+        effect.rule.draw(bulb, previous, frame[..bulb], edit frame[bulb..bulb + 1])
+      }
+    }
+
+    for (at, bulb, level) in sparkles {
+      if at % 24 == tick { frame[bulb % 40] = level.value }
+    }
+
+    clip.push(frame)
+  }
+
+  clip
+}
+
+// The clip as a raw export.
+pub fn raw(clip: Clip) -> List<u8> {
+  var values = List<u8>()
+  for tick in 0..clip.ticks { values.extend(clip.frame(tick)) }
+  values
 }
