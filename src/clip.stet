@@ -6,6 +6,7 @@ pub type Clip {
   pub readonly ticks: Size = 0,
   values: List<u8>,  // A dark frame, as the player starts with, and then a frame for each tick.
 }
+  claim @values.size == (@ticks + 1) * @bulbs
 
 pub fn Clip.new(bulbs: BulbCount) -> Clip { Clip { bulbs, values: List.filled(bulbs, u8(0)) } }
 

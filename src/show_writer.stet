@@ -6,25 +6,50 @@ import ./container { Section }
 import ./packer
 import ./player { Controller }
 
-// A batch is packed when it reaches either of these, which bounds the memory for a long show.
+// A batch is packed at the first cue point where it has reached either of these, which bounds the
+// memory for a long show.
 const batch_clips = 32
-const batch_bytes = 128 << 20
+const default_batch_bytes = 128 << 20
+
+// The limits here and in the claims are README.md's, written out so that the constants can't move
+// them. Tests use smaller batches.
+pub type BatchBytes = Int where 1 <= it <= 128 << 20
 
 pub type ShowWriter {
   controller: Controller,
+  batch_bytes: BatchBytes,
   ticks: Size = 0,
   packed_ticks: Size = 0,
   batch: List<Clip> = [],
   output: List<u8>,
 }
+  // Every tick is either packed or waiting in the batch.
+  claim @packed_ticks + ticks_in(@batch) == @ticks
+  claim every clip in @batch { clip.bulbs == @controller.bulbs }
 
-pub fn ShowWriter.new(controller: Controller) -> ShowWriter {
-  ShowWriter { controller, output: container.header(controller) }
+  // What waits is bounded, apart from the clip that's still arriving.
+  claim @batch.size <= 32
+  claim if @batch.size > 0 {
+    ticks_in(@batch[..@batch.size - 1]) * @controller.bulbs < @batch_bytes
+  }
+
+spec fn ticks_in(clips: [Clip]) -> Int { clips.sum(clip => clip.ticks) }
+
+pub fn ShowWriter.new(
+  controller: Controller,
+  batch_bytes: BatchBytes = default_batch_bytes,
+) -> ShowWriter {
+  ShowWriter { controller, batch_bytes, output: container.header(controller) }
 }
 
 pub fn ShowWriter.push(edit self, frame: [u8], is_cue: Bool) {
+  claim @ticks == old @ticks + 1
+
+  // A cue point ends the clip that was arriving.
+  claim if is_cue { @batch.last() is some(clip) and clip.ticks == 1 }
+
   if is_cue or @ticks == 0 {
-    if @batch.size >= batch_clips or (@ticks - @packed_ticks) * @controller.bulbs >= batch_bytes {
+    if @batch.size >= batch_clips or (@ticks - @packed_ticks) * @controller.bulbs >= @batch_bytes {
       @pack_batch()
     }
 
@@ -36,25 +61,35 @@ pub fn ShowWriter.push(edit self, frame: [u8], is_cue: Bool) {
 }
 
 // Returns the packed bytes that are ready, and haven't been returned before.
-pub fn ShowWriter.take_output(edit self) -> List<u8> { @output.take() }
+pub fn ShowWriter.take_output(edit self) -> List<u8> {
+  claim result == old @output and @output == []
+
+  @output.take()
+}
 
 // Returns the rest of the packed bytes.
 pub fn ShowWriter.finish(take self) -> List<u8> {
   @pack_batch()
-  @put_section(0, [])
+  put_section(edit @output, Section { first_tick: @packed_ticks, ticks: 0, body: [] }, @controller)
   @output
 }
 
 fn ShowWriter.pack_batch(edit self) {
+  claim @batch.is_empty() and @ticks == old @ticks
+
   clips = @batch.take()
   max_effects = @controller.max_effects
   bodies = parallel.map(clips, clip => packer.pack(clip, max_effects))
-  for at, body in take bodies { @put_section(clips[at].ticks, body) }
+  for at, body in take bodies {
+    invariant @packed_ticks == old @packed_ticks + ticks_in(clips[..at])
+
+    section = Section { first_tick: @packed_ticks, ticks: clips[at].ticks, body }
+    put_section(edit @output, section, @controller)
+    @packed_ticks += section.ticks
+  }
 }
 
-fn ShowWriter.put_section(edit self, ticks: Size, take body: List<u8>) {
-  section = Section { first_tick: @packed_ticks, ticks, body }
-  @output.extend(section.head(@controller))
-  @output.extend(section.body)
-  @packed_ticks += ticks
+fn put_section(edit out: List<u8>, section: Section, controller: Controller) {
+  out.extend(section.head(controller))
+  out.extend(section.body)
 }
