@@ -46,17 +46,25 @@ data SameFile {}
 // The command line names a tick that the show doesn't have.
 data NoSuchTick { tick: Size, ticks: Size }
 
-fn refuse_same_file(input: Path?, output: Path?) {
-  if input is some(from) and output is some(to) and io.is_same_file(from, to) { fail SameFile {} }
+// Fails if saving the output would replace the input, even one that the shell opened with `<`.
+fn open_input(input: Path?, output: Path?) -> io.Reader {
+  to = output else return io.reader_or_stdin(input)
+  if input is some(from) {
+    if io.is_same_file(from, to) { fail SameFile {} }
+    return io.reader(from)
+  }
+
+  redirected = io.open_stdin() else return io.stdin()
+  if io.stat(to) is some(target) and target.is_same_file(redirected.stat()) { fail SameFile {} }
+  redirected.into_reader()
 }
 
 fn pack(show: Path?, packed: Path?, options: Pack) {
-  refuse_same_file(show, packed)
   controller = Controller { bulbs: options.bulbs, max_effects: options.max_effects }
   cues = Set.of(options.cue)
   io.save_or_print(packed, add => {
     var writer = ShowWriter.new(controller), tick = 0
-    export.each_frame(io.reader_or_stdin(show), options.form, options.bulbs, frame => {
+    export.each_frame(open_input(show, packed), options.form, options.bulbs, frame => {
       writer.push(frame, is_cue: tick % options.cue_every == 0 or cues.has(tick))
       add(writer.take_output())
       tick += 1
@@ -71,9 +79,8 @@ fn pack(show: Path?, packed: Path?, options: Pack) {
 }
 
 fn play(packed: Path?, show: Path?, options: Play) {
-  refuse_same_file(packed, show)
   from = options.from else 0
-  var reader = ShowReader.new(io.reader_or_stdin(packed))
+  var reader = ShowReader.new(open_input(packed, show))
   reader.seek(from)
   io.save_or_print(show, add => {
     var tick = reader.tick

@@ -18,3 +18,21 @@ head -c 1000 packed | "$PROGRAM" play - played 2> err || code=$?
 [ "$code" = 1 ]
 grep -q damaged err
 cmp show played
+
+# An output can't replace the input, even by way of a link or standard input.
+refused() {
+  code=0
+  "$PROGRAM" "$@" 2> err || code=$?
+  [ "$code" = 2 ]
+  grep -q 'would replace the input' err
+}
+
+ln -s show link
+refused pack show link --bulbs 100
+refused pack - show --bulbs 100 < show
+refused play - packed --from 500 < packed
+
+"$PROGRAM" pack - again --bulbs 100 < show
+cmp packed again
+"$PROGRAM" play - played --from 500 < packed
+cmp rest played
