@@ -26,6 +26,8 @@ pub spec fn is_in_order(effects: [Effect]) -> Bool {
 }
 
 pub fn ActiveEffects.new(bulbs: BulbCount, limit: Limit) -> ActiveEffects {
+  claim result.list() == []
+
   unused = Effect { rule: :fade(0), first: 0, end: 1, start: 0, stop: 0 }
   ActiveEffects { bulbs, limit, slots: List.filled(limit, unused) }
 }
@@ -36,8 +38,28 @@ pub fn ActiveEffects.list(self) -> [Effect] {
   @slots[..@count]
 }
 
-// Fails if the list is full, or if the effect leaves the string or shares a bulb with another.
+// An effect may start if the list has room, and it stays on the string and shares no bulb.
+pub spec fn may_start(effect: Effect, active: [Effect], bulbs: Int, limit: Int) -> Bool {
+  active.size < limit
+    and effect.stays_on(bulbs)
+    and every other in active { other.end <= effect.first or effect.end <= other.first }
+}
+
+// The list with one more effect, in its place along the string.
+pub spec fn with_started(effect: Effect, active: [Effect]) -> List<Effect> {
+  at = active.find_where(other => other.first > effect.first) else active.size
+  active[..at] + [effect] + active[at..]
+}
+
+// The effects that go on at a tick.
+pub spec fn not_stopped(active: [Effect], tick: Int) -> List<Effect> {
+  active.filter(effect => tick < effect.stop)
+}
+
 pub fn ActiveEffects.add(edit self, effect: Effect) {
+  claim succeeds == may_start(effect, (old self).list(), @bulbs, @limit)
+  claim if succeeds { @list() == with_started(effect, (old self).list()) }
+
   if @count == @limit or not effect.fits(@bulbs) { fail Damaged {} }
   at = @slots[..@count].partition_point(other => other.end <= effect.first)
   if at < @count and @slots[at].first < effect.end { fail Damaged {} }
@@ -48,9 +70,12 @@ pub fn ActiveEffects.add(edit self, effect: Effect) {
 }
 
 pub fn ActiveEffects.remove_stopped(edit self, tick: Size) {
+  claim @list() == not_stopped((old self).list(), tick)
+
   var kept = 0
   for at in 0..@count {
     invariant every k in at..@count { @slots[k] == (old @slots)[k] }
+    invariant @slots[..kept] == not_stopped((old @slots)[..at], tick)
 
     if @slots[at].stop > tick {
       @slots[kept] = @slots[at]

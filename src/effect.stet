@@ -81,7 +81,22 @@ pub data Effect { rule: Rule, first: Bulb, end: Bulb, start: Size, stop: Size, p
 
 pub fn Effect.steps_at(self, tick: Size) -> Bool { @period == 1 or (tick - @start) % @period == 0 }
 
-// Returns whether it has some bulbs, and stays on a string of this length.
+// It has some bulbs, and neither sets nor reads any that's off the string or isn't finished.
+pub spec fn Effect.stays_on(self, bulbs: Int) -> Bool {
+  @first < @end <= bulbs and @rule.can_read(@first, bulbs) and @rule.can_read(@end - 1, bulbs)
+}
+
+spec fn Rule.can_read(self, bulb: Int, bulbs: Int) -> Bool {
+  match self {
+    :fade(_) => true
+    :shift(by) => 0 <= bulb - by < bulbs
+    :repeat(distance) => 0 <= bulb - distance < bulb
+    :mirror(axis) => 0 <= axis - bulb < bulb
+  }
+}
+
 pub fn Effect.fits(self, bulbs: Size) -> Bool {
+  claim result == @stays_on(bulbs)
+
   @rule.lowest() <= @first < @end <= @rule.highest(bulbs)
 }
