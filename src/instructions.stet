@@ -20,7 +20,7 @@ must not panic
 
 import cursor { Cursor }
 import leb128
-import ./effect { Axis, Bulb, BulbCount, Effect, Offset, Period, Rule, Step }
+import ./effect { Axis, Bulb, BulbCount, Effect, Offset, Period, Rule, Step, max_bulbs }
 
 // The bytes aren't a show that the packer could have written.
 pub data Damaged {}
@@ -91,15 +91,92 @@ fn put_opcode(edit out: List<u8>, opcode: Opcode, count: Size) {
   leb128.put(edit out, u64(count * opcodes_per_count + Int(opcode)))
 }
 
+// What an instruction says. A fill is just a patch whose values are all the same.
+pub spec type Order = end(quiet_ticks: Int) | patch(gap: Int, values: List<u8>) | start(Effect)
+
+pub spec fn Instruction.order(self) -> Order {
+  match self {
+    :end(quiet_ticks) => :end(quiet_ticks)
+    :values(gap, values) => :patch(gap, values)
+    :fill(gap, bulbs, value) => :patch(gap, repeated_byte(value, bulbs))
+    :start(effect) => :start(effect)
+  }
+}
+
+// The table at the top of this file: what the first instruction says, and the bytes after it.
+pub spec fn first_order(bytes: [u8], tick: Int) -> (Order, List<u8>) fails Damaged {
+  opaque
+
+  claim if succeeds { result.1.size < bytes.size }
+
+  (word, fields) = first_size(bytes)
+  (count, opcode) = (word / 8, word % 8)
+  if opcode == 0 { return (:end(count), fields) }
+  if opcode >= 3 {
+    (rule, placement) = first_rule(opcode, fields)
+    (effect, rest) = first_effect(rule, count + 1, tick, placement)
+    return (:start(effect), rest)
+  }
+
+  (gap, values) = first_size(fields)
+  size = if opcode == 1 { count + 1 } else { 1 }
+  if values.size < size { fail Damaged {} }
+  patch = if opcode == 1 { values[..size] } else { repeated_byte(values[0], count + 1) }
+  (:patch(gap, patch), values[size..])
+}
+
+spec fn first_rule(opcode: Int, bytes: [u8]) -> (Rule, List<u8>) fails Damaged {
+  claim if succeeds { result.1.size < bytes.size }
+
+  (number, rest) = first_number(bytes)
+  signed = leb128.from_zigzag(number)
+  if opcode == 3 and -255 <= signed <= 255 { return (:fade(signed), rest) }
+  if opcode == 4 and -max_bulbs <= signed <= max_bulbs { return (:shift(signed), rest) }
+  if opcode == 5 and 1 <= number <= max_bulbs { return (:repeat(Int(number)), rest) }
+  if opcode == 6 and number <= 2 * max_bulbs { return (:mirror(Int(number)), rest) }
+  fail Damaged {}
+}
+
+spec fn first_effect(rule: Rule, bulbs: Int, start: Int, bytes: [u8]) -> (Effect, List<u8>)
+    fails Damaged {
+  claim if succeeds { result.1.size < bytes.size }
+
+  (first, after_first) = first_size(bytes)
+  (later_ticks, rest) = first_size(after_first)
+  (end, stop) = (first + bulbs, start + later_ticks + 1)
+  if not (first < end <= max_bulbs and 0 <= start and stop <= Size.largest()) { fail Damaged {} }
+  if rest.size == 0 or rest[0] == 0 { fail Damaged {} }
+  (Effect { rule, first, end, start, stop, period: rest[0] }, rest[1..])
+}
+
+pub spec fn first_size(bytes: [u8]) -> (Int, List<u8>) fails Damaged {
+  (number, rest) = first_number(bytes)
+  if number > Size.largest() { fail Damaged {} }
+  (Int(number), rest)
+}
+
+spec fn first_number(bytes: [u8]) -> (u64, List<u8>) fails Damaged {
+  if leb128.end(bytes, 0) == 0 { fail Damaged {} }
+  (leb128.first(bytes), bytes[leb128.end(bytes, 0)..])
+}
+
 // Reads one of the instructions for this tick.
 pub fn read(edit input: Cursor, tick: Size) -> Instruction {
   claim if succeeds { input.remaining() < old input.remaining() }
+  claim succeeds == (first_order(old input.rest, tick) succeeds)
+  claim if succeeds {
+    first_order(old input.rest, tick) == (result.order(), input.rest)
+  }
 
   read_fields(edit input, tick) catch _ { fail Damaged {} }
 }
 
 fn read_fields(edit input: Cursor, tick: Size) -> Instruction {
   claim if succeeds { input.remaining() < old input.remaining() }
+  claim succeeds == (first_order(old input.rest, tick) succeeds)
+  claim if succeeds {
+    first_order(old input.rest, tick) == (result.order(), input.rest)
+  }
 
   word = input.varint_size()
   count = word / opcodes_per_count
