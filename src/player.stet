@@ -5,6 +5,9 @@ import cursor { Cursor }
 import ./active_effects { ActiveEffects, Limit, is_in_order }
 import ./effect { BulbCount, Effect, Rule }
 import ./instructions { Damaged }
+import ./meaning {
+  Setting, State, moves, next_brightness, next_state, obeyed, painted, state_after,
+}
 
 // What a show is packed for.
 pub data Controller { bulbs: BulbCount, max_effects: Limit }
@@ -22,8 +25,18 @@ pub type Player {
 }
   claim @frame.size == @effects.bulbs and @previous.size == @effects.bulbs
 
+pub spec fn Player.setting(self) -> Setting {
+  Setting { bulbs: @effects.bulbs, limit: @effects.limit, ticks: @ticks }
+}
+
+pub spec fn Player.state(self) -> State {
+  State { frame: @frame, effects: @effects.list(), quiet_ticks: @quiet_ticks, rest: @input.rest }
+}
+
 pub fn Player.new(controller: Controller, ticks: Size, body: [u8]) -> Player {
   claim result.effects.limit == controller.max_effects and result.frame.size == controller.bulbs
+  claim result.played == 0 and result.setting().ticks == ticks
+  claim result.state() == state_after(result.setting(), body, 0)
 
   frame = List.filled(controller.bulbs, u8(0))
   effects = ActiveEffects.new(controller.bulbs, controller.max_effects)
@@ -35,6 +48,21 @@ pub fn Player.advance(edit self) -> Bool {
   claim never allocates
   claim terminates
   claim @effects.limit == old @effects.limit and @effects.list().size <= @effects.limit
+  claim @setting() == (old self).setting()
+
+  // It shows just what the instructions mean, and refuses only those that mean nothing.
+  spec before = (old self).state()
+  claim if old @played < @ticks {
+    if next_state(@setting(), old @played, before) returns after {
+      succeeds and result and @state() == after and @played == old @played + 1
+    } else {
+      fails
+    }
+  }
+
+  claim if old @played >= @ticks {
+    succeeds == before.is_finished() and (fails or not result) and identical(self, old self)
+  }
 
   if @played >= @ticks {
     if @quiet_ticks > 0 or not @input.is_at_end() { fail Damaged {} }
@@ -48,6 +76,10 @@ pub fn Player.advance(edit self) -> Bool {
 
 // Works out the next frame from left to right.
 fn Player.draw_frame(edit self) {
+  spec whole = next_state((old self).setting(), old @played, (old self).state())
+  claim succeeds == (whole succeeds)
+  claim if succeeds { @state() == whole }
+
   swap(edit @frame, edit @previous)
   @effects.remove_stopped(@played)
   if @quiet_ticks > 0 {
@@ -58,6 +90,13 @@ fn Player.draw_frame(edit self) {
 
   var done: Size = 0
   loop {
+    invariant done <= @frame.size
+
+    spec rest = obeyed(@setting(), @played, @previous, @frame[..done], @effects.list(), @input.rest)
+
+    invariant (whole succeeds) == (rest succeeds)
+    invariant if whole succeeds { whole == rest }
+
     match instructions.read(edit @input, @played) {
       :start(effect) => {
         if done > 0 or effect.stop > @ticks { fail Damaged {} }
@@ -84,7 +123,11 @@ fn Player.draw_frame(edit self) {
 
 // Paints the bulbs that come before a patch, and returns the patch's first bulb.
 fn Player.paint_gap(edit self, done: Size, gap: Size, patch_size: Size) -> Size {
-  claim if succeeds { result + patch_size <= @frame.size }
+  claim succeeds == (done + gap + patch_size <= @frame.size)
+  claim if succeeds { result == done + gap and result + patch_size <= @frame.size }
+  claim if succeeds {
+    @frame[..result] == painted(@effects.list(), @played, @previous, (old @frame)[..done], result)
+  }
 
   if done + gap + patch_size > @frame.size { fail Damaged {} }
   @paint(done, done + gap)
@@ -95,7 +138,10 @@ fn Player.paint_gap(edit self, done: Size, gap: Size, patch_size: Size) -> Size 
 fn Player.paint(edit self, first: Size, end: Size) {
   require first <= end <= @frame.size
 
+  claim @frame[..end] == painted(@effects.list(), @played, @previous, (old @frame)[..first], end)
+
   paint(@effects.list(), @played, first, end, @previous, edit @frame)
+  proof is_painted_in_turn(@effects.list(), @played, first, end, @previous, @frame)
 }
 
 fn paint(effects: [Effect], tick: Size, first: Size, end: Size, previous: [u8], edit frame: [u8]) {
@@ -140,8 +186,27 @@ spec fn is_painted(effects: [Effect], tick: Size, bulb: Int, previous: [u8], fra
   }) and ((any effect in effects { moves(effect, tick, bulb) }) or frame[bulb] == previous[bulb])
 }
 
-spec fn moves(effect: Effect, tick: Size, bulb: Int) -> Bool {
-  effect.first <= bulb < effect.end and (tick - effect.start) % effect.period == 0
+// A frame whose bulbs are each painted right is the one that painting them in turn gives.
+proof fn is_painted_in_turn(
+  effects: [Effect],
+  tick: Size,
+  first: Int,
+  end: Int,
+  previous: [u8],
+  frame: [u8],
+) {
+  require 0 <= first <= end <= frame.size, previous.size == frame.size
+  require every effect in effects { effect.stays_on(frame.size) }
+  require every bulb in first..end { is_painted(effects, tick, bulb, previous, frame) }
+  decreases end
+
+  claim frame[..end] == painted(effects, tick, previous, frame[..first], end)
+
+  if end > first {
+    is_painted_in_turn(effects, tick, first, end - 1, previous, frame)
+    prove is_painted(effects, tick, end - 1, previous, frame)
+    prove next_brightness(effects, tick, previous, frame[..end - 1]) == frame[end - 1]
+  }
 }
 
 fn apply(rule: Rule, first: Size, end: Size, previous: [u8], edit frame: [u8]) {
