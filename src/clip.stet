@@ -13,6 +13,9 @@ pub fn Clip.new(bulbs: BulbCount) -> Clip { Clip { bulbs, values: List.filled(bu
 pub fn Clip.push(edit self, frame: [u8]) {
   require frame.size == @bulbs
 
+  claim @ticks == old @ticks + 1 and @frame(old @ticks) == frame
+  claim every tick in 0..old @ticks { @frame(tick) == (old self).frame(tick) }
+
   @values.extend(frame)
   @ticks += 1
 }

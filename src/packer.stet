@@ -3,12 +3,24 @@ import ./active_effects { Limit }
 import ./clip { Clip }
 import ./cover { Cover }
 import ./instructions { Damaged }
+import ./meaning { Setting, state_after }
 import ./patches
 import ./player { Controller, Player }
 import ./search
 
+// The instructions mean just the clip's frames, on a controller with this limit.
+pub spec fn means(body: [u8], clip: Clip, max_effects: Limit) -> Bool {
+  setting = Setting { bulbs: clip.bulbs, limit: max_effects, ticks: clip.ticks }
+  (every tick in 0..clip.ticks {
+    state_after(setting, body, tick + 1) returns state and state.frame == clip.frame(tick)
+  })
+    and state_after(setting, body, clip.ticks) returns last
+    and last.is_finished()
+}
+
 pub fn pack(clip: Clip, max_effects: Limit) -> List<u8> {
   claim plays_back(result, clip, max_effects)
+  claim means(result, clip, max_effects)
 
   body = write(clip, search.choose_cover(clip, max_effects))
   if not plays_back(body, clip, max_effects) {
@@ -20,8 +32,21 @@ pub fn pack(clip: Clip, max_effects: Limit) -> List<u8> {
 
 // Returns whether the real player accepts the instructions, and shows just the clip's frames.
 fn plays_back(body: [u8], clip: Clip, max_effects: Limit) -> Bool {
+  claim result == means(body, clip, max_effects)
+
   var player = Player.new(Controller { bulbs: clip.bulbs, max_effects }, clip.ticks, body)
+  spec setting = Setting { bulbs: clip.bulbs, limit: max_effects, ticks: clip.ticks }
   for tick in 0..clip.ticks {
+    invariant player.played == tick and player.setting() == setting
+    invariant state_after(setting, body, tick) returns now and now == player.state()
+    invariant every earlier in 0..tick {
+      state_after(setting, body, earlier + 1) returns state and state.frame == clip.frame(earlier)
+    }
+
+    prove if means(body, clip, max_effects) {
+      state_after(setting, body, tick + 1) returns next and next.frame == clip.frame(tick)
+    }
+
     has_frame = player.advance() catch Damaged {} { return false }
     if not has_frame or player.frame != clip.frame(tick) { return false }
   }
