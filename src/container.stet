@@ -14,6 +14,7 @@ import cursor
 import leb128
 import ./effect { BulbCount, max_bulbs }
 import ./instructions { Damaged, first_size }
+import ./meaning { Setting, state_after }
 import ./player { Controller }
 
 const magic = "LSP1"
@@ -133,4 +134,29 @@ pub fn read_section_head(bytes: [u8]) -> SectionHead {
   } catch _ {
     fail Damaged {}
   }
+}
+
+// The frame that a packed file has at a tick, going by its sections from the first one on. There's
+// none after the show's end. This takes no notice of checksums.
+pub spec fn frame_at(file: [u8], tick: Int) -> List<u8>? {
+  frame_in_sections(try controller_of(file), file[header_size..], tick)
+}
+
+pub spec fn frame_in_sections(controller: Controller, sections: [u8], tick: Int) -> List<u8>? {
+  decreases sections.size
+
+  head = first_head(sections) catch _ { return none }
+  end = head.size + head.body_size
+  if head.ticks == 0 or end > sections.size { return none }
+  if tick >= head.ticks {
+    return frame_in_sections(controller, sections[end..], tick - head.ticks)
+  }
+
+  frame_in_body(controller, head.ticks, sections[head.size..end], tick)
+}
+
+pub spec fn frame_in_body(controller: Controller, ticks: Int, body: [u8], tick: Int) -> List<u8>? {
+  setting = Setting { bulbs: controller.bulbs, limit: controller.max_effects, ticks }
+  state = state_after(setting, body, tick + 1) catch _ { return none }
+  state.frame
 }

@@ -1,6 +1,7 @@
 // The command line. README.md describes it.
 import cli
 import io
+import system
 import ./active_effects { Limit }
 import ./container { NotAShow }
 import ./export { BadExport, Form }
@@ -48,6 +49,8 @@ data NoSuchTick { tick: Size, ticks: Size }
 
 // Fails if saving the output would replace the input, even one that the shell opened with `<`.
 fn open_input(input: Path?, output: Path?) -> io.Reader {
+  claim if succeeds { result.position() == 0 and result.end == system.no_limit }
+
   to = output else return io.reader_or_stdin(input)
   if input is some(from) {
     if io.is_same_file(from, to) { fail SameFile {} }

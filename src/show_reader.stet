@@ -1,6 +1,11 @@
 // Reads a packed show one section at a time, from a file or a pipe.
+//
+// In the claims, `file` is whatever the input holds, as long as nothing changes it meanwhile.
 import io
-import ./container { Section }
+import system
+import ./container {
+  Section, controller_of, first_head, frame_at, frame_in_body, frame_in_sections,
+}
 import ./instructions { Damaged }
 import ./player { Controller }
 
@@ -9,8 +14,31 @@ pub unique type ShowReader {
   pub readonly tick: Size = 0,  // The first tick of the next section.
   input: io.Reader,
 }
+  claim @input.end == system.no_limit
+
+pub spec fn ShowReader.name(self) -> Str { @input.name }
+
+spec fn ShowReader.unread(self, file: [u8]) -> List<u8> {
+  file[min(@input.position(), file.size)..]
+}
+
+// Reading on from here gives each later tick the frame that reading from the beginning would.
+pub spec fn ShowReader.is_in_step(self, file: [u8]) -> Bool {
+  controller_of(file) == @controller and every tick: Size {
+    if tick >= @tick {
+      frame_at(file, tick) == frame_in_sections(@controller, @unread(file), tick - @tick)
+    }
+  }
+}
 
 pub fn ShowReader.new(take input: io.Reader) -> ShowReader {
+  proved require input.position() == 0 and input.end == system.no_limit
+
+  claim if succeeds { result.tick == 0 and result.name() == old input.name }
+  claim every file: List<u8> {
+    if succeeds and io.holds(old input.name, file) { result.is_in_step(file) }
+  }
+
   _ = input.fill(container.header_size)
   controller = container.read_header(input.buffered())
   input.skip(container.header_size)
@@ -19,6 +47,32 @@ pub fn ShowReader.new(take input: io.Reader) -> ShowReader {
 
 // Returns the next section once its checksum has been checked, or none at the end of the show.
 pub fn ShowReader.next_section(edit self) -> Section? {
+  claim @name() == (old self).name()
+  claim if succeeds and result is some(section) {
+    section.first_tick == old @tick and @tick == old @tick + section.ticks
+  }
+
+  claim every file: List<u8> {
+    if succeeds and result is some(section) and io.holds(@name(), file) {
+      first_head((old self).unread(file)).checksum == section.checksum(@controller)
+    }
+  }
+
+  claim every file: List<u8> {
+    if succeeds and io.holds(@name(), file) and (old self).is_in_step(file) {
+      if result is some(section) {
+        @is_in_step(file) and every tick in old @tick..@tick {
+          frame_at(file, tick)
+            == frame_in_body(@controller, section.ticks, section.body, tick - old @tick)
+        }
+      } else {
+        every tick: Size {
+          if tick >= old @tick { frame_at(file, tick) is none }
+        }
+      }
+    }
+  }
+
   head = @peek_head()
   @input.skip(head.size)
 
@@ -33,7 +87,17 @@ pub fn ShowReader.next_section(edit self) -> Section? {
 
 // Moves to the last cue point at or before `tick`, without reading the bodies on the way.
 pub fn ShowReader.seek(edit self, tick: Size) {
+  claim @name() == (old self).name() and @tick <= max(tick, old @tick)
+  claim every file: List<u8> {
+    if succeeds and io.holds(@name(), file) and (old self).is_in_step(file) { @is_in_step(file) }
+  }
+
   loop {
+    invariant @name() == (old self).name() and @tick <= max(tick, old @tick)
+    invariant every file: List<u8> {
+      if io.holds(@name(), file) and (old self).is_in_step(file) { @is_in_step(file) }
+    }
+
     head = @peek_head()
     if head.ticks == 0 or @tick + head.ticks > tick { return }
     next = Size.of(@input.position() + head.size + head.body_size) else fail Damaged {}
@@ -46,14 +110,41 @@ pub fn ShowReader.seek(edit self, tick: Size) {
 pub fn ShowReader.position(self) -> Size { @input.position() }
 
 fn ShowReader.peek_head(edit self) -> container.SectionHead {
+  claim @name() == (old self).name() and @position() == (old self).position()
+  claim every file: List<u8> {
+    if succeeds and io.holds(@name(), file) { result.is_first_in(@unread(file)) }
+  }
+
   _ = @input.fill(container.max_section_head_size)
-  container.read_section_head(@input.buffered())
+  head = container.read_section_head(@input.buffered())
+  prove every file: List<u8> {
+    if io.holds(@name(), file) { head.is_first_in(@unread(file)) }
+  } by {
+    container.head_ignores_rest(@input.buffered(), @unread(file))
+  }
+
+  head
 }
 
 // The size may be damaged, so this only allocates for bytes that have arrived.
 fn ShowReader.read_body(edit self, size: Size) -> List<u8> {
+  claim @name() == (old self).name()
+  claim if succeeds {
+    result.size == size and @position() == (old self).position() + size
+  }
+
+  claim every file: List<u8> {
+    if succeeds and io.holds(@name(), file) { result.is_prefix_of((old self).unread(file)) }
+  }
+
   var body = List<u8>()
   while body.size < size {
+    invariant @name() == (old self).name() and body.size <= size
+    invariant @position() == (old self).position() + body.size
+    invariant every file: List<u8> {
+      if io.holds(@name(), file) { body.is_prefix_of((old self).unread(file)) }
+    }
+
     arrived = min(@input.fill(1), size - body.size)
     if arrived == 0 { fail Damaged {} }
     body.extend(@input.buffered()[..arrived])
