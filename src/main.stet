@@ -7,7 +7,8 @@ import ./container { NotAShow }
 import ./export { BadExport, Form }
 import ./effect { BulbCount }
 import ./instructions { Damaged }
-import ./player { Controller, Player }
+import ./playback
+import ./player { Controller }
 import ./show_reader { ShowReader }
 import ./show_writer { ShowWriter }
 import ./summary { Summary }
@@ -82,20 +83,9 @@ fn pack(show: Path?, packed: Path?, options: Pack) {
 }
 
 fn play(packed: Path?, show: Path?, options: Play) {
-  from = options.from else 0
-  var reader = ShowReader.new(open_input(packed, show))
-  reader.seek(from)
   io.save_or_print(show, add => {
-    var tick = reader.tick
-    while reader.next_section() is some(section) {
-      var player = Player.new(reader.controller, section.ticks, section.body)
-      while player.advance() {
-        if tick >= from { export.write_frame(player.frame, options.form, add) }
-        tick += 1
-      }
-    }
-
-    if options.from is not none and from >= tick { fail NoSuchTick { tick: from, ticks: tick } }
+    ticks = playback.play(open_input(packed, show), options.from else 0, options.form, add)
+    if options.from is some(from) and from >= ticks { fail NoSuchTick { tick: from, ticks } }
   })
 }
 

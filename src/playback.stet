@@ -1,0 +1,61 @@
+// Plays a packed show from any tick.
+import io
+import system
+import ./container { frame_at, frame_in_body }
+import ./export { Form, write_frame }
+import ./meaning { state_after }
+import ./player { Player }
+import ./show_reader { ShowReader }
+
+// Writes the frames from a tick on, and returns how many ticks the whole show has.
+pub fn play(take input: io.Reader, from: Size, form: Form, add: fn([u8]) fails io.Error) -> Size {
+  proved require input.position() == 0 and input.end == system.no_limit
+
+  // Wherever it starts, each frame that goes out is the file's frame for that tick,
+  spec name = old input.name
+  claim before write_frame(frame, _, _) {
+    every file: List<u8> {
+      if io.holds(name, file) { frame_at(file, from + write_frame.calls.size) == frame }
+    }
+  }
+
+  // and it only succeeds once the last of them has.
+  claim if succeeds { write_frame.calls.size == max(result - from, 0) }
+  claim every file: List<u8> {
+    if succeeds and io.holds(name, file) {
+      every tick: Size {
+        if tick >= result { frame_at(file, tick) is none }
+      }
+    }
+  }
+
+  claim never uses files except [files.read, add]
+
+  var reader = ShowReader.new(input)
+  reader.seek(from)
+  var tick = reader.tick
+  while reader.next_section() is some(section) {
+    invariant tick == reader.tick and reader.name() == name
+    invariant write_frame.calls.size == max(tick - from, 0)
+    invariant every file: List<u8> {
+      if io.holds(name, file) { reader.is_in_step(file) }
+    }
+
+    var player = Player.new(reader.controller, section.ticks, section.body)
+    spec setting = player.setting()
+    while player.advance() {
+      invariant player.setting() == setting and player.played <= section.ticks
+      invariant tick == section.first_tick + player.played
+      invariant write_frame.calls.size == max(tick - from, 0)
+      invariant state_after(setting, section.body, player.played) returns now
+        and now == player.state()
+
+      prove frame_in_body(reader.controller, section.ticks, section.body, player.played - 1)
+        == player.frame
+      if tick >= from { write_frame(player.frame, form, add) }
+      tick += 1
+    }
+  }
+
+  tick
+}
