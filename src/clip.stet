@@ -10,11 +10,23 @@ pub type Clip {
 
 pub fn Clip.new(bulbs: BulbCount) -> Clip { Clip { bulbs, values: List.filled(bulbs, u8(0)) } }
 
+pub spec fn Clip.frames(self) -> List<List<u8>> { @first_frames(@ticks) }
+
+spec fn Clip.first_frames(self, count: Int) -> List<List<u8>> {
+  require 0 <= count <= @ticks
+
+  claim result.size == count and every tick in 0..count { result[tick] == @frame(tick) }
+
+  if count == 0 { return [] }
+  @first_frames(count - 1) + [@values[count * @bulbs..(count + 1) * @bulbs]]
+}
+
 pub fn Clip.push(edit self, frame: [u8]) {
   require frame.size == @bulbs
 
   claim @ticks == old @ticks + 1 and @frame(old @ticks) == frame
   claim every tick in 0..old @ticks { @frame(tick) == (old self).frame(tick) }
+  claim @frames() == (old self).frames() + [frame]
 
   @values.extend(frame)
   @ticks += 1

@@ -1,8 +1,12 @@
 // Packs a show as its frames arrive. Clips don't depend on each other, so a batch of them is packed
 // on all cores.
+part proofs/show_writer
+
 import parallel
 import ./clip { Clip }
-import ./container { Section }
+import ./container {
+  Section, controller_of, first_head, frame_at, frame_in_body, frame_in_sections,
+}
 import ./packer
 import ./player { Controller }
 
@@ -22,10 +26,16 @@ pub type ShowWriter {
   packed_ticks: Size = 0,
   batch: List<Clip> = [],
   output: List<u8>,
+  pub readonly pushed: ProofOnly<List<List<u8>>> = proof_only([]),  // Every frame so far.
+  pub readonly taken: ProofOnly<List<u8>> = proof_only([]),  // All that `take_output` has returned.
 }
   // Every tick is either packed or waiting in the batch.
   claim @packed_ticks + ticks_in(@batch) == @ticks
-  claim every clip in @batch { clip.bulbs == @controller.bulbs }
+  claim every clip in @batch { clip.bulbs == @controller.bulbs and clip.ticks > 0 }
+
+  // The bytes so far hold the frames that have been packed, and the batch holds the others.
+  claim @pushed.size == @ticks and @pushed[@packed_ticks..] == frames_in(@batch)
+  claim begins_show(@taken + @output, @controller, @pushed[..@packed_ticks])
 
   // What waits is bounded, apart from the clip that's still arriving.
   claim @batch.size <= 32
@@ -35,15 +45,19 @@ pub type ShowWriter {
 
 spec fn ticks_in(clips: [Clip]) -> Int { clips.sum(clip => clip.ticks) }
 
+spec fn frames_in(clips: [Clip]) -> List<List<u8>> { clips.flat_map(clip => clip.frames()) }
+
 pub fn ShowWriter.new(
   controller: Controller,
   batch_bytes: BatchBytes = default_batch_bytes,
 ) -> ShowWriter {
+  claim result.controller == controller and result.pushed == [] and result.taken == []
+
   ShowWriter { controller, batch_bytes, output: container.header(controller) }
 }
 
 pub fn ShowWriter.push(edit self, frame: [u8], is_cue: Bool) {
-  claim @ticks == old @ticks + 1
+  claim @pushed == old @pushed + [frame] and @taken == old @taken
 
   // A cue point ends the clip that was arriving.
   claim if is_cue { @batch.last() is some(clip) and clip.ticks == 1 }
@@ -58,38 +72,63 @@ pub fn ShowWriter.push(edit self, frame: [u8], is_cue: Bool) {
 
   @batch[@batch.size - 1].push(frame)
   @ticks += 1
+  @pushed = proof_only(@pushed + [frame])
 }
 
 // Returns the packed bytes that are ready, and haven't been returned before.
 pub fn ShowWriter.take_output(edit self) -> List<u8> {
   claim result == old @output and @output == []
+  claim @taken == old @taken + result and @pushed == old @pushed
 
+  @taken = proof_only(@taken + @output)
   @output.take()
 }
 
 // Returns the rest of the packed bytes.
 pub fn ShowWriter.finish(take self) -> List<u8> {
+  // The whole file has just the frames that were pushed, and the controller's limit.
+  claim every tick: Size {
+    frame_at(old @taken + result, tick) == (old @pushed).get(tick)
+  }
+
+  claim controller_of(old @taken + result) == old @controller
+
   @pack_batch()
-  put_section(edit @output, Section { first_tick: @packed_ticks, ticks: 0, body: [] }, @controller)
+  end_mark = Section { first_tick: @packed_ticks, ticks: 0, body: [] }
+  proof end_mark_ends_show(@taken + @output, @controller, @pushed, end_mark)
+  put_section(edit @output, end_mark, @controller)
   @output
 }
 
 fn ShowWriter.pack_batch(edit self) {
-  claim @batch.is_empty() and @ticks == old @ticks
+  claim @batch.is_empty() and @pushed == old @pushed and @taken == old @taken
 
   clips = @batch.take()
   max_effects = @controller.max_effects
   bodies = parallel.map(clips, clip => packer.pack(clip, max_effects))
   for at, body in take bodies {
     invariant @packed_ticks == old @packed_ticks + ticks_in(clips[..at])
+    invariant @pushed[@packed_ticks..] == frames_in(clips[at..])
+    invariant begins_show(@taken + @output, @controller, @pushed[..@packed_ticks])
 
     section = Section { first_tick: @packed_ticks, ticks: clips[at].ticks, body }
+    prove packer.means(section.body, clips[at], max_effects)
+    prove @pushed[..@packed_ticks + section.ticks] == @pushed[..@packed_ticks] + clips[at].frames()
+    proof section_adds_frames(
+      @taken + @output,
+      @controller,
+      @pushed[..@packed_ticks],
+      section,
+      clips[at],
+    )
     put_section(edit @output, section, @controller)
     @packed_ticks += section.ticks
   }
 }
 
 fn put_section(edit out: List<u8>, section: Section, controller: Controller) {
+  claim out == old out + section.head(controller) + section.body
+
   out.extend(section.head(controller))
   out.extend(section.body)
 }
