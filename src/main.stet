@@ -13,6 +13,9 @@ import ./show_reader { ShowReader }
 import ./show_writer { ShowWriter }
 import ./summary { Summary }
 
+// Files only change by a save that's all or nothing, so a command that fails leaves them alone.
+claim never uses files except [files.read, io.save_or_print]
+
 // Packs a light show for controllers with very little memory. A file may be - for a pipe.
 type Command =
   | pack(show: cli.FileOrDash, packed: cli.FileOrDash, Pack)  // pack an exported show

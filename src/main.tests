@@ -244,6 +244,19 @@ test "a file that's cut, extended or changed never lights a wrong bulb" with sce
   })
 }
 
+test "a change to any one bit of a show with effects is refused" with scenarios {
+  with_tool(() => {
+    packed = saved_show.packed()
+    for bit in 0..8 * packed.size {
+      var changed = copy packed
+      changed[bit / 8] ^= u8(1) << (bit % 8)
+      played = run_command("play - -", input: changed)
+      expect played.exit_code == 1 and saved_show.frames().starts_with(played.stdout)
+      expect run_command("info -", input: changed).exit_code == 1
+    }
+  })
+}
+
 // Cuts a packed show into its sections, the last of which is the end mark.
 fn sections_of(packed: [u8]) -> List<List<u8>> {
   var sections = List<List<u8>>(), rest = packed[container.header_size..]
@@ -344,9 +357,32 @@ test "each refusal, which leaves the files alone" with scenarios {
   })
 }
 
+test "a refusal leaves them alone even after much of the output has been written" with scenarios {
+  // Noise doesn't shrink, so two batches of it are more than an output buffer holds.
+  var rng = random.new(1)
+  noise = List.filled_by(70 * 2000, _ => u8(rng.below(256)))
+  with_tool(() => {
+    command = "pack - packed --bulbs 2000 --cue-every 1 --max-effects 0"
+    expect run_command(command, input: noise) == CommandResult {}
+    packed = read_file_bytes("packed") else panic("nothing was saved")
+    expect run_command(command, input: noise[1..])
+      == refusal(1, "the show ends 1999 bytes into tick 69. Is --bulbs right?")
+    expect run_command("play - show", input: packed[..packed.size - 1])
+      == refusal(1, "the packed show is damaged or incomplete")
+    expect read_file_bytes("packed") == packed and read_file_bytes("show") == copy show.bytes
+  })
+}
+
 test "whatever fails, the packed file is the old one or the new one" with scenarios {
   with_tool(() => {
     _ = pack_sample("")
     check_all_or_nothing("pack show packed --bulbs 5")
+  })
+}
+
+test "and so is a played one" with scenarios {
+  with_tool(() => {
+    _ = pack_sample("--cue 2")
+    check_all_or_nothing("play packed show --from 3")
   })
 }
