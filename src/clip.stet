@@ -7,6 +7,7 @@ pub type Clip {
   values: List<u8>,  // A dark frame, as the player starts with, and then a frame for each tick.
 }
   claim @values.size == (@ticks + 1) * @bulbs
+  claim every bulb in 0..@bulbs { @values[bulb] == 0 }
 
 pub fn Clip.new(bulbs: BulbCount) -> Clip { Clip { bulbs, values: List.filled(bulbs, u8(0)) } }
 

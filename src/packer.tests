@@ -21,11 +21,12 @@ test "holding steady is free" {
   expect pack(samples.drawn(3, 16, (_, bulb) => bulb + 1), 0) == [2 * 8 + 1, 0, 1, 2, 3, 15 * 8]
 }
 
-test "the check notices a wrong bulb, a missing tick and an effect over the limit" {
+test "the check notices a wrong bulb, a missing or extra tick and an effect over the limit" {
   clip = samples.drawn(1, 2, (_, _) => 7)
   expect plays_back([1, 0, 7, 8], clip, 0)
   expect not plays_back([1, 0, 7, 0, 1, 0, 6, 0], clip, 0)
   expect not plays_back([1, 0, 7, 0], clip, 0)
+  expect not plays_back([1, 0, 7, 16], clip, 0)
 
   fade_in: List<u8> = [3, 14, 0, 0, 1, 8]
   expect plays_back(fade_in, clip, 1) and not plays_back(fade_in, clip, 0)
