@@ -90,8 +90,6 @@ fn Player.draw_frame(edit self) {
 
   var done: Size = 0
   loop {
-    invariant done <= @frame.size
-
     spec rest = obeyed(@setting(), @played, @previous, @frame[..done], @effects.list(), @input.rest)
 
     invariant (whole succeeds) == (rest succeeds)
@@ -204,8 +202,6 @@ proof fn is_painted_in_turn(
 
   if end > first {
     is_painted_in_turn(effects, tick, first, end - 1, previous, frame)
-    prove is_painted(effects, tick, end - 1, previous, frame)
-    prove next_brightness(effects, tick, previous, frame[..end - 1]) == frame[end - 1]
   }
 }
 

@@ -94,6 +94,8 @@ pub fn ShowReader.seek(edit self, tick: Size) {
 
   loop {
     invariant @name() == (old self).name() and @tick <= max(tick, old @tick)
+
+    // Skipping a section leaves the reader in step, just as reading it would.
     invariant every file: List<u8> {
       if io.holds(@name(), file) and (old self).is_in_step(file) { @is_in_step(file) }
     }
@@ -139,11 +141,7 @@ fn ShowReader.read_body(edit self, size: Size) -> List<u8> {
 
   var body = List<u8>()
   while body.size < size {
-    invariant @name() == (old self).name() and body.size <= size
     invariant @position() == (old self).position() + body.size
-    invariant every file: List<u8> {
-      if io.holds(@name(), file) { body.is_prefix_of((old self).unread(file)) }
-    }
 
     arrived = min(@input.fill(1), size - body.size)
     if arrived == 0 { fail Damaged {} }

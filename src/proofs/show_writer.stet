@@ -71,7 +71,4 @@ proof fn end_mark_ends_show(
 
   rest = Rest { bytes: end_mark.head(controller) }
   prove every tick: Int { frame_in_sections(controller, rest.bytes, tick) is none }
-  prove controller_of(bytes + rest.bytes) == controller by {
-    unfold begins_show(bytes, controller, frames) 1
-  }
 }
