@@ -9,6 +9,10 @@
   Tick 0 is always one.
 - **What is the controller's limit?** The user gives it when packing, and the packed show records
   it.
+- **Is a file that's spliced from two shows damaged?** It isn't refused today, if both have the same
+  bulbs and limit and are joined at a cue point that they share. A checksum ties a section to its
+  header and its tick, but not to its neighbors. Closing that needs a new format, and so new players
+  on the controllers.
 
 ## Rules that must always hold
 1. Every bulb has exactly its original brightness at every tick.
@@ -19,6 +23,9 @@
    bytes that it's reading.
 5. A damaged file is refused. It never crashes the player or lights the wrong bulbs.
 6. A pack that fails leaves my files as they were.
+7. A show that I packed with an earlier release still plays.
+8. The memory for packing depends on how far apart the cue points are, and not on how long the show
+   is.
 
 ## Other rules
 - The format allows 1 to 16,777,216 bulbs, and a limit of 0 to 65,535 effects.
@@ -31,7 +38,10 @@
   is.
 - When `play` writes to a pipe, the frames before a damaged section have already gone out. A named
   output file is left as it was.
-- An output that's the same file as the input is refused. Any other existing output is replaced.
+- An output that's the same file as the input is refused, even if the input comes by `<`. Any other
+  existing output is replaced. Where `>` or `>>` sends standard output isn't checked.
+- A command that's interrupted or killed leaves the old output, and may leave a hidden file whose
+  name ends in `.saving~` beside it.
 - Every effect stops at a cue point, and the frame there is sent afresh. So more cue points make a
   larger file, and fewer make packing use more memory and fewer cores.
 - `play` holds one cue point's packed bytes at a time, so that it can check them first.

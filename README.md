@@ -53,27 +53,54 @@ takes 0.4 s and 150 MB of memory, and playing takes 0.02 s and 3 MB. A show 100 
 about the same memory. Random twinkling is much slower to pack, at about 20 MB a second.
 
 ## What's proved
+The proofs share one slow definition of what a packed file shows at each tick, which is `frame_at`
+in src/container.stet and, under it, src/meaning.stet.
+
+**Packing**
+- If packing finishes, the file shows just the frames that the packer was given: each bulb, at each
+  tick, and no more ticks. This rests on a check that runs every time (see below).
+- The file records your limit, and its instructions never have more effects active than that. The
+  search never chooses more for a tick either.
+- However long the show is, at most 32 cue points' frames wait to be packed. They come to less than
+  128 MiB, apart from the latest cue point's, and one dark frame for each.
+
+**Playing**
+- Started at any tick, `play` shows the file's frame for that tick and then each later one, in
+  order, and succeeds only after the last. So starting at a cue point matches playing from the
+  beginning. This supposes that nothing changes the file meanwhile.
+- At each tick, the player leaves the frame that the definition gives. That covers reading the
+  instructions, starting and stopping effects, placing the patches, and painting by the table above.
+  It refuses exactly the instructions that the definition does, such as an effect over the limit.
+- The reader only hands on a section whose checksum matches.
 - No instructions, however damaged, can make the player crash, or spend forever on a tick. Reading
   a file's header or a section's head can't crash either.
 - The player has two frames and a list that never holds more effects than its limit. It allocates
   nothing as it plays from one cue point to the next.
-- The search never chooses more effects for a tick than the limit.
-- The player's painting gives each bulb between patches the brightness in the table above, by the
-  effects in its list. Reading the instructions, starting and stopping effects at the right ticks,
-  and placing the patches are only tested.
+
+**Files** only change through the library's save, which is all or nothing.
+
+The proofs begin and end at frames. Turning an export into frames and back, and the few lines of
+src/main.stet that pass on the options, the frames and the packed bytes, are only tested.
 
 ## What's checked on every run
 `pack` plays each cue point's instructions through a new player with your limit, and compares every
 bulb at every tick with the original before it writes them. A difference would stop it with a panic.
-It's proved that the packer can't skip this check. That the check always passes is only tested.
+It's proved that the packer can't skip this check, and that it passes exactly when the instructions
+mean the original frames.
 
 `play` and `info` check each section's checksum before they use any of it.
 
 ## What's only tested
-- The whole trip through a file, including CSV, and that starting at any tick matches playing from
-  the beginning.
-- That a separate, plain player agrees with the real one about the format.
-- That a cut or changed file never shows a wrong frame, and that a failed `pack` leaves the old
-  file.
+- That `pack` finishes, with no panic in the search or in that check, and that `play` accepts what
+  it wrote. Drawn shows go through both commands, raw and as CSV, and are played from every tick.
+- That cue points fall where you asked.
+- That a file from the first release still plays, and that a separate, plain reader and player agree
+  with the real ones about the format.
+- What the checksum covers and catches: that a file that's cut or changed, or whose sections were
+  swapped, repeated or dropped, never shows a wrong frame.
+- That both commands write as they go, and that where a batch ends makes no difference to the file.
+  The memory figures above, which include the search's, were measured by hand.
+- That a failed command leaves the old file, and that an output can't replace the input.
+- What `info` prints.
 - That the search finds the effects, and how small the result is. It's greedy, and doesn't promise
   the smallest file.
