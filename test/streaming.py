@@ -1,5 +1,5 @@
 #!/usr/bin/env python3
-"""Checks that the built program, $PROGRAM, neither packs nor plays a long show by holding all of it.
+"""Checks that the built program, $PROGRAM, packs and plays a long show as it arrives.
 
 The show goes through `pack - - | play - -`, and frames have to come out while it's still going in.
 Its clips are 40 MB, so each batch ends by its size, after four of them.
