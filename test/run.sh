@@ -19,7 +19,7 @@ head -c 1000 packed | "$PROGRAM" play - played 2> err || code=$?
 grep -q damaged err
 cmp show played
 
-# An output can't replace the input, even by way of a link or standard input.
+# An output can't replace the input, even by way of a link or a standard stream.
 refused() {
   code=0
   "$PROGRAM" "$@" 2> err || code=$?
@@ -31,6 +31,10 @@ ln -s show link
 refused pack show link --bulbs 100
 refused pack - show --bulbs 100 < show
 refused play - packed --from 500 < packed
+refused play - packed --from 500 <> packed
+{ dd bs=100 count=1 of=skipped 2> err; refused pack - show --bulbs 100; } < show
+refused pack show - --bulbs 100 >> show
+refused play packed - >> packed
 
 "$PROGRAM" pack - again --bulbs 100 < show
 cmp packed again
