@@ -38,8 +38,9 @@
   is.
 - When `play` writes to a pipe, the frames before a damaged section have already gone out. A named
   output file is left as it was.
-- An output that's the same file as the input is refused, even if the input comes by `<`. Any other
-  existing output is replaced. Where `>` or `>>` sends standard output isn't checked.
+- An output that's the same file as the input is refused, even if either comes by way of `<` or
+  `>>`. So is `>`, but the shell has emptied the file by then. A pipe hides where its bytes come
+  from, so `cat show | lightpack pack - show` does replace the show, like any other existing output.
 - A command that's interrupted or killed leaves the old output, and may leave a hidden file whose
   name ends in `.saving~` beside it.
 - Every effect stops at a cue point, and the frame there is sent afresh. So more cue points make a

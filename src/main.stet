@@ -51,19 +51,28 @@ data SameFile {}
 // The command line names a tick that the show doesn't have.
 data NoSuchTick { tick: Size, ticks: Size }
 
-// Fails if saving the output would replace the input, even one that the shell opened with `<`.
+// Fails if writing the output would change the input, even if the shell opened either of them.
 fn open_input(input: Path?, output: Path?) -> io.Reader {
   claim if succeeds { result.position() == 0 and result.end == system.no_limit }
 
-  to = output else return io.reader_or_stdin(input)
-  if input is some(from) {
-    if io.is_same_file(from, to) { fail SameFile {} }
-    return io.reader(from)
+  from = if input is some(path) { io.stat(path) } else { stdin_file() }
+  to = if output is some(path) { io.stat(path) } else { file_behind("/dev/stdout") }
+  if from is some(source) and to is some(target) and source.is_same_file(target) {
+    fail SameFile {}
   }
 
-  redirected = io.open_stdin() else return io.stdin()
-  if io.stat(to) is some(target) and target.is_same_file(redirected.stat()) { fail SameFile {} }
-  redirected.into_reader()
+  io.reader_or_stdin(input)
+}
+
+// `stat_file` needs no /dev, but misses a file that's been partly read or is open for writing too.
+fn stdin_file() -> io.Stat? {
+  if Stdin.stat_file() is :ok(stat) { stat } else { file_behind("/dev/stdin") }
+}
+
+// Only a file counts, since one terminal or socket can safely be both streams.
+fn file_behind(stream: Path) -> io.Stat? {
+  stat = try io.stat(stream)
+  if stat.kind is :file { stat } else { none }
 }
 
 fn pack(show: Path?, packed: Path?, options: Pack) {
@@ -93,7 +102,7 @@ fn play(packed: Path?, show: Path?, options: Play) {
 }
 
 fn info(packed: Path?, options: Info) {
-  var reader = ShowReader.new(io.reader_or_stdin(packed)), totals = Summary.new(reader.controller)
+  var reader = ShowReader.new(open_input(packed, none)), totals = Summary.new(reader.controller)
   io.with_stdout(add => {
     while reader.next_section() is some(section) {
       totals.add(section, effect => if options.effects { add(summary.describe(effect)) })
