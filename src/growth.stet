@@ -20,13 +20,19 @@ const patience = 32
 // A column's score then fits in an i32, as a row's does. Anything longer takes several effects.
 const max_ticks = 1 << 24
 
+// Setting out to score a row takes about as long as scoring this many bulbs.
+const row_effort = 64
+
 pub type Grower {
   clip: read Clip,
-  bounds: Area,  // Where the effect that's being grown has to stay.
+  pub readonly effort: Int = 0,  // How many cells have been scored, with `row_effort` for each row.
+  bounds: Area,                  // Where the effect that's being grown has to stay.
   predicted: List<u8>,
   columns: List<i32> = [],
   split: List<Effect> = [],  // This round's rectangles that have already been cut into pieces.
 }
+  // Each seed looks through all of these, so they can't grow with the string.
+  claim @split.size <= 256
 
 data Area { first: Int, end: Int, start: Size, stop: Size }
 
@@ -76,6 +82,9 @@ pub fn Grower.regrow(edit self, effect: Effect, cover: Cover) -> List<Effect> {
 }
 
 fn Grower.grow_in_bounds(edit self, seed: Seed, cover: Cover) -> List<Effect> {
+  // Nothing is grown once the effort comes to this many scorings of the whole clip.
+  proved require @effort <= 3072 * @clip.ticks * (row_effort + @clip.bulbs)
+
   Seed { rule, tick, bulb, period } = seed
   if not cover.has_room(tick, bulb, bulb + 1) { return [] }
   var whole = Effect { rule, first: bulb, end: bulb + 1, start: tick, stop: tick + 1, period }
@@ -197,6 +206,7 @@ fn good_ranges(scores: [i32]) -> List<(Int, Int)> {
 
 fn Grower.score_row(edit self, effect: Effect, tick: Size) -> i32 {
   Effect { first, end, .. } = effect
+  @effort += row_effort + end - first
   @clip.predict(effect, tick, first, edit @predicted[first..end])
   sum_scores(
     @clip.frame(tick)[first..end],
@@ -207,6 +217,7 @@ fn Grower.score_row(edit self, effect: Effect, tick: Size) -> i32 {
 
 // Sets `columns` to the scores that the bulbs first..end would have over the effect's ticks.
 fn Grower.score_columns(edit self, effect: Effect, first: Size, end: Size) {
+  @effort += (effect.stop - effect.start) * (row_effort + end - first)
   @columns.clear()
   @columns.grow_to(end - first, 0)
   for tick in effect.start..effect.stop {

@@ -1,4 +1,4 @@
-import ./samples
+import ./samples { Small }
 
 fn grown(clip: Clip, seed: Seed, taken: [Effect] = []) -> List<Effect> {
   var cover = Cover.new(clip.ticks, 9), grower = Grower.new(clip)
@@ -70,4 +70,25 @@ test "an effect that lost some of its room is grown again inside its old bounds"
   expect grower.regrow(Effect { ..whole_fade, end: 90, stop: 20 }, cover)
     == [Effect { ..whole_fade, first: 40, end: 90, stop: 20 }]
   expect grower.regrow(Effect { ..whole_fade, end: 30 }, cover) == []
+}
+
+type Pace = Int where 1 <= it <= 60
+type Spacing = Int where 2 <= it <= 20
+
+test "growing one seed takes only a few scorings of the clip, however slow or broken its fade is" (
+  period: Pace,
+  dropout_every: Spacing,
+  flash_every: Pace?,
+  bulb: Small,
+) {
+  // Some bulbs drop out after the first step, and the string may flash between the steps.
+  clip = samples.drawn(24, 3000, (tick, at) => {
+    steps = tick / period
+    if flash_every is some(gap) and tick % (10 * gap) == 10 * gap - 1 { return 255 }
+    7 * at + (if at % dropout_every == 1 { min(steps, 1) } else { steps % 80 })
+  })
+
+  var grower = Grower.new(clip)
+  _ = grower.grow(Seed { rule: :fade(1), tick: period, bulb, period }, Cover.new(clip.ticks, 9))
+  expect grower.effort <= 16 * clip.ticks * (row_effort + clip.bulbs)
 }
