@@ -48,3 +48,5 @@
 - `play` holds one cue point's packed bytes at a time, so that it can check them first.
 - The search looks for shifts of up to 64 bulbs at a step, and steps of up to 255 ticks apart. A
   fade whose steps are uneven is sent as plain values or as several short fades.
+- The search's effort is limited to a fixed multiple of a clip's size. On a long string with accents
+  over a plain background, it can run out, and then leaves more to plain values.

@@ -23,9 +23,17 @@ const max_ticks = 1 << 24
 // Setting out to score a row takes about as long as scoring this many bulbs.
 const row_effort = 64
 
+// Over a plain background, every sparkle can grow a rectangle as large as the clip. So seeds are
+// passed over while a round's effort is ahead of its allowance. That's one share at first, another
+// bit by bit as the scan goes by, and a third for regrowing. Most shows stay within the first.
+const scorings_per_share = 1024
+
+// How many of the rectangles that were cut into pieces are remembered.
+const max_split = 256
+
 pub type Grower {
   clip: read Clip,
-  pub readonly effort: Int = 0,  // How many cells have been scored, with `row_effort` for each row.
+  pub readonly effort: Int = 0,  // The cells that this round has scored, and `row_effort` a row.
   bounds: Area,                  // Where the effect that's being grown has to stay.
   predicted: List<u8>,
   columns: List<i32> = [],
@@ -42,9 +50,13 @@ pub fn Grower.new(clip: read Clip) -> Grower {
 }
 
 // Returns effects that the cover has room for. There are several if the seed spread over houses
-// that turned out to be separate, and none if its cell has been taken. A round's seeds come in
-// order of their ticks.
+// that turned out to be separate, and none if its cell has been taken or the allowance has been
+// spent. A round's seeds come in order of their ticks.
 pub fn Grower.grow(edit self, seed: Seed, cover: Cover) -> List<Effect> {
+  require seed.tick < @clip.ticks, seed.bulb < @clip.bulbs
+
+  if @has_spent(rows: @clip.ticks + seed.tick, bulbs: seed.bulb) { return [] }
+
   // A seed in the gap between two pieces would only find all of the same pieces again.
   @split.retain(whole => whole.stop > seed.tick)
   if @split.any(whole => is_inside(seed, whole)) { return [] }
@@ -54,7 +66,26 @@ pub fn Grower.grow(edit self, seed: Seed, cover: Cover) -> List<Effect> {
   @grow_in_bounds(seed, cover)
 }
 
-pub fn Grower.start_next_round(edit self) { @split.clear() }
+pub fn Grower.start_next_round(edit self) {
+  @split.clear()
+  @effort = 0
+}
+
+// Returns whether the effort is more than a share for so many rows, and some bulbs of another.
+fn Grower.has_spent(self, rows: Int, bulbs: Int = 0) -> Bool {
+  @effort > scorings_per_share * (rows * (row_effort + @clip.bulbs) + bulbs)
+}
+
+// The smallest is forgotten first, as it's the quickest to grow again.
+fn Grower.remember_split(edit self, whole: Effect) {
+  if @split.size < max_split {
+    @split.push(whole)
+  } else if @split.find_min_by(cells_of) is some(smallest) {
+    @split[smallest] = whole
+  }
+}
+
+fn cells_of(effect: Effect) -> Int { (effect.end - effect.first) * (effect.stop - effect.start) }
 
 fn is_inside(seed: Seed, effect: Effect) -> Bool {
   effect.first <= seed.bulb < effect.end
@@ -64,6 +95,8 @@ fn is_inside(seed: Seed, effect: Effect) -> Bool {
 
 // Returns some of what's left of an effect that the cover no longer has room for.
 pub fn Grower.regrow(edit self, effect: Effect, cover: Cover) -> List<Effect> {
+  if @has_spent(rows: 3 * @clip.ticks) { return [] }
+
   Effect { rule, first, end, start, stop, period } = effect
   @bounds = Area { first, end, start, stop }
   for tick in start..stop by period {
@@ -82,7 +115,7 @@ pub fn Grower.regrow(edit self, effect: Effect, cover: Cover) -> List<Effect> {
 }
 
 fn Grower.grow_in_bounds(edit self, seed: Seed, cover: Cover) -> List<Effect> {
-  // Nothing is grown once the effort comes to this many scorings of the whole clip.
+  // Nothing is grown once a round's effort comes to this many scorings of the whole clip.
   proved require @effort <= 3072 * @clip.ticks * (row_effort + @clip.bulbs)
 
   Seed { rule, tick, bulb, period } = seed
@@ -95,7 +128,7 @@ fn Grower.grow_in_bounds(edit self, seed: Seed, cover: Cover) -> List<Effect> {
   ranges = good_ranges(@columns)
   if ranges == [(0, whole.end - whole.first)] { return [whole] }
 
-  if ranges.size > 1 { @split.push(whole) }
+  if ranges.size > 1 { @remember_split(whole) }
   var pieces = List<Effect>()
 
   // If the pieces would crowd the list, one effect with patches in its gaps may well be cheaper.
@@ -104,9 +137,13 @@ fn Grower.grow_in_bounds(edit self, seed: Seed, cover: Cover) -> List<Effect> {
   for (left, right) in ranges {
     strip = Effect { ..whole, first: whole.first + left, end: whole.first + right }
     rows = List.filled_by(strip.stop - strip.start, at => @score_row(strip, strip.start + at))
+    var reached = strip.start
     for (top, bottom) in good_ranges(rows) {
+      // Each step of a slow effect is a range of its own, and lengthening the first takes them all.
+      if strip.start + bottom <= reached { continue }
       var piece = Effect { ..strip, start: strip.start + top, stop: strip.start + bottom }
       _ = @lengthen(edit piece, cover)
+      reached = piece.stop
       pieces.push(piece)
     }
   }

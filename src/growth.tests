@@ -72,6 +72,21 @@ test "an effect that lost some of its room is grown again inside its old bounds"
   expect grower.regrow(Effect { ..whole_fade, end: 30 }, cover) == []
 }
 
+test "once the allowance is spent, seeds wait for the scan to move on or for the next round" {
+  clip = samples.drawn(120, 30, brightening)
+  cover = Cover.new(clip.ticks, 9)
+  seed = Seed { rule: :fade(2), tick: 5, bulb: 10 }
+  var grower = Grower.new(clip), times_grown = 0
+  while grower.grow(seed, cover) == [whole_fade] { times_grown += 1 }
+  expect times_grown >= 100
+
+  expect grower.grow(Seed { ..seed, tick: 24 }, cover) == [whole_fade]
+  expect grower.regrow(whole_fade, cover) == [whole_fade]
+  expect grower.grow(seed, cover) == []
+  grower.start_next_round()
+  expect grower.grow(seed, cover) == [whole_fade]
+}
+
 type Pace = Int where 1 <= it <= 60
 type Spacing = Int where 2 <= it <= 20
 
