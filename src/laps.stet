@@ -6,19 +6,14 @@ import ./effect { Effect }
 // A feed may miss one in this many changes, as when something sparkles over the chase.
 const changes_per_miss = 8
 
+type Cell = (Size, Size)  // A tick and a bulb.
+
 // Returns the effect that feeds a shift from its own bulbs, if there is one.
 pub fn find_feed(clip: Clip, shift: Effect) -> Effect? {
   :shift(by) = shift.rule else return none
   (first, end) = if by > 0 { (shift.first - by, shift.first) } else { (shift.end, shift.end - by) }
 
-  var changes = List<(Size, Size)>(), steady = List<(Size, Size)>()
-  for tick in shift.start..shift.stop by shift.period {
-    for bulb in first..end {
-      edit cells = if clip.has_changed(tick, bulb) { changes } else { steady }
-      cells.push((tick, bulb))
-    }
-  }
-
+  (changes, steady) = list_cells(clip, shift, first, end)
   if changes.is_empty() { return none }
 
   // The changes come first, since they rule out a wrong distance soonest.
@@ -37,7 +32,23 @@ pub fn find_feed(clip: Clip, shift: Effect) -> Effect? {
   feed
 }
 
-fn count_misses(clip: Clip, cells: [(Size, Size)], by: Int, at_most: Int) -> Int {
+// Returns the cells of the bulbs first..end at the shift's steps: those that changed, and the rest.
+fn list_cells(clip: Clip, shift: Effect, first: Int, end: Int) -> (List<Cell>, List<Cell>) {
+  // A listed cell takes far more memory than the clip's own, so a tick has few, on any string.
+  proved require end - first <= 64
+
+  var changes = List<Cell>(), steady = List<Cell>()
+  for tick in shift.start..shift.stop by shift.period {
+    for bulb in first..end {
+      edit cells = if clip.has_changed(tick, bulb) { changes } else { steady }
+      cells.push((tick, bulb))
+    }
+  }
+
+  (changes, steady)
+}
+
+fn count_misses(clip: Clip, cells: [Cell], by: Int, at_most: Int) -> Int {
   var misses = 0
   for (tick, bulb) in cells {
     if misses == at_most { break }
