@@ -2,6 +2,7 @@
 // they follow bulbs further along, so a second, tiny shift can feed them.
 import ./clip { Clip }
 import ./effect { Effect }
+import ./proposals { max_speed }
 
 // A feed may miss one in this many changes, as when something sparkles over the chase.
 const changes_per_miss = 8
@@ -11,6 +12,9 @@ type Cell = (Size, Size)  // A tick and a bulb.
 // Returns the effect that feeds a shift from its own bulbs, if there is one.
 pub fn find_feed(clip: Clip, shift: Effect) -> Effect? {
   :shift(by) = shift.rule else return none
+
+  // Only a feed shifts further than this, and it's fed by its own chase.
+  if by.abs() > max_speed { return none }
   (first, end) = if by > 0 { (shift.first - by, shift.first) } else { (shift.end, shift.end - by) }
 
   (changes, steady) = list_cells(clip, shift, first, end)

@@ -10,7 +10,7 @@ const min_evidence = 6
 const horizon = 32
 
 // The fastest shift that's looked for, in bulbs at a step. The format allows any.
-const max_speed = 64
+pub const max_speed = 64
 
 pub type Kind = fade | shift | repeat | mirror
 
