@@ -29,6 +29,7 @@ pub fn play(take input: io.Reader, from: Size, form: Form, add: fn([u8]) fails i
     }
   }
 
+  claim if succeeds { last ShowReader.next_section returned none }
   claim never uses files except [files.read, add]
 
   var reader = ShowReader.new(input)

@@ -4,7 +4,7 @@
 import io
 import system
 import ./container {
-  Section, controller_of, first_head, frame_at, frame_in_body, frame_in_sections,
+  Head, Section, controller_of, first_head, frame_at, frame_in_body, frame_in_sections,
 }
 import ./instructions { Damaged }
 import ./player { Controller }
@@ -69,6 +69,19 @@ pub fn ShowReader.next_section(edit self) -> Section? {
         every tick: Size {
           if tick >= old @tick { frame_at(file, tick) is none }
         }
+      }
+    }
+  }
+
+  // A file that's been cut has no later frames either, so only a whole end mark ends the show.
+  spec end_mark = Section { first_tick: old @tick, ticks: 0, body: [] }
+  claim every file: List<u8> {
+    if succeeds and result is none and io.holds(@name(), file) {
+      first_head((old self).unread(file)) == Head {
+        ticks: 0,
+        body_size: 0,
+        checksum: end_mark.checksum(@controller),
+        size: (old self).unread(file).size,
       }
     }
   }
