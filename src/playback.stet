@@ -30,6 +30,9 @@ pub fn play(take input: io.Reader, from: Size, form: Form, add: fn([u8]) fails i
   }
 
   claim if succeeds { last ShowReader.next_section returned none }
+
+  // It starts from the last cue point that it can.
+  claim before ShowReader.next_section(_) { ShowReader.seek(_, from) returned _ }
   claim never uses files except [files.read, add]
 
   var reader = ShowReader.new(input)

@@ -105,6 +105,13 @@ pub fn ShowReader.seek(edit self, tick: Size) {
     if succeeds and io.holds(@name(), file) and (old self).is_in_step(file) { @is_in_step(file) }
   }
 
+  // It stops at the section that has the tick, so the bodies before that one aren't needed.
+  claim every file: List<u8> {
+    if succeeds and io.holds(@name(), file) {
+      first_head(@unread(file)) returns head and (head.ticks == 0 or tick < @tick + head.ticks)
+    }
+  }
+
   loop {
     invariant @name() == (old self).name() and @tick <= max(tick, old @tick)
 
