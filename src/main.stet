@@ -13,7 +13,7 @@ import ./show_reader { ShowReader }
 import ./show_writer { ShowWriter }
 import ./summary { Summary }
 
-// Files only change by a save that's all or nothing, so a command that fails leaves them alone.
+// Files only change by the library's save, which is all or nothing for a named file.
 claim never uses files except [files.read, io.save_or_print]
 
 // Packs a light show for controllers with very little memory. A file may be - for a pipe.
@@ -113,6 +113,9 @@ fn info(packed: Path?, options: Info) {
 }
 
 fn run(command: Command) {
+  // Nothing can fail once the output has been saved, so a refusal leaves the old file alone.
+  claim if io.save_or_print returned _ { succeeds }
+
   match command {
     :pack(show, packed, options) => pack(show.path(), packed.path(), options)
     :play(packed, show, options) => play(packed.path(), show.path(), options)
