@@ -13,6 +13,13 @@
   bulbs and limit and are joined at a cue point that they share. A checksum ties a section to its
   header and its tick, but not to its neighbors. Closing that needs a new format, and so new players
   on the controllers.
+- **Do the packed bytes count against a controller's two frames?** We say no, as if it read them
+  from its storage. `play` holds one cue point's packed bytes, to check them before it shows any,
+  and for noise that's as large as all of that cue point's frames. The alternative is a checksum for
+  each small block, which needs a new format too.
+- **Should Ctrl-C clean up?** It ends a command at once, which leaves the old output and may leave a
+  hidden file whose name ends in `.saving~` beside it. The next save of that output removes it.
+  Cleaning up first would make Ctrl-C wait for the batch that's being packed.
 
 ## Rules that must always hold
 1. Every bulb has exactly its original brightness at every tick.
@@ -30,7 +37,8 @@
 ## Other rules
 - The format allows 1 to 16,777,216 bulbs, and a limit of 0 to 65,535 effects.
 - A show with no ticks is valid. One that ends partway through a tick is refused.
-- CSV has no header line. Spaces around a number are allowed, and a blank line is refused.
+- CSV has no header line. Spaces around a number are allowed, and a blank line is refused. A line
+  may be any length, and is read whole before it's checked.
 - `--from` may name any tick. Playing starts at the cue point before it, and shows nothing until
   then.
 - A `--cue` or `--from` at or past the end of the show is refused.
@@ -41,11 +49,8 @@
 - An output that's the same file as the input is refused, even if either comes by way of `<` or
   `>>`. So is `>`, but the shell has emptied the file by then. A pipe hides where its bytes come
   from, so `cat show | lightpack pack - show` does replace the show, like any other existing output.
-- A command that's interrupted or killed leaves the old output, and may leave a hidden file whose
-  name ends in `.saving~` beside it.
 - Every effect stops at a cue point, and the frame there is sent afresh. So more cue points make a
   larger file, and fewer make packing use more memory and fewer cores.
-- `play` holds one cue point's packed bytes at a time, so that it can check them first.
 - The search looks for shifts of up to 64 bulbs at a step, and steps of up to 255 ticks apart. A
   fade whose steps are uneven is sent as plain values or as several short fades.
 - The search's effort is limited to a fixed multiple of a clip's size. On a long string with accents

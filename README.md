@@ -50,7 +50,9 @@ src/container.stet and src/instructions.stet. The search starts in src/search.st
 Five minutes of 10,000 bulbs (`street.py 50 12000`) is 120 MB, which xz takes to 3.8 MB. It packs to
 0.63 MB with a limit of 64 effects, 1.5 MB with 32, and 30 MB with none. On four cores, packing
 takes 0.4 s and 150 MB of memory, and playing takes 0.02 s and 3 MB. A show 100 times as long needs
-about the same memory. Random twinkling is much slower to pack, at about 20 MB a second.
+about the same memory. Random twinkling is much slower to pack, at 10 to 20 MB a second. The
+slowest shows that we know have accents over a plain fade, and take about 10 s a megabyte on one
+core.
 
 ## What's proved
 The proofs share one slow definition of what a packed file shows at each tick, which is `frame_at`
@@ -63,11 +65,15 @@ in src/container.stet and, under it, src/meaning.stet.
   search never chooses more for a tick either.
 - However long the show is, at most 32 cue points' frames wait to be packed. They come to less than
   128 MiB, apart from the latest cue point's, and one dark frame for each.
+- The search doesn't start growing an effect once a round's count of its effort has passed a fixed
+  multiple of the frames between two cue points. The time that it really takes is only tested.
 
 **Playing**
 - Started at any tick, `play` shows the file's frame for that tick and then each later one, in
   order, and succeeds only after the last. So starting at a cue point matches playing from the
   beginning. This supposes that nothing changes the file meanwhile.
+- It starts from the last cue point at or before that tick, and only succeeds if the file ends with
+  a whole end mark. So a file that's been cut short can't pass for a shorter show.
 - At each tick, the player leaves the frame that the definition gives. That covers reading the
   instructions, starting and stopping effects, placing the patches, and painting by the table above.
   It refuses exactly the instructions that the definition does, such as an effect over the limit.
@@ -77,7 +83,9 @@ in src/container.stet and, under it, src/meaning.stet.
 - The player has two frames and a list that never holds more effects than its limit. It allocates
   nothing as it plays from one cue point to the next.
 
-**Files** only change through the library's save, which is all or nothing.
+**Files** only change through the library's save, and a command can't fail once that has succeeded.
+The save is all or nothing for a named file. A pipe, or a file that the shell opened, is written as
+the command goes.
 
 The proofs begin and end at frames. Turning an export into frames and back, and the few lines of
 src/main.stet that pass on the options, the frames and the packed bytes, are only tested.
@@ -100,7 +108,9 @@ mean the original frames.
   swapped, repeated or dropped, never shows a wrong frame.
 - That both commands write as they go, and that where a batch ends makes no difference to the file.
   The memory figures above, which include the search's, were measured by hand.
-- That a failed command leaves the old file, and that an output can't replace the input.
+- That a failed command leaves the old file, and that an output can't replace the input, whether
+  they're named or opened by the shell.
+- That the search's time stays in proportion to the show, on three that are made to slow it down.
 - What `info` prints.
 - That the search finds the effects, and how small the result is. It's greedy, and doesn't promise
   the smallest file.
