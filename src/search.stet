@@ -44,15 +44,7 @@ type Search {
 pub fn choose_cover(clip: Clip, limit: Limit) -> Cover {
   claim every at_tick in result.active { at_tick.size <= limit }
 
-  var search = Search.new(clip, limit)
-  search.run()
-  search.cover
-}
-
-fn Search.new(clip: read Clip, limit: Limit) -> Search {
-  claim result.cover.limit == limit
-
-  Search {
+  var search = Search {
     clip,
     cover: Cover.new(clip.ticks, limit),
     marks: Marks.new(clip),
@@ -60,16 +52,16 @@ fn Search.new(clip: read Clip, limit: Limit) -> Search {
     grower: Grower.new(clip),
     predicted: List.filled(clip.bulbs, u8(0)),
   }
-}
 
-fn Search.run(edit self) {
   for _ in 0..max_rounds {
-    for tick in 0..@clip.ticks { @scan(tick) }
-    if @candidates.is_empty() { break }
-    @take_candidates()
-    @marks.start_next_round()
-    @grower.start_next_round()
+    for tick in 0..clip.ticks { search.scan(tick) }
+    if search.candidates.is_empty() { break }
+    search.take_candidates()
+    search.marks.start_next_round()
+    search.grower.start_next_round()
   }
+
+  search.cover
 }
 
 fn Search.scan(edit self, tick: Size) {
