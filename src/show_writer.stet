@@ -57,6 +57,8 @@ pub fn ShowWriter.new(
 }
 
 pub fn ShowWriter.push(edit self, frame: [u8], is_cue: Bool) {
+  require frame.size == @controller.bulbs
+
   claim @pushed == old @pushed + [frame] and @taken == old @taken
 
   // A cue point ends the clip that was arriving.
