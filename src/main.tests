@@ -86,6 +86,40 @@ test "a show can be read and written as CSV" with scenarios {
   })
 }
 
+const ticket_csv = "10,20,30\n15,25,35\n20,30,40\n0,255,0\n255,0,255\n"
+
+test "a small show plays from its cue point, and its limit is 32 by default" with scenarios {
+  with_tool(() => {
+    write_file("show.csv", ticket_csv)
+    expect run_command("pack show.csv show.lsp --bulbs 3 --as csv --cue 3") == CommandResult {}
+    expect run_command("play show.lsp - --as csv") == CommandResult { stdout: ticket_csv }
+    expect run_command("play show.lsp - --as csv --from 3")
+      == CommandResult { stdout: "0,255,0\n255,0,255\n" }
+    expect run_command("info show.lsp").stdout.contains("with a limit of 32\n")
+  })
+}
+
+test "a cue point past the end is refused, wherever it comes among the others" with scenarios {
+  with_tool(() => {
+    command = "pack - show.lsp --bulbs 2 --as csv"
+    expect run_command("{command} --cue 9 --cue 1", input: "1,2\n3,4\n5,6\n")
+      == refusal(2, "there's no tick 9 in a show of 3 ticks")
+
+    cues = [each(0, 2, 3, 9), each(0, 2, 3, 9), each(0, 2, 3, 9)]
+    options = cues.map(tick => " --cue {tick}").join("")
+    packed = run_command(command + options, input: "1,2\n3,4\n5,6\n")
+    expect packed.exit_code == if cues.any(tick => tick >= 3) { 2 } else { 0 }
+  })
+}
+
+test "a brightness over 255 is refused, whatever its last digits" with scenarios {
+  with_tool(() => {
+    value = each("1255", "65543", "4294967303", "18446744073709551623")
+    expect run_command("pack - show.lsp --bulbs 2 --as csv", input: "7,{value}\n")
+      == refusal(1, "line 1, column 2 isn't a number from 0 to 255")
+  })
+}
+
 test "playing from any tick matches playing from the beginning" with scenarios {
   with_tool(() => {
     packed = pack_sample(each("", "--cue-every 2", "--cue 4 --cue 1 --cue 4 --cue 0"))
