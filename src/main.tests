@@ -5,6 +5,7 @@ import server/scenarios {
 }
 import ./clip { Clip }
 import ./plain_reader
+import ./plain_writer
 import ./samples { Level, Sketch, Small }
 import ./saved_show
 
@@ -57,6 +58,33 @@ test "a show that an earlier release packed still plays" with scenarios {
 
       """
   })
+}
+
+test "so does a small one, unless it's been cut" with scenarios {
+  packed = concat([
+    ['L', 'S', 'P', '1', 3, 0, 0, 0, 9, 0],
+    [3, 10, 22, 75, 121, 40, 18, 0, 20, 0, 19, 10, 0, 1, 1, 8],
+    [1, 6, 105, 13, 3, 1, 17, 0, 11, 12, 13, 0],
+    [0, 0, 21, 116, 69, 22],
+  ])
+
+  with_tool(() => {
+    write_file("old.lsp", packed)
+    expect run_command("play old.lsp - --as csv")
+      == CommandResult { stdout: "20,20,20\n25,25,25\n30,30,30\n11,12,13\n" }
+    expect run_command("play - - --as csv --from 2", input: packed)
+      == CommandResult { stdout: "30,30,30\n11,12,13\n" }
+
+    write_file("old.lsp", packed[..packed.size - 6])
+    expect run_command("play old.lsp out.raw")
+      == refusal(1, "the packed show is damaged or incomplete")
+    expect read_file_bytes("out.raw") is none
+  })
+}
+
+test "the plain writer lays out a file as the first release did" {
+  sections = plain_reader.read_show(saved_show.packed()).sections
+  expect plain_writer.lsp1(24, 300, sections) == saved_show.packed()
 }
 
 test "a plain reader finds the same show in that file and in one that's packed now" with scenarios {
@@ -131,7 +159,8 @@ test "playing from any tick matches playing from the beginning" with scenarios {
   })
 }
 
-// Packs the clip as a whole show, and plays the file from every tick, by name and from a pipe.
+// Packs the clip as a whole show, and plays the file from every tick, by name and from a pipe. It
+// plays the file that the first release would have written too.
 fn check_every_start(clip: Clip, limit: Size, cues: [Int], cue_every: Size) {
   values = samples.raw(clip)
   lines = samples.frames(clip).map(frame => frame.map(value => "{value}").join(",") + "\n")
@@ -149,11 +178,14 @@ fn check_every_start(clip: Clip, limit: Size, cues: [Int], cue_every: Size) {
     .filled_by(clip.ticks, tick => tick)
     .filter(tick => tick % cue_every == 0 or cues.has(tick))
 
+  old_file = plain_writer.lsp1(clip.bulbs, limit, found.sections)
   for tick in 0..clip.ticks {
     expect run_command("play packed played --from {tick}") == CommandResult {}
     expect read_file_bytes("played") == copy values[tick * clip.bulbs..]
-    expect run_command("play - - --from {tick} --as csv", input: packed)
-      == CommandResult { stdout: lines[tick..].join("") }
+    for file in [packed, old_file] {
+      expect run_command("play - - --from {tick} --as csv", input: file)
+        == CommandResult { stdout: lines[tick..].join("") }
+    }
   }
 }
 

@@ -3,24 +3,32 @@
 import cursor
 import ./plain_player
 
-pub data Show { bulbs: Int, limit: Int, cues: List<Int>, values: List<u8>, most_active: Int }
+pub data Show {
+  bulbs: Int,
+  limit: Int,
+  cues: List<Int> = [],
+  values: List<u8> = [],
+  most_active: Int = 0,
+  sections: List<(Size, List<u8>)> = [],  // Each one's ticks and body, including the end mark's.
+}
 
 pub fn read_show(file: [u8]) -> Show {
   var input = cursor.new(file)
   expect input.bytes(4) == "LSP1".bytes
   bulbs = input.le32()
-  var show = Show { bulbs, limit: input.le16(), cues: [], values: [], most_active: 0 }
+  var show = Show { bulbs, limit: input.le16() }
   loop {
     first_tick = show.values.size / bulbs
-    ticks = input.varint()
+    ticks = input.varint_size()
     size = input.varint_size()
     checksum = input.le32()
     body = input.bytes(size)
-    covered = concat([file[..10], u64(first_tick).le_bytes(), ticks.le_bytes(), body])
+    covered = concat([file[..10], u64(first_tick).le_bytes(), u64(ticks).le_bytes(), body])
     expect checksum == crc32(covered)
 
     playback = plain_player.play(bulbs, body)
-    expect playback.frames.size == Int(ticks)
+    expect playback.frames.size == ticks
+    show.sections.push((ticks, copy body))
     if ticks == 0 { break }
     show.cues.push(first_tick)
     show.most_active = max(show.most_active, playback.most_active)
