@@ -247,6 +247,39 @@ test "playing from a cue point needs nothing of the ticks before it" with scenar
   })
 }
 
+// Noise doesn't shrink, so its packed size is known.
+fn noise(size: Size, seed: u8 = 1) -> List<u8> {
+  var rng = random.new(seed)
+  List.filled_by(size, _ => u8(rng.below(256)))
+}
+
+// Packs a show that's given as a raw export, and returns the file.
+fn pack_values(values: [u8], options: Str) -> List<u8> {
+  expect run_command("pack - packed {options}", input: values) == CommandResult {}
+  read_file_bytes("packed") else panic("nothing was saved")
+}
+
+// Plays a file from a pipe, and returns the exit code and the frames that went out.
+fn play_piped(file: [u8], from: Size = 0) -> (Int, List<u8>) {
+  played = run_command("play - - --from {from} --as csv", input: file)
+  numbers = played.stdout.lines().flat_map(line => line.split(',').list())
+  (played.exit_code, numbers.map(number => u8(number.to_int() else panic("it isn't CSV"))))
+}
+
+test "a frame goes out within 4,096 packed bytes, and not at the next cue point" with scenarios {
+  bulbs = each(100, 10_000)
+  values = noise(40_000)
+  with_tool(() => {
+    packed = pack_values(values, "--bulbs {bulbs} --max-effects 0")
+    tick_size = packed.size / (values.size / bulbs) + 1
+    for arrived in 5000..packed.size by 5000 {
+      (exit_code, shown) = play_piped(packed[..arrived])
+      expect exit_code == 1 and values.starts_with(shown)
+      expect shown.size / bulbs >= (arrived - 4096) / tick_size
+    }
+  })
+}
+
 test "a show with no ticks, and one with several batches of clips" with scenarios {
   with_tool(() => {
     input = show.repeat(each(0, 15))
@@ -425,13 +458,12 @@ test "each refusal, which leaves the files alone" with scenarios {
 
 test "a refusal leaves them alone even after much of the output has been written" with scenarios {
   // Noise doesn't shrink, so two batches of it are more than an output buffer holds.
-  var rng = random.new(1)
-  noise = List.filled_by(70 * 2000, _ => u8(rng.below(256)))
+  values = noise(70 * 2000)
   with_tool(() => {
     command = "pack - packed --bulbs 2000 --cue-every 1 --max-effects 0"
-    expect run_command(command, input: noise) == CommandResult {}
+    expect run_command(command, input: values) == CommandResult {}
     packed = read_file_bytes("packed") else panic("nothing was saved")
-    expect run_command(command, input: noise[1..])
+    expect run_command(command, input: values[1..])
       == refusal(1, "the show ends 1999 bytes into tick 69. Is --bulbs right?")
     expect run_command("play - show", input: packed[..packed.size - 1])
       == refusal(1, "the packed show is damaged or incomplete")
