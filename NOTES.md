@@ -13,10 +13,6 @@
   bulbs and limit and are joined at a cue point that they share. A checksum ties a section to its
   header and its tick, but not to its neighbors. Closing that needs a new format, and so new players
   on the controllers.
-- **Do the packed bytes count against a controller's two frames?** We say no, as if it read them
-  from its storage. `play` holds one cue point's packed bytes, to check them before it shows any,
-  and for noise that's as large as all of that cue point's frames. The alternative is a checksum for
-  each small block, which needs a new format too.
 - **Should Ctrl-C clean up?** It ends a command at once, which leaves the old output and may leave a
   hidden file whose name ends in `.saving~` beside it. The next save of that output removes it.
   Cleaning up first would make Ctrl-C wait for the batch that's being packed.
@@ -26,8 +22,9 @@
 2. No more effects are ever active than my controller's limit. What doesn't fit is sent as plain
    values, so a low limit makes a larger file and never a failure.
 3. Starting at any cue point shows the same thing as playing from the beginning.
-4. Playing needs two frames and the list of effects, however long the show is, beside the packed
-   bytes that it's reading.
+4. A newly packed show plays in two frames, the list of effects and 4,096 packed bytes, whatever is
+   in it, and is read once from front to back. `play` and `info` may also have fixed buffers for
+   reading and writing, one line of CSV, and `info`'s list of cue points.
 5. A damaged file is refused. It never crashes the player or lights the wrong bulbs.
 6. A pack that fails leaves my files as they were.
 7. A show that I packed with an earlier release still plays.

@@ -52,6 +52,9 @@ pub fn ShowReader.next_section(edit self) -> Section? {
     section.first_tick == old @tick and @tick == old @tick + section.ticks
   }
 
+  // A controller has room for this many packed bytes, whatever the show.
+  claim if succeeds and result is some(section) { section.body.size <= 4096 }
+
   claim every file: List<u8> {
     if succeeds and result is some(section) and io.holds(@name(), file) {
       first_head((old self).unread(file)).checksum == section.checksum(@controller)
