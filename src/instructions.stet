@@ -27,13 +27,16 @@ pub data Damaged {}
 
 pub type Instruction =
   | end(quiet_ticks: Size)
-  | values(gap: Size, values: [u8])
+  | values(gap: Size, bulbs: Size)  // The values follow it, and may be too many to hold at once.
   | fill(gap: Size, bulbs: Size, value: u8)
   | start(Effect)
 
 type Opcode = end | values | fill | fade | shift | repeat | mirror
 
 const opcodes_per_count = 8
+
+// The most bytes that an instruction can take, not counting a patch's values.
+pub const max_size = 4 * leb128.max_size + 1
 
 pub fn put_end(edit out: List<u8>, quiet_ticks: Size) { put_opcode(edit out, :end, quiet_ticks) }
 
@@ -91,20 +94,30 @@ fn put_opcode(edit out: List<u8>, opcode: Opcode, count: Size) {
   leb128.put(edit out, u64(count * opcodes_per_count + Int(opcode)))
 }
 
+// Any bytes, however many.
+pub spec data Rest { bytes: List<u8> }
+
 // What an instruction says. A fill is just a patch whose values are all the same.
 pub spec type Order = end(quiet_ticks: Int) | patch(gap: Int, values: List<u8>) | start(Effect)
 
-pub spec fn Instruction.order(self) -> Order {
-  match self {
-    :end(quiet_ticks) => :end(quiet_ticks)
-    :values(gap, values) => :patch(gap, values)
-    :fill(gap, bulbs, value) => :patch(gap, repeated_byte(value, bulbs))
-    :start(effect) => :start(effect)
+// What the first instruction says, and the bytes after it and its values.
+pub spec fn first_order(bytes: [u8], tick: Int) -> (Order, List<u8>) fails Damaged {
+  claim if succeeds { result.1.size < bytes.size }
+
+  (instruction, rest) = first_instruction(bytes, tick)
+  match instruction {
+    :end(quiet_ticks) => (:end(quiet_ticks), rest)
+    :values(gap, bulbs) => {
+      if rest.size < bulbs { fail Damaged {} }
+      (:patch(gap, rest[..bulbs]), rest[bulbs..])
+    }
+    :fill(gap, bulbs, value) => (:patch(gap, repeated_byte(value, bulbs)), rest)
+    :start(effect) => (:start(effect), rest)
   }
 }
 
-// The table at the top of this file: what the first instruction says, and the bytes after it.
-pub spec fn first_order(bytes: [u8], tick: Int) -> (Order, List<u8>) fails Damaged {
+// The table at the top of this file: the first instruction, and the bytes after it.
+pub spec fn first_instruction(bytes: [u8], tick: Int) -> (Instruction, List<u8>) fails Damaged {
   opaque
 
   claim if succeeds { result.1.size < bytes.size }
@@ -118,11 +131,10 @@ pub spec fn first_order(bytes: [u8], tick: Int) -> (Order, List<u8>) fails Damag
     return (:start(effect), rest)
   }
 
-  (gap, values) = first_size(fields)
-  size = if opcode == 1 { count + 1 } else { 1 }
-  if values.size < size { fail Damaged {} }
-  patch = if opcode == 1 { values[..size] } else { repeated_byte(values[0], count + 1) }
-  (:patch(gap, patch), values[size..])
+  (gap, rest) = first_size(fields)
+  if opcode == 1 { return (:values(gap, count + 1), rest) }
+  if rest.size == 0 { fail Damaged {} }
+  (:fill(gap, count + 1, rest[0]), rest[1..])
 }
 
 spec fn first_rule(opcode: Int, bytes: [u8]) -> (Rule, List<u8>) fails Damaged {
@@ -163,9 +175,9 @@ spec fn first_number(bytes: [u8]) -> (u64, List<u8>) fails Damaged {
 // Reads one of the instructions for this tick.
 pub fn read(edit input: Cursor, tick: Size) -> Instruction {
   claim if succeeds { input.remaining() < old input.remaining() }
-  claim succeeds == (first_order(old input.rest, tick) succeeds)
+  claim succeeds == (first_instruction(old input.rest, tick) succeeds)
   claim if succeeds {
-    first_order(old input.rest, tick) == (result.order(), input.rest)
+    first_instruction(old input.rest, tick) == (result, input.rest)
   }
 
   read_fields(edit input, tick) catch _ { fail Damaged {} }
@@ -173,9 +185,9 @@ pub fn read(edit input: Cursor, tick: Size) -> Instruction {
 
 fn read_fields(edit input: Cursor, tick: Size) -> Instruction {
   claim if succeeds { input.remaining() < old input.remaining() }
-  claim succeeds == (first_order(old input.rest, tick) succeeds)
+  claim succeeds == (first_instruction(old input.rest, tick) succeeds)
   claim if succeeds {
-    first_order(old input.rest, tick) == (result.order(), input.rest)
+    first_instruction(old input.rest, tick) == (result, input.rest)
   }
 
   word = input.varint_size()
@@ -183,7 +195,7 @@ fn read_fields(edit input: Cursor, tick: Size) -> Instruction {
   opcode = Opcode.all.get(word % opcodes_per_count) else fail Damaged {}
   rule: Rule = match opcode {
     :end => return :end(count)
-    :values => return :values(input.varint_size(), input.bytes(count + 1))
+    :values => return :values(input.varint_size(), count + 1)
     :fill => return :fill(input.varint_size(), count + 1, input.u8())
     :fade => :fade(Step.of(input.zigzag_varint()) else fail Damaged {})
     :shift => :shift(Offset.of(input.zigzag_varint()) else fail Damaged {})

@@ -1,4 +1,5 @@
 // Turns a clip into the instructions that play it.
+import cursor
 import ./active_effects { Limit }
 import ./clip { Clip }
 import ./cover { Cover }
@@ -34,11 +35,12 @@ pub fn pack(clip: Clip, max_effects: Limit) -> List<u8> {
 fn plays_back(body: [u8], clip: Clip, max_effects: Limit) -> Bool {
   claim result == means(body, clip, max_effects)
 
-  var player = Player.new(Controller { bulbs: clip.bulbs, max_effects }, clip.ticks, body)
+  var player = Player.new(Controller { bulbs: clip.bulbs, max_effects }, clip.ticks)
+  var input = cursor.new(body)
   spec setting = Setting { bulbs: clip.bulbs, limit: max_effects, ticks: clip.ticks }
   for tick in 0..clip.ticks {
-    invariant player.played == tick and player.setting() == setting
-    invariant state_after(setting, body, tick) returns now and now == player.state()
+    invariant player.played == tick and player.setting() == setting and not player.is_drawing
+    invariant state_after(setting, body, tick) returns now and now == player.state(input.rest)
     invariant every earlier in 0..tick {
       state_after(setting, body, earlier + 1) returns state and state.frame == clip.frame(earlier)
     }
@@ -47,11 +49,11 @@ fn plays_back(body: [u8], clip: Clip, max_effects: Limit) -> Bool {
       state_after(setting, body, tick + 1) returns next and next.frame == clip.frame(tick)
     }
 
-    has_frame = player.advance() catch Damaged {} { return false }
-    if not has_frame or player.frame != clip.frame(tick) { return false }
+    progress = player.advance(edit input, has_more: false) catch Damaged {} { return false }
+    if progress is not :new_frame or player.frame != clip.frame(tick) { return false }
   }
 
-  not (player.advance() catch Damaged {} { return false })
+  (player.advance(edit input, has_more: false) catch Damaged {} { return false }) is :finished
 }
 
 // Writes the effects, and patches whatever they get wrong. So any cover gives the right frames, and

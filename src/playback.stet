@@ -1,4 +1,5 @@
 // Plays a packed show from any tick.
+import cursor
 import io
 import system
 import ./container { frame_at, frame_in_body }
@@ -45,14 +46,14 @@ pub fn play(take input: io.Reader, from: Size, form: Form, add: fn([u8]) fails i
       if io.holds(name, file) { reader.is_in_step(file) }
     }
 
-    var player = Player.new(reader.controller, section.ticks, section.body)
+    var player = Player.new(reader.controller, section.ticks), body = cursor.new(section.body)
     spec setting = player.setting()
-    while player.advance() {
+    while player.advance(edit body, has_more: false) is :new_frame {
       invariant player.setting() == setting and player.played <= section.ticks
       invariant tick == section.first_tick + player.played
       invariant write_frame.calls.size == max(tick - from, 0)
       invariant state_after(setting, section.body, player.played) returns now
-        and now == player.state()
+        and now == player.state(body.rest)
 
       prove frame_in_body(reader.controller, section.ticks, section.body, player.played - 1)
         == player.frame

@@ -4,7 +4,7 @@ must not panic
 import cursor { Cursor }
 import ./active_effects { ActiveEffects, Limit, is_in_order }
 import ./effect { BulbCount, Effect, Rule }
-import ./instructions { Damaged }
+import ./instructions { Damaged, Instruction, Rest }
 import ./meaning {
   Setting, State, moves, next_brightness, next_state, obeyed, painted, state_after,
 }
@@ -14,107 +14,155 @@ pub data Controller { bulbs: BulbCount, max_effects: Limit }
 
 // Plays the instructions from one cue point up to the next. Nothing is carried over from an earlier
 // cue point: the first tick follows a dark frame, with no effects.
+//
+// The instructions may come in pieces that are cut anywhere, so it can pause partway through a
+// tick.
 pub type Player {
   pub readonly frame: List<u8>,
   pub readonly played: Size = 0,  // How many ticks have been played.
   pub readonly effects: ActiveEffects,
+  pub readonly is_drawing: Bool = false,  // It's partway through a tick, so `frame` isn't whole.
   previous: List<u8>,
   ticks: Size,
   quiet_ticks: Size = 0,  // How many of the coming ticks have no instructions.
-  input: Cursor,
+  done: Size = 0,         // How many bulbs of this tick have been drawn.
+  values_due: Size = 0,   // How many values of a patch are still to come.
 }
   claim @frame.size == @effects.bulbs and @previous.size == @effects.bulbs
+  claim @done + @values_due <= @effects.bulbs
+
+pub type Progress =
+  | new_frame   // The next tick is in `frame`.
+  | needs_more  // What's left of the input has to be given again, with more after it.
+  | finished    // There are no more ticks.
 
 pub spec fn Player.setting(self) -> Setting {
   Setting { bulbs: @effects.bulbs, limit: @effects.limit, ticks: @ticks }
 }
 
-pub spec fn Player.state(self) -> State {
-  State { frame: @frame, effects: @effects.list(), quiet_ticks: @quiet_ticks, rest: @input.rest }
+// The state between two ticks, if `rest` is all the instructions that it hasn't read.
+pub spec fn Player.state(self, rest: [u8]) -> State {
+  State { frame: @frame, effects: @effects.list(), quiet_ticks: @quiet_ticks, rest }
 }
 
-pub fn Player.new(controller: Controller, ticks: Size, body: [u8]) -> Player {
+// The state that those instructions give after the next tick, or the one that's partly drawn.
+pub spec fn Player.next_state(self, rest: [u8]) -> State? {
+  if not @is_drawing {
+    return next_state(@setting(), @played, @state(rest)) catch _ { none }
+  }
+
+  if rest.size < @values_due { return none }
+  left = @frame[..@done] + rest[..@values_due]
+  obeyed(@setting(), @played, @previous, left, @effects.list(), rest[@values_due..]) catch _ {
+    none
+  }
+}
+
+pub fn Player.new(controller: Controller, ticks: Size) -> Player {
   claim result.effects.limit == controller.max_effects and result.frame.size == controller.bulbs
-  claim result.played == 0 and result.setting().ticks == ticks
-  claim result.state() == state_after(result.setting(), body, 0)
+  claim result.played == 0 and result.setting().ticks == ticks and not result.is_drawing
+  claim every body: Rest {
+    result.state(body.bytes) == state_after(result.setting(), body.bytes, 0)
+  }
 
   frame = List.filled(controller.bulbs, u8(0))
   effects = ActiveEffects.new(controller.bulbs, controller.max_effects)
-  Player { frame, effects, previous: frame, ticks, input: cursor.new(body) }
+  Player { frame, effects, previous: frame, ticks }
 }
 
-// Puts the next tick in `frame`, or returns false if there are no more.
-pub fn Player.advance(edit self) -> Bool {
+// Works on the next tick. `has_more` says whether any instructions come after those in `input`.
+pub fn Player.advance(edit self, edit input: Cursor, has_more: Bool) -> Progress {
   claim never allocates
   claim terminates
   claim @effects.limit == old @effects.limit and @effects.list().size <= @effects.limit
   claim @setting() == (old self).setting()
+  claim input.rest == (old input.rest)[old input.remaining() - input.remaining()..]
 
-  // It shows just what the instructions mean, and refuses only those that mean nothing.
-  spec before = (old self).state()
-  claim if old @played < @ticks {
-    if next_state(@setting(), old @played, before) returns after {
-      succeeds and result and @state() == after and @played == old @played + 1
-    } else {
-      fails
+  // It only asks for more once it has next to nothing left.
+  claim if succeeds and result is :needs_more {
+    has_more and input.remaining() < instructions.max_size and @played == old @played
+  }
+
+  claim if succeeds and result is :new_frame { @played == old @played + 1 and not @is_drawing }
+
+  // Wherever the instructions are cut, it shows just what they mean, and refuses only those that
+  // mean nothing.
+  claim every later: Rest {
+    if old @played < @ticks and (has_more or later.bytes == []) {
+      (old self).next_state(old input.rest + later.bytes)
+        == if fails {
+          none
+        } else if result is :needs_more {
+          @next_state(input.rest + later.bytes)
+        } else {
+          some(@state(input.rest + later.bytes))
+        }
     }
   }
 
+  claim if succeeds { (result is :finished) == (old @played >= @ticks) }
   claim if old @played >= @ticks {
-    succeeds == before.is_finished() and (fails or not result) and identical(self, old self)
+    succeeds == (@state(old input.rest).is_finished() and not has_more)
+      and identical(self, old self)
   }
 
   if @played >= @ticks {
-    if @quiet_ticks > 0 or not @input.is_at_end() { fail Damaged {} }
-    return false
+    if @quiet_ticks > 0 or not input.is_at_end() or has_more { fail Damaged {} }
+    return :finished
   }
 
-  @draw_frame()
+  if not @is_drawing { @begin_tick() }
+  while @is_drawing {
+    @copy_values(edit input)
+    if has_more and input.remaining() < instructions.max_size { return :needs_more }
+    @obey(instructions.read(edit input, @played))
+  }
+
   @played += 1
-  true
+  :new_frame
 }
 
-// Works out the next frame from left to right.
-fn Player.draw_frame(edit self) {
-  spec whole = next_state((old self).setting(), old @played, (old self).state())
-  claim succeeds == (whole succeeds)
-  claim if succeeds { @state() == whole }
-
+// A quiet tick is drawn at once. Any other is drawn from left to right, as its instructions come.
+fn Player.begin_tick(edit self) {
   swap(edit @frame, edit @previous)
   @effects.remove_stopped(@played)
+  (@done, @values_due) = (0, 0)
+  @is_drawing = @quiet_ticks == 0
   if @quiet_ticks > 0 {
     @quiet_ticks -= 1
     @paint(0, @frame.size)
-    return
   }
+}
 
-  var done: Size = 0
-  loop {
-    spec rest = obeyed(@setting(), @played, @previous, @frame[..done], @effects.list(), @input.rest)
+// Takes as many of a patch's values as have arrived. So if any are still due, the input is empty.
+fn Player.copy_values(edit self, edit input: Cursor) {
+  values = input.bytes(min(@values_due, input.remaining())) catch _ { fail Damaged {} }
+  @frame[@done..@done + values.size].copy_from(values)
+  @done += values.size
+  @values_due -= values.size
+}
 
-    invariant (whole succeeds) == (rest succeeds)
-    invariant if whole succeeds { whole == rest }
+fn Player.obey(edit self, instruction: Instruction) {
+  require @values_due == 0
 
-    match instructions.read(edit @input, @played) {
-      :start(effect) => {
-        if done > 0 or effect.stop > @ticks { fail Damaged {} }
-        @effects.add(effect)
-      }
-      :values(gap, values) => {
-        first = @paint_gap(done, gap, values.size)
-        done = first + values.size
-        @frame[first..done].copy_from(values)
-      }
-      :fill(gap, bulbs, value) => {
-        first = @paint_gap(done, gap, bulbs)
-        done = first + bulbs
-        @frame[first..done].fill(value)
-      }
-      :end(quiet_ticks) => {
-        @quiet_ticks = quiet_ticks
-        @paint(done, @frame.size)
-        return
-      }
+  match instruction {
+    :start(effect) => {
+      if @done > 0 or effect.stop > @ticks { fail Damaged {} }
+      @effects.add(effect)
+    }
+    :values(gap, bulbs) => {
+      @done = @paint_gap(@done, gap, bulbs)
+      @values_due = bulbs
+    }
+    :fill(gap, bulbs, value) => {
+      first = @paint_gap(@done, gap, bulbs)
+      @done = first + bulbs
+      @frame[first..@done].fill(value)
+    }
+    :end(quiet_ticks) => {
+      @quiet_ticks = quiet_ticks
+      @paint(@done, @frame.size)
+      @is_drawing = false
     }
   }
 }

@@ -1,7 +1,63 @@
+import ./packer
+import ./samples { Level, Sketch }
+
+// Gives the player `piece` more bytes whenever it asks.
+fn frames_in_pieces(
+  controller: Controller,
+  ticks: Size,
+  body: [u8],
+  piece: Size,
+) -> List<List<u8>> {
+  var frames = List<List<u8>>(), player = Player.new(controller, ticks)
+  var used = 0, arrived = min(piece, body.size)
+  loop {
+    var input = cursor.new(body[used..arrived])
+    progress = player.advance(edit input, has_more: arrived < body.size)
+    used += input.position()
+    match progress {
+      :new_frame => frames.push(player.frame)
+      :needs_more => {
+        expect arrived < body.size and arrived - used < instructions.max_size
+        arrived = min(arrived + piece, body.size)
+      }
+      :finished => return frames
+    }
+  }
+}
+
 fn frames_of(bulbs: BulbCount, ticks: Size, body: [u8], max_effects: Limit = 2) -> List<List<u8>> {
-  var frames = List<List<u8>>(), player = Player.new(Controller { bulbs, max_effects }, ticks, body)
-  while player.advance() { frames.push(player.frame) }
-  frames
+  frames_in_pieces(Controller { bulbs, max_effects }, ticks, body, piece: body.size)
+}
+
+type PieceSize = Int where 1 <= it <= 100
+
+test "where the instructions are cut makes no difference, even if they're damaged" (
+  seed: u8,
+  sketches: List<Sketch>,
+  sparkles: List<(u8, u8, Level)>,
+  piece: PieceSize,
+  damage: (u16, u8)?,
+) {
+  clip = samples.sketched(seed, sketches, sparkles)
+  var body = packer.pack(clip, 4)
+  if damage is some((at, value)) { body[Int(at) % body.size] = value }
+
+  controller = Controller { bulbs: clip.bulbs, max_effects: 4 }
+  whole = some(frames_in_pieces(controller, clip.ticks, body, body.size)) catch _ { none }
+  cut = some(frames_in_pieces(controller, clip.ticks, body, piece)) catch _ { none }
+  expect cut == whole and (whole is not none or damage is not none)
+}
+
+// A number in the most bytes that it may take.
+fn padded(number: u8) -> List<u8> { concat([[number | 0x80], [0x80; 8], [0]]) }
+
+test "the longest instruction and a long patch can be cut anywhere" {
+  values = List.filled_by(100, bulb => u8(bulb))
+  fade = concat([padded(3), padded(2), padded(0), padded(0), [1]])
+  body = concat([[0x99, 6, 0], values, [0], fade, [0]])
+  expect fade.size == instructions.max_size
+  expect frames_in_pieces(Controller { bulbs: 100, max_effects: 1 }, 2, body, each(1..=body.size))
+    == [copy values, concat([[1], values[1..]])]
 }
 
 test "patches and quiet ticks, worked by hand" {

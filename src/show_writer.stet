@@ -7,6 +7,7 @@ import ./clip { Clip }
 import ./container {
   Section, controller_of, first_head, frame_at, frame_in_body, frame_in_sections,
 }
+import ./instructions { Rest }
 import ./packer
 import ./player { Controller }
 

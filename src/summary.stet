@@ -1,4 +1,5 @@
 // Describes a packed show, from what the player does with it.
+import cursor
 import ./container { Section }
 import ./effect { Effect }
 import ./player { Controller, Player }
@@ -16,8 +17,8 @@ pub fn Summary.new(controller: Controller) -> Summary { Summary { controller } }
 // Plays the section, and visits each effect as it starts, with ticks counted from the show's start.
 pub fn Summary.add<E>(edit self, section: Section, visit: fn(Effect) fails E) {
   @cues.push(section.first_tick)
-  var player = Player.new(@controller, section.ticks, section.body)
-  while player.advance() {
+  var player = Player.new(@controller, section.ticks), body = cursor.new(section.body)
+  while player.advance(edit body, has_more: false) is :new_frame {
     active = player.effects.list()
     @most_active = max(@most_active, active.size)
     for effect in active {

@@ -1,9 +1,6 @@
 // Why a file that's written a section at a time holds its frames.
 part of show_writer
 
-// Any bytes, however many.
-spec data Rest { bytes: List<u8> }
-
 // A file that begins with these bytes begins with these frames, and has a section after them.
 spec fn begins_show(bytes: [u8], controller: Controller, frames: [List<u8>]) -> Bool {
   opaque
