@@ -104,10 +104,7 @@ fn play(packed: Path?, show: Path?, options: Play) {
 fn info(packed: Path?, options: Info) {
   var reader = ShowReader.new(open_input(packed, none)), totals = Summary.new(reader.controller)
   io.with_stdout(add => {
-    while reader.next_section() is some(section) {
-      totals.add(section, effect => if options.effects { add(summary.describe(effect)) })
-    }
-
+    totals.add_show(edit reader, effect => if options.effects { add(summary.describe(effect)) })
     add(totals.report(reader.position()))
   })
 }

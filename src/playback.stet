@@ -1,5 +1,4 @@
 // Plays a packed show from any tick.
-import cursor
 import io
 import system
 import ./container { frame_at, frame_in_body }
@@ -46,17 +45,29 @@ pub fn play(take input: io.Reader, from: Size, form: Form, add: fn([u8]) fails i
       if io.holds(name, file) { reader.is_in_step(file) }
     }
 
-    var player = Player.new(reader.controller, section.ticks), body = cursor.new(section.body)
+    var player = Player.new(reader.controller, section.ticks)
     spec setting = player.setting()
-    while player.advance(edit body, has_more: false) is :new_frame {
+    spec opened = reader
+    while reader.next_frame(edit player) {
+      invariant reader.name() == name and reader.tick == opened.tick and not player.is_drawing
       invariant player.setting() == setting and player.played <= section.ticks
       invariant tick == section.first_tick + player.played
       invariant write_frame.calls.size == max(tick - from, 0)
-      invariant state_after(setting, section.body, player.played) returns now
-        and now == player.state(body.rest)
+      invariant every file: List<u8> {
+        if io.holds(name, file) {
+          reader.is_in_step(file)
+            and state_after(setting, opened.body(file), player.played) returns now
+            and now == player.state(reader.body(file))
+        }
+      }
 
-      prove frame_in_body(reader.controller, section.ticks, section.body, player.played - 1)
-        == player.frame
+      prove every file: List<u8> {
+        if io.holds(name, file) {
+          frame_in_body(reader.controller, section.ticks, opened.body(file), player.played - 1)
+            == player.frame
+        }
+      }
+
       if tick >= from { write_frame(player.frame, form, add) }
       tick += 1
     }

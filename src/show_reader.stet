@@ -1,26 +1,38 @@
 // Reads a packed show one section at a time, from a file or a pipe.
 //
 // In the claims, `file` is whatever the input holds, as long as nothing changes it meanwhile.
+import cursor
 import io
 import system
 import ./container {
   Head, Section, controller_of, first_head, frame_at, frame_in_body, frame_in_sections,
 }
 import ./instructions { Damaged }
-import ./player { Controller }
+import ./player { Controller, Player }
 
 pub unique type ShowReader {
   pub readonly controller: Controller,
   pub readonly tick: Size = 0,  // The first tick of the next section.
   input: io.Reader,
+  checked: List<u8> = [],  // Instructions whose checksum has matched.
+  used: Size = 0,          // How many of them have been played.
 }
-  claim @input.end == system.no_limit
+  claim @input.end == system.no_limit and @used <= @checked.size
+
+  // A controller has room for this many packed bytes, whatever the show.
+  claim @checked.size <= 4096
+
+// The ticks from one cue point up to the next.
+pub data Span { first_tick: Size, ticks: Size }
 
 pub spec fn ShowReader.name(self) -> Str { @input.name }
 
 spec fn ShowReader.unread(self, file: [u8]) -> List<u8> {
   file[min(@input.position(), file.size)..]
 }
+
+// The instructions of the current section that haven't been played.
+pub spec fn ShowReader.body(self, _file: [u8]) -> List<u8> { @checked[@used..] }
 
 // Reading on from here gives each later tick the frame that reading from the beginning would.
 pub spec fn ShowReader.is_in_step(self, file: [u8]) -> Bool {
@@ -45,19 +57,19 @@ pub fn ShowReader.new(take input: io.Reader) -> ShowReader {
   ShowReader { controller, input }
 }
 
-// Returns the next section once its checksum has been checked, or none at the end of the show.
-pub fn ShowReader.next_section(edit self) -> Section? {
+// Moves on to the next section, for `next_frame` to play. Returns none at the end of the show.
+pub fn ShowReader.next_section(edit self) -> Span? {
   claim @name() == (old self).name()
   claim if succeeds and result is some(section) {
     section.first_tick == old @tick and @tick == old @tick + section.ticks
   }
 
-  // A controller has room for this many packed bytes, whatever the show.
-  claim if succeeds and result is some(section) { section.body.size <= 4096 }
-
   claim every file: List<u8> {
     if succeeds and result is some(section) and io.holds(@name(), file) {
-      first_head((old self).unread(file)).checksum == section.checksum(@controller)
+      first_head((old self).unread(file)).checksum
+        == Section { first_tick: old @tick, ticks: section.ticks, body: @checked }.checksum(
+          @controller
+        )
     }
   }
 
@@ -66,7 +78,7 @@ pub fn ShowReader.next_section(edit self) -> Section? {
       if result is some(section) {
         @is_in_step(file) and every tick in old @tick..@tick {
           frame_at(file, tick)
-            == frame_in_body(@controller, section.ticks, section.body, tick - old @tick)
+            == frame_in_body(@controller, section.ticks, @body(file), tick - old @tick)
         }
       } else {
         every tick: Size {
@@ -95,10 +107,37 @@ pub fn ShowReader.next_section(edit self) -> Section? {
   section = Section { first_tick: @tick, ticks: head.ticks, body: @read_body(head.body_size) }
   if section.checksum(@controller) != head.checksum { fail Damaged {} }
   @tick = Size.of(@tick + head.ticks) else fail Damaged {}
-  if head.ticks > 0 { return section }
+  (@checked, @used) = (take section.body, 0)
+  if head.ticks > 0 {
+    return Span { first_tick: section.first_tick, ticks: head.ticks }
+  }
 
   if head.body_size > 0 or @input.fill(1) > 0 { fail Damaged {} }
   none
+}
+
+// Has the section's player draw its next tick, or returns false if the section has no more.
+pub fn ShowReader.next_frame(edit self, edit player: Player) -> Bool {
+  claim @name() == (old self).name() and @tick == old @tick
+  claim player.setting() == (old player).setting()
+  claim if succeeds { result == (old player.played < player.setting().ticks) }
+  claim if succeeds and result {
+    player.played == old player.played + 1 and not player.is_drawing
+  }
+
+  claim every file: List<u8> {
+    if succeeds and io.holds(@name(), file) {
+      (if (old self).is_in_step(file) { @is_in_step(file) })
+        and if result {
+          (old player).next_state((old self).body(file)) == player.state(@body(file))
+        }
+    }
+  }
+
+  var input = cursor.new(@checked[@used..])
+  progress = player.advance(edit input, has_more: false)
+  @used += input.position()
+  progress is :new_frame
 }
 
 // Moves to the last cue point at or before `tick`, without reading the bodies on the way.

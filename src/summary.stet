@@ -1,8 +1,7 @@
 // Describes a packed show, from what the player does with it.
-import cursor
-import ./container { Section }
 import ./effect { Effect }
 import ./player { Controller, Player }
+import ./show_reader { ShowReader }
 
 pub type Summary {
   controller: Controller,
@@ -14,20 +13,22 @@ pub type Summary {
 
 pub fn Summary.new(controller: Controller) -> Summary { Summary { controller } }
 
-// Plays the section, and visits each effect as it starts, with ticks counted from the show's start.
-pub fn Summary.add<E>(edit self, section: Section, visit: fn(Effect) fails E) {
-  @cues.push(section.first_tick)
-  var player = Player.new(@controller, section.ticks), body = cursor.new(section.body)
-  while player.advance(edit body, has_more: false) is :new_frame {
-    active = player.effects.list()
-    @most_active = max(@most_active, active.size)
-    for effect in active {
-      if effect.start != player.played - 1 { continue }
-      @effects += 1
-      visit(Effect { ..effect, start: @ticks, stop: section.first_tick + effect.stop })
-    }
+// Plays the show, and visits each effect as it starts, with ticks counted from the show's start.
+pub fn Summary.add_show<E>(edit self, edit reader: ShowReader, visit: fn(Effect) fails E) {
+  while reader.next_section() is some(section) {
+    @cues.push(section.first_tick)
+    var player = Player.new(@controller, section.ticks)
+    while reader.next_frame(edit player) {
+      active = player.effects.list()
+      @most_active = max(@most_active, active.size)
+      for effect in active {
+        if effect.start != player.played - 1 { continue }
+        @effects += 1
+        visit(Effect { ..effect, start: @ticks, stop: section.first_tick + effect.stop })
+      }
 
-    @ticks += 1
+      @ticks += 1
+    }
   }
 }
 
