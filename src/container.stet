@@ -1,12 +1,19 @@
 // The layout of a packed show: a header, a section for each cue point, and a section of no ticks
 // that marks the end.
 //
-//   header   "LSP1", the number of bulbs (4 bytes), and the limit on active effects (2 bytes)
-//   section  its ticks (varint), its body's size (varint), a checksum (4 bytes), and its body
+//   header   "LSP2", the number of bulbs (4 bytes), and the limit on active effects (2 bytes)
+//   section  a head, and then its body in one or more blocks
+//   head     the section's ticks (varint), and its body's size (varint)
+//   block    a checksum (8 bytes), and the next 4,000 bytes of the body, or all that's left of it
 //
-// Fixed-size numbers are little-endian, and instructions.stet describes a body. The checksum is the
-// CRC-32 of the header, the section's first tick (8 bytes), its ticks (8 bytes) and its body. So a
-// section is only accepted at its own place in a show with its own header.
+// Fixed-size numbers are little-endian, and instructions.stet describes a body. A block may end
+// anywhere in an instruction. Its checksum is the CRC-64 (xz's) of the header, the section's first
+// tick (8 bytes), its head, and its body up to the end of this block. So a block is only accepted
+// at its own place in a show with its own header.
+//
+// Earlier releases wrote "LSP1", which is still read. There a body of any size is one block. Its
+// checksum (4 bytes) is the CRC-32 of the header, the first tick and the ticks (8 bytes each), and
+// the body.
 must not panic
 
 import crc
@@ -17,85 +24,169 @@ import ./instructions { Damaged, first_size }
 import ./meaning { Setting, state_after }
 import ./player { Controller }
 
-const magic = "LSP1"
+pub table Format | magic: Str | checksum_size: Size {
+  lsp1           | "LSP1"     | 4
+  lsp2           | "LSP2"     | 8
+}
+
 pub const header_size = 10
-pub const max_section_head_size = 2 * leb128.max_size + 4
+pub const max_section_head_size = 2 * leb128.max_size
+
+// With its checksum and the start of an instruction from the block before, it fits in 4,096 bytes.
+pub const max_block_size = 4000
 
 pub data NotAShow {}
 
+pub data Header { format: Format, controller: Controller }
+
 // What a file's header says, if it starts with one.
-pub spec fn controller_of(file: [u8]) -> Controller? {
-  if file.size < 10 or file[..4] != "LSP1".bytes { return none }
+pub spec fn header_of(file: [u8]) -> Header? {
+  if file.size < 10 or (file[..4] != "LSP1".bytes and file[..4] != "LSP2".bytes) { return none }
   bulbs = little_endian(file[4..8])
   if not (1 <= bulbs <= max_bulbs) { return none }
-  Controller { bulbs, max_effects: little_endian(file[8..10]) }
+  Header {
+    format: if file[3] == '1' { :lsp1 } else { :lsp2 },
+    controller: Controller { bulbs, max_effects: little_endian(file[8..10]) },
+  }
 }
 
-pub fn header(controller: Controller) -> List<u8> {
-  claim result.size == header_size and controller_of(result) == controller
+pub fn Header.bytes(self) -> List<u8> {
+  claim result.size == header_size and header_of(result) == self
 
-  var out = copy magic.bytes
-  out.put_le32(u32(controller.bulbs))
-  out.put_le16(u16(controller.max_effects))
+  var out = copy @format.magic.bytes
+  out.put_le32(u32(@controller.bulbs))
+  out.put_le16(u16(@controller.max_effects))
   out
 }
 
-pub fn read_header(bytes: [u8]) -> Controller {
-  claim succeeds == (controller_of(bytes) is not none)
-  claim if succeeds { controller_of(bytes) == result }
+pub fn read_header(bytes: [u8]) -> Header {
+  claim succeeds == (header_of(bytes) is not none)
+  claim if succeeds { header_of(bytes) == result }
 
-  if not bytes.starts_with(magic) { fail NotAShow {} }
+  format: Format = if bytes.starts_with(Format.lsp1.magic) { :lsp1 } else { :lsp2 }
+  if not bytes.starts_with(format.magic) { fail NotAShow {} }
   if bytes.size < header_size { fail Damaged {} }
   bulbs = BulbCount.of(bytes.load_le32(4)) else fail Damaged {}
-  Controller { bulbs, max_effects: bytes.load_le16(8) }
+  Header { format, controller: Controller { bulbs, max_effects: bytes.load_le16(8) } }
+}
+
+// The checksum of all that a section's checksums cover before its body.
+pub fn Header.opening_checksum(self, first_tick: Size, ticks: Size, head: [u8]) -> u64 {
+  var context = @bytes()
+  context.put_le64(u64(first_tick))
+  match @format {
+    :lsp1 => {
+      context.put_le64(u64(ticks))
+      @format.checksum(0, context)
+    }
+    :lsp2 => @format.checksum(@format.checksum(0, context), head)
+  }
+}
+
+// Carries a checksum on over some more bytes.
+pub fn Format.checksum(self, so_far: u64, bytes: [u8]) -> u64 {
+  claim result == checksum_after(self, so_far, bytes)
+
+  match self {
+    :lsp1 => crc.crc32(u32.wrap(so_far), bytes)
+    :lsp2 => crc.crc64(so_far, bytes)
+  }
+}
+
+pub spec fn checksum_after(format: Format, so_far: u64, bytes: [u8]) -> u64 {
+  opaque
+
+  match format {
+    :lsp1 => u64(crc.crc32_of(u32.wrap(so_far), bytes))
+    :lsp2 => crc.crc64_of(so_far, bytes)
+  }
+}
+
+// How much of a body is in its next block, when this much of it is left.
+pub fn Format.block_size(self, left: Size) -> Size {
+  if self is :lsp1 { left } else { min(left, max_block_size) }
+}
+
+// How many bytes a body takes with its checksums.
+pub fn Format.stored_size(self, body_size: Size) -> Int {
+  claim result == blocks_size(self, body_size)
+
+  blocks = if self is :lsp1 { 1 } else { max(body_size.ceil_div(max_block_size), 1) }
+  body_size + blocks * @checksum_size
+}
+
+pub spec fn blocks_size(format: Format, body_size: Int) -> Int {
+  if format is :lsp1 { 4 + body_size } else { 8 * max((body_size + 3999) / 4000, 1) + body_size }
 }
 
 pub data Section { first_tick: Size, ticks: Size, body: List<u8> }
 
-pub fn Section.checksum(self, controller: Controller) -> u32 {
-  var context = header(controller)
-  context.put_le64(u64(@first_tick))
-  context.put_le64(u64(@ticks))
-  crc.crc32(crc.crc32(0, context), @body)
-}
-
-// Returns the bytes that go before the body.
-pub fn Section.head(self, controller: Controller) -> List<u8> {
-  claim first_head(result) == Head {
-    ticks: @ticks,
-    body_size: @body.size,
-    checksum: @checksum(controller),
-    size: result.size,
-  }
+pub fn Section.head(self) -> List<u8> {
+  claim first_head(result) == Head { ticks: @ticks, body_size: @body.size, size: result.size }
 
   var out = List<u8>()
   leb128.put(edit out, u64(@ticks))
   leb128.put(edit out, u64(@body.size))
-  out.put_le32(@checksum(controller))
   out
 }
 
-pub data SectionHead { ticks: Size, body_size: Size, checksum: u32, size: Size }
+// Writes a section of an LSP2 file.
+pub fn Section.put(self, edit out: List<u8>, controller: Controller) {
+  claim out == old out + @stored(controller)
 
-pub spec data Head { ticks: Int, body_size: Int, checksum: Int, size: Int }
+  head = @head()
+  out.extend(head)
+  var checksum = Header { format: :lsp2, controller }.opening_checksum(@first_tick, @ticks, head)
+  var left = @body[..]
+  loop {
+    invariant out + blocks_of(checksum, left) == old out + @stored(controller)
+
+    block = left.first_items(max_block_size)
+    checksum = Format.lsp2.checksum(checksum, block)
+    out.put_le64(checksum)
+    out.extend(block)
+    left = left[block.size..]
+    if left.is_empty() { return }
+  }
+}
+
+pub spec fn Section.stored(self, controller: Controller) -> List<u8> {
+  header = Header { format: :lsp2, controller }
+  @head() + blocks_of(header.opening_checksum(@first_tick, @ticks, @head()), @body)
+}
+
+pub spec fn blocks_of(so_far: u64, body: [u8]) -> List<u8> {
+  decreases body.size
+
+  block = body[..min(body.size, 4000)]
+  checksum = checksum_after(:lsp2, so_far, block)
+  checksum.le_bytes()[..]
+    + block
+    + if body.size > 4000 { blocks_of(checksum, body[4000..]) } else { [] }
+}
+
+pub data SectionHead { ticks: Size, body_size: Size, size: Size }
+
+pub spec data Head { ticks: Int, body_size: Int, size: Int }
 
 // The head of the section that the bytes start with.
 pub spec fn first_head(bytes: [u8]) -> Head fails Damaged {
   opaque
 
   claim if succeeds {
-    0 < result.size <= bytes.size and result.ticks >= 0 and result.body_size >= 0
+    0 < result.size <= min(bytes.size, max_section_head_size)
+      and 0 <= result.ticks <= Size.largest()
+      and result.body_size >= 0
   }
 
   (ticks, after_ticks) = first_size(bytes)
   (body_size, rest) = first_size(after_ticks)
-  if rest.size < 4 { fail Damaged {} }
-  Head { ticks, body_size, checksum: little_endian(rest[..4]), size: bytes.size - rest.size + 4 }
+  Head { ticks, body_size, size: bytes.size - rest.size }
 }
 
 pub spec fn SectionHead.is_first_in(self, bytes: [u8]) -> Bool {
   first_head(bytes) returns head
-    and head == Head { ticks: @ticks, body_size: @body_size, checksum: @checksum, size: @size }
+    and head == Head { ticks: @ticks, body_size: @body_size, size: @size }
 }
 
 // What follows a head makes no difference to it.
@@ -129,30 +220,66 @@ pub fn read_section_head(bytes: [u8]) -> SectionHead {
   {
     ticks = input.varint_size()
     body_size = input.varint_size()
-    checksum = input.le32()
-    SectionHead { ticks, body_size, checksum, size: input.position() }
+    SectionHead { ticks, body_size, size: input.position() }
   } catch _ {
     fail Damaged {}
   }
 }
 
 // The frame that a packed file has at a tick, going by its sections from the first one on. There's
-// none after the show's end. This takes no notice of checksums.
+// none after the show's end, or if it would take bytes from a block whose checksum doesn't match.
 pub spec fn frame_at(file: [u8], tick: Int) -> List<u8>? {
-  frame_in_sections(try controller_of(file), file[header_size..], tick)
+  frame_in_sections(try header_of(file), file[header_size..], 0, tick)
 }
 
-pub spec fn frame_in_sections(controller: Controller, sections: [u8], tick: Int) -> List<u8>? {
+pub spec fn frame_in_sections(
+  header: Header,
+  sections: [u8],
+  first_tick: Int,
+  tick: Int,
+) -> List<u8>? {
   decreases sections.size
 
   head = first_head(sections) catch _ { return none }
-  end = head.size + head.body_size
-  if head.ticks == 0 or end > sections.size { return none }
-  if tick >= head.ticks {
-    return frame_in_sections(controller, sections[end..], tick - head.ticks)
+  if head.ticks == 0 or not (0 <= first_tick <= Size.largest()) { return none }
+  if tick >= first_tick + head.ticks {
+    end = min(head.size + blocks_size(header.format, head.body_size), sections.size)
+    return frame_in_sections(header, sections[end..], first_tick + head.ticks, tick)
   }
 
-  frame_in_body(controller, head.ticks, sections[head.size..end], tick)
+  opening = header.opening_checksum(first_tick, head.ticks, sections[..head.size])
+  body = checked_body(header.format, opening, head.body_size, sections[head.size..])
+  frame_in_body(header.controller, head.ticks, body, tick - first_tick)
+}
+
+// The last `left` bytes of a body, up to the first block that's cut or whose checksum doesn't
+// match.
+pub spec fn checked_body(format: Format, so_far: u64, left: Int, blocks: [u8]) -> List<u8> {
+  decreases blocks.size
+
+  if left <= 0 { return [] }
+  block = first_block(format, so_far, left, blocks) else return []
+  checksum = checksum_after(format, so_far, block)
+  block
+    + checked_body(format, checksum, left - block.size, blocks[format.checksum_size + block.size..])
+}
+
+// The body's bytes in the first block, if that's whole and its checksum matches.
+pub spec fn first_block(format: Format, so_far: u64, left: Int, blocks: [u8]) -> List<u8>? {
+  (start, end) = if format is :lsp1 { (4, 4 + left) } else { (8, 8 + min(left, 4000)) }
+  if not (start <= end <= blocks.size) { return none }
+  block = blocks[start..end]
+  if little_endian(blocks[..start]) == checksum_after(format, so_far, block) { block } else { none }
+}
+
+// The bytes are a whole end mark for a show of this many ticks, with nothing after it.
+pub spec fn is_end_mark(header: Header, bytes: [u8], ticks: Size) -> Bool {
+  head = first_head(bytes) catch _ { return false }
+  opening = header.opening_checksum(ticks, 0, bytes[..head.size])
+  head.ticks == 0
+    and head.body_size == 0
+    and bytes.size == head.size + blocks_size(header.format, 0)
+    and first_block(header.format, opening, 0, bytes[head.size..]) is not none
 }
 
 pub spec fn frame_in_body(controller: Controller, ticks: Int, body: [u8], tick: Int) -> List<u8>? {

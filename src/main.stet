@@ -102,7 +102,8 @@ fn play(packed: Path?, show: Path?, options: Play) {
 }
 
 fn info(packed: Path?, options: Info) {
-  var reader = ShowReader.new(open_input(packed, none)), totals = Summary.new(reader.controller)
+  var reader = ShowReader.new(open_input(packed, none))
+  var totals = Summary.new(reader.header.controller)
   io.with_stdout(add => {
     totals.add_show(edit reader, effect => if options.effects { add(summary.describe(effect)) })
     add(totals.report(reader.position()))

@@ -5,7 +5,7 @@ import server/scenarios {
 }
 import ./clip { Clip }
 import ./plain_reader
-import ./plain_writer
+import ./plain_writer { Version }
 import ./samples { Level, Sketch, Small }
 import ./saved_show
 
@@ -84,7 +84,7 @@ test "so does a small one, unless it's been cut" with scenarios {
 
 test "the plain writer lays out a file as the first release did" {
   sections = plain_reader.read_show(saved_show.packed()).sections
-  expect plain_writer.lsp1(24, 300, sections) == saved_show.packed()
+  expect plain_writer.file(:lsp1, 24, 300, sections) == saved_show.packed()
 }
 
 test "a plain reader finds the same show in that file and in one that's packed now" with scenarios {
@@ -178,7 +178,8 @@ fn check_every_start(clip: Clip, limit: Size, cues: [Int], cue_every: Size) {
     .filled_by(clip.ticks, tick => tick)
     .filter(tick => tick % cue_every == 0 or cues.has(tick))
 
-  old_file = plain_writer.lsp1(clip.bulbs, limit, found.sections)
+  expect packed == plain_writer.file(:lsp2, clip.bulbs, limit, found.sections)
+  old_file = plain_writer.file(:lsp1, clip.bulbs, limit, found.sections)
   for tick in 0..clip.ticks {
     expect run_command("play packed played --from {tick}") == CommandResult {}
     expect read_file_bytes("played") == copy values[tick * clip.bulbs..]
@@ -322,7 +323,8 @@ test "info lists the effects and the cue points" with scenarios {
 
 test "a file that's cut, extended or changed never lights a wrong bulb" with scenarios {
   with_tool(() => {
-    packed = pack_sample("--cue-every 3")
+    sections = plain_reader.read_show(pack_sample("--cue-every 3")).sections
+    packed = plain_writer.file(each(Version.all), 3, 32, sections)
     var damaged = [packed + [u8(0)]].list()
     for at in 0..packed.size {
       var changed = copy packed
@@ -345,7 +347,8 @@ test "a file that's cut, extended or changed never lights a wrong bulb" with sce
 
 test "a change to any one bit of a show with effects is refused" with scenarios {
   with_tool(() => {
-    packed = saved_show.packed()
+    sections = plain_reader.read_show(saved_show.packed()).sections
+    packed = plain_writer.file(each(Version.all), 24, 300, sections)
     for bit in 0..8 * packed.size {
       var changed = copy packed
       changed[bit / 8] ^= u8(1) << (bit % 8)
@@ -356,34 +359,22 @@ test "a change to any one bit of a show with effects is refused" with scenarios 
   })
 }
 
-// Cuts a packed show into its sections, the last of which is the end mark.
-fn sections_of(packed: [u8]) -> List<List<u8>> {
-  var sections = List<List<u8>>(), rest = packed[container.header_size..]
-  while not rest.is_empty() {
-    head = container.read_section_head(rest)
-    sections.push(copy rest[..head.size + head.body_size])
-    rest = rest[head.size + head.body_size..]
-  }
-
-  sections
-}
-
 test "sections that were swapped, repeated or dropped are refused" with scenarios {
   with_tool(() => {
     damaged = refusal(1, "the packed show is damaged or incomplete")
 
     // The sections have a tick each, so only their places tell them apart.
     frames = "abcdefghi"
-    _ = run_command("pack - packed --bulbs 3 --cue-every 1", input: frames)
-    packed = read_file_bytes("packed") else panic("nothing was saved")
-    sections = sections_of(packed)
+    found = plain_reader.read_show(pack_values(frames, "--bulbs 3 --cue-every 1"))
+    parts = plain_writer.parts(each(Version.all), 3, 32, found.sections)
+    (header, sections) = (parts[0], parts[1..])
     expect sections.size == 4
 
     // Every row of up to four of them, with the end mark after it.
     for length in 0..=4 {
       for choice in 0..3.pow(length) {
         order = List.filled_by(length, at => choice / 3.pow(at) % 3) + [3]
-        bytes = packed[..container.header_size] + order.flat_map(id => sections[id])
+        bytes = header + order.flat_map(id => sections[id])
         for from in 0..=min(length, 2) {
           // It plays up to the first section that's out of place.
           played = run_command("play - - --from {from}", input: bytes)
@@ -403,29 +394,23 @@ test "sections that were swapped, repeated or dropped are refused" with scenario
 }
 
 // Returns a file for one bulb and no effects, with the right checksums for whatever it's given.
-fn forged(sections: [(Size, List<u8>)]) -> List<u8> {
-  controller = Controller { bulbs: 1, max_effects: 0 }
-  var file = container.header(controller), first_tick = 0
-  for (ticks, body) in sections {
-    file.extend(container.Section { first_tick, ticks, body }.head(controller) + body)
-    first_tick += ticks
-  }
-
-  file
+fn forged(version: Version, sections: [(Size, List<u8>)]) -> List<u8> {
+  plain_writer.file(version, 1, 0, sections)
 }
 
 test "right checksums don't excuse wrong contents" with scenarios {
+  version = each(Version.all)
   with_tool(() => {
     lit: List<u8> = [1, 0, 'a', 0]
-    expect run_command("play - -", input: forged([(1, lit), (0, [])]))
+    expect run_command("play - -", input: forged(version, [(1, lit), (0, [])]))
       == CommandResult { stdout: "a" }
 
     files = [
-      forged([(1, lit), (0, [0])]),                          // The end mark has a body.
-      forged([(1, lit), (0, []), (0, [])]),                  // There are two of them.
-      forged([(2, lit), (0, [])]),                           // A tick is missing.
-      forged([(1, lit + lit), (0, [])]),                     // One is left over.
-      forged([(1, lit), (1, [3, 2, 0, 0, 1, 0]), (0, [])]),  // A fade is over the limit.
+      forged(version, [(1, lit), (0, [0])]),                          // The end mark has a body.
+      forged(version, [(1, lit), (0, []), (0, [])]),                  // There are two of them.
+      forged(version, [(2, lit), (0, [])]),                           // A tick is missing.
+      forged(version, [(1, lit + lit), (0, [])]),                     // One is left over.
+      forged(version, [(1, lit), (1, [3, 2, 0, 0, 1, 0]), (0, [])]),  // A fade is over the limit.
     ]
 
     damaged = refusal(1, "the packed show is damaged or incomplete")

@@ -14,21 +14,22 @@ pub data Show {
 
 pub fn read_show(file: [u8]) -> Show {
   var input = cursor.new(file)
-  expect input.bytes(4) == "LSP1".bytes
+  magic = input.bytes(4).utf8_lossy()
+  expect magic == "LSP1" or magic == "LSP2"
   bulbs = input.le32()
   var show = Show { bulbs, limit: input.le16() }
   loop {
     first_tick = show.values.size / bulbs
-    ticks = input.varint_size()
-    size = input.varint_size()
-    checksum = input.le32()
-    body = input.bytes(size)
-    covered = concat([file[..10], u64(first_tick).le_bytes(), u64(ticks).le_bytes(), body])
-    expect checksum == crc32(covered)
+    place = concat([file[..10], u64(first_tick).le_bytes()])
+    (ticks, body) = if magic == "LSP1" {
+      read_lsp1(edit input, place)
+    } else {
+      read_lsp2(edit input, place)
+    }
 
     playback = plain_player.play(bulbs, body)
     expect playback.frames.size == ticks
-    show.sections.push((ticks, copy body))
+    show.sections.push((ticks, body))
     if ticks == 0 { break }
     show.cues.push(first_tick)
     show.most_active = max(show.most_active, playback.most_active)
@@ -39,16 +40,46 @@ pub fn read_show(file: [u8]) -> Show {
   show
 }
 
-fn crc32(bytes: [u8]) -> u32 {
-  var register = ~u32(0)
+// Returns a section's ticks and body. `place` is the header and the section's first tick.
+fn read_lsp1(edit input: cursor.Cursor, place: [u8]) -> (Size, List<u8>) {
+  ticks = input.varint_size()
+  size = input.varint_size()
+  checksum = input.le32()
+  body = input.bytes(size)
+  expect u64(checksum) == crc32(concat([place, u64(ticks).le_bytes(), body]))
+  (ticks, copy body)
+}
+
+fn read_lsp2(edit input: cursor.Cursor, place: [u8]) -> (Size, List<u8>) {
+  section = input.rest
+  ticks = input.varint_size()
+  size = input.varint_size()
+  head = section[..section.size - input.remaining()]
+  var body = List<u8>()
+  loop {
+    checksum = input.le64()
+    body.extend(input.bytes(min(size - body.size, 4000)))
+    expect checksum == crc64(concat([place, head, body]))
+    if body.size == size { return (ticks, body) }
+  }
+}
+
+fn crc32(bytes: [u8]) -> u64 { crc(bytes, 0xedb8_8320, ones: 0xffff_ffff) }
+
+fn crc64(bytes: [u8]) -> u64 { crc(bytes, 0xc96c_5795_d787_0f42, ones: ~u64(0)) }
+
+fn crc(bytes: [u8], polynomial: u64, ones: u64) -> u64 {
+  var register = ones
   for byte in bytes {
-    register ^= u32(byte)
+    register ^= u64(byte)
     for _ in 0..8 {
-      register = if register & 1 == 1 { (register >> 1) ^ 0xedb8_8320 } else { register >> 1 }
+      register = if register & 1 == 1 { (register >> 1) ^ polynomial } else { register >> 1 }
     }
   }
 
-  ~register
+  register ^ ones
 }
 
-test "the checksum is the usual CRC-32" { expect crc32("123456789") == 0xcbf4_3926 }
+test "the checksums are the usual CRC-32 and CRC-64" {
+  expect crc32("123456789") == 0xcbf4_3926 and crc64("123456789") == 0x995d_c9bb_df19_39fa
+}

@@ -3,21 +3,41 @@
 import crc
 import leb128
 
-// Returns the header, and then each section, as the first release wrote them.
-pub fn lsp1_parts(bulbs: Int, limit: Int, sections: [(Size, List<u8>)]) -> List<List<u8>> {
-  header = concat(["LSP1", u32(bulbs).le_bytes(), u16(limit).le_bytes()])
-  var parts = [copy header].list(), first_tick = 0
+pub type Version = lsp1 | lsp2
+
+// Returns the header, and then each section.
+pub fn parts(
+  version: Version,
+  bulbs: Int,
+  limit: Int,
+  sections: [(Size, List<u8>)],
+) -> List<List<u8>> {
+  header = concat([version.name.upper_ascii(), u32(bulbs).le_bytes(), u16(limit).le_bytes()])
+  var all = [copy header].list(), first_tick = 0
   for (ticks, body) in sections {
-    covered = concat([header, u64(first_tick).le_bytes(), u64(ticks).le_bytes(), body])
-    parts.push(concat([varint(ticks), varint(body.size), crc.crc32(0, covered).le_bytes(), body]))
+    place = concat([header, u64(first_tick).le_bytes()])
+    var part = varint(ticks) + varint(body.size)
+    if version is :lsp1 {
+      part.put_le32(crc.crc32(0, concat([place, u64(ticks).le_bytes(), body])))
+      part.extend(body)
+    } else {
+      context = place + part
+      for start in 0..max(body.size, 1) by 4000 {
+        end = min(start + 4000, body.size)
+        part.put_le64(crc.crc64(0, context + body[..end]))
+        part.extend(body[start..end])
+      }
+    }
+
+    all.push(part)
     first_tick += ticks
   }
 
-  parts
+  all
 }
 
-pub fn lsp1(bulbs: Int, limit: Int, sections: [(Size, List<u8>)]) -> List<u8> {
-  lsp1_parts(bulbs, limit, sections).flat_map(part => part)
+pub fn file(version: Version, bulbs: Int, limit: Int, sections: [(Size, List<u8>)]) -> List<u8> {
+  parts(version, bulbs, limit, sections).flat_map(part => part)
 }
 
 fn varint(number: Size) -> List<u8> {

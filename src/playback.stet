@@ -39,13 +39,13 @@ pub fn play(take input: io.Reader, from: Size, form: Form, add: fn([u8]) fails i
   reader.seek(from)
   var tick = reader.tick
   while reader.next_section() is some(section) {
-    invariant tick == reader.tick and reader.name() == name
+    invariant tick == reader.tick and reader.name() == name and reader.is_between_sections()
     invariant write_frame.calls.size == max(tick - from, 0)
     invariant every file: List<u8> {
       if io.holds(name, file) { reader.is_in_step(file) }
     }
 
-    var player = Player.new(reader.controller, section.ticks)
+    var player = Player.new(reader.header.controller, section.ticks)
     spec setting = player.setting()
     spec opened = reader
     while reader.next_frame(edit player) {
@@ -63,8 +63,12 @@ pub fn play(take input: io.Reader, from: Size, form: Form, add: fn([u8]) fails i
 
       prove every file: List<u8> {
         if io.holds(name, file) {
-          frame_in_body(reader.controller, section.ticks, opened.body(file), player.played - 1)
-            == player.frame
+          frame_in_body(
+            reader.header.controller,
+            section.ticks,
+            opened.body(file),
+            player.played - 1,
+          ) == player.frame
         }
       }
 

@@ -1,26 +1,29 @@
-// Reads a packed show one section at a time, from a file or a pipe.
+// Reads a packed show one block at a time, from a file or a pipe.
 //
 // In the claims, `file` is whatever the input holds, as long as nothing changes it meanwhile.
 import cursor
 import io
 import system
 import ./container {
-  Head, Section, controller_of, first_head, frame_at, frame_in_body, frame_in_sections,
+  Header, blocks_size, checked_body, first_block, first_head, frame_at, frame_in_body,
+  frame_in_sections, header_of,
 }
 import ./instructions { Damaged }
-import ./player { Controller, Player }
+import ./player { Player }
 
 pub unique type ShowReader {
-  pub readonly controller: Controller,
+  pub readonly header: Header,
   pub readonly tick: Size = 0,  // The first tick of the next section.
   input: io.Reader,
-  checked: List<u8> = [],  // Instructions whose checksum has matched.
-  used: Size = 0,          // How many of them have been played.
+  checked: List<u8>,    // Instructions whose checksum has matched.
+  used: Size = 0,       // How many of them have been played.
+  body_left: Size = 0,  // How many more the section has, in blocks that haven't been read.
+  checksum: u64 = 0,    // The checksum so far.
 }
   claim @input.end == system.no_limit and @used <= @checked.size
 
   // A controller has room for this many packed bytes, whatever the show.
-  claim @checked.size <= 4096
+  claim if @header.format is not :lsp1 { @checked.size + @header.format.checksum_size <= 4096 }
 
 // The ticks from one cue point up to the next.
 pub data Span { first_tick: Size, ticks: Size }
@@ -32,13 +35,26 @@ spec fn ShowReader.unread(self, file: [u8]) -> List<u8> {
 }
 
 // The instructions of the current section that haven't been played.
-pub spec fn ShowReader.body(self, _file: [u8]) -> List<u8> { @checked[@used..] }
+pub spec fn ShowReader.body(self, file: [u8]) -> List<u8> {
+  @checked[@used..] + checked_body(@header.format, @checksum, @body_left, @unread(file))
+}
 
-// Reading on from here gives each later tick the frame that reading from the beginning would.
+// Where the next section starts.
+spec fn ShowReader.section_end(self) -> Int {
+  @position() + if @body_left > 0 { blocks_size(@header.format, @body_left) } else { 0 }
+}
+
+pub spec fn ShowReader.is_between_sections(self) -> Bool {
+  @body_left == 0 and @used == @checked.size
+}
+
+// Reading on from the next section gives each later tick the frame that reading from the beginning
+// would.
 pub spec fn ShowReader.is_in_step(self, file: [u8]) -> Bool {
-  controller_of(file) == @controller and every tick: Size {
+  header_of(file) == @header and every tick: Size {
     if tick >= @tick {
-      frame_at(file, tick) == frame_in_sections(@controller, @unread(file), tick - @tick)
+      frame_at(file, tick)
+        == frame_in_sections(@header, file[min(@section_end(), file.size)..], @tick, tick)
     }
   }
 }
@@ -46,31 +62,29 @@ pub spec fn ShowReader.is_in_step(self, file: [u8]) -> Bool {
 pub fn ShowReader.new(take input: io.Reader) -> ShowReader {
   proved require input.position() == 0 and input.end == system.no_limit
 
-  claim if succeeds { result.tick == 0 and result.name() == old input.name }
+  claim if succeeds {
+    result.tick == 0 and result.is_between_sections() and result.name() == old input.name
+  }
+
   claim every file: List<u8> {
     if succeeds and io.holds(old input.name, file) { result.is_in_step(file) }
   }
 
   _ = input.fill(container.header_size)
-  controller = container.read_header(input.buffered())
+  header = container.read_header(input.buffered())
   input.skip(container.header_size)
-  ShowReader { controller, input }
+  var checked = List<u8>()
+  checked.reserve(instructions.max_size + container.max_block_size)
+  ShowReader { header, input, checked }
 }
 
 // Moves on to the next section, for `next_frame` to play. Returns none at the end of the show.
 pub fn ShowReader.next_section(edit self) -> Span? {
+  proved require @is_between_sections()
+
   claim @name() == (old self).name()
   claim if succeeds and result is some(section) {
     section.first_tick == old @tick and @tick == old @tick + section.ticks
-  }
-
-  claim every file: List<u8> {
-    if succeeds and result is some(section) and io.holds(@name(), file) {
-      first_head((old self).unread(file)).checksum
-        == Section { first_tick: old @tick, ticks: section.ticks, body: @checked }.checksum(
-          @controller
-        )
-    }
   }
 
   claim every file: List<u8> {
@@ -78,7 +92,7 @@ pub fn ShowReader.next_section(edit self) -> Span? {
       if result is some(section) {
         @is_in_step(file) and every tick in old @tick..@tick {
           frame_at(file, tick)
-            == frame_in_body(@controller, section.ticks, @body(file), tick - old @tick)
+            == frame_in_body(@header.controller, section.ticks, @body(file), tick - old @tick)
         }
       } else {
         every tick: Size {
@@ -89,28 +103,20 @@ pub fn ShowReader.next_section(edit self) -> Span? {
   }
 
   // A file that's been cut has no later frames either, so only a whole end mark ends the show.
-  spec end_mark = Section { first_tick: old @tick, ticks: 0, body: [] }
   claim every file: List<u8> {
     if succeeds and result is none and io.holds(@name(), file) {
-      first_head((old self).unread(file)) == Head {
-        ticks: 0,
-        body_size: 0,
-        checksum: end_mark.checksum(@controller),
-        size: (old self).unread(file).size,
-      }
+      container.is_end_mark(@header, (old self).unread(file), old @tick)
     }
   }
 
   head = @peek_head()
+  span = Span { first_tick: @tick, ticks: head.ticks }
+  @checksum = @header.opening_checksum(@tick, head.ticks, @input.buffered()[..head.size])
   @input.skip(head.size)
-
-  section = Section { first_tick: @tick, ticks: head.ticks, body: @read_body(head.body_size) }
-  if section.checksum(@controller) != head.checksum { fail Damaged {} }
+  @body_left = head.body_size
+  @read_block()
   @tick = Size.of(@tick + head.ticks) else fail Damaged {}
-  (@checked, @used) = (take section.body, 0)
-  if head.ticks > 0 {
-    return Span { first_tick: section.first_tick, ticks: head.ticks }
-  }
+  if head.ticks > 0 { return span }
 
   if head.body_size > 0 or @input.fill(1) > 0 { fail Damaged {} }
   none
@@ -125,6 +131,8 @@ pub fn ShowReader.next_frame(edit self, edit player: Player) -> Bool {
     player.played == old player.played + 1 and not player.is_drawing
   }
 
+  claim if succeeds and not result { @is_between_sections() }
+
   claim every file: List<u8> {
     if succeeds and io.holds(@name(), file) {
       (if (old self).is_in_step(file) { @is_in_step(file) })
@@ -134,15 +142,20 @@ pub fn ShowReader.next_frame(edit self, edit player: Player) -> Bool {
     }
   }
 
-  var input = cursor.new(@checked[@used..])
-  progress = player.advance(edit input, has_more: false)
-  @used += input.position()
-  progress is :new_frame
+  loop {
+    var input = cursor.new(@checked[@used..])
+    progress = player.advance(edit input, has_more: @body_left > 0)
+    @used += input.position()
+    if progress is not :needs_more { return progress is :new_frame }
+    @read_block()
+  }
 }
 
 // Moves to the last cue point at or before `tick`, without reading the bodies on the way.
 pub fn ShowReader.seek(edit self, tick: Size) {
-  claim @name() == (old self).name() and @tick <= max(tick, old @tick)
+  proved require @is_between_sections()
+
+  claim @name() == (old self).name() and @tick <= max(tick, old @tick) and @is_between_sections()
   claim every file: List<u8> {
     if succeeds and io.holds(@name(), file) and (old self).is_in_step(file) { @is_in_step(file) }
   }
@@ -156,6 +169,7 @@ pub fn ShowReader.seek(edit self, tick: Size) {
 
   loop {
     invariant @name() == (old self).name() and @tick <= max(tick, old @tick)
+    invariant @is_between_sections()
 
     // Skipping a section leaves the reader in step, just as reading it would.
     invariant every file: List<u8> {
@@ -164,7 +178,8 @@ pub fn ShowReader.seek(edit self, tick: Size) {
 
     head = @peek_head()
     if head.ticks == 0 or @tick + head.ticks > tick { return }
-    next = Size.of(@input.position() + head.size + head.body_size) else fail Damaged {}
+    size = head.size + @header.format.stored_size(head.body_size)
+    next = Size.of(@input.position() + size) else fail Damaged {}
     if not @input.seek(next) { fail Damaged {} }
     @tick += head.ticks
   }
@@ -190,26 +205,61 @@ fn ShowReader.peek_head(edit self) -> container.SectionHead {
   head
 }
 
-// The size may be damaged, so this only allocates for bytes that have arrived.
-fn ShowReader.read_body(edit self, size: Size) -> List<u8> {
-  claim @name() == (old self).name()
+// Drops the instructions that have been played, and adds the next block's.
+fn ShowReader.read_block(edit self) {
+  proved require @checked.size - @used < instructions.max_size
+
+  claim @name() == (old self).name() and @tick == old @tick
   claim if succeeds {
-    result.size == size and @position() == (old self).position() + size
+    @section_end() == (old self).position() + blocks_size(@header.format, old @body_left)
   }
 
   claim every file: List<u8> {
-    if succeeds and io.holds(@name(), file) { result.is_prefix_of((old self).unread(file)) }
+    if succeeds and io.holds(@name(), file) {
+      first_block(@header.format, old @checksum, old @body_left, (old self).unread(file))
+          is not none
+        and @body(file) == (old self).body(file)
+    }
   }
 
-  var body = List<u8>()
-  while body.size < size {
-    invariant @position() == (old self).position() + body.size
+  format = @header.format
+  if @input.fill(format.checksum_size) < format.checksum_size { fail Damaged {} }
+  stored: u64 = match format {
+    :lsp1 => @input.buffered().load_le32(0)
+    :lsp2 => @input.buffered().load_le64(0)
+  }
 
-    arrived = min(@input.fill(1), size - body.size)
+  @input.skip(format.checksum_size)
+  @checked.remove_range(0, replace(edit @used, 0))
+  (start, size) = (@checked.size, format.block_size(@body_left))
+  read_bytes(edit @input, size, edit @checked)
+  @checksum = format.checksum(@checksum, @checked[start..])
+  if @checksum != stored { fail Damaged {} }
+  @body_left -= size
+}
+
+// In an LSP1 file the size may be anything, so this only allocates for bytes that have arrived.
+fn read_bytes(edit input: io.Reader, size: Size, edit out: List<u8>) {
+  proved require input.end == system.no_limit
+
+  claim input.name == old input.name and input.end == system.no_limit
+  claim old out.size <= out.size <= old out.size + size
+  claim if succeeds { input.position() == (old input).position() + size }
+  claim every file: List<u8> {
+    if succeeds and io.holds(input.name, file) {
+      out == old out + file[min((old input).position(), file.size)..][..size]
+    }
+  }
+
+  var left = size
+  while left > 0 {
+    invariant input.position() == (old input).position() + size - left
+    invariant out.size == old out.size + size - left
+
+    arrived = min(input.fill(1), left)
     if arrived == 0 { fail Damaged {} }
-    body.extend(@input.buffered()[..arrived])
-    @input.skip(arrived)
+    out.extend(input.buffered()[..arrived])
+    input.skip(arrived)
+    left -= arrived
   }
-
-  body
 }

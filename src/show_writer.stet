@@ -4,9 +4,7 @@ part proofs/show_writer
 
 import parallel
 import ./clip { Clip }
-import ./container {
-  Section, controller_of, first_head, frame_at, frame_in_body, frame_in_sections,
-}
+import ./container { Header, Section, frame_at, frame_in_sections, header_of }
 import ./instructions { Rest }
 import ./packer
 import ./player { Controller }
@@ -54,7 +52,7 @@ pub fn ShowWriter.new(
 ) -> ShowWriter {
   claim result.controller == controller and result.pushed == [] and result.taken == []
 
-  ShowWriter { controller, batch_bytes, output: container.header(controller) }
+  ShowWriter { controller, batch_bytes, output: Header { format: :lsp2, controller }.bytes() }
 }
 
 pub fn ShowWriter.push(edit self, frame: [u8], is_cue: Bool) {
@@ -94,12 +92,12 @@ pub fn ShowWriter.finish(take self) -> List<u8> {
     frame_at(old @taken + result, tick) == (old @pushed).get(tick)
   }
 
-  claim controller_of(old @taken + result) == old @controller
+  claim header_of(old @taken + result) == Header { format: :lsp2, controller: old @controller }
 
   @pack_batch()
   end_mark = Section { first_tick: @packed_ticks, ticks: 0, body: [] }
   proof end_mark_ends_show(@taken + @output, @controller, @pushed, end_mark)
-  put_section(edit @output, end_mark, @controller)
+  end_mark.put(edit @output, @controller)
   @output
 }
 
@@ -124,14 +122,7 @@ fn ShowWriter.pack_batch(edit self) {
       section,
       clips[at],
     )
-    put_section(edit @output, section, @controller)
+    section.put(edit @output, @controller)
     @packed_ticks += section.ticks
   }
-}
-
-fn put_section(edit out: List<u8>, section: Section, controller: Controller) {
-  claim out == old out + section.head(controller) + section.body
-
-  out.extend(section.head(controller))
-  out.extend(section.body)
 }

@@ -15,7 +15,7 @@ round_trip() {
 # Noise can't shrink, but hardly grows.
 make_show 'random.randbytes(8_000_000)'
 round_trip --bulbs 10000
-[ "$(wc -c < packed)" -le 8010000 ]
+[ "$(wc -c < packed)" -le 8025000 ]
 
 # Twinkling is full of chance matches.
 make_show 'random.randbytes(4_000_000).translate(bytes([0, 255] * 128))'
@@ -38,4 +38,4 @@ round_trip --bulbs 1 --cue-every 1
 # The longest string, which fades and mirrors itself.
 make_show '(lambda a: b"".join(f + f[::-1] for f in [a, a.translate(bytes([0, *range(255)]))]))(random.randbytes(1 << 23))'
 round_trip --bulbs 16777216
-[ "$(wc -c < packed)" -le 8400000 ]
+[ "$(wc -c < packed)" -le 8410000 ]

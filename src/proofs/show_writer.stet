@@ -5,13 +5,14 @@ part of show_writer
 spec fn begins_show(bytes: [u8], controller: Controller, frames: [List<u8>]) -> Bool {
   opaque
 
+  header = Header { format: :lsp2, controller }
   every rest: Rest {
-    controller_of(bytes + rest.bytes) == controller and every tick: Size {
+    header_of(bytes + rest.bytes) == header and every tick: Size {
       frame_at(bytes + rest.bytes, tick)
         == if tick < frames.size {
           some(frames[tick])
         } else {
-          frame_in_sections(controller, rest.bytes, tick - frames.size)
+          frame_in_sections(header, rest.bytes, frames.size, tick)
         }
     }
   }
@@ -24,33 +25,15 @@ proof fn section_adds_frames(
   section: Section,
   clip: Clip,
 ) {
-  require begins_show(bytes, controller, frames)
+  require begins_show(bytes, controller, frames), section.first_tick == frames.size
   require clip.bulbs == controller.bulbs and clip.ticks == section.ticks and clip.ticks > 0
   require packer.means(section.body, clip, controller.max_effects)
 
-  claim begins_show(
-    bytes + section.head(controller) + section.body,
-    controller,
-    frames + clip.frames(),
-  )
-
-  head = section.head(controller)
-  prove every rest: Rest {
-    every tick in 0..=Size.largest() {
-      frame_in_sections(controller, head + section.body + rest.bytes, tick)
-        == if tick < clip.ticks {
-          some(clip.frames()[tick])
-        } else {
-          frame_in_sections(controller, rest.bytes, tick - clip.ticks)
-        }
-    }
-  } by {
-    container.head_ignores_rest(head, head + section.body + rest.bytes)
-  }
+  claim begins_show(bytes + section.stored(controller), controller, frames + clip.frames())
 
   prove every rest: Rest {
-    bytes + head + section.body + rest.bytes
-      == bytes + Rest { bytes: head + section.body + rest.bytes }.bytes
+    bytes + section.stored(controller) + rest.bytes
+      == bytes + Rest { bytes: section.stored(controller) + rest.bytes }.bytes
   }
 }
 
@@ -62,10 +45,12 @@ proof fn end_mark_ends_show(
 ) {
   require begins_show(bytes, controller, frames), end_mark.ticks == 0
 
-  spec file = bytes + end_mark.head(controller)
-  claim controller_of(file) == controller
+  spec file = bytes + end_mark.stored(controller)
+  claim header_of(file) == Header { format: :lsp2, controller }
   claim every tick: Size { frame_at(file, tick) == frames.get(tick) }
 
-  rest = Rest { bytes: end_mark.head(controller) }
-  prove every tick: Int { frame_in_sections(controller, rest.bytes, tick) is none }
+  rest = Rest { bytes: end_mark.stored(controller) }
+  prove every tick: Int {
+    frame_in_sections(Header { format: :lsp2, controller }, rest.bytes, frames.size, tick) is none
+  }
 }
