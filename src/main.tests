@@ -393,6 +393,69 @@ test "sections that were swapped, repeated or dropped are refused" with scenario
   })
 }
 
+// Two cue points, each with four ticks in three blocks.
+const blocks_bulbs = 2500
+const blocks_options = "--bulbs 2500 --cue 4 --max-effects 0"
+
+test "damage to any block stops the show there, but not from a later cue point" with scenarios {
+  values = noise(8 * blocks_bulbs)
+  with_tool(() => {
+    packed = pack_values(values, blocks_options)
+    parts = plain_writer.parts(:lsp2, blocks_bulbs, 0, plain_reader.read_show(packed).sections)
+    expect packed == parts.flat_map(part => part)
+
+    // The first section's blocks start after its head, which says where the second section is.
+    (first_block, cue) = (parts[0].size + 3, parts[0].size + parts[1].size)
+    for block, ticks_before in [0, 1, 3] {
+      start = first_block + block * 4008
+      for at in [start, start + 7, start + 8, min(start + 4008, cue) - 1] {
+        var changed = copy packed
+        changed[at] ^= 1
+        expect play_piped(changed) == (1, copy values[..ticks_before * blocks_bulbs])
+        expect run_command("info -", input: changed).exit_code == 1
+        expect play_piped(changed, from: 4) == (0, copy values[4 * blocks_bulbs..])
+      }
+    }
+  })
+}
+
+test "blocks that were swapped, repeated or dropped are refused" with scenarios {
+  values = noise(8 * blocks_bulbs)
+  with_tool(() => {
+    packed = pack_values(values, blocks_options)
+    start = container.header_size + 3
+    blocks = [packed[start..start + 4008], packed[start + 4008..start + 8016]]
+    order: List<Int> = each([1, 0], [0, 0], [1, 1], [0], [1], [], [0, 0, 1], [0, 1, 1])
+    changed =
+      concat([packed[..start], order.flat_map(id => copy blocks[id]), packed[start + 8016..]])
+    (exit_code, shown) = play_piped(changed)
+    expect exit_code == 1 and values.starts_with(shown)
+  })
+}
+
+test "a body may end at a block's end, or just beside it" with scenarios {
+  // One tick of values takes five more bytes than it has bulbs.
+  body_size = each(4000, 8000) + each(-1, 0, 1)
+  values = List.filled_by(2 * (body_size - 5), at => u8(1 + at % 251))
+  with_tool(() => {
+    packed = pack_values(values, "--bulbs {body_size - 5} --cue 1 --max-effects 0")
+    expect plain_reader.read_show(packed).sections[0].1.size == body_size
+    expect play_piped(packed) == (0, copy values)
+    expect play_piped(packed, from: 1) == (0, copy values[body_size - 5..])
+  })
+}
+
+test "a file grows by at most 1%, and 16 bytes for each cue point and for the show" with scenarios {
+  (bulbs, ticks, cue_every) = (each(1, 90, 4000), each(0, 1, 45), each(1, 400))
+  with_tool(() => {
+    packed =
+      pack_values(noise(bulbs * ticks), "--bulbs {bulbs} --cue-every {cue_every} --max-effects 0")
+    found = plain_reader.read_show(packed)
+    old_size = plain_writer.file(:lsp1, bulbs, 0, found.sections).size
+    expect packed.size <= old_size + old_size / 100 + 16 * found.cues.size + 16
+  })
+}
+
 // Returns a file for one bulb and no effects, with the right checksums for whatever it's given.
 fn forged(version: Version, sections: [(Size, List<u8>)]) -> List<u8> {
   plain_writer.file(version, 1, 0, sections)
