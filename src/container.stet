@@ -135,6 +135,7 @@ pub fn Section.put(self, edit out: List<u8>, controller: Controller) {
   claim out == old out + @stored(controller)
 
   head = @head()
+  out.reserve(head.size + Format.lsp2.stored_size(@body.size))
   out.extend(head)
   var checksum = Header { format: :lsp2, controller }.opening_checksum(@first_tick, @ticks, head)
   var left = @body[..]
