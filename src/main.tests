@@ -393,6 +393,22 @@ test "sections that were swapped, repeated or dropped are refused" with scenario
   })
 }
 
+test "half of one show and half of another is refused" with scenarios {
+  with_tool(() => {
+    options = "--bulbs 2 --cue 1 --as csv"
+    first = pack_values("10,20\n30,40\n", options)
+    second = pack_values("50,60\n70,80\n", options)
+    parts = plain_writer.parts(:lsp2, 2, 32, plain_reader.read_show(first).sections)
+    cue = parts[0].size + parts[1].size
+    spliced = concat([first[..cue], second[cue..]])
+
+    damaged = refusal(1, "the packed show is damaged or incomplete")
+    expect run_command("play - - --as csv", input: spliced)
+      == CommandResult { ..damaged, stdout: "10,20\n" }
+    expect run_command("info -", input: spliced) == damaged
+  })
+}
+
 // Two cue points, each with four ticks in three blocks.
 const blocks_bulbs = 2500
 const blocks_options = "--bulbs 2500 --cue 4 --max-effects 0"
