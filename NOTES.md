@@ -9,10 +9,6 @@
   Tick 0 is always one.
 - **What is the controller's limit?** The user gives it when packing, and the packed show records
   it.
-- **Is a file that's spliced from two shows damaged?** It isn't refused today, if both have the same
-  bulbs and limit and are joined at a cue point that they share. A checksum ties a section to its
-  header and its tick, but not to its neighbors. Closing that needs a new format, and so new players
-  on the controllers.
 - **Should Ctrl-C clean up?** It ends a command at once, which leaves the old output and may leave a
   hidden file whose name ends in `.saving~` beside it. The next save of that output removes it.
   Cleaning up first would make Ctrl-C wait for the batch that's being packed.
@@ -25,7 +21,9 @@
 4. A newly packed show plays in two frames, the list of effects and 4,096 packed bytes, whatever is
    in it, and is read once from front to back. `play` and `info` may also have fixed buffers for
    reading and writing, one line of CSV, and `info`'s list of cue points.
-5. A damaged file is refused. It never crashes the player or lights the wrong bulbs.
+5. A damaged file is refused. It never crashes the player or lights the wrong bulbs, and no frame
+   goes out before every byte that it depends on has been checked. The start of one newly packed show
+   joined to the rest of another is damaged, unless it's byte for byte one of them.
 6. A pack that fails leaves my files as they were.
 7. A show that I packed with an earlier release still plays.
 8. The memory for packing depends on how far apart the cue points are, and not on how long the show

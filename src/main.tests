@@ -409,6 +409,72 @@ test "half of one show and half of another is refused" with scenarios {
   })
 }
 
+data Packed { bulbs: Size, values: List<u8>, file: List<u8> }
+
+fn packed_show(bulbs: Size, values: [u8], options: Str) -> Packed {
+  Packed { bulbs, values: copy values, file: pack_values(values, "--bulbs {bulbs} {options}") }
+}
+
+// Joins the first show's bytes before `end` to the second's from `start` on. That has to be
+// refused, with none but the first show's frames, unless it's one of the two.
+fn check_splice(first: Packed, end: Size, second: Packed, start: Size) -> List<u8> {
+  spliced = concat([first.file[..end], second.file[start..]])
+  if spliced != first.file and spliced != second.file {
+    (exit_code, shown) = play_piped(spliced)
+    expect exit_code == 1 and first.values.starts_with(shown)
+    expect run_command("info -", input: spliced).exit_code == 1
+  }
+
+  spliced
+}
+
+// The shows agree or differ in every way: at each tick, in length, at cue points and in the header.
+test "two shows are refused, wherever they're joined" with scenarios {
+  values = each("a", "b") + each("a", "b") + each("", "a", "b")
+  options = each("--cue 1", "--cue-every 1", "--cue-every 1 --max-effects 5")
+  with_tool(() => {
+    (one, other) = (packed_show(1, "aaa", "--cue-every 1"), packed_show(1, values, options))
+    for (first, second) in [(one, other), (other, one)] {
+      for join in 0..=min(first.file.size, second.file.size) {
+        spliced = check_splice(first, join, second, join)
+
+        // From a later tick it may play either show, but never some of each.
+        (exit_code, shown) = play_piped(spliced, from: 1)
+        expect [first.values[1..], second.values[1..]].any(rest => {
+          if exit_code == 0 { rest == shown } else { exit_code == 1 and rest.starts_with(shown) }
+        })
+      }
+    }
+  })
+}
+
+test "so are two that are joined at different places" with scenarios {
+  with_tool(() => {
+    // The first show's 128 ticks start with 0x80, which could pad the other's end mark of 0 ticks.
+    first = packed_show(1, "a" + "b".repeat(128), "--cue 1")
+    second = packed_show(1, each("a", "cb", "acb"), "--cue-every 1")
+    for end in 0..=first.file.size {
+      for start in 0..=second.file.size { _ = check_splice(first, end, second, start) }
+    }
+  })
+}
+
+test "so are two that agree for many blocks before the join" with scenarios {
+  values = noise(8 * blocks_bulbs)
+  var changed = copy values
+  for at in [each(0, 2 * blocks_bulbs), values.size - 1] { changed[at] ^= 1 }
+  with_tool(() => {
+    first = packed_show(blocks_bulbs, values, "--cue 4 --max-effects 0")
+    second = packed_show(blocks_bulbs, changed, "--cue 4 --max-effects 0")
+
+    // They only differ in two bulbs and in checksums, so these are the joins at each one's edges.
+    agrees_at = List.filled_by(first.file.size, at => first.file[at] == second.file[at])
+    for join in 1..first.file.size {
+      if agrees_at[join] != agrees_at[join - 1] { _ = check_splice(first, join, second, join) }
+    }
+  })
+}
+
 // Two cue points, each with four ticks in three blocks.
 const blocks_bulbs = 2500
 const blocks_options = "--bulbs 2500 --cue 4 --max-effects 0"
