@@ -3,22 +3,27 @@
 //
 //   header   "LSP2", the number of bulbs (4 bytes), and the limit on active effects (2 bytes)
 //   section  a head, and then its body in one or more blocks
-//   head     the section's ticks (varint), and its body's size (varint)
+//   head     the section's ticks (varint), its body's size (varint), and a link (8 bytes)
 //   block    a checksum (8 bytes), and the next 4,000 bytes of the body, or all that's left of it
 //
 // Fixed-size numbers are little-endian, and instructions.stet describes a body. A block may end
-// anywhere in an instruction. Its checksum is the CRC-64 (xz's) of the header, the section's first
-// tick (8 bytes), its head, and its body up to the end of this block. So a block is only accepted
-// at its own place in a show with its own header.
+// anywhere in an instruction. Its checksum is the XXH64 of its part of the body, seeded with the
+// checksum of the block before. A section's first block is seeded with the XXH64 (seed 0) of the
+// header, the section's first tick (8 bytes) and its head.
 //
-// Earlier releases wrote "LSP1", which is still read. There a body of any size is one block. Its
-// checksum (4 bytes) is the CRC-32 of the header, the first tick and the ticks (8 bytes each), and
-// the body.
+// A link is the last checksum of the section before, or 0 in the first section. A player refuses
+// any other, so a block is only accepted after all of its own show's earlier bytes. One that skips
+// to a cue point takes the link there as it is, and so needs nothing of the blocks before it.
+//
+// Earlier releases wrote "LSP1", which is still read. It has no links, and a body of any size is
+// one block. Its checksum (4 bytes) is the CRC-32 of the header, the first tick and the ticks (8
+// bytes each), and the body.
 must not panic
 
 import crc
 import cursor
 import leb128
+import xxh
 import ./effect { BulbCount, max_bulbs }
 import ./instructions { Damaged, first_size }
 import ./meaning { Setting, state_after }
@@ -30,7 +35,7 @@ pub table Format | magic: Str | checksum_size: Size {
 }
 
 pub const header_size = 10
-pub const max_section_head_size = 2 * leb128.max_size
+pub const max_section_head_size = 2 * leb128.max_size + 8
 
 // With its checksum and the start of an instruction from the block before, it fits in 4,096 bytes.
 pub const max_block_size = 4000
@@ -74,22 +79,18 @@ pub fn read_header(bytes: [u8]) -> Header {
 pub fn Header.opening_checksum(self, first_tick: Size, ticks: Size, head: [u8]) -> u64 {
   var context = @bytes()
   context.put_le64(u64(first_tick))
-  match @format {
-    :lsp1 => {
-      context.put_le64(u64(ticks))
-      @format.checksum(0, context)
-    }
-    :lsp2 => @format.checksum(@format.checksum(0, context), head)
-  }
+  if @format is :lsp1 { context.put_le64(u64(ticks)) } else { context.extend(head) }
+  @format.checksum(0, context)
 }
 
-// Carries a checksum on over some more bytes.
+// Carries a checksum on over some more bytes. A CRC won't do where there are links: it's linear, so
+// a difference between two shows' heads can cancel the difference between their links.
 pub fn Format.checksum(self, so_far: u64, bytes: [u8]) -> u64 {
   claim result == checksum_after(self, so_far, bytes)
 
   match self {
     :lsp1 => crc.crc32(u32.wrap(so_far), bytes)
-    :lsp2 => crc.crc64(so_far, bytes)
+    :lsp2 => xxh.xxh64(bytes, seed: so_far)
   }
 }
 
@@ -98,7 +99,7 @@ pub spec fn checksum_after(format: Format, so_far: u64, bytes: [u8]) -> u64 {
 
   match format {
     :lsp1 => u64(crc.crc32_of(u32.wrap(so_far), bytes))
-    :lsp2 => crc.crc64_of(so_far, bytes)
+    :lsp2 => xxh.xxh64_spec(bytes, so_far)
   }
 }
 
@@ -119,19 +120,21 @@ pub spec fn blocks_size(format: Format, body_size: Int) -> Int {
   if format is :lsp1 { 4 + body_size } else { 8 * max((body_size + 3999) / 4000, 1) + body_size }
 }
 
-pub data Section { first_tick: Size, ticks: Size, body: List<u8> }
+pub data Section { first_tick: Size, ticks: Size, link: u64, body: List<u8> }
 
 pub fn Section.head(self) -> List<u8> {
-  claim first_head(result) == Head { ticks: @ticks, body_size: @body.size, size: result.size }
+  claim first_head(:lsp2, result)
+    == Head { ticks: @ticks, body_size: @body.size, link: Int(@link), size: result.size }
 
   var out = List<u8>()
   leb128.put(edit out, u64(@ticks))
   leb128.put(edit out, u64(@body.size))
+  out.put_le64(@link)
   out
 }
 
-// Writes a section of an LSP2 file.
-pub fn Section.put(self, edit out: List<u8>, controller: Controller) {
+// Writes a section of an LSP2 file, and returns the link for the next one.
+pub fn Section.put(self, edit out: List<u8>, controller: Controller) -> u64 {
   claim out == old out + @stored(controller)
 
   head = @head()
@@ -147,7 +150,7 @@ pub fn Section.put(self, edit out: List<u8>, controller: Controller) {
     out.put_le64(checksum)
     out.extend(block)
     left = left[block.size..]
-    if left.is_empty() { return }
+    if left.is_empty() { return checksum }
   }
 }
 
@@ -166,12 +169,12 @@ pub spec fn blocks_of(so_far: u64, body: [u8]) -> List<u8> {
     + if body.size > 4000 { blocks_of(checksum, body[4000..]) } else { [] }
 }
 
-pub data SectionHead { ticks: Size, body_size: Size, size: Size }
+pub data SectionHead { ticks: Size, body_size: Size, link: u64?, size: Size }
 
-pub spec data Head { ticks: Int, body_size: Int, size: Int }
+pub spec data Head { ticks: Int, body_size: Int, link: Int?, size: Int }
 
 // The head of the section that the bytes start with.
-pub spec fn first_head(bytes: [u8]) -> Head fails Damaged {
+pub spec fn first_head(format: Format, bytes: [u8]) -> Head fails Damaged {
   opaque
 
   claim if succeeds {
@@ -182,19 +185,27 @@ pub spec fn first_head(bytes: [u8]) -> Head fails Damaged {
 
   (ticks, after_ticks) = first_size(bytes)
   (body_size, rest) = first_size(after_ticks)
-  Head { ticks, body_size, size: bytes.size - rest.size }
+  size = bytes.size - rest.size
+  if format is :lsp1 { return Head { ticks, body_size, link: none, size } }
+  if rest.size < 8 { fail Damaged {} }
+  Head { ticks, body_size, link: little_endian(rest[..8]), size: size + 8 }
 }
 
-pub spec fn SectionHead.is_first_in(self, bytes: [u8]) -> Bool {
-  first_head(bytes) returns head
-    and head == Head { ticks: @ticks, body_size: @body_size, size: @size }
+pub spec fn SectionHead.is_first_in(self, format: Format, bytes: [u8]) -> Bool {
+  first_head(format, bytes) returns head
+    and head == Head {
+      ticks: @ticks,
+      body_size: @body_size,
+      link: if @link is some(link) { some(Int(link)) } else { none },
+      size: @size,
+    }
 }
 
 // What follows a head makes no difference to it.
-pub proof fn head_ignores_rest(bytes: [u8], longer: [u8]) {
-  require bytes.is_prefix_of(longer), first_head(bytes) succeeds
+pub proof fn head_ignores_rest(format: Format, bytes: [u8], longer: [u8]) {
+  require bytes.is_prefix_of(longer), first_head(format, bytes) succeeds
 
-  claim first_head(longer) returns head and head == first_head(bytes)
+  claim first_head(format, longer) returns head and head == first_head(format, bytes)
 
   size_ignores_rest(bytes, longer)
   size_ignores_rest(first_size(bytes).1, first_size(longer).1)
@@ -213,15 +224,16 @@ proof fn size_ignores_rest(bytes: [u8], longer: [u8]) {
   prove every size in 0..=bytes.size { leb128.value(longer, size) == leb128.value(bytes, size) }
 }
 
-pub fn read_section_head(bytes: [u8]) -> SectionHead {
-  claim succeeds == (first_head(bytes) succeeds)
-  claim if succeeds { result.is_first_in(bytes) }
+pub fn read_section_head(format: Format, bytes: [u8]) -> SectionHead {
+  claim succeeds == (first_head(format, bytes) succeeds)
+  claim if succeeds { result.is_first_in(format, bytes) }
 
   var input = cursor.new(bytes)
   {
     ticks = input.varint_size()
     body_size = input.varint_size()
-    SectionHead { ticks, body_size, size: input.position() }
+    link = if format is :lsp1 { none } else { some(input.le64()) }
+    SectionHead { ticks, body_size, link, size: input.position() }
   } catch _ {
     fail Damaged {}
   }
@@ -241,7 +253,7 @@ pub spec fn frame_in_sections(
 ) -> List<u8>? {
   decreases sections.size
 
-  head = first_head(sections) catch _ { return none }
+  head = first_head(header.format, sections) catch _ { return none }
   if head.ticks == 0 or not (0 <= first_tick <= Size.largest()) { return none }
   if tick >= first_tick + head.ticks {
     end = min(head.size + blocks_size(header.format, head.body_size), sections.size)
@@ -275,7 +287,7 @@ pub spec fn first_block(format: Format, so_far: u64, left: Int, blocks: [u8]) ->
 
 // The bytes are a whole end mark for a show of this many ticks, with nothing after it.
 pub spec fn is_end_mark(header: Header, bytes: [u8], ticks: Size) -> Bool {
-  head = first_head(bytes) catch _ { return false }
+  head = first_head(header.format, bytes) catch _ { return false }
   opening = header.opening_checksum(ticks, 0, bytes[..head.size])
   head.ticks == 0
     and head.body_size == 0

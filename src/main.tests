@@ -449,11 +449,13 @@ test "two shows are refused, wherever they're joined" with scenarios {
 }
 
 test "so are two that are joined at different places" with scenarios {
+  // A simulated machine slows down with each command, so the joins are shared among several.
+  share = each(0..16)
   with_tool(() => {
     // The first show's 128 ticks start with 0x80, which could pad the other's end mark of 0 ticks.
     first = packed_show(1, "a" + "b".repeat(128), "--cue 1")
     second = packed_show(1, each("a", "cb", "acb"), "--cue-every 1")
-    for end in 0..=first.file.size {
+    for end in share..=first.file.size by 16 {
       for start in 0..=second.file.size { _ = check_splice(first, end, second, start) }
     }
   })
@@ -477,6 +479,7 @@ test "so are two that agree for many blocks before the join" with scenarios {
 
 // Two cue points, each with four ticks in three blocks.
 const blocks_bulbs = 2500
+const blocks_head_size = 11
 const blocks_options = "--bulbs 2500 --cue 4 --max-effects 0"
 
 test "damage to any block stops the show there, but not from a later cue point" with scenarios {
@@ -487,7 +490,7 @@ test "damage to any block stops the show there, but not from a later cue point" 
     expect packed == parts.flat_map(part => part)
 
     // The first section's blocks start after its head, which says where the second section is.
-    (first_block, cue) = (parts[0].size + 3, parts[0].size + parts[1].size)
+    (first_block, cue) = (parts[0].size + blocks_head_size, parts[0].size + parts[1].size)
     for block, ticks_before in [0, 1, 3] {
       start = first_block + block * 4008
       for at in [start, start + 7, start + 8, min(start + 4008, cue) - 1] {
@@ -505,7 +508,7 @@ test "blocks that were swapped, repeated or dropped are refused" with scenarios 
   values = noise(8 * blocks_bulbs)
   with_tool(() => {
     packed = pack_values(values, blocks_options)
-    start = container.header_size + 3
+    start = container.header_size + blocks_head_size
     blocks = [packed[start..start + 4008], packed[start + 4008..start + 8016]]
     order: List<Int> = each([1, 0], [0, 0], [1, 1], [0], [1], [], [0, 0, 1], [0, 1, 1])
     changed =

@@ -1,6 +1,7 @@
 // Plays a whole packed file, going by the description of its layout. Like the plain player, it
 // shares no code with the real reader or writer, and expects a file that isn't damaged.
 import cursor
+import xxh
 import ./plain_player
 
 pub data Show {
@@ -17,14 +18,14 @@ pub fn read_show(file: [u8]) -> Show {
   magic = input.bytes(4).utf8_lossy()
   expect magic == "LSP1" or magic == "LSP2"
   bulbs = input.le32()
-  var show = Show { bulbs, limit: input.le16() }
+  var show = Show { bulbs, limit: input.le16() }, link = u64(0)
   loop {
     first_tick = show.values.size / bulbs
     place = concat([file[..10], u64(first_tick).le_bytes()])
     (ticks, body) = if magic == "LSP1" {
       read_lsp1(edit input, place)
     } else {
-      read_lsp2(edit input, place)
+      read_lsp2(edit input, place, edit link)
     }
 
     playback = plain_player.play(bulbs, body)
@@ -46,40 +47,39 @@ fn read_lsp1(edit input: cursor.Cursor, place: [u8]) -> (Size, List<u8>) {
   size = input.varint_size()
   checksum = input.le32()
   body = input.bytes(size)
-  expect u64(checksum) == crc32(concat([place, u64(ticks).le_bytes(), body]))
+  expect checksum == crc32(concat([place, u64(ticks).le_bytes(), body]))
   (ticks, copy body)
 }
 
-fn read_lsp2(edit input: cursor.Cursor, place: [u8]) -> (Size, List<u8>) {
+fn read_lsp2(edit input: cursor.Cursor, place: [u8], edit link: u64) -> (Size, List<u8>) {
   section = input.rest
   ticks = input.varint_size()
   size = input.varint_size()
-  head = section[..section.size - input.remaining()]
+  expect input.le64() == link
+  var seed = xxh.xxh64(concat([place, section[..section.size - input.remaining()]]))
   var body = List<u8>()
   loop {
-    checksum = input.le64()
-    body.extend(input.bytes(min(size - body.size, 4000)))
-    expect checksum == crc64(concat([place, head, body]))
+    link = input.le64()
+    block = input.bytes(min(size - body.size, 4000))
+    expect link == xxh.xxh64(block, seed)
+    seed = link
+    body.extend(block)
     if body.size == size { return (ticks, body) }
   }
 }
 
-fn crc32(bytes: [u8]) -> u64 { crc(bytes, 0xedb8_8320, ones: 0xffff_ffff) }
-
-fn crc64(bytes: [u8]) -> u64 { crc(bytes, 0xc96c_5795_d787_0f42, ones: ~u64(0)) }
-
-fn crc(bytes: [u8], polynomial: u64, ones: u64) -> u64 {
-  var register = ones
+fn crc32(bytes: [u8]) -> u32 {
+  var register = ~u32(0)
   for byte in bytes {
-    register ^= u64(byte)
+    register ^= u32(byte)
     for _ in 0..8 {
-      register = if register & 1 == 1 { (register >> 1) ^ polynomial } else { register >> 1 }
+      register = if register & 1 == 1 { (register >> 1) ^ 0xedb8_8320 } else { register >> 1 }
     }
   }
 
-  register ^ ones
+  ~register
 }
 
-test "the checksums are the usual CRC-32 and CRC-64" {
-  expect crc32("123456789") == 0xcbf4_3926 and crc64("123456789") == 0x995d_c9bb_df19_39fa
+test "the checksums are the usual CRC-32 and XXH64" {
+  expect crc32("123456789") == 0xcbf4_3926 and xxh.xxh64("abc") == 0x44bc_2cf5_ad77_0999
 }

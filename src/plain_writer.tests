@@ -2,6 +2,7 @@
 // description of the layout, and shares no code with the real reader or writer.
 import crc
 import leb128
+import xxh
 
 pub type Version = lsp1 | lsp2
 
@@ -13,7 +14,7 @@ pub fn parts(
   sections: [(Size, List<u8>)],
 ) -> List<List<u8>> {
   header = concat([version.name.upper_ascii(), u32(bulbs).le_bytes(), u16(limit).le_bytes()])
-  var all = [copy header].list(), first_tick = 0
+  var all = [copy header].list(), first_tick = 0, checksum = u64(0)
   for (ticks, body) in sections {
     place = concat([header, u64(first_tick).le_bytes()])
     var part = varint(ticks) + varint(body.size)
@@ -21,10 +22,12 @@ pub fn parts(
       part.put_le32(crc.crc32(0, concat([place, u64(ticks).le_bytes(), body])))
       part.extend(body)
     } else {
-      context = place + part
+      part.put_le64(checksum)
+      checksum = xxh.xxh64(place + part)
       for start in 0..max(body.size, 1) by 4000 {
         end = min(start + 4000, body.size)
-        part.put_le64(crc.crc64(0, context + body[..end]))
+        checksum = xxh.xxh64(body[start..end], checksum)
+        part.put_le64(checksum)
         part.extend(body[start..end])
       }
     }

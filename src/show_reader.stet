@@ -18,7 +18,7 @@ pub unique type ShowReader {
   checked: List<u8>,    // Instructions whose checksum has matched.
   used: Size = 0,       // How many of them have been played.
   body_left: Size = 0,  // How many more the section has, in blocks that haven't been read.
-  checksum: u64 = 0,    // The checksum so far.
+  checksum: u64 = 0,    // The checksum so far, which between sections is the link that's due.
 }
   claim @input.end == system.no_limit and @used <= @checked.size
 
@@ -109,7 +109,15 @@ pub fn ShowReader.next_section(edit self) -> Span? {
     }
   }
 
+  // A section from another show doesn't follow on from the last block that was checked.
+  claim every file: List<u8> {
+    if succeeds and io.holds(@name(), file) and @header.format is not :lsp1 {
+      first_head(@header.format, (old self).unread(file)).link == Int(old @checksum)
+    }
+  }
+
   head = @peek_head()
+  if head.link is some(link) and link != @checksum { fail Damaged {} }
   span = Span { first_tick: @tick, ticks: head.ticks }
   @checksum = @header.opening_checksum(@tick, head.ticks, @input.buffered()[..head.size])
   @input.skip(head.size)
@@ -160,13 +168,18 @@ pub fn ShowReader.seek(edit self, tick: Size) {
     if succeeds and io.holds(@name(), file) and (old self).is_in_step(file) { @is_in_step(file) }
   }
 
+  // A link is only taken on trust after a section that was skipped.
+  claim if @tick == old @tick { @checksum == old @checksum }
+
   // It stops at the section that has the tick, so the bodies before that one aren't needed.
   claim every file: List<u8> {
     if succeeds and io.holds(@name(), file) {
-      first_head(@unread(file)) returns head and (head.ticks == 0 or tick < @tick + head.ticks)
+      first_head(@header.format, @unread(file)) returns head
+        and (head.ticks == 0 or tick < @tick + head.ticks)
     }
   }
 
+  start = @tick
   loop {
     invariant @name() == (old self).name() and @tick <= max(tick, old @tick)
     invariant @is_between_sections()
@@ -177,6 +190,7 @@ pub fn ShowReader.seek(edit self, tick: Size) {
     }
 
     head = @peek_head()
+    if @tick > start and head.link is some(link) { @checksum = link }
     if head.ticks == 0 or @tick + head.ticks > tick { return }
     size = head.size + @header.format.stored_size(head.body_size)
     next = Size.of(@input.position() + size) else fail Damaged {}
@@ -191,15 +205,15 @@ pub fn ShowReader.position(self) -> Size { @input.position() }
 fn ShowReader.peek_head(edit self) -> container.SectionHead {
   claim @name() == (old self).name() and @position() == (old self).position()
   claim every file: List<u8> {
-    if succeeds and io.holds(@name(), file) { result.is_first_in(@unread(file)) }
+    if succeeds and io.holds(@name(), file) { result.is_first_in(@header.format, @unread(file)) }
   }
 
   _ = @input.fill(container.max_section_head_size)
-  head = container.read_section_head(@input.buffered())
+  head = container.read_section_head(@header.format, @input.buffered())
   prove every file: List<u8> {
-    if io.holds(@name(), file) { head.is_first_in(@unread(file)) }
+    if io.holds(@name(), file) { head.is_first_in(@header.format, @unread(file)) }
   } by {
-    container.head_ignores_rest(@input.buffered(), @unread(file))
+    container.head_ignores_rest(@header.format, @input.buffered(), @unread(file))
   }
 
   head

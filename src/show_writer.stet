@@ -23,6 +23,7 @@ pub type ShowWriter {
   batch_bytes: BatchBytes,
   ticks: Size = 0,
   packed_ticks: Size = 0,
+  link: u64 = 0,  // The last checksum that was written.
   batch: List<Clip> = [],
   output: List<u8>,
   pub readonly pushed: ProofOnly<List<List<u8>>> = proof_only([]),  // Every frame so far.
@@ -95,9 +96,9 @@ pub fn ShowWriter.finish(take self) -> List<u8> {
   claim header_of(old @taken + result) == Header { format: :lsp2, controller: old @controller }
 
   @pack_batch()
-  end_mark = Section { first_tick: @packed_ticks, ticks: 0, body: [] }
+  end_mark = Section { first_tick: @packed_ticks, ticks: 0, link: @link, body: [] }
   proof end_mark_ends_show(@taken + @output, @controller, @pushed, end_mark)
-  end_mark.put(edit @output, @controller)
+  _ = end_mark.put(edit @output, @controller)
   @output
 }
 
@@ -112,7 +113,7 @@ fn ShowWriter.pack_batch(edit self) {
     invariant @pushed[@packed_ticks..] == frames_in(clips[at..])
     invariant begins_show(@taken + @output, @controller, @pushed[..@packed_ticks])
 
-    section = Section { first_tick: @packed_ticks, ticks: clips[at].ticks, body }
+    section = Section { first_tick: @packed_ticks, ticks: clips[at].ticks, link: @link, body }
     prove packer.means(section.body, clips[at], max_effects)
     prove @pushed[..@packed_ticks + section.ticks] == @pushed[..@packed_ticks] + clips[at].frames()
     proof section_adds_frames(
@@ -122,7 +123,7 @@ fn ShowWriter.pack_batch(edit self) {
       section,
       clips[at],
     )
-    section.put(edit @output, @controller)
+    @link = section.put(edit @output, @controller)
     @packed_ticks += section.ticks
   }
 }
