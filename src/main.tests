@@ -37,7 +37,8 @@ test "a packed show plays back as it was" with scenarios {
 
 test "a show that an earlier release packed still plays" with scenarios {
   with_tool(() => {
-    write_file("saved", saved_show.packed())
+    packed = if each(Version.all) is :lsp1 { saved_show.packed() } else { saved_show.packed_lsp2() }
+    write_file("saved", packed)
     expect run_command("play saved -") == CommandResult { stdout: saved_show.frames() }
     for tick in [5, 6, 10, 139] {
       expect run_command("play saved - --from {tick}")
@@ -51,7 +52,7 @@ test "a show that an earlier release packed still plays" with scenarios {
       ticks 7-9: bulbs 0-22 shift by -1
       bulbs: 24
       ticks: 140
-      bytes: 115, from 3360
+      bytes: {packed.size}, from 3360
       effects: 4
       most active at once: 1, with a limit of 300
       cue points: 0 6 10
@@ -82,9 +83,10 @@ test "so does a small one, unless it's been cut" with scenarios {
   })
 }
 
-test "the plain writer lays out a file as the first release did" {
+test "the plain writer lays out a file as those releases did" {
   sections = plain_reader.read_show(saved_show.packed()).sections
   expect plain_writer.file(:lsp1, 24, 300, sections) == saved_show.packed()
+  expect plain_writer.file(:lsp2, 24, 300, sections) == saved_show.packed_lsp2()
 }
 
 test "a plain reader finds the same show in that file and in one that's packed now" with scenarios {

@@ -1,5 +1,6 @@
 // A packed show, as the first release wrote it. People keep such files, so every later release has
 // to play this one. Don't pack it again to make a test pass.
+import codec
 
 // It has every opcode, and numbers of more than one byte.
 pub fn header() -> List<u8> { ['L', 'S', 'P', '1', 24, 0, 0, 0, 44, 1] }
@@ -40,4 +41,20 @@ pub fn frames() -> Text {
     + "rry Christma".repeat(2)
     + "ry Christmas".repeat(2)
     + ".".repeat(24 * 130)
+}
+
+// The same show, as the first release to write LSP2 wrote it.
+pub fn packed_lsp2() -> List<u8> {
+  hex = [
+    "4c535032 18000000 2c01",
+    "06 1b 0000000000000000 02683dcbe6190ab6",
+    "5e170c0001 59006c696768747061636b696e67 08 bb0102000202 18",
+    "04 2f 02683dcbe6190ab6 206c5b371a61b963",
+    "5d0c0c0001 59004d6572727920436872697374 00",
+    "b40101000201 010b6d010b6d00 010b61010b6100 010b73010b7300",
+    "8201 06 206c5b371a61b963 7a4795386e46e225 ba01002e 8808",
+    "00 00 7a4795386e46e225 e414e01cb98188bd",
+  ]
+
+  codec.from_hex(hex.join("").replace(" ", "")) else panic("it isn't hex")
 }
