@@ -77,10 +77,23 @@ pub fn read_header(bytes: [u8]) -> Header {
 
 // The checksum of all that a section's checksums cover before its body.
 pub fn Header.opening_checksum(self, first_tick: Size, ticks: Size, head: [u8]) -> u64 {
+  claim result == opening_of(self, first_tick, ticks, head)
+
   var context = @bytes()
   context.put_le64(u64(first_tick))
   if @format is :lsp1 { context.put_le64(u64(ticks)) } else { context.extend(head) }
   @format.checksum(0, context)
+}
+
+pub spec fn opening_of(header: Header, first_tick: Int, ticks: Int, head: [u8]) -> u64 {
+  opaque
+
+  place = header.format.magic.bytes
+    + u32(header.controller.bulbs).le_bytes()[..]
+    + u16(header.controller.max_effects).le_bytes()[..]
+    + u64.wrap(first_tick).le_bytes()[..]
+  extent = if header.format is :lsp1 { u64.wrap(ticks).le_bytes()[..] } else { head }
+  checksum_after(header.format, 0, place + extent)
 }
 
 // Carries a checksum on over some more bytes. A CRC won't do where there are links: it's linear, so
@@ -156,7 +169,7 @@ pub fn Section.put(self, edit out: List<u8>, controller: Controller) -> u64 {
 
 pub spec fn Section.stored(self, controller: Controller) -> List<u8> {
   header = Header { format: :lsp2, controller }
-  @head() + blocks_of(header.opening_checksum(@first_tick, @ticks, @head()), @body)
+  @head() + blocks_of(opening_of(header, @first_tick, @ticks, @head()), @body)
 }
 
 pub spec fn blocks_of(so_far: u64, body: [u8]) -> List<u8> {
@@ -178,9 +191,7 @@ pub spec fn first_head(format: Format, bytes: [u8]) -> Head fails Damaged {
   opaque
 
   claim if succeeds {
-    0 < result.size <= min(bytes.size, max_section_head_size)
-      and 0 <= result.ticks <= Size.largest()
-      and result.body_size >= 0
+    0 < result.size <= bytes.size and result.ticks >= 0 and result.body_size >= 0
   }
 
   (ticks, after_ticks) = first_size(bytes)
@@ -254,13 +265,13 @@ pub spec fn frame_in_sections(
   decreases sections.size
 
   head = first_head(header.format, sections) catch _ { return none }
-  if head.ticks == 0 or not (0 <= first_tick <= Size.largest()) { return none }
+  if head.ticks == 0 { return none }
   if tick >= first_tick + head.ticks {
     end = min(head.size + blocks_size(header.format, head.body_size), sections.size)
     return frame_in_sections(header, sections[end..], first_tick + head.ticks, tick)
   }
 
-  opening = header.opening_checksum(first_tick, head.ticks, sections[..head.size])
+  opening = opening_of(header, first_tick, head.ticks, sections[..head.size])
   body = checked_body(header.format, opening, head.body_size, sections[head.size..])
   frame_in_body(header.controller, head.ticks, body, tick - first_tick)
 }
@@ -288,7 +299,7 @@ pub spec fn first_block(format: Format, so_far: u64, left: Int, blocks: [u8]) ->
 // The bytes are a whole end mark for a show of this many ticks, with nothing after it.
 pub spec fn is_end_mark(header: Header, bytes: [u8], ticks: Size) -> Bool {
   head = first_head(header.format, bytes) catch _ { return false }
-  opening = header.opening_checksum(ticks, 0, bytes[..head.size])
+  opening = opening_of(header, ticks, 0, bytes[..head.size])
   head.ticks == 0
     and head.body_size == 0
     and bytes.size == head.size + blocks_size(header.format, 0)

@@ -18,6 +18,8 @@
 // Effects that are active together can't share a bulb. A patch overrides an effect for one tick.
 must not panic
 
+part proofs/instructions
+
 import cursor { Cursor }
 import leb128
 import ./effect { Axis, Bulb, BulbCount, Effect, Offset, Period, Rule, Step, max_bulbs }
@@ -180,6 +182,18 @@ pub fn read(edit input: Cursor, tick: Size) -> Instruction {
     first_instruction(old input.rest, tick) == (result, input.rest)
   }
 
+  // Once `max_size` bytes have arrived, those that come later make no difference.
+  claim every later: Rest {
+    if old input.remaining() >= max_size or later.bytes == [] {
+      if first_instruction(old input.rest + later.bytes, tick) returns first {
+        succeeds and first == (result, input.rest + later.bytes)
+      } else {
+        fails
+      }
+    }
+  }
+
+  proof instruction_ignores_rest(input.rest, tick)
   read_fields(edit input, tick) catch _ { fail Damaged {} }
 }
 

@@ -102,6 +102,9 @@ fn play(packed: Path?, show: Path?, options: Play) {
 }
 
 fn info(packed: Path?, options: Info) {
+  // As in playing, the input's own buffer can't grow.
+  claim before io.Reader.fill(_, wanted) { wanted <= 28 }
+
   var reader = ShowReader.new(open_input(packed, none))
   var totals = Summary.new(reader.header.controller)
   io.with_stdout(add => {

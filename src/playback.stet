@@ -35,6 +35,9 @@ pub fn play(take input: io.Reader, from: Size, form: Form, add: fn([u8]) fails i
   claim before ShowReader.next_section(_) { ShowReader.seek(_, from) returned _ }
   claim never uses files except [files.read, add]
 
+  // The input's own buffer is never asked to hold more than a section's head, so it can't grow.
+  claim before io.Reader.fill(_, wanted) { wanted <= 28 }
+
   var reader = ShowReader.new(input)
   reader.seek(from)
   var tick = reader.tick

@@ -4,7 +4,7 @@ must not panic
 import cursor { Cursor }
 import ./active_effects { ActiveEffects, Limit, is_in_order }
 import ./effect { BulbCount, Effect, Rule }
-import ./instructions { Damaged, Instruction, Rest }
+import ./instructions { Damaged, Instruction, Rest, first_instruction }
 import ./meaning {
   Setting, State, moves, next_brightness, next_state, obeyed, painted, state_after,
 }
@@ -56,6 +56,11 @@ pub spec fn Player.next_state(self, rest: [u8]) -> State? {
   obeyed(@setting(), @played, @previous, left, @effects.list(), rest[@values_due..]) catch _ {
     none
   }
+}
+
+// The state at the end of a tick that has been begun.
+spec fn Player.outcome(self, rest: [u8]) -> State? {
+  if @is_drawing { @next_state(rest) } else { some(@state(rest)) }
 }
 
 pub fn Player.new(controller: Controller, ticks: Size) -> Player {
@@ -113,9 +118,16 @@ pub fn Player.advance(edit self, edit input: Cursor, has_more: Bool) -> Progress
 
   if not @is_drawing { @begin_tick() }
   while @is_drawing {
+    invariant @played == old @played and @setting() == (old self).setting()
+    invariant every later: Rest {
+      if has_more or later.bytes == [] {
+        (old self).next_state(old input.rest + later.bytes) == @outcome(input.rest + later.bytes)
+      }
+    }
+
     @copy_values(edit input)
     if has_more and input.remaining() < instructions.max_size { return :needs_more }
-    @obey(instructions.read(edit input, @played))
+    @obey_next(edit input)
   }
 
   @played += 1
@@ -124,6 +136,10 @@ pub fn Player.advance(edit self, edit input: Cursor, has_more: Bool) -> Progress
 
 // A quiet tick is drawn at once. Any other is drawn from left to right, as its instructions come.
 fn Player.begin_tick(edit self) {
+  proved require not @is_drawing
+
+  claim every rest: Rest { (old self).next_state(rest.bytes) == @outcome(rest.bytes) }
+
   swap(edit @frame, edit @previous)
   @effects.remove_stopped(@played)
   (@done, @values_due) = (0, 0)
@@ -136,14 +152,40 @@ fn Player.begin_tick(edit self) {
 
 // Takes as many of a patch's values as have arrived. So if any are still due, the input is empty.
 fn Player.copy_values(edit self, edit input: Cursor) {
+  proved require @is_drawing
+
+  claim succeeds and (@values_due == 0 or input.is_at_end())
+  claim every later: Rest {
+    (old self).next_state(old input.rest + later.bytes) == @next_state(input.rest + later.bytes)
+  }
+
   values = input.bytes(min(@values_due, input.remaining())) catch _ { fail Damaged {} }
   @frame[@done..@done + values.size].copy_from(values)
   @done += values.size
   @values_due -= values.size
 }
 
+fn Player.obey_next(edit self, edit input: Cursor) {
+  proved require @is_drawing and (@values_due == 0 or input.is_at_end())
+
+  claim every later: Rest {
+    if old input.remaining() >= instructions.max_size or later.bytes == [] {
+      (old self).next_state(old input.rest + later.bytes)
+        == if fails { none } else { @outcome(input.rest + later.bytes) }
+    }
+  }
+
+  @obey(instructions.read(edit input, @played))
+}
+
 fn Player.obey(edit self, instruction: Instruction) {
-  require @values_due == 0
+  proved require @is_drawing and @values_due == 0
+
+  claim every all: Rest {
+    if first_instruction(all.bytes, @played) returns first and first.0 == instruction {
+      (old self).next_state(all.bytes) == if fails { none } else { @outcome(first.1) }
+    }
+  }
 
   match instruction {
     :start(effect) => {

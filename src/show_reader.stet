@@ -8,7 +8,7 @@ import ./container {
   Header, blocks_size, checked_body, first_block, first_head, frame_at, frame_in_body,
   frame_in_sections, header_of,
 }
-import ./instructions { Damaged }
+import ./instructions { Damaged, Rest }
 import ./player { Player }
 
 pub unique type ShowReader {
@@ -36,7 +36,11 @@ spec fn ShowReader.unread(self, file: [u8]) -> List<u8> {
 
 // The instructions of the current section that haven't been played.
 pub spec fn ShowReader.body(self, file: [u8]) -> List<u8> {
-  @checked[@used..] + checked_body(@header.format, @checksum, @body_left, @unread(file))
+  @checked[@used..] + @unread_body(file).bytes
+}
+
+spec fn ShowReader.unread_body(self, file: [u8]) -> Rest {
+  Rest { bytes: checked_body(@header.format, @checksum, @body_left, @unread(file)) }
 }
 
 // Where the next section starts.
@@ -120,9 +124,35 @@ pub fn ShowReader.next_section(edit self) -> Span? {
   if head.link is some(link) and link != @checksum { fail Damaged {} }
   span = Span { first_tick: @tick, ticks: head.ticks }
   @checksum = @header.opening_checksum(@tick, head.ticks, @input.buffered()[..head.size])
+  prove every file: List<u8> {
+    if io.holds(@name(), file) {
+      @input.buffered()[..head.size] == (old self).unread(file)[..head.size]
+    }
+  }
+
   @input.skip(head.size)
   @body_left = head.body_size
+  spec opening = @checksum
+  prove every file: List<u8> {
+    if io.holds(@name(), file) {
+      @unread(file) == (old self).unread(file)[head.size..]
+        and opening
+          == container.opening_of(@header, @tick, head.ticks, (old self).unread(file)[..head.size])
+    }
+  }
+
   @read_block()
+  prove every file: List<u8> {
+    if io.holds(@name(), file) {
+      @body(file) == checked_body(
+        @header.format,
+        opening,
+        head.body_size,
+        (old self).unread(file)[head.size..],
+      )
+    }
+  }
+
   @tick = Size.of(@tick + head.ticks) else fail Damaged {}
   if head.ticks > 0 { return span }
 
@@ -151,9 +181,19 @@ pub fn ShowReader.next_frame(edit self, edit player: Player) -> Bool {
   }
 
   loop {
+    invariant @name() == (old self).name() and @tick == old @tick
+    invariant @section_end() == (old self).section_end()
+    invariant player.setting() == (old player).setting() and player.played == old player.played
+    invariant every file: List<u8> {
+      if io.holds(@name(), file) {
+        player.next_state(@body(file)) == (old player).next_state((old self).body(file))
+      }
+    }
+
     var input = cursor.new(@checked[@used..])
     progress = player.advance(edit input, has_more: @body_left > 0)
     @used += input.position()
+    prove input.rest == @checked[@used..]
     if progress is not :needs_more { return progress is :new_frame }
     @read_block()
   }
@@ -204,6 +244,11 @@ pub fn ShowReader.position(self) -> Size { @input.position() }
 
 fn ShowReader.peek_head(edit self) -> container.SectionHead {
   claim @name() == (old self).name() and @position() == (old self).position()
+  claim if succeeds { result.size <= @input.buffered().size }
+  claim every file: List<u8> {
+    if succeeds and io.holds(@name(), file) { @input.buffered().is_prefix_of(@unread(file)) }
+  }
+
   claim every file: List<u8> {
     if succeeds and io.holds(@name(), file) { result.is_first_in(@header.format, @unread(file)) }
   }
@@ -243,6 +288,13 @@ fn ShowReader.read_block(edit self) {
     :lsp2 => @input.buffered().load_le64(0)
   }
 
+  prove every file: List<u8> {
+    if io.holds(@name(), file) {
+      format.checksum_size <= @unread(file).size
+        and little_endian(@unread(file)[..format.checksum_size]) == stored
+    }
+  }
+
   @input.skip(format.checksum_size)
   @checked.remove_range(0, replace(edit @used, 0))
   (start, size) = (@checked.size, format.block_size(@body_left))
@@ -250,6 +302,27 @@ fn ShowReader.read_block(edit self) {
   @checksum = format.checksum(@checksum, @checked[start..])
   if @checksum != stored { fail Damaged {} }
   @body_left -= size
+  spec block = @checked[start..]
+  prove @checked == (old @checked)[old @used..] + block
+  prove every file: List<u8> {
+    if io.holds(@name(), file) {
+      format.checksum_size + size <= (old self).unread(file).size
+        and (old self).unread(file)[format.checksum_size..format.checksum_size + size] == block
+        and (old self).unread(file)[format.checksum_size + size..] == @unread(file)
+    }
+  }
+
+  prove every file: List<u8> {
+    if io.holds(@name(), file) {
+      first_block(format, old @checksum, old @body_left, (old self).unread(file)) == block
+    }
+  }
+
+  prove every file: List<u8> {
+    if io.holds(@name(), file) {
+      (old self).unread_body(file).bytes == block + @unread_body(file).bytes
+    }
+  }
 }
 
 // In an LSP1 file the size may be anything, so this only allocates for bytes that have arrived.
@@ -269,6 +342,11 @@ fn read_bytes(edit input: io.Reader, size: Size, edit out: List<u8>) {
   while left > 0 {
     invariant input.position() == (old input).position() + size - left
     invariant out.size == old out.size + size - left
+    invariant every file: List<u8> {
+      if io.holds(input.name, file) {
+        out == old out + file[min((old input).position(), file.size)..][..size - left]
+      }
+    }
 
     arrived = min(input.fill(1), left)
     if arrived == 0 { fail Damaged {} }

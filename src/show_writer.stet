@@ -4,7 +4,10 @@ part proofs/show_writer
 
 import parallel
 import ./clip { Clip }
-import ./container { Header, Section, frame_at, frame_in_sections, header_of }
+import ./container {
+  Header, Section, blocks_of, blocks_size, checked_body, checksum_after, first_block, frame_at,
+  frame_in_body, frame_in_sections, header_of,
+}
 import ./instructions { Rest }
 import ./packer
 import ./player { Controller }

@@ -31,9 +31,62 @@ proof fn section_adds_frames(
 
   claim begins_show(bytes + section.stored(controller), controller, frames + clip.frames())
 
+  header = Header { format: :lsp2, controller }
+  prove every rest: Rest {
+    every tick in frames.size..=Size.largest() {
+      frame_in_sections(header, section.stored(controller) + rest.bytes, frames.size, tick)
+        == if tick < frames.size + clip.ticks {
+          some(clip.frames()[tick - frames.size])
+        } else {
+          frame_in_sections(header, rest.bytes, frames.size + clip.ticks, tick)
+        }
+    }
+  } by {
+    section_reads_back(section, controller, rest.bytes)
+  }
+
   prove every rest: Rest {
     bytes + section.stored(controller) + rest.bytes
       == bytes + Rest { bytes: section.stored(controller) + rest.bytes }.bytes
+  }
+}
+
+proof fn section_reads_back(section: Section, controller: Controller, rest: [u8]) {
+  require section.ticks > 0
+
+  spec header = Header { format: :lsp2, controller }
+  spec end = section.first_tick + section.ticks
+  claim every tick: Int {
+    frame_in_sections(header, section.stored(controller) + rest, section.first_tick, tick)
+      == if tick < end {
+        frame_in_body(controller, section.ticks, section.body, tick - section.first_tick)
+      } else {
+        frame_in_sections(header, rest, end, tick)
+      }
+  }
+
+  (head, all) = (section.head(), section.stored(controller) + rest)
+  opening = container.opening_of(header, section.first_tick, section.ticks, head)
+  container.head_ignores_rest(:lsp2, head, all)
+  blocks_read_back(opening, section.body, rest)
+  prove all[..head.size] == head and all[head.size..] == blocks_of(opening, section.body) + rest
+  prove all[head.size + blocks_size(:lsp2, section.body.size)..] == rest
+}
+
+proof fn blocks_read_back(so_far: u64, body: [u8], rest: [u8]) {
+  decreases body.size
+
+  claim blocks_of(so_far, body).size == blocks_size(:lsp2, body.size)
+  claim checked_body(:lsp2, so_far, body.size, blocks_of(so_far, body) + rest) == body
+
+  block = body[..min(body.size, 4000)]
+  checksum = checksum_after(:lsp2, so_far, block)
+  all = blocks_of(so_far, body) + rest
+  prove all[..8] == checksum.le_bytes()[..] and all[8..8 + block.size] == block
+  prove first_block(:lsp2, so_far, body.size, all) == block
+  if body.size > 4000 {
+    blocks_read_back(checksum, body[4000..], rest)
+    prove all[4008..] == blocks_of(checksum, body[4000..]) + rest
   }
 }
 
