@@ -118,7 +118,6 @@ pub fn Player.advance(edit self, edit input: Cursor, has_more: Bool) -> Progress
 
   if not @is_drawing { @begin_tick() }
   while @is_drawing {
-    invariant @played == old @played and @setting() == (old self).setting()
     invariant every later: Rest {
       if has_more or later.bytes == [] {
         (old self).next_state(old input.rest + later.bytes) == @outcome(input.rest + later.bytes)

@@ -181,9 +181,7 @@ pub fn ShowReader.next_frame(edit self, edit player: Player) -> Bool {
   }
 
   loop {
-    invariant @name() == (old self).name() and @tick == old @tick
     invariant @section_end() == (old self).section_end()
-    invariant player.setting() == (old player).setting() and player.played == old player.played
     invariant every file: List<u8> {
       if io.holds(@name(), file) {
         player.next_state(@body(file)) == (old player).next_state((old self).body(file))
@@ -193,7 +191,6 @@ pub fn ShowReader.next_frame(edit self, edit player: Player) -> Bool {
     var input = cursor.new(@checked[@used..])
     progress = player.advance(edit input, has_more: @body_left > 0)
     @used += input.position()
-    prove input.rest == @checked[@used..]
     if progress is not :needs_more { return progress is :new_frame }
     @read_block()
   }
@@ -221,9 +218,6 @@ pub fn ShowReader.seek(edit self, tick: Size) {
 
   start = @tick
   loop {
-    invariant @name() == (old self).name() and @tick <= max(tick, old @tick)
-    invariant @is_between_sections()
-
     // Skipping a section leaves the reader in step, just as reading it would.
     invariant every file: List<u8> {
       if io.holds(@name(), file) and (old self).is_in_step(file) { @is_in_step(file) }

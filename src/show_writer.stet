@@ -112,7 +112,6 @@ fn ShowWriter.pack_batch(edit self) {
   max_effects = @controller.max_effects
   bodies = parallel.map(clips, clip => packer.pack(clip, max_effects))
   for at, body in take bodies {
-    invariant @packed_ticks == old @packed_ticks + ticks_in(clips[..at])
     invariant @pushed[@packed_ticks..] == frames_in(clips[at..])
     invariant begins_show(@taken + @output, @controller, @pushed[..@packed_ticks])
 

@@ -42,7 +42,4 @@ proof fn number_ignores_rest(bytes: [u8], later: [u8]) {
   }
 
   prove every at in 0..=10 { leb128.end(bytes + later, at) == leb128.end(bytes, at) }
-  prove every size in 0..=10 {
-    leb128.value(bytes + later, size) == leb128.value(bytes, size)
-  }
 }

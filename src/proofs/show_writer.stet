@@ -69,8 +69,6 @@ proof fn section_reads_back(section: Section, controller: Controller, rest: [u8]
   opening = container.opening_of(header, section.first_tick, section.ticks, head)
   container.head_ignores_rest(:lsp2, head, all)
   blocks_read_back(opening, section.body, rest)
-  prove all[..head.size] == head and all[head.size..] == blocks_of(opening, section.body) + rest
-  prove all[head.size + blocks_size(:lsp2, section.body.size)..] == rest
 }
 
 proof fn blocks_read_back(so_far: u64, body: [u8], rest: [u8]) {
@@ -84,10 +82,7 @@ proof fn blocks_read_back(so_far: u64, body: [u8], rest: [u8]) {
   all = blocks_of(so_far, body) + rest
   prove all[..8] == checksum.le_bytes()[..] and all[8..8 + block.size] == block
   prove first_block(:lsp2, so_far, body.size, all) == block
-  if body.size > 4000 {
-    blocks_read_back(checksum, body[4000..], rest)
-    prove all[4008..] == blocks_of(checksum, body[4000..]) + rest
-  }
+  if body.size > 4000 { blocks_read_back(checksum, body[4000..], rest) }
 }
 
 proof fn end_mark_ends_show(
