@@ -491,8 +491,13 @@ test "damage to any block stops the show there, but not from a later cue point" 
     parts = plain_writer.parts(:lsp2, blocks_bulbs, 0, plain_reader.read_show(packed).sections)
     expect packed == parts.flat_map(part => part)
 
-    // The first section's blocks start after its head, which says where the second section is.
+    // Only the start of the first section's head says where the second section is.
     (first_block, cue) = (parts[0].size + blocks_head_size, parts[0].size + parts[1].size)
+    var bad_link = copy packed
+    bad_link[first_block - 1] ^= 1
+    expect play_piped(bad_link) == (1, List<u8>())
+    expect play_piped(bad_link, from: 4) == (0, copy values[4 * blocks_bulbs..])
+
     for block, ticks_before in [0, 1, 3] {
       start = first_block + block * 4008
       for at in [start, start + 7, start + 8, min(start + 4008, cue) - 1] {

@@ -164,6 +164,7 @@ fn Player.copy_values(edit self, edit input: Cursor) {
   @values_due -= values.size
 }
 
+// Reads an instruction and follows it. If values are still due, the input has ended, so this fails.
 fn Player.obey_next(edit self, edit input: Cursor) {
   proved require @is_drawing and (@values_due == 0 or input.is_at_end())
 

@@ -123,6 +123,8 @@ pub fn ShowReader.next_section(edit self) -> Span? {
   head = @peek_head()
   if head.link is some(link) and link != @checksum { fail Damaged {} }
   span = Span { first_tick: @tick, ticks: head.ticks }
+
+  // The first block is read at once, since its checksum is the one that vouches for the head.
   @checksum = @header.opening_checksum(@tick, head.ticks, @input.buffered()[..head.size])
   prove every file: List<u8> {
     if io.holds(@name(), file) {
@@ -296,6 +298,8 @@ fn ShowReader.read_block(edit self) {
   @checksum = format.checksum(@checksum, @checked[start..])
   if @checksum != stored { fail Damaged {} }
   @body_left -= size
+
+  // What was added is the file's next block, so the body as a whole is unchanged.
   spec block = @checked[start..]
   prove @checked == (old @checked)[old @used..] + block
   prove every file: List<u8> {
