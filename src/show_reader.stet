@@ -1,6 +1,8 @@
 // Reads a packed show one block at a time, from a file or a pipe.
 //
 // In the claims, `file` is whatever the input holds, as long as nothing changes it meanwhile.
+must only panic explicitly
+
 import cursor
 import io
 import system
@@ -183,6 +185,8 @@ pub fn ShowReader.next_frame(edit self, edit player: Player) -> Bool {
   }
 
   loop {
+    // Each turn but the last takes a block, so no tick goes on forever.
+    decreases @body_left
     invariant @section_end() == (old self).section_end()
     invariant every file: List<u8> {
       if io.holds(@name(), file) {
@@ -265,6 +269,7 @@ fn ShowReader.read_block(edit self) {
   proved require @checked.size - @used < instructions.max_size
 
   claim @name() == (old self).name() and @tick == old @tick
+  claim if succeeds and old @body_left > 0 { @body_left < old @body_left }
   claim if succeeds {
     @section_end() == (old self).position() + blocks_size(@header.format, old @body_left)
   }
