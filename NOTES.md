@@ -1,17 +1,7 @@
 # Notes
 
 ## Open questions about the spec
-- **What does an export look like?** SPEC.md doesn't say. We take one byte for each bulb at each
-  tick, raw or as CSV. A color bulb counts as three bulbs.
-- **Does holding steady use up one of the controller's effects?** We say no. A bulb that nothing
-  touches keeps its brightness, so a steady range costs no bytes and no place in the list.
-- **Who chooses the cue points?** We let the user name them, and add more at a regular interval.
-  Tick 0 is always one.
-- **What is the controller's limit?** The user gives it when packing, and the packed show records
-  it.
-- **Should Ctrl-C clean up?** It ends a command at once, which leaves the old output and may leave a
-  hidden file whose name ends in `.saving~` beside it. The next save of that output removes it.
-  Cleaning up first would make Ctrl-C wait for the batch that's being packed.
+None.
 
 ## Rules that must always hold
 1. Every bulb has exactly its original brightness at every tick.
@@ -22,14 +12,22 @@
    in it, and is read once from front to back. `play` and `info` may also have fixed buffers for
    reading and writing, one line of CSV, and `info`'s list of cue points.
 5. A damaged file is refused. It never crashes the player or lights the wrong bulbs, and no frame
-   goes out before every byte that it depends on has been checked. The start of one newly packed show
-   joined to the rest of another is damaged, unless it's byte for byte one of them.
+   goes out before every byte that it depends on has been checked. The start of one newly packed
+   show joined to the rest of another is damaged, unless it's byte for byte one of them.
 6. A pack that fails leaves my files as they were.
 7. A show that I packed with an earlier release still plays.
 8. The memory for packing depends on how far apart the cue points are, and not on how long the show
    is.
 
 ## Other rules
+- An export has one byte for each bulb at each tick, raw or as CSV. A color bulb counts as three.
+- Holding steady doesn't use up one of the controller's effects, and costs no bytes.
+- The user names cue points, and more are added at a regular interval. Tick 0 is always one.
+- The user gives the controller's limit when packing, and the packed show records it.
+- Ctrl-C ends a command at once. That leaves the old output, and may leave a hidden file whose name
+  ends in `.saving~` beside it. The next save of that output removes it.
+- A file is at most 1% larger than it would be as LSP1, plus 16 bytes for each cue point and 16 for
+  the show.
 - The format allows 1 to 16,777,216 bulbs, and a limit of 0 to 65,535 effects.
 - A show with no ticks is valid. One that ends partway through a tick is refused.
 - CSV has no header line. Spaces around a number are allowed, and a blank line is refused. A line
@@ -39,8 +37,9 @@
 - A `--cue` or `--from` at or past the end of the show is refused.
 - Damage between two cue points doesn't stop playing from a later one, unless it hides where that
   is.
-- When `play` writes to a pipe, the frames before a damaged section have already gone out. A named
-  output file is left as it was.
+- A `--from` past the join of a spliced file may play the second show's frames, or refuse.
+- When `play` writes to a pipe, right frames from before the damage may have gone out, even those
+  since the last cue point. A named output file is left as it was.
 - An output that's the same file as the input is refused, even if either comes by way of `<` or
   `>>`. So is `>`, but the shell has emptied the file by then. A pipe hides where its bytes come
   from, so `cat show | lightpack pack - show` does replace the show, like any other existing output.

@@ -2,8 +2,8 @@
 
 Packs a street's light show, without loss, for controllers with very little memory. It finds the
 ranges of bulbs that fade, chase or mirror another house, keeps the ones that save the most within
-the controller's limit, and patches every other change with plain values. Playing takes two frames
-and a bounded list of effects, and can start at any cue point.
+the controller's limit, and patches every other change with plain values. Playing takes two
+frames, a bounded list of effects and 4,096 packed bytes, and can start at any cue point.
 
 ## Using it
 Build it, and try it on a made-up street of four houses:
@@ -34,6 +34,20 @@ for each tick instead. Any file may be `-` for a pipe. Ticks and bulbs are count
 The exit code is 1 for a bad or damaged show, 2 for a wrong command line, and 3 if a file can't be
 read or written.
 
+## Old files
+`pack` writes a format that begins with `LSP2`, which players from earlier releases refuse. Their
+files begin with `LSP1`. Those still play from any tick, and `info` describes them, but they keep
+two faults:
+- Playing one holds all the packed bytes between two cue points, which can be many megabytes.
+- The start of one joined to the rest of another may play as if nothing were wrong.
+
+Packing a show again mends both, though it can't tell that an old file was already spliced. If you
+no longer have the export, play it back, and give `pack` the bulbs, limit and cue points that `info`
+lists:
+
+    out/lightpack play old.lsp show.raw
+    out/lightpack pack show.raw new.lsp --bulbs 800 --max-effects 8 --cue 250
+
 ## The effects
 | Effect | At each step, a bulb takes |
 |-|-|
@@ -50,13 +64,14 @@ src/container.stet and src/instructions.stet. The search starts in src/search.st
 Five minutes of 10,000 bulbs (`street.py 50 12000`) is 120 MB, which xz takes to 3.8 MB. It packs to
 0.63 MB with a limit of 64 effects, 1.5 MB with 32, and 30 MB with none. On four cores, packing
 takes 0.4 s and 150 MB of memory, and playing takes 0.02 s and 3 MB. A show 100 times as long needs
-about the same memory. Random twinkling is much slower to pack, at 10 to 20 MB a second. The
-slowest shows that we know have accents over a plain fade, and take about 10 s a megabyte on one
-core.
+about the same memory. 400 ticks of noise on 100,000 bulbs pack to 40 MB, and play in 2.4 MB, as a
+dark show does. Random twinkling is much slower to pack, at 10 to 20 MB a second. The slowest shows
+that we know have accents over a plain fade, and take about 10 s a megabyte on one core.
 
 ## What's proved
 The proofs share one slow definition of what a packed file shows at each tick, which is `frame_at`
-in src/container.stet and, under it, src/meaning.stet.
+in src/container.stet and, under it, src/meaning.stet. It covers both formats, and only takes bytes
+from blocks whose checksums match.
 
 **Packing**
 - If packing finishes, the file shows just the frames that the packer was given: each bulb, at each
@@ -75,9 +90,15 @@ in src/container.stet and, under it, src/meaning.stet.
 - It starts from the last cue point at or before that tick, and only succeeds if the file ends with
   a whole end mark. So a file that's been cut short can't pass for a shorter show.
 - At each tick, the player leaves the frame that the definition gives. That covers reading the
-  instructions, starting and stopping effects, placing the patches, and painting by the table above.
-  It refuses exactly the instructions that the definition does, such as an effect over the limit.
-- The reader only hands on a section whose checksum matches.
+  instructions, starting and stopping effects, placing the patches, and painting by the table above,
+  wherever a block ends. Once they've arrived, it refuses exactly the instructions that the
+  definition does, such as an effect over the limit.
+- No frame goes out until the checksum of every block that it's drawn from has matched.
+- In an LSP2 file, a section is refused unless its link is the checksum that the reader has reached.
+  A link is only taken on trust after skipping to a cue point. That this catches a splice is only
+  tested.
+- The reader never holds more than 4,096 packed bytes of an LSP2 file, whatever is in it. They come
+  through the library's fixed buffer, which `play` and `info` never ask for more than 28 at once.
 - No instructions, however damaged, can make the player crash, or spend forever on a tick. Reading
   a file's header or a section's head can't crash either.
 - The player has two frames and a list that never holds more effects than its limit. It allocates
@@ -96,16 +117,17 @@ bulb at every tick with the original before it writes them. A difference would s
 It's proved that the packer can't skip this check, and that it passes exactly when the instructions
 mean the original frames.
 
-`play` and `info` check each section's checksum before they use any of it.
+`play` and `info` check each block's checksum before they use any of it.
 
 ## What's only tested
 - That `pack` finishes, with no panic in the search or in that check, and that `play` accepts what
   it wrote. Drawn shows go through both commands, raw and as CSV, and are played from every tick.
 - That cue points fall where you asked.
-- That a file from the first release still plays, and that a separate, plain reader and player agree
-  with the real ones about the format.
-- What the checksum covers and catches: that a file that's cut or changed, or whose sections were
-  swapped, repeated or dropped, never shows a wrong frame.
+- That a saved file of each format still plays, and that a separate, plain reader, writer and player
+  agree with the real ones about both. How much larger LSP2 is than LSP1.
+- What the checksums catch: that a file that's cut or changed, or whose sections or blocks were
+  swapped, repeated or dropped, never shows a wrong frame. Nor does one that's spliced from two
+  shows, at any byte. They have 64 bits, and are meant for accidents and not for forgeries.
 - That both commands write as they go, and that where a batch ends makes no difference to the file.
   The memory figures above, which include the search's, were measured by hand.
 - That a failed command leaves the old file, and that an output can't replace the input, whether
