@@ -185,8 +185,6 @@ pub fn ShowReader.next_frame(edit self, edit player: Player) -> Bool {
   }
 
   loop {
-    // Each turn but the last takes a block, so no tick goes on forever.
-    decreases @body_left
     invariant @section_end() == (old self).section_end()
     invariant every file: List<u8> {
       if io.holds(@name(), file) {
@@ -198,7 +196,11 @@ pub fn ShowReader.next_frame(edit self, edit player: Player) -> Bool {
     progress = player.advance(edit input, has_more: @body_left > 0)
     @used += input.position()
     if progress is not :needs_more { return progress is :new_frame }
+    spec left = @body_left
     @read_block()
+
+    // Each turn takes some of the body, so no tick goes on forever.
+    prove @body_left < left
   }
 }
 
