@@ -451,6 +451,8 @@ test "two shows are refused, wherever they're joined" with scenarios {
 }
 
 test "so are two that are joined at different places" with scenarios {
+  set_time_limit(120s)
+
   // A simulated machine slows down with each command, so the joins are shared among several.
   share = each(0..16)
   with_tool(() => {
