@@ -10,7 +10,8 @@ None.
 3. Starting at any cue point shows the same thing as playing from the beginning.
 4. A newly packed show plays in two frames, the list of effects and 4,096 packed bytes, whatever is
    in it, and is read once from front to back. `play` and `info` may also have fixed buffers for
-   reading and writing, one line of CSV, and `info`'s list of cue points.
+   reading and writing, one line of CSV, and `info`'s list of cue points. There's no third frame for
+   a dim's picture.
 5. A damaged file is refused. It never crashes the player or lights the wrong bulbs, and no frame
    goes out before every byte that it depends on has been checked. The start of one newly packed
    show joined to the rest of another is damaged, unless it's byte for byte one of them.
@@ -18,6 +19,10 @@ None.
 7. A show that I packed with an earlier release still plays.
 8. The memory for packing depends on how far apart the cue points are, and not on how long the show
    is.
+9. Naming props never makes a file larger, and never changes a brightness, even if I name them
+   wrongly.
+10. Without `--prop`, `pack` writes the same bytes as the release before props. With it, the file
+    has a header that earlier players refuse.
 
 ## Other rules
 - An export has one byte for each bulb at each tick, raw or as CSV. A color bulb counts as three.
@@ -49,3 +54,10 @@ None.
   fade whose steps are uneven is sent as plain values or as several short fades.
 - The search's effort is limited to a fixed multiple of a clip's size. On a long string with accents
   over a plain background, it can run out, and then leaves more to plain values.
+- A prop that's malformed, runs backward, passes the last bulb, isn't a whole number of pixels or
+  overlaps another is refused before anything is written. Naming one twice is an overlap.
+- A pixel mirror and a dim each count as one effect. A chase under a dim is a shift, and a second
+  one to wrap it around.
+- A dim need only be found if its picture reaches full brightness between the same two cue points.
+- The other effects are found inside props, outside them and across their edges.
+- Packing with props takes at most about four times as long as without.
