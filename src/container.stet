@@ -15,6 +15,9 @@
 // any other, so a block is only accepted after all of its own show's earlier bytes. One that skips
 // to a cue point takes the link there as it is, and so needs nothing of the blocks before it.
 //
+// A show that's packed with props begins with "LSP3", so that a player without their effects
+// refuses it. Its layout is the same.
+//
 // Earlier releases wrote "LSP1", which is still read. It has no links, and a body of any size is
 // one block. Its checksum (4 bytes) is the CRC-32 of the header, the first tick and the ticks (8
 // bytes each), and the body.
@@ -32,6 +35,7 @@ import ./player { Controller }
 pub table Format | magic: Str | checksum_size: Size {
   lsp1           | "LSP1"     | 4
   lsp2           | "LSP2"     | 8
+  lsp3           | "LSP3"     | 8
 }
 
 pub const header_size = 10
@@ -43,15 +47,25 @@ pub const max_block_size = 4000
 pub data NotAShow {}
 
 pub data Header { format: Format, controller: Controller }
+  where controller.knows_props == (format is :lsp3)
+
+// The header of a newly packed show.
+pub fn Header.new(controller: Controller) -> Header {
+  Header { format: if controller.knows_props { :lsp3 } else { :lsp2 }, controller }
+}
 
 // What a file's header says, if it starts with one.
 pub spec fn header_of(file: [u8]) -> Header? {
-  if file.size < 10 or (file[..4] != "LSP1".bytes and file[..4] != "LSP2".bytes) { return none }
+  if file.size < 10 or file[..3] != "LSP".bytes or file[3] is not '1'..='3' { return none }
   bulbs = little_endian(file[4..8])
   if not (1 <= bulbs <= max_bulbs) { return none }
   Header {
-    format: if file[3] == '1' { :lsp1 } else { :lsp2 },
-    controller: Controller { bulbs, max_effects: little_endian(file[8..10]) },
+    format: if file[3] == '1' { :lsp1 } else if file[3] == '2' { :lsp2 } else { :lsp3 },
+    controller: Controller {
+      bulbs,
+      max_effects: little_endian(file[8..10]),
+      knows_props: file[3] == '3',
+    },
   }
 }
 
@@ -68,11 +82,11 @@ pub fn read_header(bytes: [u8]) -> Header {
   claim succeeds == (header_of(bytes) is not none)
   claim if succeeds { header_of(bytes) == result }
 
-  format: Format = if bytes.starts_with(Format.lsp1.magic) { :lsp1 } else { :lsp2 }
-  if not bytes.starts_with(format.magic) { fail NotAShow {} }
+  format = Format.all.first_where(known => bytes.starts_with(known.magic)) else fail NotAShow {}
   if bytes.size < header_size { fail Damaged {} }
   bulbs = BulbCount.of(bytes.load_le32(4)) else fail Damaged {}
-  Header { format, controller: Controller { bulbs, max_effects: bytes.load_le16(8) } }
+  controller = Controller { bulbs, max_effects: bytes.load_le16(8), knows_props: format is :lsp3 }
+  Header { format, controller }
 }
 
 // The checksum of all that a section's checksums cover before its body.
@@ -103,7 +117,7 @@ pub fn Format.checksum(self, so_far: u64, bytes: [u8]) -> u64 {
 
   match self {
     :lsp1 => crc.crc32(u32.wrap(so_far), bytes)
-    :lsp2 => xxh.xxh64(bytes, seed: so_far)
+    :lsp2 | :lsp3 => xxh.xxh64(bytes, seed: so_far)
   }
 }
 
@@ -112,7 +126,7 @@ pub spec fn checksum_after(format: Format, so_far: u64, bytes: [u8]) -> u64 {
 
   match format {
     :lsp1 => u64(crc.crc32_of(u32.wrap(so_far), bytes))
-    :lsp2 => xxh.xxh64_spec(bytes, so_far)
+    :lsp2 | :lsp3 => xxh.xxh64_spec(bytes, so_far)
   }
 }
 
@@ -146,14 +160,14 @@ pub fn Section.head(self) -> List<u8> {
   out
 }
 
-// Writes a section of an LSP2 file, and returns the link for the next one.
+// Writes a section of a newly packed show, and returns the link for the next one.
 pub fn Section.put(self, edit out: List<u8>, controller: Controller) -> u64 {
   claim out == old out + @stored(controller)
 
   head = @head()
   out.reserve(head.size + Format.lsp2.stored_size(@body.size))
   out.extend(head)
-  var checksum = Header { format: :lsp2, controller }.opening_checksum(@first_tick, @ticks, head)
+  var checksum = Header.new(controller).opening_checksum(@first_tick, @ticks, head)
   var left = @body[..]
   loop {
     invariant out + blocks_of(checksum, left) == old out + @stored(controller)
@@ -168,7 +182,7 @@ pub fn Section.put(self, edit out: List<u8>, controller: Controller) -> u64 {
 }
 
 pub spec fn Section.stored(self, controller: Controller) -> List<u8> {
-  header = Header { format: :lsp2, controller }
+  header = Header.new(controller)
   @head() + blocks_of(opening_of(header, @first_tick, @ticks, @head()), @body)
 }
 

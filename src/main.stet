@@ -9,6 +9,7 @@ import ./effect { BulbCount }
 import ./instructions { Damaged }
 import ./playback
 import ./player { Controller }
+import ./props { BadProp }
 import ./show_reader { ShowReader }
 import ./show_writer { ShowWriter }
 import ./summary { Summary }
@@ -28,6 +29,7 @@ data Pack {
   max_effects: Limit = 32,    // how many effects the controller can run at once
   cue: List<Size>,            // put a cue point at this tick
   cue_every: Interval = 400,  // put a cue point at every multiple of this many ticks
+  prop: List<Text>,           // these bulbs are one prop, with N (1, 3 or 4) to a pixel, or else 3
 }
 
 data Play {
@@ -42,7 +44,11 @@ data Info {
 type Interval = Int where it >= 1
 
 Command is cli.Cli
-Pack is cli.Cli { form as "--as", cue as "--cue TICK" }
+
+Pack is cli.Cli {
+  form as "--as", cue as "--cue TICK", prop as "--prop FIRST-LAST[:N]"
+}
+
 Play is cli.Cli { form as "--as", from as "--from TICK" }
 
 // The output would replace the input.
@@ -76,7 +82,13 @@ fn file_behind(stream: Path) -> io.Stat? {
 }
 
 fn pack(show: Path?, packed: Path?, options: Pack) {
-  controller = Controller { bulbs: options.bulbs, max_effects: options.max_effects }
+  named = props.parse_all(options.prop, options.bulbs)
+  controller = Controller {
+    bulbs: options.bulbs,
+    max_effects: options.max_effects,
+    knows_props: not named.is_empty(),
+  }
+
   cues = Set.of(options.cue)
   io.save_or_print(packed, add => {
     var writer = ShowWriter.new(controller), tick = 0
@@ -135,6 +147,7 @@ fn main() -> u8 {
       BadExport(problem) => report(bad_input, "{problem}")
       NotAShow(_) => report(bad_input, "that isn't a packed show")
       Damaged(_) => report(bad_input, "the packed show is damaged or incomplete")
+      BadProp(problem) => report(bad_usage, "{problem}")
       SameFile(_) => report(bad_usage, "the output would replace the input")
       NoSuchTick(asked) =>
         report(bad_usage, "there's no tick {asked.tick} in a show of {asked.ticks} ticks")

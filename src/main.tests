@@ -37,7 +37,7 @@ test "a packed show plays back as it was" with scenarios {
 
 test "a show that an earlier release packed still plays" with scenarios {
   with_tool(() => {
-    packed = if each(Version.all) is :lsp1 { saved_show.packed() } else { saved_show.packed_lsp2() }
+    packed = each(saved_show.packed(), saved_show.packed_lsp2())
     write_file("saved", packed)
     expect run_command("play saved -") == CommandResult { stdout: saved_show.frames() }
     for tick in [5, 6, 10, 139] {
@@ -433,7 +433,8 @@ fn check_splice(first: Packed, end: Size, second: Packed, start: Size) -> List<u
 // The shows agree or differ in every way: at each tick, in length, at cue points and in the header.
 test "two shows are refused, wherever they're joined" with scenarios {
   values = each("a", "b") + each("a", "b") + each("", "a", "b")
-  options = each("--cue 1", "--cue-every 1", "--cue-every 1 --max-effects 5")
+  options =
+    each("--cue 1", "--cue-every 1", "--cue-every 1 --max-effects 5", "--cue-every 1 --prop 0-0:1")
   with_tool(() => {
     (one, other) = (packed_show(1, "aaa", "--cue-every 1"), packed_show(1, values, options))
     for (first, second) in [(one, other), (other, one)] {
@@ -624,5 +625,64 @@ test "and so is a played one" with scenarios {
   with_tool(() => {
     _ = pack_sample("--cue 2")
     check_all_or_nothing("play packed show --from 3")
+  })
+}
+
+test "a bad prop is refused and quoted, before anything is written" with scenarios {
+  (options, message) = each(
+    ("--prop 5-7 --prop 0-5", "--prop 0-5 overlaps --prop 5-7"),
+    ("--prop 0-2 --prop 0-2:3", "--prop 0-2 overlaps --prop 0-2:3"),
+    ("--prop 0-5:4", "--prop 0-5:4 isn't a whole number of pixels"),
+    ("--prop 4-9", "--prop 4-9 passes the last bulb"),
+    ("--prop 5-3", "--prop 5-3 runs backward"),
+    ("--prop -1-4", "--prop -1-4 isn't FIRST-LAST or FIRST-LAST:N, with an N of 1, 3 or 4"),
+  )
+
+  with_tool(() => {
+    for output in ["show.lsp", "-"] {
+      expect run_command(
+        "pack - {output} --as csv --bulbs 9 {options}",
+        input: "0,0,0,0,0,0,0,0,0\n",
+      ) == refusal(2, message)
+    }
+
+    expect read_file_bytes("show.lsp") is none
+  })
+}
+
+test "only a show with props has the header that earlier players refuse" with scenarios {
+  with_tool(() => {
+    expect pack_sample("").starts_with("LSP2") and pack_sample("--prop 0-2").starts_with("LSP3")
+  })
+}
+
+test "small shows with props play as they were, even with no effects allowed" with scenarios {
+  mirrored = [
+    "77,0,0,0,0,0,0,0,0,0,0,0,0,0,0,0,0,0,0\n",
+    "77,2,5,7,50,25,0,0,63,12,0,63,12,50,25,0,2,5,7\n",
+    "77,0,127,25,5,10,15,100,50,0,100,50,0,5,10,15,0,127,25\n",
+    "77,200,100,0,0,255,51,10,20,30,10,20,30,0,255,51,200,100,0\n",
+    "77,7,15,22,150,75,0,0,191,38,0,191,38,150,75,0,7,15,22\n",
+    "77,0,0,0,0,0,0,0,0,0,0,0,0,0,0,0,0,0,0\n",
+    "77,100,50,0,0,127,25,5,10,15,5,10,15,0,127,25,100,50,0\n",
+  ]
+
+  dimmed = """
+    255,0,9,128,3,60,90,254,5,0
+    170,0,6,85,2,40,60,169,5,1
+    85,0,3,42,1,20,30,84,5,2
+    0,0,0,0,0,0,0,0,5,3
+    255,0,9,128,3,60,90,254,5,4
+
+    """
+
+  with_tool(() => {
+    _ = pack_values(mirrored.join(""), "--bulbs 19 --as csv --prop 10-18:3 --prop 1-9 --cue 2")
+    expect run_command("play packed - --as csv") == CommandResult { stdout: mirrored.join("") }
+    expect run_command("play packed - --as csv --from 4")
+      == CommandResult { stdout: mirrored[4..].join("") }
+
+    _ = pack_values(dimmed, "--as csv --bulbs 10 --prop 0-7:4 --prop 9-9:1 --max-effects 0")
+    expect run_command("play packed - --as csv") == CommandResult { stdout: dimmed }
   })
 }

@@ -16,7 +16,7 @@ pub data Show {
 pub fn read_show(file: [u8]) -> Show {
   var input = cursor.new(file)
   magic = input.bytes(4).utf8_lossy()
-  expect magic == "LSP1" or magic == "LSP2"
+  expect magic is "LSP1" | "LSP2" | "LSP3"
   bulbs = input.le32()
   var show = Show { bulbs, limit: input.le16() }, link = u64(0)
   loop {

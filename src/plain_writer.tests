@@ -4,7 +4,7 @@ import crc
 import leb128
 import xxh
 
-pub type Version = lsp1 | lsp2
+pub type Version = lsp1 | lsp2 | lsp3
 
 // Returns the header, and then each section.
 pub fn parts(

@@ -10,7 +10,11 @@ import ./meaning {
 }
 
 // What a show is packed for.
-pub data Controller { bulbs: BulbCount, max_effects: Limit }
+pub data Controller {
+  bulbs: BulbCount,
+  max_effects: Limit,
+  knows_props: Bool = false,  // It can play the effects that are only found in props.
+}
 
 // Plays the instructions from one cue point up to the next. Nothing is carried over from an earlier
 // cue point: the first tick follows a dark frame, with no effects.

@@ -288,7 +288,7 @@ fn ShowReader.read_block(edit self) {
   if @input.fill(format.checksum_size) < format.checksum_size { fail Damaged {} }
   stored: u64 = match format {
     :lsp1 => @input.buffered().load_le32(0)
-    :lsp2 => @input.buffered().load_le64(0)
+    :lsp2 | :lsp3 => @input.buffered().load_le64(0)
   }
 
   prove every file: List<u8> {

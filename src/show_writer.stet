@@ -56,7 +56,7 @@ pub fn ShowWriter.new(
 ) -> ShowWriter {
   claim result.controller == controller and result.pushed == [] and result.taken == []
 
-  ShowWriter { controller, batch_bytes, output: Header { format: :lsp2, controller }.bytes() }
+  ShowWriter { controller, batch_bytes, output: Header.new(controller).bytes() }
 }
 
 pub fn ShowWriter.push(edit self, frame: [u8], is_cue: Bool) {
@@ -96,7 +96,10 @@ pub fn ShowWriter.finish(take self) -> List<u8> {
     frame_at(old @taken + result, tick) == (old @pushed).get(tick)
   }
 
-  claim header_of(old @taken + result) == Header { format: :lsp2, controller: old @controller }
+  claim header_of(old @taken + result) == Header {
+    format: if old @controller.knows_props { :lsp3 } else { :lsp2 },
+    controller: old @controller,
+  }
 
   @pack_batch()
   end_mark = Section { first_tick: @packed_ticks, ticks: 0, link: @link, body: [] }

@@ -5,7 +5,7 @@ part of show_writer
 spec fn begins_show(bytes: [u8], controller: Controller, frames: [List<u8>]) -> Bool {
   opaque
 
-  header = Header { format: :lsp2, controller }
+  header = Header.new(controller)
   every rest: Rest {
     header_of(bytes + rest.bytes) == header and every tick: Size {
       frame_at(bytes + rest.bytes, tick)
@@ -31,7 +31,7 @@ proof fn section_adds_frames(
 
   claim begins_show(bytes + section.stored(controller), controller, frames + clip.frames())
 
-  header = Header { format: :lsp2, controller }
+  header = Header.new(controller)
   prove every rest: Rest {
     every tick in frames.size..=Size.largest() {
       frame_in_sections(header, section.stored(controller) + rest.bytes, frames.size, tick)
@@ -54,7 +54,7 @@ proof fn section_adds_frames(
 proof fn section_reads_back(section: Section, controller: Controller, rest: [u8]) {
   require section.ticks > 0
 
-  spec header = Header { format: :lsp2, controller }
+  spec header = Header.new(controller)
   spec end = section.first_tick + section.ticks
   claim every tick: Int {
     frame_in_sections(header, section.stored(controller) + rest, section.first_tick, tick)
@@ -94,11 +94,11 @@ proof fn end_mark_ends_show(
   require begins_show(bytes, controller, frames), end_mark.ticks == 0
 
   spec file = bytes + end_mark.stored(controller)
-  claim header_of(file) == Header { format: :lsp2, controller }
+  claim header_of(file) == Header.new(controller)
   claim every tick: Size { frame_at(file, tick) == frames.get(tick) }
 
   rest = Rest { bytes: end_mark.stored(controller) }
   prove every tick: Int {
-    frame_in_sections(Header { format: :lsp2, controller }, rest.bytes, frames.size, tick) is none
+    frame_in_sections(Header.new(controller), rest.bytes, frames.size, tick) is none
   }
 }
