@@ -321,7 +321,13 @@ pub spec fn is_end_mark(header: Header, bytes: [u8], ticks: Size) -> Bool {
 }
 
 pub spec fn frame_in_body(controller: Controller, ticks: Int, body: [u8], tick: Int) -> List<u8>? {
-  setting = Setting { bulbs: controller.bulbs, limit: controller.max_effects, ticks }
+  setting = Setting {
+    bulbs: controller.bulbs,
+    limit: controller.max_effects,
+    knows_props: controller.knows_props,
+    ticks,
+  }
+
   state = state_after(setting, body, tick + 1) catch _ { return none }
   state.frame
 }

@@ -12,6 +12,36 @@ pub type Offset = Int where -max_bulbs <= it <= max_bulbs
 pub type Period = Int where 1 <= it <= max_period
 pub type Axis = Int where 0 <= it <= 2 * max_bulbs
 
+// Divides the whole string into pixels of three or four bulbs, one of which starts at `phase`.
+pub data Grid { pixel_size: GridSize, phase: Phase }
+
+pub type GridSize = Int where 3 <= it <= 4
+pub type Phase = Int where 0 <= it <= 3
+
+// Returns the first bulb of the pixel that has this one.
+pub inline fn Grid.pixel_start(self, bulb: Size) -> Int {
+  claim result == bulb - @channel(bulb)
+
+  bulb - if @pixel_size == 3 { (bulb + 3 - @phase) % 3 } else { (bulb + 4 - @phase) % 4 }
+}
+
+// A bulb's place in its pixel.
+spec fn Grid.channel(self, bulb: Int) -> Int {
+  if @pixel_size == 3 { (bulb - @phase).floor_mod(3) } else { (bulb - @phase).floor_mod(4) }
+}
+
+// The first bulb of the pixel that's opposite a bulb's own.
+spec fn Grid.opposite(self, axis: Int, bulb: Int) -> Int {
+  axis - (bulb - @channel(bulb) + @pixel_size - 1)
+}
+
+// Returns the bulb that a pixel mirror copies to this one.
+pub inline fn Grid.source(self, axis: Axis, bulb: Size) -> Int {
+  claim result == @opposite(axis, bulb) + @channel(bulb)
+
+  axis + 1 - @pixel_size + bulb - 2 * @pixel_start(bulb)
+}
+
 // A fade or a shift reads the last frame. A repeat or a mirror reads the one that's being drawn, so
 // it may only look to the left, where the bulbs are finished.
 pub type Rule =
@@ -19,6 +49,10 @@ pub type Rule =
   | shift(by: Offset)
   | repeat(distance: BulbCount)
   | mirror(axis: Axis)
+  | pixel_mirror(axis: Axis, grid: Grid)  // Each pixel keeps the order of its own bulbs.
+
+// Only a controller that knows props has the rule.
+pub fn Rule.is_for_props(self) -> Bool { self is :pixel_mirror(_, _) }
 
 // The meaning of each rule.
 pub spec fn Rule.brightness(self, bulb: Int, previous: [u8], frame: [u8]) -> Int? {
@@ -27,6 +61,7 @@ pub spec fn Rule.brightness(self, bulb: Int, previous: [u8], frame: [u8]) -> Int
     :shift(by) => Int(try previous.get(bulb - by))
     :repeat(distance) => Int(try frame.get(bulb - distance))
     :mirror(axis) => Int(try frame.get(axis - bulb))
+    :pixel_mirror(axis, grid) => Int(try frame.get(grid.opposite(axis, bulb) + grid.channel(bulb)))
   }
 }
 
@@ -37,6 +72,7 @@ pub fn Rule.lowest(self) -> Int {
     :shift(by) => max(by, 0)
     :repeat(distance) => distance
     :mirror(axis) => axis / 2 + 1
+    :pixel_mirror(axis, grid) => grid.pixel_start(axis / 2 + grid.pixel_size)
   }
 }
 
@@ -46,6 +82,7 @@ pub fn Rule.highest(self, bulbs: Size) -> Int {
     :fade(_) | :repeat(_) => bulbs
     :shift(by) => bulbs + min(by, 0)
     :mirror(axis) => min(bulbs, axis + 1)
+    :pixel_mirror(axis, grid) => min(bulbs, grid.pixel_start(axis + 1))
   }
 }
 
@@ -72,6 +109,9 @@ pub simd fn Rule.draw(self, first: Size, previous: [u8], finished: [u8], edit ou
       source = finished[axis + 1 - end..axis + 1 - first]
       for at in 0..out.size { out[at] = source[source.size - 1 - at] }
     }
+    :pixel_mirror(axis, grid) => {
+      for at in 0..out.size { out[at] = finished[grid.source(axis, first + at)] }
+    }
   }
 }
 
@@ -92,6 +132,8 @@ spec fn Rule.can_read(self, bulb: Int, bulbs: Int) -> Bool {
     :shift(by) => 0 <= bulb - by < bulbs
     :repeat(distance) => 0 <= bulb - distance < bulb
     :mirror(axis) => 0 <= axis - bulb < bulb
+    :pixel_mirror(axis, grid) =>
+      0 <= grid.opposite(axis, bulb) <= bulb - grid.channel(bulb) - grid.pixel_size
   }
 }
 

@@ -26,3 +26,8 @@ test "an effect can't read beyond the string, or bulbs that aren't finished" {
   expect fits_ten(:mirror(6), 4, 7)
   expect not fits_ten(:mirror(6), 3, 7) and not fits_ten(:mirror(6), 4, 8)
 }
+
+test "a pixel mirror only reads whole pixels that are finished" {
+  rule: Rule = :pixel_mirror(7, Grid { pixel_size: 3, phase: 1 })
+  expect fits_ten(rule, 4, 7) and not fits_ten(rule, 3, 7) and not fits_ten(rule, 4, 8)
+}

@@ -11,6 +11,10 @@
 //   5 repeat  bulbs - 1                   distance, first bulb, ticks - 1, period (a byte)
 //   6 mirror  bulbs - 1                   axis, first bulb, ticks - 1, period (a byte)
 //
+// Only a show with props has the others. Each begins with `count * 64 + (opcode - 7) * 8 + 7`:
+//
+//   7 pixel mirror  bulbs - 1  axis * 8 + (pixel size - 3) * 4 + phase, and the rest as for a mirror
+//
 // A tick has the effects that start in it, then its patches (values and fills) from left to right,
 // and then an end. A patch's gap is the number of bulbs between it and the tick's previous patch,
 // or the start of the string. A quiet tick has no instructions at all, not even an end.
@@ -22,7 +26,7 @@ part proofs/instructions
 
 import cursor { Cursor }
 import leb128
-import ./effect { Axis, Bulb, BulbCount, Effect, Offset, Period, Rule, Step, max_bulbs }
+import ./effect { Axis, Bulb, BulbCount, Effect, Grid, Offset, Period, Rule, Step, max_bulbs }
 
 // The bytes aren't a show that the packer could have written.
 pub data Damaged {}
@@ -33,9 +37,10 @@ pub type Instruction =
   | fill(gap: Size, bulbs: Size, value: u8)
   | start(Effect)
 
-type Opcode = end | values | fill | fade | shift | repeat | mirror
+type Opcode = end | values | fill | fade | shift | repeat | mirror | pixel_mirror
 
 const opcodes_per_count = 8
+const first_prop_opcode = 7
 
 // The most bytes that an instruction can take, not counting a patch's values.
 pub const max_size = 4 * leb128.max_size + 1
@@ -77,6 +82,10 @@ pub fn put_start(edit out: List<u8>, effect: Effect) {
       put_opcode(edit out, :mirror, count)
       leb128.put(edit out, u64(axis))
     }
+    :pixel_mirror(axis, grid) => {
+      put_opcode(edit out, :pixel_mirror, count)
+      leb128.put(edit out, u64(axis * 8 + (grid.pixel_size - 3) * 4 + grid.phase))
+    }
   }
 
   leb128.put(edit out, u64(effect.first))
@@ -93,7 +102,14 @@ pub fn start_size(effect: Effect) -> Size {
 }
 
 fn put_opcode(edit out: List<u8>, opcode: Opcode, count: Size) {
-  leb128.put(edit out, u64(count * opcodes_per_count + Int(opcode)))
+  word = if Int(opcode) < first_prop_opcode {
+    count * opcodes_per_count + Int(opcode)
+  } else {
+    (count * opcodes_per_count + Int(opcode) - first_prop_opcode) * opcodes_per_count
+      + first_prop_opcode
+  }
+
+  leb128.put(edit out, u64(word))
 }
 
 // Any bytes, however many.
@@ -125,7 +141,12 @@ pub spec fn first_instruction(bytes: [u8], tick: Int) -> (Instruction, List<u8>)
   claim if succeeds { result.1.size < bytes.size }
 
   (word, fields) = first_size(bytes)
-  (count, opcode) = (word / 8, word % 8)
+  (count, opcode) = if word % 8 < 7 {
+    (word / 8, word % 8)
+  } else {
+    (word / 8 / 8, 7 + word / 8 % 8)
+  }
+
   if opcode == 0 { return (:end(count), fields) }
   if opcode >= 3 {
     (rule, placement) = first_rule(opcode, fields)
@@ -148,6 +169,11 @@ spec fn first_rule(opcode: Int, bytes: [u8]) -> (Rule, List<u8>) fails Damaged {
   if opcode == 4 and -max_bulbs <= signed <= max_bulbs { return (:shift(signed), rest) }
   if opcode == 5 and 1 <= number <= max_bulbs { return (:repeat(Int(number)), rest) }
   if opcode == 6 and number <= 2 * max_bulbs { return (:mirror(Int(number)), rest) }
+  if opcode == 7 and number / 8 <= 2 * max_bulbs {
+    grid = Grid { pixel_size: 3 + Int(number) / 4 % 2, phase: Int(number) % 4 }
+    return (:pixel_mirror(Int(number) / 8, grid), rest)
+  }
+
   fail Damaged {}
 }
 
@@ -204,9 +230,8 @@ fn read_fields(edit input: Cursor, tick: Size) -> Instruction {
     first_instruction(old input.rest, tick) == (result, input.rest)
   }
 
-  word = input.varint_size()
-  count = word / opcodes_per_count
-  opcode = Opcode.all.get(word % opcodes_per_count) else fail Damaged {}
+  (count, code) = split_word(input.varint_size())
+  opcode = Opcode.all.get(code) else fail Damaged {}
   rule: Rule = match opcode {
     :end => return :end(count)
     :values => return :values(input.varint_size(), count + 1)
@@ -215,6 +240,11 @@ fn read_fields(edit input: Cursor, tick: Size) -> Instruction {
     :shift => :shift(Offset.of(input.zigzag_varint()) else fail Damaged {})
     :repeat => :repeat(BulbCount.of(input.varint_size()) else fail Damaged {})
     :mirror => :mirror(Axis.of(input.varint_size()) else fail Damaged {})
+    :pixel_mirror => {
+      number = input.varint_size()
+      grid = Grid { pixel_size: 3 + number / 4 % 2, phase: number % 4 }
+      :pixel_mirror(Axis.of(number / 8) else fail Damaged {}, grid)
+    }
   }
 
   first = Bulb.of(input.varint_size()) else fail Damaged {}
@@ -222,4 +252,11 @@ fn read_fields(edit input: Cursor, tick: Size) -> Instruction {
   stop = Size.of(tick + input.varint_size() + 1) else fail Damaged {}
   period = Period.of(input.u8()) else fail Damaged {}
   :start(Effect { rule, first, end, start: tick, stop, period })
+}
+
+// Returns the count and the opcode that an instruction begins with.
+inline fn split_word(word: Size) -> (Size, Size) {
+  (count, code) = (word / opcodes_per_count, word % opcodes_per_count)
+  if code < first_prop_opcode { return (count, code) }
+  (count / opcodes_per_count, first_prop_opcode + count % opcodes_per_count)
 }

@@ -10,8 +10,8 @@ import ./player { Controller, Player }
 import ./search
 
 // The instructions mean just the clip's frames, on a controller with this limit.
-pub spec fn means(body: [u8], clip: Clip, max_effects: Limit) -> Bool {
-  setting = Setting { bulbs: clip.bulbs, limit: max_effects, ticks: clip.ticks }
+pub spec fn means(body: [u8], clip: Clip, max_effects: Limit, knows_props: Bool) -> Bool {
+  setting = Setting { bulbs: clip.bulbs, limit: max_effects, knows_props, ticks: clip.ticks }
   (every tick in 0..clip.ticks {
     state_after(setting, body, tick + 1) returns state and state.frame == clip.frame(tick)
   })
@@ -19,12 +19,12 @@ pub spec fn means(body: [u8], clip: Clip, max_effects: Limit) -> Bool {
     and last.is_finished()
 }
 
-pub fn pack(clip: Clip, max_effects: Limit) -> List<u8> {
-  claim plays_back(result, clip, max_effects)
-  claim means(result, clip, max_effects)
+pub fn pack(clip: Clip, max_effects: Limit, knows_props: Bool = false) -> List<u8> {
+  claim plays_back(result, clip, max_effects, knows_props)
+  claim means(result, clip, max_effects, knows_props)
 
   body = write(clip, search.choose_cover(clip, max_effects))
-  if not plays_back(body, clip, max_effects) {
+  if not plays_back(body, clip, max_effects, knows_props) {
     panic("the packed clip doesn't play back as the original")
   }
 
@@ -32,12 +32,12 @@ pub fn pack(clip: Clip, max_effects: Limit) -> List<u8> {
 }
 
 // Returns whether the real player accepts the instructions, and shows just the clip's frames.
-fn plays_back(body: [u8], clip: Clip, max_effects: Limit) -> Bool {
-  claim result == means(body, clip, max_effects)
+fn plays_back(body: [u8], clip: Clip, max_effects: Limit, knows_props: Bool = false) -> Bool {
+  claim result == means(body, clip, max_effects, knows_props)
 
-  var player = Player.new(Controller { bulbs: clip.bulbs, max_effects }, clip.ticks)
+  var player = Player.new(Controller { bulbs: clip.bulbs, max_effects, knows_props }, clip.ticks)
   var input = cursor.new(body)
-  spec setting = Setting { bulbs: clip.bulbs, limit: max_effects, ticks: clip.ticks }
+  spec setting = Setting { bulbs: clip.bulbs, limit: max_effects, knows_props, ticks: clip.ticks }
   for tick in 0..clip.ticks {
     invariant player.played == tick and player.setting() == setting and not player.is_drawing
     invariant state_after(setting, body, tick) returns now and now == player.state(input.rest)
@@ -45,7 +45,7 @@ fn plays_back(body: [u8], clip: Clip, max_effects: Limit) -> Bool {
       state_after(setting, body, earlier + 1) returns state and state.frame == clip.frame(earlier)
     }
 
-    prove if means(body, clip, max_effects) {
+    prove if means(body, clip, max_effects, knows_props) {
       state_after(setting, body, tick + 1) returns next and next.frame == clip.frame(tick)
     }
 

@@ -44,7 +44,7 @@ test "any cover plays back right, in the player and in a plain one" (
   }
 
   body = write(clip, cover)
-  expect plays_back(body, clip, limit)
+  expect plays_back(body, clip, limit, knows_props: true)
   playback = plain_player.play(clip.bulbs, body)
   expect playback.frames == samples.frames(clip) and playback.most_active <= limit
 }

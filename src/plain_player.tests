@@ -52,7 +52,12 @@ fn read_tick(
   var position = 0
   loop {
     word = input.varint_size()
-    (count, opcode) = (word / 8, word % 8)
+    (count, opcode) = if word % 8 < 7 {
+      (word / 8, word % 8)
+    } else {
+      (word / 64, 7 + word % 64 / 8)
+    }
+
     if opcode == 0 { return count }
     if opcode <= 2 {
       position += input.varint_size()
@@ -63,7 +68,7 @@ fn read_tick(
 
       position += count + 1
     } else {
-      parameter: Int = if opcode is 5 | 6 { input.varint_size() } else { input.zigzag_varint() }
+      parameter: Int = if opcode is 5 | 6 | 7 { input.varint_size() } else { input.zigzag_varint() }
       first = input.varint_size()
       ticks = input.varint_size() + 1
       period = input.u8()
@@ -89,6 +94,12 @@ fn unpatched(effects: [PlainEffect], bulb: Int, previous: [Int], frame: [Int]) -
     4 => previous[bulb - effect.parameter]
     5 => frame[bulb - effect.parameter]
     6 => frame[effect.parameter - bulb]
+    7 => {
+      size = if effect.parameter % 8 < 4 { 3 } else { 4 }
+      channel = (bulb - effect.parameter % 4).floor_mod(size)
+      last_of_source = effect.parameter / 8 - (bulb - channel)
+      frame[..=last_of_source].last_items(size)[channel]
+    }
     else => panic("there's no such opcode")
   }
 }

@@ -27,6 +27,7 @@ pub type Player {
   pub readonly effects: ActiveEffects,
   pub readonly is_drawing: Bool = false,  // It's partway through a tick, so `frame` isn't whole.
   previous: List<u8>,
+  knows_props: Bool,
   ticks: Size,
   quiet_ticks: Size = 0,  // How many of the coming ticks have no instructions.
   done: Size = 0,         // How many bulbs of this tick have been drawn.
@@ -41,7 +42,7 @@ pub type Progress =
   | finished    // There are no more ticks.
 
 pub spec fn Player.setting(self) -> Setting {
-  Setting { bulbs: @effects.bulbs, limit: @effects.limit, ticks: @ticks }
+  Setting { bulbs: @effects.bulbs, limit: @effects.limit, knows_props: @knows_props, ticks: @ticks }
 }
 
 // The state between two ticks, if `rest` is all the instructions that it hasn't read.
@@ -69,6 +70,7 @@ spec fn Player.outcome(self, rest: [u8]) -> State? {
 
 pub fn Player.new(controller: Controller, ticks: Size) -> Player {
   claim result.effects.limit == controller.max_effects and result.frame.size == controller.bulbs
+  claim result.setting().knows_props == controller.knows_props
   claim result.played == 0 and result.setting().ticks == ticks and not result.is_drawing
   claim every body: Rest {
     result.state(body.bytes) == state_after(result.setting(), body.bytes, 0)
@@ -76,7 +78,7 @@ pub fn Player.new(controller: Controller, ticks: Size) -> Player {
 
   frame = List.filled(controller.bulbs, u8(0))
   effects = ActiveEffects.new(controller.bulbs, controller.max_effects)
-  Player { frame, effects, previous: frame, ticks }
+  Player { frame, effects, previous: frame, knows_props: controller.knows_props, ticks }
 }
 
 // Works on the next tick. `has_more` says whether any instructions come after those in `input`.
@@ -194,6 +196,7 @@ fn Player.obey(edit self, instruction: Instruction) {
   match instruction {
     :start(effect) => {
       if @done > 0 or effect.stop > @ticks { fail Damaged {} }
+      if effect.rule.is_for_props() and not @knows_props { fail Damaged {} }
       @effects.add(effect)
     }
     :values(gap, bulbs) => {

@@ -126,3 +126,27 @@ test "an effect that's out of place is refused" {
   expect frames_of(2, 1, fading(0, 2) + end) fails Damaged {}  // Past a cue point.
   expect frames_of(2, 1, concat([[1, 0, 7], fading(1, 1), end])) fails Damaged {}  // After a patch.
 }
+
+fn frames_with_props(
+  bulbs: BulbCount,
+  ticks: Size,
+  body: [u8],
+  max_effects: Limit = 3,
+) -> List<List<u8>> {
+  frames_in_pieces(
+    Controller { bulbs, max_effects, knows_props: true },
+    ticks,
+    body,
+    piece: body.size,
+  )
+}
+
+test "a pixel mirror, worked by hand, which only a show with props may have" {
+  body = concat([
+    [0xc7, 2, 13 * 8 + 1, 7, 0, 1],  // Bulbs 7 to 12 mirror bulbs 1 to 6, in pixels of three.
+    [5 * 8 + 1, 1, 1, 2, 3, 4, 5, 6, 0],
+  ])
+
+  expect frames_with_props(13, 1, body) == [[0, 1, 2, 3, 4, 5, 6, 4, 5, 6, 1, 2, 3]]
+  expect frames_of(13, 1, body) fails Damaged {}
+}

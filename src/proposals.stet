@@ -112,5 +112,6 @@ inline fn explains(rule: Rule, clip: Clip, tick: Int, bulb: Int) -> Bool {
     :shift(by) => frame[bulb] == previous[bulb - by]
     :repeat(distance) => frame[bulb] == frame[bulb - distance]
     :mirror(axis) => frame[bulb] == frame[axis - bulb]
+    :pixel_mirror(axis, grid) => frame[bulb] == frame[grid.source(axis, bulb)]
   }
 }

@@ -1,7 +1,7 @@
 // Shows for the other tests to use.
 import random
 import ./clip { Clip }
-import ./effect { BulbCount, Effect, Rule }
+import ./effect { BulbCount, Effect, Grid, Rule }
 
 // With few levels, generated bulbs often match each other, and fades reach both ends of the range.
 pub table Level | value: u8 {
@@ -39,7 +39,7 @@ pub fn frames(clip: Clip) -> List<List<Int>> {
 
 pub type Small = Int where 0 <= it <= 7
 pub type ShortPeriod = Int where 1 <= it <= 3
-pub type Kind = fade | shift | repeat | mirror
+pub type Kind = fade | shift | repeat | mirror | pixel_mirror
 
 pub data Sketch {
   kind: Kind,
@@ -58,6 +58,10 @@ pub fn Sketch.effect(self, bulbs: Size, ticks: Size, scale: Size) -> Effect? {
     :shift => :shift(@parameter - 3)
     :repeat => :repeat(@parameter + 1)
     :mirror => :mirror(@parameter + @first * scale)
+    :pixel_mirror => :pixel_mirror(8 + @bulbs + @first * scale, Grid {
+      pixel_size: 3 + @parameter / 4,
+      phase: @parameter % 4,
+    })
   }
 
   first = max(@first * scale, rule.lowest())

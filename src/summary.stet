@@ -51,6 +51,8 @@ pub fn describe(effect: Effect) -> Text {
     :shift(by) => "shift by {by}"
     :repeat(distance) => "repeat {first - distance}-{end - 1 - distance}"
     :mirror(axis) => "mirror {axis - first}-{axis - (end - 1)}"
+    :pixel_mirror(axis, grid) =>
+      "mirror {axis - first}-{axis - (end - 1)} in pixels of {grid.pixel_size}"
   }
 
   pace = if period > 1 { " every {period} ticks" } else { "" }
