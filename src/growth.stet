@@ -61,7 +61,8 @@ pub fn Grower.grow(edit self, seed: Seed, cover: Cover) -> List<Effect> {
   @split.retain(whole => whole.stop > seed.tick)
   if @split.any(whole => is_inside(seed, whole)) { return [] }
 
-  (first, end) = (seed.rule.lowest(), seed.rule.highest(@clip.bulbs))
+  (first, end) =
+    (max(seed.rule.lowest(), seed.first), min(seed.rule.highest(@clip.bulbs), seed.end))
   @bounds = Area { first, end, start: 0, stop: @clip.ticks }
   @grow_in_bounds(seed, cover)
 }
@@ -118,7 +119,7 @@ fn Grower.grow_in_bounds(edit self, seed: Seed, cover: Cover) -> List<Effect> {
   // Nothing is grown once a round's effort comes to this many scorings of the whole clip.
   proved require @effort <= 3072 * @clip.ticks * (row_effort + @clip.bulbs)
 
-  Seed { rule, tick, bulb, period } = seed
+  Seed { rule, tick, bulb, period, .. } = seed
   if not cover.has_room(tick, bulb, bulb + 1) { return [] }
   var whole = Effect { rule, first: bulb, end: bulb + 1, start: tick, stop: tick + 1, period }
   @spread(edit whole, cover)
@@ -126,7 +127,9 @@ fn Grower.grow_in_bounds(edit self, seed: Seed, cover: Cover) -> List<Effect> {
   // Columns that looked right while the effect was short may have gone wrong since.
   @score_columns(whole, whole.first, whole.end)
   ranges = good_ranges(@columns)
-  if ranges == [(0, whole.end - whole.first)] { return [whole] }
+  if ranges == [(0, whole.end - whole.first)] {
+    return [in_whole_pixels(whole, cover)].filter_map(effect => effect)
+  }
 
   if ranges.size > 1 { @remember_split(whole) }
   var pieces = List<Effect>()
@@ -148,7 +151,17 @@ fn Grower.grow_in_bounds(edit self, seed: Seed, cover: Cover) -> List<Effect> {
     }
   }
 
-  pieces
+  pieces.filter_map(piece => in_whole_pixels(piece, cover))
+}
+
+// A pixel mirror takes in the rest of its end pixels where there's room, and otherwise drops them.
+fn in_whole_pixels(effect: Effect, cover: Cover) -> Effect? {
+  :pixel_mirror(_, grid) = effect.rule else return effect
+  spare = grid.pixel_size - 1
+  var low = grid.pixel_start(effect.first), high = effect.end + spare
+  for tick in effect.start..effect.stop { cover.narrow(tick, effect.first, edit low, edit high) }
+  (first, end) = (grid.pixel_start(low + spare), grid.pixel_start(high))
+  if first < end { Effect { ..effect, first, end } } else { none }
 }
 
 // The two directions take turns, since a comet only shows more bulbs as it's followed in time.

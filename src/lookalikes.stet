@@ -40,7 +40,14 @@ pub inline fn Lookalikes.each_backward(edit self, frame: [u8], bulb: Size, visit
   }
 }
 
-inline fn Lookalikes.each_place(edit self, frame: [u8], end: Size, values: u32, visit: fn(Size)) {
+// Visits the places before `end` whose window has these values, nearest first.
+pub inline fn Lookalikes.each_place(
+  edit self,
+  frame: [u8],
+  end: Size,
+  values: u32,
+  visit: fn(Size),
+) {
   @index_up_to(frame, end)
   var link = @nearest[@slot(values)]
   for _ in 0..max_chain {

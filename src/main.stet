@@ -91,7 +91,7 @@ fn pack(show: Path?, packed: Path?, options: Pack) {
 
   cues = Set.of(options.cue)
   io.save_or_print(packed, add => {
-    var writer = ShowWriter.new(controller), tick = 0
+    var writer = ShowWriter.new(controller, props: named), tick = 0
     export.each_frame(open_input(show, packed), options.form, options.bulbs, frame => {
       writer.push(frame, is_cue: tick % options.cue_every == 0 or cues.has(tick))
       add(writer.take_output())

@@ -7,6 +7,7 @@ import ./instructions { Damaged }
 import ./meaning { Setting, state_after }
 import ./patches
 import ./player { Controller, Player }
+import ./props { Prop }
 import ./search
 
 // The instructions mean just the clip's frames, on a controller with this limit.
@@ -19,16 +20,30 @@ pub spec fn means(body: [u8], clip: Clip, max_effects: Limit, knows_props: Bool)
     and last.is_finished()
 }
 
-pub fn pack(clip: Clip, max_effects: Limit, knows_props: Bool = false) -> List<u8> {
-  claim plays_back(result, clip, max_effects, knows_props)
-  claim means(result, clip, max_effects, knows_props)
+pub fn pack(clip: Clip, max_effects: Limit, props: [Prop] = []) -> List<u8> {
+  claim plays_back(result, clip, max_effects, props.size > 0)
+  claim means(result, clip, max_effects, props.size > 0)
 
-  body = write(clip, search.choose_cover(clip, max_effects))
-  if not plays_back(body, clip, max_effects, knows_props) {
+  // Naming props never costs a byte.
+  claim result.size <= body_without_props(clip, max_effects).size
+  claim if props.size == 0 { result == body_without_props(clip, max_effects) }
+
+  var body = body_without_props(clip, max_effects)
+  if props.size > 0 {
+    // The search is greedy, so having more to choose from can make it do worse.
+    with_props = write(clip, search.choose_cover(clip, max_effects, props))
+    if with_props.size < body.size { body = with_props }
+  }
+
+  if not plays_back(body, clip, max_effects, props.size > 0) {
     panic("the packed clip doesn't play back as the original")
   }
 
   body
+}
+
+fn body_without_props(clip: Clip, max_effects: Limit) -> List<u8> {
+  write(clip, search.choose_cover(clip, max_effects))
 }
 
 // Returns whether the real player accepts the instructions, and shows just the clip's frames.

@@ -1,4 +1,5 @@
 import ./plain_player
+import ./props { PixelSize }
 import ./samples { FewBulbs, Level, Sketch, Small }
 
 test "any show plays back as it was, within any limit" (
@@ -55,4 +56,20 @@ test "a marquee takes a few bytes, however long it runs" {
   })
 
   expect pack(clip, 2).size <= 40
+}
+
+test "naming props, rightly or wrongly, changes no brightness and never costs a byte" (
+  seed: u8,
+  sketches: List<Sketch>,
+  sparkles: List<(u8, u8, Level)>,
+  limit: Small,
+  first: Small,
+  pixel_size: PixelSize,
+) {
+  clip = samples.sketched(seed, sketches, sparkles)
+  props = [Prop { first, end: first + 24, pixel_size }, Prop { first: first + 24, end: first + 33 }]
+  body = pack(clip, limit, props)
+  playback = plain_player.play(40, body)
+  expect playback.frames == samples.frames(clip) and playback.most_active <= limit
+  expect body.size <= pack(clip, limit).size
 }

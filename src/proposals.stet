@@ -1,7 +1,9 @@
 // Guesses which rules might explain a changed bulb, by a quick look at the cells near it.
 import ./clip { Clip }
-import ./effect { Period, Rule, max_period }
+import ./effect { Period, Rule, max_bulbs, max_period }
 import ./lookalikes { Lookalikes }
+import ./props { Prop }
+import ./reflections { Reflections }
 
 // A rule has to explain this many changes to be worth growing.
 const min_evidence = 6
@@ -12,24 +14,35 @@ const horizon = 32
 // The fastest shift that's looked for, in bulbs at a step. The format allows any.
 pub const max_speed = 64
 
-pub type Kind = fade | shift | repeat | mirror
+pub type Kind = fade | shift | repeat | mirror | pixel_mirror
 
-// A cell where a rule explains a change.
-pub data Seed { rule: Rule, tick: Size, bulb: Size, period: Period = 1 }
+// A cell where a rule explains a change. Its effect has to stay within the bulbs first..end.
+pub data Seed {
+  rule: Rule,
+  tick: Size,
+  bulb: Size,
+  period: Period = 1,
+  first: Size = 0,
+  end: Size = max_bulbs,
+}
 
 pub type Proposer {
   clip: read Clip,
   lookalikes: Lookalikes,
-  tick: Size = 0,  // The one whose frame is in `lookalikes`.
+  reflections: Reflections,
+  tick: Size = 0,  // The one whose frame is in those two.
 }
 
-pub fn Proposer.new(clip: read Clip) -> Proposer {
-  Proposer { clip, lookalikes: Lookalikes.new(clip.bulbs) }
+pub fn Proposer.new(clip: read Clip, props: [Prop]) -> Proposer {
+  Proposer { clip, lookalikes: Lookalikes.new(clip.bulbs), reflections: Reflections.new(props) }
 }
 
 // Returns the likeliest rule of a kind for a bulb that changed at this tick, if any is likely.
 pub fn Proposer.propose(edit self, kind: Kind, tick: Size, bulb: Size) -> Seed? {
-  if replace(edit @tick, tick) != tick { @lookalikes.clear() }
+  if replace(edit @tick, tick) != tick {
+    @lookalikes.clear()
+    @reflections.clear()
+  }
 
   frame = @clip.frame(tick)
   var best = Best { tick, bulb }
@@ -39,6 +52,9 @@ pub fn Proposer.propose(edit self, kind: Kind, tick: Size, bulb: Size) -> Seed? 
     :repeat => @lookalikes.each_forward(frame, bulb, at => best.consider(:repeat(bulb - at), @clip))
     :mirror =>
       @lookalikes.each_backward(frame, bulb, at => best.consider(:mirror(bulb + at), @clip))
+    :pixel_mirror => @reflections.each_guess(edit @lookalikes, frame, bulb, guess => {
+      best.consider(guess.rule, @clip, guess.first, guess.end)
+    })
   }
 
   best.seed
@@ -66,7 +82,7 @@ fn consider_shifts(edit best: Best, clip: Clip) {
 type Best { tick: Size, bulb: Size, seed: Seed? = none, evidence: Int = min_evidence - 1 }
 
 // The evidence is the changes that the rule explains, along the string and through time.
-fn Best.consider(edit self, rule: Rule, clip: Clip) {
+fn Best.consider(edit self, rule: Rule, clip: Clip, first: Size = 0, end: Size = max_bulbs) {
   if not explains(rule, clip, @tick, @bulb) { return }
 
   drift = if rule is :shift(by) { by } else { 0 }
@@ -76,7 +92,7 @@ fn Best.consider(edit self, rule: Rule, clip: Clip) {
   // A lone comet leaves its evidence along its path.
   if drift != 0 { evidence += @follow(rule, clip, period, drift) }
   if evidence > @evidence {
-    @seed = Seed { rule, tick: @tick, bulb: @bulb, period }
+    @seed = Seed { rule, tick: @tick, bulb: @bulb, period, first, end }
     @evidence = evidence
   }
 }

@@ -12,6 +12,7 @@ import ./laps
 import ./marks { Marks }
 import ./patches
 import ./proposals { Kind, Proposer }
+import ./props { Prop }
 
 // Later rounds only pick up scraps of the candidates that lost.
 const max_rounds = 4
@@ -41,14 +42,14 @@ type Search {
   predicted: List<u8>,
 }
 
-pub fn choose_cover(clip: Clip, limit: Limit) -> Cover {
+pub fn choose_cover(clip: Clip, limit: Limit, props: [Prop] = []) -> Cover {
   claim every at_tick in result.active { at_tick.size <= limit }
 
   var search = Search {
     clip,
     cover: Cover.new(clip.ticks, limit),
     marks: Marks.new(clip),
-    proposer: Proposer.new(clip),
+    proposer: Proposer.new(clip, props),
     grower: Grower.new(clip),
     predicted: List.filled(clip.bulbs, u8(0)),
   }

@@ -1,5 +1,6 @@
 import random
 import ./samples
+import ./summary
 
 // A level from 0 to 99 with no pattern to it.
 fn texture(n: Int) -> Int {
@@ -128,4 +129,51 @@ test "with too few places for each house's shift, one shift runs through them al
   expect choose_cover(clip, 8).effects.size == 4
   expect choose_cover(clip, 2).effects
     == [Effect { rule: :shift(1), first: 1, end: 120, start: 1, stop: 20 }]
+}
+
+// The bulb that another shows, if the pixels from `first` on mirror those before `source_end`.
+fn reflected(bulb: Int, first: Int, source_end: Int, size: Int) -> Int {
+  source_end - ((bulb - first) / size + 1) * size + (bulb - first) % size
+}
+
+fn listed(cover: Cover) -> List<Text> { cover.effects.map(effect => summary.describe(effect)) }
+
+test "mirrored pixels are one effect, in one prop or two, wherever those begin" {
+  (size, start) = (each(3, 4), each(0..4))
+  (source_end, first, end) = (start + 36, start + 72, start + 96)
+
+  // Each pixel's last bulb stays dark.
+  clip = samples.drawn(130, 20, (tick, bulb) => {
+    source = if first <= bulb < end { reflected(bulb, first, source_end, size) } else { bulb }
+    if (source + 1 - start) % size == 0 { 0 } else { 1 + texture(tick * 200 + source) }
+  })
+
+  whole = Prop { first: start, end: start + 120, pixel_size: size }
+  halves = [Prop { ..whole, end: start + 60 }, Prop { ..whole, first: start + 60 }].list()
+  expect listed(choose_cover(clip, 8, each([whole].list(), halves))) == [
+    "ticks 0-19: bulbs {first}-{end - 1} mirror {source_end - 1}-{start + 12} in pixels of {size}\n",
+  ]
+}
+
+test "pixels aren't mirrored from outside a prop, or from one with pixels of another size" {
+  clip = samples.drawn(120, 20, (tick, bulb) => {
+    1 + texture(tick * 200 + if bulb < 60 { bulb } else { reflected(bulb, 60, 60, 3) })
+  })
+
+  right = Prop { first: 60, end: 120 }
+  expect choose_cover(clip, 8, [right]).effects == []
+  expect choose_cover(clip, 8, [Prop { first: 0, end: 60, pixel_size: 4 }, right]).effects == []
+  expect listed(choose_cover(clip, 8, [Prop { first: 30, end: 60 }, right]))
+    == ["ticks 0-19: bulbs 60-89 mirror 59-30 in pixels of 3\n"]
+}
+
+test "a mirror is found across a street that twinkles in two colors" {
+  clip = samples.drawn(1500, 10, (tick, bulb) => {
+    source = if bulb < 1200 { bulb } else { reflected(bulb, 1200, 300, 3) }
+    if source % 3 == texture(tick * 500 + source / 3) % 2 { 255 } else { 0 }
+  })
+
+  props = List.filled_by(5, house => Prop { first: 300 * house, end: 300 * house + 300 })
+  expect listed(choose_cover(clip, 8, props))[0]
+    == "ticks 0-9: bulbs 1200-1499 mirror 299-0 in pixels of 3\n"
 }

@@ -11,6 +11,7 @@ import ./container {
 import ./instructions { Rest }
 import ./packer
 import ./player { Controller }
+import ./props { Prop }
 
 // A batch is packed at the first cue point where it has reached either of these, which bounds the
 // memory for a long show.
@@ -23,6 +24,7 @@ pub type BatchBytes = Int where 1 <= it <= 128 << 20
 
 pub type ShowWriter {
   controller: Controller,
+  props: List<Prop>,
   batch_bytes: BatchBytes,
   ticks: Size = 0,
   packed_ticks: Size = 0,
@@ -32,6 +34,8 @@ pub type ShowWriter {
   pub readonly pushed: ProofOnly<List<List<u8>>> = proof_only([]),  // Every frame so far.
   pub readonly taken: ProofOnly<List<u8>> = proof_only([]),  // All that `take_output` has returned.
 }
+  claim @controller.knows_props == (@props.size > 0)
+
   // Every tick is either packed or waiting in the batch.
   claim @packed_ticks + ticks_in(@batch) == @ticks
   claim every clip in @batch { clip.bulbs == @controller.bulbs and clip.ticks > 0 }
@@ -53,10 +57,13 @@ spec fn frames_in(clips: [Clip]) -> List<List<u8>> { clips.flat_map(clip => clip
 pub fn ShowWriter.new(
   controller: Controller,
   batch_bytes: BatchBytes = default_batch_bytes,
+  props: [Prop] = [],
 ) -> ShowWriter {
+  proved require controller.knows_props == (props.size > 0)
+
   claim result.controller == controller and result.pushed == [] and result.taken == []
 
-  ShowWriter { controller, batch_bytes, output: Header.new(controller).bytes() }
+  ShowWriter { controller, props, batch_bytes, output: Header.new(controller).bytes() }
 }
 
 pub fn ShowWriter.push(edit self, frame: [u8], is_cue: Bool) {
@@ -112,14 +119,14 @@ fn ShowWriter.pack_batch(edit self) {
   claim @batch.is_empty() and @pushed == old @pushed and @taken == old @taken
 
   clips = @batch.take()
-  (max_effects, knows_props) = (@controller.max_effects, @controller.knows_props)
-  bodies = parallel.map(clips, clip => packer.pack(clip, max_effects, knows_props))
+  max_effects = @controller.max_effects
+  bodies = parallel.map(clips, clip => packer.pack(clip, max_effects, @props))
   for at, body in take bodies {
     invariant @pushed[@packed_ticks..] == frames_in(clips[at..])
     invariant begins_show(@taken + @output, @controller, @pushed[..@packed_ticks])
 
     section = Section { first_tick: @packed_ticks, ticks: clips[at].ticks, link: @link, body }
-    prove packer.means(section.body, clips[at], max_effects, knows_props)
+    prove packer.means(section.body, clips[at], max_effects, @controller.knows_props)
     prove @pushed[..@packed_ticks + section.ticks] == @pushed[..@packed_ticks] + clips[at].frames()
     proof section_adds_frames(
       @taken + @output,
