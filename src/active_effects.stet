@@ -2,6 +2,7 @@
 must not panic
 
 import ./effect { BulbCount, Effect }
+import ./fraction { Fraction }
 import ./instructions { Damaged }
 
 // The packed show's header has two bytes for it.
@@ -67,6 +68,25 @@ pub fn ActiveEffects.add(edit self, effect: Effect) {
   @slots.copy_items(at, at + 1, @count - at)
   @slots[at] = effect
   @count += 1
+}
+
+pub spec fn has_dim_at(place: Int, active: [Effect]) -> Bool {
+  0 <= place < active.size and active[place].rule is :dim(_)
+}
+
+// The list with a new level for one of its dims.
+pub spec fn with_level(place: Int, level: Fraction, active: [Effect]) -> List<Effect> {
+  require 0 <= place < active.size
+
+  active[..place] + [Effect { ..active[place], rule: :dim(level) }] + active[place + 1..]
+}
+
+pub fn ActiveEffects.set_level(edit self, place: Size, level: Fraction) {
+  claim succeeds == has_dim_at(place, (old self).list())
+  claim if succeeds { @list() == with_level(place, level, (old self).list()) }
+
+  if place >= @count or @slots[place].rule is not :dim(_) { fail Damaged {} }
+  @slots[place].rule = :dim(level)
 }
 
 pub fn ActiveEffects.remove_stopped(edit self, tick: Size) {

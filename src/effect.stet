@@ -1,6 +1,8 @@
 // What each effect does to a range of bulbs. A bulb that no effect covers holds steady.
 must not panic
 
+import ./fraction { Fraction }
+
 // A player allocates its frames before it has seen any of them, so the format has to bound them.
 pub const max_bulbs = 1 << 24
 pub const max_period = 255
@@ -44,15 +46,19 @@ pub inline fn Grid.source(self, axis: Axis, bulb: Size) -> Int {
 
 // A fade or a shift reads the last frame. A repeat or a mirror reads the one that's being drawn, so
 // it may only look to the left, where the bulbs are finished.
+//
+// A dim reads the last frame too, but while it goes on, its bulbs there keep its picture in place
+// of what they showed. That's why a picture needs no frame of its own.
 pub type Rule =
   | fade(step: Step)
   | shift(by: Offset)
   | repeat(distance: BulbCount)
   | mirror(axis: Axis)
   | pixel_mirror(axis: Axis, grid: Grid)  // Each pixel keeps the order of its own bulbs.
+  | dim(level: Fraction)
 
 // Only a controller that knows props has the rule.
-pub fn Rule.is_for_props(self) -> Bool { self is :pixel_mirror(_, _) }
+pub fn Rule.is_for_props(self) -> Bool { self is :pixel_mirror(_, _) | :dim(_) }
 
 // The meaning of each rule.
 pub spec fn Rule.brightness(self, bulb: Int, previous: [u8], frame: [u8]) -> Int? {
@@ -62,13 +68,14 @@ pub spec fn Rule.brightness(self, bulb: Int, previous: [u8], frame: [u8]) -> Int
     :repeat(distance) => Int(try frame.get(bulb - distance))
     :mirror(axis) => Int(try frame.get(axis - bulb))
     :pixel_mirror(axis, grid) => Int(try frame.get(grid.opposite(axis, bulb) + grid.channel(bulb)))
+    :dim(level) => level.times(try previous.get(bulb))
   }
 }
 
 // The first bulb that the rule can apply to.
 pub fn Rule.lowest(self) -> Int {
   match self {
-    :fade(_) => 0
+    :fade(_) | :dim(_) => 0
     :shift(by) => max(by, 0)
     :repeat(distance) => distance
     :mirror(axis) => axis / 2 + 1
@@ -79,7 +86,7 @@ pub fn Rule.lowest(self) -> Int {
 // The end of the bulbs that the rule can apply to.
 pub fn Rule.highest(self, bulbs: Size) -> Int {
   match self {
-    :fade(_) | :repeat(_) => bulbs
+    :fade(_) | :repeat(_) | :dim(_) => bulbs
     :shift(by) => bulbs + min(by, 0)
     :mirror(axis) => min(bulbs, axis + 1)
     :pixel_mirror(axis, grid) => min(bulbs, grid.pixel_start(axis + 1))
@@ -112,6 +119,7 @@ pub simd fn Rule.draw(self, first: Size, previous: [u8], finished: [u8], edit ou
     :pixel_mirror(axis, grid) => {
       for at in 0..out.size { out[at] = finished[grid.source(axis, first + at)] }
     }
+    :dim(level) => level.scale(previous[first..end], edit out)
   }
 }
 
@@ -121,6 +129,27 @@ pub data Effect { rule: Rule, first: Bulb, end: Bulb, start: Size, stop: Size, p
 
 pub fn Effect.steps_at(self, tick: Size) -> Bool { @period == 1 or (tick - @start) % @period == 0 }
 
+// A tick's frame as the next tick reads it, once the effect has kept its picture there.
+pub spec fn Effect.kept(self, tick: Int, previous: [u8], frame: [u8]) -> List<u8> {
+  claim result.size == frame.size
+
+  if previous.size != frame.size or not @stays_on(frame.size) { return frame }
+  match @rule {
+    :dim(_) if tick + 1 < @stop => frame[..@first] + previous[@first..@end] + frame[@end..]
+    else => frame
+  }
+}
+
+// Call this once a tick's frame has been shown. `previous` is what it was drawn from.
+pub inline fn Effect.keep_picture(self, tick: Int, previous: [u8], edit frame: [u8]) {
+  require previous.size == frame.size, -1 <= tick <= Size.largest()
+  require @fits(frame.size)
+
+  claim frame == @kept(tick, previous, old frame)
+
+  if @rule is :dim(_) and tick + 1 < @stop { frame[@first..@end].copy_from(previous[@first..@end]) }
+}
+
 // It has some bulbs, and neither sets nor reads any that's off the string or isn't finished.
 pub spec fn Effect.stays_on(self, bulbs: Int) -> Bool {
   @first < @end <= bulbs and @rule.can_read(@first, bulbs) and @rule.can_read(@end - 1, bulbs)
@@ -128,7 +157,7 @@ pub spec fn Effect.stays_on(self, bulbs: Int) -> Bool {
 
 spec fn Rule.can_read(self, bulb: Int, bulbs: Int) -> Bool {
   match self {
-    :fade(_) => true
+    :fade(_) | :dim(_) => true
     :shift(by) => 0 <= bulb - by < bulbs
     :repeat(distance) => 0 <= bulb - distance < bulb
     :mirror(axis) => 0 <= axis - bulb < bulb

@@ -13,7 +13,14 @@
 //
 // Only a show with props has the others. Each begins with `count * 64 + (opcode - 7) * 8 + 7`:
 //
-//   7 pixel mirror  bulbs - 1  axis * 8 + (pixel size - 3) * 4 + phase, and the rest as for a mirror
+//   7 pixel mirror  bulbs - 1  axis * 8 + (pixel size - 3) * 4 + phase, and the rest as for a fade
+//   8 dim           bulbs - 1  numerator * 256 + denominator, and the rest as for a fade
+//   9 level         a place    numerator (a byte), denominator (a byte)
+//  10 picture       bulbs - 1  first bulb, and a byte for each bulb
+//
+// A dim's picture starts as what its bulbs last showed. A picture instruction changes it, by
+// writing in the last frame. A level is for the dim at that place among the active effects, which
+// are counted from 0 along the string, and lasts until the next one.
 //
 // A tick has the effects that start in it, then its patches (values and fills) from left to right,
 // and then an end. A patch's gap is the number of bulbs between it and the tick's previous patch,
@@ -27,6 +34,7 @@ part proofs/instructions
 import cursor { Cursor }
 import leb128
 import ./effect { Axis, Bulb, BulbCount, Effect, Grid, Offset, Period, Rule, Step, max_bulbs }
+import ./fraction { Fraction }
 
 // The bytes aren't a show that the packer could have written.
 pub data Damaged {}
@@ -36,8 +44,21 @@ pub type Instruction =
   | values(gap: Size, bulbs: Size)  // The values follow it, and may be too many to hold at once.
   | fill(gap: Size, bulbs: Size, value: u8)
   | start(Effect)
+  | level(place: Size, level: Fraction)
+  | picture(first: Size, bulbs: Size)  // Its values follow it too.
 
-type Opcode = end | values | fill | fade | shift | repeat | mirror | pixel_mirror
+type Opcode =
+  | end
+  | values
+  | fill
+  | fade
+  | shift
+  | repeat
+  | mirror
+  | pixel_mirror
+  | dim
+  | level
+  | picture
 
 const opcodes_per_count = 8
 const first_prop_opcode = 7
@@ -59,6 +80,19 @@ pub fn put_fill(edit out: List<u8>, gap: Size, bulbs: BulbCount, value: u8) {
   put_opcode(edit out, :fill, bulbs - 1)
   leb128.put(edit out, u64(gap))
   out.push(value)
+}
+
+pub fn put_level(edit out: List<u8>, place: Size, level: Fraction) {
+  put_opcode(edit out, :level, place)
+  out.extend([level.numerator, level.denominator])
+}
+
+pub fn put_picture(edit out: List<u8>, first: Size, values: [u8]) {
+  require values.size > 0
+
+  put_opcode(edit out, :picture, values.size - 1)
+  leb128.put(edit out, u64(first))
+  out.extend(values)
 }
 
 pub fn put_start(edit out: List<u8>, effect: Effect) {
@@ -85,6 +119,10 @@ pub fn put_start(edit out: List<u8>, effect: Effect) {
     :pixel_mirror(axis, grid) => {
       put_opcode(edit out, :pixel_mirror, count)
       leb128.put(edit out, u64(axis * 8 + (grid.pixel_size - 3) * 4 + grid.phase))
+    }
+    :dim(level) => {
+      put_opcode(edit out, :dim, count)
+      leb128.put(edit out, u64(level.numerator) * 256 + level.denominator)
     }
   }
 
@@ -116,7 +154,12 @@ fn put_opcode(edit out: List<u8>, opcode: Opcode, count: Size) {
 pub spec data Rest { bytes: List<u8> }
 
 // What an instruction says. A fill is just a patch whose values are all the same.
-pub spec type Order = end(quiet_ticks: Int) | patch(gap: Int, values: List<u8>) | start(Effect)
+pub spec type Order =
+  | end(quiet_ticks: Int)
+  | patch(gap: Int, values: List<u8>)
+  | start(Effect)
+  | level(place: Int, level: Fraction)
+  | picture(first: Int, values: List<u8>)
 
 // What the first instruction says, and the bytes after it and its values.
 pub spec fn first_order(bytes: [u8], tick: Int) -> (Order, List<u8>) fails Damaged {
@@ -131,6 +174,11 @@ pub spec fn first_order(bytes: [u8], tick: Int) -> (Order, List<u8>) fails Damag
     }
     :fill(gap, bulbs, value) => (:patch(gap, repeated_byte(value, bulbs)), rest)
     :start(effect) => (:start(effect), rest)
+    :level(place, level) => (:level(place, level), rest)
+    :picture(first, bulbs) => {
+      if rest.size < bulbs { fail Damaged {} }
+      (:picture(first, rest[..bulbs]), rest[bulbs..])
+    }
   }
 }
 
@@ -148,6 +196,16 @@ pub spec fn first_instruction(bytes: [u8], tick: Int) -> (Instruction, List<u8>)
   }
 
   if opcode == 0 { return (:end(count), fields) }
+  if opcode == 9 {
+    if fields.size < 2 or fields[1] == 0 or fields[0] > fields[1] { fail Damaged {} }
+    return (:level(count, Fraction { numerator: fields[0], denominator: fields[1] }), fields[2..])
+  }
+
+  if opcode == 10 {
+    (first, rest) = first_size(fields)
+    return (:picture(first, count + 1), rest)
+  }
+
   if opcode >= 3 {
     (rule, placement) = first_rule(opcode, fields)
     (effect, rest) = first_effect(rule, count + 1, tick, placement)
@@ -172,6 +230,10 @@ spec fn first_rule(opcode: Int, bytes: [u8]) -> (Rule, List<u8>) fails Damaged {
   if opcode == 7 and number / 8 <= 2 * max_bulbs {
     grid = Grid { pixel_size: 3 + Int(number) / 4 % 2, phase: Int(number) % 4 }
     return (:pixel_mirror(Int(number) / 8, grid), rest)
+  }
+
+  if opcode == 8 and number % 256 > 0 and number / 256 <= number % 256 {
+    return (:dim(Fraction { numerator: u8(number / 256), denominator: u8(number % 256) }), rest)
   }
 
   fail Damaged {}
@@ -245,6 +307,12 @@ fn read_fields(edit input: Cursor, tick: Size) -> Instruction {
       grid = Grid { pixel_size: 3 + number / 4 % 2, phase: number % 4 }
       :pixel_mirror(Axis.of(number / 8) else fail Damaged {}, grid)
     }
+    :dim => {
+      number = input.varint_size()
+      :dim(checked_level(number / 256, u8(number % 256)))
+    }
+    :level => return :level(count, checked_level(input.u8(), input.u8()))
+    :picture => return :picture(input.varint_size(), count + 1)
   }
 
   first = Bulb.of(input.varint_size()) else fail Damaged {}
@@ -259,4 +327,9 @@ inline fn split_word(word: Size) -> (Size, Size) {
   (count, code) = (word / opcodes_per_count, word % opcodes_per_count)
   if code < first_prop_opcode { return (count, code) }
   (count / opcodes_per_count, first_prop_opcode + count % opcodes_per_count)
+}
+
+fn checked_level(numerator: Size, denominator: u8) -> Fraction {
+  if denominator == 0 or numerator > denominator { fail Damaged {} }
+  Fraction { numerator: u8(numerator), denominator }
 }

@@ -1,14 +1,21 @@
 // What a section's instructions show, worked out one bulb at a time. None of this runs. It's the
 // definition that the player is proved to follow.
-import ./active_effects { may_start, not_stopped, with_started }
+import ./active_effects { has_dim_at, may_start, not_stopped, with_level, with_started }
 import ./effect { Effect }
 import ./instructions { Damaged, first_order }
 
 // What a body is played with: the show's header, and how many ticks its section has.
 pub spec data Setting { bulbs: Int, limit: Int, knows_props: Bool, ticks: Int }
 
-// All that's carried from one tick to the next. `rest` is the instructions that haven't been read.
-pub spec data State { frame: List<u8>, effects: List<Effect>, quiet_ticks: Int, rest: List<u8> }
+// All that's carried from one tick to the next. `previous` is what the frame was drawn from, which
+// has the dims' pictures. `rest` is the instructions that haven't been read.
+pub spec data State {
+  frame: List<u8>,
+  previous: List<u8>,
+  effects: List<Effect>,
+  quiet_ticks: Int,
+  rest: List<u8>,
+}
 
 // The state after some ticks. A cue point starts from a dark frame, with no effects.
 pub spec fn state_after(setting: Setting, body: [u8], ticks: Int) -> State fails Damaged {
@@ -16,20 +23,30 @@ pub spec fn state_after(setting: Setting, body: [u8], ticks: Int) -> State fails
     return next_state(setting, ticks - 1, state_after(setting, body, ticks - 1))
   }
 
-  State { frame: repeated_byte(0, max(setting.bulbs, 0)), effects: [], quiet_ticks: 0, rest: body }
+  dark = repeated_byte(0, max(setting.bulbs, 0))
+  State { frame: dark, previous: dark, effects: [], quiet_ticks: 0, rest: body }
 }
 
 // A body has to end with its last tick.
 pub spec fn State.is_finished(self) -> Bool { @quiet_ticks == 0 and @rest.size == 0 }
 
 pub spec fn next_state(setting: Setting, tick: Int, before: State) -> State fails Damaged {
+  previous = with_pictures(before.effects, tick - 1, before.previous, before.frame)
   effects = not_stopped(before.effects, tick)
   if before.quiet_ticks == 0 {
-    return obeyed(setting, tick, before.frame, [], effects, before.rest)
+    return obeyed(setting, tick, previous, [], effects, before.rest)
   }
 
-  frame = painted(effects, tick, before.frame, [], setting.bulbs)
-  State { frame, effects, quiet_ticks: before.quiet_ticks - 1, rest: before.rest }
+  frame = painted(effects, tick, previous, [], setting.bulbs)
+  State { frame, previous, effects, quiet_ticks: before.quiet_ticks - 1, rest: before.rest }
+}
+
+// A tick's frame as the next tick reads it, with the picture of each dim that goes on.
+pub spec fn with_pictures(effects: [Effect], tick: Int, previous: [u8], frame: [u8]) -> List<u8> {
+  claim result.size == frame.size
+
+  last = effects.last() else return frame
+  last.kept(tick, previous, with_pictures(effects[..effects.size - 1], tick, previous, frame))
 }
 
 // Follows the rest of a tick's instructions. `left` is the new frame, up to its last patch so far.
@@ -56,9 +73,18 @@ pub spec fn obeyed(
       patched = painted(effects, tick, previous, left, left.size + gap) + values
       obeyed(setting, tick, previous, patched, effects, rest)
     }
+    :level(place, level) => {
+      if not has_dim_at(place, effects) { fail Damaged {} }
+      obeyed(setting, tick, previous, left, with_level(place, level, effects), rest)
+    }
+    :picture(first, values) => {
+      end = first + values.size
+      if not (setting.knows_props and 0 <= first and end <= previous.size) { fail Damaged {} }
+      obeyed(setting, tick, previous[..first] + values + previous[end..], left, effects, rest)
+    }
     :end(quiet_ticks) => {
       frame = painted(effects, tick, previous, left, setting.bulbs)
-      State { frame, effects, quiet_ticks, rest }
+      State { frame, previous, effects, quiet_ticks, rest }
     }
   }
 }

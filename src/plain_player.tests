@@ -24,10 +24,9 @@ pub fn play(bulbs: Size, body: [u8]) -> Playback {
     if quiet_ticks > 0 {
       quiet_ticks -= 1
     } else {
-      quiet_ticks = read_tick(edit input, tick, edit effects, edit patched)
+      quiet_ticks = read_tick(edit input, tick, edit effects, edit patched, edit previous)
     }
 
-    effects.retain(effect => tick < effect.start + effect.ticks)
     playback.most_active = max(playback.most_active, effects.size)
     stepping = effects.filter(effect => (tick - effect.start) % effect.period == 0)
     var frame = List<Int>()
@@ -36,6 +35,11 @@ pub fn play(bulbs: Size, body: [u8]) -> Playback {
     }
 
     playback.frames.push(frame)
+    effects.retain(effect => tick + 1 < effect.start + effect.ticks)
+    for dim in effects.filter(effect => effect.opcode == 8) {
+      for bulb in dim.first..dim.first + dim.bulbs { frame[bulb] = previous[bulb] }
+    }
+
     previous = frame
   }
 
@@ -48,6 +52,7 @@ fn read_tick(
   tick: Int,
   edit effects: List<PlainEffect>,
   edit patched: Map<Int, Int>,
+  edit previous: List<Int>,
 ) -> Int {
   var position = 0
   loop {
@@ -67,8 +72,14 @@ fn read_tick(
       }
 
       position += count + 1
+    } else if opcode == 9 {
+      effects.sort_by(effect => effect.first)
+      effects[count].parameter = input.be16()
+    } else if opcode == 10 {
+      first = input.varint_size()
+      for at in 0..=count { previous[first + at] = input.u8() }
     } else {
-      parameter: Int = if opcode is 5 | 6 | 7 { input.varint_size() } else { input.zigzag_varint() }
+      parameter: Int = if opcode is 5..=8 { input.varint_size() } else { input.zigzag_varint() }
       first = input.varint_size()
       ticks = input.varint_size() + 1
       period = input.u8()
@@ -100,6 +111,7 @@ fn unpatched(effects: [PlainEffect], bulb: Int, previous: [Int], frame: [Int]) -
       last_of_source = effect.parameter / 8 - (bulb - channel)
       frame[..=last_of_source].last_items(size)[channel]
     }
+    8 => previous[bulb] * (effect.parameter / 256) / (effect.parameter % 256)
     else => panic("there's no such opcode")
   }
 }

@@ -6,7 +6,7 @@ import ./active_effects { ActiveEffects, Limit, is_in_order }
 import ./effect { BulbCount, Effect, Rule }
 import ./instructions { Damaged, Instruction, Rest, first_instruction }
 import ./meaning {
-  Setting, State, moves, next_brightness, next_state, obeyed, painted, state_after,
+  Setting, State, moves, next_brightness, next_state, obeyed, painted, state_after, with_pictures,
 }
 
 // What a show is packed for.
@@ -29,12 +29,13 @@ pub type Player {
   previous: List<u8>,
   knows_props: Bool,
   ticks: Size,
-  quiet_ticks: Size = 0,  // How many of the coming ticks have no instructions.
-  done: Size = 0,         // How many bulbs of this tick have been drawn.
-  values_due: Size = 0,   // How many values of a patch are still to come.
+  quiet_ticks: Size = 0,     // How many of the coming ticks have no instructions.
+  done: Size = 0,            // How many bulbs of this tick have been drawn.
+  values_due: Size = 0,      // How many values of a patch are still to come.
+  picture_at: Size? = none,  // Where they go in `previous`, if they're a picture's.
 }
   claim @frame.size == @effects.bulbs and @previous.size == @effects.bulbs
-  claim @done + @values_due <= @effects.bulbs
+  claim @done <= @effects.bulbs and (@picture_at else @done) + @values_due <= @effects.bulbs
 
 pub type Progress =
   | new_frame   // The next tick is in `frame`.
@@ -47,7 +48,13 @@ pub spec fn Player.setting(self) -> Setting {
 
 // The state between two ticks, if `rest` is all the instructions that it hasn't read.
 pub spec fn Player.state(self, rest: [u8]) -> State {
-  State { frame: @frame, effects: @effects.list(), quiet_ticks: @quiet_ticks, rest }
+  State {
+    frame: @frame,
+    previous: @previous,
+    effects: @effects.list(),
+    quiet_ticks: @quiet_ticks,
+    rest,
+  }
 }
 
 // The state that those instructions give after the next tick, or the one that's partly drawn.
@@ -57,10 +64,14 @@ pub spec fn Player.next_state(self, rest: [u8]) -> State? {
   }
 
   if rest.size < @values_due { return none }
-  left = @frame[..@done] + rest[..@values_due]
-  obeyed(@setting(), @played, @previous, left, @effects.list(), rest[@values_due..]) catch _ {
-    none
+  values = rest[..@values_due]
+  (previous, left) = if @picture_at is some(at) {
+    (@previous[..at] + values + @previous[at + @values_due..], @frame[..@done])
+  } else {
+    (@previous, @frame[..@done] + values)
   }
+
+  obeyed(@setting(), @played, previous, left, @effects.list(), rest[@values_due..]) catch _ { none }
 }
 
 // The state at the end of a tick that has been begun.
@@ -145,6 +156,7 @@ fn Player.begin_tick(edit self) {
 
   claim every rest: Rest { (old self).next_state(rest.bytes) == @outcome(rest.bytes) }
 
+  keep_pictures(@effects.list(), @played - 1, @previous, edit @frame)
   swap(edit @frame, edit @previous)
   @effects.remove_stopped(@played)
   (@done, @values_due) = (0, 0)
@@ -152,6 +164,19 @@ fn Player.begin_tick(edit self) {
   if @quiet_ticks > 0 {
     @quiet_ticks -= 1
     @paint(0, @frame.size)
+  }
+}
+
+fn keep_pictures(effects: [Effect], tick: Int, previous: [u8], edit frame: [u8]) {
+  require previous.size == frame.size, -1 <= tick <= Size.largest()
+  proved require every effect in effects { effect.fits(frame.size) }
+
+  claim frame == with_pictures(effects, tick, previous, old frame)
+
+  for at, effect in effects {
+    invariant frame == with_pictures(effects[..at], tick, previous, old frame)
+
+    if effect.rule.is_for_props() { effect.keep_picture(tick, previous, edit frame) }
   }
 }
 
@@ -165,8 +190,14 @@ fn Player.copy_values(edit self, edit input: Cursor) {
   }
 
   values = input.bytes(min(@values_due, input.remaining())) catch _ { fail Damaged {} }
-  @frame[@done..@done + values.size].copy_from(values)
-  @done += values.size
+  if @picture_at is some(at) {
+    @previous[at..at + values.size].copy_from(values)
+    @picture_at = at + values.size
+  } else {
+    @frame[@done..@done + values.size].copy_from(values)
+    @done += values.size
+  }
+
   @values_due -= values.size
 }
 
@@ -201,8 +232,13 @@ fn Player.obey(edit self, instruction: Instruction) {
     }
     :values(gap, bulbs) => {
       @done = @paint_gap(@done, gap, bulbs)
-      @values_due = bulbs
+      (@picture_at, @values_due) = (none, bulbs)
     }
+    :picture(first, bulbs) => {
+      if not @knows_props or first + bulbs > @previous.size { fail Damaged {} }
+      (@picture_at, @values_due) = (first, bulbs)
+    }
+    :level(place, level) => @effects.set_level(place, level)
     :fill(gap, bulbs, value) => {
       first = @paint_gap(@done, gap, bulbs)
       @done = first + bulbs

@@ -150,3 +150,54 @@ test "a pixel mirror, worked by hand, which only a show with props may have" {
   expect frames_with_props(13, 1, body) == [[0, 1, 2, 3, 4, 5, 6, 4, 5, 6, 1, 2, 3]]
   expect frames_of(13, 1, body) fails Damaged {}
 }
+
+// Bulbs 0 and 1 dim for some ticks, from a level of 0.
+fn dimming(ticks: u8) -> List<u8> { [64 + 15, 1, 0, ticks - 1, 1] }
+
+fn level_of(place: u8, numerator: u8, denominator: u8) -> List<u8> {
+  [place * 64 + 23, numerator, denominator]
+}
+
+const two_bulb_picture: List<u8> = [64 + 31, 0, 200, 31]
+
+test "a dim's picture outlasts darkness and patches, and its bulbs hold when it stops" {
+  body = concat([
+    dimming(4) + two_bulb_picture + end,
+    level_of(0, 1, 2) + [1, 1, 99] + end,
+    level_of(0, 0, 1) + end,
+    level_of(0, 2, 3) + [8],
+  ])
+
+  expect frames_with_props(2, 5, body) == [[0, 0], [100, 99], [0, 0], [133, 20], [133, 20]]
+}
+
+test "a dim's picture starts as what its bulbs last showed" {
+  body = concat([[8 + 1, 0, 10, 255, 0], dimming(2), level_of(0, 1, 2), [8]])
+  expect frames_with_props(2, 3, body) == [[10, 255], [5, 127], [5, 127]]
+}
+
+test "a long picture can be cut anywhere" {
+  values = List.filled_by(100, bulb => u8(bulb))
+  body = concat([[0xcf, 49, 1, 0, 1, 1], [0xdf, 49, 0], values, end, level_of(0, 1, 1), end])
+  controller = Controller { bulbs: 100, max_effects: 1, knows_props: true }
+  expect frames_in_pieces(controller, 2, body, each(1..=body.size))
+    == [List.filled(100, u8(0)), copy values]
+}
+
+test "a dim, a level or a picture that's out of place is refused" {
+  body = each(
+    dimming(1) + level_of(0, 3, 2),
+    dimming(1) + level_of(0, 0, 0),
+    dimming(1) + level_of(1, 1, 2),
+    fading(0, 1) + level_of(0, 1, 2),
+    dimming(1) + fading(1, 1),
+  )
+
+  expect frames_with_props(2, 1, body + end) fails Damaged {}
+  expect frames_with_props(1, 1, two_bulb_picture + end) fails Damaged {}
+  expect frames_with_props(2, 1, dimming(1) + end, max_effects: 0) fails Damaged {}
+
+  // A show without props has neither.
+  expect frames_of(2, 1, dimming(1) + end) fails Damaged {}
+  expect frames_of(2, 1, two_bulb_picture + end) fails Damaged {}
+}

@@ -53,6 +53,7 @@ pub fn describe(effect: Effect) -> Text {
     :mirror(axis) => "mirror {axis - first}-{axis - (end - 1)}"
     :pixel_mirror(axis, grid) =>
       "mirror {axis - first}-{axis - (end - 1)} in pixels of {grid.pixel_size}"
+    :dim(_) => "dim"
   }
 
   pace = if period > 1 { " every {period} ticks" } else { "" }
