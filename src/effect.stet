@@ -56,15 +56,16 @@ pub type Rule =
   | mirror(axis: Axis)
   | pixel_mirror(axis: Axis, grid: Grid)  // Each pixel keeps the order of its own bulbs.
   | dim(level: Fraction)
+  | chase(by: Offset)  // A shift under a dim. It moves the picture once a tick has been shown.
 
 // Only a controller that knows props has the rule.
-pub fn Rule.is_for_props(self) -> Bool { self is :pixel_mirror(_, _) | :dim(_) }
+pub fn Rule.is_for_props(self) -> Bool { self is :pixel_mirror(_, _) | :dim(_) | :chase(_) }
 
 // The meaning of each rule.
 pub spec fn Rule.brightness(self, bulb: Int, previous: [u8], frame: [u8]) -> Int? {
   match self {
     :fade(step) => min(max(Int(try previous.get(bulb)) + step, 0), 255)
-    :shift(by) => Int(try previous.get(bulb - by))
+    :shift(by) | :chase(by) => Int(try previous.get(bulb - by))
     :repeat(distance) => Int(try frame.get(bulb - distance))
     :mirror(axis) => Int(try frame.get(axis - bulb))
     :pixel_mirror(axis, grid) => Int(try frame.get(grid.opposite(axis, bulb) + grid.channel(bulb)))
@@ -76,7 +77,7 @@ pub spec fn Rule.brightness(self, bulb: Int, previous: [u8], frame: [u8]) -> Int
 pub fn Rule.lowest(self) -> Int {
   match self {
     :fade(_) | :dim(_) => 0
-    :shift(by) => max(by, 0)
+    :shift(by) | :chase(by) => max(by, 0)
     :repeat(distance) => distance
     :mirror(axis) => axis / 2 + 1
     :pixel_mirror(axis, grid) => grid.pixel_start(axis / 2 + grid.pixel_size)
@@ -87,7 +88,7 @@ pub fn Rule.lowest(self) -> Int {
 pub fn Rule.highest(self, bulbs: Size) -> Int {
   match self {
     :fade(_) | :repeat(_) | :dim(_) => bulbs
-    :shift(by) => bulbs + min(by, 0)
+    :shift(by) | :chase(by) => bulbs + min(by, 0)
     :mirror(axis) => min(bulbs, axis + 1)
     :pixel_mirror(axis, grid) => min(bulbs, grid.pixel_start(axis + 1))
   }
@@ -110,7 +111,7 @@ pub simd fn Rule.draw(self, first: Size, previous: [u8], finished: [u8], edit ou
         out[at] = value.saturating_add(up).saturating_sub(down)
       }
     }
-    :shift(by) => out.copy_from(previous[first - by..end - by])
+    :shift(by) | :chase(by) => out.copy_from(previous[first - by..end - by])
     :repeat(distance) => out.copy_from(finished[first - distance..end - distance])
     :mirror(axis) => {
       source = finished[axis + 1 - end..axis + 1 - first]
@@ -127,6 +128,16 @@ pub simd fn Rule.draw(self, first: Size, previous: [u8], finished: [u8], edit ou
 // first of those and then once in every period, and holds its bulbs steady in between.
 pub data Effect { rule: Rule, first: Bulb, end: Bulb, start: Size, stop: Size, period: Period = 1 }
 
+// Active effects are listed in order of their places, and can't share one. An effect's places are
+// its bulbs, but a chase shares those with its dim, so its places come after the longest string's.
+pub inline fn Effect.first_place(self) -> Size { @first + @rule.place_offset() }
+
+pub inline fn Effect.end_place(self) -> Size { @end + @rule.place_offset() }
+
+inline fn Rule.place_offset(self) -> Bulb {
+  if self is :chase(_) { max_bulbs } else { 0 }
+}
+
 pub fn Effect.steps_at(self, tick: Size) -> Bool { @period == 1 or (tick - @start) % @period == 0 }
 
 // A tick's frame as the next tick reads it, once the effect has kept its picture there.
@@ -136,18 +147,25 @@ pub spec fn Effect.kept(self, tick: Int, previous: [u8], frame: [u8]) -> List<u8
   if previous.size != frame.size or not @stays_on(frame.size) { return frame }
   match @rule {
     :dim(_) if tick + 1 < @stop => frame[..@first] + previous[@first..@end] + frame[@end..]
+    :chase(by) if (tick - @start) % @period == 0 =>
+      frame[..@first] + previous[@first - by..@end - by] + frame[@end..]
     else => frame
   }
 }
 
 // Call this once a tick's frame has been shown. `previous` is what it was drawn from.
-pub inline fn Effect.keep_picture(self, tick: Int, previous: [u8], edit frame: [u8]) {
-  require previous.size == frame.size, -1 <= tick <= Size.largest()
-  require @fits(frame.size)
+pub inline fn Effect.keep_picture(self, tick: Size, previous: [u8], edit frame: [u8]) {
+  require previous.size == frame.size, @fits(frame.size)
 
   claim frame == @kept(tick, previous, old frame)
 
-  if @rule is :dim(_) and tick + 1 < @stop { frame[@first..@end].copy_from(previous[@first..@end]) }
+  by = match @rule {
+    :dim(_) if tick + 1 < @stop => 0
+    :chase(by) if @steps_at(tick) => by
+    else => return
+  }
+
+  frame[@first..@end].copy_from(previous[@first - by..@end - by])
 }
 
 // It has some bulbs, and neither sets nor reads any that's off the string or isn't finished.
@@ -158,7 +176,7 @@ pub spec fn Effect.stays_on(self, bulbs: Int) -> Bool {
 spec fn Rule.can_read(self, bulb: Int, bulbs: Int) -> Bool {
   match self {
     :fade(_) | :dim(_) => true
-    :shift(by) => 0 <= bulb - by < bulbs
+    :shift(by) | :chase(by) => 0 <= bulb - by < bulbs
     :repeat(distance) => 0 <= bulb - distance < bulb
     :mirror(axis) => 0 <= axis - bulb < bulb
     :pixel_mirror(axis, grid) =>

@@ -17,10 +17,13 @@
 //   8 dim           bulbs - 1  numerator * 256 + denominator, and the rest as for a fade
 //   9 level         a place    numerator (a byte), denominator (a byte)
 //  10 picture       bulbs - 1  first bulb, and a byte for each bulb
+//  11 chase         bulbs - 1  by (zigzag), and the rest as for a fade
 //
 // A dim's picture starts as what its bulbs last showed. A picture instruction changes it, by
 // writing in the last frame. A level is for the dim at that place among the active effects, which
-// are counted from 0 along the string, and lasts until the next one.
+// are counted from 0 along the string without the chases, and lasts until the next one. A chase
+// shifts a picture, once the tick of each step has been shown. It counts as an active effect, and
+// may share bulbs with any but another chase.
 //
 // A tick has the effects that start in it, then its patches (values and fills) from left to right,
 // and then an end. A patch's gap is the number of bulbs between it and the tick's previous patch,
@@ -59,6 +62,7 @@ type Opcode =
   | dim
   | level
   | picture
+  | chase
 
 const opcodes_per_count = 8
 const first_prop_opcode = 7
@@ -123,6 +127,10 @@ pub fn put_start(edit out: List<u8>, effect: Effect) {
     :dim(level) => {
       put_opcode(edit out, :dim, count)
       leb128.put(edit out, u64(level.numerator) * 256 + level.denominator)
+    }
+    :chase(by) => {
+      put_opcode(edit out, :chase, count)
+      leb128.put_zigzag(edit out, by)
     }
   }
 
@@ -225,6 +233,7 @@ spec fn first_rule(opcode: Int, bytes: [u8]) -> (Rule, List<u8>) fails Damaged {
   signed = leb128.from_zigzag(number)
   if opcode == 3 and -255 <= signed <= 255 { return (:fade(signed), rest) }
   if opcode == 4 and -max_bulbs <= signed <= max_bulbs { return (:shift(signed), rest) }
+  if opcode == 11 and -max_bulbs <= signed <= max_bulbs { return (:chase(signed), rest) }
   if opcode == 5 and 1 <= number <= max_bulbs { return (:repeat(Int(number)), rest) }
   if opcode == 6 and number <= 2 * max_bulbs { return (:mirror(Int(number)), rest) }
   if opcode == 7 and number / 8 <= 2 * max_bulbs {
@@ -311,6 +320,7 @@ fn read_fields(edit input: Cursor, tick: Size) -> Instruction {
       number = input.varint_size()
       :dim(checked_level(number / 256, u8(number % 256)))
     }
+    :chase => :chase(Offset.of(input.zigzag_varint()) else fail Damaged {})
     :level => return :level(count, checked_level(input.u8(), input.u8()))
     :picture => return :picture(input.varint_size(), count + 1)
   }

@@ -31,7 +31,12 @@ pub spec fn state_after(setting: Setting, body: [u8], ticks: Int) -> State fails
 pub spec fn State.is_finished(self) -> Bool { @quiet_ticks == 0 and @rest.size == 0 }
 
 pub spec fn next_state(setting: Setting, tick: Int, before: State) -> State fails Damaged {
-  previous = with_pictures(before.effects, tick - 1, before.previous, before.frame)
+  previous = if tick > 0 {
+    with_pictures(before.effects, tick - 1, before.previous, before.frame)
+  } else {
+    before.frame
+  }
+
   effects = not_stopped(before.effects, tick)
   if before.quiet_ticks == 0 {
     return obeyed(setting, tick, previous, [], effects, before.rest)
@@ -115,5 +120,7 @@ pub spec fn next_brightness(effects: [Effect], tick: Int, previous: [u8], left: 
 }
 
 pub spec fn moves(effect: Effect, tick: Int, bulb: Int) -> Bool {
-  effect.first <= bulb < effect.end and (tick - effect.start) % effect.period == 0
+  effect.rule is not :chase(_)
+    and effect.first <= bulb < effect.end
+    and (tick - effect.start) % effect.period == 0
 }

@@ -40,6 +40,12 @@ pub fn play(bulbs: Size, body: [u8]) -> Playback {
       for bulb in dim.first..dim.first + dim.bulbs { frame[bulb] = previous[bulb] }
     }
 
+    for chase in stepping.filter(effect => effect.opcode == 11) {
+      for bulb in chase.first..chase.first + chase.bulbs {
+        frame[bulb] = previous[bulb - chase.parameter]
+      }
+    }
+
     previous = frame
   }
 
@@ -73,7 +79,7 @@ fn read_tick(
 
       position += count + 1
     } else if opcode == 9 {
-      effects.sort_by(effect => effect.first)
+      effects.sort_by(effect => (effect.opcode == 11, effect.first))
       effects[count].parameter = input.be16()
     } else if opcode == 10 {
       first = input.varint_size()
@@ -97,8 +103,9 @@ fn read_tick(
 }
 
 fn unpatched(effects: [PlainEffect], bulb: Int, previous: [Int], frame: [Int]) -> Int {
-  effect = effects.first_where(each => each.first <= bulb < each.first + each.bulbs)
-    else return previous[bulb]
+  effect = effects.first_where(
+    each => each.opcode != 11 and each.first <= bulb < each.first + each.bulbs
+  ) else return previous[bulb]
 
   match effect.opcode {
     3 => (previous[bulb] + effect.parameter).clamp(0, 255)

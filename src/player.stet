@@ -3,7 +3,7 @@ must not panic
 
 import cursor { Cursor }
 import ./active_effects { ActiveEffects, Limit, is_in_order }
-import ./effect { BulbCount, Effect, Rule }
+import ./effect { BulbCount, Effect, Rule, max_bulbs }
 import ./instructions { Damaged, Instruction, Rest, first_instruction }
 import ./meaning {
   Setting, State, moves, next_brightness, next_state, obeyed, painted, state_after, with_pictures,
@@ -156,7 +156,10 @@ fn Player.begin_tick(edit self) {
 
   claim every rest: Rest { (old self).next_state(rest.bytes) == @outcome(rest.bytes) }
 
-  keep_pictures(@effects.list(), @played - 1, @previous, edit @frame)
+  if @played > 0 {
+    keep_pictures(@effects.list(), @played - 1, @previous, edit @frame)
+  }
+
   swap(edit @frame, edit @previous)
   @effects.remove_stopped(@played)
   (@done, @values_due) = (0, 0)
@@ -167,8 +170,8 @@ fn Player.begin_tick(edit self) {
   }
 }
 
-fn keep_pictures(effects: [Effect], tick: Int, previous: [u8], edit frame: [u8]) {
-  require previous.size == frame.size, -1 <= tick <= Size.largest()
+fn keep_pictures(effects: [Effect], tick: Size, previous: [u8], edit frame: [u8]) {
+  require previous.size == frame.size
   proved require every effect in effects { effect.fits(frame.size) }
 
   claim frame == with_pictures(effects, tick, previous, old frame)
@@ -277,24 +280,25 @@ fn Player.paint(edit self, first: Size, end: Size) {
 
 fn paint(effects: [Effect], tick: Size, first: Size, end: Size, previous: [u8], edit frame: [u8]) {
   require first <= end <= frame.size, previous.size == frame.size
+  proved require frame.size <= max_bulbs
   proved require is_in_order(effects), every effect in effects { effect.fits(frame.size) }
 
   claim every bulb in first..end { is_painted(effects, tick, bulb, previous, frame) }
   claim every bulb in 0..first { frame[bulb] == (old frame)[bulb] }
 
   var done = first
-  skipped = effects.partition_point(effect => effect.end <= first)
+  skipped = effects.partition_point(effect => effect.end_place() <= first)
   for at in skipped..effects.size {
     invariant first <= done <= end
     invariant every bulb in first..done { is_painted(effects, tick, bulb, previous, frame) }
     invariant every k in 0..at {
-      not effects[k].steps_at(tick) or min(effects[k].end, end) <= done
+      not effects[k].steps_at(tick) or min(effects[k].end_place(), end) <= done
     }
 
-    invariant every k in at..effects.size { done <= max(first, effects[k].first) }
+    invariant every k in at..effects.size { done <= max(first, effects[k].first_place()) }
 
     effect = effects[at]
-    from = max(effect.first, done)
+    from = max(effect.first_place(), done)
     to = min(effect.end, end)
     if from >= to { break }
     if not effect.steps_at(tick) { continue }
