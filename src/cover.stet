@@ -1,12 +1,15 @@
-// The effects that have been chosen for a clip. No two share a bulb at the same tick.
+// The effects that have been chosen for a clip. No two share a place at the same tick, and for all
+// but a chase, a place is a bulb.
 import ./active_effects { Limit }
-import ./effect { Effect }
+import ./dim { Dim }
+import ./effect { Effect, Rule }
 
 pub type Cover {
   pub readonly limit: Limit,
   pub readonly effects: List<Effect> = [],
+  pub readonly dims: Map<Size, Dim> = Map(),  // By their positions in `effects`.
 
-  // For each tick, the positions in `effects` of the active ones, in order along the string.
+  // For each tick, the positions in `effects` of the active ones, in the player's order.
   pub readonly active: List<List<Size>>,
 }
   // No tick has more effects than the controller allows.
@@ -22,14 +25,14 @@ pub fn Cover.is_full(self, tick: Size) -> Bool { @active[tick].size >= @limit }
 pub fn Cover.has_room(self, tick: Size, first: Int, end: Int) -> Bool {
   if @is_full(tick) { return false }
   next = @active[tick].get(@count_left_of(tick, first)) else return true
-  @effects[next].first >= end
+  @effects[next].first_place() >= end
 }
 
 // Returns the first bulb from this one on that's free at this tick.
 pub fn Cover.skip_taken(self, tick: Size, bulb: Size) -> Size {
   var free = bulb
   for id in @active[tick][@count_left_of(tick, bulb)..] {
-    if @effects[id].first > free { break }
+    if @effects[id].first_place() > free { break }
     free = @effects[id].end
   }
 
@@ -40,17 +43,17 @@ pub fn Cover.skip_taken(self, tick: Size, bulb: Size) -> Size {
 pub fn Cover.narrow(self, tick: Size, bulb: Size, edit low: Int, edit high: Int) {
   at = @count_left_of(tick, bulb)
   if @active[tick].get(at - 1) is some(left) { low = max(low, @effects[left].end) }
-  if @active[tick].get(at) is some(right) { high = min(high, @effects[right].first) }
+  if @active[tick].get(at) is some(right) { high = min(high, @effects[right].first_place()) }
 }
 
 // Adds the effect if there's room for it at all of its ticks, and returns whether there was.
 pub fn Cover.add(edit self, effect: Effect) -> Bool {
   for tick in effect.start..effect.stop {
-    if not @has_room(tick, effect.first, effect.end) { return false }
+    if not @has_room(tick, effect.first_place(), effect.end_place()) { return false }
   }
 
   for tick in effect.start..effect.stop {
-    at = @count_left_of(tick, effect.first)
+    at = @count_left_of(tick, effect.first_place())
     @active[tick].insert(at, @effects.size)
   }
 
@@ -58,7 +61,20 @@ pub fn Cover.add(edit self, effect: Effect) -> Bool {
   true
 }
 
+// Adds a dim without its chases, and returns whether there was room.
+pub fn Cover.add_dim(edit self, dim: Dim) -> Bool {
+  if not @add(dim.effect()) { return false }
+  @dims[@effects.size - 1] = dim
+  true
+}
+
+// An effect's rule stays the same, apart from a dim's level.
+pub fn Cover.rule_at(self, id: Size, tick: Size) -> Rule {
+  rule = @effects[id].rule
+  if rule is :dim(_) { :dim(@dims[id].pose_at(tick).level) } else { rule }
+}
+
 // Counts the active effects that lie wholly to the left of a bulb.
 fn Cover.count_left_of(self, tick: Size, bulb: Int) -> Size {
-  @active[tick].partition_point(id => @effects[id].end <= bulb)
+  @active[tick].partition_point(id => @effects[id].end_place() <= bulb)
 }

@@ -76,13 +76,22 @@ fn plays_back(body: [u8], clip: Clip, max_effects: Limit, knows_props: Bool = fa
 fn write(clip: Clip, cover: Cover) -> List<u8> {
   var body = List<u8>(), tick_body = List<u8>(), quiet_ticks = 0
   var predicted = List.filled(clip.bulbs, u8(0))
+  var pictures = if cover.dims.is_empty() { none } else { some(Pictures.new(clip.bulbs)) }
   for tick in 0..clip.ticks {
     tick_body.clear()
-    predicted.copy_from(clip.frame_before(tick))
     for id in cover.active[tick] {
       effect = cover.effects[id]
       if effect.start == tick { instructions.put_start(edit tick_body, effect) }
-      clip.predict(effect, tick, effect.first, edit predicted[effect.first..effect.end])
+    }
+
+    if edit pictures is some(held) { held.put_changes(edit tick_body, clip, cover, tick) }
+    previous = if pictures is some(held) { held.previous[..] } else { clip.frame_before(tick) }
+    predicted.copy_from(previous)
+    for id in cover.active[tick] {
+      effect = cover.effects[id]
+      if effect.rule is :chase(_) or not effect.steps_at(tick) { continue }
+      rule = cover.rule_at(id, tick)
+      rule.draw(effect.first, previous, clip.frame(tick), edit predicted[effect.first..effect.end])
     }
 
     patches.put(edit tick_body, clip.frame(tick), predicted)
@@ -101,4 +110,34 @@ fn write(clip: Clip, cover: Cover) -> List<u8> {
 
   if clip.ticks > 0 { instructions.put_end(edit body, quiet_ticks) }
   body
+}
+
+// The last frame as the player has it, with each dim's picture in place of what its bulbs showed.
+type Pictures { previous: List<u8>, earlier: List<u8> }
+
+fn Pictures.new(bulbs: Size) -> Pictures {
+  Pictures { previous: List.filled(bulbs, u8(0)), earlier: List.filled(bulbs, u8(0)) }
+}
+
+// Moves on to a tick, and writes what the player lacks of its dims' levels and pictures.
+fn Pictures.put_changes(edit self, edit out: List<u8>, clip: Clip, cover: Cover, tick: Size) {
+  swap(edit @previous, edit @earlier)
+  @previous.copy_from(clip.frame_before(tick))
+  if tick > 0 {
+    for id in cover.active[tick - 1] {
+      cover.effects[id].keep_picture(tick - 1, @earlier, edit @previous)
+    }
+  }
+
+  for place, id in cover.active[tick] {
+    dim = cover.dims.get(id) else continue
+    if dim.new_level(tick) is some(level) { instructions.put_level(edit out, place, level) }
+
+    // The earlier frame has been used, so it's spare.
+    edit picture = @earlier[dim.first..dim.end()]
+    edit held = @previous[dim.first..dim.end()]
+    dim.picture_at(tick, edit picture)
+    patches.put_picture(edit out, dim.first, picture, held)
+    held.copy_from(picture)
+  }
 }

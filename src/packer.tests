@@ -1,3 +1,5 @@
+import ./dim { Dim, Pose, feed_of }
+import ./fraction { Fraction }
 import ./plain_player
 import ./props { PixelSize }
 import ./samples { FewBulbs, Level, Sketch, Small }
@@ -36,10 +38,22 @@ test "the check notices a wrong bulb, a missing or extra tick and an effect over
 test "any cover plays back right, in the player and in a plain one" (
   seed: u8,
   sketches: List<Sketch>,
+  dims: List<(Small, Small, [u8; 5], [(u8, Small); 6])>,
   limit: Small,
 ) {
   clip = samples.flicker(12, 10, seed)
   var cover = Cover.new(clip.ticks, limit)
+  for (first, start, picture, shown) in dims {
+    poses = shown.map(((numerator, turn)) => Pose {
+      level: Fraction { numerator, denominator: 255 },
+      turn: turn % 5,
+    })
+
+    dim = Dim { first, picture: picture.list(), start: start % 5, poses }
+    if not cover.add_dim(dim) { continue }
+    for chase in dim.chases() { _ = cover.add(chase) and cover.add(feed_of(chase)) }
+  }
+
   for sketch in sketches {
     if sketch.effect(12, 10, scale: 1) is some(effect) { _ = cover.add(effect) }
   }

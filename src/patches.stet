@@ -11,6 +11,9 @@ const min_interrupting_fill = 6
 // A new patch takes two bytes, so it's cheaper to resend this many right bulbs than to skip them.
 const max_resent = 2
 
+// The same, for a picture.
+const max_picture_resent = 4
+
 // Writes patches for every bulb that's wrong in `predicted`.
 pub fn put(edit out: List<u8>, actual: [u8], predicted: [u8]) {
   require actual.size == predicted.size
@@ -29,6 +32,26 @@ pub fn put(edit out: List<u8>, actual: [u8], predicted: [u8]) {
       done = first + values_size(actual[first..], predicted[first..])
       instructions.put_values(edit out, gap, actual[first..done])
     }
+  }
+}
+
+// Writes what turns the picture that the player holds, from the bulb `first` on, into the right
+// one.
+pub fn put_picture(edit out: List<u8>, first: Size, picture: [u8], held: [u8]) {
+  require picture.size == held.size
+
+  var done = 0
+  loop {
+    from = done + picture[done..].common_prefix(held[done..]).size
+    if from == picture.size { return }
+
+    done = from + 1
+    for bulb in from + 1..picture.size {
+      if bulb - done > max_picture_resent { break }
+      if picture[bulb] != held[bulb] { done = bulb + 1 }
+    }
+
+    instructions.put_picture(edit out, first + from, picture[from..done])
   }
 }
 
