@@ -5,6 +5,10 @@ must not panic
 pub data Fraction { numerator: u8, denominator: u8 }
   where 0 < denominator and numerator <= denominator
 
+pub fn Fraction.is_below(self, other: Fraction) -> Bool {
+  Int(@numerator) * other.denominator < Int(other.numerator) * @denominator
+}
+
 // A brightness times the level, rounded down.
 pub spec fn Fraction.times(self, value: u8) -> Int {
   claim 0 <= result <= value
