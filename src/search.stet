@@ -5,6 +5,8 @@
 import ./active_effects { Limit }
 import ./clip { Clip }
 import ./cover { Cover }
+import ./dim { Dim }
+import ./dimming
 import ./effect { Effect }
 import ./growth { Grower }
 import ./instructions
@@ -28,7 +30,14 @@ const min_saving = 4
 // and one that saves less than this doesn't slow the scan down to look for more.
 const promising_saving = 32
 
-data Candidate { effect: Effect, saved_bytes: Int }
+// About how many bytes a dim's new level takes.
+const level_size = 3
+
+data Candidate {
+  effect: Effect,
+  saved_bytes: Int,
+  dim: Size? = none,  // A dim's position in `dims`.
+}
 
 fn saves_more(a: Candidate, b: Candidate) -> Bool { a.saved_bytes > b.saved_bytes }
 
@@ -39,6 +48,7 @@ type Search {
   proposer: Proposer,
   grower: Grower,
   candidates: Heap<Candidate> = Heap(),
+  dims: List<Dim> = [],
   predicted: List<u8>,
 }
 
@@ -52,6 +62,10 @@ pub fn choose_cover(clip: Clip, limit: Limit, props: [Prop] = []) -> Cover {
     proposer: Proposer.new(clip, props),
     grower: Grower.new(clip),
     predicted: List.filled(clip.bulbs, u8(0)),
+  }
+
+  if limit > 0 {
+    for dim in props.flat_map(prop => dimming.find_dims(clip, prop)) { search.offer_dim(dim) }
   }
 
   for _ in 0..max_rounds {
@@ -96,12 +110,38 @@ fn Search.try_rules(edit self, tick: Size, bulb: Size) -> Bool {
 // A candidate that a better one has taken the room of is grown again in what's left.
 fn Search.take_candidates(edit self) {
   while @candidates.pop(saves_more) is some(best) {
-    if @cover.add(best.effect) {
+    if best.dim is some(id) {
+      @take_dim(@dims[id])
+    } else if @cover.add(best.effect) {
       @marks.set_chosen(best.effect)
       if laps.find_feed(@clip, best.effect) is some(feed) { @offer(feed) }
     } else {
       for smaller in @grower.regrow(best.effect, @cover) { @offer(smaller) }
     }
+  }
+}
+
+// If there's no room at some of a dim's ticks, each run of the others is a candidate instead.
+fn Search.take_dim(edit self, dim: Dim) {
+  if @cover.add_dim(dim) {
+    @marks.set_chosen(dim.effect())
+    return
+  }
+
+  has_room =
+    List.filled_by(dim.poses.size, at => @cover.has_room(dim.start + at, dim.first, dim.end()))
+  var start = dim.start
+  for run in has_room.chunks_by(is_free => is_free) {
+    if run[0] { @offer_dim(dim.during(start, start + run.size)) }
+    start += run.size
+  }
+}
+
+fn Search.offer_dim(edit self, take dim: Dim) {
+  saved_bytes = @saved_by_dim(dim)
+  if saved_bytes >= min_saving {
+    @candidates.push(Candidate { effect: dim.effect(), saved_bytes, dim: @dims.size }, saves_more)
+    @dims.push(dim)
   }
 }
 
@@ -119,17 +159,38 @@ fn Search.offer(edit self, effect: Effect) -> ignorable Int {
 fn Search.saved_bytes(edit self, effect: Effect) -> Int {
   Effect { first, end, .. } = effect
   var saved = -instructions.start_size(effect)
-
-  // The bulb on the left is included, as a patch that starts there would cover these cheaply.
-  left = max(first - 1, 0)
   for tick in effect.start..effect.stop {
-    actual = @clip.frame(tick)[left..end]
-    previous = @clip.frame_before(tick)[left..end]
-    @predicted[left] = previous[0]
     @clip.predict(effect, tick, first, edit @predicted[first..end])
-    saved += patches.estimate_size(actual, previous)
-    saved -= patches.estimate_size(actual, @predicted[left..end])
+    saved += @saved_at(tick, first, end)
   }
 
   saved
+}
+
+fn Search.saved_by_dim(edit self, dim: Dim) -> Int {
+  (first, end) = (dim.first, dim.end())
+  var picture = copy dim.picture
+  var saved = -instructions.start_size(dim.effect())
+  for tick in dim.start..dim.stop() {
+    dim.picture_at(tick, edit picture)
+    if tick == dim.start {
+      saved -= patches.estimate_size(picture, @clip.frame_before(tick)[first..end])
+    }
+
+    if dim.new_level(tick) is not none { saved -= level_size }
+    dim.pose_at(tick).level.scale(picture, edit @predicted[first..end])
+    saved += @saved_at(tick, first, end)
+  }
+
+  saved
+}
+
+// Estimates what it saves to show `predicted` on the bulbs first..end, and not to hold them.
+inline fn Search.saved_at(edit self, tick: Size, first: Size, end: Size) -> Int {
+  // The bulb on the left is included, as a patch that starts there would cover these cheaply.
+  left = max(first - 1, 0)
+  actual = @clip.frame(tick)[left..end]
+  previous = @clip.frame_before(tick)[left..end]
+  if left < first { @predicted[left] = previous[0] }
+  patches.estimate_size(actual, previous) - patches.estimate_size(actual, @predicted[left..end])
 }

@@ -1,0 +1,159 @@
+// Finds the dims in a prop.
+//
+// A picture that reaches full brightness is what the prop shows at some tick, its key. So each tick
+// that isn't explained yet is tried as a key, brightest first, and its picture is followed both
+// ways in time. It takes over those ticks if it gets enough more of their bulbs right.
+import ./clip { Clip }
+import ./dim { Dim, Pose }
+import ./picture { Picture, count_differences, count_lit, total_of }
+import ./props { Prop }
+
+// A level takes about as many bytes as the values of a prop that's smaller than this.
+const min_bulbs = 6
+
+// Setting out to fit a tick takes about as long as fitting this many bulbs.
+const row_effort = 256
+
+// No more keys are tried once the effort comes to this many times the prop's cells.
+const effort_per_cell = 16
+
+// What's known of the prop at one tick.
+type Row {
+  total: Size,
+  misses: Size,  // Its picture's. With none, as many as would cost the same as plain values.
+  shows: Showing? = none,
+}
+
+data Showing { picture: Size, pose: Pose }
+
+data Sighting { pose: Pose, misses: Size }
+
+// A picture's sightings from a tick on, and how many fewer misses they have than their rows.
+data Trail { start: Size, sightings: List<Sighting>, gain: Int }
+
+type Finder {
+  clip: read Clip,
+  prop: Prop,
+  rows: List<Row>,
+  pictures: List<Picture> = [],
+  effort: Int = 0,
+  spare: List<u8>,
+}
+
+pub fn find_dims(clip: Clip, prop: Prop) -> List<Dim> {
+  size = prop.end - prop.first
+  if size < min_bulbs { return [] }
+
+  rows = List.filled_by(clip.ticks, tick => {
+    shown = clip.frame(tick)[prop.first..prop.end]
+    changes = count_differences(shown, clip.frame_before(tick)[prop.first..prop.end])
+
+    // Dark bulbs can share a fill.
+    Row { total: total_of(shown), misses: min(changes, count_lit(shown) + 1).ceil_div(2) }
+  })
+
+  var keys = List.filled_by(clip.ticks, tick => tick)
+  keys.retain(tick => rows[tick].misses > 0 and rows[tick].total > 0)
+  if keys.size < 2 { return [] }
+  keys.sort_by_int(tick => -rows[tick].total)
+
+  var finder = Finder { clip, prop, rows, spare: List.filled(size, u8(0)) }
+  for key in keys {
+    if finder.has_spent() { break }
+    if finder.rows[key].misses > 0 { finder.try_key(key) }
+  }
+
+  finder.dims()
+}
+
+fn Finder.size(self) -> Size { @prop.end - @prop.first }
+
+fn Finder.shown(self, tick: Size) -> [u8] { @clip.frame(tick)[@prop.first..@prop.end] }
+
+fn Finder.has_spent(self) -> Bool { @effort > effort_per_cell * @clip.ticks * @size() }
+
+fn Finder.try_key(edit self, key: Size) {
+  picture = Picture.new(@shown(key))
+  trail = @follow(picture, key)
+  if not trail.pays_for(picture) { return }
+
+  @pictures.push(picture)
+  @adopt(trail, @pictures.size - 1)
+}
+
+// A miss costs about two bytes.
+fn Trail.pays_for(self, picture: Picture) -> Bool {
+  @sightings.size > 1 and 2 * @gain > count_lit(picture.values)
+}
+
+fn Finder.adopt(edit self, trail: Trail, picture: Size) {
+  for at, sighting in trail.sightings {
+    edit row = @rows[trail.start + at]
+    row.misses = sighting.misses
+    row.shows = Showing { picture, pose: sighting.pose }
+  }
+}
+
+fn Finder.follow(edit self, picture: Picture, key: Size) -> Trail {
+  at_key = @sight(picture, key)
+  (earlier, earlier_gain) = @walk(picture, key, at_key, direction: -1)
+  (later, later_gain) = @walk(picture, key, at_key, direction: 1)
+  Trail {
+    start: key - earlier.size,
+    sightings: earlier.reversed() + [at_key] + later,
+    gain: earlier_gain + @rows[key].misses - at_key.misses + later_gain,
+  }
+}
+
+// Returns the sightings on one side of a key, nearest first, as far as they gain most. Bad ticks
+// are crossed while that's cheaper than sending the picture again.
+fn Finder.walk(
+  edit self,
+  picture: Picture,
+  key: Size,
+  at_key: Sighting,
+  direction: Int,
+) -> (List<Sighting>, Int) {
+  var sightings = List<Sighting>(), tick = key + direction
+  var gain = 0, best_gain = 0, kept = 0
+  worst_gain = at_key.misses - @rows[key].misses
+  while 0 <= tick < @clip.ticks and gain >= max(best_gain - @size() / 2, worst_gain) {
+    sighting = @sight(picture, tick)
+    sightings.push(sighting)
+    gain += @rows[tick].misses - sighting.misses
+
+    // A picture that rises from black at a cue point is dimmed from there.
+    is_dawn = tick == 0 and @rows[0].total == 0 and kept == sightings.size - 1
+    if gain > best_gain or is_dawn { (best_gain, kept) = (gain, sightings.size) }
+    tick += direction
+  }
+
+  sightings.truncate(kept)
+  (sightings, best_gain)
+}
+
+fn Finder.sight(edit self, picture: Picture, tick: Size) -> Sighting {
+  @effort += row_effort + @size()
+  fit = picture.fit(@clip.frame(tick)[@prop.first..@prop.end], edit @spare)
+  Sighting { pose: Pose { level: fit.level }, misses: fit.misses }
+}
+
+// Returns a dim for each run of ticks that show one picture at several levels.
+fn Finder.dims(self) -> List<Dim> {
+  var dims = List<Dim>(), start = 0
+  for run in @rows.chunks_by(row => row.shows?.picture) {
+    poses = run.filter_map(row => row.shows?.pose)
+    if run[0].shows is some(showing) and poses.any(pose => pose.level != showing.pose.level) {
+      dims.push(Dim {
+        first: @prop.first,
+        picture: @pictures[showing.picture].values,
+        start,
+        poses,
+      })
+    }
+
+    start += run.size
+  }
+
+  dims
+}

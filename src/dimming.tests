@@ -1,0 +1,98 @@
+import random
+import ./packer
+import ./plain_player
+import ./samples
+import ./search
+import ./summary
+
+// A brightness with no pattern to it.
+fn texture(n: Int) -> Int {
+  var rng = random.new(n)
+  rng.below(256)
+}
+
+// The level rises from 0 for 20 ticks, falls for 20, and starts again.
+fn breathing(value: Int, tick: Int) -> Int { value * min(tick % 40, 40 - tick % 40) / 20 }
+
+const house = Prop { first: 0, end: 120 }
+
+fn listed(clip: Clip, props: [Prop], limit: u8 = 8) -> List<Text> {
+  effects = search.choose_cover(clip, limit, props).effects
+  effects.sorted_by(effect => effect.start).map(effect => copy summary.describe(effect).trim())
+}
+
+// Returns how many bytes the clip takes, having checked what they show.
+fn packed_size(clip: Clip, props: [Prop], limit: u8 = 8) -> Size {
+  body = packer.pack(clip, limit, props)
+  playback = plain_player.play(clip.bulbs, body)
+  expect playback.frames == samples.frames(clip) and playback.most_active <= limit
+  body.size
+}
+
+// The most that one picture of a house takes, with its dim's start.
+const picture_size = 135
+
+// And a tick with a new level.
+const tick_size = 4
+
+test "a picture at any levels takes a few bytes a tick" (
+  levels: [u16?; 30],
+  full_at: samples.Small,
+) {
+  clip = samples.drawn(123, 30, (tick, bulb) => {
+    if tick == 4 * full_at or bulb < 3 {
+      texture(bulb)
+    } else {
+      texture(bulb) * (levels[tick] else 0) / 65535
+    }
+  })
+
+  prop = Prop { first: 3, end: 123, pixel_size: each(1, 3, 4) }
+  expect packed_size(clip, [prop]) <= picture_size + 30 * tick_size + 5
+}
+
+test "each of several pictures is a dim, whether they change in the dark or not" {
+  offset = each(0, 10)
+  clip = samples.drawn(
+    120,
+    110,
+    (tick, bulb) => breathing(texture(bulb + (tick + offset) / 40 * 120), tick),
+  )
+  expect listed(clip, [house]).size == 3
+  expect packed_size(clip, [house]) <= 3 * picture_size + 110 * tick_size
+}
+
+test "a dim and its mirror are one effect each, and a house outside the props can repeat them" {
+  clip = samples.drawn(360, 40, (tick, bulb) => {
+    source = if bulb / 120 == 1 { 237 - bulb + 2 * (bulb % 3) } else { bulb % 120 }
+    breathing(max(texture(source), 20), tick)
+  })
+
+  expect listed(clip, [house, Prop { first: 120, end: 240 }], limit: 3).sorted() == [
+    "ticks 0-39: bulbs 0-119 dim",
+    "ticks 1-39: bulbs 120-239 mirror 119-0 in pixels of 3",
+    "ticks 1-39: bulbs 240-359 repeat 0-119",
+  ]
+}
+
+test "a fade by equal steps is still found, across a prop's edges" {
+  clip = samples.drawn(200, 30, (tick, bulb) => texture(bulb) / 2 + 3 * tick)
+  expect listed(clip, [Prop { first: 40, end: 160 }]) == ["ticks 1-29: bulbs 0-199 fade by 3"]
+}
+
+test "a dim goes on after an effect that saves more" {
+  // The second house fades for eight ticks, and the limit is one effect.
+  clip = samples.drawn(1200, 40, (tick, bulb) => {
+    if bulb < 120 {
+      breathing(texture(bulb), tick)
+    } else {
+      texture(bulb) / 2 + (tick - 9).clamp(0, 8)
+    }
+  })
+
+  expect listed(clip, [house], limit: 1) == [
+    "ticks 0-9: bulbs 0-119 dim",
+    "ticks 10-17: bulbs 120-1199 fade by 1",
+    "ticks 18-39: bulbs 0-119 dim",
+  ]
+}
