@@ -4,9 +4,10 @@
 // that isn't explained yet is tried as a key, brightest first, and its picture is followed both
 // ways in time. It takes over those ticks if it gets enough more of their bulbs right.
 import ./clip { Clip }
-import ./dim { Dim, Pose }
+import ./dim { Dim, Pose, rotate }
 import ./picture { Picture, count_differences, count_lit, total_of }
 import ./props { Prop }
+import ./turns
 
 // A level takes about as many bytes as the values of a prop that's smaller than this.
 const min_bulbs = 6
@@ -37,6 +38,7 @@ type Finder {
   rows: List<Row>,
   pictures: List<Picture> = [],
   effort: Int = 0,
+  turned_back: List<u8>,
   spare: List<u8>,
 }
 
@@ -57,7 +59,8 @@ pub fn find_dims(clip: Clip, prop: Prop) -> List<Dim> {
   if keys.size < 2 { return [] }
   keys.sort_by_int(tick => -rows[tick].total)
 
-  var finder = Finder { clip, prop, rows, spare: List.filled(size, u8(0)) }
+  spare = List.filled(size, u8(0))
+  var finder = Finder { clip, prop, rows, turned_back: spare, spare }
   for key in keys {
     if finder.has_spent() { break }
     if finder.rows[key].misses > 0 { finder.try_key(key) }
@@ -95,7 +98,7 @@ fn Finder.adopt(edit self, trail: Trail, picture: Size) {
 }
 
 fn Finder.follow(edit self, picture: Picture, key: Size) -> Trail {
-  at_key = @sight(picture, key)
+  at_key = @sight(picture, key, Pace { turn: 0 })
   (earlier, earlier_gain) = @walk(picture, key, at_key, direction: -1)
   (later, later_gain) = @walk(picture, key, at_key, direction: 1)
   Trail {
@@ -115,10 +118,12 @@ fn Finder.walk(
   direction: Int,
 ) -> (List<Sighting>, Int) {
   var sightings = List<Sighting>(), tick = key + direction
+  var pace = Pace { turn: at_key.pose.turn }
   var gain = 0, best_gain = 0, kept = 0
   worst_gain = at_key.misses - @rows[key].misses
   while 0 <= tick < @clip.ticks and gain >= max(best_gain - @size() / 2, worst_gain) {
-    sighting = @sight(picture, tick)
+    sighting = @sight(picture, tick, pace)
+    pace.step(sighting.pose.turn)
     sightings.push(sighting)
     gain += @rows[tick].misses - sighting.misses
 
@@ -132,10 +137,38 @@ fn Finder.walk(
   (sightings, best_gain)
 }
 
-fn Finder.sight(edit self, picture: Picture, tick: Size) -> Sighting {
+// How a picture has been moving during a walk. It's taken to keep that up, which is all there is to
+// go by in the dark.
+type Pace { turn: Size, by: Int = 0, period: Size = 0, waited: Size = 1 }
+
+fn Pace.next_turn(self, size: Size) -> Size {
+  if @waited == @period { (@turn + @by).floor_mod(size) } else { @turn }
+}
+
+fn Pace.step(edit self, turn: Size) {
+  if turn == @turn { @waited += 1 } else { self = Pace { turn, by: turn - @turn, period: @waited } }
+}
+
+fn Finder.sight(edit self, picture: Picture, tick: Size, pace: Pace) -> Sighting {
+  expected = @sight_at(picture, tick, pace.next_turn(@size()))
+  if expected.misses == 0 { return expected }
+
   @effort += row_effort + @size()
-  fit = picture.fit(@clip.frame(tick)[@prop.first..@prop.end], edit @spare)
-  Sighting { pose: Pose { level: fit.level }, misses: fit.misses }
+  shown = @clip.frame(tick)[@prop.first..@prop.end]
+  turn =
+    turns.guess_turn(picture, shown, @prop.pixel_size, pace.turn, edit @spare) else return expected
+  if turn == expected.pose.turn { return expected }
+
+  // A change of pace takes bytes too, so it has to be clearly better.
+  other = @sight_at(picture, tick, turn)
+  if 4 * other.misses < 3 * expected.misses { other } else { expected }
+}
+
+fn Finder.sight_at(edit self, picture: Picture, tick: Size, turn: Size) -> Sighting {
+  @effort += row_effort + @size()
+  rotate(@clip.frame(tick)[@prop.first..@prop.end], @size() - turn, edit @turned_back)
+  fit = picture.fit(@turned_back, edit @spare)
+  Sighting { pose: Pose { level: fit.level, turn }, misses: fit.misses }
 }
 
 // Returns a dim for each run of ticks that show one picture at several levels.

@@ -96,3 +96,51 @@ test "a dim goes on after an effect that saves more" {
     "ticks 18-39: bulbs 0-119 dim",
   ]
 }
+
+fn chasing(by: Int, period: Int) -> Clip {
+  samples.drawn(120, 80, (tick, bulb) => {
+    breathing(texture((bulb - by * (tick / period)).floor_mod(120)), tick)
+  })
+}
+
+test "a chase under a dim is a shift and its feed, at any speed and through the dark" {
+  (by, period) = (each(-57, -3, 1, 3, 6), each(1, 2, 5))
+  expect listed(chasing(by, period), [house]).size == 3
+  expect packed_size(chasing(by, period), [house]) <= picture_size + 80 * tick_size + 16
+}
+
+test "its feed is the first to go under a tight limit" {
+  all: List<Text> = [
+    "ticks 0-79: bulbs 0-119 dim",
+    "ticks 0-78: bulbs 3-119 shift by 3",
+    "ticks 0-78: bulbs 0-2 shift by -117",
+  ]
+  clip = chasing(3, 1)
+  expect listed(clip, [house], limit: 3) == all and listed(clip, [house], limit: 2) == all[..2]
+  expect packed_size(clip, [house], limit: 2) <= picture_size + 80 * (tick_size + 6)
+  expect packed_size(clip, [house], limit: 1) <= packed_size(clip, [], limit: 1)
+}
+
+type Pattern = noise | comet | marquee | halves | ramp
+
+test "any kind of picture is followed round at any levels" (
+  levels: [u16?; 40],
+  pattern: Pattern,
+  goes_left: Bool,
+) {
+  clip = samples.drawn(120, 40, (tick, bulb) => {
+    place = (bulb + if goes_left { 3 * tick } else { -3 * tick }).floor_mod(120)
+    value = match pattern {
+      :noise => texture(place)
+      :comet => if place < 24 { 10 * place + 20 } else { 0 }
+      :marquee => texture(place % 21)
+      :halves => texture(place / 60 * 3 + place % 3)
+      :ramp => [2 * place, 255 - 2 * place, 90][place % 3]
+    }
+
+    if tick == 20 { value } else { value * (levels[tick] else 0) / 65535 }
+  })
+
+  // At worst, each tick has a chase and a feed of its own.
+  expect packed_size(clip, [house]) <= picture_size + 40 * (tick_size + 12)
+}

@@ -5,7 +5,7 @@
 import ./active_effects { Limit }
 import ./clip { Clip }
 import ./cover { Cover }
-import ./dim { Dim }
+import ./dim { Dim, feed_of }
 import ./dimming
 import ./effect { Effect }
 import ./growth { Grower }
@@ -115,21 +115,33 @@ fn Search.take_candidates(edit self) {
     } else if @cover.add(best.effect) {
       @marks.set_chosen(best.effect)
       if laps.find_feed(@clip, best.effect) is some(feed) { @offer(feed) }
-    } else {
+    } else if best.effect.rule is not :chase(_) {
       for smaller in @grower.regrow(best.effect, @cover) { @offer(smaller) }
     }
   }
 }
 
-// If there's no room at some of a dim's ticks, each run of the others is a candidate instead.
+// If there's no room for a dim and its chase at some ticks, each run of the others is a candidate
+// instead.
 fn Search.take_dim(edit self, dim: Dim) {
-  if @cover.add_dim(dim) {
+  chases = dim.chases()
+  var has_room =
+    List.filled_by(dim.poses.size, at => @cover.has_room(dim.start + at, dim.first, dim.end()))
+  for chase in chases {
+    for tick in chase.start..chase.stop {
+      if @cover.active[tick].size + 2 > @cover.limit { has_room[tick - dim.start] = false }
+    }
+  }
+
+  if not has_room.has(false) and @cover.add_dim(dim) {
     @marks.set_chosen(dim.effect())
+    for chase in chases {
+      if @cover.add(chase) { @offer_feed(dim, feed_of(chase)) }
+    }
+
     return
   }
 
-  has_room =
-    List.filled_by(dim.poses.size, at => @cover.has_room(dim.start + at, dim.first, dim.end()))
   var start = dim.start
   for run in has_room.chunks_by(is_free => is_free) {
     if run[0] { @offer_dim(dim.during(start, start + run.size)) }
@@ -142,6 +154,22 @@ fn Search.offer_dim(edit self, take dim: Dim) {
   if saved_bytes >= min_saving {
     @candidates.push(Candidate { effect: dim.effect(), saved_bytes, dim: @dims.size }, saves_more)
     @dims.push(dim)
+  }
+}
+
+// Without its feed, the bulbs that enter a chase are sent as changes to the picture.
+fn Search.offer_feed(edit self, dim: Dim, feed: Effect) {
+  (first, end) = (feed.first - dim.first, feed.end - dim.first)
+  var before = copy dim.picture, after = copy dim.picture
+  var saved_bytes = -instructions.start_size(feed)
+  for tick in feed.start..feed.stop by feed.period {
+    dim.picture_at(tick, edit before)
+    dim.picture_at(tick + 1, edit after)
+    saved_bytes += patches.estimate_size(after[first..end], before[first..end])
+  }
+
+  if saved_bytes >= min_saving {
+    @candidates.push(Candidate { effect: feed, saved_bytes }, saves_more)
   }
 }
 
