@@ -5,7 +5,8 @@
 // ways in time. It takes over those ticks if it gets enough more of their bulbs right.
 import ./clip { Clip }
 import ./dim { Dim, Pose, rotate }
-import ./picture { Picture, count_differences, count_lit, total_of }
+import ./fraction
+import ./picture { Picture, View, count_differences, count_lit, total_of }
 import ./props { Prop }
 import ./turns
 
@@ -17,6 +18,12 @@ const row_effort = 256
 
 // No more keys are tried once the effort comes to this many times the prop's cells.
 const effort_per_cell = 16
+
+// How many ticks vote on a picture's bulbs,
+const voters = 32
+
+// and how many earlier pictures a key is compared with.
+const max_recalled = 32
 
 // What's known of the prop at one tick.
 type Row {
@@ -76,12 +83,38 @@ fn Finder.shown(self, tick: Size) -> [u8] { @clip.frame(tick)[@prop.first..@prop
 fn Finder.has_spent(self) -> Bool { @effort > effort_per_cell * @clip.ticks * @size() }
 
 fn Finder.try_key(edit self, key: Size) {
-  picture = Picture.new(@shown(key))
-  trail = @follow(picture, key)
+  var picture = Picture.new(@shown(key))
+  var trail = @follow(picture, key, Sighting { pose: Pose { level: fraction.full }, misses: 0 })
   if not trail.pays_for(picture) { return }
+
+  // The key may have a sparkle, or be an earlier picture that's back at less than full brightness.
+  if not trail.is_exact() {
+    for other in @mended(picture, trail) + @pictures.last_items(max_recalled) {
+      at_key = @sight(other, key, Pace { turn: 0 })
+      if 2 * at_key.misses > count_lit(picture.values) { continue }
+      better = @follow(other, key, at_key)
+      if better.gain > trail.gain { (picture, trail) = (other, better) }
+    }
+  }
 
   @pictures.push(picture)
   @adopt(trail, @pictures.size - 1)
+}
+
+fn Trail.is_exact(self) -> Bool { @sightings.all(sighting => sighting.misses == 0) }
+
+// Returns the picture that the trail's brightest ticks vote for, if that's a different one.
+fn Finder.mended(edit self, picture: Picture, trail: Trail) -> List<Picture> {
+  var ticks = List.filled_by(trail.sightings.size, at => trail.start + at)
+  ticks.sort_by_int(tick => -@rows[tick].total)
+  views = ticks.first_items(voters).map(tick => {
+    pose = trail.sightings[tick - trail.start].pose
+    rotate(@clip.frame(tick)[@prop.first..@prop.end], @size() - pose.turn, edit @turned_back)
+    View { level: pose.level, shown: @turned_back }
+  })
+
+  values = picture.voted_for(views)
+  if values == picture.values or count_lit(values) == 0 { [] } else { [Picture.new(values)] }
 }
 
 // A miss costs about two bytes.
@@ -97,8 +130,7 @@ fn Finder.adopt(edit self, trail: Trail, picture: Size) {
   }
 }
 
-fn Finder.follow(edit self, picture: Picture, key: Size) -> Trail {
-  at_key = @sight(picture, key, Pace { turn: 0 })
+fn Finder.follow(edit self, picture: Picture, key: Size, at_key: Sighting) -> Trail {
   (earlier, earlier_gain) = @walk(picture, key, at_key, direction: -1)
   (later, later_gain) = @walk(picture, key, at_key, direction: 1)
   Trail {

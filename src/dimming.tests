@@ -144,3 +144,26 @@ test "any kind of picture is followed round at any levels" (
   // At worst, each tick has a chase and a feed of its own.
   expect packed_size(clip, [house]) <= picture_size + 40 * (tick_size + 12)
 }
+
+test "sparkles are patched, and one at full brightness doesn't get into the picture" {
+  by = each(0, 3)
+  clip = samples.drawn(120, 40, (tick, bulb) => {
+    if bulb == tick * 37 % 120 {
+      255
+    } else {
+      breathing(texture((bulb - by * tick).floor_mod(120)), tick)
+    }
+  })
+
+  expect packed_size(clip, [house]) <= picture_size + 40 * (tick_size + 3) + 16
+}
+
+test "a picture that has reached full brightness is known when it comes back dimmer" {
+  by = each(0, 3)
+  clip = samples.drawn(120, 120, (tick, bulb) => {
+    value = texture((bulb - by * tick).floor_mod(120) + tick / 40 % 2 * 120)
+    breathing(2 * value, tick) / if tick < 80 { 2 } else { 3 }
+  })
+
+  expect packed_size(clip, [house]) <= 3 * (picture_size + 16) + 120 * tick_size
+}

@@ -5,6 +5,8 @@ must not panic
 pub data Fraction { numerator: u8, denominator: u8 }
   where 0 < denominator and numerator <= denominator
 
+pub const full = Fraction { numerator: 1, denominator: 1 }
+
 pub fn Fraction.is_below(self, other: Fraction) -> Bool {
   Int(@numerator) * other.denominator < Int(other.numerator) * @denominator
 }

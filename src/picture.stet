@@ -66,6 +66,43 @@ fn Picture.fit_at(self, level: Fraction, shown: [u8], edit spare: [u8]) -> Fit {
   Fit { level, misses: count_differences(shown, spare), too_bright: count_above(spare, shown) }
 }
 
+// What a prop showed of a picture at one tick.
+pub data View { level: Fraction, shown: List<u8> }
+
+// The least and the most that the picture can have at a bulb, if the level isn't 0.
+fn View.range(self, bulb: Size) -> (Int, Int) {
+  (shown, up, down) = (Int(@shown[bulb]), @level.denominator, @level.numerator)
+  ((shown * up).ceil_div(down), ((shown + 1) * up - 1) / down)
+}
+
+// Returns the picture, with a better value for each bulb that many views show otherwise.
+pub fn Picture.voted_for(self, all_views: [View]) -> List<u8> {
+  views = all_views.filter(view => view.level.numerator > 0)
+  var values = copy @values, predicted = copy @values, doubts = List.filled(@values.size, u8(0))
+  for view in views {
+    view.level.scale(@values, edit predicted)
+    add_differences(view.shown, predicted, edit doubts)
+  }
+
+  for bulb, count in doubts {
+    if count <= views.size / 2 { continue }
+    ranges = views.map(view => view.range(bulb))
+    var most_votes = views.size - count
+    for (value, _) in ranges {
+      votes = ranges.count(((least, most)) => least <= value <= most)
+      if votes > most_votes and value <= 255 { (values[bulb], most_votes) = (u8(value), votes) }
+    }
+  }
+
+  values
+}
+
+simd fn add_differences(left: [u8], right: [u8], edit counts: [u8]) {
+  require right.size == left.size, counts.size == left.size
+
+  for at in 0..left.size { counts[at] += u8(left[at] != right[at]) }
+}
+
 // Returns the first bulb whose fraction is strictly between two.
 simd fn find_between(picture: [u8], shown: [u8], low: Fraction, high: Fraction) -> Size? {
   require shown.size == picture.size
