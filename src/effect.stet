@@ -17,8 +17,9 @@ pub type Axis = Int where 0 <= it <= 2 * max_bulbs
 // Divides the whole string into pixels of three or four bulbs, one of which starts at `phase`.
 pub data Grid { pixel_size: GridSize, phase: Phase }
 
-pub type GridSize = Int where 3 <= it <= 4
-pub type Phase = Int where 0 <= it <= 3
+// These are bytes, so that a pixel mirror doesn't make every effect larger.
+pub type GridSize = u8 where 3 <= it <= 4
+pub type Phase = u8 where 0 <= it <= 3
 
 // Returns the first bulb of the pixel that has this one.
 pub inline fn Grid.pixel_start(self, bulb: Size) -> Int {

@@ -127,9 +127,7 @@ fn Grower.grow_in_bounds(edit self, seed: Seed, cover: Cover) -> List<Effect> {
   // Columns that looked right while the effect was short may have gone wrong since.
   @score_columns(whole, whole.first, whole.end)
   ranges = good_ranges(@columns)
-  if ranges == [(0, whole.end - whole.first)] {
-    return [in_whole_pixels(whole, cover)].filter_map(effect => effect)
-  }
+  if ranges == [(0, whole.end - whole.first)] { return in_whole_pixels([whole], cover) }
 
   if ranges.size > 1 { @remember_split(whole) }
   var pieces = List<Effect>()
@@ -151,17 +149,21 @@ fn Grower.grow_in_bounds(edit self, seed: Seed, cover: Cover) -> List<Effect> {
     }
   }
 
-  pieces.filter_map(piece => in_whole_pixels(piece, cover))
+  in_whole_pixels(pieces, cover)
 }
 
 // A pixel mirror takes in the rest of its end pixels where there's room, and otherwise drops them.
-fn in_whole_pixels(effect: Effect, cover: Cover) -> Effect? {
-  :pixel_mirror(_, grid) = effect.rule else return effect
-  spare = grid.pixel_size - 1
-  var low = grid.pixel_start(effect.first), high = effect.end + spare
-  for tick in effect.start..effect.stop { cover.narrow(tick, effect.first, edit low, edit high) }
-  (first, end) = (grid.pixel_start(low + spare), grid.pixel_start(high))
-  if first < end { Effect { ..effect, first, end } } else { none }
+fn in_whole_pixels(take effects: List<Effect>, cover: Cover) -> List<Effect> {
+  for edit effect in effects {
+    :pixel_mirror(_, grid) = effect.rule else continue
+    spare = grid.pixel_size - 1
+    var low = grid.pixel_start(effect.first), high = effect.end + spare
+    for tick in effect.start..effect.stop { cover.narrow(tick, effect.first, edit low, edit high) }
+    (effect.first, effect.end) = (grid.pixel_start(low + spare), grid.pixel_start(high))
+  }
+
+  effects.retain(effect => effect.first < effect.end)
+  effects
 }
 
 // The two directions take turns, since a comet only shows more bulbs as it's followed in time.

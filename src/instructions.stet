@@ -237,7 +237,7 @@ spec fn first_rule(opcode: Int, bytes: [u8]) -> (Rule, List<u8>) fails Damaged {
   if opcode == 5 and 1 <= number <= max_bulbs { return (:repeat(Int(number)), rest) }
   if opcode == 6 and number <= 2 * max_bulbs { return (:mirror(Int(number)), rest) }
   if opcode == 7 and number / 8 <= 2 * max_bulbs {
-    grid = Grid { pixel_size: 3 + Int(number) / 4 % 2, phase: Int(number) % 4 }
+    grid = Grid { pixel_size: u8(3 + number / 4 % 2), phase: u8(number % 4) }
     return (:pixel_mirror(Int(number) / 8, grid), rest)
   }
 
@@ -313,7 +313,7 @@ fn read_fields(edit input: Cursor, tick: Size) -> Instruction {
     :mirror => :mirror(Axis.of(input.varint_size()) else fail Damaged {})
     :pixel_mirror => {
       number = input.varint_size()
-      grid = Grid { pixel_size: 3 + number / 4 % 2, phase: number % 4 }
+      grid = Grid { pixel_size: u8(3 + number / 4 % 2), phase: u8(number % 4) }
       :pixel_mirror(Axis.of(number / 8) else fail Damaged {}, grid)
     }
     :dim => {

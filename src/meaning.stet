@@ -31,7 +31,7 @@ pub spec fn state_after(setting: Setting, body: [u8], ticks: Int) -> State fails
 pub spec fn State.is_finished(self) -> Bool { @quiet_ticks == 0 and @rest.size == 0 }
 
 pub spec fn next_state(setting: Setting, tick: Int, before: State) -> State fails Damaged {
-  previous = if tick > 0 {
+  previous = if setting.knows_props and tick > 0 {
     with_pictures(before.effects, tick - 1, before.previous, before.frame)
   } else {
     before.frame

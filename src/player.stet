@@ -3,7 +3,7 @@ must not panic
 
 import cursor { Cursor }
 import ./active_effects { ActiveEffects, Limit, is_in_order }
-import ./effect { BulbCount, Effect, Rule, max_bulbs }
+import ./effect { BulbCount, Effect, Rule }
 import ./instructions { Damaged, Instruction, Rest, first_instruction }
 import ./meaning {
   Setting, State, moves, next_brightness, next_state, obeyed, painted, state_after, with_pictures,
@@ -156,7 +156,7 @@ fn Player.begin_tick(edit self) {
 
   claim every rest: Rest { (old self).next_state(rest.bytes) == @outcome(rest.bytes) }
 
-  if @played > 0 {
+  if @knows_props and @played > 0 {
     keep_pictures(@effects.list(), @played - 1, @previous, edit @frame)
   }
 
@@ -179,7 +179,7 @@ fn keep_pictures(effects: [Effect], tick: Size, previous: [u8], edit frame: [u8]
   for at, effect in effects {
     invariant frame == with_pictures(effects[..at], tick, previous, old frame)
 
-    if effect.rule.is_for_props() { effect.keep_picture(tick, previous, edit frame) }
+    effect.keep_picture(tick, previous, edit frame)
   }
 }
 
@@ -280,25 +280,25 @@ fn Player.paint(edit self, first: Size, end: Size) {
 
 fn paint(effects: [Effect], tick: Size, first: Size, end: Size, previous: [u8], edit frame: [u8]) {
   require first <= end <= frame.size, previous.size == frame.size
-  proved require frame.size <= max_bulbs
   proved require is_in_order(effects), every effect in effects { effect.fits(frame.size) }
 
   claim every bulb in first..end { is_painted(effects, tick, bulb, previous, frame) }
   claim every bulb in 0..first { frame[bulb] == (old frame)[bulb] }
 
   var done = first
-  skipped = effects.partition_point(effect => effect.end_place() <= first)
-  for at in skipped..effects.size {
+  painting = effects[..count_before_chases(effects)]
+  skipped = painting.partition_point(effect => effect.end <= first)
+  for at in skipped..painting.size {
     invariant first <= done <= end
     invariant every bulb in first..done { is_painted(effects, tick, bulb, previous, frame) }
     invariant every k in 0..at {
-      not effects[k].steps_at(tick) or min(effects[k].end_place(), end) <= done
+      not effects[k].steps_at(tick) or min(effects[k].end, end) <= done
     }
 
-    invariant every k in at..effects.size { done <= max(first, effects[k].first_place()) }
+    invariant every k in at..painting.size { done <= max(first, effects[k].first) }
 
     effect = effects[at]
-    from = max(effect.first_place(), done)
+    from = max(effect.first, done)
     to = min(effect.end, end)
     if from >= to { break }
     if not effect.steps_at(tick) { continue }
@@ -308,6 +308,17 @@ fn paint(effects: [Effect], tick: Size, first: Size, end: Size, previous: [u8], 
   }
 
   frame[done..end].copy_from(previous[done..end])
+}
+
+// Chases come last, and most shows have none.
+inline fn count_before_chases(effects: [Effect]) -> Size {
+  proved require is_in_order(effects), every effect in effects { effect.first < effect.end }
+
+  claim result <= effects.size
+  claim every at, effect in effects { (effect.rule is :chase(_)) == (at >= result) }
+
+  if effects.is_empty() or effects[effects.size - 1].rule is not :chase(_) { return effects.size }
+  effects.partition_point(effect => effect.rule is not :chase(_))
 }
 
 // A bulb follows the effect that takes a step over it, and holds steady if none does.

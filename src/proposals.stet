@@ -38,7 +38,7 @@ pub fn Proposer.new(clip: read Clip, props: [Prop]) -> Proposer {
 }
 
 // Returns the likeliest rule of a kind for a bulb that changed at this tick, if any is likely.
-pub fn Proposer.propose(edit self, kind: Kind, tick: Size, bulb: Size) -> Seed? {
+pub inline fn Proposer.propose(edit self, kind: Kind, tick: Size, bulb: Size) -> Seed? {
   if replace(edit @tick, tick) != tick {
     @lookalikes.clear()
     @reflections.clear()
@@ -70,6 +70,8 @@ fn consider_shifts(edit best: Best, clip: Clip) {
   // Few offsets pass both, even in twinkling. A house's edge doesn't, but its middle is seeded too.
   values = frame.le32(bulb) else return
   for speed in 1..=max_speed {
+    // Testing both directions first keeps this loop short.
+    if previous.le32(bulb - speed) != values and previous.le32(bulb + speed) != values { continue }
     for by in [speed, -speed] {
       if previous.le32(bulb - by) == values and frame.get(bulb + by) == previous[bulb] {
         best.consider(:shift(by), clip)
@@ -81,8 +83,10 @@ fn consider_shifts(edit best: Best, clip: Clip) {
 // The rule with the most evidence so far at one cell. The first wins a tie.
 type Best { tick: Size, bulb: Size, seed: Seed? = none, evidence: Int = min_evidence - 1 }
 
-// The evidence is the changes that the rule explains, along the string and through time.
-fn Best.consider(edit self, rule: Rule, clip: Clip, first: Size = 0, end: Size = max_bulbs) {
+// The evidence is the changes that the rule explains, along the string and through time. It's
+// inline so that each kind of rule gets loops of its own.
+inline fn Best.consider(edit self, rule: Rule, clip: Clip, first: Size = 0, end: Size = max_bulbs) {
+  if not (rule.lowest() <= @bulb < rule.highest(clip.bulbs)) { return }
   if not explains(rule, clip, @tick, @bulb) { return }
 
   drift = if rule is :shift(by) { by } else { 0 }
@@ -107,20 +111,21 @@ fn guess_period(clip: Clip, tick: Size, bulb: Size) -> Period {
 }
 
 // Counts the changes that the rule explains in one direction from the cell, up to its first miss.
-fn Best.follow(self, rule: Rule, clip: Clip, ticks: Int, bulbs: Int) -> Int {
+inline fn Best.follow(self, rule: Rule, clip: Clip, ticks: Int, bulbs: Int) -> Int {
+  (lowest, highest) = (rule.lowest(), rule.highest(clip.bulbs))
   var changes = 0
   for steps in 1..horizon {
     (tick, bulb) = (@tick + steps * ticks, @bulb + steps * bulbs)
-    if tick >= clip.ticks or not explains(rule, clip, tick, bulb) { break }
+    if tick >= clip.ticks or not (lowest <= bulb < highest) { break }
+    if not explains(rule, clip, tick, bulb) { break }
     changes += Int(clip.has_changed(tick, bulb))
   }
 
   changes
 }
 
+// The rule has to be able to apply to the bulb.
 inline fn explains(rule: Rule, clip: Clip, tick: Int, bulb: Int) -> Bool {
-  if not (rule.lowest() <= bulb < rule.highest(clip.bulbs)) { return false }
-
   frame = clip.frame(tick)
   previous = clip.frame_before(tick)
   match rule {

@@ -68,7 +68,7 @@ fn Reflections.reflection(self, prop: Prop, pixel: Size, source_end: Size) -> Re
 
   axis = pixel + source_end - 1
   Reflection {
-    rule: :pixel_mirror(axis, Grid { pixel_size: size, phase: pixel % size }),
+    rule: :pixel_mirror(axis, Grid { pixel_size: u8(size), phase: u8(pixel % size) }),
     first: max(prop.first, axis + 1 - source.end),
     end: min(prop.end, axis + 1 - source.first),
   }

@@ -59,8 +59,8 @@ pub fn Sketch.effect(self, bulbs: Size, ticks: Size, scale: Size) -> Effect? {
     :repeat => :repeat(@parameter + 1)
     :mirror => :mirror(@parameter + @first * scale)
     :pixel_mirror => :pixel_mirror(8 + @bulbs + @first * scale, Grid {
-      pixel_size: 3 + @parameter / 4,
-      phase: @parameter % 4,
+      pixel_size: u8(3 + @parameter / 4),
+      phase: u8(@parameter % 4),
     })
   }
 
