@@ -1,12 +1,14 @@
 // Finds the dims in a prop.
 //
-// A picture that reaches full brightness is what the prop shows at some tick, its key. So each tick
-// that isn't explained yet is tried as a key, brightest first, and its picture is followed both
-// ways in time. It takes over those ticks if it gets enough more of their bulbs right.
+// A picture that reaches full brightness is what the prop shows at some tick, its key. So each
+// likely tick that isn't explained yet is tried as a key, and its picture is followed both ways in
+// time. It takes over those ticks if it gets enough more of their bulbs right.
 import ./clip { Clip }
+import ./cover { Cover }
 import ./dim { Dim, Pose, rotate }
 import ./fraction
-import ./picture { Picture, View, count_differences, count_lit, total_of }
+import ./keys { Glance, OpenTick }
+import ./picture { Picture, View, count_lit }
 import ./props { Prop }
 import ./turns
 
@@ -16,8 +18,13 @@ const min_bulbs = 6
 // Setting out to fit a tick takes about as long as fitting this many bulbs.
 const row_effort = 256
 
-// No more keys are tried once the effort comes to this many times the prop's cells.
-const effort_per_cell = 16
+// Keys are tried while a prop's allowance lasts. It starts with this much for each bulb and each
+// change, at the ticks that other effects leave open,
+const effort_per_bulb = 2
+const effort_per_change = 4
+
+// and a tick's first picture earns enough to fit this many more.
+const fits_per_find = 8
 
 // How many ticks vote on a picture's bulbs,
 const voters = 32
@@ -27,7 +34,7 @@ const max_recalled = 32
 
 // What's known of the prop at one tick.
 type Row {
-  total: Size,
+  glance: Glance,
   misses: Size,  // Its picture's. With none, as many as would cost the same as plain values.
   shows: Showing? = none,
 }
@@ -44,32 +51,35 @@ type Finder {
   prop: Prop,
   rows: List<Row>,
   pictures: List<Picture> = [],
-  effort: Int = 0,
+  allowance: Int,
   turned_back: List<u8>,
   spare: List<u8>,
 }
 
-pub fn find_dims(clip: Clip, prop: Prop) -> List<Dim> {
-  size = prop.end - prop.first
-  if size < min_bulbs { return [] }
+// `plain` is the cover that the clip has without props.
+pub fn find_dims(clip: Clip, props: [Prop], plain: Cover) -> List<Dim> {
+  large = props.filter(prop => prop.end - prop.first >= min_bulbs)
+  if large.is_empty() or plain.limit == 0 { return [] }
 
-  rows = List.filled_by(clip.ticks, tick => {
-    shown = clip.frame(tick)[prop.first..prop.end]
-    changes = count_differences(shown, clip.frame_before(tick)[prop.first..prop.end])
+  var dims = List<Dim>()
+  for at, open in keys.open_ticks(clip, large, plain) {
+    if open.size > 1 { dims.append(find_in_prop(clip, large[at], open)) }
+  }
 
-    // Dark bulbs can share a fill.
-    Row { total: total_of(shown), misses: min(changes, count_lit(shown) + 1).ceil_div(2) }
-  })
+  dims
+}
 
-  var keys = List.filled_by(clip.ticks, tick => tick)
-  keys.retain(tick => rows[tick].misses > 0 and rows[tick].total > 0)
-  if keys.size < 2 { return [] }
-  keys.sort_by_int(tick => -rows[tick].total)
+fn find_in_prop(clip: Clip, prop: Prop, open: [OpenTick]) -> List<Dim> {
+  glances = keys.glances(clip, prop)
 
-  spare = List.filled(size, u8(0))
-  var finder = Finder { clip, prop, rows, turned_back: spare, spare }
-  for key in keys {
-    if finder.has_spent() { break }
+  // Dark bulbs can share a fill.
+  rows =
+    glances.map(glance => Row { glance, misses: min(glance.changes, glance.lit + 1).ceil_div(2) })
+  spare = List.filled(prop.end - prop.first, u8(0))
+  allowance = open.sum(tick => effort_per_bulb * spare.size + effort_per_change * tick.bulbs)
+  var finder = Finder { clip, prop, rows, allowance, turned_back: spare, spare }
+  for key in keys.in_order(open, glances) {
+    if finder.allowance < 0 { break }
     if finder.rows[key].misses > 0 { finder.try_key(key) }
   }
 
@@ -80,18 +90,22 @@ fn Finder.size(self) -> Size { @prop.end - @prop.first }
 
 fn Finder.shown(self, tick: Size) -> [u8] { @clip.frame(tick)[@prop.first..@prop.end] }
 
-fn Finder.has_spent(self) -> Bool { @effort > effort_per_cell * @clip.ticks * @size() }
-
 fn Finder.try_key(edit self, key: Size) {
+  proved require @allowance >= 0
+
   var picture = Picture.new(@shown(key))
   var trail = @follow(picture, key, Sighting { pose: Pose { level: fraction.full }, misses: 0 })
-  if not trail.pays_for(picture) { return }
+  if not trail.pays_for(picture) {
+    // A picture that's held may be dimmed at another time.
+    if @rows.get(key + 1) is some(next) and next.glance.changes == 0 { @pictures.push(picture) }
+    return
+  }
 
   // The key may have a sparkle, or be an earlier picture that's back at less than full brightness.
   if not trail.is_exact() {
     for other in @mended(picture, trail) + @pictures.last_items(max_recalled) {
       at_key = @sight(other, key, Pace { turn: 0 })
-      if 2 * at_key.misses > count_lit(picture.values) { continue }
+      if 2 * at_key.misses > picture.lit { continue }
       better = @follow(other, key, at_key)
       if better.gain > trail.gain { (picture, trail) = (other, better) }
     }
@@ -106,7 +120,7 @@ fn Trail.is_exact(self) -> Bool { @sightings.all(sighting => sighting.misses == 
 // Returns the picture that the trail's brightest ticks vote for, if that's a different one.
 fn Finder.mended(edit self, picture: Picture, trail: Trail) -> List<Picture> {
   var ticks = List.filled_by(trail.sightings.size, at => trail.start + at)
-  ticks.sort_by_int(tick => -@rows[tick].total)
+  ticks.sort_by_int(tick => -@rows[tick].glance.total)
   views = ticks.first_items(voters).map(tick => {
     pose = trail.sightings[tick - trail.start].pose
     rotate(@clip.frame(tick)[@prop.first..@prop.end], @size() - pose.turn, edit @turned_back)
@@ -117,14 +131,16 @@ fn Finder.mended(edit self, picture: Picture, trail: Trail) -> List<Picture> {
   if values == picture.values or count_lit(values) == 0 { [] } else { [Picture.new(values)] }
 }
 
-// A miss costs about two bytes.
+// A miss costs about two bytes, and starting a dim and its picture about twelve.
 fn Trail.pays_for(self, picture: Picture) -> Bool {
-  @sightings.size > 1 and 2 * @gain > count_lit(picture.values)
+  @sightings.size > 1 and 2 * @gain > picture.lit + 12
 }
 
 fn Finder.adopt(edit self, trail: Trail, picture: Size) {
+  reward = fits_per_find * (row_effort + @size())
   for at, sighting in trail.sightings {
     edit row = @rows[trail.start + at]
+    if row.shows is none and row.misses > sighting.misses { @allowance += reward }
     row.misses = sighting.misses
     row.shows = Showing { picture, pose: sighting.pose }
   }
@@ -154,13 +170,14 @@ fn Finder.walk(
   var gain = 0, best_gain = 0, kept = 0
   worst_gain = at_key.misses - @rows[key].misses
   while 0 <= tick < @clip.ticks and gain >= max(best_gain - @size() / 2, worst_gain) {
-    sighting = @sight(picture, tick, pace)
+    is_held = @rows[max(tick, tick - direction)].glance.changes == 0 and @rows[tick].glance.lit > 0
+    sighting = if is_held { sightings.last() else at_key } else { @sight(picture, tick, pace) }
     pace.step(sighting.pose.turn)
     sightings.push(sighting)
     gain += @rows[tick].misses - sighting.misses
 
     // A picture that rises from black at a cue point is dimmed from there.
-    is_dawn = tick == 0 and @rows[0].total == 0 and kept == sightings.size - 1
+    is_dawn = tick == 0 and @rows[0].glance.total == 0 and kept == sightings.size - 1
     if gain > best_gain or is_dawn { (best_gain, kept) = (gain, sightings.size) }
     tick += direction
   }
@@ -182,10 +199,15 @@ fn Pace.step(edit self, turn: Size) {
 }
 
 fn Finder.sight(edit self, picture: Picture, tick: Size, pace: Pace) -> Sighting {
-  expected = @sight_at(picture, tick, pace.next_turn(@size()))
+  next_turn = pace.next_turn(@size())
+  if @rows[tick].glance.lit == 0 {
+    return Sighting { pose: Pose { level: fraction.zero, turn: next_turn }, misses: 0 }
+  }
+
+  expected = @sight_at(picture, tick, next_turn)
   if expected.misses == 0 { return expected }
 
-  @effort += row_effort + @size()
+  @allowance -= row_effort + @size()
   shown = @clip.frame(tick)[@prop.first..@prop.end]
   turn =
     turns.guess_turn(picture, shown, @prop.pixel_size, pace.turn, edit @spare) else return expected
@@ -197,7 +219,7 @@ fn Finder.sight(edit self, picture: Picture, tick: Size, pace: Pace) -> Sighting
 }
 
 fn Finder.sight_at(edit self, picture: Picture, tick: Size, turn: Size) -> Sighting {
-  @effort += row_effort + @size()
+  @allowance -= row_effort + @size()
   rotate(@clip.frame(tick)[@prop.first..@prop.end], @size() - turn, edit @turned_back)
   fit = picture.fit(@turned_back, edit @spare)
   Sighting { pose: Pose { level: fit.level, turn }, misses: fit.misses }

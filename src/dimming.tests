@@ -17,7 +17,8 @@ fn breathing(value: Int, tick: Int) -> Int { value * min(tick % 40, 40 - tick % 
 const house = Prop { first: 0, end: 120 }
 
 fn listed(clip: Clip, props: [Prop], limit: u8 = 8) -> List<Text> {
-  effects = search.choose_cover(clip, limit, props).effects
+  dims = find_dims(clip, props, search.choose_cover(clip, limit))
+  effects = search.choose_cover(clip, limit, props, dims).effects
   effects.sorted_by(effect => effect.start).map(effect => copy summary.describe(effect).trim())
 }
 
@@ -166,4 +167,30 @@ test "a picture that has reached full brightness is known when it comes back dim
   })
 
   expect packed_size(clip, [house]) <= 3 * (picture_size + 16) + 120 * tick_size
+}
+
+test "a dim is found in a small prop, after a lot of brighter noise" {
+  clip = samples.drawn(30, 300, (tick, bulb) => {
+    if tick < 260 { texture(30 * tick + bulb) } else { breathing(texture(bulb) / 2, tick) }
+  })
+
+  expect listed(clip, [Prop { first: 0, end: 30 }]) == ["ticks 260-299: bulbs 0-29 dim"]
+}
+
+test "and after its picture has chased or been held at full brightness" {
+  by = each(0, 3)
+
+  // Two ticks of noise come between them.
+  clip = samples.drawn(120, 80, (tick, bulb) => {
+    value = texture((bulb - by * tick).floor_mod(120))
+    if tick < 40 {
+      value
+    } else if tick < 42 {
+      texture(120 * tick + bulb)
+    } else {
+      value * (80 - tick) / 57
+    }
+  })
+
+  expect packed_size(clip, [house]) <= 4 * picture_size + 40 * tick_size + 32
 }

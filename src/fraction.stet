@@ -5,6 +5,7 @@ must not panic
 pub data Fraction { numerator: u8, denominator: u8 }
   where 0 < denominator and numerator <= denominator
 
+pub const zero = Fraction { numerator: 0, denominator: 1 }
 pub const full = Fraction { numerator: 1, denominator: 1 }
 
 pub fn Fraction.is_below(self, other: Fraction) -> Bool {

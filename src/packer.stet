@@ -3,6 +3,7 @@ import cursor
 import ./active_effects { Limit }
 import ./clip { Clip }
 import ./cover { Cover }
+import ./dimming
 import ./instructions { Damaged }
 import ./meaning { Setting, state_after }
 import ./patches
@@ -25,13 +26,18 @@ pub fn pack(clip: Clip, max_effects: Limit, props: [Prop] = []) -> List<u8> {
   claim means(result, clip, max_effects, props.size > 0)
 
   // Naming props never costs a byte.
-  claim result.size <= body_without_props(clip, max_effects).size
-  claim if props.size == 0 { result == body_without_props(clip, max_effects) }
+  claim result.size <= write(clip, search.choose_cover(clip, max_effects)).size
+  claim if props.size == 0 {
+    result == write(clip, search.choose_cover(clip, max_effects))
+  }
 
-  var body = body_without_props(clip, max_effects)
+  plain = search.choose_cover(clip, max_effects)
+  var body = write(clip, plain)
   if props.size > 0 {
+    dims = dimming.find_dims(clip, props, plain)
+
     // The search is greedy, so having more to choose from can make it do worse.
-    with_props = write(clip, search.choose_cover(clip, max_effects, props))
+    with_props = write(clip, search.choose_cover(clip, max_effects, props, dims))
     if with_props.size < body.size { body = with_props }
   }
 
@@ -40,10 +46,6 @@ pub fn pack(clip: Clip, max_effects: Limit, props: [Prop] = []) -> List<u8> {
   }
 
   body
-}
-
-fn body_without_props(clip: Clip, max_effects: Limit) -> List<u8> {
-  write(clip, search.choose_cover(clip, max_effects))
 }
 
 // Returns whether the real player accepts the instructions, and shows just the clip's frames.

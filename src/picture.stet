@@ -5,26 +5,32 @@ import ./fraction { Fraction }
 // The first guess at a level is the median of this many bright bulbs', so sparkles are outvoted.
 const probe_count = 7
 
-pub type Picture { pub readonly values: List<u8>, probes: [Size; probe_count] }
+pub type Picture {
+  pub readonly values: List<u8>,
+  pub readonly lit: Size,
+  pub readonly total: Size,
+  probes: [Size; probe_count],
+}
 
 // How many bulbs a level gets wrong, and how many of those it makes too bright.
 pub data Fit { level: Fraction, misses: Size, too_bright: Size }
 
 pub fn Picture.new(take values: List<u8>) -> Picture {
-  require count_lit(values) > 0
+  require values.any(value => value > 0)
 
-  bright = u8(total_of(values).ceil_div(count_lit(values)))
+  (lit, total) = (count_lit(values), total_of(values))
+  bright = u8(total.ceil_div(2 * lit))
   var probes: [Size; probe_count] = [0; probe_count]
   var from = 0
   for at in 0..probe_count {
     probes[at] = next_bright(values, max(from, at * values.size / probe_count), bright)
       else next_bright(values, from, bright)
       else next_bright(values, 0, bright)
-      else panic("some bulb is as bright as the average")
+      else panic("some bulb is half as bright as the average")
     from = probes[at] + 1
   }
 
-  Picture { values, probes }
+  Picture { values, lit, total, probes }
 }
 
 simd fn next_bright(values: [u8], from: Size, bright: u8) -> Size? {

@@ -6,7 +6,6 @@ import ./active_effects { Limit }
 import ./clip { Clip }
 import ./cover { Cover }
 import ./dim { Dim, feed_of }
-import ./dimming
 import ./effect { Effect }
 import ./growth { Grower }
 import ./instructions
@@ -52,7 +51,7 @@ type Search {
   predicted: List<u8>,
 }
 
-pub fn choose_cover(clip: Clip, limit: Limit, props: [Prop] = []) -> Cover {
+pub fn choose_cover(clip: Clip, limit: Limit, props: [Prop] = [], dims: [Dim] = []) -> Cover {
   claim every at_tick in result.active { at_tick.size <= limit }
 
   var search = Search {
@@ -64,10 +63,7 @@ pub fn choose_cover(clip: Clip, limit: Limit, props: [Prop] = []) -> Cover {
     predicted: List.filled(clip.bulbs, u8(0)),
   }
 
-  if limit > 0 {
-    for dim in props.flat_map(prop => dimming.find_dims(clip, prop)) { search.offer_dim(dim) }
-  }
-
+  for dim in dims { search.offer_dim(dim) }
   for _ in 0..max_rounds {
     for tick in 0..clip.ticks { search.scan(tick) }
     if search.candidates.is_empty() { break }

@@ -18,9 +18,7 @@ pub fn guess_turn(
   size = shown.size
 
   // The totals give the level, whatever the turn. Rounding down takes about a half from each bulb.
-  full_total = picture.total_of(full.values)
-  shown_total =
-    min(picture.total_of(shown) + picture.count_lit(full.values).ceil_div(2), full_total)
+  shown_total = min(picture.total_of(shown) + full.lit.ceil_div(2), full.total)
 
   // This is the error of each turn, going left from `near`.
   spare.fill(0)
@@ -32,8 +30,8 @@ pub fn guess_turn(
       else try next_edge(shown, 0, pixel_size)
     from = edge + 1
     for bulb in [edge, edge + pixel_size] {
-      low = u8(min(shown[bulb] * full_total / shown_total, 255))
-      high = u8(min((Int(shown[bulb]) + 1) * full_total / shown_total, 255))
+      low = u8(min(shown[bulb] * full.total / shown_total, 255))
+      high = u8(min((Int(shown[bulb]) + 1) * full.total / shown_total, 255))
       source = (bulb - near).floor_mod(size)
       add_errors(full.values[source..], low, high, edit spare[..size - source])
       add_errors(full.values[..source], low, high, edit spare[size - source..])

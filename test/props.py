@@ -1,0 +1,74 @@
+#!/usr/bin/env python3
+"""Packs shows of color props with the built program, $PROGRAM, and checks their sizes and times."""
+import math
+import os
+import random
+import resource
+import subprocess
+
+PROGRAM = os.environ["PROGRAM"]
+TICKS, BULBS = 400, 600
+rng = random.Random(1)
+pictures = [rng.randbytes(BULBS) for _ in range(40)]
+
+
+def dimmed(picture, level):
+    """A float is sometimes a hair too low, as a sequencer's may be."""
+    return picture.translate(bytes(int(value * level) for value in range(256)))
+
+
+def mirrored(pixels):
+    out = bytearray(len(pixels))
+    for channel in range(3):
+        out[channel::3] = pixels[channel::3][::-1]
+    return [pixels, bytes(out)]
+
+
+def chased(picture, tick):
+    return picture[-3 * tick % len(picture) :] + picture[: -3 * tick % len(picture)]
+
+
+def up_and_down(tick):
+    return min(tick, 400 - tick) / 200
+
+
+def pack(show, options):
+    """Returns the file, and the processor's time, on which a busy machine has little effect."""
+    before = resource.getrusage(resource.RUSAGE_CHILDREN)
+    packed = subprocess.check_output([PROGRAM, "pack", "-", "-", *options], input=show)
+    after = resource.getrusage(resource.RUSAGE_CHILDREN)
+    return packed, after.ru_utime - before.ru_utime
+
+
+def check(name, props_at, max_size=None, ticks=TICKS):
+    """`props_at` gives each prop's bulbs at a tick."""
+    frames = [props_at(tick) for tick in range(ticks)]
+    show = b"".join(b"".join(frame) for frame in frames)
+    bulbs, size = len(show) // ticks, len(frames[0][0])
+    props = [f"--prop={first}-{first + size - 1}" for first in range(0, bulbs, size)]
+    plain, plain_time = pack(show, ["--bulbs", str(bulbs)])
+    packed, time = pack(show, ["--bulbs", str(bulbs), *props])
+    print(f"{name}: {len(plain)} bytes in {plain_time:.2f} s, {len(packed)} in {time:.2f} s")
+    assert subprocess.check_output([PROGRAM, "play", "-", "-"], input=packed) == show
+    assert len(packed) <= len(plain) and (max_size is None or len(packed) <= max_size)
+
+    # The tenth of a second is for the clock's coarseness.
+    assert time <= 4 * plain_time + 0.1
+
+
+first = pictures[0]
+check("mirror", lambda tick: mirrored(rng.randbytes(BULBS)), 245_000)
+check("dim", lambda tick: [dimmed(first, up_and_down(tick))], 10_000)
+check("dimmed chase", lambda tick: [dimmed(chased(first, tick), up_and_down(tick))], 10_000)
+check("mirrored dim", lambda tick: mirrored(dimmed(first, up_and_down(tick))), 10_000)
+check(
+    "eight dims",
+    lambda tick: [dimmed(pictures[n], math.cos(tick / (9 + 7 * n)) ** 2) for n in range(8)],
+    80_000,
+)
+
+# Props are no help with these, which are among the quickest to pack without them.
+fades = [bytes(value // 5 + abs(tick - 200) for value in range(256)) for tick in range(TICKS)]
+check("noise", lambda tick: [rng.randbytes(BULBS) for _ in pictures])
+check("fade", lambda tick: [picture.translate(fades[tick]) for picture in pictures])
+check("chases", lambda tick: [chased(picture, tick) for picture in pictures])
