@@ -194,3 +194,21 @@ test "and after its picture has chased or been held at full brightness" {
 
   expect packed_size(clip, [house]) <= 4 * picture_size + 40 * tick_size + 32
 }
+
+test "a dim that's holding steady gives up its place, but only if that's needed" {
+  // The first house rises, waits for the second to rise and fall, and falls.
+  clip = samples.drawn(240, 80, (tick, bulb) => {
+    own_tick = if bulb < 120 { min(tick, max(20, tick - 40)) } else { (tick - 20).clamp(0, 40) }
+    breathing(texture(bulb), own_tick)
+  })
+
+  props = [house, Prop { first: 120, end: 240 }]
+  expect listed(clip, props, limit: 1) == [
+    "ticks 0-20: bulbs 0-119 dim",
+    "ticks 21-60: bulbs 120-239 dim",
+    "ticks 61-79: bulbs 0-119 dim",
+  ]
+
+  expect listed(clip, props, limit: 32)
+    == ["ticks 0-79: bulbs 0-119 dim", "ticks 21-60: bulbs 120-239 dim"]
+}

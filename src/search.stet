@@ -32,6 +32,9 @@ const promising_saving = 32
 // About how many bytes a dim's new level takes.
 const level_size = 3
 
+// A dim whose bulbs hold steady for this many ticks gives up its place, if others may need it.
+const min_rest = 32
+
 data Candidate {
   effect: Effect,
   saved_bytes: Int,
@@ -63,9 +66,9 @@ pub fn choose_cover(clip: Clip, limit: Limit, props: [Prop] = [], dims: [Dim] = 
     predicted: List.filled(clip.bulbs, u8(0)),
   }
 
-  for dim in dims { search.offer_dim(dim) }
-  for _ in 0..max_rounds {
+  for round in 0..max_rounds {
     for tick in 0..clip.ticks { search.scan(tick) }
+    if round == 0 and not dims.is_empty() { search.offer_dims(dims) }
     if search.candidates.is_empty() { break }
     search.take_candidates()
     search.marks.start_next_round()
@@ -142,6 +145,33 @@ fn Search.take_dim(edit self, dim: Dim) {
   for run in has_room.chunks_by(is_free => is_free) {
     if run[0] { @offer_dim(dim.during(start, start + run.size)) }
     start += run.size
+  }
+}
+
+fn Search.offer_dims(edit self, dims: [Dim]) {
+  var demand = List.filled(@clip.ticks, 0)
+  wanted = @candidates.unordered().map(candidate => candidate.effect)
+    + dims.flat_map(dim => dim.chases() + [dim.effect()])
+  for effect in wanted {
+    for edit count in demand[effect.start..effect.stop] { count += 1 }
+  }
+
+  for dim in dims {
+    var start = dim.start, rest_start = dim.start + 1
+    for tick in dim.start + 1..dim.stop() {
+      if @clip.frame(tick)[dim.first..dim.end()] == @clip.frame_before(tick)[dim.first..dim.end()] {
+        continue
+      }
+
+      rest = demand[rest_start..tick]
+      if rest.size >= min_rest and rest.any(count => count > @cover.limit) {
+        @offer_dim(dim.during(replace(edit start, tick), rest_start))
+      }
+
+      rest_start = tick + 1
+    }
+
+    @offer_dim(dim.during(start, dim.stop()))
   }
 }
 
