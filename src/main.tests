@@ -6,7 +6,7 @@ import server/scenarios {
 import ./clip { Clip }
 import ./plain_reader
 import ./plain_writer { Version }
-import ./samples { Level, Sketch, Small }
+import ./samples { Level, ShortPeriod, Sketch, Small }
 import ./saved_show
 
 // Five ticks of three bulbs.
@@ -161,13 +161,14 @@ test "playing from any tick matches playing from the beginning" with scenarios {
   })
 }
 
-// Packs the clip as a whole show, and plays the file from every tick, by name and from a pipe. It
-// plays the file that the first release would have written too.
-fn check_every_start(clip: Clip, limit: Size, cues: [Int], cue_every: Size) {
+// Packs the clip as a whole show, and plays the file from every tick, by name and from a pipe. With
+// no props, it plays the file that the first release would have written too.
+fn check_every_start(clip: Clip, limit: Size, cues: [Int], cue_every: Size, named: [Text] = []) {
   values = samples.raw(clip)
   lines = samples.frames(clip).map(frame => frame.map(value => "{value}").join(",") + "\n")
   options = "--bulbs {clip.bulbs} --max-effects {limit} --cue-every {cue_every}"
     + cues.map(tick => " --cue {tick}").join("")
+    + named.map(prop => " --prop {prop}").join("")
 
   expect run_command("pack - packed {options}", input: values) == CommandResult {}
   expect run_command("pack - again {options} --as csv", input: lines.join("")) == CommandResult {}
@@ -180,12 +181,13 @@ fn check_every_start(clip: Clip, limit: Size, cues: [Int], cue_every: Size) {
     .filled_by(clip.ticks, tick => tick)
     .filter(tick => tick % cue_every == 0 or cues.has(tick))
 
-  expect packed == plain_writer.file(:lsp2, clip.bulbs, limit, found.sections)
-  old_file = plain_writer.file(:lsp1, clip.bulbs, limit, found.sections)
+  versions: List<Version> = if named.is_empty() { [:lsp2, :lsp1] } else { [:lsp3] }
+  files = versions.map(version => plain_writer.file(version, clip.bulbs, limit, found.sections))
+  expect packed == files[0]
   for tick in 0..clip.ticks {
     expect run_command("play packed played --from {tick}") == CommandResult {}
     expect read_file_bytes("played") == copy values[tick * clip.bulbs..]
-    for file in [packed, old_file] {
+    for file in files {
       expect run_command("play - - --from {tick} --as csv", input: file)
         == CommandResult { stdout: lines[tick..].join("") }
     }
@@ -684,5 +686,71 @@ test "small shows with props play as they were, even with no effects allowed" wi
 
     _ = pack_values(dimmed, "--as csv --bulbs 10 --prop 0-7:4 --prop 9-9:1 --max-effects 0")
     expect run_command("play packed - --as csv") == CommandResult { stdout: dimmed }
+  })
+}
+
+test "a show with props plays from any tick within any limit, even if they're named wrongly" (
+  seed: u8,
+  speed: Small,
+  period: ShortPeriod,
+  sparkles: List<(u8, u8, Level)>,
+  limit: Small,
+  cue: SketchedTick,
+  is_misnamed: Bool,
+) with scenarios {
+  clip = samples.dimmed(seed, speed, period, sparkles)
+  named: List<Text> = if is_misnamed { ["0-19:4", "22-38:1"] } else { ["19-36", "1-18"] }
+  with_tool(() => check_every_start(clip, limit, [cue], 400, named))
+}
+
+test "a saved show with props still plays, but not with any bit changed, or cut" with scenarios {
+  (packed, values) = (saved_show.packed_lsp3(), saved_show.prop_frames())
+  bit = each(0..8)
+  with_tool(() => {
+    expect plain_reader.read_show(packed).values == values
+    expect play_piped(packed) == (0, copy values)
+    expect run_command("info - --effects", input: packed).stdout == """
+      ticks 0-5: bulbs 0-17 dim
+      ticks 0-5: bulbs 18-35 mirror 17-0 in pixels of 3
+      ticks 0-4: bulbs 0-2 shift by -15
+      ticks 0-4: bulbs 3-17 shift by 3
+      ticks 6-11: bulbs 0-17 dim
+      ticks 6-11: bulbs 18-35 mirror 17-0 in pixels of 3
+      ticks 6-10: bulbs 0-2 shift by -15
+      ticks 6-10: bulbs 3-17 shift by 3
+      bulbs: 36
+      ticks: 12
+      bytes: 200, from 432
+      effects: 8
+      most active at once: 4, with a limit of 32
+      cue points: 0 6
+
+      """
+
+    for at in 0..packed.size {
+      var changed = copy packed
+      changed[at] ^= u8(1) << bit
+      for file in [changed[..], packed[..at]] {
+        (exit_code, shown) = play_piped(file)
+        expect exit_code == 1 and values.starts_with(shown)
+      }
+    }
+  })
+}
+
+test "its effects are refused under an older header" with scenarios {
+  sections = plain_reader.read_show(saved_show.packed_lsp3()).sections
+  file = plain_writer.file(each(:lsp1, :lsp2), 36, 32, sections)
+  with_tool(() => { expect play_piped(file) == (1, List<u8>()) })
+}
+
+test "two shows with props are refused, wherever they're joined" with scenarios {
+  options = "--prop 0-17 --prop 18-35 --cue 6"
+  with_tool(() => {
+    first = packed_show(36, saved_show.prop_frames(), options)
+    second = packed_show(36, saved_show.prop_frames().reversed(), options)
+    for join in 0..=min(first.file.size, second.file.size) {
+      _ = check_splice(first, join, second, join)
+    }
   })
 }

@@ -1,5 +1,6 @@
 import ./packer
-import ./samples { Level, Sketch }
+import ./props { Prop }
+import ./samples { Level, ShortPeriod, Sketch, Small }
 
 // Gives the player `piece` more bytes whenever it asks.
 fn frames_in_pieces(
@@ -210,4 +211,21 @@ test "a chase moves a dim's picture round, even in the dark, and counts against 
   expect frames_with_props(2, 4, body, max_effects: 3) == [[0, 0], [15, 100], [15, 100], [100, 15]]
   expect frames_with_props(2, 4, body, max_effects: 2) fails Damaged {}
   expect frames_with_props(2, 4, chase + body, max_effects: 4) fails Damaged {}
+}
+
+test "a dim's instructions can be cut anywhere too, even if they're damaged" (
+  seed: u8,
+  speed: Small,
+  period: ShortPeriod,
+  piece: PieceSize,
+  damage: (u16, u8)?,
+) {
+  clip = samples.dimmed(seed, speed, period, [])
+  var body = packer.pack(clip, 4, [Prop { first: 1, end: 19 }, Prop { first: 19, end: 37 }])
+  if damage is some((at, value)) { body[Int(at) % body.size] = value }
+
+  controller = Controller { bulbs: clip.bulbs, max_effects: 4, knows_props: true }
+  whole = some(frames_in_pieces(controller, clip.ticks, body, body.size)) catch _ { none }
+  cut = some(frames_in_pieces(controller, clip.ticks, body, piece)) catch _ { none }
+  expect cut == whole and (whole is not none or damage is not none)
 }

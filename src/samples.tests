@@ -101,3 +101,21 @@ pub fn raw(clip: Clip) -> List<u8> {
   for tick in 0..clip.ticks { values.extend(clip.frame(tick)) }
   values
 }
+
+// Draws 24 ticks of 40 bulbs. Bulbs 1 to 18 dim a picture that may chase, and the next 18 mirror
+// them in pixels of three. The other bulbs fade.
+pub fn dimmed(seed: u8, speed: Small, period: ShortPeriod, sparkles: [(u8, u8, Level)]) -> Clip {
+  var rng = random.new(seed)
+  picture = List.filled_by(18, _ => rng.below(256))
+  levels = List.filled_by(24, _ => (rng.below(1500) - 250).clamp(0, 1000))
+  drawn(40, 24, (tick, bulb) => {
+    if sparkles.first_where(((at, lit, _)) => at % 24 == tick and lit % 40 == bulb)
+        is some(sparkle) {
+      return sparkle.2.value
+    }
+
+    if bulb is not 1..=36 { return 3 * tick + bulb }
+    place = if bulb <= 18 { bulb - 1 } else { 34 - bulb + 2 * ((bulb - 1) % 3) }
+    picture[(place + 3 * speed * (tick / period)) % 18] * levels[tick] / 1000
+  })
+}

@@ -58,3 +58,26 @@ pub fn packed_lsp2() -> List<u8> {
 
   codec.from_hex(hex.join("").replace(" ", "")) else panic("it isn't hex")
 }
+
+// A show with a dim, a chase under it and a pixel mirror, as the first release to write LSP3 wrote
+// it.
+pub fn packed_lsp3() -> List<u8> {
+  hex = [
+    "4c535033240000002000064400000000000000009f7a706a0107d617cf088102000501c7089802120501a701",
+    "1d000401a70706030401df08004d65727279204368726973746d61732121210017606900175f720017182000",
+    "174c72001743730006449f7a706a0107d6170f4771dca92c1ddacf088102000501c7089802120501a7011d00",
+    "0401a70706030401df08004d65727279204368726973746d61732121210017606900175f720017182000174c",
+    "72001743730000000f4771dca92c1dda1fcf68e3f6f2ae3d",
+  ]
+
+  codec.from_hex(hex.join("")) else panic("it isn't hex")
+}
+
+// What that shows, for 12 ticks of two props of 18 bulbs.
+pub fn prop_frames() -> List<u8> {
+  List.filled_by(12 * 36, cell => {
+    (tick, bulb) = (cell / 36, cell % 36)
+    source = if bulb < 18 { bulb } else { 33 - bulb + 2 * (bulb % 3) }
+    u8("Merry Christmas!!!".bytes[(source - 3 * tick).floor_mod(18)] * (12 - tick % 6) / 12)
+  })
+}
