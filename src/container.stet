@@ -152,6 +152,7 @@ pub data Section { first_tick: Size, ticks: Size, link: u64, body: List<u8> }
 pub fn Section.head(self) -> List<u8> {
   claim first_head(:lsp2, result)
     == Head { ticks: @ticks, body_size: @body.size, link: Int(@link), size: result.size }
+  claim first_head(:lsp3, result) == first_head(:lsp2, result)
 
   var out = List<u8>()
   leb128.put(edit out, u64(@ticks))

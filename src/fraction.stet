@@ -26,5 +26,23 @@ pub simd fn Fraction.scale(self, picture: [u8], edit out: [u8]) {
 
   // Rounding this up errs too little to change any answer, and saves dividing for each bulb.
   factor = u32((Int(@numerator) * 65536).ceil_div(@denominator))
-  for at, value in picture { out[at] = u8(u32(value) * factor / 65536) }
+  for at, value in picture {
+    invariant every done in 0..at { out[done] == @times(picture[done]) }
+
+    proof factor_is_close_enough(@numerator, @denominator, factor, value)
+    out[at] = u8(u32(value) * factor / 65536)
+  }
+}
+
+proof fn factor_is_close_enough(numerator: Int, denominator: Int, factor: Int, value: Int) {
+  require 0 <= numerator <= denominator, 0 < denominator <= 255, 0 <= value <= 255
+  require 0 <= factor * denominator - numerator * 65536 < denominator
+
+  claim value * factor / 65536 == value * numerator / denominator
+
+  exact = value * numerator / denominator
+  prove 0 <= value * (factor * denominator - numerator * 65536) < 65536
+  prove exact * 65536 * denominator <= value * factor * denominator
+  prove value * factor * denominator < (exact + 1) * 65536 * denominator
+  prove exact * 65536 <= value * factor < (exact + 1) * 65536
 }

@@ -83,14 +83,14 @@ fn file_behind(stream: Path) -> io.Stat? {
 
 fn pack(show: Path?, packed: Path?, options: Pack) {
   named = props.parse_all(options.prop, options.bulbs)
-  controller = Controller {
-    bulbs: options.bulbs,
-    max_effects: options.max_effects,
-    knows_props: not named.is_empty(),
-  }
-
   cues = Set.of(options.cue)
   io.save_or_print(packed, add => {
+    controller = Controller {
+      bulbs: options.bulbs,
+      max_effects: options.max_effects,
+      knows_props: not named.is_empty(),
+    }
+
     var writer = ShowWriter.new(controller, props: named), tick = 0
     export.each_frame(open_input(show, packed), options.form, options.bulbs, frame => {
       writer.push(frame, is_cue: tick % options.cue_every == 0 or cues.has(tick))

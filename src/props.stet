@@ -29,6 +29,10 @@ BadProp is Shown {
 
 // Returns the props in order along the string.
 pub fn parse_all(texts: [Text], bulbs: BulbCount) -> List<Prop> {
+  claim if succeeds {
+    every at in 1..result.size { result[at - 1].end <= result[at].first }
+  }
+
   var named = List<(Prop, Text)>()
   for text in texts { named.push((parse(text, bulbs), text)) }
   named.sort_by(((prop, _)) => prop.first)

@@ -67,22 +67,24 @@ proof fn section_reads_back(section: Section, controller: Controller, rest: [u8]
 
   (head, all) = (section.head(), section.stored(controller) + rest)
   opening = container.opening_of(header, section.first_tick, section.ticks, head)
-  container.head_ignores_rest(:lsp2, head, all)
-  blocks_read_back(opening, section.body, rest)
+  container.head_ignores_rest(header.format, head, all)
+  blocks_read_back(header.format, opening, section.body, rest)
 }
 
-proof fn blocks_read_back(so_far: u64, body: [u8], rest: [u8]) {
+proof fn blocks_read_back(format: container.Format, so_far: u64, body: [u8], rest: [u8]) {
+  require format is not :lsp1
   decreases body.size
 
-  claim blocks_of(so_far, body).size == blocks_size(:lsp2, body.size)
-  claim checked_body(:lsp2, so_far, body.size, blocks_of(so_far, body) + rest) == body
+  claim blocks_of(so_far, body).size == blocks_size(format, body.size)
+  claim checked_body(format, so_far, body.size, blocks_of(so_far, body) + rest) == body
 
   block = body[..min(body.size, 4000)]
   checksum = checksum_after(:lsp2, so_far, block)
   all = blocks_of(so_far, body) + rest
+  prove checksum_after(format, so_far, block) == checksum
   prove all[..8] == checksum.le_bytes()[..] and all[8..8 + block.size] == block
-  prove first_block(:lsp2, so_far, body.size, all) == block
-  if body.size > 4000 { blocks_read_back(checksum, body[4000..], rest) }
+  prove first_block(format, so_far, body.size, all) == block
+  if body.size > 4000 { blocks_read_back(format, checksum, body[4000..], rest) }
 }
 
 proof fn end_mark_ends_show(
