@@ -27,8 +27,6 @@ pub simd fn Fraction.scale(self, picture: [u8], edit out: [u8]) {
   // Rounding this up errs too little to change any answer, and saves dividing for each bulb.
   factor = u32((Int(@numerator) * 65536).ceil_div(@denominator))
   for at, value in picture {
-    invariant every done in 0..at { out[done] == @times(picture[done]) }
-
     proof factor_is_close_enough(@numerator, @denominator, factor, value)
     out[at] = u8(u32(value) * factor / 65536)
   }
@@ -40,9 +38,5 @@ proof fn factor_is_close_enough(numerator: Int, denominator: Int, factor: Int, v
 
   claim value * factor / 65536 == value * numerator / denominator
 
-  exact = value * numerator / denominator
   prove 0 <= value * (factor * denominator - numerator * 65536) < 65536
-  prove exact * 65536 * denominator <= value * factor * denominator
-  prove value * factor * denominator < (exact + 1) * 65536 * denominator
-  prove exact * 65536 <= value * factor < (exact + 1) * 65536
 }

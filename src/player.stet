@@ -176,11 +176,7 @@ fn keep_pictures(effects: [Effect], tick: Size, previous: [u8], edit frame: [u8]
 
   claim frame == with_pictures(effects, tick, previous, old frame)
 
-  for at, effect in effects {
-    invariant frame == with_pictures(effects[..at], tick, previous, old frame)
-
-    effect.keep_picture(tick, previous, edit frame)
-  }
+  for effect in effects { effect.keep_picture(tick, previous, edit frame) }
 }
 
 // Takes as many of a patch's values as have arrived. So if any are still due, the input is empty.

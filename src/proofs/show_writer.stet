@@ -44,11 +44,6 @@ proof fn section_adds_frames(
   } by {
     section_reads_back(section, controller, rest.bytes)
   }
-
-  prove every rest: Rest {
-    bytes + section.stored(controller) + rest.bytes
-      == bytes + Rest { bytes: section.stored(controller) + rest.bytes }.bytes
-  }
 }
 
 proof fn section_reads_back(section: Section, controller: Controller, rest: [u8]) {
