@@ -97,7 +97,7 @@ fn Finder.try_key(edit self, key: Size) {
   var trail = @follow(picture, key, Sighting { pose: Pose { level: fraction.full }, misses: 0 })
   if not trail.pays_for(picture) {
     // A picture that's held may be dimmed at another time.
-    if @rows.get(key + 1) is some(next) and next.glance.changes == 0 { @pictures.push(picture) }
+    if @rows.get(key + 1) is some(next) and next.glance.changes == 0 { _ = @remember(picture) }
     return
   }
 
@@ -111,8 +111,19 @@ fn Finder.try_key(edit self, key: Size) {
     }
   }
 
+  id = @remember(picture)
+  @adopt(trail, id)
+}
+
+// Returns the picture's position. A second copy would be followed again from each later key.
+fn Finder.remember(edit self, take picture: Picture) -> Size {
+  recent = @pictures.last_items(max_recalled)
+  if recent.find_where(known => known.values == picture.values) is some(at) {
+    return @pictures.size - recent.size + at
+  }
+
   @pictures.push(picture)
-  @adopt(trail, @pictures.size - 1)
+  @pictures.size - 1
 }
 
 fn Trail.is_exact(self) -> Bool { @sightings.all(sighting => sighting.misses == 0) }

@@ -212,3 +212,12 @@ test "a dim that's holding steady gives up its place, but only if that's needed"
   expect listed(clip, props, limit: 32)
     == ["ticks 0-79: bulbs 0-119 dim", "ticks 21-60: bulbs 120-239 dim"]
 }
+
+test "a sparkling picture is found each time that it comes back" {
+  clip = samples.drawn(120, 1200, (tick, bulb) => {
+    if tick % 40 < 3 { return texture(120 * tick + bulb + 120) }
+    if bulb == tick * 37 % 120 { 255 } else { breathing(texture(bulb), tick) }
+  })
+
+  expect listed(clip, [house]).count(line => line.ends_with("dim")) == 30
+}
