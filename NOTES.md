@@ -1,7 +1,10 @@
 # Notes
 
 ## Open questions about the spec
-None.
+- Is it all right that props of under 6 bulbs are never dimmed? A level takes about as many bytes as
+  their values do.
+- Is "about four times as long" meant for very small props too? With thousands of two-pixel props,
+  packing has taken up to six times as long. Not dimming those either would mend that.
 
 ## Rules that must always hold
 1. Every bulb has exactly its original brightness at every tick.
@@ -61,3 +64,13 @@ None.
 - A dim need only be found if its picture reaches full brightness between the same two cue points.
 - The other effects are found inside props, outside them and across their edges.
 - Packing with props takes at most about four times as long as without.
+- A dim or a pixel mirror is only used where it saves bytes. A prop of one color often has fades or
+  a repeat instead.
+- A dim keeps its place in the list while its bulbs hold steady, unless that's for 32 ticks or more
+  and the list may be full.
+- `info` lists a shift under a dim from the tick before its first move shows, as that's when it
+  becomes active. It may be of any speed.
+- A picture that comes back without reaching full brightness again is known if it's among the last
+  32 that were found in its prop.
+- The effort to find dims is limited for each prop. In one that's mostly noise, a dim that falls by
+  less than a third may be missed.

@@ -1,8 +1,8 @@
 # lightpack
 
 Packs a street's light show, without loss, for controllers with very little memory. It finds the
-ranges of bulbs that fade, chase or mirror another house, keeps the ones that save the most within
-the controller's limit, and patches every other change with plain values. Playing takes two
+ranges of bulbs that fade, dim, chase or mirror another house, keeps the ones that save the most
+within the controller's limit, and patches every other change with plain values. Playing takes two
 frames, a bounded list of effects and 4,096 packed bytes, and can start at any cue point.
 
 ## Using it
@@ -30,14 +30,33 @@ for each tick instead. Any file may be `-` for a pipe. Ticks and bulbs are count
 | `--max-effects N` | How many effects the controller can run at once. 32 by default. |
 | `--cue TICK` | Adds a cue point, such as the start of a song. It can be repeated. |
 | `--cue-every N` | Puts a cue point at every multiple of N ticks too. 400 by default. |
+| `--prop FIRST-LAST[:N]` | Those bulbs are one prop, with N to a pixel: 1, 3 or 4, and 3 by default. It can be repeated. |
 
 The exit code is 1 for a bad or damaged show, 2 for a wrong command line, and 3 if a file can't be
 read or written.
 
+## Color props
+Name each house or tree, as in `--prop 0-599 --prop 600-1199`, and `pack` also looks for these:
+
+    ticks 0-399: bulbs 0-599 dim
+    ticks 0-399: bulbs 600-1199 mirror 599-0 in pixels of 3
+
+In a **dim**, a whole prop shows a picture times a level from 0 to 1, which may change at every
+tick. The picture may chase round the prop meanwhile. That's listed and counted as shifts, so a
+dimmed chase takes three effects, or two and some patches. **A dim need only be found if its picture
+reaches full brightness between the same two cue points,** so a fade that a cue point cuts may pack
+badly on its darker side.
+
+A **pixel mirror** shows, in reverse order, the pixels of a range further left, in the same prop or
+in another with the same N.
+
+Each stretch between two cue points is packed with the props and without, and the smaller is kept.
+So naming them wrongly only costs time. The file begins with `LSP3`, which players from before props
+refuse. Without `--prop` it begins with `LSP2`, and is the same as they've always been given.
+
 ## Old files
-`pack` writes a format that begins with `LSP2`, which players from earlier releases refuse. Their
-files begin with `LSP1`. Those still play from any tick, and `info` describes them, but they keep
-two faults:
+The first release's player refuses both of those, and its files begin with `LSP1`. They still play
+from any tick, and `info` describes them, but they keep two faults:
 - Playing one holds all the packed bytes between two cue points, which can be many megabytes.
 - The start of one joined to the rest of another may play as if nothing were wrong.
 
@@ -56,6 +75,8 @@ lists:
 | shift | the last brightness of a bulb some way along. A second shift wraps a chase around |
 | mirror | the new brightness of its opposite in a range further left |
 | repeat | the new brightness of a bulb some way to the left |
+| pixel mirror | the new brightness of the same bulb of its pixel's opposite, further left |
+| dim | its brightness in a picture times a level, rounded down. The picture is kept in the last frame, in place of what those bulbs showed, and a shift under the dim moves it after each step's tick |
 
 To write a controller's player, start from src/player.stet. The bytes are described at the top of
 src/container.stet and src/instructions.stet. The search starts in src/search.stet.
@@ -68,16 +89,23 @@ about the same memory. 400 ticks of noise on 100,000 bulbs pack to 40 MB, and pl
 dark show does. Random twinkling is much slower to pack, at 10 to 20 MB a second. The slowest shows
 that we know have accents over a plain fade, and take about 10 s a megabyte on one core.
 
+With props of 200 three-bulb pixels, 400 ticks of a dimmed picture take about 2,300 bytes, whether
+or not it chases or is mirrored. Without `--prop` they take over 200,000. Packing with props takes
+two to three times as long. Thousands of props of two pixels each have taken up to six times.
+
 ## What's proved
 The proofs share one slow definition of what a packed file shows at each tick, which is `frame_at`
-in src/container.stet and, under it, src/meaning.stet. It covers both formats, and only takes bytes
+in src/container.stet and, under it, src/meaning.stet. It covers every format, and only takes bytes
 from blocks whose checksums match.
 
 **Packing**
 - If packing finishes, the file shows just the frames that the packer was given: each bulb, at each
   tick, and no more ticks. This rests on a check that runs every time (see below).
 - The file records your limit, and its instructions never have more effects active than that. The
-  search never chooses more for a tick either.
+  search never chooses more for a tick either. Both count dims, the shifts under them, and pixel
+  mirrors.
+- The instructions between two cue points are never longer with props than without. That the whole
+  file is then no larger is only tested.
 - However long the show is, at most 32 cue points' frames wait to be packed. They come to less than
   128 MiB, apart from the latest cue point's, and one dark frame for each.
 - The search doesn't start growing an effect once a round's count of its effort has passed a fixed
@@ -94,10 +122,10 @@ from blocks whose checksums match.
   wherever a block ends. Once they've arrived, it refuses exactly the instructions that the
   definition does, such as an effect over the limit.
 - No frame goes out until the checksum of every block that it's drawn from has matched.
-- In an LSP2 file, a section is refused unless its link is the checksum that the reader has reached.
-  A link is only taken on trust after skipping to a cue point. That this catches a splice is only
-  tested.
-- The reader never holds more than 4,096 packed bytes of an LSP2 file, whatever is in it. They come
+- In an LSP2 or LSP3 file, a section is refused unless its link is the checksum that the reader has
+  reached. A link is only taken on trust after skipping to a cue point. That this catches a splice
+  is only tested.
+- The reader never holds more than 4,096 packed bytes of such a file, whatever is in it. They come
   through the library's fixed buffer, which `play` and `info` never ask for more than 28 at once.
 - No instructions, however damaged, can make the player crash, or spend forever on a tick. Reading
   a file's header or a section's head can't crash either.
@@ -124,7 +152,7 @@ mean the original frames.
   it wrote. Drawn shows go through both commands, raw and as CSV, and are played from every tick.
 - That cue points fall where you asked.
 - That a saved file of each format still plays, and that a separate, plain reader, writer and player
-  agree with the real ones about both. How much larger LSP2 is than LSP1.
+  agree with the real ones about each. How much larger LSP2 is than LSP1.
 - What the checksums catch: that a file that's cut or changed, or whose sections or blocks were
   swapped, repeated or dropped, never shows a wrong frame. Nor does one that's spliced from two
   shows, at any byte. They have 64 bits, and are meant for accidents and not for forgeries.
@@ -133,6 +161,7 @@ mean the original frames.
 - That a failed command leaves the old file, and that an output can't replace the input, whether
   they're named or opened by the shell.
 - That the search's time stays in proportion to the show, on three that are made to slow it down.
+- Which props are refused, and how long packing takes with props.
 - What `info` prints.
 - That the search finds the effects, and how small the result is. It's greedy, and doesn't promise
   the smallest file.
