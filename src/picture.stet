@@ -1,5 +1,4 @@
 // Works out the level at which a prop is showing a picture, even if some bulbs are doing otherwise.
-import arrays
 import ./fraction { Fraction }
 
 // The first guess at a level is the median of this many bright bulbs', so sparkles are outvoted.
@@ -43,7 +42,8 @@ pub fn Picture.fit(self, shown: [u8], edit spare: [u8]) -> Fit {
   require shown.size == @values.size, spare.size == @values.size
 
   // A bulb's own fraction is the lowest level that gets it right.
-  var guesses = arrays.map(@probes, bulb => @level_of(bulb, shown))
+  var guesses = [fraction.zero; probe_count]
+  for at, bulb in @probes { guesses[at] = @level_of(bulb, shown) }
   guesses.sort_with((a, b) => a.is_below(b))
   guess = guesses[probe_count / 2]
   var best = @fit_at(guess, shown, edit spare)
