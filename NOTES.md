@@ -1,10 +1,10 @@
 # Notes
 
 ## Open questions about the spec
-- Is it all right that props of under 6 bulbs are never dimmed? A level takes about as many bytes as
-  their values do.
-- Is "about four times as long" meant for very small props too? With thousands of two-pixel props,
-  packing has taken up to six times as long. Not dimming those either would mend that.
+- Should `play --to` succeed on a file that's only damaged after that tick? Rule 5 says that a
+  damaged file is refused, so it reads and checks the rest of the show, and exits with 1. Stopping
+  at that tick would end sooner, most of all on a slow pipe, but would let a cut or spliced file
+  pass.
 
 ## Rules that must always hold
 1. Every bulb has exactly its original brightness at every tick.
@@ -26,6 +26,8 @@
    wrongly.
 10. Without `--prop`, `pack` writes the same bytes as the release before props. With it, the file
     has a header that earlier players refuse.
+11. The frames from `--from` to `--to` are exactly those that playing from the beginning shows at
+    those ticks, both ends included, in order.
 
 ## Other rules
 - An export has one byte for each bulb at each tick, raw or as CSV. A color bulb counts as three.
@@ -42,7 +44,11 @@
   may be any length, and is read whole before it's checked.
 - `--from` may name any tick. Playing starts at the cue point before it, and shows nothing until
   then.
-- A `--cue` or `--from` at or past the end of the show is refused.
+- `--to` may name any tick too, counted from the show's start. The ticks after it are checked but
+  not shown, so `play` doesn't end until its input does.
+- A `--to` before `--from` is refused before any file is opened, and the message gives both ticks.
+- A `--cue`, `--from` or `--to` at or past the end of the show is refused. If both `--from` and
+  `--to` are, the message names `--from`'s tick.
 - Damage between two cue points doesn't stop playing from a later one, unless it hides where that
   is.
 - A `--from` past the join of a spliced file may play the second show's frames, or refuse.
@@ -63,7 +69,6 @@
   one to wrap it around.
 - A dim need only be found if its picture reaches full brightness between the same two cue points.
 - The other effects are found inside props, outside them and across their edges.
-- Packing with props takes at most about four times as long as without.
 - A dim or a pixel mirror is only used where it saves bytes. A prop of one color often has fades or
   a repeat instead.
 - A dim keeps its place in the list while its bulbs hold steady, unless that's for 32 ticks or more

@@ -45,7 +45,8 @@ In a **dim**, a whole prop shows a picture times a level from 0 to 1, which may 
 tick. The picture may chase round the prop meanwhile. That's listed and counted as shifts, so a
 dimmed chase takes three effects, or two and some patches. **A dim need only be found if its picture
 reaches full brightness between the same two cue points,** so a fade that a cue point cuts may pack
-badly on its darker side.
+badly on its darker side. **Props of under 6 bulbs are never dimmed,** since a level takes about as
+many bytes as their values do.
 
 A **pixel mirror** shows, in reverse order, the pixels of a range further left, in the same prop or
 in another with the same N.
@@ -90,8 +91,10 @@ dark show does. Random twinkling is much slower to pack, at 10 to 20 MB a second
 that we know have accents over a plain fade, and take about 10 s a megabyte on one core.
 
 With props of 200 three-bulb pixels, 400 ticks of a dimmed picture take about 2,300 bytes, whether
-or not it chases or is mirrored. Without `--prop` they take over 200,000. Packing with props takes
-two to three times as long. Thousands of props of two pixels each have taken up to six times.
+or not it chases or is mirrored. Without `--prop` they take over 200,000. Packing with props mostly
+takes two to three times as long as without, and **at most about four times as long for props of 10
+pixels or more.** Smaller ones may take longer: thousands of two pixels each have taken up to six
+times.
 
 ## What's proved
 The proofs share one slow definition of what a packed file shows at each tick, which is `frame_at`
