@@ -35,6 +35,7 @@ data Pack {
 data Play {
   form: Form = :raw,  // how to write the show
   from: Size?,        // start at this tick
+  to: Size?,          // end with this tick, counted from the show's start
 }
 
 data Info {
@@ -49,13 +50,16 @@ Pack is cli.Cli {
   form as "--as", cue as "--cue TICK", prop as "--prop FIRST-LAST[:N]"
 }
 
-Play is cli.Cli { form as "--as", from as "--from TICK" }
+Play is cli.Cli { form as "--as", from as "--from TICK", to as "--to TICK" }
 
 // The output would replace the input.
 data SameFile {}
 
 // The command line names a tick that the show doesn't have.
 data NoSuchTick { tick: Size, ticks: Size }
+
+// The last tick to show comes before the first.
+data ToBeforeFrom { from: Size, to: Size }
 
 // Fails if writing the output would change the input, even if the shell opened either of them.
 fn open_input(input: Path?, output: Path?) -> io.Reader {
@@ -107,9 +111,12 @@ fn pack(show: Path?, packed: Path?, options: Pack) {
 }
 
 fn play(packed: Path?, show: Path?, options: Play) {
+  from = options.from else 0
+  if options.to is some(to) and to < from { fail ToBeforeFrom { from, to } }
   io.save_or_print(show, add => {
-    ticks = playback.play(open_input(packed, show), options.from else 0, options.form, add)
-    if options.from is some(from) and from >= ticks { fail NoSuchTick { tick: from, ticks } }
+    ticks = playback.play(open_input(packed, show), from, options.to, options.form, add)
+    if options.from is some(tick) and tick >= ticks { fail NoSuchTick { tick, ticks } }
+    if options.to is some(tick) and tick >= ticks { fail NoSuchTick { tick, ticks } }
   })
 }
 
@@ -151,6 +158,7 @@ fn main() -> u8 {
       SameFile(_) => report(bad_usage, "the output would replace the input")
       NoSuchTick(asked) =>
         report(bad_usage, "there's no tick {asked.tick} in a show of {asked.ticks} ticks")
+      ToBeforeFrom(asked) => report(bad_usage, "--to {asked.to} is before --from {asked.from}")
       io.Error(reason) => report(file_failed, "{reason}")
     }
   }

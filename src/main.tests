@@ -754,3 +754,90 @@ test "two shows with props are refused, wherever they're joined" with scenarios 
     }
   })
 }
+
+const songs_csv = "0,0,255,7\n10,255,0,7\n20,0,255,7\n30,255,0,8\n40,0,255,8\n50,255,0,9\n"
+const songs_options = "--bulbs 4 --as csv --cue 2 --cue 4"
+
+test "--to names the last tick to show, counted from the show's start" with scenarios {
+  (options, shown) = each(
+    ("--to 0", "0,0,255,7\n"),
+    ("--from 2 --to 3", "20,0,255,7\n30,255,0,8\n"),
+    ("--to 4 --from 1", "10,255,0,7\n20,0,255,7\n30,255,0,8\n40,0,255,8\n"),
+    ("--from 3 --to 3", "30,255,0,8\n"),
+    ("--to 5", songs_csv),
+  )
+
+  with_tool(() => {
+    _ = pack_values(songs_csv, songs_options)
+    expect run_command("play packed - --as csv {options}") == CommandResult { stdout: shown }
+  })
+}
+
+test "a --to that's malformed or before --from is refused, and nothing is written" with scenarios {
+  (options, message) = each(
+    ("--to -1", "--to must be at least 0, and not too large (see --help)"),
+    ("--to 1.5", "--to has to be an integer (see --help)"),
+    ("--to end", "--to has to be an integer (see --help)"),
+    ("--from 4 --to 3", "--to 3 is before --from 4"),
+    ("--from 9 --to 7", "--to 7 is before --from 9"),
+  )
+
+  with_tool(() => {
+    _ = pack_values(songs_csv, songs_options)
+    for output in ["-", "show", "song.csv"] {
+      expect run_command("play packed {output} --as csv {options}") == refusal(2, message)
+    }
+
+    expect read_file_bytes("show") == copy show.bytes and read_file_bytes("song.csv") is none
+  })
+}
+
+test "a --to past the end is refused, and only a pipe gets the frames there were" with scenarios {
+  with_tool(() => {
+    _ = pack_values(songs_csv, songs_options)
+    no_tick = refusal(2, "there's no tick 6 in a show of 6 ticks")
+    for options in ["--to 6", "--from 5 --to 6", "--from 6 --to 7"] {
+      expect run_command("play packed song.csv --as csv {options}") == no_tick
+      expect run_command("play packed show {options}") == no_tick
+    }
+
+    expect read_file_bytes("show") == copy show.bytes and read_file_bytes("song.csv") is none
+    expect run_command("play packed - --as csv --to 6")
+      == CommandResult { ..no_tick, stdout: songs_csv }
+
+    _ = pack_values("", "--bulbs 4")
+    expect run_command("play packed - --to 0")
+      == refusal(2, "there's no tick 0 in a show of 0 ticks")
+  })
+}
+
+test "a file that's cut, extended, changed or spliced after --to is still refused" with scenarios {
+  version = each(Version.all)
+  with_tool(() => {
+    sections = plain_reader.read_show(pack_sample("--cue 3")).sections
+    parts = plain_writer.parts(version, 3, 32, sections)
+    (packed, cue) = (parts.flat_map(part => part), parts[0].size + parts[1].size)
+    var files = [packed + [u8(0)]].list()
+    for at in cue..packed.size {
+      var changed = copy packed
+      changed[at] ^= u8(1) << (at % 8)
+      files.push(changed)
+      files.push(copy packed[..at])
+    }
+
+    if version is not :lsp1 {
+      other = plain_reader.read_show(pack_values(show.upper_ascii(), "--bulbs 3 --cue 3"))
+      rest = plain_writer.parts(version, 3, 32, other.sections)[2..].flat_map(part => part)
+      files.push(concat([packed[..cue], rest]))
+    }
+
+    damaged = refusal(1, "the packed show is damaged or incomplete")
+    for file in files {
+      expect run_command("play - - --to 1", input: file)
+        == CommandResult { ..damaged, stdout: "abcbcd" }
+      expect run_command("play - show --to 1", input: file) == damaged
+    }
+
+    expect read_file_bytes("show") == copy show.bytes
+  })
+}

@@ -1,4 +1,4 @@
-// Plays a packed show from any tick.
+// Plays a packed show from any tick to any other.
 import io
 import system
 import ./container { frame_at, frame_in_body }
@@ -7,8 +7,15 @@ import ./meaning { state_after }
 import ./player { Player }
 import ./show_reader { ShowReader }
 
-// Writes the frames from a tick on, and returns how many ticks the whole show has.
-pub fn play(take input: io.Reader, from: Size, form: Form, add: fn([u8]) fails io.Error) -> Size {
+// Writes the frames of the ticks `from..=to`, and returns how many ticks the whole show has. Later
+// ticks are played without being written, so that a file that's damaged there is still refused.
+pub fn play(
+  take input: io.Reader,
+  from: Size,
+  to: Size?,
+  form: Form,
+  add: fn([u8]) fails io.Error,
+) -> Size {
   proved require input.position() == 0 and input.end == system.no_limit
 
   // Wherever it starts, each frame that goes out is the file's frame for that tick,
@@ -19,8 +26,13 @@ pub fn play(take input: io.Reader, from: Size, form: Form, add: fn([u8]) fails i
     }
   }
 
+  // none is for a tick after `to`, even if it fails,
+  claim before write_frame(_, _, _) {
+    if to is some(last_tick) { from + write_frame.calls.size <= last_tick }
+  }
+
   // and it only succeeds once the last of them has.
-  claim if succeeds { write_frame.calls.size == max(result - from, 0) }
+  claim if succeeds { write_frame.calls.size == frames_wanted(from, to, result) }
   claim every file: List<u8> {
     if succeeds and io.holds(name, file) {
       every tick: Size {
@@ -43,7 +55,7 @@ pub fn play(take input: io.Reader, from: Size, form: Form, add: fn([u8]) fails i
   var tick = reader.tick
   while reader.next_section() is some(section) {
     invariant tick == reader.tick and reader.name() == name and reader.is_between_sections()
-    invariant write_frame.calls.size == max(tick - from, 0)
+    invariant write_frame.calls.size == frames_wanted(from, to, tick)
     invariant every file: List<u8> {
       if io.holds(name, file) { reader.is_in_step(file) }
     }
@@ -55,7 +67,7 @@ pub fn play(take input: io.Reader, from: Size, form: Form, add: fn([u8]) fails i
       invariant reader.name() == name and reader.tick == opened.tick and not player.is_drawing
       invariant player.setting() == setting and player.played <= section.ticks
       invariant tick == section.first_tick + player.played
-      invariant write_frame.calls.size == max(tick - from, 0)
+      invariant write_frame.calls.size == frames_wanted(from, to, tick)
       invariant every file: List<u8> {
         if io.holds(name, file) {
           reader.is_in_step(file)
@@ -75,10 +87,16 @@ pub fn play(take input: io.Reader, from: Size, form: Form, add: fn([u8]) fails i
         }
       }
 
-      if tick >= from { write_frame(player.frame, form, add) }
+      if from <= tick <= (to else tick) { write_frame(player.frame, form, add) }
       tick += 1
     }
   }
 
   tick
+}
+
+// How many of a show's first `ticks` ticks are in `from..=to`.
+spec fn frames_wanted(from: Size, to: Size?, ticks: Int) -> Int {
+  end = if to is some(last_tick) { min(last_tick + 1, ticks) } else { ticks }
+  max(end - from, 0)
 }
