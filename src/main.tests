@@ -841,3 +841,25 @@ test "a file that's cut, extended, changed or spliced after --to is still refuse
     expect read_file_bytes("show") == copy show.bytes
   })
 }
+
+test "a saved show of each format plays from any tick to any other" with scenarios {
+  Packed { bulbs, values, file } = each(
+    Packed { bulbs: 24, values: saved_show.frames().into_bytes(), file: saved_show.packed() },
+    Packed { bulbs: 24, values: saved_show.frames().into_bytes(), file: saved_show.packed_lsp2() },
+    Packed { bulbs: 36, values: saved_show.prop_frames(), file: saved_show.packed_lsp3() },
+  )
+
+  // All their effects and cue points are in the first 12 ticks.
+  from = each(0..12)
+  lines = values.chunks(bulbs).map(frame => frame.map(value => "{value}").join(",") + "\n")
+  with_tool(() => {
+    write_file("saved", file)
+    for to in from..lines.size {
+      options = "--from {from} --to {to}"
+      expect run_command("play saved song {options}") == CommandResult {}
+      expect read_file_bytes("song") == copy values[from * bulbs..(to + 1) * bulbs]
+      expect run_command("play - - --as csv {options}", input: file)
+        == CommandResult { stdout: lines[from..to + 1].join("") }
+    }
+  })
+}

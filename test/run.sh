@@ -13,6 +13,11 @@ tail -c +50001 show > rest
 "$PROGRAM" play packed - --from 500 | cmp rest -
 cat packed | "$PROGRAM" play - - --from 500 | cmp rest -
 
+tail -c +40001 show | head -c 40000 > song
+"$PROGRAM" play packed one --from 400 --to 799
+cmp song one
+cat packed | "$PROGRAM" play - - --from 400 --to 799 | cmp song -
+
 code=0
 head -c 1000 packed | "$PROGRAM" play - played 2> err || code=$?
 [ "$code" = 1 ]
