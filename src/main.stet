@@ -111,6 +111,11 @@ fn pack(show: Path?, packed: Path?, options: Pack) {
 }
 
 fn play(packed: Path?, show: Path?, options: Play) {
+  // A song that's empty, or that the show's end cuts short, never passes for a whole one.
+  claim if succeeds and options.to is some(to) {
+    1 <= export.write_frame.calls.size == to - (options.from else 0) + 1
+  }
+
   from = options.from else 0
   if options.to is some(to) and to < from { fail ToBeforeFrom { from, to } }
   io.save_or_print(show, add => {
