@@ -35,6 +35,18 @@ for each tick instead. Any file may be `-` for a pipe. Ticks and bulbs are count
 The exit code is 1 for a bad or damaged show, 2 for a wrong command line, and 3 if a file can't be
 read or written.
 
+## Playing one song
+Name its first tick and its last. This gives 400 frames:
+
+    out/lightpack play show.lsp song.raw --from 400 --to 799
+
+Both count from the show's start, and needn't be next to a cue point. Either may be left out, so
+`--to 0` gives just the first frame. A `--to` that's before `--from`, or that the show doesn't have,
+is refused with exit code 2.
+
+The rest of the file is still read and checked, though nothing more is written. So a show that's
+damaged after the song is refused too, with exit code 1.
+
 ## Color props
 Name each house or tree, as in `--prop 0-599 --prop 600-1199`, and `pack` also looks for these:
 
@@ -116,10 +128,12 @@ from blocks whose checksums match.
 
 **Playing**
 - Started at any tick, `play` shows the file's frame for that tick and then each later one, in
-  order, and succeeds only after the last. So starting at a cue point matches playing from the
-  beginning. This supposes that nothing changes the file meanwhile.
+  order, and succeeds only after the one for `--to`, or else the last. So starting at a cue point
+  matches playing from the beginning. This supposes that nothing changes the file meanwhile.
 - It starts from the last cue point at or before that tick, and only succeeds if the file ends with
-  a whole end mark. So a file that's been cut short can't pass for a shorter show.
+  a whole end mark, even with `--to`. So a file that's been cut short can't pass for a shorter show.
+- It never shows a frame after `--to`, even if it fails, and it can't succeed if `--to` is before
+  `--from` or past the show's end. The messages and exit codes for those are only tested.
 - At each tick, the player leaves the frame that the definition gives. That covers reading the
   instructions, starting and stopping effects, placing the patches, and painting by the table above,
   wherever a block ends. Once they've arrived, it refuses exactly the instructions that the
@@ -153,6 +167,7 @@ mean the original frames.
 ## What's only tested
 - That `pack` finishes, with no panic in the search or in that check, and that `play` accepts what
   it wrote. Drawn shows go through both commands, raw and as CSV, and are played from every tick.
+- That `play` accepts a `--to` that's within the show, on a saved show of each format.
 - That cue points fall where you asked.
 - That a saved file of each format still plays, and that a separate, plain reader, writer and player
   agree with the real ones about each. How much larger LSP2 is than LSP1.
