@@ -109,52 +109,53 @@ pixels or more.** Smaller ones may take longer: thousands of two pixels each hav
 times.
 
 ## What's proved
-The proofs share one slow definition of what a packed file shows at each tick, which is `frame_at`
-in src/container.stet and, under it, src/meaning.stet. It covers every format, and only takes bytes
-from blocks whose checksums match.
+The proofs share one definition of what a packed file of any format shows at each tick, which is
+`frame_at` in src/container.stet and, under it, src/meaning.stet. They also share three gaps, each
+of which is only tested:
+- **That the commands succeed.** The proofs rule out a wrong answer. They'd allow `pack` to panic,
+  or `play` to refuse a good file.
+- **The way in and out.** The proofs begin and end at frames. They leave out reading an export,
+  writing frames as raw bytes or CSV, and the few lines that pass on the options and the bytes.
+- **That damage is noticed.** It's proved that the checksums are compared, but not that a changed or
+  spliced file fails them.
 
 **Packing**
-- If packing finishes, the file shows just the frames that the packer was given: each bulb, at each
-  tick, and no more ticks. This rests on a check that runs every time (see below).
-- The file records your limit, and its instructions never have more effects active than that. The
-  search never chooses more for a tick either. Both count dims, the shifts under them, and pixel
-  mirrors.
+- The file shows just the frames that the packer was given: each bulb, at each tick, and no more
+  ticks. This holds because it's checked on every run (see below).
+- The file records your limit, and never has more effects active than that. Dims, the shifts under
+  them, and pixel mirrors all count.
 - The instructions between two cue points are never longer with props than without. That the whole
   file is then no larger is only tested.
-- However long the show is, at most 32 cue points' frames wait to be packed. They come to less than
-  128 MiB, apart from the latest cue point's, and one dark frame for each.
-- The search doesn't start growing an effect once a round's count of its effort has passed a fixed
-  multiple of the frames between two cue points. The time that it really takes is only tested.
+- However long the show is, at most 32 stretches between cue points wait to be packed, and all but
+  the latest hold less than 128 MiB of the show between them. The rest of packing's memory, such as
+  the search's, was only measured.
+- The search counts its effort, and stops trying new effects while it's over an allowance. The time
+  that it really takes is only tested.
 
-**Playing**
+**Playing,** as long as nothing changes the file meanwhile
 - Started at any tick, `play` shows the file's frame for that tick and then each later one, in
-  order, and succeeds only after the one for `--to`, or else the last. So starting at a cue point
-  matches playing from the beginning. This supposes that nothing changes the file meanwhile.
-- It starts from the last cue point at or before that tick, and only succeeds if the file ends with
-  a whole end mark, even with `--to`. So a file that's been cut short can't pass for a shorter show.
+  order. It only succeeds after the one for `--to`, or else the last. So starting at a cue point
+  matches playing from the beginning.
+- It starts from the last cue point at or before that tick. **What it skips isn't checked,** so a
+  `--from` past a splice may play the second show and succeed. `info` checks a whole file.
 - It never shows a frame after `--to`, even if it fails, and it can't succeed if `--to` is before
   `--from` or past the show's end. The messages and exit codes for those are only tested.
-- At each tick, the player leaves the frame that the definition gives. That covers reading the
-  instructions, starting and stopping effects, placing the patches, and painting by the table above,
-  wherever a block ends. Once they've arrived, it refuses exactly the instructions that the
-  definition does, such as an effect over the limit.
-- No frame goes out until the checksum of every block that it's drawn from has matched.
-- In an LSP2 or LSP3 file, a section is refused unless its link is the checksum that the reader has
-  reached. A link is only taken on trust after skipping to a cue point. That this catches a splice
-  is only tested.
-- The reader never holds more than 4,096 packed bytes of such a file, whatever is in it. They come
-  through the library's fixed buffer, which `play` and `info` never ask for more than 28 at once.
-- No instructions, however damaged, can make the player crash, or spend forever on a tick. Reading
-  a file's header or a section's head can't crash either.
-- The player has two frames and a list that never holds more effects than its limit. It allocates
-  nothing as it plays from one cue point to the next.
+- It only succeeds if the file ends with its end mark, even with `--to`. So a file that's been cut
+  short can't pass for a shorter show.
+- No frame goes out until all the bytes that it's drawn from have passed their checksums.
+- In an LSP2 or LSP3 file, playing only goes on past a cue point if the bytes there repeat the
+  checksum before them. That's the guard against a splice.
+- At most 4,096 packed bytes of such a file are held at once, whatever is in it, besides a fixed
+  buffer for reading.
+- The player draws each effect as the table above says, and refuses just the instructions that the
+  format rules out, such as an effect over the limit.
+- No instructions, however damaged, can make the player crash, or spend forever on a tick.
+- The player has two frames and a list that never holds more effects than its limit. It takes no
+  more memory as it plays from one cue point to the next.
 
-**Files** only change through the library's save, and a command can't fail once that has succeeded.
-The save is all or nothing for a named file. A pipe, or a file that the shell opened, is written as
-the command goes.
-
-The proofs begin and end at frames. Turning an export into frames and back, and the few lines of
-src/main.stet that pass on the options, the frames and the packed bytes, are only tested.
+**Files** only change through the save in Stet's library, and a command can't fail once that has
+succeeded. The library promises that a named file is saved whole or not at all, which is only tested
+here. A pipe, or a file that the shell opened, is written as the command goes.
 
 ## What's checked on every run
 `pack` plays each cue point's instructions through a new player with your limit, and compares every
@@ -172,8 +173,9 @@ mean the original frames.
 - That a saved file of each format still plays, and that a separate, plain reader, writer and player
   agree with the real ones about each. How much larger LSP2 is than LSP1.
 - What the checksums catch: that a file that's cut or changed, or whose sections or blocks were
-  swapped, repeated or dropped, never shows a wrong frame. Nor does one that's spliced from two
-  shows, at any byte. They have 64 bits, and are meant for accidents and not for forgeries.
+  swapped, repeated or dropped, never shows a wrong frame. Nor does an LSP2 or LSP3 file that's
+  spliced from two shows, at any byte, if it's played from the beginning. Their checksums have 64
+  bits, and are meant for accidents and not for forgeries.
 - That both commands write as they go, and that where a batch ends makes no difference to the file.
   The memory figures above, which include the search's, were measured by hand.
 - That a failed command leaves the old file, and that an output can't replace the input, whether
