@@ -863,3 +863,26 @@ test "a saved show of each format plays from any tick to any other" with scenari
     }
   })
 }
+
+test "an empty export is refused, whatever the options, and nothing is written" with scenarios {
+  options = "--bulbs 3 --as {each("raw", "csv")}" + each("", " --cue 0") + each("", " --prop 0-2")
+  with_tool(() => {
+    packed = pack_sample("")
+    write_file("empty", "")
+    for input in ["-", "empty"] {
+      for output in ["-", "packed", "new.lsp"] {
+        expect run_command("pack {input} {output} {options}", input: "")
+          == refusal(1, "the export is empty")
+      }
+    }
+
+    expect read_file_bytes("packed") == packed and read_file_bytes("new.lsp") is none
+  })
+}
+
+test "a wrong prop is refused before an empty export is" with scenarios {
+  with_tool(() => {
+    expect run_command("pack - - --bulbs 3 --prop 0-5", input: "")
+      == refusal(2, "--prop 0-5 passes the last bulb")
+  })
+}
