@@ -17,6 +17,9 @@ import ./summary { Summary }
 // Files only change by the library's save, which is all or nothing for a named file.
 claim never uses files except [files.read, io.save_or_print]
 
+// No show is ever packed without a tick, so an empty one can't replace a good one.
+claim before ShowWriter.finish(writer) { writer.pushed.size > 0 }
+
 // Packs a light show for controllers with very little memory. A file may be - for a pipe.
 type Command =
   | pack(show: cli.FileOrDash, packed: cli.FileOrDash, Pack)  // pack an exported show
@@ -86,6 +89,9 @@ fn file_behind(stream: Path) -> io.Stat? {
 }
 
 fn pack(show: Path?, packed: Path?, options: Pack) {
+  // Only a finished show is saved.
+  claim if succeeds { ShowWriter.finish returned _ }
+
   named = props.parse_all(options.prop, options.bulbs)
   cues = Set.of(options.cue)
   io.save_or_print(packed, add => {
