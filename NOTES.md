@@ -28,6 +28,7 @@
     has a header that earlier players refuse.
 11. The frames from `--from` to `--to` are exactly those that playing from the beginning shows at
     those ticks, both ends included, in order.
+12. An empty export never replaces a show.
 
 ## Other rules
 - An export has one byte for each bulb at each tick, raw or as CSV. A color bulb counts as three.
@@ -39,7 +40,9 @@
 - A file is at most 1% larger than it would be as LSP1, plus 16 bytes for each cue point and 16 for
   the show.
 - The format allows 1 to 16,777,216 bulbs, and a limit of 0 to 65,535 effects.
-- A show with no ticks is valid. One that ends partway through a tick is refused.
+- An empty export is refused with exit code 1, even with `--cue`, and nothing is written. Wrong
+  props are refused first. A show of no ticks that was packed earlier still plays.
+- An export that ends partway through a tick is refused.
 - CSV has no header line. Spaces around a number are allowed, and a blank line is refused. A line
   may be any length, and is read whole before it's checked.
 - `--from` may name any tick. Playing starts at the cue point before it, and shows nothing until

@@ -32,8 +32,8 @@ for each tick instead. Any file may be `-` for a pipe. Ticks and bulbs are count
 | `--cue-every N` | Puts a cue point at every multiple of N ticks too. 400 by default. |
 | `--prop FIRST-LAST[:N]` | Those bulbs are one prop, with N to a pixel: 1, 3 or 4, and 3 by default. It can be repeated. |
 
-The exit code is 1 for a bad or damaged show, 2 for a wrong command line, and 3 if a file can't be
-read or written.
+The exit code is 1 for an empty or bad export or a damaged show, 2 for a wrong command line, and 3
+if a file can't be read or written.
 
 ## Playing one song
 Name its first tick and its last. This gives 400 frames:
@@ -122,6 +122,7 @@ of which is only tested:
 **Packing**
 - The file shows just the frames that the packer was given: each bulb, at each tick, and no more
   ticks. This holds because it's checked on every run (see below).
+- `pack` only succeeds with a show of at least one tick, so an empty one never replaces a file.
 - The file records your limit, and never has more effects active than that. Dims, the shifts under
   them, and pixel mirrors all count.
 - The instructions between two cue points are never longer with props than without. That the whole

@@ -7,6 +7,7 @@ pub type Form =
   | csv  // A line for each tick, of numbers from 0 to 255 with commas between them.
 
 pub type BadExport =
+  | empty
   | partial_frame(tick: Size, bytes: Size)
   | wrong_count(line: Size, values: Size)
   | bad_brightness(line: Size, column: Size)
@@ -14,6 +15,7 @@ pub type BadExport =
 BadExport is Shown {
   fn text(self) -> LogLine {
     match self {
+      :empty => "the export is empty"
       :partial_frame(tick, bytes) =>
         "the show ends {bytes} bytes into tick {tick}. Is --bulbs right?"
       :wrong_count(line, values) => "line {line} has {values} values. Is --bulbs right?"

@@ -101,15 +101,16 @@ fn pack(show: Path?, packed: Path?, options: Pack) {
       knows_props: not named.is_empty(),
     }
 
-    var writer = ShowWriter.new(controller, props: named), tick = 0
+    var writer = ShowWriter.new(controller, props: named)
     export.each_frame(open_input(show, packed), options.form, options.bulbs, frame => {
+      tick = writer.ticks
       writer.push(frame, is_cue: tick % options.cue_every == 0 or cues.has(tick))
       add(writer.take_output())
-      tick += 1
     })
 
-    if options.cue.max() is some(last) and last >= tick {
-      fail NoSuchTick { tick: last, ticks: tick }
+    if writer.ticks == 0 { fail BadExport.empty }
+    if options.cue.max() is some(last) and last >= writer.ticks {
+      fail NoSuchTick { tick: last, ticks: writer.ticks }
     }
 
     add(writer.finish())

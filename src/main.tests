@@ -285,9 +285,19 @@ test "a frame goes out within 4,096 packed bytes, and not at the next cue point"
   })
 }
 
-test "a show with no ticks, and one with several batches of clips" with scenarios {
+test "a show with no ticks that an earlier release packed still plays" with scenarios {
+  packed = concat(["LSP2", [49, 0, 0, 0, 54, 0], [0; 10], [16], "^/iB0sX"])
   with_tool(() => {
-    input = show.repeat(each(0, 15))
+    for file in [packed] + Version.all.map(version => forged(version, [(0, [])])) {
+      expect run_command("play - -", input: file) == CommandResult {}
+      expect run_command("info -", input: file).stdout.contains("ticks: 0\n")
+    }
+  })
+}
+
+test "a show with several batches of clips" with scenarios {
+  with_tool(() => {
+    input = show.repeat(15)
     expect run_command("pack - packed --bulbs 3 --cue-every 1", input: input) == CommandResult {}
     expect run_command("play packed -") == CommandResult { stdout: input }
   })
@@ -543,7 +553,7 @@ test "a body may end at a block's end, or just beside it" with scenarios {
 }
 
 test "a file grows by at most 1%, and 16 bytes for each cue point and for the show" with scenarios {
-  (bulbs, ticks, cue_every) = (each(1, 90, 4000), each(0, 1, 45), each(1, 400))
+  (bulbs, ticks, cue_every) = (each(1, 90, 4000), each(1, 45), each(1, 400))
   with_tool(() => {
     packed =
       pack_values(noise(bulbs * ticks), "--bulbs {bulbs} --cue-every {cue_every} --max-effects 0")
@@ -805,7 +815,7 @@ test "a --to past the end is refused, and only a pipe gets the frames there were
     expect run_command("play packed - --as csv --to 6")
       == CommandResult { ..no_tick, stdout: songs_csv }
 
-    _ = pack_values("", "--bulbs 4")
+    write_file("packed", forged(:lsp2, [(0, [])]))
     expect run_command("play packed - --to 0")
       == refusal(2, "there's no tick 0 in a show of 0 ticks")
   })

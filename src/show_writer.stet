@@ -26,7 +26,7 @@ pub type ShowWriter {
   controller: Controller,
   props: List<Prop>,
   batch_bytes: BatchBytes,
-  ticks: Size = 0,
+  pub readonly ticks: Size = 0,
   packed_ticks: Size = 0,
   link: u64 = 0,  // The last checksum that was written.
   batch: List<Clip> = [],
