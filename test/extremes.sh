@@ -39,3 +39,17 @@ round_trip --bulbs 1 --cue-every 1
 make_show '(lambda a: b"".join(f + f[::-1] for f in [a, a.translate(bytes([0, *range(255)]))]))(random.randbytes(1 << 23))'
 round_trip --bulbs 16777216
 [ "$(wc -c < packed)" -le 8410000 ]
+
+# On the longest string, a prop chases as it dims, and a marquee runs up to the last bulb.
+for spacing in 2 3; do
+  python3 - "$spacing" > show <<'END'
+import random, sys
+rng = random.Random(1)
+picture = bytes(value for _ in range(100) for value in (0, rng.randrange(256), rng.randrange(256)))
+marquee = b"\xff".ljust(int(sys.argv[1]), b"\0") * 200
+for tick in range(12):
+    tree = bytes(value * (12 - tick) // 12 for value in picture[3 * tick :] + picture[: 3 * tick])
+    sys.stdout.buffer.write(tree + bytes((1 << 24) - 500) + marquee[12 - tick :][:200])
+END
+  (ulimit -t 20; round_trip --bulbs 16777216 --prop 0-299)
+done
