@@ -30,6 +30,9 @@ pub fn Cover.has_room(self, tick: Size, first: Int, end: Int) -> Bool {
 
 // Returns the first bulb from this one on that's free at this tick.
 pub fn Cover.skip_taken(self, tick: Size, bulb: Size) -> Size {
+  // So a walk along the string always gets to its end.
+  claim result >= bulb
+
   var free = bulb
   for id in @active[tick][@count_left_of(tick, bulb)..] {
     if @effects[id].first_place() > free { break }

@@ -104,6 +104,8 @@ pub fn Grower.regrow(edit self, effect: Effect, cover: Cover) -> List<Effect> {
     if cover.is_full(tick) { continue }
     var bulb = cover.skip_taken(tick, first)
     while bulb < end {
+      decreases end - bulb
+
       if @clip.has_changed(tick, bulb) {
         return @grow_in_bounds(Seed { rule, tick, bulb, period }, cover)
       }
