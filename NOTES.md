@@ -29,6 +29,7 @@
 11. The frames from `--from` to `--to` are exactly those that playing from the beginning shows at
     those ticks, both ends included, in order.
 12. An empty export never replaces a show.
+13. Every show within the limits packs, with no panic or hang.
 
 ## Other rules
 - An export has one byte for each bulb at each tick, raw or as CSV. A color bulb counts as three.

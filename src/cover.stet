@@ -35,8 +35,9 @@ pub fn Cover.skip_taken(self, tick: Size, bulb: Size) -> Size {
 
   var free = bulb
   for id in @active[tick][@count_left_of(tick, bulb)..] {
-    if @effects[id].first_place() > free { break }
-    free = @effects[id].end
+    Effect { rule, first, end, .. } = @effects[id]
+    if rule is :chase(_) or not (first <= free < end) { break }
+    free = end
   }
 
   free
