@@ -50,6 +50,9 @@ pub fn play(
   // The input's own buffer is never asked to hold more than a section's head, so it can't grow.
   claim before io.Reader.fill(_, wanted) { wanted <= 28 }
 
+  // Making a player takes time in proportion to its limit, so one has to do for the whole show.
+  claim Player.new.calls.size <= 1
+
   var reader = ShowReader.new(input)
   reader.seek(from)
   var tick = reader.tick

@@ -15,6 +15,11 @@ pub fn Summary.new(controller: Controller) -> Summary { Summary { controller } }
 
 // Plays the show, and visits each effect as it starts, with ticks counted from the show's start.
 pub fn Summary.add_show<E>(edit self, edit reader: ShowReader, visit: fn(Effect) fails E) {
+  proved require reader.is_between_sections()
+
+  // As in playing, one player has to do for the whole show.
+  claim Player.new.calls.size <= 1
+
   while reader.next_section() is some(section) {
     @cues.push(section.first_tick)
     var player = Player.new(@controller, section.ticks)

@@ -1,6 +1,7 @@
 #!/usr/bin/env python3
 """Checks that a limit that's never reached costs the built program, $PROGRAM, next to no time."""
 import os
+import random
 import resource
 import subprocess
 
@@ -28,5 +29,17 @@ def check(show, options):
     # The tenth of a second is for the clock's coarseness.
     assert all(high[name] <= 2 * usual[name] + 0.1 for name in usual), (options, usual, high)
 
+
+# Strings of any length, with cue points close together. Each has a pattern that slides, and dims.
+rng = random.Random(1)
+for bulbs in [3, 30, 300, 3000, 30_000]:
+    for props in ["", f"--prop 0-{bulbs - 1}"]:
+        pattern, cue_every = rng.randbytes(min(bulbs, 30)).ljust(bulbs + 4, b"\0"), rng.randint(1, 4)
+        levels = rng.choice([[4, 4, 4, 4], [4, 3, 2, 1]])[:cue_every]
+        clip = bytes(
+            value * level // 4 for at, level in enumerate(levels) for value in pattern[at:][:bulbs]
+        )
+        clips = min(10_000, 100_000_000 // len(clip))
+        check(clip * clips, f"--bulbs {bulbs} --cue-every {cue_every} {props}")
 
 check(bytes(576_000 * 100), "--bulbs 100 --cue-every 1")
