@@ -151,16 +151,17 @@ of which is only tested:
 - The player draws each effect as the table above says, and refuses just the instructions that the
   format rules out, such as an effect over the limit.
 - No instructions, however damaged, can make the player crash, or spend forever on a tick.
-- The player has two frames and a list that never holds more effects than its limit. It takes no
-  more memory as it plays from one cue point to the next.
+- The player has two frames and a list that never holds more effects than its limit. It's made
+  once for a show, and takes no more memory as it plays.
 
 **Files** only change through the save in Stet's library, and a command can't fail once that has
 succeeded. The library promises that a named file is saved whole or not at all, which is only tested
 here. A pipe, or a file that the shell opened, is written as the command goes.
 
 ## What's checked on every run
-`pack` plays each cue point's instructions through a new player with your limit, and compares every
-bulb at every tick with the original before it writes them. A difference would stop it with a panic.
+`pack` plays each cue point's instructions through a new player, whose limit is at most yours, and
+compares every bulb at every tick with the original before it writes them. A difference would stop
+it with a panic.
 It's proved that the packer can't skip this check, and that it passes exactly when the instructions
 mean the original frames.
 
@@ -182,6 +183,7 @@ mean the original frames.
 - That a failed command leaves the old file, and that an output can't replace the input, whether
   they're named or opened by the shell.
 - That the search's time stays in proportion to the show, on three that are made to slow it down.
+- That a limit that's never reached costs `pack`, `play` and `info` next to no time.
 - Which props are refused, and how long packing takes with props.
 - What `info` prints.
 - That the search finds the effects, and how small the result is. It's greedy, and doesn't promise

@@ -33,6 +33,8 @@ pub fn ActiveEffects.new(bulbs: BulbCount, limit: Limit) -> ActiveEffects {
   ActiveEffects { bulbs, limit, slots: List.filled(limit, unused) }
 }
 
+pub fn ActiveEffects.clear(edit self) { @count = 0 }
+
 pub fn ActiveEffects.list(self) -> [Effect] {
   claim result.size <= @limit and is_in_order(result)
 

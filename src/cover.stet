@@ -21,6 +21,12 @@ pub fn Cover.new(ticks: Size, limit: Limit) -> Cover {
 
 pub fn Cover.is_full(self, tick: Size) -> Bool { @active[tick].size >= @limit }
 
+pub fn Cover.most_active(self) -> Limit {
+  claim result <= @limit
+
+  @active.max_by(at_tick => at_tick.size)?.size else 0
+}
+
 // Returns whether another effect could have the bulbs first..end at this tick.
 pub fn Cover.has_room(self, tick: Size, first: Int, end: Int) -> Bool {
   if @is_full(tick) { return false }

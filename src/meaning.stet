@@ -1,5 +1,7 @@
 // What a section's instructions show, worked out one bulb at a time. None of this runs. It's the
 // definition that the player is proved to follow.
+part proofs/meaning
+
 import ./active_effects { has_dim_at, may_start, not_stopped, with_level, with_started }
 import ./effect { Effect }
 import ./instructions { Damaged, first_order }

@@ -32,19 +32,29 @@ pub fn pack(clip: Clip, max_effects: Limit, props: [Prop] = []) -> List<u8> {
   }
 
   plain = search.choose_cover(clip, max_effects)
-  var body = write(clip, plain)
+  var body = write(clip, plain), most_active = plain.most_active()
   if props.size > 0 {
     dims = dimming.find_dims(clip, props, plain)
 
     // The search is greedy, so having more to choose from can make it do worse.
-    with_props = write(clip, search.choose_cover(clip, max_effects, props, dims))
-    if with_props.size < body.size { body = with_props }
+    cover = search.choose_cover(clip, max_effects, props, dims)
+    with_props = write(clip, cover)
+    if with_props.size < body.size { (body, most_active) = (with_props, cover.most_active()) }
   }
 
-  if not plays_back(body, clip, max_effects, props.size > 0) {
+  // A player takes time to make in proportion to its limit, so this one has no room to spare.
+  if not plays_back(body, clip, most_active, props.size > 0) {
     panic("the packed clip doesn't play back as the original")
   }
 
+  spec checked = Setting {
+    bulbs: clip.bulbs,
+    limit: most_active,
+    knows_props: props.size > 0,
+    ticks: clip.ticks,
+  }
+
+  proof meaning.higher_limit_shows_the_same(checked, max_effects, body)
   body
 }
 

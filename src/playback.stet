@@ -55,15 +55,16 @@ pub fn play(
 
   var reader = ShowReader.new(input)
   reader.seek(from)
-  var tick = reader.tick
+  var tick = reader.tick, player = Player.new(reader.header.controller, ticks: 0)
   while reader.next_section() is some(section) {
     invariant tick == reader.tick and reader.name() == name and reader.is_between_sections()
+    invariant player.controller() == reader.header.controller
     invariant write_frame.calls.size == frames_wanted(from, to, tick)
     invariant every file: List<u8> {
       if io.holds(name, file) { reader.is_in_step(file) }
     }
 
-    var player = Player.new(reader.header.controller, section.ticks)
+    player.restart(section.ticks)
     spec setting = player.setting()
     spec opened = reader
     while reader.next_frame(edit player) {

@@ -46,6 +46,10 @@ pub spec fn Player.setting(self) -> Setting {
   Setting { bulbs: @effects.bulbs, limit: @effects.limit, knows_props: @knows_props, ticks: @ticks }
 }
 
+pub spec fn Player.controller(self) -> Controller {
+  Controller { bulbs: @effects.bulbs, max_effects: @effects.limit, knows_props: @knows_props }
+}
+
 // The state between two ticks, if `rest` is all the instructions that it hasn't read.
 pub spec fn Player.state(self, rest: [u8]) -> State {
   State {
@@ -90,6 +94,19 @@ pub fn Player.new(controller: Controller, ticks: Size) -> Player {
   frame = List.filled(controller.bulbs, u8(0))
   effects = ActiveEffects.new(controller.bulbs, controller.max_effects)
   Player { frame, effects, previous: frame, knows_props: controller.knows_props, ticks }
+}
+
+// Starts afresh at a cue point, in the memory that it has.
+pub fn Player.restart(edit self, ticks: Size) {
+  claim never allocates
+  claim @setting() == Setting { ..(old self).setting(), ticks }
+  claim @played == 0 and not @is_drawing
+  claim every body: Rest { @state(body.bytes) == state_after(@setting(), body.bytes, 0) }
+
+  @frame.fill(0)
+  @previous.fill(0)
+  @effects.clear()
+  (@ticks, @played, @quiet_ticks, @is_drawing) = (ticks, 0, 0, false)
 }
 
 // Works on the next tick. `has_more` says whether any instructions come after those in `input`.

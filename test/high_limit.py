@@ -30,6 +30,10 @@ def check(show, options):
     assert all(high[name] <= 2 * usual[name] + 0.1 for name in usual), (options, usual, high)
 
 
+# On several cores, the processor's time for the same pack varies by a factor of two.
+if hasattr(os, "sched_setaffinity"):
+    os.sched_setaffinity(0, [min(os.sched_getaffinity(0))])
+
 # Strings of any length, with cue points close together. Each has a pattern that slides, and dims.
 rng = random.Random(1)
 for bulbs in [3, 30, 300, 3000, 30_000]:
