@@ -221,3 +221,35 @@ test "a sparkling picture is found each time that it comes back" {
 
   expect listed(clip, [house]).count(line => line.ends_with("dim")) == 30
 }
+
+type Pixel = [Int; 3]
+
+const black = [0, 0, 0]
+const red = [255, 0, 0]
+const white = [255, 255, 255]
+
+// Returns the bytes that 200 pixels take, if they chase round as they rise and fall for 400 ticks.
+fn dimmed_chase_size(by_pixels: Int, period: Int, pixel_at: fn(Int) -> Pixel) -> Size {
+  pixels = List.filled_by(200, at => pixel_at(at))
+  clip = samples.drawn(600, 400, (tick, bulb) => {
+    pixel = pixels[(bulb / 3 - by_pixels * (tick / period)).floor_mod(200)]
+    pixel[bulb % 3] * min(tick, 400 - tick) / 200
+  })
+
+  packer.pack(clip, 32, [Prop { first: 0, end: 600 }]).size
+}
+
+type WithWhite = candy_cane | shades | scattered | ramp | stripes
+
+test "a dimmed chase with white in it is as small as any other" {
+  picture = each(WithWhite.all)
+  size = dimmed_chase_size(each(-1, 1), 1, at => match picture {
+    :candy_cane => if texture(at) < 128 { red } else { white }
+    :shades => [texture(at); 3]
+    :scattered => if texture(at) < 80 { white } else { black }
+    :ramp => [at * 255 / 199; 3]
+    :stripes => if at / 25 % 2 == 0 { red } else { white }
+  })
+
+  expect size <= 2500
+}
