@@ -253,3 +253,32 @@ test "a dimmed chase with white in it is as small as any other" {
 
   expect size <= 2500
 }
+
+type Layout = striped | scattered | shaded | blended
+
+test "so is one of any two plain colors, however they're laid out and at any pace" {
+  layout = each(Layout.all)
+  var rng = random.new(each(0..25))
+  colors = List.filled_by(2, _ => [rng.below(2), rng.below(2), rng.below(2)])
+  (width, offset) = (1 + rng.below(10).pow(2), rng.below(200))
+  size = dimmed_chase_size(by_pixels: rng.below(21) - 10, period: 1 + rng.below(3), at => {
+    place = (at + offset) % 200
+
+    // How much of the second color the pixel has.
+    mix = match layout {
+      :striped => place / width % 2 * 255
+      :scattered => texture(200 * offset + place / width) / 128 * 255
+      :shaded => texture(200 * offset + place / width)
+      :blended => place * 255 / 199
+    }
+
+    var pixel = black
+    for channel in 0..3 {
+      pixel[channel] = colors[0][channel] * (255 - mix) + colors[1][channel] * mix
+    }
+
+    pixel
+  })
+
+  expect size <= 10_000
+}
