@@ -282,3 +282,11 @@ test "so is one of any two plain colors, however they're laid out and at any pac
 
   expect size <= 10_000
 }
+
+test "so are a slow ramp, a purple one, and stripes that a turn of one bulb would recolor" {
+  by = each(-1, 1)
+  expect dimmed_chase_size(by, 2, at => [at * 255 / 199; 3]) <= 2500
+  expect dimmed_chase_size(by, 1, at => [at * 255 / 199, 0, at * 255 / 199]) <= 2500
+  expect dimmed_chase_size(8 * by, 1, at => if at / 10 % 2 == 0 { red } else { [0, 0, 255] })
+    <= 2500
+}
