@@ -87,3 +87,27 @@ test "naming props, rightly or wrongly, changes no brightness and never costs a 
   expect playback.frames == samples.frames(clip) and playback.most_active <= limit
   expect body.size <= pack(clip, limit).size
 }
+
+// Expects a shift, and a small file, whether or not the string is named as a prop.
+fn check_chase(clip: Clip) {
+  for props in [List<Prop>(), [Prop { first: 0, end: clip.bulbs }]] {
+    expect search.choose_cover(clip, 32, props).effects.any(effect => effect.rule is :shift(_))
+    expect pack(clip, 32, props).size <= 250
+  }
+}
+
+test "a wide band of light that moves is a shift" {
+  (width, goes_left) = (each(33, 34, 40, 100, 200), each(false, true))
+  check_chase(samples.drawn(600, 400, (tick, bulb) => {
+    place = if goes_left { 599 - bulb } else { bulb }
+    if tick <= place < tick + width { 255 } else { 0 }
+  }))
+}
+
+test "so are wide red and white stripes" {
+  by = each(-1, 1)
+  check_chase(samples.drawn(3000, 400, (tick, bulb) => {
+    is_white = (bulb / 3 - by * tick).floor_mod(100) >= 50
+    if is_white or bulb % 3 == 0 { 255 } else { 0 }
+  }))
+}
