@@ -1,3 +1,4 @@
+import random
 import ./dim { Dim, Pose, feed_of }
 import ./fraction { Fraction }
 import ./plain_player
@@ -109,5 +110,18 @@ test "so are wide red and white stripes" {
   check_chase(samples.drawn(3000, 400, (tick, bulb) => {
     is_white = (bulb / 3 - by * tick).floor_mod(100) >= 50
     if is_white or bulb % 3 == 0 { 255 } else { 0 }
+  }))
+}
+
+test "and so is a band of any width and colors that goes round, from anywhere, fast or slowly" {
+  var rng = random.new(each(0..100))
+  pixel_size = [1, 3, 4][rng.below(3)]
+  colors = List.filled_by(2, _ => List.filled_by(pixel_size, _ => rng.below(256)))
+  pixels = 600 / pixel_size
+  (width, offset) = (1 + rng.below(pixels - 1), rng.below(pixels))
+  (by, period) = ((1 + rng.below(5)) * [-1, 1][rng.below(2)], 1 + rng.below(4))
+  check_chase(samples.drawn(600, 400, (tick, bulb) => {
+    place = (bulb / pixel_size + offset - by * (tick / period)).floor_mod(pixels)
+    colors[Int(place < width)][bulb % pixel_size]
   }))
 }
