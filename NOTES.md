@@ -24,8 +24,8 @@
    is.
 9. Naming props never makes a file larger, and never changes a brightness, even if I name them
    wrongly.
-10. Without `--prop`, `pack` writes the same bytes as the release before props. With it, the file
-    has a header that earlier players refuse.
+10. Without `--prop`, `pack` writes LSP2, which players from before props play. With it, the file
+    has a header that they refuse.
 11. The frames from `--from` to `--to` are exactly those that playing from the beginning shows at
     those ticks, both ends included, in order.
 12. An empty export never replaces a show.
@@ -65,6 +65,8 @@
   larger file, and fewer make packing use more memory and fewer cores.
 - The search looks for shifts of up to 64 bulbs at a step, and steps of up to 255 ticks apart. A
   fade whose steps are uneven is sent as plain values or as several short fades.
+- A band or stripes may be of any width and still be a shift. At about 10 pixels a step or more,
+  they may get a repeat and patches instead, which take many more bytes.
 - The search's effort is limited to a fixed multiple of a clip's size. On a long string with accents
   over a plain background, it can run out, and then leaves more to plain values.
 - A prop that's malformed, runs backward, passes the last bulb, isn't a whole number of pixels or

@@ -65,7 +65,7 @@ in another with the same N.
 
 Each stretch between two cue points is packed with the props and without, and the smaller is kept.
 So naming them wrongly only costs time. The file begins with `LSP3`, which players from before props
-refuse. Without `--prop` it begins with `LSP2`, and is the same as they've always been given.
+refuse. Without `--prop` it begins with `LSP2`, which they play.
 
 ## Old files
 The first release's player refuses both of those, and its files begin with `LSP1`. They still play

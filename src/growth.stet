@@ -17,6 +17,9 @@ const max_drop = 24
 // or when it hasn't gained anything for this many bulbs, or this many ticks and a period.
 const patience = 32
 
+// A change that moves on for fewer steps than this may be chance.
+const min_track = 6
+
 // A column's score then fits in an i32, as a row's does. Anything longer takes several effects.
 const max_ticks = 1 << 24
 
@@ -43,6 +46,15 @@ pub type Grower {
   claim @split.size <= 256
 
 data Area { first: Int, end: Int, start: Size, stop: Size }
+
+fn area_of(effect: Effect) -> Area {
+  Area { first: effect.first, end: effect.end, start: effect.start, stop: effect.stop }
+}
+
+fn Area.has(self, cell: (Int, Int)) -> Bool {
+  (tick, bulb) = cell
+  @start <= tick < @stop and @first <= bulb < @end
+}
 
 pub fn Grower.new(clip: read Clip) -> Grower {
   bounds = Area { first: 0, end: 0, start: 0, stop: 0 }
@@ -89,8 +101,7 @@ fn Grower.remember_split(edit self, whole: Effect) {
 fn cells_of(effect: Effect) -> Int { (effect.end - effect.first) * (effect.stop - effect.start) }
 
 fn is_inside(seed: Seed, effect: Effect) -> Bool {
-  effect.first <= seed.bulb < effect.end
-    and effect.start <= seed.tick < effect.stop
+  area_of(effect).has((seed.tick, seed.bulb))
     and (effect.rule, effect.period) == (seed.rule, seed.period)
 }
 
@@ -125,6 +136,12 @@ fn Grower.grow_in_bounds(edit self, seed: Seed, cover: Cover) -> List<Effect> {
   if not cover.has_room(tick, bulb, bulb + 1) { return [] }
   var whole = Effect { rule, first: bulb, end: bulb + 1, start: tick, stop: tick + 1, period }
   @spread(edit whole, cover)
+  if rule is :shift(by) {
+    for direction in [1, -1] {
+      track = Track { tick, bulb, ticks: direction * period, bulbs: direction * by }
+      while @follow(track, edit whole, cover) { @spread(edit whole, cover) }
+    }
+  }
 
   // Columns that looked right while the effect was short may have gone wrong since.
   @score_columns(whole, whole.first, whole.end)
@@ -176,6 +193,45 @@ fn Grower.spread(edit self, edit effect: Effect, cover: Cover) {
     @widen(edit effect, cover)
     if effect.end - effect.first == width { return }
   }
+}
+
+// The cells that a shift carries a change through, with the ticks and bulbs from each to the next.
+data Track { tick: Size, bulb: Size, ticks: Int, bulbs: Int }
+
+fn Track.cell(self, steps: Size) -> (Int, Int) { (@tick + steps * @ticks, @bulb + steps * @bulbs) }
+
+// A lone edge, as of a wide band, leaves its rectangle by a corner, so no one side gains by moving.
+// This moves the corner along the track if that gains, and returns whether it did. It only goes
+// about twice as far as it has come, so that a track through other effects is soon given up.
+fn Grower.follow(edit self, track: Track, edit effect: Effect, cover: Cover) -> Bool {
+  var inside = 0
+  while area_of(effect).has(track.cell(inside + 1)) { inside += 1 }
+
+  var steps = inside
+  while steps < 2 * inside + min_track and @reaches(track, steps + 1) { steps += 1 }
+  if steps == inside or steps < min_track { return false }
+
+  (tick, bulb) = track.cell(steps)
+  (first, end) = (min(effect.first, bulb), max(effect.end, bulb + 1))
+  (start, stop) = (min(effect.start, tick), max(effect.stop, tick + 1))
+  larger = Effect { ..effect, first, end, start, stop }
+  var gain = 0
+  for row in start..stop {
+    if not cover.has_room(row, first, end) { return false }
+    gain += @score_row(larger, row)
+    if effect.start <= row < effect.stop { gain -= @score_row(effect, row) }
+  }
+
+  if gain > 0 { effect = larger }
+  gain > 0
+}
+
+// Returns whether a cell of the track is in bounds, and changes to what its first one did.
+fn Grower.reaches(self, track: Track, steps: Size) -> Bool {
+  (tick, bulb) = track.cell(steps)
+  @bounds.has((tick, bulb))
+    and @clip.has_changed(tick, bulb)
+    and @clip.frame(tick)[bulb] == @clip.frame(track.tick)[track.bulb]
 }
 
 fn Grower.widen(edit self, edit effect: Effect, cover: Cover) {

@@ -63,6 +63,15 @@ test "one lit bulb is followed along its whole path" {
     == [Effect { rule: :shift(1), first: 20, end: 80, start: 1, stop: 60 }]
 }
 
+test "so is the edge of a wide band, both ways in time, but not into a chosen effect" {
+  clip = samples.drawn(100, 60, (tick, bulb) => if bulb <= tick + 20 { 255 } else { 0 })
+  seed = Seed { rule: :shift(1), tick: 30, bulb: 50 }
+  whole = Effect { rule: :shift(1), first: 21, end: 80, start: 1, stop: 60 }
+  expect grown(clip, seed) == [whole]
+  expect grown(clip, seed, [Effect { ..whole, first: 70 }])
+    == [Effect { ..whole, end: 69, stop: 49 }]
+}
+
 test "an effect that lost some of its room is grown again inside its old bounds" {
   clip = samples.drawn(120, 30, brightening)
   var cover = Cover.new(clip.ticks, 9), grower = Grower.new(clip)
