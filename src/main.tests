@@ -896,3 +896,23 @@ test "a wrong prop is refused before an empty export is" with scenarios {
       == refusal(2, "--prop 0-5 passes the last bulb")
   })
 }
+
+test "a CSV's last line needn't end" with scenarios {
+  with_tool(() => {
+    _ = pack_values("1,2\n3,25", "--bulbs 2 --as csv --cue-every 1 --max-effects 65535")
+    expect run_command("play packed - --as csv") == CommandResult { stdout: "1,2\n3,25\n" }
+  })
+}
+
+test "a dimmed candy cane beside a wide band plays from any tick" with scenarios {
+  clip = samples.drawn(66, 8, (tick, bulb) => {
+    if bulb >= 24 {
+      return if tick <= bulb - 24 < tick + 34 { 255 } else { 0 }
+    }
+
+    is_lit = bulb % 3 == 0 or "rwwrwrrr"[(bulb / 3 + tick) % 8] == 'w'
+    if is_lit { 255 * (8 - tick) / 8 } else { 0 }
+  })
+
+  with_tool(() => check_every_start(clip, limit: 32, cues: [], cue_every: 400, named: ["0-23"]))
+}

@@ -60,6 +60,8 @@ first = pictures[0]
 check("mirror", lambda tick: mirrored(rng.randbytes(BULBS)), 245_000)
 check("dim", lambda tick: [dimmed(first, up_and_down(tick))], 10_000)
 check("dimmed chase", lambda tick: [dimmed(chased(first, tick), up_and_down(tick))], 10_000)
+cane = b"".join(random.Random(1).choices([b"\xff\0\0", b"\xff\xff\xff"], k=200))
+check("dimmed candy cane", lambda tick: [dimmed(chased(cane, tick), up_and_down(tick))], 10_000)
 check("mirrored dim", lambda tick: mirrored(dimmed(first, up_and_down(tick))), 10_000)
 check(
     "eight dims",
