@@ -1,10 +1,7 @@
 # Notes
 
 ## Open questions about the spec
-- Should `play --to` succeed on a file that's only damaged after that tick? Rule 5 says that a
-  damaged file is refused, so it reads and checks the rest of the show, and exits with 1. Stopping
-  at that tick would end sooner, most of all on a slow pipe, but would let a cut or spliced file
-  pass.
+None.
 
 ## Rules that must always hold
 1. Every bulb has exactly its original brightness at every tick.
@@ -35,7 +32,8 @@
 - An export has one byte for each bulb at each tick, raw or as CSV. A color bulb counts as three.
 - Holding steady doesn't use up one of the controller's effects, and costs no bytes.
 - The user names cue points, and more are added at a regular interval. Tick 0 is always one.
-- The user gives the controller's limit when packing, and the packed show records it.
+- The user gives the controller's limit when packing, and the packed show records it. With one
+  that's never reached, each command takes at most about twice as long as with the default.
 - Ctrl-C ends a command at once. That leaves the old output, and may leave a hidden file whose name
   ends in `.saving~` beside it. The next save of that output removes it.
 - A file is at most 1% larger than it would be as LSP1, plus 16 bytes for each cue point and 16 for
@@ -45,11 +43,11 @@
   props are refused first. A show of no ticks that was packed earlier still plays.
 - An export that ends partway through a tick is refused.
 - CSV has no header line. Spaces around a number are allowed, and a blank line is refused. A line
-  may be any length, and is read whole before it's checked.
+  may be any length, and is read whole before it's checked. The last one needn't end.
 - `--from` may name any tick. Playing starts at the cue point before it, and shows nothing until
   then.
 - `--to` may name any tick too, counted from the show's start. The ticks after it are checked but
-  not shown, so `play` doesn't end until its input does.
+  not shown, so `play` doesn't end until its input does, and exits with 1 if they're damaged.
 - A `--to` before `--from` is refused before any file is opened, and the message gives both ticks.
 - A `--cue`, `--from` or `--to` at or past the end of the show is refused. If both `--from` and
   `--to` are, the message names `--from`'s tick.

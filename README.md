@@ -24,6 +24,11 @@ The last of those lists what was found, in lines such as these, and then the sho
 A show has one byte for each bulb, one tick after another. With `--as csv` it has a line of numbers
 for each tick instead. Any file may be `-` for a pipe. Ticks and bulbs are counted from 0.
 
+An empty export is refused, and nothing is written. But **`pack` can't notice an export that's cut
+between ticks or inside its last number,** since a CSV's last line needn't end. **Nor can it notice
+a forgotten `--as csv`:** if the text's length is a multiple of `--bulbs`, it's packed as
+brightnesses.
+
 | Option of `pack` | Meaning |
 |-|-|
 | `--bulbs N` | How many bulbs each tick has. It's required. |
@@ -104,9 +109,16 @@ that we know have accents over a plain fade, and take about 10 s a megabyte on o
 
 With props of 200 three-bulb pixels, 400 ticks of a dimmed picture take about 2,300 bytes, whether
 or not it chases or is mirrored. Without `--prop` they take over 200,000. Packing with props mostly
-takes two to three times as long as without, and **at most about four times as long for props of 10
-pixels or more.** Smaller ones may take longer: thousands of two pixels each have taken up to six
-times.
+takes two to three times as long as without, and **at most about four times as long for props of 200
+pixels.** Many small props can take longer. These were measured on four cores, with 24,000 bulbs of
+a picture that jumps about or flickers:
+
+| Props | Times as long as without |
+|-|-|
+| 400 of 20 three-bulb pixels | about 6 |
+| 800 of 10 three-bulb pixels | 7 to 9 |
+| 2,400 of 10 one-bulb pixels | 7 to 16 |
+| 4,000 of 2 three-bulb pixels | 4 to 15 |
 
 ## What's proved
 The proofs share one definition of what a packed file of any format shows at each tick, which is
@@ -183,6 +195,7 @@ mean the original frames.
 - That a failed command leaves the old file, and that an output can't replace the input, whether
   they're named or opened by the shell.
 - That the search's time stays in proportion to the show, on three that are made to slow it down.
+- That an empty export is refused with exit code 1, and that nothing goes to a pipe first.
 - That a limit that's never reached costs `pack`, `play` and `info` next to no time.
 - Which props are refused, and how long packing takes with props.
 - What `info` prints.
