@@ -3,8 +3,9 @@
 import math
 import os
 import random
-import resource
 import subprocess
+
+from timing import is_within, timed
 
 PROGRAM = os.environ["PROGRAM"]
 TICKS, BULBS = 400, 600
@@ -32,28 +33,19 @@ def up_and_down(tick):
     return min(tick, 400 - tick) / 200
 
 
-def pack(show, options):
-    """Returns the file, and the processor's time, on which a busy machine has little effect."""
-    before = resource.getrusage(resource.RUSAGE_CHILDREN)
-    packed = subprocess.check_output([PROGRAM, "pack", "-", "-", *options], input=show)
-    after = resource.getrusage(resource.RUSAGE_CHILDREN)
-    return packed, after.ru_utime - before.ru_utime
-
-
 def check(name, props_at, max_size=None, ticks=TICKS):
     """`props_at` gives each prop's bulbs at a tick."""
     frames = [props_at(tick) for tick in range(ticks)]
     show = b"".join(b"".join(frame) for frame in frames)
     bulbs, size = len(show) // ticks, len(frames[0][0])
     props = [f"--prop={first}-{first + size - 1}" for first in range(0, bulbs, size)]
-    plain, plain_time = pack(show, ["--bulbs", str(bulbs)])
-    packed, time = pack(show, ["--bulbs", str(bulbs), *props])
+    pack = [PROGRAM, "pack", "-", "-", "--bulbs", str(bulbs)]
+    plain, plain_time, _ = timed(pack, show)
+    packed, time, _ = timed(pack + props, show)
     print(f"{name}: {len(plain)} bytes in {plain_time:.2f} s, {len(packed)} in {time:.2f} s")
     assert subprocess.check_output([PROGRAM, "play", "-", "-"], input=packed) == show
     assert len(packed) <= len(plain) and (max_size is None or len(packed) <= max_size)
-
-    # The tenth of a second is for the clock's coarseness.
-    assert time <= 4 * plain_time + 0.1
+    assert is_within(time, 4 * plain_time)
 
 
 first = pictures[0]
