@@ -4,10 +4,27 @@ import math
 import os
 import random
 import subprocess
+from pathlib import Path
 
 from timing import is_within, timed
 
-PROGRAM = os.environ["PROGRAM"]
+
+def optimized_program():
+    """Returns $PROGRAM, or makes an optimized build if that's a development build.
+
+    Without --thorough, `stet test --scripts` gives a development build, whose loops for props are
+    several times slower than a release's. Only an optimized build has a .needs file beside it.
+    """
+    given = os.environ["PROGRAM"]
+    if Path(f"{given}.needs").exists():
+        return given
+
+    source = Path(__file__).resolve().parent.parent / "src" / "main.stet"
+    subprocess.run(["stet", "build", source, "-o", "optimized"], check=True)
+    return "./optimized"
+
+
+PROGRAM = optimized_program()
 TICKS, BULBS = 400, 600
 rng = random.Random(1)
 pictures = [rng.randbytes(BULBS) for _ in range(40)]
