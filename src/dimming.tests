@@ -1,25 +1,20 @@
 import random
 import ./packer
 import ./plain_player
-import ./samples
+import ./samples { texture }
 import ./search
 import ./summary
-
-// A brightness with no pattern to it.
-fn texture(n: Int) -> Int {
-  var rng = random.new(n)
-  rng.below(256)
-}
 
 // The level rises from 0 for 20 ticks, falls for 20, and starts again.
 fn breathing(value: Int, tick: Int) -> Int { value * min(tick % 40, 40 - tick % 40) / 20 }
 
 const house = Prop { first: 0, end: 120 }
 
-fn listed(clip: Clip, props: [Prop], limit: u8 = 8) -> List<Text> {
+// Returns what the search chooses once it has the dims, in order of their starts.
+fn effects_found(clip: Clip, props: [Prop], limit: u8 = 8) -> List<Text> {
   dims = find_dims(clip, props, search.choose_cover(clip, limit))
   effects = search.choose_cover(clip, limit, props, dims).effects
-  effects.sorted_by(effect => effect.start).map(effect => copy summary.describe(effect).trim())
+  summary.listed(effects.sorted_by(effect => effect.start))
 }
 
 // Returns how many bytes the clip takes, having checked what they show.
@@ -59,7 +54,7 @@ test "each of several pictures is a dim, whether they change in the dark or not"
     110,
     (tick, bulb) => breathing(texture(bulb + (tick + offset) / 40 * 120), tick),
   )
-  expect listed(clip, [house]).size == 3
+  expect effects_found(clip, [house]).size == 3
   expect packed_size(clip, [house]) <= 3 * picture_size + 110 * tick_size
 }
 
@@ -69,7 +64,7 @@ test "a dim and its mirror are one effect each, and a house outside the props ca
     breathing(max(texture(source), 20), tick)
   })
 
-  expect listed(clip, [house, Prop { first: 120, end: 240 }], limit: 3).sorted() == [
+  expect effects_found(clip, [house, Prop { first: 120, end: 240 }], limit: 3).sorted() == [
     "ticks 0-39: bulbs 0-119 dim",
     "ticks 1-39: bulbs 120-239 mirror 119-0 in pixels of 3",
     "ticks 1-39: bulbs 240-359 repeat 0-119",
@@ -78,7 +73,8 @@ test "a dim and its mirror are one effect each, and a house outside the props ca
 
 test "a fade by equal steps is still found, across a prop's edges" {
   clip = samples.drawn(200, 30, (tick, bulb) => texture(bulb) / 2 + 3 * tick)
-  expect listed(clip, [Prop { first: 40, end: 160 }]) == ["ticks 1-29: bulbs 0-199 fade by 3"]
+  expect effects_found(clip, [Prop { first: 40, end: 160 }])
+    == ["ticks 1-29: bulbs 0-199 fade by 3"]
 }
 
 test "a dim goes on after an effect that saves more" {
@@ -91,7 +87,7 @@ test "a dim goes on after an effect that saves more" {
     }
   })
 
-  expect listed(clip, [house], limit: 1) == [
+  expect effects_found(clip, [house], limit: 1) == [
     "ticks 0-9: bulbs 0-119 dim",
     "ticks 10-17: bulbs 120-1199 fade by 1",
     "ticks 18-39: bulbs 0-119 dim",
@@ -106,7 +102,7 @@ fn chasing(by: Int, period: Int) -> Clip {
 
 test "a chase under a dim is a shift and its feed, at any speed and through the dark" {
   (by, period) = (each(-57, -3, 1, 3, 6), each(1, 2, 5))
-  expect listed(chasing(by, period), [house]).size == 3
+  expect effects_found(chasing(by, period), [house]).size == 3
   expect packed_size(chasing(by, period), [house]) <= picture_size + 80 * tick_size + 16
 }
 
@@ -117,7 +113,8 @@ test "its feed is the first to go under a tight limit" {
     "ticks 0-78: bulbs 0-2 shift by -117",
   ]
   clip = chasing(3, 1)
-  expect listed(clip, [house], limit: 3) == all and listed(clip, [house], limit: 2) == all[..2]
+  expect effects_found(clip, [house], limit: 3) == all
+    and effects_found(clip, [house], limit: 2) == all[..2]
   expect packed_size(clip, [house], limit: 2) <= picture_size + 80 * (tick_size + 6)
   expect packed_size(clip, [house], limit: 1) <= packed_size(clip, [], limit: 1)
 }
@@ -174,7 +171,7 @@ test "a dim is found in a small prop, after a lot of brighter noise" {
     if tick < 260 { texture(30 * tick + bulb) } else { breathing(texture(bulb) / 2, tick) }
   })
 
-  expect listed(clip, [Prop { first: 0, end: 30 }]) == ["ticks 260-299: bulbs 0-29 dim"]
+  expect effects_found(clip, [Prop { first: 0, end: 30 }]) == ["ticks 260-299: bulbs 0-29 dim"]
 }
 
 test "and after its picture has chased or been held at full brightness" {
@@ -203,13 +200,13 @@ test "a dim that's holding steady gives up its place, but only if that's needed"
   })
 
   props = [house, Prop { first: 120, end: 240 }]
-  expect listed(clip, props, limit: 1) == [
+  expect effects_found(clip, props, limit: 1) == [
     "ticks 0-20: bulbs 0-119 dim",
     "ticks 21-60: bulbs 120-239 dim",
     "ticks 61-79: bulbs 0-119 dim",
   ]
 
-  expect listed(clip, props, limit: 32)
+  expect effects_found(clip, props, limit: 32)
     == ["ticks 0-79: bulbs 0-119 dim", "ticks 21-60: bulbs 120-239 dim"]
 }
 
@@ -219,7 +216,7 @@ test "a sparkling picture is found each time that it comes back" {
     if bulb == tick * 37 % 120 { 255 } else { breathing(texture(bulb), tick) }
   })
 
-  expect listed(clip, [house]).count(line => line.ends_with("dim")) == 30
+  expect effects_found(clip, [house]).count(line => line.ends_with("dim")) == 30
 }
 
 type Pixel = [Int; 3]

@@ -13,6 +13,15 @@ pub table Level | value: u8 {
 
 pub type FewBulbs = Int where 1 <= it <= 12
 
+// A brightness with no pattern to it, which is always the same for one `n`.
+pub fn texture(n: Int, below: Int = 256) -> Int {
+  var rng = random.new(n)
+  rng.below(below)
+}
+
+// A texture that leaves room to brighten.
+pub fn faint_texture(n: Int) -> Int { texture(n, below: 100) }
+
 pub fn drawn(bulbs: BulbCount, ticks: Size, brightness: fn(Int, Int) -> Int) -> Clip {
   var clip = Clip.new(bulbs)
   for tick in 0..ticks {
