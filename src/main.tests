@@ -6,8 +6,8 @@ import server/scenarios {
 import ./clip { Clip }
 import ./plain_reader
 import ./plain_writer { Version }
-import ./samples { Level, ShortPeriod, Sketch, Small }
-import ./saved_show
+import ./samples { Level, Packed, ShortPeriod, Sketch, Small }
+import ./saved_shows
 
 // Five ticks of three bulbs.
 const show = "abcbcdcdeeeezzz"
@@ -37,12 +37,13 @@ test "a packed show plays back as it was" with scenarios {
 
 test "a show that an earlier release packed still plays" with scenarios {
   with_tool(() => {
-    packed = each(saved_show.packed(), saved_show.packed_lsp2())
-    write_file("saved", packed)
-    expect run_command("play saved -") == CommandResult { stdout: saved_show.frames() }
+    saved = each(saved_shows.lsp1(), saved_shows.lsp2())
+    frames = saved.values.utf8_lossy()
+    write_file("saved", saved.file)
+    expect run_command("play saved -") == CommandResult { stdout: frames }
     for tick in [5, 6, 10, 139] {
       expect run_command("play saved - --from {tick}")
-        == CommandResult { stdout: saved_show.frames()[24 * tick..] }
+        == CommandResult { stdout: frames[24 * tick..] }
     }
 
     expect run_command("info saved --effects").stdout == """
@@ -52,7 +53,7 @@ test "a show that an earlier release packed still plays" with scenarios {
       ticks 7-9: bulbs 0-22 shift by -1
       bulbs: 24
       ticks: 140
-      bytes: {packed.size}, from 3360
+      bytes: {saved.file.size}, from 3360
       effects: 4
       most active at once: 1, with a limit of 300
       cue points: 0 6 10
@@ -84,19 +85,23 @@ test "so does a small one, unless it's been cut" with scenarios {
 }
 
 test "the plain writer lays out a file as those releases did" {
-  sections = plain_reader.read_show(saved_show.packed()).sections
-  expect plain_writer.file(:lsp1, 24, 300, sections) == saved_show.packed()
-  expect plain_writer.file(:lsp2, 24, 300, sections) == saved_show.packed_lsp2()
+  sections = plain_reader.read_show(saved_shows.lsp1().file).sections
+  expect plain_writer.file(:lsp1, 24, 300, sections) == saved_shows.lsp1().file
+  expect plain_writer.file(:lsp2, 24, 300, sections) == saved_shows.lsp2().file
 }
 
 test "a plain reader finds the same show in that file and in one that's packed now" with scenarios {
   with_tool(() => {
     options = "--bulbs 24 --cue 6 --cue 10 --max-effects 300"
-    expect run_command("pack - packed {options}", input: saved_show.frames()) == CommandResult {}
-    for file in [saved_show.packed(), read_file_bytes("packed") else panic("nothing was saved")] {
+    expect run_command("pack - packed {options}", input: saved_shows.lsp1().values)
+      == CommandResult {}
+    for file in [
+      saved_shows.lsp1().file,
+      read_file_bytes("packed") else panic("nothing was saved"),
+    ] {
       found = plain_reader.read_show(file)
       expect found.bulbs == 24 and found.limit == 300 and found.cues == [0, 6, 10]
-      expect found.values == saved_show.frames().bytes
+      expect found.values == saved_shows.lsp1().values
     }
   })
 }
@@ -361,13 +366,13 @@ test "a file that's cut, extended or changed never lights a wrong bulb" with sce
 
 test "a change to any one bit of a show with effects is refused" with scenarios {
   with_tool(() => {
-    sections = plain_reader.read_show(saved_show.packed()).sections
+    sections = plain_reader.read_show(saved_shows.lsp1().file).sections
     packed = plain_writer.file(each(Version.all), 24, 300, sections)
     for bit in 0..8 * packed.size {
       var changed = copy packed
       changed[bit / 8] ^= u8(1) << (bit % 8)
       played = run_command("play - -", input: changed)
-      expect played.exit_code == 1 and saved_show.frames().starts_with(played.stdout)
+      expect played.exit_code == 1 and saved_shows.lsp1().values.starts_with(played.stdout)
       expect run_command("info -", input: changed).exit_code == 1
     }
   })
@@ -422,8 +427,6 @@ test "half of one show and half of another is refused" with scenarios {
     expect run_command("info -", input: spliced) == damaged
   })
 }
-
-data Packed { bulbs: Size, values: List<u8>, file: List<u8> }
 
 fn packed_show(bulbs: Size, values: [u8], options: Str) -> Packed {
   Packed { bulbs, values: copy values, file: pack_values(values, "--bulbs {bulbs} {options}") }
@@ -714,7 +717,7 @@ test "a show with props plays from any tick within any limit, even if they're na
 }
 
 test "a saved show with props still plays, but not with any bit changed, or cut" with scenarios {
-  (packed, values) = (saved_show.packed_lsp3(), saved_show.prop_frames())
+  (packed, values) = (saved_shows.lsp3().file, saved_shows.lsp3().values)
   bit = each(0..8)
   with_tool(() => {
     expect plain_reader.read_show(packed).values == values
@@ -749,7 +752,7 @@ test "a saved show with props still plays, but not with any bit changed, or cut"
 }
 
 test "its effects are refused under an older header" with scenarios {
-  sections = plain_reader.read_show(saved_show.packed_lsp3()).sections
+  sections = plain_reader.read_show(saved_shows.lsp3().file).sections
   file = plain_writer.file(each(:lsp1, :lsp2), 36, 32, sections)
   with_tool(() => { expect play_piped(file) == (1, List<u8>()) })
 }
@@ -757,8 +760,8 @@ test "its effects are refused under an older header" with scenarios {
 test "two shows with props are refused, wherever they're joined" with scenarios {
   options = "--prop 0-17 --prop 18-35 --cue 6"
   with_tool(() => {
-    first = packed_show(36, saved_show.prop_frames(), options)
-    second = packed_show(36, saved_show.prop_frames().reversed(), options)
+    first = packed_show(36, saved_shows.lsp3().values, options)
+    second = packed_show(36, saved_shows.lsp3().values.reversed(), options)
     for join in 0..=min(first.file.size, second.file.size) {
       _ = check_splice(first, join, second, join)
     }
@@ -853,11 +856,7 @@ test "a file that's cut, extended, changed or spliced after --to is still refuse
 }
 
 test "a saved show of each format plays from any tick to any other" with scenarios {
-  Packed { bulbs, values, file } = each(
-    Packed { bulbs: 24, values: saved_show.frames().into_bytes(), file: saved_show.packed() },
-    Packed { bulbs: 24, values: saved_show.frames().into_bytes(), file: saved_show.packed_lsp2() },
-    Packed { bulbs: 36, values: saved_show.prop_frames(), file: saved_show.packed_lsp3() },
-  )
+  Packed { bulbs, values, file } = each(saved_shows.lsp1(), saved_shows.lsp2(), saved_shows.lsp3())
 
   // All their effects and cue points are in the first 12 ticks.
   from = each(0..12)

@@ -11,6 +11,9 @@ pub table Level | value: u8 {
   full          | 255
 }
 
+// A show's export, and the file that it was packed to.
+pub data Packed { bulbs: Size, values: List<u8>, file: List<u8> }
+
 pub type FewBulbs = Int where 1 <= it <= 12
 
 // A brightness with no pattern to it, which is always the same for one `n`.

@@ -1,12 +1,24 @@
-// A packed show, as the first release wrote it. People keep such files, so every later release has
-// to play this one. Don't pack it again to make a test pass.
+// A packed show of each format, as the first release to write that format wrote it. People keep
+// such files, so every later release has to play these. Don't pack one again to make a test pass.
 import codec
+import ./samples { Packed }
 
-// It has every opcode, and numbers of more than one byte.
-pub fn header() -> List<u8> { ['L', 'S', 'P', '1', 24, 0, 0, 0, 44, 1] }
+// It has every opcode that doesn't need props, and numbers of more than one byte.
+pub fn lsp1() -> Packed {
+  Packed { bulbs: 24, values: frames_without_props(), file: lsp1_file() }
+}
 
-pub fn sections() -> List<List<u8>> {
-  [
+// The same show.
+pub fn lsp2() -> Packed { Packed { ..lsp1(), file: lsp2_file() } }
+
+// A show with a dim, a chase under it and a pixel mirror.
+pub fn lsp3() -> Packed {
+  Packed { bulbs: 36, values: frames_with_props(), file: lsp3_file() }
+}
+
+fn lsp1_file() -> List<u8> {
+  concat([
+    ['L', 'S', 'P', '1', 24, 0, 0, 0, 44, 1],
     concat([
       [6, 27, 0x79, 0x2b, 0xa4, 0x28],  // Six ticks, in 27 bytes.
       [94, 23, 12, 0, 1],               // A mirror.
@@ -26,25 +38,23 @@ pub fn sections() -> List<List<u8>> {
     ]),
     [130, 1, 6, 0x77, 0x6d, 0x8e, 0x23, 186, 1, 0, '.', 136, 8],  // A fill that lasts 130 ticks.
     [0, 0, 0x3b, 0xd5, 0x7d, 0x2e],                               // The end.
-  ]
+  ])
 }
 
-pub fn packed() -> List<u8> { header() + sections().flat_map(section => section) }
-
-// What it shows, on 24 bulbs.
-pub fn frames() -> Text {
-  "lightpackinggnikcapthgil".repeat(2)
-    + "mjhiuqbdljohhojldbquihjm".repeat(2)
-    + "nkijvrcemkpiipkmecrvjikn".repeat(2)
-    + "Merry Christ".repeat(2)
-    + "erry Christm".repeat(2)
-    + "rry Christma".repeat(2)
-    + "ry Christmas".repeat(2)
-    + ".".repeat(24 * 130)
+fn frames_without_props() -> List<u8> {
+  concat([
+    "lightpackinggnikcapthgil".repeat(2),
+    "mjhiuqbdljohhojldbquihjm".repeat(2),
+    "nkijvrcemkpiipkmecrvjikn".repeat(2),
+    "Merry Christ".repeat(2),
+    "erry Christm".repeat(2),
+    "rry Christma".repeat(2),
+    "ry Christmas".repeat(2),
+    ".".repeat(24 * 130),
+  ])
 }
 
-// The same show, as the first release to write LSP2 wrote it.
-pub fn packed_lsp2() -> List<u8> {
+fn lsp2_file() -> List<u8> {
   hex = [
     "4c535032 18000000 2c01",
     "06 1b 0000000000000000 02683dcbe6190ab6",
@@ -59,9 +69,7 @@ pub fn packed_lsp2() -> List<u8> {
   codec.from_hex(hex.join("").replace(" ", "")) else panic("it isn't hex")
 }
 
-// A show with a dim, a chase under it and a pixel mirror, as the first release to write LSP3 wrote
-// it.
-pub fn packed_lsp3() -> List<u8> {
+fn lsp3_file() -> List<u8> {
   hex = [
     "4c535033240000002000064400000000000000009f7a706a0107d617cf088102000501c7089802120501a701",
     "1d000401a70706030401df08004d65727279204368726973746d61732121210017606900175f720017182000",
@@ -73,8 +81,8 @@ pub fn packed_lsp3() -> List<u8> {
   codec.from_hex(hex.join("")) else panic("it isn't hex")
 }
 
-// What that shows, for 12 ticks of two props of 18 bulbs.
-pub fn prop_frames() -> List<u8> {
+// Twelve ticks of two props of 18 bulbs.
+fn frames_with_props() -> List<u8> {
   List.filled_by(12 * 36, cell => {
     (tick, bulb) = (cell / 36, cell % 36)
     source = if bulb < 18 { bulb } else { 33 - bulb + 2 * (bulb % 3) }
