@@ -20,15 +20,29 @@ fn refusal(exit_code: Int, message: Str) -> CommandResult {
   CommandResult { exit_code, stderr: "lightpack: {message}\n" }
 }
 
-// Packs the sample show into the file "packed", and returns its bytes.
-fn pack_sample(options: Str) -> List<u8> {
-  expect run_command("pack show packed --bulbs 3 {options}") == CommandResult {}
-  read_file_bytes("packed") else panic("nothing was saved")
+// Packs an export from a pipe into the file "packed".
+fn pack_show(values: [u8], bulbs: Size, options: Str = "") -> ignorable Packed {
+  write_file("packed", "")  // So that an earlier show can't pass for this one.
+  expect run_command("pack - packed --bulbs {bulbs} {options}", input: values) == CommandResult {}
+  file = read_file_bytes("packed") else panic("nothing was saved")
+  Packed { bulbs, values: copy values, file }
+}
+
+fn csv_lines(values: [u8], bulbs: Size) -> List<Text> {
+  values.chunks(bulbs).map(frame => frame.map(value => "{value}").join(",") + "\n")
+}
+
+test "an export packs the same by name as from a pipe" with scenarios {
+  options = each("", "--cue-every 2", "--cue 3", "--prop 0-2")
+  with_tool(() => {
+    expect run_command("pack show named --bulbs 3 {options}") == CommandResult {}
+    expect read_file_bytes("named") == pack_show(show, bulbs: 3, options).file
+  })
 }
 
 test "a packed show plays back as it was" with scenarios {
   with_tool(() => {
-    packed = pack_sample("--cue-every {each(1, 2, 5, 400)}")
+    packed = pack_show(show, bulbs: 3, "--cue-every {each(1, 2, 5, 400)}").file
     expect run_command("play packed -") == CommandResult { stdout: show }
     expect run_command("play - played", input: packed) == CommandResult {}
     expect read_file_bytes("played") == copy show.bytes
@@ -92,16 +106,12 @@ test "the plain writer lays out a file as those releases did" {
 
 test "a plain reader finds the same show in that file and in one that's packed now" with scenarios {
   with_tool(() => {
-    options = "--bulbs 24 --cue 6 --cue 10 --max-effects 300"
-    expect run_command("pack - packed {options}", input: saved_shows.lsp1().values)
-      == CommandResult {}
-    for file in [
-      saved_shows.lsp1().file,
-      read_file_bytes("packed") else panic("nothing was saved"),
-    ] {
+    saved = saved_shows.lsp1()
+    fresh = pack_show(saved.values, saved.bulbs, "--cue 6 --cue 10 --max-effects 300")
+    for file in [saved.file[..], fresh.file[..]] {
       found = plain_reader.read_show(file)
       expect found.bulbs == 24 and found.limit == 300 and found.cues == [0, 6, 10]
-      expect found.values == saved_shows.lsp1().values
+      expect found.values == saved.values
     }
   })
 }
@@ -121,13 +131,12 @@ test "a show can be read and written as CSV" with scenarios {
   })
 }
 
-const ticket_csv = "10,20,30\n15,25,35\n20,30,40\n0,255,0\n255,0,255\n"
-
 test "a small show plays from its cue point, and its limit is 32 by default" with scenarios {
+  fade_then_flash = "10,20,30\n15,25,35\n20,30,40\n0,255,0\n255,0,255\n"
   with_tool(() => {
-    write_file("show.csv", ticket_csv)
+    write_file("show.csv", fade_then_flash)
     expect run_command("pack show.csv show.lsp --bulbs 3 --as csv --cue 3") == CommandResult {}
-    expect run_command("play show.lsp - --as csv") == CommandResult { stdout: ticket_csv }
+    expect run_command("play show.lsp - --as csv") == CommandResult { stdout: fade_then_flash }
     expect run_command("play show.lsp - --as csv --from 3")
       == CommandResult { stdout: "0,255,0\n255,0,255\n" }
     expect run_command("info show.lsp").stdout.contains("with a limit of 32\n")
@@ -157,7 +166,8 @@ test "a brightness over 255 is refused, whatever its last digits" with scenarios
 
 test "playing from any tick matches playing from the beginning" with scenarios {
   with_tool(() => {
-    packed = pack_sample(each("", "--cue-every 2", "--cue 4 --cue 1 --cue 4 --cue 0"))
+    options = each("", "--cue-every 2", "--cue 4 --cue 1 --cue 4 --cue 0")
+    packed = pack_show(show, bulbs: 3, options).file
     for tick in 0..5 {
       rest = CommandResult { stdout: show[3 * tick..] }
       expect run_command("play packed - --from {tick}") == rest
@@ -170,15 +180,13 @@ test "playing from any tick matches playing from the beginning" with scenarios {
 // no props, it plays the file that the first release would have written too.
 fn check_every_start(clip: Clip, limit: Size, cues: [Int], cue_every: Size, named: [Text] = []) {
   values = samples.raw(clip)
-  lines = samples.frames(clip).map(frame => frame.map(value => "{value}").join(",") + "\n")
-  options = "--bulbs {clip.bulbs} --max-effects {limit} --cue-every {cue_every}"
+  lines = csv_lines(values, clip.bulbs)
+  options = "--max-effects {limit} --cue-every {cue_every}"
     + cues.map(tick => " --cue {tick}").join("")
     + named.map(prop => " --prop {prop}").join("")
 
-  expect run_command("pack - packed {options}", input: values) == CommandResult {}
-  expect run_command("pack - again {options} --as csv", input: lines.join("")) == CommandResult {}
-  packed = read_file_bytes("packed") else panic("nothing was saved")
-  expect read_file_bytes("again") == packed
+  packed = pack_show(values, clip.bulbs, options).file
+  expect pack_show(lines.join(""), clip.bulbs, "{options} --as csv").file == packed
 
   found = plain_reader.read_show(packed)
   expect found.values == values and found.limit == limit and found.most_active <= limit
@@ -250,7 +258,7 @@ fn start_of_listed(effect: Str) -> Int {
 
 test "playing from a cue point needs nothing of the ticks before it" with scenarios {
   with_tool(() => {
-    var packed = pack_sample("--cue 3")
+    var packed = pack_show(show, bulbs: 3, "--cue 3").file
     packed[packed.find_bytes("abc") else panic("the first frame is sent as values")] = 0
     expect run_command("play - - --from 2", input: packed).exit_code == 1
     expect run_command("play - - --from 3", input: packed) == CommandResult { stdout: "eeezzz" }
@@ -261,12 +269,6 @@ test "playing from a cue point needs nothing of the ticks before it" with scenar
 fn noise(size: Size, seed: u8 = 1) -> List<u8> {
   var rng = random.new(seed)
   List.filled_by(size, _ => u8(rng.below(256)))
-}
-
-// Packs a show that's given as a raw export, and returns the file.
-fn pack_values(values: [u8], options: Str) -> List<u8> {
-  expect run_command("pack - packed {options}", input: values) == CommandResult {}
-  read_file_bytes("packed") else panic("nothing was saved")
 }
 
 // Plays a file from a pipe, and returns the exit code and the frames that went out.
@@ -280,7 +282,7 @@ test "a frame goes out within 4,096 packed bytes, and not at the next cue point"
   bulbs = each(100, 10_000)
   values = noise(40_000)
   with_tool(() => {
-    packed = pack_values(values, "--bulbs {bulbs} --max-effects 0")
+    packed = pack_show(values, bulbs, "--max-effects 0").file
     tick_size = packed.size / (values.size / bulbs) + 1
     for arrived in 5000..packed.size by 5000 {
       (exit_code, shown) = play_piped(packed[..arrived])
@@ -303,7 +305,7 @@ test "a show with no ticks that an earlier release packed still plays" with scen
 test "a show with several batches of clips" with scenarios {
   with_tool(() => {
     input = show.repeat(15)
-    expect run_command("pack - packed --bulbs 3 --cue-every 1", input: input) == CommandResult {}
+    pack_show(input, bulbs: 3, "--cue-every 1")
     expect run_command("play packed -") == CommandResult { stdout: input }
   })
 }
@@ -317,8 +319,7 @@ test "info lists the effects and the cue points" with scenarios {
   }
 
   with_tool(() => {
-    _ = run_command("pack - packed --bulbs 24 --cue 2 --max-effects 5", input: input)
-    size = (read_file_bytes("packed") else panic("nothing was saved")).size
+    size = pack_show(input, bulbs: 24, "--cue 2 --max-effects 5").file.size
     totals = """
       bulbs: 24
       ticks: 8
@@ -342,7 +343,7 @@ test "info lists the effects and the cue points" with scenarios {
 
 test "a file that's cut, extended or changed never lights a wrong bulb" with scenarios {
   with_tool(() => {
-    sections = plain_reader.read_show(pack_sample("--cue-every 3")).sections
+    sections = plain_reader.read_show(pack_show(show, bulbs: 3, "--cue-every 3").file).sections
     packed = plain_writer.file(each(Version.all), 3, 32, sections)
     var damaged = [packed + [u8(0)]].list()
     for at in 0..packed.size {
@@ -384,7 +385,7 @@ test "sections that were swapped, repeated or dropped are refused" with scenario
 
     // The sections have a tick each, so only their places tell them apart.
     frames = "abcdefghi"
-    found = plain_reader.read_show(pack_values(frames, "--bulbs 3 --cue-every 1"))
+    found = plain_reader.read_show(pack_show(frames, bulbs: 3, "--cue-every 1").file)
     parts = plain_writer.parts(each(Version.all), 3, 32, found.sections)
     (header, sections) = (parts[0], parts[1..])
     expect sections.size == 4
@@ -414,9 +415,9 @@ test "sections that were swapped, repeated or dropped are refused" with scenario
 
 test "half of one show and half of another is refused" with scenarios {
   with_tool(() => {
-    options = "--bulbs 2 --cue 1 --as csv"
-    first = pack_values("10,20\n30,40\n", options)
-    second = pack_values("50,60\n70,80\n", options)
+    options = "--cue 1 --as csv"
+    first = pack_show("10,20\n30,40\n", bulbs: 2, options).file
+    second = pack_show("50,60\n70,80\n", bulbs: 2, options).file
     parts = plain_writer.parts(:lsp2, 2, 32, plain_reader.read_show(first).sections)
     cue = parts[0].size + parts[1].size
     spliced = concat([first[..cue], second[cue..]])
@@ -426,10 +427,6 @@ test "half of one show and half of another is refused" with scenarios {
       == CommandResult { ..damaged, stdout: "10,20\n" }
     expect run_command("info -", input: spliced) == damaged
   })
-}
-
-fn packed_show(bulbs: Size, values: [u8], options: Str) -> Packed {
-  Packed { bulbs, values: copy values, file: pack_values(values, "--bulbs {bulbs} {options}") }
 }
 
 // Joins the first show's bytes before `end` to the second's from `start` on. That has to be
@@ -451,7 +448,8 @@ test "two shows are refused, wherever they're joined" with scenarios {
   options =
     each("--cue 1", "--cue-every 1", "--cue-every 1 --max-effects 5", "--cue-every 1 --prop 0-0:1")
   with_tool(() => {
-    (one, other) = (packed_show(1, "aaa", "--cue-every 1"), packed_show(1, values, options))
+    one = pack_show("aaa", bulbs: 1, "--cue-every 1")
+    other = pack_show(values, bulbs: 1, options)
     for (first, second) in [(one, other), (other, one)] {
       for join in 0..=min(first.file.size, second.file.size) {
         spliced = check_splice(first, join, second, join)
@@ -473,8 +471,8 @@ test "so are two that are joined at different places" with scenarios {
   share = each(0..16)
   with_tool(() => {
     // The first show's 128 ticks start with 0x80, which could pad the other's end mark of 0 ticks.
-    first = packed_show(1, "a" + "b".repeat(128), "--cue 1")
-    second = packed_show(1, each("a", "cb", "acb"), "--cue-every 1")
+    first = pack_show("a" + "b".repeat(128), bulbs: 1, "--cue 1")
+    second = pack_show(each("a", "cb", "acb"), bulbs: 1, "--cue-every 1")
     for end in share..=first.file.size by 16 {
       for start in 0..=second.file.size { _ = check_splice(first, end, second, start) }
     }
@@ -486,8 +484,8 @@ test "so are two that agree for many blocks before the join" with scenarios {
   var changed = copy values
   for at in [each(0, 2 * blocks_bulbs), values.size - 1] { changed[at] ^= 1 }
   with_tool(() => {
-    first = packed_show(blocks_bulbs, values, "--cue 4 --max-effects 0")
-    second = packed_show(blocks_bulbs, changed, "--cue 4 --max-effects 0")
+    first = pack_show(values, blocks_bulbs, blocks_options)
+    second = pack_show(changed, blocks_bulbs, blocks_options)
 
     // They only differ in two bulbs and in checksums, so these are the joins at each one's edges.
     agrees_at = List.filled_by(first.file.size, at => first.file[at] == second.file[at])
@@ -500,12 +498,12 @@ test "so are two that agree for many blocks before the join" with scenarios {
 // Two cue points, each with four ticks in three blocks.
 const blocks_bulbs = 2500
 const blocks_head_size = 11
-const blocks_options = "--bulbs 2500 --cue 4 --max-effects 0"
+const blocks_options = "--cue 4 --max-effects 0"
 
 test "damage to any block stops the show there, but not from a later cue point" with scenarios {
   values = noise(8 * blocks_bulbs)
   with_tool(() => {
-    packed = pack_values(values, blocks_options)
+    packed = pack_show(values, blocks_bulbs, blocks_options).file
     parts = plain_writer.parts(:lsp2, blocks_bulbs, 0, plain_reader.read_show(packed).sections)
     expect packed == parts.flat_map(part => part)
 
@@ -532,7 +530,7 @@ test "damage to any block stops the show there, but not from a later cue point" 
 test "blocks that were swapped, repeated or dropped are refused" with scenarios {
   values = noise(8 * blocks_bulbs)
   with_tool(() => {
-    packed = pack_values(values, blocks_options)
+    packed = pack_show(values, blocks_bulbs, blocks_options).file
     start = container.header_size + blocks_head_size
     blocks = [packed[start..start + 4008], packed[start + 4008..start + 8016]]
     order: List<Int> = each([1, 0], [0, 0], [1, 1], [0], [1], [], [0, 0, 1], [0, 1, 1])
@@ -548,7 +546,7 @@ test "a body may end at a block's end, or just beside it" with scenarios {
   body_size = each(4000, 8000) + each(-1, 0, 1)
   values = List.filled_by(2 * (body_size - 5), at => u8(1 + at % 251))
   with_tool(() => {
-    packed = pack_values(values, "--bulbs {body_size - 5} --cue 1 --max-effects 0")
+    packed = pack_show(values, bulbs: body_size - 5, "--cue 1 --max-effects 0").file
     expect plain_reader.read_show(packed).sections[0].1.size == body_size
     expect play_piped(packed) == (0, copy values)
     expect play_piped(packed, from: 1) == (0, copy values[body_size - 5..])
@@ -558,8 +556,7 @@ test "a body may end at a block's end, or just beside it" with scenarios {
 test "a file grows by at most 1%, and 16 bytes for each cue point and for the show" with scenarios {
   (bulbs, ticks, cue_every) = (each(1, 90, 4000), each(1, 45), each(1, 400))
   with_tool(() => {
-    packed =
-      pack_values(noise(bulbs * ticks), "--bulbs {bulbs} --cue-every {cue_every} --max-effects 0")
+    packed = pack_show(noise(bulbs * ticks), bulbs, "--cue-every {cue_every} --max-effects 0").file
     found = plain_reader.read_show(packed)
     old_size = plain_writer.file(:lsp1, bulbs, 0, found.sections).size
     expect packed.size <= old_size + old_size / 100 + 16 * found.cues.size + 16
@@ -596,7 +593,7 @@ test "right checksums don't excuse wrong contents" with scenarios {
 
 test "each refusal, which leaves the files alone" with scenarios {
   with_tool(() => {
-    packed = pack_sample("")
+    packed = pack_show(show, bulbs: 3).file
     write_file("cut", packed[..10])
     expect run_command("pack show packed --bulbs 4")
       == refusal(1, "the show ends 3 bytes into tick 3. Is --bulbs right?")
@@ -618,10 +615,9 @@ test "a refusal leaves them alone even after much of the output has been written
   // Noise doesn't shrink, so two batches of it are more than an output buffer holds.
   values = noise(70 * 2000)
   with_tool(() => {
-    command = "pack - packed --bulbs 2000 --cue-every 1 --max-effects 0"
-    expect run_command(command, input: values) == CommandResult {}
-    packed = read_file_bytes("packed") else panic("nothing was saved")
-    expect run_command(command, input: values[1..])
+    options = "--cue-every 1 --max-effects 0"
+    packed = pack_show(values, bulbs: 2000, options).file
+    expect run_command("pack - packed --bulbs 2000 {options}", input: values[1..])
       == refusal(1, "the show ends 1999 bytes into tick 69. Is --bulbs right?")
     expect run_command("play - show", input: packed[..packed.size - 1])
       == refusal(1, "the packed show is damaged or incomplete")
@@ -631,14 +627,14 @@ test "a refusal leaves them alone even after much of the output has been written
 
 test "whatever fails, the packed file is the old one or the new one" with scenarios {
   with_tool(() => {
-    _ = pack_sample("")
+    pack_show(show, bulbs: 3)
     check_all_or_nothing("pack show packed --bulbs 5")
   })
 }
 
 test "and so is a played one" with scenarios {
   with_tool(() => {
-    _ = pack_sample("--cue 2")
+    pack_show(show, bulbs: 3, "--cue 2")
     check_all_or_nothing("play packed show --from 3")
   })
 }
@@ -667,7 +663,8 @@ test "a bad prop is refused and quoted, before anything is written" with scenari
 
 test "only a show with props has the header that earlier players refuse" with scenarios {
   with_tool(() => {
-    expect pack_sample("").starts_with("LSP2") and pack_sample("--prop 0-2").starts_with("LSP3")
+    expect pack_show(show, bulbs: 3).file.starts_with("LSP2")
+      and pack_show(show, bulbs: 3, "--prop 0-2").file.starts_with("LSP3")
   })
 }
 
@@ -692,12 +689,12 @@ test "small shows with props play as they were, even with no effects allowed" wi
     """
 
   with_tool(() => {
-    _ = pack_values(mirrored.join(""), "--bulbs 19 --as csv --prop 10-18:3 --prop 1-9 --cue 2")
+    pack_show(mirrored.join(""), bulbs: 19, "--as csv --prop 10-18:3 --prop 1-9 --cue 2")
     expect run_command("play packed - --as csv") == CommandResult { stdout: mirrored.join("") }
     expect run_command("play packed - --as csv --from 4")
       == CommandResult { stdout: mirrored[4..].join("") }
 
-    _ = pack_values(dimmed, "--as csv --bulbs 10 --prop 0-7:4 --prop 9-9:1 --max-effects 0")
+    pack_show(dimmed, bulbs: 10, "--as csv --prop 0-7:4 --prop 9-9:1 --max-effects 0")
     expect run_command("play packed - --as csv") == CommandResult { stdout: dimmed }
   })
 }
@@ -760,8 +757,8 @@ test "its effects are refused under an older header" with scenarios {
 test "two shows with props are refused, wherever they're joined" with scenarios {
   options = "--prop 0-17 --prop 18-35 --cue 6"
   with_tool(() => {
-    first = packed_show(36, saved_shows.lsp3().values, options)
-    second = packed_show(36, saved_shows.lsp3().values.reversed(), options)
+    first = pack_show(saved_shows.lsp3().values, bulbs: 36, options)
+    second = pack_show(saved_shows.lsp3().values.reversed(), bulbs: 36, options)
     for join in 0..=min(first.file.size, second.file.size) {
       _ = check_splice(first, join, second, join)
     }
@@ -769,7 +766,7 @@ test "two shows with props are refused, wherever they're joined" with scenarios 
 }
 
 const songs_csv = "0,0,255,7\n10,255,0,7\n20,0,255,7\n30,255,0,8\n40,0,255,8\n50,255,0,9\n"
-const songs_options = "--bulbs 4 --as csv --cue 2 --cue 4"
+const songs_options = "--as csv --cue 2 --cue 4"
 
 test "--to names the last tick to show, counted from the show's start" with scenarios {
   (options, shown) = each(
@@ -781,7 +778,7 @@ test "--to names the last tick to show, counted from the show's start" with scen
   )
 
   with_tool(() => {
-    _ = pack_values(songs_csv, songs_options)
+    pack_show(songs_csv, bulbs: 4, songs_options)
     expect run_command("play packed - --as csv {options}") == CommandResult { stdout: shown }
   })
 }
@@ -796,7 +793,7 @@ test "a --to that's malformed or before --from is refused, and nothing is writte
   )
 
   with_tool(() => {
-    _ = pack_values(songs_csv, songs_options)
+    pack_show(songs_csv, bulbs: 4, songs_options)
     for output in ["-", "show", "song.csv"] {
       expect run_command("play packed {output} --as csv {options}") == refusal(2, message)
     }
@@ -807,7 +804,7 @@ test "a --to that's malformed or before --from is refused, and nothing is writte
 
 test "a --to past the end is refused, and only a pipe gets the frames there were" with scenarios {
   with_tool(() => {
-    _ = pack_values(songs_csv, songs_options)
+    pack_show(songs_csv, bulbs: 4, songs_options)
     no_tick = refusal(2, "there's no tick 6 in a show of 6 ticks")
     for options in ["--to 6", "--from 5 --to 6", "--from 6 --to 7"] {
       expect run_command("play packed song.csv --as csv {options}") == no_tick
@@ -827,7 +824,7 @@ test "a --to past the end is refused, and only a pipe gets the frames there were
 test "a file that's cut, extended, changed or spliced after --to is still refused" with scenarios {
   version = each(Version.all)
   with_tool(() => {
-    sections = plain_reader.read_show(pack_sample("--cue 3")).sections
+    sections = plain_reader.read_show(pack_show(show, bulbs: 3, "--cue 3").file).sections
     parts = plain_writer.parts(version, 3, 32, sections)
     (packed, cue) = (parts.flat_map(part => part), parts[0].size + parts[1].size)
     var files = [packed + [u8(0)]].list()
@@ -839,7 +836,7 @@ test "a file that's cut, extended, changed or spliced after --to is still refuse
     }
 
     if version is not :lsp1 {
-      other = plain_reader.read_show(pack_values(show.upper_ascii(), "--bulbs 3 --cue 3"))
+      other = plain_reader.read_show(pack_show(show.upper_ascii(), bulbs: 3, "--cue 3").file)
       rest = plain_writer.parts(version, 3, 32, other.sections)[2..].flat_map(part => part)
       files.push(concat([packed[..cue], rest]))
     }
@@ -860,7 +857,7 @@ test "a saved show of each format plays from any tick to any other" with scenari
 
   // All their effects and cue points are in the first 12 ticks.
   from = each(0..12)
-  lines = values.chunks(bulbs).map(frame => frame.map(value => "{value}").join(",") + "\n")
+  lines = csv_lines(values, bulbs)
   with_tool(() => {
     write_file("saved", file)
     for to in from..lines.size {
@@ -876,7 +873,7 @@ test "a saved show of each format plays from any tick to any other" with scenari
 test "an empty export is refused, whatever the options, and nothing is written" with scenarios {
   options = "--bulbs 3 --as {each("raw", "csv")}" + each("", " --cue 0") + each("", " --prop 0-2")
   with_tool(() => {
-    packed = pack_sample("")
+    packed = pack_show(show, bulbs: 3).file
     write_file("empty", "")
     for input in ["-", "empty"] {
       for output in ["-", "packed", "new.lsp"] {
@@ -898,7 +895,7 @@ test "a wrong prop is refused before an empty export is" with scenarios {
 
 test "a CSV's last line needn't end" with scenarios {
   with_tool(() => {
-    _ = pack_values("1,2\n3,25", "--bulbs 2 --as csv --cue-every 1 --max-effects 65535")
+    pack_show("1,2\n3,25", bulbs: 2, "--as csv --cue-every 1 --max-effects 65535")
     expect run_command("play packed - --as csv") == CommandResult { stdout: "1,2\n3,25\n" }
   })
 }
