@@ -20,6 +20,11 @@ fn refusal(exit_code: Int, message: Str) -> CommandResult {
   CommandResult { exit_code, stderr: "lightpack: {message}\n" }
 }
 
+// `shown` is what goes out before the damage is reached.
+fn damage_refusal(shown: Str = "") -> CommandResult {
+  CommandResult { ..refusal(1, "the packed show is damaged or incomplete"), stdout: shown }
+}
+
 // Packs an export from a pipe into the file "packed".
 fn pack_show(values: [u8], bulbs: Size, options: Str = "") -> ignorable Packed {
   write_file("packed", "")  // So that an earlier show can't pass for this one.
@@ -92,8 +97,7 @@ test "so does a small one, unless it's been cut" with scenarios {
       == CommandResult { stdout: "30,30,30\n11,12,13\n" }
 
     write_file("old.lsp", packed[..packed.size - 6])
-    expect run_command("play old.lsp out.raw")
-      == refusal(1, "the packed show is damaged or incomplete")
+    expect run_command("play old.lsp out.raw") == damage_refusal()
     expect read_file_bytes("out.raw") is none
   })
 }
@@ -341,19 +345,28 @@ test "info lists the effects and the cue points" with scenarios {
   })
 }
 
+fn with_bit_changed(take file: List<u8>, at: Size, bit: Size = 0) -> List<u8> {
+  file[at] ^= u8(1) << bit
+  file
+}
+
+// Returns the file with a byte added, and for each byte from `from` on, with a bit of it changed
+// and cut before it. Each byte has the next bit changed, so eight first bits try them all.
+fn damaged_copies(file: List<u8>, from: Size = 0, first_bit: Size = 0) -> List<List<u8>> {
+  var copies = [file + [u8(0)]].list()
+  for at in from..file.size {
+    copies.push(with_bit_changed(file, at, (first_bit + at) % 8))
+    copies.push(copy file[..at])
+  }
+
+  copies
+}
+
 test "a file that's cut, extended or changed never lights a wrong bulb" with scenarios {
   with_tool(() => {
     sections = plain_reader.read_show(pack_show(show, bulbs: 3, "--cue-every 3").file).sections
     packed = plain_writer.file(each(Version.all), 3, 32, sections)
-    var damaged = [packed + [u8(0)]].list()
-    for at in 0..packed.size {
-      var changed = copy packed
-      changed[at] ^= u8(1) << (at % 8)
-      damaged.push(changed)
-      damaged.push(copy packed[..at])
-    }
-
-    for bytes in damaged {
+    for bytes in damaged_copies(packed) {
       played = run_command("play - -", input: bytes)
       expect played.exit_code == 1 and show.starts_with(played.stdout)
 
@@ -370,8 +383,7 @@ test "a change to any one bit of a show with effects is refused" with scenarios 
     sections = plain_reader.read_show(saved_shows.lsp1().file).sections
     packed = plain_writer.file(each(Version.all), 24, 300, sections)
     for bit in 0..8 * packed.size {
-      var changed = copy packed
-      changed[bit / 8] ^= u8(1) << (bit % 8)
+      changed = with_bit_changed(packed, bit / 8, bit % 8)
       played = run_command("play - -", input: changed)
       expect played.exit_code == 1 and saved_shows.lsp1().values.starts_with(played.stdout)
       expect run_command("info -", input: changed).exit_code == 1
@@ -381,8 +393,6 @@ test "a change to any one bit of a show with effects is refused" with scenarios 
 
 test "sections that were swapped, repeated or dropped are refused" with scenarios {
   with_tool(() => {
-    damaged = refusal(1, "the packed show is damaged or incomplete")
-
     // The sections have a tick each, so only their places tell them apart.
     frames = "abcdefghi"
     found = plain_reader.read_show(pack_show(frames, bulbs: 3, "--cue-every 1").file)
@@ -405,7 +415,7 @@ test "sections that were swapped, repeated or dropped are refused" with scenario
             == if tick == 3 and length == 3 {
               CommandResult { stdout: shown }
             } else {
-              CommandResult { ..damaged, stdout: shown }
+              damage_refusal(shown)
             }
         }
       }
@@ -422,10 +432,8 @@ test "half of one show and half of another is refused" with scenarios {
     cue = parts[0].size + parts[1].size
     spliced = concat([first[..cue], second[cue..]])
 
-    damaged = refusal(1, "the packed show is damaged or incomplete")
-    expect run_command("play - - --as csv", input: spliced)
-      == CommandResult { ..damaged, stdout: "10,20\n" }
-    expect run_command("info -", input: spliced) == damaged
+    expect run_command("play - - --as csv", input: spliced) == damage_refusal(shown: "10,20\n")
+    expect run_command("info -", input: spliced) == damage_refusal()
   })
 }
 
@@ -509,16 +517,14 @@ test "damage to any block stops the show there, but not from a later cue point" 
 
     // Only the start of the first section's head says where the second section is.
     (first_block, cue) = (parts[0].size + blocks_head_size, parts[0].size + parts[1].size)
-    var bad_link = copy packed
-    bad_link[first_block - 1] ^= 1
+    bad_link = with_bit_changed(packed, first_block - 1)
     expect play_piped(bad_link) == (1, List<u8>())
     expect play_piped(bad_link, from: 4) == (0, copy values[4 * blocks_bulbs..])
 
     for block, ticks_before in [0, 1, 3] {
       start = first_block + block * 4008
       for at in [start, start + 7, start + 8, min(start + 4008, cue) - 1] {
-        var changed = copy packed
-        changed[at] ^= 1
+        changed = with_bit_changed(packed, at)
         expect play_piped(changed) == (1, copy values[..ticks_before * blocks_bulbs])
         expect run_command("info -", input: changed).exit_code == 1
         expect play_piped(changed, from: 4) == (0, copy values[4 * blocks_bulbs..])
@@ -583,10 +589,9 @@ test "right checksums don't excuse wrong contents" with scenarios {
       forged(version, [(1, lit), (1, [3, 2, 0, 0, 1, 0]), (0, [])]),  // A fade is over the limit.
     ]
 
-    damaged = refusal(1, "the packed show is damaged or incomplete")
     for file in files {
-      expect run_command("play - -", input: file) == CommandResult { ..damaged, stdout: "a" }
-      expect run_command("info -", input: file) == damaged
+      expect run_command("play - -", input: file) == damage_refusal(shown: "a")
+      expect run_command("info -", input: file) == damage_refusal()
     }
   })
 }
@@ -598,7 +603,7 @@ test "each refusal, which leaves the files alone" with scenarios {
     expect run_command("pack show packed --bulbs 4")
       == refusal(1, "the show ends 3 bytes into tick 3. Is --bulbs right?")
     expect run_command("play show packed") == refusal(1, "that isn't a packed show")
-    expect run_command("play cut show") == refusal(1, "the packed show is damaged or incomplete")
+    expect run_command("play cut show") == damage_refusal()
     expect run_command("pack show ./show --bulbs 3")
       == refusal(2, "the output would replace the input")
     expect run_command("play packed packed") == refusal(2, "the output would replace the input")
@@ -619,8 +624,7 @@ test "a refusal leaves them alone even after much of the output has been written
     packed = pack_show(values, bulbs: 2000, options).file
     expect run_command("pack - packed --bulbs 2000 {options}", input: values[1..])
       == refusal(1, "the show ends 1999 bytes into tick 69. Is --bulbs right?")
-    expect run_command("play - show", input: packed[..packed.size - 1])
-      == refusal(1, "the packed show is damaged or incomplete")
+    expect run_command("play - show", input: packed[..packed.size - 1]) == damage_refusal()
     expect read_file_bytes("packed") == packed and read_file_bytes("show") == copy show.bytes
   })
 }
@@ -713,9 +717,8 @@ test "a show with props plays from any tick within any limit, even if they're na
   with_tool(() => check_every_start(clip, limit, [cue], 400, named))
 }
 
-test "a saved show with props still plays, but not with any bit changed, or cut" with scenarios {
-  (packed, values) = (saved_shows.lsp3().file, saved_shows.lsp3().values)
-  bit = each(0..8)
+test "a saved show with props still plays" with scenarios {
+  Packed { values, file: packed, .. } = saved_shows.lsp3()
   with_tool(() => {
     expect plain_reader.read_show(packed).values == values
     expect play_piped(packed) == (0, copy values)
@@ -736,14 +739,16 @@ test "a saved show with props still plays, but not with any bit changed, or cut"
       cue points: 0 6
 
       """
+  })
+}
 
-    for at in 0..packed.size {
-      var changed = copy packed
-      changed[at] ^= u8(1) << bit
-      for file in [changed[..], packed[..at]] {
-        (exit_code, shown) = play_piped(file)
-        expect exit_code == 1 and values.starts_with(shown)
-      }
+test "a show with props is refused if it's cut, extended or has any bit changed" with scenarios {
+  Packed { values, file: packed, .. } = saved_shows.lsp3()
+  first_bit = each(0..8)
+  with_tool(() => {
+    for file in damaged_copies(packed, first_bit: first_bit) {
+      (exit_code, shown) = play_piped(file)
+      expect exit_code == 1 and values.starts_with(shown)
     }
   })
 }
@@ -827,25 +832,16 @@ test "a file that's cut, extended, changed or spliced after --to is still refuse
     sections = plain_reader.read_show(pack_show(show, bulbs: 3, "--cue 3").file).sections
     parts = plain_writer.parts(version, 3, 32, sections)
     (packed, cue) = (parts.flat_map(part => part), parts[0].size + parts[1].size)
-    var files = [packed + [u8(0)]].list()
-    for at in cue..packed.size {
-      var changed = copy packed
-      changed[at] ^= u8(1) << (at % 8)
-      files.push(changed)
-      files.push(copy packed[..at])
-    }
-
+    var files = damaged_copies(packed, from: cue)
     if version is not :lsp1 {
       other = plain_reader.read_show(pack_show(show.upper_ascii(), bulbs: 3, "--cue 3").file)
       rest = plain_writer.parts(version, 3, 32, other.sections)[2..].flat_map(part => part)
       files.push(concat([packed[..cue], rest]))
     }
 
-    damaged = refusal(1, "the packed show is damaged or incomplete")
     for file in files {
-      expect run_command("play - - --to 1", input: file)
-        == CommandResult { ..damaged, stdout: "abcbcd" }
-      expect run_command("play - show --to 1", input: file) == damaged
+      expect run_command("play - - --to 1", input: file) == damage_refusal(shown: "abcbcd")
+      expect run_command("play - show --to 1", input: file) == damage_refusal()
     }
 
     expect read_file_bytes("show") == copy show.bytes
