@@ -106,7 +106,7 @@ test "a chase under a dim is a shift and its feed, at any speed and through the 
   expect packed_size(chasing(by, period), [house]) <= picture_size + 80 * tick_size + 16
 }
 
-test "its feed is the first to go under a tight limit" {
+test "a dimmed chase's feed is the first to go under a tight limit" {
   all: List<Text> = [
     "ticks 0-79: bulbs 0-119 dim",
     "ticks 0-78: bulbs 3-119 shift by 3",
@@ -174,7 +174,7 @@ test "a dim is found in a small prop, after a lot of brighter noise" {
   expect effects_found(clip, [Prop { first: 0, end: 30 }]) == ["ticks 260-299: bulbs 0-29 dim"]
 }
 
-test "and after its picture has chased or been held at full brightness" {
+test "a dim is found after its picture has chased or been held at full brightness" {
   by = each(0, 3)
 
   // Two ticks of noise come between them.
@@ -253,7 +253,7 @@ test "a dimmed chase with white in it is as small as any other" {
 
 type Layout = striped | scattered | shaded | blended
 
-test "so is one of any two plain colors, however they're laid out and at any pace" {
+test "a dimmed chase of any two plain colors is small, however they're laid out and at any pace" {
   layout = each(Layout.all)
   var rng = random.new(each(0..25))
   colors = List.filled_by(2, _ => [rng.below(2), rng.below(2), rng.below(2)])
@@ -280,7 +280,7 @@ test "so is one of any two plain colors, however they're laid out and at any pac
   expect size <= 10_000
 }
 
-test "so are a slow ramp, a purple one, and stripes that a turn of one bulb would recolor" {
+test "a dimmed chase of a slow or purple ramp, or of stripes that a turn could recolor, is small" {
   by = each(-1, 1)
   expect dimmed_chase_size(by, 2, at => [at * 255 / 199; 3]) <= 2500
   expect dimmed_chase_size(by, 1, at => [at * 255 / 199, 0, at * 255 / 199]) <= 2500

@@ -18,7 +18,7 @@ test "a fade is found from any of its cells" {
   expect grown(samples.drawn(120, 30, brightening), seed) == [whole_fade]
 }
 
-test "sparkles don't stop it" {
+test "sparkles don't stop a fade from growing" {
   clip = samples.drawn(120, 30, (tick, bulb) => {
     if bulb == tick * 37 % 120 { 255 } else { brightening(tick, bulb) }
   })
@@ -49,7 +49,7 @@ test "a seed between two pieces doesn't grow them again until the next round" {
   expect grower.grow(seed, cover).size == 2
 }
 
-test "it stops at an effect that's been chosen" {
+test "a fade stops growing at an effect that's been chosen" {
   clip = samples.drawn(120, 30, brightening)
   taken = [Effect { ..whole_fade, first: 100 }, Effect { ..whole_fade, end: 100, start: 20 }]
   expect grown(clip, Seed { rule: :fade(2), tick: 5, bulb: 10 }, taken)
@@ -63,7 +63,7 @@ test "one lit bulb is followed along its whole path" {
     == [Effect { rule: :shift(1), first: 20, end: 80, start: 1, stop: 60 }]
 }
 
-test "so is the edge of a wide band, both ways in time, but not into a chosen effect" {
+test "a wide band's edge is followed both ways in time, but not into a chosen effect" {
   clip = samples.drawn(100, 60, (tick, bulb) => if bulb <= tick + 20 { 255 } else { 0 })
   seed = Seed { rule: :shift(1), tick: 30, bulb: 50 }
   whole = Effect { rule: :shift(1), first: 21, end: 80, start: 1, stop: 60 }

@@ -54,7 +54,7 @@ test "a packed show plays back as it was" with scenarios {
   })
 }
 
-test "a show that an earlier release packed still plays" with scenarios {
+test "a saved LSP1 or LSP2 show still plays" with scenarios {
   with_tool(() => {
     saved = each(saved_shows.lsp1(), saved_shows.lsp2())
     frames = saved.values.utf8_lossy()
@@ -81,7 +81,7 @@ test "a show that an earlier release packed still plays" with scenarios {
   })
 }
 
-test "so does a small one, unless it's been cut" with scenarios {
+test "a small LSP1 file plays, unless it's been cut" with scenarios {
   packed = concat([
     ['L', 'S', 'P', '1', 3, 0, 0, 0, 9, 0],
     [3, 10, 22, 75, 121, 40, 18, 0, 20, 0, 19, 10, 0, 1, 1, 8],
@@ -102,13 +102,13 @@ test "so does a small one, unless it's been cut" with scenarios {
   })
 }
 
-test "the plain writer lays out a file as those releases did" {
+test "the plain writer lays out the saved LSP1 and LSP2 files byte for byte" {
   sections = plain_reader.read_show(saved_shows.lsp1().file).sections
   expect plain_writer.file(:lsp1, 24, 300, sections) == saved_shows.lsp1().file
   expect plain_writer.file(:lsp2, 24, 300, sections) == saved_shows.lsp2().file
 }
 
-test "a plain reader finds the same show in that file and in one that's packed now" with scenarios {
+test "a plain reader finds the same show in the saved LSP1 file and in a new one" with scenarios {
   with_tool(() => {
     saved = saved_shows.lsp1()
     fresh = pack_show(saved.values, saved.bulbs, "--cue 6 --cue 10 --max-effects 300")
@@ -306,7 +306,7 @@ test "a show with no ticks that an earlier release packed still plays" with scen
   })
 }
 
-test "a show with several batches of clips" with scenarios {
+test "a show with several batches of clips plays back as it was" with scenarios {
   with_tool(() => {
     input = show.repeat(15)
     pack_show(input, bulbs: 3, "--cue-every 1")
@@ -472,7 +472,7 @@ test "two shows are refused, wherever they're joined" with scenarios {
   })
 }
 
-test "so are two that are joined at different places" with scenarios {
+test "two shows are refused if each is cut at a different byte to join them" with scenarios {
   set_time_limit(120s)
 
   // A simulated machine slows down with each command, so the joins are shared among several.
@@ -487,7 +487,7 @@ test "so are two that are joined at different places" with scenarios {
   })
 }
 
-test "so are two that agree for many blocks before the join" with scenarios {
+test "two joined shows are refused, even if they agree for many blocks first" with scenarios {
   values = noise(8 * blocks_bulbs)
   var changed = copy values
   for at in [each(0, 2 * blocks_bulbs), values.size - 1] { changed[at] ^= 1 }
@@ -596,7 +596,7 @@ test "right checksums don't excuse wrong contents" with scenarios {
   })
 }
 
-test "each refusal, which leaves the files alone" with scenarios {
+test "each refusal has its message and exit code, and leaves the files alone" with scenarios {
   with_tool(() => {
     packed = pack_show(show, bulbs: 3).file
     write_file("cut", packed[..10])
@@ -616,7 +616,7 @@ test "each refusal, which leaves the files alone" with scenarios {
   })
 }
 
-test "a refusal leaves them alone even after much of the output has been written" with scenarios {
+test "a refusal leaves the files alone, even after much output has been written" with scenarios {
   // Noise doesn't shrink, so two batches of it are more than an output buffer holds.
   values = noise(70 * 2000)
   with_tool(() => {
@@ -636,7 +636,7 @@ test "whatever fails, the packed file is the old one or the new one" with scenar
   })
 }
 
-test "and so is a played one" with scenarios {
+test "whatever fails, the played file is the old one or the new one" with scenarios {
   with_tool(() => {
     pack_show(show, bulbs: 3, "--cue 2")
     check_all_or_nothing("play packed show --from 3")
@@ -717,7 +717,7 @@ test "a show with props plays from any tick within any limit, even if they're na
   with_tool(() => check_every_start(clip, limit, [cue], 400, named))
 }
 
-test "a saved show with props still plays" with scenarios {
+test "a saved LSP3 show still plays" with scenarios {
   Packed { values, file: packed, .. } = saved_shows.lsp3()
   with_tool(() => {
     expect plain_reader.read_show(packed).values == values
@@ -753,7 +753,7 @@ test "a show with props is refused if it's cut, extended or has any bit changed"
   })
 }
 
-test "its effects are refused under an older header" with scenarios {
+test "the effects for props are refused under an LSP1 or LSP2 header" with scenarios {
   sections = plain_reader.read_show(saved_shows.lsp3().file).sections
   file = plain_writer.file(each(:lsp1, :lsp2), 36, 32, sections)
   with_tool(() => { expect play_piped(file) == (1, List<u8>()) })

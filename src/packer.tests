@@ -16,7 +16,11 @@ test "any show plays back as it was, within any limit" (
   expect playback.frames == samples.frames(clip) and playback.most_active <= limit
 }
 
-test "so does a small or empty one" (bulbs: FewBulbs, levels: List<Level>, limit: Small) {
+test "a small or empty clip plays back as it was" (
+  bulbs: FewBulbs,
+  levels: List<Level>,
+  limit: Small,
+) {
   clip = samples.of_levels(bulbs, levels)
   expect plain_player.play(bulbs, pack(clip, limit)).frames == samples.frames(clip)
 }
@@ -105,7 +109,7 @@ test "a wide band of light that moves is a shift" {
   }))
 }
 
-test "so are wide red and white stripes" {
+test "wide red and white stripes that move are a shift" {
   by = each(-1, 1)
   check_chase(samples.drawn(3000, 400, (tick, bulb) => {
     is_white = (bulb / 3 - by * tick).floor_mod(100) >= 50
@@ -113,7 +117,7 @@ test "so are wide red and white stripes" {
   }))
 }
 
-test "and so is a band of any width and colors that goes round, from anywhere, fast or slowly" {
+test "a band of any width and colors that goes round is a shift, from anywhere and at any pace" {
   var rng = random.new(each(0..100))
   pixel_size = [1, 3, 4][rng.below(3)]
   colors = List.filled_by(2, _ => List.filled_by(pixel_size, _ => rng.below(256)))

@@ -28,4 +28,4 @@ test "a sparkle costs at most two misses" (seed: u8, level: u16, sparkles: [(u16
   expect sparkling_misses(seed, level, sparkles[..count]) <= 2 * count
 }
 
-test "a faint one doesn't pull the level up" { expect sparkling_misses(3, 549, [(4, 1)]) == 1 }
+test "a faint sparkle doesn't pull the level up" { expect sparkling_misses(3, 549, [(4, 1)]) == 1 }

@@ -213,7 +213,7 @@ test "a chase moves a dim's picture round, even in the dark, and counts against 
   expect frames_with_props(2, 4, chase + body, max_effects: 4) fails Damaged {}
 }
 
-test "a dim's instructions can be cut anywhere too, even if they're damaged" (
+test "a dim's instructions can be cut anywhere, even if they're damaged" (
   seed: u8,
   speed: Small,
   period: ShortPeriod,

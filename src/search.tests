@@ -109,7 +109,7 @@ test "a chase is found in a house of a few bulbs" {
     >= bulbs * 55
 }
 
-test "and one that takes long strides along a short string" {
+test "a chase that takes long strides is found on a short string" {
   clip = samples.drawn(10, 60, (tick, bulb) => if (bulb + 3 * tick) % 7 < 2 { 255 } else { 0 })
   expect choose_cover(clip, 1).effects
     == [Effect { rule: :shift(-3), first: 0, end: 7, start: 1, stop: 60 }]
