@@ -4,36 +4,38 @@ import server/scenarios {
   CommandResult, check_all_or_nothing, read_file_bytes, run_command, write_file,
 }
 import ./clip { Clip }
+import ./container
 import ./plain_reader
 import ./plain_writer { Version }
-import ./samples { Level, Packed, ShortPeriod, Sketch, Small }
+import ./samples { Level, Packed, ShortPeriod, Sketch, SketchedTick, Small, noise }
 import ./saved_shows
 
 // Five ticks of three bulbs.
-const show = "abcbcdcdeeeezzz"
+pub const short_show = "abcbcdcdeeeezzz"
 
-fn with_tool(scene: fn()) {
-  scenarios.run(main, autostart: false, files: [("show", show)], scene)
+// Runs the scene on a machine that has the tool, and the short show in the file "show".
+pub fn with_tool(scene: fn()) {
+  scenarios.run(main, autostart: false, files: [("show", short_show)], scene)
 }
 
-fn refusal(exit_code: Int, message: Str) -> CommandResult {
+pub fn refusal(exit_code: Int, message: Str) -> CommandResult {
   CommandResult { exit_code, stderr: "lightpack: {message}\n" }
 }
 
 // `shown` is what goes out before the damage is reached.
-fn damage_refusal(shown: Str = "") -> CommandResult {
+pub fn damage_refusal(shown: Str = "") -> CommandResult {
   CommandResult { ..refusal(1, "the packed show is damaged or incomplete"), stdout: shown }
 }
 
 // Packs an export from a pipe into the file "packed".
-fn pack_show(values: [u8], bulbs: Size, options: Str = "") -> ignorable Packed {
+pub fn pack_show(values: [u8], bulbs: Size, options: Str = "") -> ignorable Packed {
   write_file("packed", "")  // So that an earlier show can't pass for this one.
   expect run_command("pack - packed --bulbs {bulbs} {options}", input: values) == CommandResult {}
   file = read_file_bytes("packed") else panic("nothing was saved")
   Packed { bulbs, values: copy values, file }
 }
 
-fn csv_lines(values: [u8], bulbs: Size) -> List<Text> {
+pub fn csv_lines(values: [u8], bulbs: Size) -> List<Text> {
   values.chunks(bulbs).map(frame => frame.map(value => "{value}").join(",") + "\n")
 }
 
@@ -41,97 +43,16 @@ test "an export packs the same by name as from a pipe" with scenarios {
   options = each("", "--cue-every 2", "--cue 3", "--prop 0-2")
   with_tool(() => {
     expect run_command("pack show named --bulbs 3 {options}") == CommandResult {}
-    expect read_file_bytes("named") == pack_show(show, bulbs: 3, options).file
+    expect read_file_bytes("named") == pack_show(short_show, bulbs: 3, options).file
   })
 }
 
 test "a packed show plays back as it was" with scenarios {
   with_tool(() => {
-    packed = pack_show(show, bulbs: 3, "--cue-every {each(1, 2, 5, 400)}").file
-    expect run_command("play packed -") == CommandResult { stdout: show }
+    packed = pack_show(short_show, bulbs: 3, "--cue-every {each(1, 2, 5, 400)}").file
+    expect run_command("play packed -") == CommandResult { stdout: short_show }
     expect run_command("play - played", input: packed) == CommandResult {}
-    expect read_file_bytes("played") == copy show.bytes
-  })
-}
-
-test "a saved LSP1 or LSP2 show still plays" with scenarios {
-  with_tool(() => {
-    saved = each(saved_shows.lsp1(), saved_shows.lsp2())
-    frames = saved.values.utf8_lossy()
-    write_file("saved", saved.file)
-    expect run_command("play saved -") == CommandResult { stdout: frames }
-    for tick in [5, 6, 10, 139] {
-      expect run_command("play saved - --from {tick}")
-        == CommandResult { stdout: frames[24 * tick..] }
-    }
-
-    expect run_command("info saved --effects").stdout == """
-      ticks 0-0: bulbs 12-23 mirror 11-0
-      ticks 2-4: bulbs 0-23 fade by 1 every 2 ticks
-      ticks 6-6: bulbs 12-23 repeat 0-11
-      ticks 7-9: bulbs 0-22 shift by -1
-      bulbs: 24
-      ticks: 140
-      bytes: {saved.file.size}, from 3360
-      effects: 4
-      most active at once: 1, with a limit of 300
-      cue points: 0 6 10
-
-      """
-  })
-}
-
-test "a small LSP1 file plays, unless it's been cut" with scenarios {
-  packed = concat([
-    ['L', 'S', 'P', '1', 3, 0, 0, 0, 9, 0],
-    [3, 10, 22, 75, 121, 40, 18, 0, 20, 0, 19, 10, 0, 1, 1, 8],
-    [1, 6, 105, 13, 3, 1, 17, 0, 11, 12, 13, 0],
-    [0, 0, 21, 116, 69, 22],
-  ])
-
-  with_tool(() => {
-    write_file("old.lsp", packed)
-    expect run_command("play old.lsp - --as csv")
-      == CommandResult { stdout: "20,20,20\n25,25,25\n30,30,30\n11,12,13\n" }
-    expect run_command("play - - --as csv --from 2", input: packed)
-      == CommandResult { stdout: "30,30,30\n11,12,13\n" }
-
-    write_file("old.lsp", packed[..packed.size - 6])
-    expect run_command("play old.lsp out.raw") == damage_refusal()
-    expect read_file_bytes("out.raw") is none
-  })
-}
-
-test "the plain writer lays out the saved LSP1 and LSP2 files byte for byte" {
-  sections = plain_reader.read_show(saved_shows.lsp1().file).sections
-  expect plain_writer.file(:lsp1, 24, 300, sections) == saved_shows.lsp1().file
-  expect plain_writer.file(:lsp2, 24, 300, sections) == saved_shows.lsp2().file
-}
-
-test "a plain reader finds the same show in the saved LSP1 file and in a new one" with scenarios {
-  with_tool(() => {
-    saved = saved_shows.lsp1()
-    fresh = pack_show(saved.values, saved.bulbs, "--cue 6 --cue 10 --max-effects 300")
-    for file in [saved.file[..], fresh.file[..]] {
-      found = plain_reader.read_show(file)
-      expect found.bulbs == 24 and found.limit == 300 and found.cues == [0, 6, 10]
-      expect found.values == saved.values
-    }
-  })
-}
-
-test "a show can be read and written as CSV" with scenarios {
-  with_tool(() => {
-    pack_csv = "pack - packed --bulbs 3 --as csv"
-    expect run_command(pack_csv, input: "0,128,255\r\n 1, 2 ,003") == CommandResult {}
-    expect run_command("play packed - --as csv") == CommandResult { stdout: "0,128,255\n1,2,3\n" }
-    expect run_command("play packed played").exit_code == 0
-    expect read_file_bytes("played") == [0, 128, 255, 1, 2, 3]
-
-    expect run_command(pack_csv, input: "1,2,3\n1,2\n")
-      == refusal(1, "line 2 has 2 values. Is --bulbs right?")
-    expect run_command(pack_csv, input: "1,{each("256", "-1", "1.5", "")},3\n")
-      == refusal(1, "line 1, column 2 isn't a number from 0 to 255")
+    expect read_file_bytes("played") == copy short_show.bytes
   })
 }
 
@@ -160,20 +81,12 @@ test "a cue point past the end is refused, wherever it comes among the others" w
   })
 }
 
-test "a brightness over 255 is refused, whatever its last digits" with scenarios {
-  with_tool(() => {
-    value = each("1255", "65543", "4294967303", "18446744073709551623")
-    expect run_command("pack - show.lsp --bulbs 2 --as csv", input: "7,{value}\n")
-      == refusal(1, "line 1, column 2 isn't a number from 0 to 255")
-  })
-}
-
 test "playing from any tick matches playing from the beginning" with scenarios {
   with_tool(() => {
     options = each("", "--cue-every 2", "--cue 4 --cue 1 --cue 4 --cue 0")
-    packed = pack_show(show, bulbs: 3, options).file
+    packed = pack_show(short_show, bulbs: 3, options).file
     for tick in 0..5 {
-      rest = CommandResult { stdout: show[3 * tick..] }
+      rest = CommandResult { stdout: short_show[3 * tick..] }
       expect run_command("play packed - --from {tick}") == rest
       expect run_command("play - - --from {tick}", input: packed) == rest
     }
@@ -182,7 +95,13 @@ test "playing from any tick matches playing from the beginning" with scenarios {
 
 // Packs the clip as a whole show, and plays the file from every tick, by name and from a pipe. With
 // no props, it plays the file that the first release would have written too.
-fn check_every_start(clip: Clip, limit: Size, cues: [Int], cue_every: Size, named: [Text] = []) {
+pub fn check_every_start(
+  clip: Clip,
+  limit: Size,
+  cues: [Int],
+  cue_every: Size,
+  named: [Text] = [],
+) {
   values = samples.raw(clip)
   lines = csv_lines(values, clip.bulbs)
   options = "--max-effects {limit} --cue-every {cue_every}"
@@ -211,7 +130,6 @@ fn check_every_start(clip: Clip, limit: Size, cues: [Int], cue_every: Size, name
   }
 }
 
-type SketchedTick = Int where 0 <= it < 24
 type SketchedInterval = Int where 1 <= it <= 25
 
 test "any drawn show plays from any tick, whatever its cue points and limit" (
@@ -262,21 +180,15 @@ fn start_of_listed(effect: Str) -> Int {
 
 test "playing from a cue point needs nothing of the ticks before it" with scenarios {
   with_tool(() => {
-    var packed = pack_show(show, bulbs: 3, "--cue 3").file
+    var packed = pack_show(short_show, bulbs: 3, "--cue 3").file
     packed[packed.find_bytes("abc") else panic("the first frame is sent as values")] = 0
     expect run_command("play - - --from 2", input: packed).exit_code == 1
     expect run_command("play - - --from 3", input: packed) == CommandResult { stdout: "eeezzz" }
   })
 }
 
-// Noise doesn't shrink, so its packed size is known.
-fn noise(size: Size, seed: u8 = 1) -> List<u8> {
-  var rng = random.new(seed)
-  List.filled_by(size, _ => u8(rng.below(256)))
-}
-
 // Plays a file from a pipe, and returns the exit code and the frames that went out.
-fn play_piped(file: [u8], from: Size = 0) -> (Int, List<u8>) {
+pub fn play_piped(file: [u8], from: Size = 0) -> (Int, List<u8>) {
   played = run_command("play - - --from {from} --as csv", input: file)
   numbers = played.stdout.lines().flat_map(line => line.split(',').list())
   (played.exit_code, numbers.map(number => u8(number.to_int() else panic("it isn't CSV"))))
@@ -296,19 +208,9 @@ test "a frame goes out within 4,096 packed bytes, and not at the next cue point"
   })
 }
 
-test "a show with no ticks that an earlier release packed still plays" with scenarios {
-  packed = concat(["LSP2", [49, 0, 0, 0, 54, 0], [0; 10], [16], "^/iB0sX"])
-  with_tool(() => {
-    for file in [packed] + Version.all.map(version => forged(version, [(0, [])])) {
-      expect run_command("play - -", input: file) == CommandResult {}
-      expect run_command("info -", input: file).stdout.contains("ticks: 0\n")
-    }
-  })
-}
-
 test "a show with several batches of clips plays back as it was" with scenarios {
   with_tool(() => {
-    input = show.repeat(15)
+    input = short_show.repeat(15)
     pack_show(input, bulbs: 3, "--cue-every 1")
     expect run_command("play packed -") == CommandResult { stdout: input }
   })
@@ -364,11 +266,12 @@ fn damaged_copies(file: List<u8>, from: Size = 0, first_bit: Size = 0) -> List<L
 
 test "a file that's cut, extended or changed never lights a wrong bulb" with scenarios {
   with_tool(() => {
-    sections = plain_reader.read_show(pack_show(show, bulbs: 3, "--cue-every 3").file).sections
+    sections =
+      plain_reader.read_show(pack_show(short_show, bulbs: 3, "--cue-every 3").file).sections
     packed = plain_writer.file(each(Version.all), 3, 32, sections)
     for bytes in damaged_copies(packed) {
       played = run_command("play - -", input: bytes)
-      expect played.exit_code == 1 and show.starts_with(played.stdout)
+      expect played.exit_code == 1 and short_show.starts_with(played.stdout)
 
       // Damage that's skipped over may go unnoticed, as long as the right frames are shown.
       from_cue = run_command("play - - --from 3", input: bytes)
@@ -559,18 +462,8 @@ test "a body may end at a block's end, or just beside it" with scenarios {
   })
 }
 
-test "a file grows by at most 1%, and 16 bytes for each cue point and for the show" with scenarios {
-  (bulbs, ticks, cue_every) = (each(1, 90, 4000), each(1, 45), each(1, 400))
-  with_tool(() => {
-    packed = pack_show(noise(bulbs * ticks), bulbs, "--cue-every {cue_every} --max-effects 0").file
-    found = plain_reader.read_show(packed)
-    old_size = plain_writer.file(:lsp1, bulbs, 0, found.sections).size
-    expect packed.size <= old_size + old_size / 100 + 16 * found.cues.size + 16
-  })
-}
-
 // Returns a file for one bulb and no effects, with the right checksums for whatever it's given.
-fn forged(version: Version, sections: [(Size, List<u8>)]) -> List<u8> {
+pub fn forged(version: Version, sections: [(Size, List<u8>)]) -> List<u8> {
   plain_writer.file(version, 1, 0, sections)
 }
 
@@ -598,7 +491,7 @@ test "right checksums don't excuse wrong contents" with scenarios {
 
 test "each refusal has its message and exit code, and leaves the files alone" with scenarios {
   with_tool(() => {
-    packed = pack_show(show, bulbs: 3).file
+    packed = pack_show(short_show, bulbs: 3).file
     write_file("cut", packed[..10])
     expect run_command("pack show packed --bulbs 4")
       == refusal(1, "the show ends 3 bytes into tick 3. Is --bulbs right?")
@@ -612,7 +505,7 @@ test "each refusal has its message and exit code, and leaves the files alone" wi
     expect run_command("play packed show --from 5") == no_tick
     expect run_command("pack show packed --bulbs 0").exit_code == 2
     expect run_command("play x -") == refusal(3, "\"x\": no such file or folder")
-    expect read_file_bytes("packed") == packed and read_file_bytes("show") == copy show.bytes
+    expect read_file_bytes("packed") == packed and read_file_bytes("show") == copy short_show.bytes
   })
 }
 
@@ -625,20 +518,20 @@ test "a refusal leaves the files alone, even after much output has been written"
     expect run_command("pack - packed --bulbs 2000 {options}", input: values[1..])
       == refusal(1, "the show ends 1999 bytes into tick 69. Is --bulbs right?")
     expect run_command("play - show", input: packed[..packed.size - 1]) == damage_refusal()
-    expect read_file_bytes("packed") == packed and read_file_bytes("show") == copy show.bytes
+    expect read_file_bytes("packed") == packed and read_file_bytes("show") == copy short_show.bytes
   })
 }
 
 test "whatever fails, the packed file is the old one or the new one" with scenarios {
   with_tool(() => {
-    pack_show(show, bulbs: 3)
+    pack_show(short_show, bulbs: 3)
     check_all_or_nothing("pack show packed --bulbs 5")
   })
 }
 
 test "whatever fails, the played file is the old one or the new one" with scenarios {
   with_tool(() => {
-    pack_show(show, bulbs: 3, "--cue 2")
+    pack_show(short_show, bulbs: 3, "--cue 2")
     check_all_or_nothing("play packed show --from 3")
   })
 }
@@ -667,8 +560,8 @@ test "a bad prop is refused and quoted, before anything is written" with scenari
 
 test "only a show with props has the header that earlier players refuse" with scenarios {
   with_tool(() => {
-    expect pack_show(show, bulbs: 3).file.starts_with("LSP2")
-      and pack_show(show, bulbs: 3, "--prop 0-2").file.starts_with("LSP3")
+    expect pack_show(short_show, bulbs: 3).file.starts_with("LSP2")
+      and pack_show(short_show, bulbs: 3, "--prop 0-2").file.starts_with("LSP3")
   })
 }
 
@@ -715,31 +608,6 @@ test "a show with props plays from any tick within any limit, even if they're na
   clip = samples.dimmed(seed, speed, period, sparkles)
   named: List<Text> = if is_misnamed { ["0-19:4", "22-38:1"] } else { ["19-36", "1-18"] }
   with_tool(() => check_every_start(clip, limit, [cue], 400, named))
-}
-
-test "a saved LSP3 show still plays" with scenarios {
-  Packed { values, file: packed, .. } = saved_shows.lsp3()
-  with_tool(() => {
-    expect plain_reader.read_show(packed).values == values
-    expect play_piped(packed) == (0, copy values)
-    expect run_command("info - --effects", input: packed).stdout == """
-      ticks 0-5: bulbs 0-17 dim
-      ticks 0-5: bulbs 18-35 mirror 17-0 in pixels of 3
-      ticks 0-4: bulbs 0-2 shift by -15
-      ticks 0-4: bulbs 3-17 shift by 3
-      ticks 6-11: bulbs 0-17 dim
-      ticks 6-11: bulbs 18-35 mirror 17-0 in pixels of 3
-      ticks 6-10: bulbs 0-2 shift by -15
-      ticks 6-10: bulbs 3-17 shift by 3
-      bulbs: 36
-      ticks: 12
-      bytes: 200, from 432
-      effects: 8
-      most active at once: 4, with a limit of 32
-      cue points: 0 6
-
-      """
-  })
 }
 
 test "a show with props is refused if it's cut, extended or has any bit changed" with scenarios {
@@ -803,7 +671,7 @@ test "a --to that's malformed or before --from is refused, and nothing is writte
       expect run_command("play packed {output} --as csv {options}") == refusal(2, message)
     }
 
-    expect read_file_bytes("show") == copy show.bytes and read_file_bytes("song.csv") is none
+    expect read_file_bytes("show") == copy short_show.bytes and read_file_bytes("song.csv") is none
   })
 }
 
@@ -816,7 +684,7 @@ test "a --to past the end is refused, and only a pipe gets the frames there were
       expect run_command("play packed show {options}") == no_tick
     }
 
-    expect read_file_bytes("show") == copy show.bytes and read_file_bytes("song.csv") is none
+    expect read_file_bytes("show") == copy short_show.bytes and read_file_bytes("song.csv") is none
     expect run_command("play packed - --as csv --to 6")
       == CommandResult { ..no_tick, stdout: songs_csv }
 
@@ -829,12 +697,12 @@ test "a --to past the end is refused, and only a pipe gets the frames there were
 test "a file that's cut, extended, changed or spliced after --to is still refused" with scenarios {
   version = each(Version.all)
   with_tool(() => {
-    sections = plain_reader.read_show(pack_show(show, bulbs: 3, "--cue 3").file).sections
+    sections = plain_reader.read_show(pack_show(short_show, bulbs: 3, "--cue 3").file).sections
     parts = plain_writer.parts(version, 3, 32, sections)
     (packed, cue) = (parts.flat_map(part => part), parts[0].size + parts[1].size)
     var files = damaged_copies(packed, from: cue)
     if version is not :lsp1 {
-      other = plain_reader.read_show(pack_show(show.upper_ascii(), bulbs: 3, "--cue 3").file)
+      other = plain_reader.read_show(pack_show(short_show.upper_ascii(), bulbs: 3, "--cue 3").file)
       rest = plain_writer.parts(version, 3, 32, other.sections)[2..].flat_map(part => part)
       files.push(concat([packed[..cue], rest]))
     }
@@ -844,32 +712,14 @@ test "a file that's cut, extended, changed or spliced after --to is still refuse
       expect run_command("play - show --to 1", input: file) == damage_refusal()
     }
 
-    expect read_file_bytes("show") == copy show.bytes
-  })
-}
-
-test "a saved show of each format plays from any tick to any other" with scenarios {
-  Packed { bulbs, values, file } = each(saved_shows.lsp1(), saved_shows.lsp2(), saved_shows.lsp3())
-
-  // All their effects and cue points are in the first 12 ticks.
-  from = each(0..12)
-  lines = csv_lines(values, bulbs)
-  with_tool(() => {
-    write_file("saved", file)
-    for to in from..lines.size {
-      options = "--from {from} --to {to}"
-      expect run_command("play saved song {options}") == CommandResult {}
-      expect read_file_bytes("song") == copy values[from * bulbs..(to + 1) * bulbs]
-      expect run_command("play - - --as csv {options}", input: file)
-        == CommandResult { stdout: lines[from..to + 1].join("") }
-    }
+    expect read_file_bytes("show") == copy short_show.bytes
   })
 }
 
 test "an empty export is refused, whatever the options, and nothing is written" with scenarios {
   options = "--bulbs 3 --as {each("raw", "csv")}" + each("", " --cue 0") + each("", " --prop 0-2")
   with_tool(() => {
-    packed = pack_show(show, bulbs: 3).file
+    packed = pack_show(short_show, bulbs: 3).file
     write_file("empty", "")
     for input in ["-", "empty"] {
       for output in ["-", "packed", "new.lsp"] {
@@ -886,13 +736,6 @@ test "a wrong prop is refused before an empty export is" with scenarios {
   with_tool(() => {
     expect run_command("pack - - --bulbs 3 --prop 0-5", input: "")
       == refusal(2, "--prop 0-5 passes the last bulb")
-  })
-}
-
-test "a CSV's last line needn't end" with scenarios {
-  with_tool(() => {
-    pack_show("1,2\n3,25", bulbs: 2, "--as csv --cue-every 1 --max-effects 65535")
-    expect run_command("play packed - --as csv") == CommandResult { stdout: "1,2\n3,25\n" }
   })
 }
 

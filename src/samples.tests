@@ -25,6 +25,12 @@ pub fn texture(n: Int, below: Int = 256) -> Int {
 // A texture that leaves room to brighten.
 pub fn faint_texture(n: Int) -> Int { texture(n, below: 100) }
 
+// Noise doesn't shrink, so its packed size is known.
+pub fn noise(size: Size, seed: u8 = 1) -> List<u8> {
+  var rng = random.new(seed)
+  List.filled_by(size, _ => u8(rng.below(256)))
+}
+
 pub fn drawn(bulbs: BulbCount, ticks: Size, brightness: fn(Int, Int) -> Int) -> Clip {
   var clip = Clip.new(bulbs)
   for tick in 0..ticks {
@@ -82,6 +88,8 @@ pub fn Sketch.effect(self, bulbs: Size, ticks: Size, scale: Size) -> Effect? {
   stop = min(@start + (@ticks + 1) * scale, ticks)
   Effect { rule, first, end, start: @start, stop, period: @period }
 }
+
+pub type SketchedTick = Int where 0 <= it < 24
 
 // Draws 24 ticks of 40 bulbs by running the effects, and then sets the sparkles' bulbs.
 pub fn sketched(seed: u8, sketches: [Sketch], sparkles: [(u8, u8, Level)]) -> Clip {
