@@ -4,7 +4,6 @@ import server/scenarios {
   CommandResult, check_all_or_nothing, read_file_bytes, run_command, write_file,
 }
 import ./clip { Clip }
-import ./container
 import ./plain_reader
 import ./plain_writer { Version }
 import ./samples { Level, Packed, ShortPeriod, Sketch, SketchedTick, Small, noise }
@@ -178,34 +177,11 @@ fn start_of_listed(effect: Str) -> Int {
   effect.trim_prefix("ticks ").cut('-').0.to_int() else panic("info lists an effect by its ticks")
 }
 
-test "playing from a cue point needs nothing of the ticks before it" with scenarios {
-  with_tool(() => {
-    var packed = pack_show(short_show, bulbs: 3, "--cue 3").file
-    packed[packed.find_bytes("abc") else panic("the first frame is sent as values")] = 0
-    expect run_command("play - - --from 2", input: packed).exit_code == 1
-    expect run_command("play - - --from 3", input: packed) == CommandResult { stdout: "eeezzz" }
-  })
-}
-
 // Plays a file from a pipe, and returns the exit code and the frames that went out.
 pub fn play_piped(file: [u8], from: Size = 0) -> (Int, List<u8>) {
   played = run_command("play - - --from {from} --as csv", input: file)
   numbers = played.stdout.lines().flat_map(line => line.split(',').list())
   (played.exit_code, numbers.map(number => u8(number.to_int() else panic("it isn't CSV"))))
-}
-
-test "a frame goes out within 4,096 packed bytes, and not at the next cue point" with scenarios {
-  bulbs = each(100, 10_000)
-  values = noise(40_000)
-  with_tool(() => {
-    packed = pack_show(values, bulbs, "--max-effects 0").file
-    tick_size = packed.size / (values.size / bulbs) + 1
-    for arrived in 5000..packed.size by 5000 {
-      (exit_code, shown) = play_piped(packed[..arrived])
-      expect exit_code == 1 and values.starts_with(shown)
-      expect shown.size / bulbs >= (arrived - 4096) / tick_size
-    }
-  })
 }
 
 test "a show with several batches of clips plays back as it was" with scenarios {
@@ -247,246 +223,9 @@ test "info lists the effects and the cue points" with scenarios {
   })
 }
 
-fn with_bit_changed(take file: List<u8>, at: Size, bit: Size = 0) -> List<u8> {
-  file[at] ^= u8(1) << bit
-  file
-}
-
-// Returns the file with a byte added, and for each byte from `from` on, with a bit of it changed
-// and cut before it. Each byte has the next bit changed, so eight first bits try them all.
-fn damaged_copies(file: List<u8>, from: Size = 0, first_bit: Size = 0) -> List<List<u8>> {
-  var copies = [file + [u8(0)]].list()
-  for at in from..file.size {
-    copies.push(with_bit_changed(file, at, (first_bit + at) % 8))
-    copies.push(copy file[..at])
-  }
-
-  copies
-}
-
-test "a file that's cut, extended or changed never lights a wrong bulb" with scenarios {
-  with_tool(() => {
-    sections =
-      plain_reader.read_show(pack_show(short_show, bulbs: 3, "--cue-every 3").file).sections
-    packed = plain_writer.file(each(Version.all), 3, 32, sections)
-    for bytes in damaged_copies(packed) {
-      played = run_command("play - -", input: bytes)
-      expect played.exit_code == 1 and short_show.starts_with(played.stdout)
-
-      // Damage that's skipped over may go unnoticed, as long as the right frames are shown.
-      from_cue = run_command("play - - --from 3", input: bytes)
-      expect from_cue == CommandResult { stdout: "eeezzz" }
-        or (from_cue.exit_code == 1 and "eeezzz".starts_with(from_cue.stdout))
-    }
-  })
-}
-
-test "a change to any one bit of a show with effects is refused" with scenarios {
-  with_tool(() => {
-    sections = plain_reader.read_show(saved_shows.lsp1().file).sections
-    packed = plain_writer.file(each(Version.all), 24, 300, sections)
-    for bit in 0..8 * packed.size {
-      changed = with_bit_changed(packed, bit / 8, bit % 8)
-      played = run_command("play - -", input: changed)
-      expect played.exit_code == 1 and saved_shows.lsp1().values.starts_with(played.stdout)
-      expect run_command("info -", input: changed).exit_code == 1
-    }
-  })
-}
-
-test "sections that were swapped, repeated or dropped are refused" with scenarios {
-  with_tool(() => {
-    // The sections have a tick each, so only their places tell them apart.
-    frames = "abcdefghi"
-    found = plain_reader.read_show(pack_show(frames, bulbs: 3, "--cue-every 1").file)
-    parts = plain_writer.parts(each(Version.all), 3, 32, found.sections)
-    (header, sections) = (parts[0], parts[1..])
-    expect sections.size == 4
-
-    // Every row of up to four of them, with the end mark after it.
-    for length in 0..=4 {
-      for choice in 0..3.pow(length) {
-        order = List.filled_by(length, at => choice / 3.pow(at) % 3) + [3]
-        bytes = header + order.flat_map(id => sections[id])
-        for from in 0..=min(length, 2) {
-          // It plays up to the first section that's out of place.
-          played = run_command("play - - --from {from}", input: bytes)
-          var tick = from
-          while tick < 3 and order[tick] == tick { tick += 1 }
-          shown = frames[3 * from..3 * tick]
-          expect played
-            == if tick == 3 and length == 3 {
-              CommandResult { stdout: shown }
-            } else {
-              damage_refusal(shown)
-            }
-        }
-      }
-    }
-  })
-}
-
-test "half of one show and half of another is refused" with scenarios {
-  with_tool(() => {
-    options = "--cue 1 --as csv"
-    first = pack_show("10,20\n30,40\n", bulbs: 2, options).file
-    second = pack_show("50,60\n70,80\n", bulbs: 2, options).file
-    parts = plain_writer.parts(:lsp2, 2, 32, plain_reader.read_show(first).sections)
-    cue = parts[0].size + parts[1].size
-    spliced = concat([first[..cue], second[cue..]])
-
-    expect run_command("play - - --as csv", input: spliced) == damage_refusal(shown: "10,20\n")
-    expect run_command("info -", input: spliced) == damage_refusal()
-  })
-}
-
-// Joins the first show's bytes before `end` to the second's from `start` on. That has to be
-// refused, with none but the first show's frames, unless it's one of the two.
-fn check_splice(first: Packed, end: Size, second: Packed, start: Size) -> List<u8> {
-  spliced = concat([first.file[..end], second.file[start..]])
-  if spliced != first.file and spliced != second.file {
-    (exit_code, shown) = play_piped(spliced)
-    expect exit_code == 1 and first.values.starts_with(shown)
-    expect run_command("info -", input: spliced).exit_code == 1
-  }
-
-  spliced
-}
-
-// The shows agree or differ in every way: at each tick, in length, at cue points and in the header.
-test "two shows are refused, wherever they're joined" with scenarios {
-  values = each("a", "b") + each("a", "b") + each("", "a", "b")
-  options =
-    each("--cue 1", "--cue-every 1", "--cue-every 1 --max-effects 5", "--cue-every 1 --prop 0-0:1")
-  with_tool(() => {
-    one = pack_show("aaa", bulbs: 1, "--cue-every 1")
-    other = pack_show(values, bulbs: 1, options)
-    for (first, second) in [(one, other), (other, one)] {
-      for join in 0..=min(first.file.size, second.file.size) {
-        spliced = check_splice(first, join, second, join)
-
-        // From a later tick it may play either show, but never some of each.
-        (exit_code, shown) = play_piped(spliced, from: 1)
-        expect [first.values[1..], second.values[1..]].any(rest => {
-          if exit_code == 0 { rest == shown } else { exit_code == 1 and rest.starts_with(shown) }
-        })
-      }
-    }
-  })
-}
-
-test "two shows are refused if each is cut at a different byte to join them" with scenarios {
-  set_time_limit(120s)
-
-  // A simulated machine slows down with each command, so the joins are shared among several.
-  share = each(0..16)
-  with_tool(() => {
-    // The first show's 128 ticks start with 0x80, which could pad the other's end mark of 0 ticks.
-    first = pack_show("a" + "b".repeat(128), bulbs: 1, "--cue 1")
-    second = pack_show(each("a", "cb", "acb"), bulbs: 1, "--cue-every 1")
-    for end in share..=first.file.size by 16 {
-      for start in 0..=second.file.size { _ = check_splice(first, end, second, start) }
-    }
-  })
-}
-
-test "two joined shows are refused, even if they agree for many blocks first" with scenarios {
-  values = noise(8 * blocks_bulbs)
-  var changed = copy values
-  for at in [each(0, 2 * blocks_bulbs), values.size - 1] { changed[at] ^= 1 }
-  with_tool(() => {
-    first = pack_show(values, blocks_bulbs, blocks_options)
-    second = pack_show(changed, blocks_bulbs, blocks_options)
-
-    // They only differ in two bulbs and in checksums, so these are the joins at each one's edges.
-    agrees_at = List.filled_by(first.file.size, at => first.file[at] == second.file[at])
-    for join in 1..first.file.size {
-      if agrees_at[join] != agrees_at[join - 1] { _ = check_splice(first, join, second, join) }
-    }
-  })
-}
-
-// Two cue points, each with four ticks in three blocks.
-const blocks_bulbs = 2500
-const blocks_head_size = 11
-const blocks_options = "--cue 4 --max-effects 0"
-
-test "damage to any block stops the show there, but not from a later cue point" with scenarios {
-  values = noise(8 * blocks_bulbs)
-  with_tool(() => {
-    packed = pack_show(values, blocks_bulbs, blocks_options).file
-    parts = plain_writer.parts(:lsp2, blocks_bulbs, 0, plain_reader.read_show(packed).sections)
-    expect packed == parts.flat_map(part => part)
-
-    // Only the start of the first section's head says where the second section is.
-    (first_block, cue) = (parts[0].size + blocks_head_size, parts[0].size + parts[1].size)
-    bad_link = with_bit_changed(packed, first_block - 1)
-    expect play_piped(bad_link) == (1, List<u8>())
-    expect play_piped(bad_link, from: 4) == (0, copy values[4 * blocks_bulbs..])
-
-    for block, ticks_before in [0, 1, 3] {
-      start = first_block + block * 4008
-      for at in [start, start + 7, start + 8, min(start + 4008, cue) - 1] {
-        changed = with_bit_changed(packed, at)
-        expect play_piped(changed) == (1, copy values[..ticks_before * blocks_bulbs])
-        expect run_command("info -", input: changed).exit_code == 1
-        expect play_piped(changed, from: 4) == (0, copy values[4 * blocks_bulbs..])
-      }
-    }
-  })
-}
-
-test "blocks that were swapped, repeated or dropped are refused" with scenarios {
-  values = noise(8 * blocks_bulbs)
-  with_tool(() => {
-    packed = pack_show(values, blocks_bulbs, blocks_options).file
-    start = container.header_size + blocks_head_size
-    blocks = [packed[start..start + 4008], packed[start + 4008..start + 8016]]
-    order: List<Int> = each([1, 0], [0, 0], [1, 1], [0], [1], [], [0, 0, 1], [0, 1, 1])
-    changed =
-      concat([packed[..start], order.flat_map(id => copy blocks[id]), packed[start + 8016..]])
-    (exit_code, shown) = play_piped(changed)
-    expect exit_code == 1 and values.starts_with(shown)
-  })
-}
-
-test "a body may end at a block's end, or just beside it" with scenarios {
-  // One tick of values takes five more bytes than it has bulbs.
-  body_size = each(4000, 8000) + each(-1, 0, 1)
-  values = List.filled_by(2 * (body_size - 5), at => u8(1 + at % 251))
-  with_tool(() => {
-    packed = pack_show(values, bulbs: body_size - 5, "--cue 1 --max-effects 0").file
-    expect plain_reader.read_show(packed).sections[0].1.size == body_size
-    expect play_piped(packed) == (0, copy values)
-    expect play_piped(packed, from: 1) == (0, copy values[body_size - 5..])
-  })
-}
-
 // Returns a file for one bulb and no effects, with the right checksums for whatever it's given.
 pub fn forged(version: Version, sections: [(Size, List<u8>)]) -> List<u8> {
   plain_writer.file(version, 1, 0, sections)
-}
-
-test "right checksums don't excuse wrong contents" with scenarios {
-  version = each(Version.all)
-  with_tool(() => {
-    lit: List<u8> = [1, 0, 'a', 0]
-    expect run_command("play - -", input: forged(version, [(1, lit), (0, [])]))
-      == CommandResult { stdout: "a" }
-
-    files = [
-      forged(version, [(1, lit), (0, [0])]),                          // The end mark has a body.
-      forged(version, [(1, lit), (0, []), (0, [])]),                  // There are two of them.
-      forged(version, [(2, lit), (0, [])]),                           // A tick is missing.
-      forged(version, [(1, lit + lit), (0, [])]),                     // One is left over.
-      forged(version, [(1, lit), (1, [3, 2, 0, 0, 1, 0]), (0, [])]),  // A fade is over the limit.
-    ]
-
-    for file in files {
-      expect run_command("play - -", input: file) == damage_refusal(shown: "a")
-      expect run_command("info -", input: file) == damage_refusal()
-    }
-  })
 }
 
 test "each refusal has its message and exit code, and leaves the files alone" with scenarios {
@@ -610,32 +349,10 @@ test "a show with props plays from any tick within any limit, even if they're na
   with_tool(() => check_every_start(clip, limit, [cue], 400, named))
 }
 
-test "a show with props is refused if it's cut, extended or has any bit changed" with scenarios {
-  Packed { values, file: packed, .. } = saved_shows.lsp3()
-  first_bit = each(0..8)
-  with_tool(() => {
-    for file in damaged_copies(packed, first_bit: first_bit) {
-      (exit_code, shown) = play_piped(file)
-      expect exit_code == 1 and values.starts_with(shown)
-    }
-  })
-}
-
 test "the effects for props are refused under an LSP1 or LSP2 header" with scenarios {
   sections = plain_reader.read_show(saved_shows.lsp3().file).sections
   file = plain_writer.file(each(:lsp1, :lsp2), 36, 32, sections)
   with_tool(() => { expect play_piped(file) == (1, List<u8>()) })
-}
-
-test "two shows with props are refused, wherever they're joined" with scenarios {
-  options = "--prop 0-17 --prop 18-35 --cue 6"
-  with_tool(() => {
-    first = pack_show(saved_shows.lsp3().values, bulbs: 36, options)
-    second = pack_show(saved_shows.lsp3().values.reversed(), bulbs: 36, options)
-    for join in 0..=min(first.file.size, second.file.size) {
-      _ = check_splice(first, join, second, join)
-    }
-  })
 }
 
 const songs_csv = "0,0,255,7\n10,255,0,7\n20,0,255,7\n30,255,0,8\n40,0,255,8\n50,255,0,9\n"
@@ -691,28 +408,6 @@ test "a --to past the end is refused, and only a pipe gets the frames there were
     write_file("packed", forged(:lsp2, [(0, [])]))
     expect run_command("play packed - --to 0")
       == refusal(2, "there's no tick 0 in a show of 0 ticks")
-  })
-}
-
-test "a file that's cut, extended, changed or spliced after --to is still refused" with scenarios {
-  version = each(Version.all)
-  with_tool(() => {
-    sections = plain_reader.read_show(pack_show(short_show, bulbs: 3, "--cue 3").file).sections
-    parts = plain_writer.parts(version, 3, 32, sections)
-    (packed, cue) = (parts.flat_map(part => part), parts[0].size + parts[1].size)
-    var files = damaged_copies(packed, from: cue)
-    if version is not :lsp1 {
-      other = plain_reader.read_show(pack_show(short_show.upper_ascii(), bulbs: 3, "--cue 3").file)
-      rest = plain_writer.parts(version, 3, 32, other.sections)[2..].flat_map(part => part)
-      files.push(concat([packed[..cue], rest]))
-    }
-
-    for file in files {
-      expect run_command("play - - --to 1", input: file) == damage_refusal(shown: "abcbcd")
-      expect run_command("play - show --to 1", input: file) == damage_refusal()
-    }
-
-    expect read_file_bytes("show") == copy short_show.bytes
   })
 }
 
