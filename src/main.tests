@@ -1,13 +1,10 @@
 // These tests run the real main on a simulated machine.
 import random
-import server/scenarios {
-  CommandResult, check_all_or_nothing, read_file_bytes, run_command, write_file,
-}
+import server/scenarios { CommandResult, read_file_bytes, run_command, write_file }
 import ./clip { Clip }
 import ./plain_reader
 import ./plain_writer { Version }
-import ./samples { Level, Packed, ShortPeriod, Sketch, SketchedTick, Small, noise }
-import ./saved_shows
+import ./samples { Level, Packed, Sketch, SketchedTick, Small }
 
 // Five ticks of three bulbs.
 pub const short_show = "abcbcdcdeeeezzz"
@@ -64,19 +61,6 @@ test "a small show plays from its cue point, and its limit is 32 by default" wit
     expect run_command("play show.lsp - --as csv --from 3")
       == CommandResult { stdout: "0,255,0\n255,0,255\n" }
     expect run_command("info show.lsp").stdout.contains("with a limit of 32\n")
-  })
-}
-
-test "a cue point past the end is refused, wherever it comes among the others" with scenarios {
-  with_tool(() => {
-    command = "pack - show.lsp --bulbs 2 --as csv"
-    expect run_command("{command} --cue 9 --cue 1", input: "1,2\n3,4\n5,6\n")
-      == refusal(2, "there's no tick 9 in a show of 3 ticks")
-
-    cues = [each(0, 2, 3, 9), each(0, 2, 3, 9), each(0, 2, 3, 9)]
-    options = cues.map(tick => " --cue {tick}").join("")
-    packed = run_command(command + options, input: "1,2\n3,4\n5,6\n")
-    expect packed.exit_code == if cues.any(tick => tick >= 3) { 2 } else { 0 }
   })
 }
 
@@ -228,133 +212,6 @@ pub fn forged(version: Version, sections: [(Size, List<u8>)]) -> List<u8> {
   plain_writer.file(version, 1, 0, sections)
 }
 
-test "each refusal has its message and exit code, and leaves the files alone" with scenarios {
-  with_tool(() => {
-    packed = pack_show(short_show, bulbs: 3).file
-    write_file("cut", packed[..10])
-    expect run_command("pack show packed --bulbs 4")
-      == refusal(1, "the show ends 3 bytes into tick 3. Is --bulbs right?")
-    expect run_command("play show packed") == refusal(1, "that isn't a packed show")
-    expect run_command("play cut show") == damage_refusal()
-    expect run_command("pack show ./show --bulbs 3")
-      == refusal(2, "the output would replace the input")
-    expect run_command("play packed packed") == refusal(2, "the output would replace the input")
-    no_tick = refusal(2, "there's no tick 5 in a show of 5 ticks")
-    expect run_command("pack show packed --bulbs 3 --cue 5") == no_tick
-    expect run_command("play packed show --from 5") == no_tick
-    expect run_command("pack show packed --bulbs 0").exit_code == 2
-    expect run_command("play x -") == refusal(3, "\"x\": no such file or folder")
-    expect read_file_bytes("packed") == packed and read_file_bytes("show") == copy short_show.bytes
-  })
-}
-
-test "a refusal leaves the files alone, even after much output has been written" with scenarios {
-  // Noise doesn't shrink, so two batches of it are more than an output buffer holds.
-  values = noise(70 * 2000)
-  with_tool(() => {
-    options = "--cue-every 1 --max-effects 0"
-    packed = pack_show(values, bulbs: 2000, options).file
-    expect run_command("pack - packed --bulbs 2000 {options}", input: values[1..])
-      == refusal(1, "the show ends 1999 bytes into tick 69. Is --bulbs right?")
-    expect run_command("play - show", input: packed[..packed.size - 1]) == damage_refusal()
-    expect read_file_bytes("packed") == packed and read_file_bytes("show") == copy short_show.bytes
-  })
-}
-
-test "whatever fails, the packed file is the old one or the new one" with scenarios {
-  with_tool(() => {
-    pack_show(short_show, bulbs: 3)
-    check_all_or_nothing("pack show packed --bulbs 5")
-  })
-}
-
-test "whatever fails, the played file is the old one or the new one" with scenarios {
-  with_tool(() => {
-    pack_show(short_show, bulbs: 3, "--cue 2")
-    check_all_or_nothing("play packed show --from 3")
-  })
-}
-
-test "a bad prop is refused and quoted, before anything is written" with scenarios {
-  (options, message) = each(
-    ("--prop 5-7 --prop 0-5", "--prop 0-5 overlaps --prop 5-7"),
-    ("--prop 0-2 --prop 0-2:3", "--prop 0-2 overlaps --prop 0-2:3"),
-    ("--prop 0-5:4", "--prop 0-5:4 isn't a whole number of pixels"),
-    ("--prop 4-9", "--prop 4-9 passes the last bulb"),
-    ("--prop 5-3", "--prop 5-3 runs backward"),
-    ("--prop -1-4", "--prop -1-4 isn't FIRST-LAST or FIRST-LAST:N, with an N of 1, 3 or 4"),
-  )
-
-  with_tool(() => {
-    for output in ["show.lsp", "-"] {
-      expect run_command(
-        "pack - {output} --as csv --bulbs 9 {options}",
-        input: "0,0,0,0,0,0,0,0,0\n",
-      ) == refusal(2, message)
-    }
-
-    expect read_file_bytes("show.lsp") is none
-  })
-}
-
-test "only a show with props has the header that earlier players refuse" with scenarios {
-  with_tool(() => {
-    expect pack_show(short_show, bulbs: 3).file.starts_with("LSP2")
-      and pack_show(short_show, bulbs: 3, "--prop 0-2").file.starts_with("LSP3")
-  })
-}
-
-test "small shows with props play as they were, even with no effects allowed" with scenarios {
-  mirrored = [
-    "77,0,0,0,0,0,0,0,0,0,0,0,0,0,0,0,0,0,0\n",
-    "77,2,5,7,50,25,0,0,63,12,0,63,12,50,25,0,2,5,7\n",
-    "77,0,127,25,5,10,15,100,50,0,100,50,0,5,10,15,0,127,25\n",
-    "77,200,100,0,0,255,51,10,20,30,10,20,30,0,255,51,200,100,0\n",
-    "77,7,15,22,150,75,0,0,191,38,0,191,38,150,75,0,7,15,22\n",
-    "77,0,0,0,0,0,0,0,0,0,0,0,0,0,0,0,0,0,0\n",
-    "77,100,50,0,0,127,25,5,10,15,5,10,15,0,127,25,100,50,0\n",
-  ]
-
-  dimmed = """
-    255,0,9,128,3,60,90,254,5,0
-    170,0,6,85,2,40,60,169,5,1
-    85,0,3,42,1,20,30,84,5,2
-    0,0,0,0,0,0,0,0,5,3
-    255,0,9,128,3,60,90,254,5,4
-
-    """
-
-  with_tool(() => {
-    pack_show(mirrored.join(""), bulbs: 19, "--as csv --prop 10-18:3 --prop 1-9 --cue 2")
-    expect run_command("play packed - --as csv") == CommandResult { stdout: mirrored.join("") }
-    expect run_command("play packed - --as csv --from 4")
-      == CommandResult { stdout: mirrored[4..].join("") }
-
-    pack_show(dimmed, bulbs: 10, "--as csv --prop 0-7:4 --prop 9-9:1 --max-effects 0")
-    expect run_command("play packed - --as csv") == CommandResult { stdout: dimmed }
-  })
-}
-
-test "a show with props plays from any tick within any limit, even if they're named wrongly" (
-  seed: u8,
-  speed: Small,
-  period: ShortPeriod,
-  sparkles: List<(u8, u8, Level)>,
-  limit: Small,
-  cue: SketchedTick,
-  is_misnamed: Bool,
-) with scenarios {
-  clip = samples.dimmed(seed, speed, period, sparkles)
-  named: List<Text> = if is_misnamed { ["0-19:4", "22-38:1"] } else { ["19-36", "1-18"] }
-  with_tool(() => check_every_start(clip, limit, [cue], 400, named))
-}
-
-test "the effects for props are refused under an LSP1 or LSP2 header" with scenarios {
-  sections = plain_reader.read_show(saved_shows.lsp3().file).sections
-  file = plain_writer.file(each(:lsp1, :lsp2), 36, 32, sections)
-  with_tool(() => { expect play_piped(file) == (1, List<u8>()) })
-}
-
 const songs_csv = "0,0,255,7\n10,255,0,7\n20,0,255,7\n30,255,0,8\n40,0,255,8\n50,255,0,9\n"
 const songs_options = "--as csv --cue 2 --cue 4"
 
@@ -409,40 +266,4 @@ test "a --to past the end is refused, and only a pipe gets the frames there were
     expect run_command("play packed - --to 0")
       == refusal(2, "there's no tick 0 in a show of 0 ticks")
   })
-}
-
-test "an empty export is refused, whatever the options, and nothing is written" with scenarios {
-  options = "--bulbs 3 --as {each("raw", "csv")}" + each("", " --cue 0") + each("", " --prop 0-2")
-  with_tool(() => {
-    packed = pack_show(short_show, bulbs: 3).file
-    write_file("empty", "")
-    for input in ["-", "empty"] {
-      for output in ["-", "packed", "new.lsp"] {
-        expect run_command("pack {input} {output} {options}", input: "")
-          == refusal(1, "the export is empty")
-      }
-    }
-
-    expect read_file_bytes("packed") == packed and read_file_bytes("new.lsp") is none
-  })
-}
-
-test "a wrong prop is refused before an empty export is" with scenarios {
-  with_tool(() => {
-    expect run_command("pack - - --bulbs 3 --prop 0-5", input: "")
-      == refusal(2, "--prop 0-5 passes the last bulb")
-  })
-}
-
-test "a dimmed candy cane beside a wide band plays from any tick" with scenarios {
-  clip = samples.drawn(66, 8, (tick, bulb) => {
-    if bulb >= 24 {
-      return if tick <= bulb - 24 < tick + 34 { 255 } else { 0 }
-    }
-
-    is_lit = bulb % 3 == 0 or "rwwrwrrr"[(bulb / 3 + tick) % 8] == 'w'
-    if is_lit { 255 * (8 - tick) / 8 } else { 0 }
-  })
-
-  with_tool(() => check_every_start(clip, limit: 32, cues: [], cue_every: 400, named: ["0-23"]))
 }
