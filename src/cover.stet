@@ -1,5 +1,5 @@
 // The effects that have been chosen for a clip. No two share a place at the same tick, and for all
-// but a chase, a place is a bulb.
+// but a picture shift, a place is a bulb.
 import ./active_effects { Limit }
 import ./dim { Dim }
 import ./effect { Effect, Rule }
@@ -42,7 +42,7 @@ pub fn Cover.skip_taken(self, tick: Size, bulb: Size) -> Size {
   var free = bulb
   for id in @active[tick][@count_left_of(tick, bulb)..] {
     Effect { rule, first, end, .. } = @effects[id]
-    if rule is :chase(_) or not (first <= free < end) { break }
+    if rule is :picture_shift(_) or not (first <= free < end) { break }
     free = end
   }
 
@@ -71,7 +71,7 @@ pub fn Cover.add(edit self, effect: Effect) -> Bool {
   true
 }
 
-// Adds a dim without its chases, and returns whether there was room.
+// Adds a dim without its picture shifts, and returns whether there was room.
 pub fn Cover.add_dim(edit self, dim: Dim) -> Bool {
   if not @add(dim.effect()) { return false }
   @dims[@effects.size - 1] = dim

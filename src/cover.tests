@@ -26,12 +26,12 @@ fn near_an_end(at: Small) -> Size {
   if at < 4 { at } else { max_bulbs - 7 + at }
 }
 
-test "a bulb is free unless an effect sets it, wherever the chases are" (
+test "a bulb is free unless an effect sets it, wherever the picture shifts are" (
   ranges: List<(Small, Small, Bool)>,
 ) {
   var cover = Cover.new(1, 99)
-  for (from, to, is_chase) in ranges {
-    rule: Rule = if is_chase { :chase(0) } else { :fade(1) }
+  for (from, to, moves_picture) in ranges {
+    rule: Rule = if moves_picture { :picture_shift(0) } else { :fade(1) }
     (first, end) = (near_an_end(min(from, to)), near_an_end(max(from, to)))
     if first < end {
       _ = cover.add(Effect { rule, first, end, start: 0, stop: 1 })

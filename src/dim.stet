@@ -36,42 +36,42 @@ pub fn rotate(values: [u8], turn: Size, edit out: [u8]) {
   out[turn..].copy_from(values[..values.size - turn])
 }
 
-// Returns a chase for each run of equal, evenly spaced moves. Each goes the shorter way round.
-pub fn Dim.chases(self) -> List<Effect> {
+// Returns a shift for each run of equal, evenly spaced moves. Each goes the shorter way round.
+pub fn Dim.picture_shifts(self) -> List<Effect> {
   size = @picture.size
-  var chases = List<Effect>()
+  var shifts = List<Effect>()
   for tick in @start..@stop() - 1 {
     move = (@pose_at(tick + 1).turn - @pose_at(tick).turn).floor_mod(size)
     if move == 0 { continue }
     by = if 2 * move <= size { move } else { move - size }
-    if chases.last() is some(last)
-        and last.rule == :chase(by)
+    if shifts.last() is some(last)
+        and last.rule == :picture_shift(by)
         and with_step(last, tick) is some(longer) {
-      chases[chases.size - 1] = longer
+      shifts[shifts.size - 1] = longer
     } else {
       (first, end) = (@first + max(by, 0), @end() + min(by, 0))
-      chases.push(Effect { rule: :chase(by), first, end, start: tick, stop: tick + 1 })
+      shifts.push(Effect { rule: :picture_shift(by), first, end, start: tick, stop: tick + 1 })
     }
   }
 
-  chases
+  shifts
 }
 
-// Returns the chase with one more step, if that's in time with its others.
-fn with_step(chase: Effect, tick: Size) -> Effect? {
-  period = tick + 1 - chase.stop
-  is_second = chase.stop == chase.start + 1
-  if period > max_period or not (is_second or period == chase.period) { return none }
-  Effect { ..chase, stop: tick + 1, period }
+// Returns the shift with one more step, if that's in time with its others.
+fn with_step(shift: Effect, tick: Size) -> Effect? {
+  period = tick + 1 - shift.stop
+  is_second = shift.stop == shift.start + 1
+  if period > max_period or not (is_second or period == shift.period) { return none }
+  Effect { ..shift, stop: tick + 1, period }
 }
 
-// Returns the second chase that brings the bulbs that leave one end of the prop in at the other.
-pub fn feed_of(chase: Effect) -> Effect {
-  :chase(by) = chase.rule else panic("only a chase has this feed")
-  lap = chase.end - chase.first
+// Returns the second shift that brings the bulbs that leave one end of the prop in at the other.
+pub fn feed_of(shift: Effect) -> Effect {
+  :picture_shift(by) = shift.rule else panic("only a picture shift has this feed")
+  lap = shift.end - shift.first
   if by > 0 {
-    Effect { ..chase, rule: :chase(-lap), first: chase.first - by, end: chase.first }
+    Effect { ..shift, rule: :picture_shift(-lap), first: shift.first - by, end: shift.first }
   } else {
-    Effect { ..chase, rule: :chase(lap), first: chase.end, end: chase.end - by }
+    Effect { ..shift, rule: :picture_shift(lap), first: shift.end, end: shift.end - by }
   }
 }

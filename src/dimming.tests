@@ -100,7 +100,7 @@ fn chasing(by: Int, period: Int) -> Clip {
   })
 }
 
-test "a chase under a dim is a shift and its feed, at any speed and through the dark" {
+test "a chase under a dim is a picture shift and its feed, at any speed and through the dark" {
   (by, period) = (each(-57, -3, 1, 3, 6), each(1, 2, 5))
   expect effects_found(chasing(by, period), [house]).size == 3
   expect packed_size(chasing(by, period), [house]) <= picture_size + 80 * tick_size + 16
@@ -139,7 +139,7 @@ test "any kind of picture is followed round at any levels" (
     if tick == 20 { value } else { value * (levels[tick] else 0) / 65535 }
   })
 
-  // At worst, each tick has a chase and a feed of its own.
+  // At worst, each tick has a picture shift and a feed of its own.
   expect packed_size(clip, [house]) <= picture_size + 40 * (tick_size + 12)
 }
 

@@ -50,6 +50,9 @@ pub inline fn Grid.source(self, axis: Axis, bulb: Size) -> Int {
 //
 // A dim reads the last frame too, but while it goes on, its bulbs there keep its picture in place
 // of what they showed. That's why a picture needs no frame of its own.
+//
+// A chase isn't a rule, but what a viewer sees: a pattern that moves along. It's played by a shift,
+// or by a picture shift if it's dimmed too.
 pub type Rule =
   | fade(step: Step)
   | shift(by: Offset)
@@ -57,16 +60,16 @@ pub type Rule =
   | mirror(axis: Axis)
   | pixel_mirror(axis: Axis, grid: Grid)  // Each pixel keeps the order of its own bulbs.
   | dim(level: Fraction)
-  | chase(by: Offset)  // A shift under a dim. It moves the picture once a tick has been shown.
+  | picture_shift(by: Offset)  // Moves a dim's picture, once a tick has been shown.
 
 // Only a controller that knows props has the rule.
-pub fn Rule.is_for_props(self) -> Bool { self is :pixel_mirror(_, _) | :dim(_) | :chase(_) }
+pub fn Rule.is_for_props(self) -> Bool { self is :pixel_mirror(_, _) | :dim(_) | :picture_shift(_) }
 
 // The meaning of each rule.
 pub spec fn Rule.brightness(self, bulb: Int, previous: [u8], frame: [u8]) -> Int? {
   match self {
     :fade(step) => min(max(Int(try previous.get(bulb)) + step, 0), 255)
-    :shift(by) | :chase(by) => Int(try previous.get(bulb - by))
+    :shift(by) | :picture_shift(by) => Int(try previous.get(bulb - by))
     :repeat(distance) => Int(try frame.get(bulb - distance))
     :mirror(axis) => Int(try frame.get(axis - bulb))
     :pixel_mirror(axis, grid) => Int(try frame.get(grid.opposite(axis, bulb) + grid.channel(bulb)))
@@ -78,7 +81,7 @@ pub spec fn Rule.brightness(self, bulb: Int, previous: [u8], frame: [u8]) -> Int
 pub fn Rule.lowest(self) -> Int {
   match self {
     :fade(_) | :dim(_) => 0
-    :shift(by) | :chase(by) => max(by, 0)
+    :shift(by) | :picture_shift(by) => max(by, 0)
     :repeat(distance) => distance
     :mirror(axis) => axis / 2 + 1
     :pixel_mirror(axis, grid) => grid.pixel_start(axis / 2 + grid.pixel_size)
@@ -89,7 +92,7 @@ pub fn Rule.lowest(self) -> Int {
 pub fn Rule.highest(self, bulbs: Size) -> Int {
   match self {
     :fade(_) | :repeat(_) | :dim(_) => bulbs
-    :shift(by) | :chase(by) => bulbs + min(by, 0)
+    :shift(by) | :picture_shift(by) => bulbs + min(by, 0)
     :mirror(axis) => min(bulbs, axis + 1)
     :pixel_mirror(axis, grid) => min(bulbs, grid.pixel_start(axis + 1))
   }
@@ -112,7 +115,7 @@ pub simd fn Rule.draw(self, first: Size, previous: [u8], finished: [u8], edit ou
         out[at] = value.saturating_add(up).saturating_sub(down)
       }
     }
-    :shift(by) | :chase(by) => out.copy_from(previous[first - by..end - by])
+    :shift(by) | :picture_shift(by) => out.copy_from(previous[first - by..end - by])
     :repeat(distance) => out.copy_from(finished[first - distance..end - distance])
     :mirror(axis) => {
       source = finished[axis + 1 - end..axis + 1 - first]
@@ -130,13 +133,14 @@ pub simd fn Rule.draw(self, first: Size, previous: [u8], finished: [u8], edit ou
 pub data Effect { rule: Rule, first: Bulb, end: Bulb, start: Size, stop: Size, period: Period = 1 }
 
 // Active effects are listed in order of their places, and can't share one. An effect's places are
-// its bulbs, but a chase shares those with its dim, so its places come after the longest string's.
+// its bulbs, but a picture shift shares those with its dim, so its places come after the longest
+// string's.
 pub inline fn Effect.first_place(self) -> Size { @first + @rule.place_offset() }
 
 pub inline fn Effect.end_place(self) -> Size { @end + @rule.place_offset() }
 
 inline fn Rule.place_offset(self) -> Bulb {
-  if self is :chase(_) { max_bulbs } else { 0 }
+  if self is :picture_shift(_) { max_bulbs } else { 0 }
 }
 
 pub fn Effect.steps_at(self, tick: Size) -> Bool { @period == 1 or (tick - @start) % @period == 0 }
@@ -148,7 +152,7 @@ pub spec fn Effect.kept(self, tick: Int, previous: [u8], frame: [u8]) -> List<u8
   if previous.size != frame.size or not @stays_on(frame.size) { return frame }
   match @rule {
     :dim(_) if tick + 1 < @stop => frame[..@first] + previous[@first..@end] + frame[@end..]
-    :chase(by) if (tick - @start) % @period == 0 =>
+    :picture_shift(by) if (tick - @start) % @period == 0 =>
       frame[..@first] + previous[@first - by..@end - by] + frame[@end..]
     else => frame
   }
@@ -162,7 +166,7 @@ pub inline fn Effect.keep_picture(self, tick: Size, previous: [u8], edit frame: 
 
   by = match @rule {
     :dim(_) if tick + 1 < @stop => 0
-    :chase(by) if @steps_at(tick) => by
+    :picture_shift(by) if @steps_at(tick) => by
     else => return
   }
 
@@ -177,7 +181,7 @@ pub spec fn Effect.stays_on(self, bulbs: Int) -> Bool {
 spec fn Rule.can_read(self, bulb: Int, bulbs: Int) -> Bool {
   match self {
     :fade(_) | :dim(_) => true
-    :shift(by) | :chase(by) => 0 <= bulb - by < bulbs
+    :shift(by) | :picture_shift(by) => 0 <= bulb - by < bulbs
     :repeat(distance) => 0 <= bulb - distance < bulb
     :mirror(axis) => 0 <= axis - bulb < bulb
     :pixel_mirror(axis, grid) =>

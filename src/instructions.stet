@@ -13,23 +13,24 @@
 //
 // Only a show with props has the others. Each begins with `count * 64 + (opcode - 7) * 8 + 7`:
 //
-//   7 pixel mirror  bulbs - 1  axis * 8 + (pixel size - 3) * 4 + phase, and the rest as for a fade
-//   8 dim           bulbs - 1  numerator * 256 + denominator, and the rest as for a fade
-//   9 level         a place    numerator (a byte), denominator (a byte)
-//  10 picture       bulbs - 1  first bulb, and a byte for each bulb
-//  11 chase         bulbs - 1  by (zigzag), and the rest as for a fade
+//   7 pixel mirror   bulbs - 1   axis * 8 + (pixel size - 3) * 4 + phase, and the rest as a fade's
+//   8 dim            bulbs - 1   numerator * 256 + denominator, and the rest as a fade's
+//   9 level          a place     numerator (a byte), denominator (a byte)
+//  10 picture        bulbs - 1   first bulb, and a byte for each bulb
+//  11 picture shift  bulbs - 1   by (zigzag), and the rest as a fade's
 //
 // A dim's picture starts as what its bulbs last showed. A picture instruction changes it, by
-// writing in the last frame. A level is for the dim at that place among the active effects, which
-// are counted from 0 along the string without the chases, and lasts until the next one. A chase
-// shifts a picture, once the tick of each step has been shown. It counts as an active effect, and
-// may share bulbs with any but another chase.
+// writing in the last frame. A level is for the dim at that place among the active effects,
+// which are counted from 0 along the string without the picture shifts, and lasts until the next
+// one. A picture shift moves a picture, once the tick of each step has been shown. It counts as an
+// active effect.
 //
 // A tick has the effects that start in it, then its patches (values and fills) from left to right,
 // and then an end. A patch's gap is the number of bulbs between it and the tick's previous patch,
 // or the start of the string. A quiet tick has no instructions at all, not even an end.
 //
-// Effects that are active together can't share a bulb. A patch overrides an effect for one tick.
+// Two effects that are active together can only share a bulb if just one of them is a picture
+// shift. A patch overrides an effect for one tick.
 must not panic
 
 part proofs/instructions
@@ -62,7 +63,7 @@ type Opcode =
   | dim
   | level
   | picture
-  | chase
+  | picture_shift
 
 const opcodes_per_count = 8
 const first_prop_opcode = 7
@@ -128,8 +129,8 @@ pub fn put_start(edit out: List<u8>, effect: Effect) {
       put_opcode(edit out, :dim, count)
       leb128.put(edit out, u64(level.numerator) * 256 + level.denominator)
     }
-    :chase(by) => {
-      put_opcode(edit out, :chase, count)
+    :picture_shift(by) => {
+      put_opcode(edit out, :picture_shift, count)
       leb128.put_zigzag(edit out, by)
     }
   }
@@ -233,7 +234,7 @@ spec fn first_rule(opcode: Int, bytes: [u8]) -> (Rule, List<u8>) fails Damaged {
   signed = leb128.from_zigzag(number)
   if opcode == 3 and -255 <= signed <= 255 { return (:fade(signed), rest) }
   if opcode == 4 and -max_bulbs <= signed <= max_bulbs { return (:shift(signed), rest) }
-  if opcode == 11 and -max_bulbs <= signed <= max_bulbs { return (:chase(signed), rest) }
+  if opcode == 11 and -max_bulbs <= signed <= max_bulbs { return (:picture_shift(signed), rest) }
   if opcode == 5 and 1 <= number <= max_bulbs { return (:repeat(Int(number)), rest) }
   if opcode == 6 and number <= 2 * max_bulbs { return (:mirror(Int(number)), rest) }
   if opcode == 7 and number / 8 <= 2 * max_bulbs {
@@ -320,7 +321,7 @@ fn read_fields(edit input: Cursor, tick: Size) -> Instruction {
       number = input.varint_size()
       :dim(checked_level(number / 256, u8(number % 256)))
     }
-    :chase => :chase(Offset.of(input.zigzag_varint()) else fail Damaged {})
+    :picture_shift => :picture_shift(Offset.of(input.zigzag_varint()) else fail Damaged {})
     :level => return :level(count, checked_level(input.u8(), input.u8()))
     :picture => return :picture(input.varint_size(), count + 1)
   }

@@ -1,10 +1,10 @@
-// A shift doesn't explain the bulbs where its pattern enters. In a chase that goes round and round,
+// A shift doesn't explain the bulbs where its pattern enters. If the pattern goes round and round,
 // they follow bulbs further along, so a second, tiny shift can feed them.
 import ./clip { Clip }
 import ./effect { Effect }
 import ./proposals { max_speed }
 
-// A feed may miss one in this many changes, as when something sparkles over the chase.
+// A feed may miss one in this many changes, as when something sparkles over the shift.
 const changes_per_miss = 8
 
 type Cell = (Size, Size)  // A tick and a bulb.
@@ -13,7 +13,7 @@ type Cell = (Size, Size)  // A tick and a bulb.
 pub fn find_feed(clip: Clip, shift: Effect) -> Effect? {
   :shift(by) = shift.rule else return none
 
-  // Only a feed shifts further than this, and it's fed by its own chase.
+  // Only a feed shifts further than this, and it's fed by the shift that it feeds.
   if by.abs() > max_speed { return none }
   (first, end) = if by > 0 { (shift.first - by, shift.first) } else { (shift.end, shift.end - by) }
 

@@ -122,7 +122,7 @@ pub spec fn next_brightness(effects: [Effect], tick: Int, previous: [u8], left: 
 }
 
 pub spec fn moves(effect: Effect, tick: Int, bulb: Int) -> Bool {
-  effect.rule is not :chase(_)
+  effect.rule is not :picture_shift(_)
     and effect.first <= bulb < effect.end
     and (tick - effect.start) % effect.period == 0
 }

@@ -101,7 +101,7 @@ fn write(clip: Clip, cover: Cover) -> List<u8> {
     predicted.copy_from(previous)
     for id in cover.active[tick] {
       effect = cover.effects[id]
-      if effect.rule is :chase(_) or not effect.steps_at(tick) { continue }
+      if effect.rule is :picture_shift(_) or not effect.steps_at(tick) { continue }
       rule = cover.rule_at(id, tick)
       rule.draw(effect.first, previous, clip.frame(tick), edit predicted[effect.first..effect.end])
     }

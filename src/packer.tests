@@ -56,7 +56,7 @@ test "any cover plays back right, in the player and in a plain one" (
 
     dim = Dim { first, picture: picture.list(), start: start % 5, poses }
     if not cover.add_dim(dim) { continue }
-    for chase in dim.chases() { _ = cover.add(chase) and cover.add(feed_of(chase)) }
+    for shift in dim.picture_shifts() { _ = cover.add(shift) and cover.add(feed_of(shift)) }
   }
 
   for sketch in sketches {

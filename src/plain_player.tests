@@ -40,9 +40,9 @@ pub fn play(bulbs: Size, body: [u8]) -> Playback {
       for bulb in dim.first..dim.first + dim.bulbs { frame[bulb] = previous[bulb] }
     }
 
-    for chase in stepping.filter(effect => effect.opcode == 11) {
-      for bulb in chase.first..chase.first + chase.bulbs {
-        frame[bulb] = previous[bulb - chase.parameter]
+    for shift in stepping.filter(effect => effect.opcode == 11) {
+      for bulb in shift.first..shift.first + shift.bulbs {
+        frame[bulb] = previous[bulb - shift.parameter]
       }
     }
 

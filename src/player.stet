@@ -299,7 +299,7 @@ fn paint(effects: [Effect], tick: Size, first: Size, end: Size, previous: [u8], 
   claim every bulb in 0..first { frame[bulb] == (old frame)[bulb] }
 
   var done = first
-  painting = effects[..count_before_chases(effects)]
+  painting = effects[..count_before_picture_shifts(effects)]
   skipped = painting.partition_point(effect => effect.end <= first)
   for at in skipped..painting.size {
     invariant first <= done <= end
@@ -323,15 +323,18 @@ fn paint(effects: [Effect], tick: Size, first: Size, end: Size, previous: [u8], 
   frame[done..end].copy_from(previous[done..end])
 }
 
-// Chases come last, and most shows have none.
-inline fn count_before_chases(effects: [Effect]) -> Size {
+// Picture shifts come last, and most shows have none.
+inline fn count_before_picture_shifts(effects: [Effect]) -> Size {
   proved require is_in_order(effects), every effect in effects { effect.first < effect.end }
 
   claim result <= effects.size
-  claim every at, effect in effects { (effect.rule is :chase(_)) == (at >= result) }
+  claim every at, effect in effects { (effect.rule is :picture_shift(_)) == (at >= result) }
 
-  if effects.is_empty() or effects[effects.size - 1].rule is not :chase(_) { return effects.size }
-  effects.partition_point(effect => effect.rule is not :chase(_))
+  if effects.is_empty() or effects[effects.size - 1].rule is not :picture_shift(_) {
+    return effects.size
+  }
+
+  effects.partition_point(effect => effect.rule is not :picture_shift(_))
 }
 
 // A bulb follows the effect that takes a step over it, and holds steady if none does.

@@ -203,14 +203,14 @@ test "a dim, a level or a picture that's out of place is refused" {
   expect frames_of(2, 1, two_bulb_picture + end) fails Damaged {}
 }
 
-test "a chase moves a dim's picture round, even in the dark, and counts against the limit" {
+test "a picture shift moves a dim's picture round, even in the dark, and counts against the limit" {
   // The picture's two bulbs change places at every second tick.
-  chase: List<u8> = [39, 2, 1, 2, 2]
+  shift: List<u8> = [39, 2, 1, 2, 2]
   feed: List<u8> = [39, 1, 0, 2, 2]
-  body = concat([chase, dimming(4), feed, two_bulb_picture, end, level_of(0, 1, 2), [2 * 8]])
+  body = concat([shift, dimming(4), feed, two_bulb_picture, end, level_of(0, 1, 2), [2 * 8]])
   expect frames_with_props(2, 4, body, max_effects: 3) == [[0, 0], [15, 100], [15, 100], [100, 15]]
   expect frames_with_props(2, 4, body, max_effects: 2) fails Damaged {}
-  expect frames_with_props(2, 4, chase + body, max_effects: 4) fails Damaged {}
+  expect frames_with_props(2, 4, shift + body, max_effects: 4) fails Damaged {}
 }
 
 test "a dim's instructions can be cut anywhere, even if they're damaged" (

@@ -134,6 +134,6 @@ inline fn explains(rule: Rule, clip: Clip, tick: Int, bulb: Int) -> Bool {
     :repeat(distance) => frame[bulb] == frame[bulb - distance]
     :mirror(axis) => frame[bulb] == frame[axis - bulb]
     :pixel_mirror(axis, grid) => frame[bulb] == frame[grid.source(axis, bulb)]
-    :dim(_) | :chase(_) => panic("a rule that reads a picture is never proposed")
+    :dim(_) | :picture_shift(_) => panic("a rule that reads a picture is never proposed")
   }
 }

@@ -114,28 +114,28 @@ fn Search.take_candidates(edit self) {
     } else if @cover.add(best.effect) {
       @marks.set_chosen(best.effect)
       if laps.find_feed(@clip, best.effect) is some(feed) { @offer(feed) }
-    } else if best.effect.rule is not :chase(_) {
+    } else if best.effect.rule is not :picture_shift(_) {
       for smaller in @grower.regrow(best.effect, @cover) { @offer(smaller) }
     }
   }
 }
 
-// If there's no room for a dim and its chase at some ticks, each run of the others is a candidate
-// instead.
+// If there's no room for a dim and its picture shift at some ticks, each run of the others is a
+// candidate instead.
 fn Search.take_dim(edit self, dim: Dim) {
-  chases = dim.chases()
+  shifts = dim.picture_shifts()
   var has_room =
     List.filled_by(dim.poses.size, at => @cover.has_room(dim.start + at, dim.first, dim.end()))
-  for chase in chases {
-    for tick in chase.start..chase.stop {
+  for shift in shifts {
+    for tick in shift.start..shift.stop {
       if @cover.active[tick].size + 2 > @cover.limit { has_room[tick - dim.start] = false }
     }
   }
 
   if not has_room.has(false) and @cover.add_dim(dim) {
     @marks.set_chosen(dim.effect())
-    for chase in chases {
-      if @cover.add(chase) { @offer_feed(dim, feed_of(chase)) }
+    for shift in shifts {
+      if @cover.add(shift) { @offer_feed(dim, feed_of(shift)) }
     }
 
     return
@@ -151,7 +151,7 @@ fn Search.take_dim(edit self, dim: Dim) {
 fn Search.offer_dims(edit self, dims: [Dim]) {
   var demand = List.filled(@clip.ticks, 0)
   wanted = @candidates.unordered().map(candidate => candidate.effect)
-    + dims.flat_map(dim => dim.chases() + [dim.effect()])
+    + dims.flat_map(dim => dim.picture_shifts() + [dim.effect()])
   for effect in wanted {
     for edit count in demand[effect.start..effect.stop] { count += 1 }
   }
@@ -183,7 +183,7 @@ fn Search.offer_dim(edit self, take dim: Dim) {
   }
 }
 
-// Without its feed, the bulbs that enter a chase are sent as changes to the picture.
+// Without its feed, the bulbs that enter a picture shift are sent as changes to the picture.
 fn Search.offer_feed(edit self, dim: Dim, feed: Effect) {
   (first, end) = (feed.first - dim.first, feed.end - dim.first)
   var before = copy dim.picture, after = copy dim.picture

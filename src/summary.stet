@@ -54,7 +54,7 @@ pub fn describe(effect: Effect) -> Text {
   Effect { first, end, start, stop, period, rule } = effect
   action = match rule {
     :fade(step) => "fade by {step}"
-    :shift(by) | :chase(by) => "shift by {by}"
+    :shift(by) | :picture_shift(by) => "shift by {by}"
     :repeat(distance) => "repeat {first - distance}-{end - 1 - distance}"
     :mirror(axis) => "mirror {axis - first}-{axis - (end - 1)}"
     :pixel_mirror(axis, grid) =>
