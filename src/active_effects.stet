@@ -8,7 +8,7 @@ import ./instructions { Damaged }
 // The packed show's header has two bytes for it.
 pub type Limit = Int where 0 <= it <= 0xffff
 
-// The slots are allocated once. The first `count` are in use, in order of their places.
+// The slots are allocated once. The first `count` are in use, in order.
 pub type ActiveEffects {
   pub readonly bulbs: BulbCount,
   pub readonly limit: Limit,
@@ -19,10 +19,10 @@ pub type ActiveEffects {
   claim every effect in @slots { effect.fits(@bulbs) }
   claim is_in_order(@slots[..@count])
 
-// Each effect ends before the later ones begin, so no two set the same bulb.
+// Each effect precedes the later ones, so no two set the same bulb of a layer.
 pub spec fn is_in_order(effects: [Effect]) -> Bool {
   every later in 0..effects.size {
-    every earlier in 0..later { effects[earlier].end_place() <= effects[later].first_place() }
+    every earlier in 0..later { effects[earlier].precedes(effects[later]) }
   }
 }
 
@@ -41,16 +41,17 @@ pub fn ActiveEffects.list(self) -> [Effect] {
   @slots[..@count]
 }
 
-// An effect may start if the list has room, and it stays on the string and shares no place.
+// An effect may start if the list has room, it stays on the string, and its bulbs are free in its
+// layer.
 pub spec fn may_start(effect: Effect, active: [Effect], bulbs: Int, limit: Int) -> Bool {
-  active.size < limit and effect.stays_on(bulbs) and every other in active {
-    other.end_place() <= effect.first_place() or effect.end_place() <= other.first_place()
-  }
+  active.size < limit
+    and effect.stays_on(bulbs)
+    and every other in active { other.precedes(effect) or effect.precedes(other) }
 }
 
-// The list with one more effect, in its place.
+// The list with one more effect, and still in order.
 pub spec fn with_started(effect: Effect, active: [Effect]) -> List<Effect> {
-  at = active.find_where(other => other.first_place() > effect.first_place()) else active.size
+  at = active.find_where(other => effect.precedes(other)) else active.size
   active[..at] + [effect] + active[at..]
 }
 
@@ -64,8 +65,8 @@ pub fn ActiveEffects.add(edit self, effect: Effect) {
   claim if succeeds { @list() == with_started(effect, (old self).list()) }
 
   if @count == @limit or not effect.fits(@bulbs) { fail Damaged {} }
-  at = @slots[..@count].partition_point(other => other.end_place() <= effect.first_place())
-  if at < @count and @slots[at].first_place() < effect.end_place() { fail Damaged {} }
+  at = @slots[..@count].partition_point(other => other.is_before(effect.layer(), effect.first))
+  if at < @count and not effect.is_before(@slots[at].layer(), @slots[at].first) { fail Damaged {} }
 
   @slots.copy_items(at, at + 1, @count - at)
   @slots[at] = effect

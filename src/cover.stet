@@ -1,8 +1,7 @@
-// The effects that have been chosen for a clip. No two share a place at the same tick, and for all
-// but a picture shift, a place is a bulb.
+// The effects that have been chosen for a clip. No two share a bulb of a layer at the same tick.
 import ./active_effects { Limit }
 import ./dim { Dim }
-import ./effect { Effect, Rule }
+import ./effect { Effect, Layer, Rule }
 
 pub type Cover {
   pub readonly limit: Limit,
@@ -28,42 +27,41 @@ pub fn Cover.most_active(self) -> Limit {
 }
 
 // Returns whether another effect could have the bulbs first..end at this tick.
-pub fn Cover.has_room(self, tick: Size, first: Int, end: Int) -> Bool {
+pub fn Cover.has_room(self, tick: Size, first: Int, end: Int, layer: Layer = :frame) -> Bool {
   if @is_full(tick) { return false }
-  next = @active[tick].get(@count_left_of(tick, first)) else return true
-  @effects[next].first_place() >= end
+  next = @effect_at(tick, layer, @count_before(tick, layer, first)) else return true
+  next.first >= end
 }
 
-// Returns the first bulb from this one on that's free at this tick.
+// Returns the first bulb of the frame from this one on that's free at this tick.
 pub fn Cover.skip_taken(self, tick: Size, bulb: Size) -> Size {
   // So a walk along the string always gets to its end.
   claim result >= bulb
 
-  var free = bulb
-  for id in @active[tick][@count_left_of(tick, bulb)..] {
-    Effect { rule, first, end, .. } = @effects[id]
-    if rule is :picture_shift(_) or not (first <= free < end) { break }
-    free = end
+  var free = bulb, position = @count_before(tick, :frame, bulb)
+  while @effect_at(tick, :frame, position) is some(next) and next.first <= free < next.end {
+    free = next.end
+    position += 1
   }
 
   free
 }
 
-// Narrows low..high to the free bulbs around one that's free at this tick.
+// Narrows low..high to the frame's free bulbs around one that's free at this tick.
 pub fn Cover.narrow(self, tick: Size, bulb: Size, edit low: Int, edit high: Int) {
-  at = @count_left_of(tick, bulb)
-  if @active[tick].get(at - 1) is some(left) { low = max(low, @effects[left].end) }
-  if @active[tick].get(at) is some(right) { high = min(high, @effects[right].first_place()) }
+  position = @count_before(tick, :frame, bulb)
+  if @effect_at(tick, :frame, position - 1) is some(left) { low = max(low, left.end) }
+  if @effect_at(tick, :frame, position) is some(right) { high = min(high, right.first) }
 }
 
 // Adds the effect if there's room for it at all of its ticks, and returns whether there was.
 pub fn Cover.add(edit self, effect: Effect) -> Bool {
   for tick in effect.start..effect.stop {
-    if not @has_room(tick, effect.first_place(), effect.end_place()) { return false }
+    if not @has_room(tick, effect.first, effect.end, effect.layer()) { return false }
   }
 
   for tick in effect.start..effect.stop {
-    at = @count_left_of(tick, effect.first_place())
+    at = @count_before(tick, effect.layer(), effect.first)
     @active[tick].insert(at, @effects.size)
   }
 
@@ -84,7 +82,13 @@ pub fn Cover.rule_at(self, id: Size, tick: Size) -> Rule {
   if rule is :dim(_) { :dim(@dims[id].pose_at(tick).level) } else { rule }
 }
 
-// Counts the active effects that lie wholly to the left of a bulb.
-fn Cover.count_left_of(self, tick: Size, bulb: Int) -> Size {
-  @active[tick].partition_point(id => @effects[id].end_place() <= bulb)
+// Counts a tick's effects that are listed before this bulb of a layer.
+inline fn Cover.count_before(self, tick: Size, layer: Layer, bulb: Int) -> Size {
+  @active[tick].partition_point(id => @effects[id].is_before(layer, bulb))
+}
+
+// Returns the effect at a position in a tick's list, if there is one and it's in the layer.
+inline fn Cover.effect_at(self, tick: Size, layer: Layer, position: Int) -> read Effect? {
+  id = try @active[tick].get(position)
+  if @effects[id].layer() == layer { @effects[id] } else { none }
 }

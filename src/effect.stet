@@ -132,15 +132,27 @@ pub simd fn Rule.draw(self, first: Size, previous: [u8], finished: [u8], edit ou
 // first of those and then once in every period, and holds its bulbs steady in between.
 pub data Effect { rule: Rule, first: Bulb, end: Bulb, start: Size, stop: Size, period: Period = 1 }
 
-// Active effects are listed in order of their places, and can't share one. An effect's places are
-// its bulbs, but a picture shift shares those with its dim, so its places come after the longest
-// string's.
-pub inline fn Effect.first_place(self) -> Size { @first + @rule.place_offset() }
+// What an effect sets: the frame that's shown, or a picture that's kept for the next tick. Active
+// effects of one layer can't share a bulb, but a picture shift does share its dim's.
+pub type Layer = frame | picture
 
-pub inline fn Effect.end_place(self) -> Size { @end + @rule.place_offset() }
+pub inline fn Effect.layer(self) -> Layer {
+  if @rule is :picture_shift(_) { :picture } else { :frame }
+}
 
-inline fn Rule.place_offset(self) -> Bulb {
-  if self is :picture_shift(_) { max_bulbs } else { 0 }
+// Active effects are listed from left to right, with the picture shifts after all the others. If
+// neither of two precedes the other, they can't be active together.
+pub spec fn Effect.precedes(self, other: Effect) -> Bool {
+  if (@rule is :picture_shift(_)) == (other.rule is :picture_shift(_)) {
+    @end <= other.first
+  } else {
+    other.rule is :picture_shift(_)
+  }
+}
+
+// Returns whether the effect precedes one that starts at this bulb of a layer.
+pub inline fn Effect.is_before(self, layer: Layer, bulb: Int) -> Bool {
+  if @layer() == layer { @end <= bulb } else { layer is :picture }
 }
 
 pub fn Effect.steps_at(self, tick: Size) -> Bool { @period == 1 or (tick - @start) % @period == 0 }
