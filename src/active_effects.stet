@@ -73,23 +73,23 @@ pub fn ActiveEffects.add(edit self, effect: Effect) {
   @count += 1
 }
 
-pub spec fn has_dim_at(place: Int, active: [Effect]) -> Bool {
-  0 <= place < active.size and active[place].rule is :dim(_)
+pub spec fn has_dim_at(position: Int, active: [Effect]) -> Bool {
+  0 <= position < active.size and active[position].rule is :dim(_)
 }
 
 // The list with a new level for one of its dims.
-pub spec fn with_level(place: Int, level: Fraction, active: [Effect]) -> List<Effect> {
-  require 0 <= place < active.size
+pub spec fn with_level(position: Int, level: Fraction, active: [Effect]) -> List<Effect> {
+  require 0 <= position < active.size
 
-  active[..place] + [Effect { ..active[place], rule: :dim(level) }] + active[place + 1..]
+  active[..position] + [Effect { ..active[position], rule: :dim(level) }] + active[position + 1..]
 }
 
-pub fn ActiveEffects.set_level(edit self, place: Size, level: Fraction) {
-  claim succeeds == has_dim_at(place, (old self).list())
-  claim if succeeds { @list() == with_level(place, level, (old self).list()) }
+pub fn ActiveEffects.set_level(edit self, position: Size, level: Fraction) {
+  claim succeeds == has_dim_at(position, (old self).list())
+  claim if succeeds { @list() == with_level(position, level, (old self).list()) }
 
-  if place >= @count or @slots[place].rule is not :dim(_) { fail Damaged {} }
-  @slots[place].rule = :dim(level)
+  if position >= @count or @slots[position].rule is not :dim(_) { fail Damaged {} }
+  @slots[position].rule = :dim(level)
 }
 
 pub fn ActiveEffects.remove_stopped(edit self, tick: Size) {

@@ -102,12 +102,12 @@ pub fn Header.opening_checksum(self, first_tick: Size, ticks: Size, head: [u8]) 
 pub spec fn opening_of(header: Header, first_tick: Int, ticks: Int, head: [u8]) -> u64 {
   opaque
 
-  place = header.format.magic.bytes
+  context = header.format.magic.bytes
     + u32(header.controller.bulbs).le_bytes()[..]
     + u16(header.controller.max_effects).le_bytes()[..]
     + u64.wrap(first_tick).le_bytes()[..]
   extent = if header.format is :lsp1 { u64.wrap(ticks).le_bytes()[..] } else { head }
-  checksum_after(header.format, 0, place + extent)
+  checksum_after(header.format, 0, context + extent)
 }
 
 // Carries a checksum on over some more bytes. A CRC won't do where there are links: it's linear, so

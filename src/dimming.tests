@@ -127,13 +127,13 @@ test "any kind of picture is followed round at any levels" (
   goes_left: Bool,
 ) {
   clip = samples.drawn(120, 40, (tick, bulb) => {
-    place = (bulb + if goes_left { 3 * tick } else { -3 * tick }).floor_mod(120)
+    source = (bulb + if goes_left { 3 * tick } else { -3 * tick }).floor_mod(120)
     value = match pattern {
-      :noise => texture(place)
-      :comet => if place < 24 { 10 * place + 20 } else { 0 }
-      :marquee => texture(place % 21)
-      :halves => texture(place / 60 * 3 + place % 3)
-      :ramp => [2 * place, 255 - 2 * place, 90][place % 3]
+      :noise => texture(source)
+      :comet => if source < 24 { 10 * source + 20 } else { 0 }
+      :marquee => texture(source % 21)
+      :halves => texture(source / 60 * 3 + source % 3)
+      :ramp => [2 * source, 255 - 2 * source, 90][source % 3]
     }
 
     if tick == 20 { value } else { value * (levels[tick] else 0) / 65535 }
@@ -192,7 +192,7 @@ test "a dim is found after its picture has chased or been held at full brightnes
   expect packed_size(clip, [house]) <= 4 * picture_size + 40 * tick_size + 32
 }
 
-test "a dim that's holding steady gives up its place, but only if that's needed" {
+test "a dim that's holding steady gives up its slot, but only if that's needed" {
   // The first house rises, waits for the second to rise and fall, and falls.
   clip = samples.drawn(240, 80, (tick, bulb) => {
     own_tick = if bulb < 120 { min(tick, max(20, tick - 40)) } else { (tick - 20).clamp(0, 40) }
@@ -259,14 +259,14 @@ test "a dimmed chase of any two plain colors is small, however they're laid out 
   colors = List.filled_by(2, _ => [rng.below(2), rng.below(2), rng.below(2)])
   (width, offset) = (1 + rng.below(10).pow(2), rng.below(200))
   size = dimmed_chase_size(by_pixels: rng.below(21) - 10, period: 1 + rng.below(3), at => {
-    place = (at + offset) % 200
+    source = (at + offset) % 200
 
     // How much of the second color the pixel has.
     mix = match layout {
-      :striped => place / width % 2 * 255
-      :scattered => texture(200 * offset + place / width) / 128 * 255
-      :shaded => texture(200 * offset + place / width)
-      :blended => place * 255 / 199
+      :striped => source / width % 2 * 255
+      :scattered => texture(200 * offset + source / width) / 128 * 255
+      :shaded => texture(200 * offset + source / width)
+      :blended => source * 255 / 199
     }
 
     var pixel = black

@@ -8,7 +8,7 @@ pub const max_bulbs = 1 << 24
 pub const max_period = 255
 
 pub type BulbCount = Int where 1 <= it <= max_bulbs
-pub type Bulb = Int where 0 <= it <= max_bulbs  // A bulb's place, or the end of a range.
+pub type Bulb = Int where 0 <= it <= max_bulbs  // A bulb's number, or the end of a range.
 pub type Step = Int where -255 <= it <= 255
 pub type Offset = Int where -max_bulbs <= it <= max_bulbs
 pub type Period = Int where 1 <= it <= max_period
@@ -28,7 +28,7 @@ pub inline fn Grid.pixel_start(self, bulb: Size) -> Int {
   bulb - if @pixel_size == 3 { (bulb + 3 - @phase) % 3 } else { (bulb + 4 - @phase) % 4 }
 }
 
-// A bulb's place in its pixel.
+// How many bulbs of its pixel come before a bulb.
 spec fn Grid.channel(self, bulb: Int) -> Int {
   if @pixel_size == 3 { (bulb - @phase).floor_mod(3) } else { (bulb - @phase).floor_mod(4) }
 }

@@ -15,12 +15,12 @@
 //
 //   7 pixel mirror   bulbs - 1   axis * 8 + (pixel size - 3) * 4 + phase, and the rest as a fade's
 //   8 dim            bulbs - 1   numerator * 256 + denominator, and the rest as a fade's
-//   9 level          a place     numerator (a byte), denominator (a byte)
+//   9 level          a position  numerator (a byte), denominator (a byte)
 //  10 picture        bulbs - 1   first bulb, and a byte for each bulb
 //  11 picture shift  bulbs - 1   by (zigzag), and the rest as a fade's
 //
 // A dim's picture starts as what its bulbs last showed. A picture instruction changes it, by
-// writing in the last frame. A level is for the dim at that place among the active effects,
+// writing in the last frame. A level is for the dim at that position among the active effects,
 // which are counted from 0 along the string without the picture shifts, and lasts until the next
 // one. A picture shift moves a picture, once the tick of each step has been shown. It counts as an
 // active effect.
@@ -48,7 +48,7 @@ pub type Instruction =
   | values(gap: Size, bulbs: Size)  // The values follow it, and may be too many to hold at once.
   | fill(gap: Size, bulbs: Size, value: u8)
   | start(Effect)
-  | level(place: Size, level: Fraction)
+  | level(position: Size, level: Fraction)
   | picture(first: Size, bulbs: Size)  // Its values follow it too.
 
 type Opcode =
@@ -87,8 +87,8 @@ pub fn put_fill(edit out: List<u8>, gap: Size, bulbs: BulbCount, value: u8) {
   out.push(value)
 }
 
-pub fn put_level(edit out: List<u8>, place: Size, level: Fraction) {
-  put_opcode(edit out, :level, place)
+pub fn put_level(edit out: List<u8>, position: Size, level: Fraction) {
+  put_opcode(edit out, :level, position)
   out.extend([level.numerator, level.denominator])
 }
 
@@ -167,7 +167,7 @@ pub spec type Order =
   | end(quiet_ticks: Int)
   | patch(gap: Int, values: List<u8>)
   | start(Effect)
-  | level(place: Int, level: Fraction)
+  | level(position: Int, level: Fraction)
   | picture(first: Int, values: List<u8>)
 
 // What the first instruction says, and the bytes after it and its values.
@@ -183,7 +183,7 @@ pub spec fn first_order(bytes: [u8], tick: Int) -> (Order, List<u8>) fails Damag
     }
     :fill(gap, bulbs, value) => (:patch(gap, repeated_byte(value, bulbs)), rest)
     :start(effect) => (:start(effect), rest)
-    :level(place, level) => (:level(place, level), rest)
+    :level(position, level) => (:level(position, level), rest)
     :picture(first, bulbs) => {
       if rest.size < bulbs { fail Damaged {} }
       (:picture(first, rest[..bulbs]), rest[bulbs..])

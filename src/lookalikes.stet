@@ -1,18 +1,19 @@
-// Finds earlier places in a frame that have the same few values as a later one, forward or
+// Finds earlier windows of a frame that have the same few values as a later one, forward or
 // backward. It's a hash table with chains, as in LZ77, which is filled as the scan moves right.
+// A window is known by its first bulb.
 import ./effect { BulbCount }
 
 // How many bulbs have to match. They're compared as one u32.
 const window = 4
 
-// How many of the nearest places are tried.
+// How many of the nearest windows are tried.
 const max_chain = 16
 
-// Both lists hold places plus one, so that 0 can end a chain.
+// Both lists hold first bulbs plus one, so that 0 can end a chain.
 pub type Lookalikes {
   nearest: List<u32>,  // For each hash.
-  next: List<u32>,     // For each place, the one before it with the same hash.
-  indexed: Size = 0,   // The places before this are in the table.
+  next: List<u32>,     // For each window, the one before it with the same hash.
+  indexed: Size = 0,   // The windows that start before this bulb are in the table.
 }
 
 pub fn Lookalikes.new(bulbs: BulbCount) -> Lookalikes {
@@ -26,22 +27,22 @@ pub fn Lookalikes.clear(edit self) {
   @indexed = 0
 }
 
-// Visits the places before `bulb` where the same window starts, nearest first.
+// Visits the bulbs before `bulb` where the same window starts, nearest first.
 pub inline fn Lookalikes.each_forward(edit self, frame: [u8], bulb: Size, visit: fn(Size)) {
-  if frame.le32(bulb) is some(values) { @each_place(frame, bulb, values, visit) }
+  if frame.le32(bulb) is some(values) { @each_match(frame, bulb, values, visit) }
 }
 
-// Visits the places before `bulb` from which its window's values run to the left, nearest first.
+// Visits the bulbs before `bulb` from which its window's values run to the left, nearest first.
 pub inline fn Lookalikes.each_backward(edit self, frame: [u8], bulb: Size, visit: fn(Size)) {
   if frame.be32(bulb) is some(values) {
-    @each_place(frame, bulb, values, place => {
-      if place + window <= bulb { visit(place + window - 1) }
+    @each_match(frame, bulb, values, first => {
+      if first + window <= bulb { visit(first + window - 1) }
     })
   }
 }
 
-// Visits the places before `end` whose window has these values, nearest first.
-pub inline fn Lookalikes.each_place(
+// Visits the bulbs before `end` whose window has these values, nearest first.
+pub inline fn Lookalikes.each_match(
   edit self,
   frame: [u8],
   end: Size,
@@ -52,19 +53,19 @@ pub inline fn Lookalikes.each_place(
   var link = @nearest[@slot(values)]
   for _ in 0..max_chain {
     if link == 0 { return }
-    place = Int(link) - 1
-    if place < end and frame.load_le32(place) == values { visit(place) }
-    link = @next[place]
+    first = Int(link) - 1
+    if first < end and frame.load_le32(first) == values { visit(first) }
+    link = @next[first]
   }
 }
 
 fn Lookalikes.index_up_to(edit self, frame: [u8], end: Size) {
-  for place in @indexed..end {
-    values = frame.load_le32(place)
+  for first in @indexed..end {
+    values = frame.load_le32(first)
 
     // A run of equal bulbs is only entered at its start, or it would fill its chain.
-    if place > 0 and values == frame.load_le32(place - 1) { continue }
-    @next[place] = replace(edit @nearest[@slot(values)], u32(place + 1))
+    if first > 0 and values == frame.load_le32(first - 1) { continue }
+    @next[first] = replace(edit @nearest[@slot(values)], u32(first + 1))
   }
 
   @indexed = max(@indexed, end)

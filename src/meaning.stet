@@ -80,9 +80,9 @@ pub spec fn obeyed(
       patched = painted(effects, tick, previous, left, left.size + gap) + values
       obeyed(setting, tick, previous, patched, effects, rest)
     }
-    :level(place, level) => {
-      if not has_dim_at(place, effects) { fail Damaged {} }
-      obeyed(setting, tick, previous, left, with_level(place, level, effects), rest)
+    :level(position, level) => {
+      if not has_dim_at(position, effects) { fail Damaged {} }
+      obeyed(setting, tick, previous, left, with_level(position, level, effects), rest)
     }
     :picture(first, values) => {
       end = first + values.size

@@ -141,9 +141,9 @@ fn Pictures.put_changes(edit self, edit out: List<u8>, clip: Clip, cover: Cover,
     }
   }
 
-  for place, id in cover.active[tick] {
+  for position, id in cover.active[tick] {
     dim = cover.dims.get(id) else continue
-    if dim.new_level(tick) is some(level) { instructions.put_level(edit out, place, level) }
+    if dim.new_level(tick) is some(level) { instructions.put_level(edit out, position, level) }
 
     // The earlier frame has been used, so it's spare.
     edit picture = @earlier[dim.first..dim.end()]

@@ -104,8 +104,8 @@ fn check_chase(clip: Clip) {
 test "a wide band of light that moves is a shift" {
   (width, goes_left) = (each(33, 34, 40, 100, 200), each(false, true))
   check_chase(samples.drawn(600, 400, (tick, bulb) => {
-    place = if goes_left { 599 - bulb } else { bulb }
-    if tick <= place < tick + width { 255 } else { 0 }
+    source = if goes_left { 599 - bulb } else { bulb }
+    if tick <= source < tick + width { 255 } else { 0 }
   }))
 }
 
@@ -125,7 +125,7 @@ test "a band of any width and colors that goes round is a shift, from anywhere a
   (width, offset) = (1 + rng.below(pixels - 1), rng.below(pixels))
   (by, period) = ((1 + rng.below(5)) * [-1, 1][rng.below(2)], 1 + rng.below(4))
   check_chase(samples.drawn(600, 400, (tick, bulb) => {
-    place = (bulb / pixel_size + offset - by * (tick / period)).floor_mod(pixels)
-    colors[Int(place < width)][bulb % pixel_size]
+    source = (bulb / pixel_size + offset - by * (tick / period)).floor_mod(pixels)
+    colors[Int(source < width)][bulb % pixel_size]
   }))
 }

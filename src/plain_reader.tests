@@ -21,11 +21,11 @@ pub fn read_show(file: [u8]) -> Show {
   var show = Show { bulbs, limit: input.le16() }, link = u64(0)
   loop {
     first_tick = show.values.size / bulbs
-    place = concat([file[..10], u64(first_tick).le_bytes()])
+    context = concat([file[..10], u64(first_tick).le_bytes()])
     (ticks, body) = if magic == "LSP1" {
-      read_lsp1(edit input, place)
+      read_lsp1(edit input, context)
     } else {
-      read_lsp2(edit input, place, edit link)
+      read_lsp2(edit input, context, edit link)
     }
 
     playback = plain_player.play(bulbs, body)
@@ -41,22 +41,22 @@ pub fn read_show(file: [u8]) -> Show {
   show
 }
 
-// Returns a section's ticks and body. `place` is the header and the section's first tick.
-fn read_lsp1(edit input: cursor.Cursor, place: [u8]) -> (Size, List<u8>) {
+// Returns a section's ticks and body. `context` is the header and the section's first tick.
+fn read_lsp1(edit input: cursor.Cursor, context: [u8]) -> (Size, List<u8>) {
   ticks = input.varint_size()
   size = input.varint_size()
   checksum = input.le32()
   body = input.bytes(size)
-  expect checksum == crc32(concat([place, u64(ticks).le_bytes(), body]))
+  expect checksum == crc32(concat([context, u64(ticks).le_bytes(), body]))
   (ticks, copy body)
 }
 
-fn read_lsp2(edit input: cursor.Cursor, place: [u8], edit link: u64) -> (Size, List<u8>) {
+fn read_lsp2(edit input: cursor.Cursor, context: [u8], edit link: u64) -> (Size, List<u8>) {
   section = input.rest
   ticks = input.varint_size()
   size = input.varint_size()
   expect input.le64() == link
-  var seed = xxh.xxh64(concat([place, section[..section.size - input.remaining()]]))
+  var seed = xxh.xxh64(concat([context, section[..section.size - input.remaining()]]))
   var body = List<u8>()
   loop {
     link = input.le64()

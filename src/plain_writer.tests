@@ -16,14 +16,14 @@ pub fn parts(
   header = concat([version.name.upper_ascii(), u32(bulbs).le_bytes(), u16(limit).le_bytes()])
   var all = [copy header].list(), first_tick = 0, checksum = u64(0)
   for (ticks, body) in sections {
-    place = concat([header, u64(first_tick).le_bytes()])
+    context = concat([header, u64(first_tick).le_bytes()])
     var part = varint(ticks) + varint(body.size)
     if version is :lsp1 {
-      part.put_le32(crc.crc32(0, concat([place, u64(ticks).le_bytes(), body])))
+      part.put_le32(crc.crc32(0, concat([context, u64(ticks).le_bytes(), body])))
       part.extend(body)
     } else {
       part.put_le64(checksum)
-      checksum = xxh.xxh64(place + part)
+      checksum = xxh.xxh64(context + part)
       for start in 0..max(body.size, 1) by 4000 {
         end = min(start + 4000, body.size)
         checksum = xxh.xxh64(body[start..end], checksum)

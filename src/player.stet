@@ -254,7 +254,7 @@ fn Player.obey(edit self, instruction: Instruction) {
       if not @knows_props or first + bulbs > @previous.size { fail Damaged {} }
       (@picture_at, @values_due) = (first, bulbs)
     }
-    :level(place, level) => @effects.set_level(place, level)
+    :level(position, level) => @effects.set_level(position, level)
     :fill(gap, bulbs, value) => {
       first = @paint_gap(@done, gap, bulbs)
       @done = first + bulbs

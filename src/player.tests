@@ -113,7 +113,7 @@ fn fading(bulb: u8, ticks: u8) -> List<u8> { [3, 2, bulb, ticks - 1, 1] }
 
 const end: List<u8> = [0]
 
-test "an effect over the limit is refused, and one that has stopped frees its place" {
+test "an effect over the limit is refused, and one that has stopped frees its slot" {
   expect frames_of(2, 1, fading(1, 1) + fading(0, 1) + end, max_effects: 2) == [[1, 1]]
   expect frames_of(2, 1, fading(1, 1) + fading(0, 1) + end, max_effects: 1) fails Damaged {}
   expect frames_of(2, 2, fading(1, 1) + end + fading(0, 1) + end, max_effects: 1)
@@ -155,8 +155,8 @@ test "a pixel mirror, worked by hand, which only a show with props may have" {
 // Bulbs 0 and 1 dim for some ticks, from a level of 0.
 fn dimming(ticks: u8) -> List<u8> { [64 + 15, 1, 0, ticks - 1, 1] }
 
-fn level_of(place: u8, numerator: u8, denominator: u8) -> List<u8> {
-  [place * 64 + 23, numerator, denominator]
+fn level_of(position: u8, numerator: u8, denominator: u8) -> List<u8> {
+  [position * 64 + 23, numerator, denominator]
 }
 
 const two_bulb_picture: List<u8> = [64 + 31, 0, 200, 31]

@@ -26,10 +26,10 @@ test "a malformed prop is refused" {
   expect parse_all([text], 9) fails BadProp.malformed(_)
 }
 
-type Place = Int where 0 <= it <= 13
+type LowBulb = Int where 0 <= it <= 13
 
 test "props are accepted just when each is whole pixels on the string, and no bulb is in two" (
-  ranges: List<(Place, Place)>,
+  ranges: List<(LowBulb, LowBulb)>,
 ) {
   (few, size) = (ranges.first_items(3), each(1, 3, 4))
   is_valid = few.all(((first, last)) => first <= last < 12 and (last + 1 - first) % size == 0)

@@ -52,8 +52,8 @@ pub inline fn Reflections.each_guess(
   }
 
   if known >= 4 {
-    lookalikes.each_place(frame, pixel, source.load_le32(window - 4), place => {
-      if @reflection(prop, pixel, place + 4) is some(guess) { visit(guess) }
+    lookalikes.each_match(frame, pixel, source.load_le32(window - 4), first => {
+      if @reflection(prop, pixel, first + 4) is some(guess) { visit(guess) }
     })
   }
 }

@@ -135,7 +135,7 @@ pub fn dimmed(seed: u8, speed: Small, period: ShortPeriod, sparkles: [(u8, u8, L
     }
 
     if bulb is not 1..=36 { return 3 * tick + bulb }
-    place = if bulb <= 18 { bulb - 1 } else { 34 - bulb + 2 * ((bulb - 1) % 3) }
-    picture[(place + 3 * speed * (tick / period)) % 18] * levels[tick] / 1000
+    source = if bulb <= 18 { bulb - 1 } else { 34 - bulb + 2 * ((bulb - 1) % 3) }
+    picture[(source + 3 * speed * (tick / period)) % 18] * levels[tick] / 1000
   })
 }

@@ -22,7 +22,7 @@ const max_rounds = 4
 // bulbs. An effect that it steps over is found at another of its ticks.
 const max_stride = 64
 
-// Twinkling is full of chance matches. One that saves less than this isn't worth a place in the
+// Twinkling is full of chance matches. One that saves less than this isn't worth a slot in the
 // list, since the saving is only an estimate,
 const min_saving = 4
 
@@ -32,7 +32,7 @@ const promising_saving = 32
 // About how many bytes a dim's new level takes.
 const level_size = 3
 
-// A dim whose bulbs hold steady for this many ticks gives up its place, if others may need it.
+// A dim whose bulbs hold steady for this many ticks gives up its slot, if others may need it.
 const min_rest = 32
 
 data Candidate {

@@ -115,7 +115,7 @@ test "a chase that takes long strides is found on a short string" {
     == [Effect { rule: :shift(-3), first: 0, end: 7, start: 1, stop: 60 }]
 }
 
-test "with too few places for each house's shift, one shift runs through them all" {
+test "with too few slots for each house's shift, one shift runs through them all" {
   // Four houses of 30 bulbs, each with its own pattern.
   clip = samples.drawn(
     120,

@@ -33,9 +33,9 @@ def many_houses():
     brighter = bytes([*range(1, 256), 255])
     for tick in range(6):
         yield bytes(frame)
-        for place in range(16):
-            if place != 8 or tick == 0:
-                frame[place::20] = frame[place::20].translate(brighter)
+        for bulb in range(16):
+            if bulb != 8 or tick == 0:
+                frame[bulb::20] = frame[bulb::20].translate(brighter)
 
 
 def limit_time():
