@@ -1,21 +1,19 @@
 // The player's bounded list of effects.
 must not panic
 
+import ./controller { EffectCount }
 import ./effect { BulbCount, Effect }
 import ./fraction { Fraction }
 import ./instructions { Damaged }
 
-// The packed show's header has two bytes for it.
-pub type Limit = Int where 0 <= it <= 0xffff
-
 // The slots are allocated once. The first `count` are in use, in order.
 pub type ActiveEffects {
   pub readonly bulbs: BulbCount,
-  pub readonly limit: Limit,
+  pub readonly max_effects: EffectCount,
   slots: List<Effect>,
   count: Size = 0,
 }
-  claim @count <= @limit and @slots.size == @limit
+  claim @count <= @max_effects and @slots.size == @max_effects
   claim every effect in @slots { effect.fits(@bulbs) }
   claim is_in_order(@slots[..@count])
 
@@ -26,25 +24,25 @@ pub spec fn is_in_order(effects: [Effect]) -> Bool {
   }
 }
 
-pub fn ActiveEffects.new(bulbs: BulbCount, limit: Limit) -> ActiveEffects {
+pub fn ActiveEffects.new(bulbs: BulbCount, max_effects: EffectCount) -> ActiveEffects {
   claim result.list() == []
 
   unused = Effect { rule: :fade(0), first: 0, end: 1, start: 0, stop: 0 }
-  ActiveEffects { bulbs, limit, slots: List.filled(limit, unused) }
+  ActiveEffects { bulbs, max_effects, slots: List.filled(max_effects, unused) }
 }
 
 pub fn ActiveEffects.clear(edit self) { @count = 0 }
 
 pub fn ActiveEffects.list(self) -> [Effect] {
-  claim result.size <= @limit and is_in_order(result)
+  claim result.size <= @max_effects and is_in_order(result)
 
   @slots[..@count]
 }
 
 // An effect may start if the list has room, it stays on the string, and its bulbs are free in its
 // layer.
-pub spec fn may_start(effect: Effect, active: [Effect], bulbs: Int, limit: Int) -> Bool {
-  active.size < limit
+pub spec fn may_start(effect: Effect, active: [Effect], bulbs: Int, max_effects: Int) -> Bool {
+  active.size < max_effects
     and effect.stays_on(bulbs)
     and every other in active { other.precedes(effect) or effect.precedes(other) }
 }
@@ -61,10 +59,10 @@ pub spec fn not_stopped(active: [Effect], tick: Int) -> List<Effect> {
 }
 
 pub fn ActiveEffects.add(edit self, effect: Effect) {
-  claim succeeds == may_start(effect, (old self).list(), @bulbs, @limit)
+  claim succeeds == may_start(effect, (old self).list(), @bulbs, @max_effects)
   claim if succeeds { @list() == with_started(effect, (old self).list()) }
 
-  if @count == @limit or not effect.fits(@bulbs) { fail Damaged {} }
+  if @count == @max_effects or not effect.fits(@bulbs) { fail Damaged {} }
   at = @slots[..@count].partition_point(other => other.is_before(effect.layer(), effect.first))
   if at < @count and not effect.is_before(@slots[at].layer(), @slots[at].first) { fail Damaged {} }
 

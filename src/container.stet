@@ -27,10 +27,11 @@ import crc
 import cursor
 import leb128
 import xxh
+import ./controller { Controller }
 import ./effect { BulbCount, max_bulbs }
 import ./instructions { Damaged, first_size }
 import ./meaning { Setting, state_after }
-import ./player { Controller }
+import ./player
 
 pub table Format | magic: Str | checksum_size: Size {
   lsp1           | "LSP1"     | 4
@@ -86,6 +87,7 @@ pub fn read_header(bytes: [u8]) -> Header {
   if bytes.size < header_size { fail Damaged {} }
   bulbs = BulbCount.of(bytes.load_le32(4)) else fail Damaged {}
   controller = Controller { bulbs, max_effects: bytes.load_le16(8), knows_props: format is :lsp3 }
+
   Header { format, controller }
 }
 
@@ -324,7 +326,7 @@ pub spec fn is_end_mark(header: Header, bytes: [u8], ticks: Size) -> Bool {
 pub spec fn frame_in_body(controller: Controller, ticks: Int, body: [u8], tick: Int) -> List<u8>? {
   setting = Setting {
     bulbs: controller.bulbs,
-    limit: controller.max_effects,
+    max_effects: controller.max_effects,
     knows_props: controller.knows_props,
     ticks,
   }

@@ -1,10 +1,10 @@
 // The effects that have been chosen for a clip. No two share a bulb of a layer at the same tick.
-import ./active_effects { Limit }
+import ./controller { EffectCount }
 import ./dim { Dim }
 import ./effect { Effect, Layer, Rule }
 
 pub type Cover {
-  pub readonly limit: Limit,
+  pub readonly max_effects: EffectCount,
   pub readonly effects: List<Effect> = [],
   pub readonly dims: Map<Size, Dim> = Map(),  // By their positions in `effects`.
 
@@ -12,16 +12,16 @@ pub type Cover {
   pub readonly active: List<List<Size>>,
 }
   // No tick has more effects than the controller allows.
-  claim every at_tick in @active { at_tick.size <= @limit }
+  claim every at_tick in @active { at_tick.size <= @max_effects }
 
-pub fn Cover.new(ticks: Size, limit: Limit) -> Cover {
-  Cover { limit, active: List.filled(ticks, List<Size>()) }
+pub fn Cover.new(ticks: Size, max_effects: EffectCount) -> Cover {
+  Cover { max_effects, active: List.filled(ticks, List<Size>()) }
 }
 
-pub fn Cover.is_full(self, tick: Size) -> Bool { @active[tick].size >= @limit }
+pub fn Cover.is_full(self, tick: Size) -> Bool { @active[tick].size >= @max_effects }
 
-pub fn Cover.most_active(self) -> Limit {
-  claim result <= @limit
+pub fn Cover.most_active(self) -> EffectCount {
+  claim result <= @max_effects
 
   @active.max_by(at_tick => at_tick.size)?.size else 0
 }

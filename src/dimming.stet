@@ -59,7 +59,7 @@ type Finder {
 // `plain` is the cover that the clip has without props.
 pub fn find_dims(clip: Clip, props: [Prop], plain: Cover) -> List<Dim> {
   large = props.filter(prop => prop.end - prop.first >= min_bulbs)
-  if large.is_empty() or plain.limit == 0 { return [] }
+  if large.is_empty() or plain.max_effects == 0 { return [] }
 
   var dims = List<Dim>()
   for at, open in keys.open_ticks(clip, large, plain) {

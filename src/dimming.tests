@@ -11,17 +11,17 @@ fn breathing(value: Int, tick: Int) -> Int { value * min(tick % 40, 40 - tick % 
 const house = Prop { first: 0, end: 120 }
 
 // Returns what the search chooses once it has the dims, in order of their starts.
-fn effects_found(clip: Clip, props: [Prop], limit: u8 = 8) -> List<Text> {
-  dims = find_dims(clip, props, search.choose_cover(clip, limit))
-  effects = search.choose_cover(clip, limit, props, dims).effects
+fn effects_found(clip: Clip, props: [Prop], max_effects: u8 = 8) -> List<Text> {
+  dims = find_dims(clip, props, search.choose_cover(clip, max_effects))
+  effects = search.choose_cover(clip, max_effects, props, dims).effects
   summary.listed(effects.sorted_by(effect => effect.start))
 }
 
 // Returns how many bytes the clip takes, having checked what they show.
-fn packed_size(clip: Clip, props: [Prop], limit: u8 = 8) -> Size {
-  body = packer.pack(clip, limit, props)
+fn packed_size(clip: Clip, props: [Prop], max_effects: u8 = 8) -> Size {
+  body = packer.pack(clip, max_effects, props)
   playback = plain_player.play(clip.bulbs, body)
-  expect playback.frames == samples.frames(clip) and playback.most_active <= limit
+  expect playback.frames == samples.frames(clip) and playback.most_active <= max_effects
   body.size
 }
 
@@ -64,7 +64,7 @@ test "a dim and its mirror are one effect each, and a house outside the props ca
     breathing(max(texture(source), 20), tick)
   })
 
-  expect effects_found(clip, [house, Prop { first: 120, end: 240 }], limit: 3).sorted() == [
+  expect effects_found(clip, [house, Prop { first: 120, end: 240 }], max_effects: 3).sorted() == [
     "ticks 0-39: bulbs 0-119 dim",
     "ticks 1-39: bulbs 120-239 mirror 119-0 in pixels of 3",
     "ticks 1-39: bulbs 240-359 repeat 0-119",
@@ -87,7 +87,7 @@ test "a dim goes on after an effect that saves more" {
     }
   })
 
-  expect effects_found(clip, [house], limit: 1) == [
+  expect effects_found(clip, [house], max_effects: 1) == [
     "ticks 0-9: bulbs 0-119 dim",
     "ticks 10-17: bulbs 120-1199 fade by 1",
     "ticks 18-39: bulbs 0-119 dim",
@@ -113,10 +113,10 @@ test "a dimmed chase's feed is the first to go under a tight limit" {
     "ticks 0-78: bulbs 0-2 shift by -117",
   ]
   clip = chasing(3, 1)
-  expect effects_found(clip, [house], limit: 3) == all
-    and effects_found(clip, [house], limit: 2) == all[..2]
-  expect packed_size(clip, [house], limit: 2) <= picture_size + 80 * (tick_size + 6)
-  expect packed_size(clip, [house], limit: 1) <= packed_size(clip, [], limit: 1)
+  expect effects_found(clip, [house], max_effects: 3) == all
+    and effects_found(clip, [house], max_effects: 2) == all[..2]
+  expect packed_size(clip, [house], max_effects: 2) <= picture_size + 80 * (tick_size + 6)
+  expect packed_size(clip, [house], max_effects: 1) <= packed_size(clip, [], max_effects: 1)
 }
 
 type Pattern = noise | comet | marquee | halves | ramp
@@ -200,13 +200,13 @@ test "a dim that's holding steady gives up its slot, but only if that's needed" 
   })
 
   props = [house, Prop { first: 120, end: 240 }]
-  expect effects_found(clip, props, limit: 1) == [
+  expect effects_found(clip, props, max_effects: 1) == [
     "ticks 0-20: bulbs 0-119 dim",
     "ticks 21-60: bulbs 120-239 dim",
     "ticks 61-79: bulbs 0-119 dim",
   ]
 
-  expect effects_found(clip, props, limit: 32)
+  expect effects_found(clip, props, max_effects: 32)
     == ["ticks 0-79: bulbs 0-119 dim", "ticks 21-60: bulbs 120-239 dim"]
 }
 

@@ -152,7 +152,7 @@ fn Grower.grow_in_bounds(edit self, seed: Seed, cover: Cover) -> List<Effect> {
   var pieces = List<Effect>()
 
   // If the pieces would crowd the list, one effect with patches in its gaps may well be cheaper.
-  if ranges.size > max(cover.limit / 2, 1) { pieces.push(whole) }
+  if ranges.size > max(cover.max_effects / 2, 1) { pieces.push(whole) }
 
   for (left, right) in ranges {
     strip = Effect { ..whole, first: whole.first + left, end: whole.first + right }

@@ -2,13 +2,13 @@
 import cli
 import io
 import system
-import ./active_effects { Limit }
 import ./container { NotAShow }
+import ./controller { Controller, EffectCount }
 import ./export { BadExport, Form }
 import ./effect { BulbCount }
 import ./instructions { Damaged }
 import ./playback
-import ./player { Controller }
+import ./player
 import ./props { BadProp }
 import ./show_reader { ShowReader }
 import ./show_writer { ShowWriter }
@@ -27,12 +27,12 @@ type Command =
   | info(packed: cli.FileOrDash, Info)  // check a packed show, and describe it
 
 data Pack {
-  bulbs: BulbCount,           // how many bulbs each tick has
-  form: Form = :raw,          // how the show is written
-  max_effects: Limit = 32,    // how many effects the controller can run at once
-  cue: List<Size>,            // put a cue point at this tick
+  bulbs: BulbCount,  // how many bulbs each tick has
+  form: Form = :raw,  // how the show is written
+  max_effects: EffectCount = 32,  // how many effects the controller can run at once
+  cue: List<Size>,  // put a cue point at this tick
   cue_every: Interval = 400,  // put a cue point at every multiple of this many ticks
-  prop: List<Text>,           // these bulbs are one prop, with N (1, 3 or 4) to a pixel, or else 3
+  prop: List<Text>,  // these bulbs are one prop, with N (1, 3 or 4) to a pixel, or else 3
 }
 
 data Play {

@@ -38,14 +38,14 @@ pub fn csv_lines(values: [u8], bulbs: Size) -> List<Text> {
 // no props, it plays the file that the first release would have written too.
 pub fn check_every_start(
   clip: Clip,
-  limit: Size,
+  max_effects: Size,
   cues: [Int],
   cue_every: Size,
   named: [Text] = [],
 ) {
   values = samples.raw(clip)
   lines = csv_lines(values, clip.bulbs)
-  options = "--max-effects {limit} --cue-every {cue_every}"
+  options = "--max-effects {max_effects} --cue-every {cue_every}"
     + cues.map(tick => " --cue {tick}").join("")
     + named.map(prop => " --prop {prop}").join("")
 
@@ -53,13 +53,16 @@ pub fn check_every_start(
   expect pack_show(lines.join(""), clip.bulbs, "{options} --as csv").file == packed
 
   found = plain_reader.read_show(packed)
-  expect found.values == values and found.limit == limit and found.most_active <= limit
+  expect found.values == values
+    and found.max_effects == max_effects
+    and found.most_active <= max_effects
   expect found.cues == List
     .filled_by(clip.ticks, tick => tick)
     .filter(tick => tick % cue_every == 0 or cues.has(tick))
 
   versions: List<Version> = if named.is_empty() { [:lsp2, :lsp1] } else { [:lsp3] }
-  files = versions.map(version => plain_writer.file(version, clip.bulbs, limit, found.sections))
+  files =
+    versions.map(version => plain_writer.file(version, clip.bulbs, max_effects, found.sections))
   expect packed == files[0]
   for tick in 0..clip.ticks {
     expect run_command("play packed played --from {tick}") == CommandResult {}

@@ -7,7 +7,7 @@ import ./effect { Effect }
 import ./instructions { Damaged, first_order }
 
 // What a body is played with: the show's header, and how many ticks its section has.
-pub spec data Setting { bulbs: Int, limit: Int, knows_props: Bool, ticks: Int }
+pub spec data Setting { bulbs: Int, max_effects: Int, knows_props: Bool, ticks: Int }
 
 // All that's carried from one tick to the next. `previous` is what the frame was drawn from, which
 // has the dims' pictures. `rest` is the instructions that haven't been read.
@@ -72,7 +72,7 @@ pub spec fn obeyed(
     :start(effect) => {
       if left.size > 0 or effect.stop > setting.ticks { fail Damaged {} }
       if effect.rule.is_for_props() and not setting.knows_props { fail Damaged {} }
-      if not may_start(effect, effects, setting.bulbs, setting.limit) { fail Damaged {} }
+      if not may_start(effect, effects, setting.bulbs, setting.max_effects) { fail Damaged {} }
       obeyed(setting, tick, previous, left, with_started(effect, effects), rest)
     }
     :patch(gap, values) => {

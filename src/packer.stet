@@ -1,19 +1,19 @@
 // Turns a clip into the instructions that play it.
 import cursor
-import ./active_effects { Limit }
 import ./clip { Clip }
+import ./controller { Controller, EffectCount }
 import ./cover { Cover }
 import ./dimming
 import ./instructions { Damaged }
 import ./meaning { Setting, state_after }
 import ./patches
-import ./player { Controller, Player }
+import ./player { Player }
 import ./props { Prop }
 import ./search
 
 // The instructions mean just the clip's frames, on a controller with this limit.
-pub spec fn means(body: [u8], clip: Clip, max_effects: Limit, knows_props: Bool) -> Bool {
-  setting = Setting { bulbs: clip.bulbs, limit: max_effects, knows_props, ticks: clip.ticks }
+pub spec fn means(body: [u8], clip: Clip, max_effects: EffectCount, knows_props: Bool) -> Bool {
+  setting = Setting { bulbs: clip.bulbs, max_effects: max_effects, knows_props, ticks: clip.ticks }
   (every tick in 0..clip.ticks {
     state_after(setting, body, tick + 1) returns state and state.frame == clip.frame(tick)
   })
@@ -21,7 +21,7 @@ pub spec fn means(body: [u8], clip: Clip, max_effects: Limit, knows_props: Bool)
     and last.is_finished()
 }
 
-pub fn pack(clip: Clip, max_effects: Limit, props: [Prop] = []) -> List<u8> {
+pub fn pack(clip: Clip, max_effects: EffectCount, props: [Prop] = []) -> List<u8> {
   claim plays_back(result, clip, max_effects, props.size > 0)
   claim means(result, clip, max_effects, props.size > 0)
 
@@ -49,7 +49,7 @@ pub fn pack(clip: Clip, max_effects: Limit, props: [Prop] = []) -> List<u8> {
 
   spec checked = Setting {
     bulbs: clip.bulbs,
-    limit: most_active,
+    max_effects: most_active,
     knows_props: props.size > 0,
     ticks: clip.ticks,
   }
@@ -59,12 +59,18 @@ pub fn pack(clip: Clip, max_effects: Limit, props: [Prop] = []) -> List<u8> {
 }
 
 // Returns whether the real player accepts the instructions, and shows just the clip's frames.
-fn plays_back(body: [u8], clip: Clip, max_effects: Limit, knows_props: Bool = false) -> Bool {
+fn plays_back(body: [u8], clip: Clip, max_effects: EffectCount, knows_props: Bool = false) -> Bool {
   claim result == means(body, clip, max_effects, knows_props)
 
   var player = Player.new(Controller { bulbs: clip.bulbs, max_effects, knows_props }, clip.ticks)
   var input = cursor.new(body)
-  spec setting = Setting { bulbs: clip.bulbs, limit: max_effects, knows_props, ticks: clip.ticks }
+  spec setting = Setting {
+    bulbs: clip.bulbs,
+    max_effects: max_effects,
+    knows_props,
+    ticks: clip.ticks,
+  }
+
   for tick in 0..clip.ticks {
     invariant player.played == tick and player.setting() == setting and not player.is_drawing
     invariant state_after(setting, body, tick) returns now and now == player.state(input.rest)

@@ -9,20 +9,20 @@ test "any show plays back as it was, within any limit" (
   seed: u8,
   sketches: List<Sketch>,
   sparkles: List<(u8, u8, Level)>,
-  limit: Small,
+  max_effects: Small,
 ) {
   clip = samples.sketched(seed, sketches, sparkles)
-  playback = plain_player.play(40, pack(clip, limit))
-  expect playback.frames == samples.frames(clip) and playback.most_active <= limit
+  playback = plain_player.play(40, pack(clip, max_effects))
+  expect playback.frames == samples.frames(clip) and playback.most_active <= max_effects
 }
 
 test "a small or empty clip plays back as it was" (
   bulbs: FewBulbs,
   levels: List<Level>,
-  limit: Small,
+  max_effects: Small,
 ) {
   clip = samples.of_levels(bulbs, levels)
-  expect plain_player.play(bulbs, pack(clip, limit)).frames == samples.frames(clip)
+  expect plain_player.play(bulbs, pack(clip, max_effects)).frames == samples.frames(clip)
 }
 
 test "holding steady is free" {
@@ -44,10 +44,10 @@ test "any cover plays back right, in the player and in a plain one" (
   seed: u8,
   sketches: List<Sketch>,
   dims: List<(Small, Small, [u8; 5], [(u8, Small); 6])>,
-  limit: Small,
+  max_effects: Small,
 ) {
   clip = samples.flicker(12, 10, seed)
-  var cover = Cover.new(clip.ticks, limit)
+  var cover = Cover.new(clip.ticks, max_effects)
   for (first, start, picture, shown) in dims {
     poses = shown.map(((numerator, turn)) => Pose {
       level: Fraction { numerator, denominator: 255 },
@@ -64,9 +64,9 @@ test "any cover plays back right, in the player and in a plain one" (
   }
 
   body = write(clip, cover)
-  expect plays_back(body, clip, limit, knows_props: true)
+  expect plays_back(body, clip, max_effects, knows_props: true)
   playback = plain_player.play(clip.bulbs, body)
-  expect playback.frames == samples.frames(clip) and playback.most_active <= limit
+  expect playback.frames == samples.frames(clip) and playback.most_active <= max_effects
 }
 
 test "a marquee takes a few bytes, however long it runs" {
@@ -81,16 +81,16 @@ test "naming props, rightly or wrongly, changes no brightness and never costs a 
   seed: u8,
   sketches: List<Sketch>,
   sparkles: List<(u8, u8, Level)>,
-  limit: Small,
+  max_effects: Small,
   first: Small,
   pixel_size: PixelSize,
 ) {
   clip = samples.sketched(seed, sketches, sparkles)
   props = [Prop { first, end: first + 24, pixel_size }, Prop { first: first + 24, end: first + 33 }]
-  body = pack(clip, limit, props)
+  body = pack(clip, max_effects, props)
   playback = plain_player.play(40, body)
-  expect playback.frames == samples.frames(clip) and playback.most_active <= limit
-  expect body.size <= pack(clip, limit).size
+  expect playback.frames == samples.frames(clip) and playback.most_active <= max_effects
+  expect body.size <= pack(clip, max_effects).size
 }
 
 // Expects a shift, and a small file, whether or not the string is named as a prop.

@@ -6,7 +6,7 @@ import ./plain_player
 
 pub data Show {
   bulbs: Int,
-  limit: Int,
+  max_effects: Int,
   cues: List<Int> = [],
   values: List<u8> = [],
   most_active: Int = 0,
@@ -18,7 +18,7 @@ pub fn read_show(file: [u8]) -> Show {
   magic = input.bytes(4).utf8_lossy()
   expect magic is "LSP1" | "LSP2" | "LSP3"
   bulbs = input.le32()
-  var show = Show { bulbs, limit: input.le16() }, link = u64(0)
+  var show = Show { bulbs, max_effects: input.le16() }, link = u64(0)
   loop {
     first_tick = show.values.size / bulbs
     context = concat([file[..10], u64(first_tick).le_bytes()])

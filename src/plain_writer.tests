@@ -10,10 +10,10 @@ pub type Version = lsp1 | lsp2 | lsp3
 pub fn parts(
   version: Version,
   bulbs: Int,
-  limit: Int,
+  max_effects: Int,
   sections: [(Size, List<u8>)],
 ) -> List<List<u8>> {
-  header = concat([version.name.upper_ascii(), u32(bulbs).le_bytes(), u16(limit).le_bytes()])
+  header = concat([version.name.upper_ascii(), u32(bulbs).le_bytes(), u16(max_effects).le_bytes()])
   var all = [copy header].list(), first_tick = 0, checksum = u64(0)
   for (ticks, body) in sections {
     context = concat([header, u64(first_tick).le_bytes()])
@@ -39,8 +39,13 @@ pub fn parts(
   all
 }
 
-pub fn file(version: Version, bulbs: Int, limit: Int, sections: [(Size, List<u8>)]) -> List<u8> {
-  parts(version, bulbs, limit, sections).flat_map(part => part)
+pub fn file(
+  version: Version,
+  bulbs: Int,
+  max_effects: Int,
+  sections: [(Size, List<u8>)],
+) -> List<u8> {
+  parts(version, bulbs, max_effects, sections).flat_map(part => part)
 }
 
 fn varint(number: Size) -> List<u8> {

@@ -2,18 +2,12 @@
 must not panic
 
 import cursor { Cursor }
-import ./active_effects { ActiveEffects, Limit, is_in_order }
+import ./active_effects { ActiveEffects, is_in_order }
+import ./controller { Controller }
 import ./effect { BulbCount, Effect, Rule }
 import ./instructions { Damaged, Instruction, Rest, first_instruction }
 import ./meaning {
   Setting, State, moves, next_brightness, next_state, obeyed, painted, state_after, with_pictures,
-}
-
-// What a show is packed for.
-pub data Controller {
-  bulbs: BulbCount,
-  max_effects: Limit,
-  knows_props: Bool = false,  // It can play the effects that are only found in props.
 }
 
 // Plays the instructions from one cue point up to the next. Nothing is carried over from an earlier
@@ -43,11 +37,16 @@ pub type Progress =
   | finished    // There are no more ticks.
 
 pub spec fn Player.setting(self) -> Setting {
-  Setting { bulbs: @effects.bulbs, limit: @effects.limit, knows_props: @knows_props, ticks: @ticks }
+  Setting {
+    bulbs: @effects.bulbs,
+    max_effects: @effects.max_effects,
+    knows_props: @knows_props,
+    ticks: @ticks,
+  }
 }
 
 pub spec fn Player.controller(self) -> Controller {
-  Controller { bulbs: @effects.bulbs, max_effects: @effects.limit, knows_props: @knows_props }
+  Controller { bulbs: @effects.bulbs, max_effects: @effects.max_effects, knows_props: @knows_props }
 }
 
 // The state between two ticks, if `rest` is all the instructions that it hasn't read.
@@ -84,7 +83,8 @@ spec fn Player.outcome(self, rest: [u8]) -> State? {
 }
 
 pub fn Player.new(controller: Controller, ticks: Size) -> Player {
-  claim result.effects.limit == controller.max_effects and result.frame.size == controller.bulbs
+  claim result.effects.max_effects == controller.max_effects
+    and result.frame.size == controller.bulbs
   claim result.setting().knows_props == controller.knows_props
   claim result.played == 0 and result.setting().ticks == ticks and not result.is_drawing
   claim every body: Rest {
@@ -113,7 +113,8 @@ pub fn Player.restart(edit self, ticks: Size) {
 pub fn Player.advance(edit self, edit input: Cursor, has_more: Bool) -> Progress {
   claim never allocates
   claim terminates
-  claim @effects.limit == old @effects.limit and @effects.list().size <= @effects.limit
+  claim @effects.max_effects == old @effects.max_effects
+    and @effects.list().size <= @effects.max_effects
   claim @setting() == (old self).setting()
   claim input.rest == (old input.rest)[old input.remaining() - input.remaining()..]
 

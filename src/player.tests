@@ -1,3 +1,4 @@
+import ./controller { Controller, EffectCount }
 import ./packer
 import ./props { Prop }
 import ./samples { Level, ShortPeriod, Sketch, Small }
@@ -26,7 +27,12 @@ fn frames_in_pieces(
   }
 }
 
-fn frames_of(bulbs: BulbCount, ticks: Size, body: [u8], max_effects: Limit = 2) -> List<List<u8>> {
+fn frames_of(
+  bulbs: BulbCount,
+  ticks: Size,
+  body: [u8],
+  max_effects: EffectCount = 2,
+) -> List<List<u8>> {
   frames_in_pieces(Controller { bulbs, max_effects }, ticks, body, piece: body.size)
 }
 
@@ -132,7 +138,7 @@ fn frames_with_props(
   bulbs: BulbCount,
   ticks: Size,
   body: [u8],
-  max_effects: Limit = 3,
+  max_effects: EffectCount = 3,
 ) -> List<List<u8>> {
   frames_in_pieces(
     Controller { bulbs, max_effects, knows_props: true },

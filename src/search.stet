@@ -2,8 +2,8 @@
 //
 // A round grows candidates from the changes that no effect covers, and takes them in order of the
 // bytes that they save. So when the limit is tight, it's the least useful ones that are left out.
-import ./active_effects { Limit }
 import ./clip { Clip }
+import ./controller { EffectCount }
 import ./cover { Cover }
 import ./dim { Dim, feed_of }
 import ./effect { Effect }
@@ -54,12 +54,17 @@ type Search {
   predicted: List<u8>,
 }
 
-pub fn choose_cover(clip: Clip, limit: Limit, props: [Prop] = [], dims: [Dim] = []) -> Cover {
-  claim every at_tick in result.active { at_tick.size <= limit }
+pub fn choose_cover(
+  clip: Clip,
+  max_effects: EffectCount,
+  props: [Prop] = [],
+  dims: [Dim] = [],
+) -> Cover {
+  claim every at_tick in result.active { at_tick.size <= max_effects }
 
   var search = Search {
     clip,
-    cover: Cover.new(clip.ticks, limit),
+    cover: Cover.new(clip.ticks, max_effects),
     marks: Marks.new(clip),
     proposer: Proposer.new(clip, props),
     grower: Grower.new(clip),
@@ -128,7 +133,7 @@ fn Search.take_dim(edit self, dim: Dim) {
     List.filled_by(dim.poses.size, at => @cover.has_room(dim.start + at, dim.first, dim.end()))
   for shift in shifts {
     for tick in shift.start..shift.stop {
-      if @cover.active[tick].size + 2 > @cover.limit { has_room[tick - dim.start] = false }
+      if @cover.active[tick].size + 2 > @cover.max_effects { has_room[tick - dim.start] = false }
     }
   }
 
@@ -164,7 +169,7 @@ fn Search.offer_dims(edit self, dims: [Dim]) {
       }
 
       rest = demand[rest_start..tick]
-      if rest.size >= min_rest and rest.any(count => count > @cover.limit) {
+      if rest.size >= min_rest and rest.any(count => count > @cover.max_effects) {
         @offer_dim(dim.during(replace(edit start, tick), rest_start))
       }
 

@@ -22,9 +22,10 @@ test "a tight limit keeps the effects that save the most" {
     faint_texture(bulb) + tick * (if bulb < 10 { 1 } else if bulb < 50 { 2 } else { 3 })
   })
 
-  limit = each(0..=4)
-  ranges = choose_cover(clip, limit).effects.map(effect => (Int(effect.first), Int(effect.end)))
-  expect ranges == [(10, 50), (50, 70), (0, 10)].first_items(limit)
+  max_effects = each(0..=4)
+  ranges =
+    choose_cover(clip, max_effects).effects.map(effect => (Int(effect.first), Int(effect.end)))
+  expect ranges == [(10, 50), (50, 70), (0, 10)].first_items(max_effects)
 }
 
 test "a pattern that slides along a house is one effect, at any speed in either direction" {

@@ -8,9 +8,10 @@ import ./container {
   Header, Section, blocks_of, blocks_size, checked_body, checksum_after, first_block, frame_at,
   frame_in_body, frame_in_sections, header_of,
 }
+import ./controller { Controller }
 import ./instructions { Rest }
 import ./packer
-import ./player { Controller }
+import ./player
 import ./props { Prop }
 
 // A batch is packed at the first cue point where it has reached either of these, which bounds the

@@ -1,3 +1,4 @@
+import ./controller { Controller }
 import ./plain_reader
 import ./samples { Level }
 

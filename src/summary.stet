@@ -1,6 +1,7 @@
 // Describes a packed show, from what the player does with it.
+import ./controller { Controller }
 import ./effect { Effect }
-import ./player { Controller, Player }
+import ./player { Player }
 import ./show_reader { ShowReader }
 
 pub type Summary {

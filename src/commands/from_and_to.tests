@@ -22,13 +22,18 @@ test "any drawn show plays from any tick, whatever its cue points and limit" (
   seed: u8,
   sketches: List<Sketch>,
   sparkles: List<(u8, u8, Level)>,
-  limit: Small,
+  max_effects: Small,
   cues: List<SketchedTick>,
   cue_every: SketchedInterval,
 ) with scenarios {
   clip = samples.sketched(seed, sketches, sparkles)
   with_tool(
-    () => check_every_start(clip, limit, cues.first_items(3).map(tick => Int(tick)), cue_every)
+    () => check_every_start(
+      clip,
+      max_effects,
+      cues.first_items(3).map(tick => Int(tick)),
+      cue_every,
+    )
   )
 }
 
@@ -48,8 +53,8 @@ test "each kind of effect carries on across a cue point, even between its steps"
 
   cue = each(10, 11, 12)
   with_tool(() => {
-    check_every_start(clip, limit: 2, cues: [cue], cue_every: 400)
-    check_every_start(clip, limit: 8, cues: [cue], cue_every: 400)
+    check_every_start(clip, max_effects: 2, cues: [cue], cue_every: 400)
+    check_every_start(clip, max_effects: 8, cues: [cue], cue_every: 400)
 
     // All four were found on both sides of the cue point, so they're what was played.
     effects = run_command("info packed --effects").stdout

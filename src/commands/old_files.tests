@@ -119,7 +119,7 @@ test "a plain reader finds the same show in the saved LSP1 file and in a new one
     fresh = pack_show(saved.values, saved.bulbs, "--cue 6 --cue 10 --max-effects 300")
     for file in [saved.file[..], fresh.file[..]] {
       found = plain_reader.read_show(file)
-      expect found.bulbs == 24 and found.limit == 300 and found.cues == [0, 6, 10]
+      expect found.bulbs == 24 and found.max_effects == 300 and found.cues == [0, 6, 10]
       expect found.values == saved.values
     }
   })

@@ -42,13 +42,13 @@ test "a show with props plays from any tick within any limit, even if they're na
   speed: Small,
   period: ShortPeriod,
   sparkles: List<(u8, u8, Level)>,
-  limit: Small,
+  max_effects: Small,
   cue: SketchedTick,
   is_misnamed: Bool,
 ) with scenarios {
   clip = samples.dimmed(seed, speed, period, sparkles)
   named: List<Text> = if is_misnamed { ["0-19:4", "22-38:1"] } else { ["19-36", "1-18"] }
-  with_tool(() => check_every_start(clip, limit, [cue], 400, named))
+  with_tool(() => check_every_start(clip, max_effects, [cue], 400, named))
 }
 
 test "a dimmed candy cane beside a wide band plays from any tick" with scenarios {
@@ -61,7 +61,9 @@ test "a dimmed candy cane beside a wide band plays from any tick" with scenarios
     if is_lit { 255 * (8 - tick) / 8 } else { 0 }
   })
 
-  with_tool(() => check_every_start(clip, limit: 32, cues: [], cue_every: 400, named: ["0-23"]))
+  with_tool(() => check_every_start(clip, max_effects: 32, cues: [], cue_every: 400, named: [
+    "0-23",
+  ]))
 }
 
 test "only a show with props has the header that earlier players refuse" with scenarios {
