@@ -324,13 +324,6 @@ pub spec fn is_end_mark(header: Header, bytes: [u8], ticks: Size) -> Bool {
 }
 
 pub spec fn frame_in_body(controller: Controller, ticks: Int, body: [u8], tick: Int) -> List<u8>? {
-  setting = Setting {
-    bulbs: controller.bulbs,
-    max_effects: controller.max_effects,
-    knows_props: controller.knows_props,
-    ticks,
-  }
-
-  state = state_after(setting, body, tick + 1) catch _ { return none }
+  state = state_after(Setting { controller, ticks }, body, tick + 1) catch _ { return none }
   state.frame
 }

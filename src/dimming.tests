@@ -19,7 +19,7 @@ fn effects_found(clip: Clip, props: [Prop], max_effects: u8 = 8) -> List<Text> {
 
 // Returns how many bytes the clip takes, having checked what they show.
 fn packed_size(clip: Clip, props: [Prop], max_effects: u8 = 8) -> Size {
-  body = packer.pack(clip, max_effects, props)
+  body = packer.pack_within(clip, max_effects, props)
   playback = plain_player.play(clip.bulbs, body)
   expect playback.frames == samples.frames(clip) and playback.most_active <= max_effects
   body.size
@@ -233,7 +233,7 @@ fn dimmed_chase_size(by_pixels: Int, period: Int, pixel_at: fn(Int) -> Pixel) ->
     pixel[bulb % 3] * min(tick, 400 - tick) / 200
   })
 
-  packer.pack(clip, 32, [Prop { first: 0, end: 600 }]).size
+  packer.pack_within(clip, 32, [Prop { first: 0, end: 600 }]).size
 }
 
 type WithWhite = candy_cane | shades | scattered | ramp | stripes

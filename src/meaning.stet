@@ -3,11 +3,12 @@
 part proofs/meaning
 
 import ./active_effects { has_dim_at, may_start, not_stopped, with_level, with_started }
+import ./controller { Controller }
 import ./effect { Effect }
 import ./instructions { Damaged, first_order }
 
-// What a body is played with: the show's header, and how many ticks its section has.
-pub spec data Setting { bulbs: Int, max_effects: Int, knows_props: Bool, ticks: Int }
+// What a body is played with: the show's controller, and how many ticks its section has.
+pub spec data Setting { controller: Controller, ticks: Int }
 
 // All that's carried from one tick to the next. `previous` is what the frame was drawn from, which
 // has the dims' pictures. `rest` is the instructions that haven't been read.
@@ -25,7 +26,7 @@ pub spec fn state_after(setting: Setting, body: [u8], ticks: Int) -> State fails
     return next_state(setting, ticks - 1, state_after(setting, body, ticks - 1))
   }
 
-  dark = repeated_byte(0, max(setting.bulbs, 0))
+  dark = repeated_byte(0, max(setting.controller.bulbs, 0))
   State { frame: dark, previous: dark, effects: [], quiet_ticks: 0, rest: body }
 }
 
@@ -33,7 +34,7 @@ pub spec fn state_after(setting: Setting, body: [u8], ticks: Int) -> State fails
 pub spec fn State.is_finished(self) -> Bool { @quiet_ticks == 0 and @rest.size == 0 }
 
 pub spec fn next_state(setting: Setting, tick: Int, before: State) -> State fails Damaged {
-  previous = if setting.knows_props and tick > 0 {
+  previous = if setting.controller.knows_props and tick > 0 {
     with_pictures(before.effects, tick - 1, before.previous, before.frame)
   } else {
     before.frame
@@ -44,7 +45,7 @@ pub spec fn next_state(setting: Setting, tick: Int, before: State) -> State fail
     return obeyed(setting, tick, previous, [], effects, before.rest)
   }
 
-  frame = painted(effects, tick, previous, [], setting.bulbs)
+  frame = painted(effects, tick, previous, [], setting.controller.bulbs)
   State { frame, previous, effects, quiet_ticks: before.quiet_ticks - 1, rest: before.rest }
 }
 
@@ -67,16 +68,17 @@ pub spec fn obeyed(
 ) -> State fails Damaged {
   decreases bytes.size
 
+  Controller { bulbs, max_effects, knows_props } = setting.controller
   (order, rest) = first_order(bytes, tick)
   match order {
     :start(effect) => {
       if left.size > 0 or effect.stop > setting.ticks { fail Damaged {} }
-      if effect.rule.is_for_props() and not setting.knows_props { fail Damaged {} }
-      if not may_start(effect, effects, setting.bulbs, setting.max_effects) { fail Damaged {} }
+      if effect.rule.is_for_props() and not knows_props { fail Damaged {} }
+      if not may_start(effect, effects, bulbs, max_effects) { fail Damaged {} }
       obeyed(setting, tick, previous, left, with_started(effect, effects), rest)
     }
     :patch(gap, values) => {
-      if left.size + gap + values.size > setting.bulbs { fail Damaged {} }
+      if left.size + gap + values.size > bulbs { fail Damaged {} }
       patched = painted(effects, tick, previous, left, left.size + gap) + values
       obeyed(setting, tick, previous, patched, effects, rest)
     }
@@ -86,11 +88,11 @@ pub spec fn obeyed(
     }
     :picture(first, values) => {
       end = first + values.size
-      if not (setting.knows_props and 0 <= first and end <= previous.size) { fail Damaged {} }
+      if not (knows_props and 0 <= first and end <= previous.size) { fail Damaged {} }
       obeyed(setting, tick, previous[..first] + values + previous[end..], left, effects, rest)
     }
     :end(quiet_ticks) => {
-      frame = painted(effects, tick, previous, left, setting.bulbs)
+      frame = painted(effects, tick, previous, left, bulbs)
       State { frame, previous, effects, quiet_ticks, rest }
     }
   }

@@ -1,7 +1,7 @@
 // Turns a clip into the instructions that play it.
 import cursor
 import ./clip { Clip }
-import ./controller { Controller, EffectCount }
+import ./controller { Controller }
 import ./cover { Cover }
 import ./dimming
 import ./instructions { Damaged }
@@ -11,9 +11,9 @@ import ./player { Player }
 import ./props { Prop }
 import ./search
 
-// The instructions mean just the clip's frames, on a controller with this limit.
-pub spec fn means(body: [u8], clip: Clip, max_effects: EffectCount, knows_props: Bool) -> Bool {
-  setting = Setting { bulbs: clip.bulbs, max_effects: max_effects, knows_props, ticks: clip.ticks }
+// The instructions mean just the clip's frames, on this controller.
+pub spec fn means(body: [u8], clip: Clip, controller: Controller) -> Bool {
+  setting = Setting { controller, ticks: clip.ticks }
   (every tick in 0..clip.ticks {
     state_after(setting, body, tick + 1) returns state and state.frame == clip.frame(tick)
   })
@@ -21,56 +21,47 @@ pub spec fn means(body: [u8], clip: Clip, max_effects: EffectCount, knows_props:
     and last.is_finished()
 }
 
-pub fn pack(clip: Clip, max_effects: EffectCount, props: [Prop] = []) -> List<u8> {
-  claim plays_back(result, clip, max_effects, props.size > 0)
-  claim means(result, clip, max_effects, props.size > 0)
+pub fn pack(clip: Clip, controller: Controller, props: [Prop] = []) -> List<u8> {
+  claim plays_back(result, clip, controller)
+  claim means(result, clip, controller)
 
   // Naming props never costs a byte.
-  claim result.size <= write(clip, search.choose_cover(clip, max_effects)).size
-  claim if props.size == 0 {
-    result == write(clip, search.choose_cover(clip, max_effects))
+  claim result.size <= write(clip, search.choose_cover(clip, controller.max_effects)).size
+  claim if not controller.knows_props {
+    result == write(clip, search.choose_cover(clip, controller.max_effects))
   }
 
-  plain = search.choose_cover(clip, max_effects)
+  plain = search.choose_cover(clip, controller.max_effects)
   var body = write(clip, plain), most_active = plain.most_active()
-  if props.size > 0 {
+  if controller.knows_props {
     dims = dimming.find_dims(clip, props, plain)
 
     // The search is greedy, so having more to choose from can make it do worse.
-    cover = search.choose_cover(clip, max_effects, props, dims)
+    cover = search.choose_cover(clip, controller.max_effects, props, dims)
     with_props = write(clip, cover)
     if with_props.size < body.size { (body, most_active) = (with_props, cover.most_active()) }
   }
 
   // A player takes time to make in proportion to its limit, so this one has no room to spare.
-  if not plays_back(body, clip, most_active, props.size > 0) {
+  smallest = Controller { ..controller, max_effects: most_active }
+  if not plays_back(body, clip, smallest) {
     panic("the packed clip doesn't play back as the original")
   }
 
-  spec checked = Setting {
-    bulbs: clip.bulbs,
-    max_effects: most_active,
-    knows_props: props.size > 0,
-    ticks: clip.ticks,
-  }
-
-  proof meaning.higher_limit_shows_the_same(checked, max_effects, body)
+  proof meaning.higher_limit_shows_the_same(
+    Setting { controller: smallest, ticks: clip.ticks },
+    Setting { controller, ticks: clip.ticks },
+    body,
+  )
   body
 }
 
 // Returns whether the real player accepts the instructions, and shows just the clip's frames.
-fn plays_back(body: [u8], clip: Clip, max_effects: EffectCount, knows_props: Bool = false) -> Bool {
-  claim result == means(body, clip, max_effects, knows_props)
+fn plays_back(body: [u8], clip: Clip, controller: Controller) -> Bool {
+  claim result == means(body, clip, controller)
 
-  var player = Player.new(Controller { bulbs: clip.bulbs, max_effects, knows_props }, clip.ticks)
-  var input = cursor.new(body)
-  spec setting = Setting {
-    bulbs: clip.bulbs,
-    max_effects: max_effects,
-    knows_props,
-    ticks: clip.ticks,
-  }
-
+  var player = Player.new(controller, clip.ticks), input = cursor.new(body)
+  spec setting = player.setting()
   for tick in 0..clip.ticks {
     invariant player.played == tick and player.setting() == setting and not player.is_drawing
     invariant state_after(setting, body, tick) returns now and now == player.state(input.rest)
@@ -78,7 +69,7 @@ fn plays_back(body: [u8], clip: Clip, max_effects: EffectCount, knows_props: Boo
       state_after(setting, body, earlier + 1) returns state and state.frame == clip.frame(earlier)
     }
 
-    prove if means(body, clip, max_effects, knows_props) {
+    prove if means(body, clip, controller) {
       state_after(setting, body, tick + 1) returns next and next.frame == clip.frame(tick)
     }
 

@@ -1,9 +1,19 @@
 import random
+import ./controller { Controller, EffectCount }
 import ./dim { Dim, Pose, feed_of }
 import ./fraction { Fraction }
 import ./plain_player
 import ./props { PixelSize }
 import ./samples { FewBulbs, Level, Sketch, Small }
+
+fn controller_for(clip: Clip, max_effects: EffectCount, knows_props: Bool = false) -> Controller {
+  Controller { bulbs: clip.bulbs, max_effects, knows_props }
+}
+
+// Packs for the controller that the command would, given this limit and these props.
+pub fn pack_within(clip: Clip, max_effects: EffectCount, props: [Prop] = []) -> List<u8> {
+  pack(clip, controller_for(clip, max_effects, knows_props: not props.is_empty()), props)
+}
 
 test "any show plays back as it was, within any limit" (
   seed: u8,
@@ -12,7 +22,7 @@ test "any show plays back as it was, within any limit" (
   max_effects: Small,
 ) {
   clip = samples.sketched(seed, sketches, sparkles)
-  playback = plain_player.play(40, pack(clip, max_effects))
+  playback = plain_player.play(40, pack_within(clip, max_effects))
   expect playback.frames == samples.frames(clip) and playback.most_active <= max_effects
 }
 
@@ -22,22 +32,24 @@ test "a small or empty clip plays back as it was" (
   max_effects: Small,
 ) {
   clip = samples.of_levels(bulbs, levels)
-  expect plain_player.play(bulbs, pack(clip, max_effects)).frames == samples.frames(clip)
+  expect plain_player.play(bulbs, pack_within(clip, max_effects)).frames == samples.frames(clip)
 }
 
 test "holding steady is free" {
-  expect pack(samples.drawn(3, 16, (_, bulb) => bulb + 1), 0) == [2 * 8 + 1, 0, 1, 2, 3, 15 * 8]
+  expect pack_within(samples.drawn(3, 16, (_, bulb) => bulb + 1), 0)
+    == [2 * 8 + 1, 0, 1, 2, 3, 15 * 8]
 }
 
 test "the check notices a wrong bulb, a missing or extra tick and an effect over the limit" {
   clip = samples.drawn(1, 2, (_, _) => 7)
-  expect plays_back([1, 0, 7, 8], clip, 0)
-  expect not plays_back([1, 0, 7, 0, 1, 0, 6, 0], clip, 0)
-  expect not plays_back([1, 0, 7, 0], clip, 0)
-  expect not plays_back([1, 0, 7, 16], clip, 0)
+  (no_effects, one_effect) = (controller_for(clip, 0), controller_for(clip, 1))
+  expect plays_back([1, 0, 7, 8], clip, no_effects)
+  expect not plays_back([1, 0, 7, 0, 1, 0, 6, 0], clip, no_effects)
+  expect not plays_back([1, 0, 7, 0], clip, no_effects)
+  expect not plays_back([1, 0, 7, 16], clip, no_effects)
 
   fade_in: List<u8> = [3, 14, 0, 0, 1, 8]
-  expect plays_back(fade_in, clip, 1) and not plays_back(fade_in, clip, 0)
+  expect plays_back(fade_in, clip, one_effect) and not plays_back(fade_in, clip, no_effects)
 }
 
 test "any cover plays back right, in the player and in a plain one" (
@@ -64,7 +76,7 @@ test "any cover plays back right, in the player and in a plain one" (
   }
 
   body = write(clip, cover)
-  expect plays_back(body, clip, max_effects, knows_props: true)
+  expect plays_back(body, clip, controller_for(clip, max_effects, knows_props: true))
   playback = plain_player.play(clip.bulbs, body)
   expect playback.frames == samples.frames(clip) and playback.most_active <= max_effects
 }
@@ -74,7 +86,7 @@ test "a marquee takes a few bytes, however long it runs" {
     if bulb >= 2 and (bulb - tick / 2).floor_mod(7) < 2 { 255 } else { 0 }
   })
 
-  expect pack(clip, 2).size <= 40
+  expect pack_within(clip, 2).size <= 40
 }
 
 test "naming props, rightly or wrongly, changes no brightness and never costs a byte" (
@@ -87,17 +99,17 @@ test "naming props, rightly or wrongly, changes no brightness and never costs a 
 ) {
   clip = samples.sketched(seed, sketches, sparkles)
   props = [Prop { first, end: first + 24, pixel_size }, Prop { first: first + 24, end: first + 33 }]
-  body = pack(clip, max_effects, props)
+  body = pack_within(clip, max_effects, props)
   playback = plain_player.play(40, body)
   expect playback.frames == samples.frames(clip) and playback.most_active <= max_effects
-  expect body.size <= pack(clip, max_effects).size
+  expect body.size <= pack_within(clip, max_effects).size
 }
 
 // Expects a shift, and a small file, whether or not the string is named as a prop.
 fn check_chase(clip: Clip) {
   for props in [List<Prop>(), [Prop { first: 0, end: clip.bulbs }]] {
     expect search.choose_cover(clip, 32, props).effects.any(effect => effect.rule is :shift(_))
-    expect pack(clip, 32, props).size <= 250
+    expect pack_within(clip, 32, props).size <= 250
   }
 }
 

@@ -36,14 +36,7 @@ pub type Progress =
   | needs_more  // What's left of the input has to be given again, with more after it.
   | finished    // There are no more ticks.
 
-pub spec fn Player.setting(self) -> Setting {
-  Setting {
-    bulbs: @effects.bulbs,
-    max_effects: @effects.max_effects,
-    knows_props: @knows_props,
-    ticks: @ticks,
-  }
-}
+pub spec fn Player.setting(self) -> Setting { Setting { controller: @controller(), ticks: @ticks } }
 
 pub spec fn Player.controller(self) -> Controller {
   Controller { bulbs: @effects.bulbs, max_effects: @effects.max_effects, knows_props: @knows_props }
@@ -83,9 +76,7 @@ spec fn Player.outcome(self, rest: [u8]) -> State? {
 }
 
 pub fn Player.new(controller: Controller, ticks: Size) -> Player {
-  claim result.effects.max_effects == controller.max_effects
-    and result.frame.size == controller.bulbs
-  claim result.setting().knows_props == controller.knows_props
+  claim result.controller() == controller and result.frame.size == controller.bulbs
   claim result.played == 0 and result.setting().ticks == ticks and not result.is_drawing
   claim every body: Rest {
     result.state(body.bytes) == state_after(result.setting(), body.bytes, 0)

@@ -46,7 +46,7 @@ test "where the instructions are cut makes no difference, even if they're damage
   damage: (u16, u8)?,
 ) {
   clip = samples.sketched(seed, sketches, sparkles)
-  var body = packer.pack(clip, 4)
+  var body = packer.pack_within(clip, 4)
   if damage is some((at, value)) { body[Int(at) % body.size] = value }
 
   controller = Controller { bulbs: clip.bulbs, max_effects: 4 }
@@ -227,7 +227,7 @@ test "a dim's instructions can be cut anywhere, even if they're damaged" (
   damage: (u16, u8)?,
 ) {
   clip = samples.dimmed(seed, speed, period, [])
-  var body = packer.pack(clip, 4, [Prop { first: 1, end: 19 }, Prop { first: 19, end: 37 }])
+  var body = packer.pack_within(clip, 4, [Prop { first: 1, end: 19 }, Prop { first: 19, end: 37 }])
   if damage is some((at, value)) { body[Int(at) % body.size] = value }
 
   controller = Controller { bulbs: clip.bulbs, max_effects: 4, knows_props: true }

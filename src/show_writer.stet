@@ -120,14 +120,13 @@ fn ShowWriter.pack_batch(edit self) {
   claim @batch.is_empty() and @pushed == old @pushed and @taken == old @taken
 
   clips = @batch.take()
-  max_effects = @controller.max_effects
-  bodies = parallel.map(clips, clip => packer.pack(clip, max_effects, @props))
+  bodies = parallel.map(clips, clip => packer.pack(clip, @controller, @props))
   for at, body in take bodies {
     invariant @pushed[@packed_ticks..] == frames_in(clips[at..])
     invariant begins_show(@taken + @output, @controller, @pushed[..@packed_ticks])
 
     section = Section { first_tick: @packed_ticks, ticks: clips[at].ticks, link: @link, body }
-    prove packer.means(section.body, clips[at], max_effects, @controller.knows_props)
+    prove packer.means(section.body, clips[at], @controller)
     prove @pushed[..@packed_ticks + section.ticks] == @pushed[..@packed_ticks] + clips[at].frames()
     proof section_adds_frames(
       @taken + @output,

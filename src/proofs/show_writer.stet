@@ -27,7 +27,7 @@ proof fn section_adds_frames(
 ) {
   require begins_show(bytes, controller, frames), section.first_tick == frames.size
   require clip.bulbs == controller.bulbs and clip.ticks == section.ticks and clip.ticks > 0
-  require packer.means(section.body, clip, controller.max_effects, controller.knows_props)
+  require packer.means(section.body, clip, controller)
 
   claim begins_show(bytes + section.stored(controller), controller, frames + clip.frames())
 
