@@ -1,7 +1,7 @@
 // Turns a clip into the instructions that play it.
 import cursor
 import ./clip { Clip }
-import ./controller { Controller }
+import ./controller { Controller, EffectCount }
 import ./cover { Cover }
 import ./dimming
 import ./instructions { Damaged }
@@ -31,29 +31,49 @@ pub fn pack(clip: Clip, controller: Controller, props: [Prop] = []) -> List<u8> 
     result == write(clip, search.choose_cover(clip, controller.max_effects))
   }
 
-  plain = search.choose_cover(clip, controller.max_effects)
-  var body = write(clip, plain), most_active = plain.most_active()
-  if controller.knows_props {
-    dims = dimming.find_dims(clip, props, plain)
+  draft = shortest_draft(clip, controller, props)
+  draft.check(clip, controller)
+  draft.body
+}
 
-    // The search is greedy, so having more to choose from can make it do worse.
-    cover = search.choose_cover(clip, controller.max_effects, props, dims)
-    with_props = write(clip, cover)
-    if with_props.size < body.size { (body, most_active) = (with_props, cover.most_active()) }
-  }
+// Instructions that haven't been checked yet, and the most effects that they have active at once.
+data Draft { body: List<u8>, most_active: EffectCount }
+
+fn Draft.new(clip: Clip, cover: Cover) -> Draft {
+  Draft { body: write(clip, cover), most_active: cover.most_active() }
+}
+
+// The search is greedy, so having more to choose from can make it do worse. That's why a clip is
+// packed without its props too.
+fn shortest_draft(clip: Clip, controller: Controller, props: [Prop]) -> Draft {
+  claim result.most_active <= controller.max_effects
+
+  plain_cover = search.choose_cover(clip, controller.max_effects)
+  plain = Draft.new(clip, plain_cover)
+  if not controller.knows_props { return plain }
+
+  dims = dimming.find_dims(clip, props, plain_cover)
+  with_props = Draft.new(clip, search.choose_cover(clip, controller.max_effects, props, dims))
+  if with_props.body.size < plain.body.size { with_props } else { plain }
+}
+
+// Panics unless the draft plays as the clip.
+fn Draft.check(self, clip: Clip, controller: Controller) {
+  proved require @most_active <= controller.max_effects
+
+  claim means(@body, clip, controller)
 
   // A player takes time to make in proportion to its limit, so this one has no room to spare.
-  smallest = Controller { ..controller, max_effects: most_active }
-  if not plays_back(body, clip, smallest) {
+  smallest = Controller { ..controller, max_effects: @most_active }
+  if not plays_back(@body, clip, smallest) {
     panic("the packed clip doesn't play back as the original")
   }
 
   proof meaning.higher_limit_shows_the_same(
     Setting { controller: smallest, ticks: clip.ticks },
     Setting { controller, ticks: clip.ticks },
-    body,
+    @body,
   )
-  body
 }
 
 // Returns whether the real player accepts the instructions, and shows just the clip's frames.
