@@ -55,7 +55,7 @@ pub fn play(
 
   var reader = ShowReader.new(input)
   reader.seek(from)
-  var tick = reader.tick, player = Player.new(reader.header.controller, ticks: 0)
+  var tick = reader.tick, player = Player.new(reader.header.controller)
   while reader.next_section() is some(section) {
     invariant tick == reader.tick and reader.name() == name and reader.is_between_sections()
     invariant player.controller() == reader.header.controller
@@ -64,7 +64,7 @@ pub fn play(
       if io.holds(name, file) { reader.is_in_step(file) }
     }
 
-    player.restart(section.ticks)
+    player.start_section(section.ticks)
     spec setting = player.setting()
     spec opened = reader
     while reader.next_frame(edit player) {

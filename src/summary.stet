@@ -21,10 +21,10 @@ pub fn Summary.add_show<E>(edit self, edit reader: ShowReader, visit: fn(Effect)
   // As in playing, one player has to do for the whole show.
   claim Player.new.calls.size <= 1
 
-  var player = Player.new(@controller, ticks: 0)
+  var player = Player.new(@controller)
   while reader.next_section() is some(section) {
     @cues.push(section.first_tick)
-    player.restart(section.ticks)
+    player.start_section(section.ticks)
     while reader.next_frame(edit player) {
       active = player.effects.list()
       @most_active = max(@most_active, active.size)
