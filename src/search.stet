@@ -8,12 +8,11 @@ import ./cover { Cover }
 import ./dim { Dim, feed_of }
 import ./effect { Effect }
 import ./growth { Grower }
-import ./instructions
 import ./laps
 import ./marks { Marks }
-import ./patches
 import ./proposals { Kind, Proposer }
 import ./props { Prop }
+import ./savings { Savings }
 
 // Later rounds only pick up scraps of the candidates that lost.
 const max_rounds = 4
@@ -28,9 +27,6 @@ const min_saving = 4
 
 // and one that saves less than this doesn't slow the scan down to look for more.
 const promising_saving = 32
-
-// About how many bytes a dim's new level takes.
-const level_size = 3
 
 // A dim whose bulbs hold steady for this many ticks gives up its slot, if others may need it.
 const min_rest = 32
@@ -51,7 +47,7 @@ type Search {
   grower: Grower,
   candidates: Heap<Candidate> = Heap(),
   dims: List<Dim> = [],
-  predicted: List<u8>,
+  savings: Savings,
 }
 
 pub fn choose_cover(
@@ -68,7 +64,7 @@ pub fn choose_cover(
     marks: Marks.new(clip),
     proposer: Proposer.new(clip, props),
     grower: Grower.new(clip),
-    predicted: List.filled(clip.bulbs, u8(0)),
+    savings: Savings.new(clip),
   }
 
   for round in 0..max_rounds {
@@ -181,24 +177,15 @@ fn Search.offer_dims(edit self, dims: [Dim]) {
 }
 
 fn Search.offer_dim(edit self, take dim: Dim) {
-  saved_bytes = @saved_by_dim(dim)
+  saved_bytes = @savings.of_dim(dim)
   if saved_bytes >= min_saving {
     @candidates.push(Candidate { effect: dim.effect(), saved_bytes, dim: @dims.size }, saves_more)
     @dims.push(dim)
   }
 }
 
-// Without its feed, the bulbs that enter a picture shift are sent as changes to the picture.
 fn Search.offer_feed(edit self, dim: Dim, feed: Effect) {
-  (first, end) = (feed.first - dim.first, feed.end - dim.first)
-  var before = copy dim.picture, after = copy dim.picture
-  var saved_bytes = -instructions.start_size(feed)
-  for tick in feed.start..feed.stop by feed.period {
-    dim.picture_at(tick, edit before)
-    dim.picture_at(tick + 1, edit after)
-    saved_bytes += patches.estimate_size(after[first..end], before[first..end])
-  }
-
+  saved_bytes = savings.of_picture_feed(dim, feed)
   if saved_bytes >= min_saving {
     @candidates.push(Candidate { effect: feed, saved_bytes }, saves_more)
   }
@@ -206,50 +193,10 @@ fn Search.offer_feed(edit self, dim: Dim, feed: Effect) {
 
 // Makes the effect a candidate if it saves enough, and returns what it saves.
 fn Search.offer(edit self, effect: Effect) -> ignorable Int {
-  saved_bytes = @saved_bytes(effect)
+  saved_bytes = @savings.of_effect(effect)
   if saved_bytes >= min_saving {
     @candidates.push(Candidate { effect, saved_bytes }, saves_more)
   }
 
   saved_bytes
-}
-
-// Estimates how much shorter the body would be with the effect than with patches alone.
-fn Search.saved_bytes(edit self, effect: Effect) -> Int {
-  Effect { first, end, .. } = effect
-  var saved = -instructions.start_size(effect)
-  for tick in effect.start..effect.stop {
-    @clip.predict(effect, tick, first, edit @predicted[first..end])
-    saved += @saved_at(tick, first, end)
-  }
-
-  saved
-}
-
-fn Search.saved_by_dim(edit self, dim: Dim) -> Int {
-  (first, end) = (dim.first, dim.end())
-  var picture = copy dim.picture
-  var saved = -instructions.start_size(dim.effect())
-  for tick in dim.start..dim.stop() {
-    dim.picture_at(tick, edit picture)
-    if tick == dim.start {
-      saved -= patches.estimate_size(picture, @clip.frame_before(tick)[first..end])
-    }
-
-    if dim.new_level(tick) is not none { saved -= level_size }
-    dim.pose_at(tick).level.scale(picture, edit @predicted[first..end])
-    saved += @saved_at(tick, first, end)
-  }
-
-  saved
-}
-
-// Estimates what it saves to show `predicted` on the bulbs first..end, and not to hold them.
-inline fn Search.saved_at(edit self, tick: Size, first: Size, end: Size) -> Int {
-  // The bulb on the left is included, as a patch that starts there would cover these cheaply.
-  left = max(first - 1, 0)
-  actual = @clip.frame(tick)[left..end]
-  previous = @clip.frame_before(tick)[left..end]
-  if left < first { @predicted[left] = previous[0] }
-  patches.estimate_size(actual, previous) - patches.estimate_size(actual, @predicted[left..end])
 }
