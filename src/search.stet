@@ -31,10 +31,18 @@ const promising_saving = 32
 // A dim whose bulbs hold steady for this many ticks gives up its slot, if others may need it.
 const min_rest = 32
 
-data Candidate {
-  effect: Effect,
-  saved_bytes: Int,
-  dim: Size? = none,  // A dim's position in `dims`.
+type Choice =
+  | grown(Effect)
+  | dim(Dim)
+  | picture_feed(Effect)  // The feed of a picture shift that's been taken.
+
+data Candidate { choice: Choice, saved_bytes: Int }
+
+fn Candidate.effect(self) -> Effect {
+  match @choice {
+    :grown(effect) | :picture_feed(effect) => effect
+    :dim(dim) => dim.effect()
+  }
 }
 
 fn saves_more(a: Candidate, b: Candidate) -> Bool { a.saved_bytes > b.saved_bytes }
@@ -46,7 +54,6 @@ type Search {
   proposer: Proposer,
   grower: Grower,
   candidates: Heap<Candidate> = Heap(),
-  dims: List<Dim> = [],
   savings: Savings,
 }
 
@@ -98,7 +105,7 @@ fn Search.try_rules(edit self, tick: Size, bulb: Size) -> Bool {
     if @marks.was_grown(kind, tick, bulb) { continue }
     seed = @proposer.propose(kind, tick, bulb) else continue
     for effect in @grower.grow(seed, @cover) {
-      saved_bytes = @offer(effect)
+      saved_bytes = @offer_grown(effect)
       @marks.set_grown(kind, effect, is_candidate: saved_bytes >= min_saving)
       has_found = has_found or saved_bytes >= promising_saving
     }
@@ -107,17 +114,39 @@ fn Search.try_rules(edit self, tick: Size, bulb: Size) -> Bool {
   has_found
 }
 
-// A candidate that a better one has taken the room of is grown again in what's left.
+// Makes the choice a candidate if it saves enough.
+fn Search.offer(edit self, take choice: Choice, saved_bytes: Int) {
+  if saved_bytes >= min_saving {
+    @candidates.push(Candidate { choice, saved_bytes }, saves_more)
+  }
+}
+
+// Returns what the effect saves.
+fn Search.offer_grown(edit self, effect: Effect) -> ignorable Int {
+  saved_bytes = @savings.of_effect(effect)
+  @offer(:grown(effect), saved_bytes)
+  saved_bytes
+}
+
 fn Search.take_candidates(edit self) {
   while @candidates.pop(saves_more) is some(best) {
-    if best.dim is some(id) {
-      @take_dim(@dims[id])
-    } else if @cover.add(best.effect) {
-      @marks.set_chosen(best.effect)
-      if laps.find_feed(@clip, best.effect) is some(feed) { @offer(feed) }
-    } else if best.effect.rule is not :picture_shift(_) {
-      for smaller in @grower.regrow(best.effect, @cover) { @offer(smaller) }
+    match best.choice {
+      :grown(effect) => @take_grown(effect)
+      :dim(dim) => @take_dim(dim)
+
+      // One that has no room is dropped. The grower scores frames, so it can't regrow a picture's.
+      :picture_feed(feed) => _ = @cover.add(feed)
     }
+  }
+}
+
+// An effect that a better one has taken the room of is grown again in what's left.
+fn Search.take_grown(edit self, effect: Effect) {
+  if @cover.add(effect) {
+    @marks.set_chosen(effect)
+    if laps.find_feed(@clip, effect) is some(feed) { @offer_grown(feed) }
+  } else {
+    for smaller in @grower.regrow(effect, @cover) { @offer_grown(smaller) }
   }
 }
 
@@ -136,7 +165,9 @@ fn Search.take_dim(edit self, dim: Dim) {
   if not has_room.has(false) and @cover.add_dim(dim) {
     @marks.set_chosen(dim.effect())
     for shift in shifts {
-      if @cover.add(shift) { @offer_feed(dim, feed_of(shift)) }
+      if not @cover.add(shift) { continue }
+      feed = feed_of(shift)
+      @offer(:picture_feed(feed), savings.of_picture_feed(dim, feed))
     }
 
     return
@@ -151,7 +182,7 @@ fn Search.take_dim(edit self, dim: Dim) {
 
 fn Search.offer_dims(edit self, dims: [Dim]) {
   var demand = List.filled(@clip.ticks, 0)
-  wanted = @candidates.unordered().map(candidate => candidate.effect)
+  wanted = @candidates.unordered().map(candidate => candidate.effect())
     + dims.flat_map(dim => dim.picture_shifts() + [dim.effect()])
   for effect in wanted {
     for edit count in demand[effect.start..effect.stop] { count += 1 }
@@ -178,25 +209,5 @@ fn Search.offer_dims(edit self, dims: [Dim]) {
 
 fn Search.offer_dim(edit self, take dim: Dim) {
   saved_bytes = @savings.of_dim(dim)
-  if saved_bytes >= min_saving {
-    @candidates.push(Candidate { effect: dim.effect(), saved_bytes, dim: @dims.size }, saves_more)
-    @dims.push(dim)
-  }
-}
-
-fn Search.offer_feed(edit self, dim: Dim, feed: Effect) {
-  saved_bytes = savings.of_picture_feed(dim, feed)
-  if saved_bytes >= min_saving {
-    @candidates.push(Candidate { effect: feed, saved_bytes }, saves_more)
-  }
-}
-
-// Makes the effect a candidate if it saves enough, and returns what it saves.
-fn Search.offer(edit self, effect: Effect) -> ignorable Int {
-  saved_bytes = @savings.of_effect(effect)
-  if saved_bytes >= min_saving {
-    @candidates.push(Candidate { effect, saved_bytes }, saves_more)
-  }
-
-  saved_bytes
+  @offer(:dim(dim), saved_bytes)
 }
