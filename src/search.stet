@@ -2,10 +2,15 @@
 //
 // A round grows candidates from the changes that no effect covers, and takes them in order of the
 // bytes that they save. So when the limit is tight, it's the least useful ones that are left out.
+//
+// Dims aren't grown. dimming.stet finds them beforehand, and they join the first round's candidates
+// to compete on the same terms. search_dims.stet offers and takes them.
+part search_dims
+
 import ./clip { Clip }
 import ./controller { EffectCount }
 import ./cover { Cover }
-import ./dim { Dim, feed_of }
+import ./dim { Dim }
 import ./effect { Effect }
 import ./growth { Grower }
 import ./laps
@@ -27,9 +32,6 @@ const min_saving = 4
 
 // and one that saves less than this doesn't slow the scan down to look for more.
 const promising_saving = 32
-
-// A dim whose bulbs hold steady for this many ticks gives up its slot, if others may need it.
-const min_rest = 32
 
 type Choice =
   | grown(Effect)
@@ -148,66 +150,4 @@ fn Search.take_grown(edit self, effect: Effect) {
   } else {
     for smaller in @grower.regrow(effect, @cover) { @offer_grown(smaller) }
   }
-}
-
-// If there's no room for a dim and its picture shift at some ticks, each run of the others is a
-// candidate instead.
-fn Search.take_dim(edit self, dim: Dim) {
-  shifts = dim.picture_shifts()
-  var has_room =
-    List.filled_by(dim.poses.size, at => @cover.has_room(dim.start + at, dim.first, dim.end()))
-  for shift in shifts {
-    for tick in shift.start..shift.stop {
-      if @cover.active[tick].size + 2 > @cover.max_effects { has_room[tick - dim.start] = false }
-    }
-  }
-
-  if not has_room.has(false) and @cover.add_dim(dim) {
-    @marks.set_chosen(dim.effect())
-    for shift in shifts {
-      if not @cover.add(shift) { continue }
-      feed = feed_of(shift)
-      @offer(:picture_feed(feed), savings.of_picture_feed(dim, feed))
-    }
-
-    return
-  }
-
-  var start = dim.start
-  for run in has_room.chunks_by(is_free => is_free) {
-    if run[0] { @offer_dim(dim.during(start, start + run.size)) }
-    start += run.size
-  }
-}
-
-fn Search.offer_dims(edit self, dims: [Dim]) {
-  var demand = List.filled(@clip.ticks, 0)
-  wanted = @candidates.unordered().map(candidate => candidate.effect())
-    + dims.flat_map(dim => dim.picture_shifts() + [dim.effect()])
-  for effect in wanted {
-    for edit count in demand[effect.start..effect.stop] { count += 1 }
-  }
-
-  for dim in dims {
-    var start = dim.start, rest_start = dim.start + 1
-    for tick in dim.start + 1..dim.stop() {
-      if @clip.frame(tick)[dim.first..dim.end()] == @clip.frame_before(tick)[dim.first..dim.end()] {
-        continue
-      }
-
-      rest = demand[rest_start..tick]
-      if rest.size >= min_rest and rest.any(count => count > @cover.max_effects) {
-        @offer_dim(dim.during(replace(edit start, tick), rest_start))
-      }
-
-      rest_start = tick + 1
-    }
-
-    @offer_dim(dim.during(start, dim.stop()))
-  }
-}
-
-fn Search.offer_dim(edit self, take dim: Dim) {
-  saved_bytes = @savings.of_dim(dim)
-  @offer(:dim(dim), saved_bytes)
 }
