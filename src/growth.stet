@@ -27,9 +27,13 @@ const max_ticks = 1 << 24
 const row_effort = 64
 
 // Over a plain background, every sparkle can grow a rectangle as large as the clip. So seeds are
-// passed over while a round's effort is ahead of its allowance. That's one share at first, another
-// bit by bit as the scan goes by, and a third for regrowing. Most shows stay within the first.
+// passed over while a round's effort is ahead of its allowance. That comes in shares, each of which
+// is enough to score the whole clip this many times.
 const scorings_per_share = 1024
+
+// A round has one share at first, earns another bit by bit as the scan goes by, and gets the last
+// for regrowing. Most shows stay within the first.
+const shares_per_round = 3
 
 // How many of the rectangles that were cut into pieces are remembered.
 const max_split = 256
@@ -67,7 +71,7 @@ pub fn Grower.new(clip: read Clip) -> Grower {
 pub fn Grower.grow(edit self, seed: Seed, cover: Cover) -> List<Effect> {
   require seed.tick < @clip.ticks, seed.bulb < @clip.bulbs
 
-  if @has_spent(rows: @clip.ticks + seed.tick, bulbs: seed.bulb) { return [] }
+  if @effort > @share() + @earned_before(seed.tick, seed.bulb) { return [] }
 
   // A seed in the gap between two pieces would only find all of the same pieces again.
   @split.retain(whole => whole.stop > seed.tick)
@@ -84,10 +88,12 @@ pub fn Grower.start_next_round(edit self) {
   @effort = 0
 }
 
-// Returns whether the effort is more than a share for so many rows, and some bulbs of another.
-fn Grower.has_spent(self, rows: Int, bulbs: Int = 0) -> Bool {
-  @effort > scorings_per_share * (rows * (row_effort + @clip.bulbs) + bulbs)
+// Returns as much of a share as the scan has earned by the time that it gets to a cell.
+fn Grower.earned_before(self, tick: Size, bulb: Size) -> Int {
+  scorings_per_share * (tick * (row_effort + @clip.bulbs) + bulb)
 }
+
+fn Grower.share(self) -> Int { @earned_before(@clip.ticks, 0) }
 
 // The smallest is forgotten first, as it's the quickest to grow again.
 fn Grower.remember_split(edit self, whole: Effect) {
@@ -107,7 +113,7 @@ fn is_inside(seed: Seed, effect: Effect) -> Bool {
 
 // Returns some of what's left of an effect that the cover no longer has room for.
 pub fn Grower.regrow(edit self, effect: Effect, cover: Cover) -> List<Effect> {
-  if @has_spent(rows: 3 * @clip.ticks) { return [] }
+  if @effort > shares_per_round * @share() { return [] }
 
   Effect { rule, first, end, start, stop, period } = effect
   @bounds = Area { first, end, start, stop }
@@ -129,24 +135,24 @@ pub fn Grower.regrow(edit self, effect: Effect, cover: Cover) -> List<Effect> {
 }
 
 fn Grower.grow_in_bounds(edit self, seed: Seed, cover: Cover) -> List<Effect> {
-  // Nothing is grown once a round's effort comes to this many scorings of the whole clip.
-  proved require @effort <= 3072 * @clip.ticks * (row_effort + @clip.bulbs)
+  // Nothing is grown once a round has spent its three shares of 1,024 scorings. The numbers are
+  // written out so that the constants can't move this bound.
+  proved require @effort <= 3 * 1024 * @clip.ticks * (row_effort + @clip.bulbs)
 
   Seed { rule, tick, bulb, period, .. } = seed
   if not cover.has_room(tick, bulb, bulb + 1) { return [] }
   var whole = Effect { rule, first: bulb, end: bulb + 1, start: tick, stop: tick + 1, period }
   @spread(edit whole, cover)
-  if rule is :shift(by) {
-    for direction in [1, -1] {
-      track = Track { tick, bulb, ticks: direction * period, bulbs: direction * by }
-      while @follow(track, edit whole, cover) { @spread(edit whole, cover) }
-    }
-  }
+  @follow_tracks(seed, edit whole, cover)
+  in_whole_pixels(@cut_into_pieces(whole, cover), cover)
+}
 
+// Returns the parts of a rectangle that its rule explains well, which may be all of it.
+fn Grower.cut_into_pieces(edit self, whole: Effect, cover: Cover) -> List<Effect> {
   // Columns that looked right while the effect was short may have gone wrong since.
   @score_columns(whole, whole.first, whole.end)
   ranges = good_ranges(@columns)
-  if ranges == [(0, whole.end - whole.first)] { return in_whole_pixels([whole], cover) }
+  if ranges == [(0, whole.end - whole.first)] { return [whole] }
 
   if ranges.size > 1 { @remember_split(whole) }
   var pieces = List<Effect>()
@@ -156,19 +162,24 @@ fn Grower.grow_in_bounds(edit self, seed: Seed, cover: Cover) -> List<Effect> {
 
   for (left, right) in ranges {
     strip = Effect { ..whole, first: whole.first + left, end: whole.first + right }
-    rows = List.filled_by(strip.stop - strip.start, at => @score_row(strip, strip.start + at))
-    var reached = strip.start
-    for (top, bottom) in good_ranges(rows) {
-      // Each step of a slow effect is a range of its own, and lengthening the first takes them all.
-      if strip.start + bottom <= reached { continue }
-      var piece = Effect { ..strip, start: strip.start + top, stop: strip.start + bottom }
-      _ = @lengthen(edit piece, cover)
-      reached = piece.stop
-      pieces.push(piece)
-    }
+    @cut_strip(strip, cover, edit pieces)
   }
 
-  in_whole_pixels(pieces, cover)
+  pieces
+}
+
+// Adds a piece for each run of ticks in which a strip of good columns scores well.
+fn Grower.cut_strip(edit self, strip: Effect, cover: Cover, edit pieces: List<Effect>) {
+  rows = List.filled_by(strip.stop - strip.start, at => @score_row(strip, strip.start + at))
+  var reached = strip.start
+  for (top, bottom) in good_ranges(rows) {
+    // Each step of a slow effect is a range of its own, and lengthening the first takes them all.
+    if strip.start + bottom <= reached { continue }
+    var piece = Effect { ..strip, start: strip.start + top, stop: strip.start + bottom }
+    _ = @lengthen(edit piece, cover)
+    reached = piece.stop
+    pieces.push(piece)
+  }
 }
 
 // A pixel mirror takes in the rest of its end pixels where there's room, and otherwise drops them.
@@ -199,6 +210,16 @@ fn Grower.spread(edit self, edit effect: Effect, cover: Cover) {
 data Track { tick: Size, bulb: Size, ticks: Int, bulbs: Int }
 
 fn Track.cell(self, steps: Size) -> (Int, Int) { (@tick + steps * @ticks, @bulb + steps * @bulbs) }
+
+// Grows a shift along its seed's track, later and then earlier. No other rule has a track.
+fn Grower.follow_tracks(edit self, seed: Seed, edit effect: Effect, cover: Cover) {
+  Seed { rule, tick, bulb, period, .. } = seed
+  :shift(by) = rule else return
+  for direction in [1, -1] {
+    track = Track { tick, bulb, ticks: direction * period, bulbs: direction * by }
+    while @follow(track, edit effect, cover) { @spread(edit effect, cover) }
+  }
+}
 
 // A lone edge, as of a wide band, leaves its rectangle by a corner, so no one side gains by moving.
 // This moves the corner along the track if that gains, and returns whether it did. It only goes
