@@ -80,8 +80,7 @@ fn Draft.check(self, clip: Clip, controller: Controller) {
 fn plays_back(body: [u8], clip: Clip, controller: Controller) -> Bool {
   claim result == means(body, clip, controller)
 
-  var player = Player.new(controller), input = cursor.new(body)
-  player.start_section(clip.ticks)
+  var player = Player.new(controller, clip.ticks), input = cursor.new(body)
   spec setting = player.setting()
   for tick in 0..clip.ticks {
     invariant player.played == tick and player.setting() == setting and not player.is_drawing

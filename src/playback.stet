@@ -55,7 +55,7 @@ pub fn play(
 
   var reader = ShowReader.new(input)
   reader.seek(from)
-  var tick = reader.tick, player = Player.new(reader.header.controller)
+  var tick = reader.tick, player = Player.idle(reader.header.controller)
   while reader.next_section() is some(section) {
     invariant tick == reader.tick and reader.name() == name and reader.is_between_sections()
     invariant player.controller() == reader.header.controller

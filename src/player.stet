@@ -22,7 +22,7 @@ pub type Player {
   pub readonly is_drawing: Bool = false,  // It's partway through a tick, so `frame` isn't whole.
   previous: List<u8>,
   knows_props: Bool,
-  ticks: Size = 0,           // How many the section has.
+  ticks: Size,               // How many the section has.
   quiet_ticks: Size = 0,     // How many of the coming ticks have no instructions.
   done: Size = 0,            // How many bulbs of this tick have been drawn.
   values_due: Size = 0,      // How many values of a patch are still to come.
@@ -75,17 +75,24 @@ spec fn Player.outcome(self, rest: [u8]) -> State? {
   if @is_drawing { @next_state(rest) } else { some(@state(rest)) }
 }
 
-// Takes all the memory that playing needs. It has no ticks to play until `start_section`.
-pub fn Player.new(controller: Controller) -> Player {
+// Takes all the memory that playing needs, and starts a section of this many ticks.
+pub fn Player.new(controller: Controller, ticks: Size) -> Player {
   claim result.controller() == controller and result.frame.size == controller.bulbs
-  claim result.played == 0 and result.setting().ticks == 0 and not result.is_drawing
+  claim result.played == 0 and result.setting().ticks == ticks and not result.is_drawing
   claim every body: Rest {
     result.state(body.bytes) == state_after(result.setting(), body.bytes, 0)
   }
 
   frame = List.filled(controller.bulbs, u8(0))
   effects = ActiveEffects.new(controller.bulbs, controller.max_effects)
-  Player { frame, effects, previous: frame, knows_props: controller.knows_props }
+  Player { frame, effects, previous: frame, knows_props: controller.knows_props, ticks }
+}
+
+// A player for a whole show. It has nothing to play until `start_section`.
+pub fn Player.idle(controller: Controller) -> Player {
+  claim result.controller() == controller
+
+  Player.new(controller, ticks: 0)
 }
 
 // Starts afresh at a cue point, in the memory that it has.

@@ -10,8 +10,7 @@ fn frames_in_pieces(
   body: [u8],
   piece: Size,
 ) -> List<List<u8>> {
-  var frames = List<List<u8>>(), player = Player.new(controller)
-  player.start_section(ticks)
+  var frames = List<List<u8>>(), player = Player.new(controller, ticks)
   var used = 0, arrived = min(piece, body.size)
   loop {
     var input = cursor.new(body[used..arrived])

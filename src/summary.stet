@@ -21,7 +21,7 @@ pub fn Summary.add_show<E>(edit self, edit reader: ShowReader, visit: fn(Effect)
   // As in playing, one player has to do for the whole show.
   claim Player.new.calls.size <= 1
 
-  var player = Player.new(@controller)
+  var player = Player.idle(@controller)
   while reader.next_section() is some(section) {
     @cues.push(section.first_tick)
     player.start_section(section.ticks)
