@@ -58,7 +58,7 @@ test "a saved LSP3 show still plays" with scenarios {
   })
 }
 
-test "a small LSP1 file plays, unless it's been cut" with scenarios {
+test "a small LSP1 file plays and is described, unless it's been cut" with scenarios {
   packed = concat([
     ['L', 'S', 'P', '1', 3, 0, 0, 0, 9, 0],
     [3, 10, 22, 75, 121, 40, 18, 0, 20, 0, 19, 10, 0, 1, 1, 8],
@@ -72,6 +72,19 @@ test "a small LSP1 file plays, unless it's been cut" with scenarios {
       == CommandResult { stdout: "20,20,20\n25,25,25\n30,30,30\n11,12,13\n" }
     expect run_command("play - - --as csv --from 2", input: packed)
       == CommandResult { stdout: "30,30,30\n11,12,13\n" }
+
+    described = """
+      ticks 1-2: bulbs 0-2 fade by 5
+      bulbs: 3
+      ticks: 4
+      bytes: 44, from 12
+      effects: 1
+      most active at once: 1, with a limit of 9
+      cue points: 0 3
+
+      """
+
+    expect run_command("info old.lsp --effects") == CommandResult { stdout: described }
 
     write_file("old.lsp", packed[..packed.size - 6])
     expect run_command("play old.lsp out.raw") == damage_refusal()
