@@ -187,7 +187,7 @@ An effect takes a step at every tick, or once in every few. A chase is played by
 
 | Effect | At each step, a bulb takes |
 |-|-|
-| hold | its last brightness. Every bulb does this unless told otherwise, so it's free |
+| hold | its last brightness. Every bulb does this unless told otherwise, so it costs no bytes and doesn't count toward the limit |
 | fade | its last brightness plus a whole number, stopping at 0 or 255 |
 | shift | the last brightness of a bulb some way along. A second shift wraps a chase around |
 | mirror | the new brightness of its opposite in a range further left |
