@@ -31,7 +31,6 @@ import ./controller { Controller }
 import ./effect { BulbCount, max_bulbs }
 import ./instructions { Damaged, first_size }
 import ./meaning { Setting, state_after }
-import ./player
 
 pub table Format | magic: Str | checksum_size: Size {
   lsp1           | "LSP1"     | 4

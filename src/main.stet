@@ -8,7 +8,6 @@ import ./export { BadExport, Form }
 import ./effect { BulbCount }
 import ./instructions { Damaged }
 import ./playback
-import ./player
 import ./props { BadProp }
 import ./show_reader { ShowReader }
 import ./show_writer { ShowWriter }

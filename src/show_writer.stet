@@ -11,7 +11,6 @@ import ./container {
 import ./controller { Controller }
 import ./instructions { Rest }
 import ./packer
-import ./player
 import ./props { Prop }
 
 // A batch is packed at the first cue point where it has reached either of these, which bounds the
