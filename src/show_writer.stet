@@ -122,9 +122,13 @@ fn ShowWriter.pack_batch(edit self) {
   bodies = parallel.map(clips, clip => packer.pack(clip, @controller, @props))
   for at, body in take bodies {
     invariant @pushed[@packed_ticks..] == frames_in(clips[at..])
+
+    // The bytes so far hold just the frames that have been packed.
     invariant begins_show(@taken + @output, @controller, @pushed[..@packed_ticks])
 
     section = Section { first_tick: @packed_ticks, ticks: clips[at].ticks, link: @link, body }
+
+    // The packer has checked that the body means the clip, whose frames are the next ones pushed.
     prove packer.means(section.body, clips[at], @controller)
     prove @pushed[..@packed_ticks + section.ticks] == @pushed[..@packed_ticks] + clips[at].frames()
     proof section_adds_frames(
